@@ -1,0 +1,13 @@
+# Notes
+
+## Open questions
+- **May a repair add text?** Two paragraphs or cells that are unwrapped into one caption run together, so "1" and "2" read as "12". The spec names only wrapping, splitting and unwrapping, so no space is added. They stay separate spans, and get separate blocks wherever the rules allow.
+- **May a style be removed?** Bold text that lands where bold isn't allowed loses the style, and that's reported as a repair. So does a link, with its address. The other choice was to refuse the paste.
+- **What about notes that are already broken?** A paste into one is refused, with the place that's wrong, unless inserting the fragment as it is makes the note valid.
+
+## Rules that must always hold
+1. A paste never leaves a note that the editor can't display: the result obeys the rules, or the paste is refused and nothing changes.
+2. No text is lost, repeated or reordered: the note reads as what was before the cursor, then what I pasted, then what was after it.
+3. What already fits is inserted as it is, with no repairs.
+4. My cursor ends up at a real place in the note, just after what I pasted.
+5. A picture, or any other block that can't have children, is never dropped.
