@@ -1,0 +1,113 @@
+// Compiled rules, and the check of a document against them.
+
+import ./automaton { Automaton }
+import ./document { Block, Node }
+import ./pattern { KindId }
+import ./syntax { Declaration, RulesError, text_kind }
+
+// Which blocks may contain which. Compile them once, and share them between threads.
+pub type Rules {
+  pub readonly kinds: List<Declaration>,
+  pub readonly root: KindId,
+  // One for each kind.
+  pub readonly automata: List<Automaton>,
+  block_ids: Map<Text, KindId>,
+}
+
+// A place where a document breaks the rules. `path` has the index of each child on the way from the
+// root to the node that's wrong.
+pub data Violation { path: List<Size>, problem: Problem }
+
+pub type Problem =
+  // The document's outermost block is of this kind, which isn't the root's.
+  | wrong_root(Text)
+  // The rules don't declare this kind of block.
+  | unknown_block(Text)
+  // A node of this kind isn't allowed at this point in its parent.
+  | misplaced(Text)
+  // A block of this kind ends before it has all the children that it needs.
+  | incomplete(Text)
+  // The text has this style, which its parent doesn't allow.
+  | forbidden_style(Text)
+
+Violation is Shown {
+  fn text(self) -> Text {
+    match @problem {
+      :wrong_root(kind) => "`{kind}` isn't the root block"
+      :unknown_block(kind) => "`{kind}` at {@path} isn't in the rules"
+      :misplaced(kind) => "`{kind}` isn't allowed at {@path}"
+      :incomplete(kind) => "`{kind}` at {@path} needs more children"
+      :forbidden_style(style) => "the style `{style}` isn't allowed at {@path}"
+    }
+  }
+}
+
+// Compiles a description of each block's allowed children, their order and their text styles.
+export fn Rules.compile(source: Str) -> Rules fails RulesError {
+  description = syntax.parse(source)
+  kinds = description.kinds
+  var block_ids = Map<Text, KindId>()
+  for id, kind in kinds {
+    if id != text_kind { block_ids[kind.name] = id }
+  }
+
+  automata = kinds.map(kind => Automaton.new(kind.content, kinds.size))
+  Rules { kinds, root: description.root, automata, block_ids }
+}
+
+// Returns a place where the document breaks the rules, or nothing if it obeys them.
+export fn Rules.find_violation(self, document: Block) -> Violation? {
+  if @block_ids.get(document.kind) != @root {
+    return Violation { path: [], problem: :wrong_root(document.kind) }
+  }
+
+  @violation_in_block(document)
+}
+
+// Returns none for a block that the rules don't declare.
+pub fn Rules.kind_of(self, node: Node) -> KindId? {
+  match node {
+    :text(_) => text_kind
+    :block(block) => @block_ids.get(block.kind)
+  }
+}
+
+// Returns the kinds of those nodes that the rules declare.
+pub fn Rules.kinds_of(self, nodes: [Node]) -> List<KindId> {
+  nodes.filter_map(node => @kind_of(node))
+}
+
+fn Rules.violation_in_block(self, block: Block) -> Violation? {
+  id = @block_ids.get(block.kind)
+    else return Violation { path: [], problem: :unknown_block(block.kind) }
+
+  for index, child in block.children {
+    if @violation_in_child(id, child) is some(found) {
+      return Violation { path: [index] + found.path, problem: found.problem }
+    }
+  }
+
+  children = @kinds_of(block.children)
+  if @automata[id].accepts(automaton.start, children) { return none }
+  @explain_mismatch(id, children)
+}
+
+fn Rules.violation_in_child(self, parent: KindId, child: Node) -> Violation? {
+  match child {
+    :block(block) => @violation_in_block(block)
+    :text(span) => {
+      forbidden = try span.styles.first_where(style => not @kinds[parent].styles.has(style.name))
+      Violation { path: [], problem: :forbidden_style(forbidden.name) }
+    }
+  }
+}
+
+fn Rules.explain_mismatch(self, parent: KindId, children: [KindId]) -> Violation {
+  var state = automaton.start
+  for index, child in children {
+    state = @automata[parent].step(state, child)
+      else return Violation { path: [index], problem: :misplaced(@kinds[child].name) }
+  }
+
+  Violation { path: [], problem: :incomplete(@kinds[parent].name) }
+}
