@@ -15,3 +15,8 @@ pub data Span { text: Text, styles: List<Style> = [] }
 pub data Style { name: Text, attributes: Text = "" }
 
 pub type Node = text(Span) | block(Block)
+
+// A place for the cursor. `path` has the index of each child on the way from the root to a node.
+// If that's a block, `offset` counts its children before the cursor. If it's text, `offset` counts
+// its UTF-8 bytes before the cursor.
+pub data Position { path: List<Size>, offset: Size }

@@ -1,8 +1,8 @@
 // A short way to write documents in tests, as in `heading#2('Plans ' 'for May'.italic)`. What
-// follows a # is the attributes of a block or a style.
+// follows a # is the attributes of a block or a style, and a | marks the cursor.
 
 import scan
-import ./document { Block, Node, Span, Style }
+import ./document { Block, Node, Position, Span, Style }
 import ./rules { Rules }
 
 const word_letters = ascii_set_where(c => c is 'a'..='z' | '0'..='9' | '_')
@@ -24,6 +24,59 @@ pub fn read_nodes(source: Str) -> List<Node> {
 pub fn read_block(source: Str) -> Block {
   [:block(block)] = read_nodes(source) else panic("expected one block")
   block
+}
+
+// Reads a document that has a cursor in it.
+pub fn read_with_cursor(source: Str) -> (Block, Position) {
+  root = read_block(source.replace("| ", "").replace("|", ""))
+  cursor = positions_in(root).first_where(position => show(root, position) == source)
+    else panic("expected a document as `show` writes it")
+  (root, cursor)
+}
+
+pub fn positions_in(block: Block) -> List<Position> {
+  var found = List.filled_by(block.children.size + 1, offset => Position { path: [], offset })
+  for index, child in block.children {
+    match child {
+      :block(inner) => for position in positions_in(inner) {
+        found.push(Position { path: [index] + position.path, offset: position.offset })
+      }
+      :text(span) => for offset in 0..=span.text.size {
+        if span.text.slice(0, offset) is not none { found.push(Position { path: [index], offset }) }
+      }
+    }
+  }
+
+  found
+}
+
+pub fn show(block: Block, cursor: Position? = none) -> Text {
+  var parts = List<Text>()
+  for index, child in block.children {
+    var inner: Position? = none
+    if cursor is some(at) and at.path.first() == index {
+      inner = Position { ..at, path: at.path[1..] }
+    }
+
+    parts.push(match child {
+      :block(nested) => show(nested, inner)
+      :text(span) => show_span(span, inner)
+    })
+  }
+
+  if cursor is some(at) and at.path.is_empty() { parts.insert(at.offset, "|") }
+  name = show_name(block.kind, block.attributes)
+  if parts.is_empty() { name } else { "{name}({parts.join(" ")})" }
+}
+
+fn show_span(span: Span, cursor: Position?) -> Text {
+  var text = copy span.text
+  if cursor is some(at) { text.insert(at.offset, "|") }
+  "'{text}'" + span.styles.map(style => ".{show_name(style.name, style.attributes)}").join("")
+}
+
+fn show_name(name: Str, attributes: Str) -> Text {
+  if attributes.is_empty() { name } else { "{name}#{attributes}" }
 }
 
 fn read_siblings(edit input: scan.Scanner) -> List<Node> {
