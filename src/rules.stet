@@ -4,6 +4,7 @@ import ./automaton { Automaton }
 import ./document { Block, Node }
 import ./pattern { KindId }
 import ./syntax { Declaration, RulesError, text_kind }
+import ./wrapping { Chain, chains_around }
 
 // Which blocks may contain which. Compile them once, and share them between threads.
 pub type Rules {
@@ -11,6 +12,8 @@ pub type Rules {
   pub readonly root: KindId,
   // One for each kind.
   pub readonly automata: List<Automaton>,
+  // For each kind, the ways to wrap it.
+  pub readonly chains: List<List<Chain>>,
   block_ids: Map<Text, KindId>,
 }
 
@@ -52,7 +55,8 @@ export fn Rules.compile(source: Str) -> Rules fails RulesError {
   }
 
   automata = kinds.map(kind => Automaton.new(kind.content, kinds.size))
-  Rules { kinds, root: description.root, automata, block_ids }
+  chains = List.filled_by(kinds.size, id => chains_around(id, automata))
+  Rules { kinds, root: description.root, automata, chains, block_ids }
 }
 
 // Returns a place where the document breaks the rules, or nothing if it obeys them.
