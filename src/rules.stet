@@ -14,7 +14,7 @@ pub type Rules {
   pub readonly automata: List<Automaton>,
   // For each kind, the ways to wrap it.
   pub readonly chains: List<List<Chain>>,
-  block_ids: Map<Text, KindId>,
+  pub readonly block_ids: Map<Text, KindId>,
 }
 
 // A place where a document breaks the rules. `path` has the index of each child on the way from the

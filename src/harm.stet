@@ -1,0 +1,23 @@
+// How one way to repair a paste is weighed against another.
+
+// The fields are compared in order, so each only decides a tie in those above it.
+pub data Harm {
+  // Pasted blocks that are replaced with their children.
+  unwraps: Int = 0,
+  // Blocks that were in neither the document nor the fragment.
+  new_blocks: Int = 0,
+  // The sum of the wrappers' ids, which favors the blocks that the rules mention first.
+  wrapper_rank: Int = 0,
+}
+
+pub Harm is Ordered
+
+pub fn Harm.plus(self, other: Harm) -> Harm {
+  Harm {
+    unwraps: @unwraps + other.unwraps,
+    new_blocks: @new_blocks + other.new_blocks,
+    wrapper_rank: @wrapper_rank + other.wrapper_rank,
+  }
+}
+
+expect Harm { new_blocks: 9 } < Harm { unwraps: 1 }
