@@ -1,11 +1,13 @@
 // Fits pasted fragments into documents, under rules about which blocks may contain which.
 
+import ./src/assembly { Repair, assemble }
 import ./src/document { Block, Node, Position }
 import ./src/draft { Draft }
+import ./src/plan { plan_repairs }
 import ./src/rules { Rules, Violation }
 
 // The outcome of a paste. The cursor is just after what was pasted.
-pub data Pasted { document: Block, cursor: Position }
+pub data Pasted { document: Block, repairs: List<Repair>, cursor: Position }
 
 // Why nothing was pasted.
 pub type Refusal =
@@ -13,15 +15,17 @@ pub type Refusal =
   | bad_position
   // The document broke the rules before the paste.
   | invalid_document(Violation)
-  // The fragment doesn't fit.
-  | no_fit
+  // No repair helps. The path leads to the first node of the fragment that has no place. It's empty
+  // if they all have one, but the rest of the document couldn't follow them.
+  | no_fit(fragment_path: List<Size>)
 
 Refusal is Shown {
   fn text(self) -> Text {
     match self {
       :bad_position => "the document has no such position"
       :invalid_document(violation) => "the document already breaks the rules: {violation}"
-      :no_fit => "the fragment doesn't fit"
+      :no_fit([]) => "the rest of the document can't follow the fragment"
+      :no_fit(path) => "there's no place for the fragment's node at {path}"
     }
   }
 }
@@ -32,9 +36,15 @@ export fn paste(schema: Rules, original: Block, position: Position, fragment: [N
   opened = Draft.at(original, position) else fail :bad_position
   plain = opened.document_with(fragment)
   if schema.find_violation(plain) is none {
-    return Pasted { document: plain, cursor: opened.cursor_after(fragment) }
+    return Pasted { document: plain, repairs: [], cursor: opened.cursor_after(fragment) }
   }
 
   if schema.find_violation(original) is some(violation) { fail :invalid_document(violation) }
-  fail :no_fit
+  placements = plan_repairs(schema, opened, fragment) catch e { fail :no_fit(e.path) }
+  repaired = assemble(schema, opened, fragment, placements)
+  fitted = repaired.draft.document_with([])
+
+  // The search isn't trusted, so a bug in it aborts the call and can't spoil a note.
+  if schema.find_violation(fitted) is not none { panic("a repair broke the rules") }
+  Pasted { document: fitted, repairs: repaired.repairs, cursor: repaired.draft.cursor_after([]) }
 }

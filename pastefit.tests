@@ -46,3 +46,49 @@ test "a broken note is refused, unless the fragment is just what it lacks" {
 
   expect pasted("checklist(|)", "task(paragraph)") == "checklist(task(paragraph) |)"
 }
+
+fn repairs_for(body: Str, fragment: Str) -> List<Repair> {
+  paste_under(note_rules(), "note(title {body})", fragment).repairs
+}
+
+test "a heading that's pasted into a caption is unwrapped" {
+  body = "figure(image caption('a|b'))"
+  expect pasted(body, "heading#2('x'.italic)") == "figure(image caption('a' 'x'.italic | 'b'))"
+  expect repairs_for(body, "heading#2('x'.italic)") == [:unwrapped("heading", [0])]
+}
+
+test "text between blocks is wrapped, and the cursor stays with it" {
+  expect pasted("| heading", "'a' line_break 'b'") == "paragraph('a' line_break 'b' |) heading"
+  expect repairs_for("| heading", "'a' line_break 'b'") == [:wrapped("paragraph", [0])]
+}
+
+test "loose cells and rows share one table" {
+  fragment = "cell(paragraph) cell(paragraph) row(cell(paragraph)) heading"
+  expect pasted("paragraph |", fragment)
+    == "paragraph table(row(cell(paragraph) cell(paragraph)) row(cell(paragraph))) heading |"
+  expect repairs_for("paragraph |", fragment) == [:wrapped("table", [0]), :wrapped("row", [0])]
+}
+
+test "only the styles that aren't allowed are removed" {
+  expect pasted("heading(|)", "'a' 'b'.bold.italic.link#x") == "heading('a' 'b'.italic |)"
+  expect repairs_for("heading(|)", "'a' 'b'.bold.italic.link#x")
+    == [:unstyled("bold", [1]), :unstyled("link", [1])]
+}
+
+test "the inside of a pasted block is repaired too" {
+  fragment = "figure#1(image caption(heading('a'))) checklist#2('b')"
+  expect pasted("paragraph |", fragment)
+    == "paragraph figure#1(image caption('a')) checklist#2(task(paragraph('b'))) |"
+  expect repairs_for("paragraph |", fragment)
+    == [:unwrapped("heading", [0, 1, 0]), :wrapped("task", [1, 0]), :wrapped("paragraph", [1, 0])]
+}
+
+test "a block is unwrapped if it's unknown, or lacks a child that it needs" {
+  expect pasted("paragraph(|)", "div(span('a'))") == "paragraph('a' |)"
+  expect pasted("paragraph(|)", "figure(caption('a')) checklist") == "paragraph('a' |)"
+}
+
+test "a leaf is never dropped" {
+  leaf = each("image", "line_break", "video")
+  expect pasted("figure(image caption(|))", "'a' {leaf}") fails :no_fit([1])
+}

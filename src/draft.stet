@@ -25,6 +25,25 @@ pub fn Draft.cursor_after(self, middle: [Node]) -> Position {
   }
 }
 
+// Returns the block that the cursor is directly in.
+pub fn Draft.innermost(self) -> read Level { @levels[@levels.size - 1] }
+
+// Adds a node just before the cursor.
+pub fn Draft.add(edit self, take node: Node) { @levels[@levels.size - 1].before.push(node) }
+
+// Adds an empty block, and moves the cursor into it.
+pub fn Draft.open(edit self, kind: Str, attributes: Str) {
+  @levels.push(Level { kind, attributes, before: [], after: [] })
+}
+
+// Moves the cursor from the end of a block to just after it.
+pub fn Draft.close(edit self) {
+  require @levels.size > 1 and @innermost().after.is_empty()
+
+  level = @levels.remove(@levels.size - 1)
+  @add(:block(Block { kind: level.kind, attributes: level.attributes, children: level.before }))
+}
+
 fn levels_to(block: Block, path: [Size], offset: Size) -> List<Level>? {
   children = block.children
   [index, ..] = path else {
