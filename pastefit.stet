@@ -40,8 +40,8 @@ export fn paste(schema: Rules, original: Block, position: Position, fragment: [N
   }
 
   if schema.find_violation(original) is some(violation) { fail :invalid_document(violation) }
-  placements = plan_repairs(schema, opened, fragment) catch e { fail :no_fit(e.path) }
-  repaired = assemble(schema, opened, fragment, placements)
+  chosen = plan_repairs(schema, opened, fragment) catch e { fail :no_fit(e.path) }
+  repaired = assemble(schema, opened, position.path, fragment, chosen)
   fitted = repaired.draft.document_with([])
 
   // The search isn't trusted, so a bug in it aborts the call and can't spoil a note.

@@ -1,4 +1,4 @@
-import ./src/notation { note_rules, read_block, read_nodes, read_with_cursor, show }
+import ./src/notation { compiled, note_rules, read_block, read_nodes, read_with_cursor, show }
 
 fn paste_under(schema: Rules, source: Str, fragment: Str) -> Pasted {
   (original, position) = read_with_cursor(source)
@@ -91,4 +91,73 @@ test "a block is unwrapped if it's unknown, or lacks a child that it needs" {
 test "a leaf is never dropped" {
   leaf = each("image", "line_break", "video")
   expect pasted("figure(image caption(|))", "'a' {leaf}") fails :no_fit([1])
+}
+
+const grid = "table(row(cell(paragraph('x'))))"
+
+test "a table that's pasted into a checklist splits it" {
+  body = "checklist#1(task#done(paragraph('a|b')) task(paragraph('c')))"
+  expect pasted(body, grid)
+    == "checklist#1(task#done(paragraph('a'))) {grid} | "
+      + "checklist#1(task#done(paragraph('b')) task(paragraph('c')))"
+  expect repairs_for(body, grid)
+    == [:split("paragraph", [1, 0, 0]), :split("task", [1, 0]), :split("checklist", [1])]
+}
+
+test "a block isn't split at its start or its end" {
+  expect pasted("paragraph('|a')", grid) == "{grid} | paragraph('a')"
+  expect repairs_for("paragraph('|a')", grid) == [:moved_before("paragraph", [1])]
+
+  body = "checklist(task(paragraph('a|')) task(paragraph('b')))"
+  expect pasted(body, grid)
+    == "checklist(task(paragraph('a'))) {grid} | checklist(task(paragraph('b')))"
+  expect repairs_for(body, grid) == [
+    :moved_after("paragraph", [1, 0, 0]),
+    :moved_after("task", [1, 0]),
+    :split("checklist", [1]),
+  ]
+}
+
+test "an empty block at the cursor is kept, and isn't doubled" {
+  expect pasted("paragraph#1(|)", grid) == "{grid} | paragraph#1"
+}
+
+test "a split goes no further out than it has to" {
+  expect pasted("quote(paragraph('a|b'))", grid) == "quote(paragraph('a') {grid} | paragraph('b'))"
+}
+
+test "text at the ends of a fragment joins the halves" {
+  expect pasted("heading('a|b')", "'1' {grid} '2' {grid} '3'")
+    == "heading('a' '1') {grid} paragraph('2') {grid} heading('3' | 'b')"
+}
+
+test "an empty half is made if the rules need one" {
+  expect pasted("list(item(paragraph('a|') list(item(paragraph('b')))))", grid)
+    == "list(item(paragraph('a'))) {grid} | list(item(paragraph list(item(paragraph('b')))))"
+}
+
+test "a block isn't split if there can't be two of it" {
+  expect paste_under(note_rules(), "note(title('a|b') paragraph)", grid).shown()
+    == "note(title('a' 'x' | 'b') paragraph)"
+}
+
+test "a paste stays inside a sealed block" {
+  expect pasted("table(row(cell(paragraph('a|'))))", grid)
+    == "table(row(cell(paragraph('a') paragraph('x') |)))"
+}
+
+test "a pasted block can complete the second half" {
+  sections = compiled("root r = section+; block section = h p*; block h = text; block p = text;")
+  expect paste_under(sections, "r(section(h('a') | p('b')))", "h('1') h('2')").shown()
+    == "r(section(h('a')) section(h('1')) section(h('2') | p('b')))"
+}
+
+test "a block is split after the fragment if its other children can't follow" {
+  pairs = compiled("root r = pair+; block pair = a | a? b; block a; block b;")
+  expect paste_under(pairs, "r(pair(a | b#old))", "b#new").shown()
+    == "r(pair(a b#new) | pair(b#old))"
+}
+
+test "text that follows a block gets a wrapper, and not a copy of the block that was left" {
+  expect pasted("heading#1('a|')", "{grid} 'b'") == "heading#1('a') {grid} paragraph('b' |)"
 }

@@ -2,11 +2,13 @@
 
 import ./document { Node, Span }
 import ./draft { Draft }
-import ./plan { Placement }
+import ./plan { Placement, Plan }
 import ./rules { Rules }
+import ./search { Move }
 
 // A change that was needed to make a paste fit. A `fragment_path` has the index of each child on
-// the way to a node of the fragment, as it was given.
+// the way to a node of the fragment, as it was given. A `document_path` is the same for a block of
+// the document, as it was before the paste.
 pub type Repair =
   // A new block of this kind was put around the node, and perhaps around some that follow it.
   | wrapped(kind: Text, fragment_path: List<Size>)
@@ -14,10 +16,18 @@ pub type Repair =
   | unwrapped(kind: Text, fragment_path: List<Size>)
   // The text lost a style that isn't allowed where it landed.
   | unstyled(style: Text, fragment_path: List<Size>)
+  // The block was cut in two. Both halves have its attributes.
+  | split(kind: Text, document_path: List<Size>)
+  // The paste began in front of the block that the cursor was at the start of.
+  | moved_before(kind: Text, document_path: List<Size>)
+  // The paste went on behind the block that the cursor was at the end of.
+  | moved_after(kind: Text, document_path: List<Size>)
 
 pub type Assembly {
   pub readonly draft: Draft,
   pub readonly repairs: List<Repair> = [],
+  // The path of the position in the document.
+  origin: List<Size>,
   // The path of the node that's being added, and how many nodes came before it.
   path: List<Size> = [],
   placed: Size = 0,
@@ -27,11 +37,13 @@ pub type Assembly {
 pub fn assemble(
   rules: Rules,
   take opened: Draft,
+  origin: [Size],
   fragment: [Node],
-  placements: [Placement],
+  chosen: Plan,
 ) -> Assembly {
-  var assembly = Assembly { draft: opened }
-  assembly.add_nodes(rules, placements, fragment)
+  var assembly = Assembly { draft: opened, origin }
+  assembly.add_nodes(rules, chosen.placements, fragment)
+  for move in chosen.last_moves { assembly.move_cursor(move) }
   assembly
 }
 
@@ -65,11 +77,32 @@ fn Assembly.add_node(edit self, rules: Rules, placements: [Placement], node: Nod
 }
 
 fn Assembly.make_room(edit self, rules: Rules, placement: Placement) {
-  for _ in 0..placement.closes { @draft.close() }
+  for move in placement.moves { @move_cursor(move) }
   for wrapper in placement.wrappers {
     kind = rules.kinds[wrapper].name
     @draft.open(kind, "")
     @repairs.push(:wrapped(kind, @path))
+  }
+}
+
+fn Assembly.move_cursor(edit self, move: Move) {
+  if @repair_for(move) is some(repair) { @repairs.push(repair) }
+  match move {
+    :close | :step_after => @draft.close()
+    :step_before => @draft.step_before()
+    :split => @draft.split()
+    :enter => @draft.enter()
+  }
+}
+
+fn Assembly.repair_for(self, move: Move) -> Repair? {
+  kind = @draft.innermost().kind
+  depth = @draft.levels.size - 1
+  match move {
+    :close | :enter => none
+    :step_before => :moved_before(kind, @origin[..depth])
+    :step_after => :moved_after(kind, @origin[..depth])
+    :split => :split(kind, @origin[..depth])
   }
 }
 

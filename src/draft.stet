@@ -44,6 +44,35 @@ pub fn Draft.close(edit self) {
   @add(:block(Block { kind: level.kind, attributes: level.attributes, children: level.before }))
 }
 
+// Moves the cursor from the start of a block to just before it.
+pub fn Draft.step_before(edit self) {
+  require @levels.size > 1 and @innermost().before.is_empty()
+
+  level = @levels.remove(@levels.size - 1)
+  @add_after(:block(Block {
+    kind: level.kind,
+    attributes: level.attributes,
+    children: level.after,
+  }))
+}
+
+// Cuts the block in two, and leaves the cursor between the halves.
+pub fn Draft.split(edit self) {
+  require @levels.size > 1
+
+  Level { kind, attributes, before, after } = @levels.remove(@levels.size - 1)
+  @add(:block(Block { kind, attributes, children: before }))
+  @add_after(:block(Block { kind, attributes, children: after }))
+}
+
+// Moves the cursor from just before a block to its start.
+pub fn Draft.enter(edit self) {
+  :block(block) = @levels[@levels.size - 1].after.remove(0) else panic("only a block is entered")
+  @levels.push(level_of(block, [], block.children))
+}
+
+fn Draft.add_after(edit self, take node: Node) { @levels[@levels.size - 1].after.insert(0, node) }
+
 fn levels_to(block: Block, path: [Size], offset: Size) -> List<Level>? {
   children = block.children
   [index, ..] = path else {

@@ -6,6 +6,10 @@ pub data Harm {
   unwraps: Int = 0,
   // Blocks that were in neither the document nor the fragment.
   new_blocks: Int = 0,
+  // The document's blocks that the cursor leaves.
+  exits: Int = 0,
+  // Splits at the very start or end of a block, which copy it where a wrapper might do.
+  edge_splits: Int = 0,
   // The sum of the wrappers' ids, which favors the blocks that the rules mention first.
   wrapper_rank: Int = 0,
 }
@@ -16,6 +20,8 @@ pub fn Harm.plus(self, other: Harm) -> Harm {
   Harm {
     unwraps: @unwraps + other.unwraps,
     new_blocks: @new_blocks + other.new_blocks,
+    exits: @exits + other.exits,
+    edge_splits: @edge_splits + other.edge_splits,
     wrapper_rank: @wrapper_rank + other.wrapper_rank,
   }
 }

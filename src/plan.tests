@@ -4,7 +4,7 @@ import ./notation { compiled, note_rules, read_nodes, read_with_cursor }
 fn planned(rules: Rules, source: Str, fragment: Str) -> Text {
   (root, position) = read_with_cursor(source)
   opened = Draft.at(root, position) else panic("the cursor is in the document")
-  plan_repairs(rules, opened, read_nodes(fragment))
+  plan_repairs(rules, opened, read_nodes(fragment)).placements
     .map(placement => describe(rules, placement))
     .join(" ")
 }

@@ -17,6 +17,8 @@ pub type Frame {
   state: State,
   // For each state, whether the children after the cursor would complete the block from there.
   can_finish: List<Bool>,
+  has_children_before: Bool,
+  has_children_after: Bool,
 }
 
 // The children before the cursor have to obey the rules.
@@ -27,6 +29,8 @@ pub fn Frame.new(rules: Rules, kind: KindId, before: [Node], after: [Node]) -> F
     kind,
     state: content.run(automaton.start, rules.kinds_of(before)) else panic("the document is valid"),
     can_finish: List.filled_by(content.state_count(), state => content.accepts(state, rest)),
+    has_children_before: not before.is_empty(),
+    has_children_after: not after.is_empty(),
   }
 }
 
@@ -35,8 +39,18 @@ pub type Step =
   | keep(Chain)
   // Replaces the next piece with its children.
   | unwrap
-  // Moves the cursor out of the innermost wrapper.
+  | move(Move)
+
+// The cursor first goes out through the document's blocks, and then back into what's left of them.
+pub type Move =
+  // Out of the innermost wrapper.
   | close
+  // Out of one of the document's blocks, from its start or its end, or by cutting it in two.
+  | step_before
+  | step_after
+  | split
+  // Back into a block that it stepped before, or into the second half of one that it split.
+  | enter
 
 pub data Solution { steps: List<Step> = [], harm: Harm = Harm {} }
 
@@ -65,6 +79,11 @@ type Situation {
   state: State,
   // The wrappers that are open inside that frame.
   wrappers: List<OpenBlock> = [],
+  // Whether nothing in the frame is before the cursor.
+  is_at_start: Bool,
+  // The deepest level that the cursor has to go back into, or 0 if there's none.
+  return_level: Size = 0,
+  has_entered: Bool = false,
 }
 
 // A step, and the number of the visit that it's taken from.
@@ -74,7 +93,14 @@ type Edge { step: Step, harm: Harm = Harm {}, next: Situation }
 
 pub fn Search.solve(self) -> Solution fails Stuck {
   level = @frames.size - 1
-  start = Situation { piece: @first, level, state: @frames[level].state }
+  frame = @frames[level]
+  start = Situation {
+    piece: @first,
+    level,
+    state: frame.state,
+    is_at_start: not frame.has_children_before,
+  }
+
   var queue = Heap<Candidate>(), visited = Set<Situation>(), links = List<Link?>()
   var furthest = @first
   queue.push(Candidate { situation: start, harm: Harm {}, link: none }, is_better)
@@ -116,7 +142,10 @@ fn steps_to_last(links: [Link?]) -> List<Step> {
 }
 
 fn Search.is_finished(self, here: Situation) -> Bool {
-  here.piece == @end and here.wrappers.is_empty() and @frames[here.level].can_finish[here.state]
+  here.piece == @end
+    and here.wrappers.is_empty()
+    and here.return_level <= here.level
+    and @frames[here.level].can_finish[here.state]
 }
 
 fn Search.edges_from(self, here: Situation) -> List<Edge> {
@@ -130,7 +159,15 @@ fn Search.edges_from(self, here: Situation) -> List<Edge> {
     offer(edit edges, @unwrap(here))
   }
 
-  offer(edit edges, @close(here))
+  if here.wrappers.is_empty() {
+    offer(edit edges, @step_before(here))
+    offer(edit edges, @step_after(here))
+    offer(edit edges, @split(here))
+    offer(edit edges, @enter(here))
+  } else {
+    offer(edit edges, @close(here))
+  }
+
   edges
 }
 
@@ -151,7 +188,7 @@ fn Search.keep(self, here: Situation, kind: KindId, wrappers: [KindId]) -> Edge?
   parent = here.wrappers.last() else OpenBlock { kind: @frames[here.level].kind, state: here.state }
   state = try @rules.automata[parent.kind].step(parent.state, wrappers.first() else kind)
 
-  var next = Situation { ..here, piece: @pieces[here.piece].end }
+  var next = Situation { ..here, piece: @pieces[here.piece].end, is_at_start: false }
   if edit next.wrappers.last() is some(innermost) {
     innermost.state = state
   } else {
@@ -183,7 +220,73 @@ fn Search.close(self, here: Situation) -> Edge? {
   wrapper = try here.wrappers.last()
   if not @rules.automata[wrapper.kind].is_complete(wrapper.state) { return none }
   Edge {
-    step: :close,
+    step: :move(:close),
     next: Situation { ..here, wrappers: here.wrappers[..here.wrappers.size - 1] },
   }
+}
+
+fn Search.step_before(self, here: Situation) -> Edge? {
+  if not (@can_leave(here) and here.is_at_start) { return none }
+  parent = @frames[here.level - 1]
+  next = Situation {
+    piece: here.piece,
+    level: here.level - 1,
+    state: parent.state,
+    is_at_start: not parent.has_children_before,
+    return_level: max(here.return_level, here.level),
+  }
+
+  Edge { step: :move(:step_before), harm: Harm { exits: 1 }, next }
+}
+
+fn Search.step_after(self, here: Situation) -> Edge? {
+  if not @is_at_end(here) { return none }
+  Edge { step: :move(:step_after), harm: Harm { exits: 1 }, next: try @after_frame(here) }
+}
+
+// An empty second half is only worth making of the innermost block. Its parent may need one, as a
+// list item needs a first paragraph.
+fn Search.split(self, here: Situation) -> Edge? {
+  if @is_at_end(here) and here.level < @frames.size - 1 { return none }
+  var next = try @after_frame(here)
+  next.return_level = max(here.return_level, here.level)
+  harm = Harm { new_blocks: 1, exits: 1, edge_splits: Int(here.is_at_start or @is_at_end(here)) }
+  Edge { step: :move(:split), harm, next }
+}
+
+fn Search.enter(self, here: Situation) -> Edge? {
+  if here.return_level <= here.level { return none }
+
+  // The cursor won't come out again, so this frame has to be complete now.
+  frame = @frames[here.level]
+  state = try @rules.automata[frame.kind].step(here.state, @frames[here.level + 1].kind)
+  if not frame.can_finish[state] { return none }
+
+  next = Situation {
+    piece: here.piece,
+    level: here.level + 1,
+    state: automaton.start,
+    is_at_start: true,
+    return_level: here.return_level,
+    has_entered: true,
+  }
+
+  Edge { step: :move(:enter), next }
+}
+
+// Returns the situation just after the cursor's frame, if the frame can end at the cursor.
+fn Search.after_frame(self, here: Situation) -> Situation? {
+  kind = @frames[here.level].kind
+  if not (@can_leave(here) and @rules.automata[kind].is_complete(here.state)) { return none }
+  parent = @frames[here.level - 1]
+  state = try @rules.automata[parent.kind].step(parent.state, kind)
+  Situation { piece: here.piece, level: here.level - 1, state, is_at_start: false }
+}
+
+fn Search.can_leave(self, here: Situation) -> Bool {
+  here.level > 0 and not here.has_entered and not @rules.kinds[@frames[here.level].kind].is_sealed
+}
+
+fn Search.is_at_end(self, here: Situation) -> Bool {
+  here.return_level <= here.level and not @frames[here.level].has_children_after
 }
