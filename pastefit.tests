@@ -161,3 +161,14 @@ test "a block is split after the fragment if its other children can't follow" {
 test "text that follows a block gets a wrapper, and not a copy of the block that was left" {
   expect pasted("heading#1('a|')", "{grid} 'b'") == "heading#1('a') {grid} paragraph('b' |)"
 }
+
+test "unwrapped blocks keep their own lines where the rules allow it" {
+  headings = "heading('1') heading('2') heading('3')"
+  expect pasted("table(row(cell(paragraph('a|b'))))", headings)
+    == "table(row(cell(paragraph('a' '1') paragraph('2') paragraph('3' | 'b'))))"
+  expect pasted("figure(image caption(|))", headings) == "figure(image caption('1' '2' '3' |))"
+}
+
+test "unwrapping a block in the middle of a line doesn't break the line" {
+  expect pasted("paragraph(|)", "'1' span('2') '3'") == "paragraph('1' '2' '3' |)"
+}

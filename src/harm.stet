@@ -4,6 +4,8 @@
 pub data Harm {
   // Pasted blocks that are replaced with their children.
   unwraps: Int = 0,
+  // Places where the text of two unwrapped blocks runs together.
+  joined_lines: Int = 0,
   // Blocks that were in neither the document nor the fragment.
   new_blocks: Int = 0,
   // The document's blocks that the cursor leaves.
@@ -19,6 +21,7 @@ pub Harm is Ordered
 pub fn Harm.plus(self, other: Harm) -> Harm {
   Harm {
     unwraps: @unwraps + other.unwraps,
+    joined_lines: @joined_lines + other.joined_lines,
     new_blocks: @new_blocks + other.new_blocks,
     exits: @exits + other.exits,
     edge_splits: @edge_splits + other.edge_splits,

@@ -10,24 +10,33 @@ pub data Piece {
   kind: KindId?,
   // The number of the first piece that's after this one and not inside it.
   end: Size,
-  can_unwrap: Bool,
+  can_unwrap: Bool = false,
+  // Whether this is text, and one block ended and the next began since the text before it. A block
+  // that has text on both sides is taken to be part of the line.
+  starts_line: Bool = false,
 }
+
+type Outline { pieces: List<Piece> = [], is_at_new_line: Bool = false }
 
 pub fn pieces_of(rules: Rules, fragment: [Node]) -> List<Piece> {
-  var pieces = List<Piece>()
-  add_pieces(edit pieces, rules, fragment)
-  pieces
+  var outline = Outline {}
+  outline.add(rules, fragment)
+  outline.pieces
 }
 
-fn add_pieces(edit pieces: List<Piece>, rules: Rules, nodes: [Node]) {
-  for node in nodes {
-    number = pieces.size
+fn Outline.add(edit self, rules: Rules, nodes: [Node]) {
+  for index, node in nodes {
+    number = @pieces.size
     kind = rules.kind_of(node)
-    pieces.push(Piece { kind, end: number + 1, can_unwrap: false })
-    if node is :block(block) {
-      add_pieces(edit pieces, rules, block.children)
-      pieces[number].end = pieces.size
-      pieces[number].can_unwrap = not is_leaf(rules, kind, block)
+    @pieces.push(Piece { kind, end: number + 1 })
+    match node {
+      :text(_) => @pieces[number].starts_line = replace(edit @is_at_new_line, false)
+      :block(block) => {
+        if nodes.get(index - 1) is some(:block(_)) { @is_at_new_line = true }
+        @add(rules, block.children)
+        @pieces[number].end = @pieces.size
+        @pieces[number].can_unwrap = not is_leaf(rules, kind, block)
+      }
     }
   }
 }

@@ -7,6 +7,7 @@ import ./document { Node }
 import ./outline { Piece }
 import ./pattern { KindId }
 import ./rules { Rules }
+import ./syntax { text_kind }
 import ./wrapping { Chain }
 import ./harm { Harm }
 
@@ -81,6 +82,8 @@ type Situation {
   wrappers: List<OpenBlock> = [],
   // Whether nothing in the frame is before the cursor.
   is_at_start: Bool,
+  // Whether pasted text is right before the cursor, in the same block.
+  is_after_text: Bool = false,
   // The deepest level that the cursor has to go back into, or 0 if there's none.
   return_level: Size = 0,
   has_entered: Bool = false,
@@ -188,7 +191,13 @@ fn Search.keep(self, here: Situation, kind: KindId, wrappers: [KindId]) -> Edge?
   parent = here.wrappers.last() else OpenBlock { kind: @frames[here.level].kind, state: here.state }
   state = try @rules.automata[parent.kind].step(parent.state, wrappers.first() else kind)
 
-  var next = Situation { ..here, piece: @pieces[here.piece].end, is_at_start: false }
+  var next = Situation {
+    ..here,
+    piece: @pieces[here.piece].end,
+    is_at_start: false,
+    is_after_text: kind == text_kind,
+  }
+
   if edit next.wrappers.last() is some(innermost) {
     innermost.state = state
   } else {
@@ -203,8 +212,17 @@ fn Search.keep(self, here: Situation, kind: KindId, wrappers: [KindId]) -> Edge?
     })
   }
 
-  harm = Harm { new_blocks: wrappers.size, wrapper_rank: wrappers.sum() }
-  Edge { step: :keep(wrappers), harm: harm.plus(interior.harm), next }
+  Edge { step: :keep(wrappers), harm: @harm_of_keeping(here, wrappers).plus(interior.harm), next }
+}
+
+fn Search.harm_of_keeping(self, here: Situation, wrappers: [KindId]) -> Harm {
+  Harm {
+    joined_lines: Int(
+      here.is_after_text and wrappers.is_empty() and @pieces[here.piece].starts_line
+    ),
+    new_blocks: wrappers.size,
+    wrapper_rank: wrappers.sum(),
+  }
 }
 
 fn Search.unwrap(self, here: Situation) -> Edge? {
@@ -221,7 +239,11 @@ fn Search.close(self, here: Situation) -> Edge? {
   if not @rules.automata[wrapper.kind].is_complete(wrapper.state) { return none }
   Edge {
     step: :move(:close),
-    next: Situation { ..here, wrappers: here.wrappers[..here.wrappers.size - 1] },
+    next: Situation {
+      ..here,
+      wrappers: here.wrappers[..here.wrappers.size - 1],
+      is_after_text: false,
+    },
   }
 }
 
