@@ -172,3 +172,13 @@ test "unwrapped blocks keep their own lines where the rules allow it" {
 test "unwrapping a block in the middle of a line doesn't break the line" {
   expect pasted("paragraph(|)", "'1' span('2') '3'") == "paragraph('1' '2' '3' |)"
 }
+
+test "an item that's pasted into a list joins it, and doesn't start a list inside it" {
+  expect pasted("list(item(paragraph('a|b')))", "item(paragraph('x'))")
+    == "list(item(paragraph('a')) item(paragraph('x')) | item(paragraph('b')))"
+}
+
+test "a paragraph between two tasks becomes a task" {
+  expect pasted("checklist(task(paragraph) | task(paragraph))", "paragraph('x')")
+    == "checklist(task(paragraph) task(paragraph('x') |) task(paragraph))"
+}

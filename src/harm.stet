@@ -8,6 +8,8 @@ pub data Harm {
   joined_lines: Int = 0,
   // Blocks that were in neither the document nor the fragment.
   new_blocks: Int = 0,
+  // Wrappers of a kind that the cursor is already inside, such as a new list in a list.
+  nestings: Int = 0,
   // The document's blocks that the cursor leaves.
   exits: Int = 0,
   // Splits at the very start or end of a block, which copy it where a wrapper might do.
@@ -23,6 +25,7 @@ pub fn Harm.plus(self, other: Harm) -> Harm {
     unwraps: @unwraps + other.unwraps,
     joined_lines: @joined_lines + other.joined_lines,
     new_blocks: @new_blocks + other.new_blocks,
+    nestings: @nestings + other.nestings,
     exits: @exits + other.exits,
     edge_splits: @edge_splits + other.edge_splits,
     wrapper_rank: @wrapper_rank + other.wrapper_rank,

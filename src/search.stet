@@ -216,11 +216,13 @@ fn Search.keep(self, here: Situation, kind: KindId, wrappers: [KindId]) -> Edge?
 }
 
 fn Search.harm_of_keeping(self, here: Situation, wrappers: [KindId]) -> Harm {
+  around = @frames[..here.level + 1]
   Harm {
     joined_lines: Int(
       here.is_after_text and wrappers.is_empty() and @pieces[here.piece].starts_line
     ),
     new_blocks: wrappers.size,
+    nestings: wrappers.count(wrapper => around.any(frame => frame.kind == wrapper)),
     wrapper_rank: wrappers.sum(),
   }
 }
