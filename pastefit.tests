@@ -89,7 +89,7 @@ test "a block is unwrapped if it's unknown, or lacks a child that it needs" {
 }
 
 test "a leaf is never dropped" {
-  leaf = each("image", "line_break", "video")
+  leaf = each("image", "image('alt')", "line_break", "video")
   expect pasted("figure(image caption(|))", "'a' {leaf}") fails :no_fit([1])
 }
 
@@ -181,4 +181,9 @@ test "an item that's pasted into a list joins it, and doesn't start a list insid
 test "a paragraph between two tasks becomes a task" {
   expect pasted("checklist(task(paragraph) | task(paragraph))", "paragraph('x')")
     == "checklist(task(paragraph) task(paragraph('x') |) task(paragraph))"
+}
+
+test "a leaf is never split into two copies" {
+  framed = compiled("root r = image (text image)?; block image;")
+  expect paste_under(framed, "r(image(|))", "'a'") fails :no_fit([])
 }

@@ -44,7 +44,7 @@ fn Outline.add(edit self, rules: Rules, nodes: [Node]) {
 // Unwrapping a leaf, such as a picture, would delete it. An empty block of an unknown kind may be
 // one too.
 fn is_leaf(rules: Rules, kind: KindId?, block: Block) -> Bool {
-  block.children.is_empty() and not (kind is some(id) and rules.kinds[id].content is not :empty)
+  if kind is some(id) { rules.kinds[id].content is :empty } else { block.children.is_empty() }
 }
 
 // Returns the index of each child on the way from the top of the fragment to a piece.

@@ -269,9 +269,9 @@ fn Search.step_after(self, here: Situation) -> Edge? {
 }
 
 // An empty second half is only worth making of the innermost block. Its parent may need one, as a
-// list item needs a first paragraph.
+// list item needs a first paragraph. Two empty halves would just be two copies, as of a picture.
 fn Search.split(self, here: Situation) -> Edge? {
-  if @is_at_end(here) and here.level < @frames.size - 1 { return none }
+  if @is_at_end(here) and (here.is_at_start or here.level < @frames.size - 1) { return none }
   var next = try @after_frame(here)
   next.return_level = max(here.return_level, here.level)
   harm = Harm { new_blocks: 1, exits: 1, edge_splits: Int(here.is_at_start or @is_at_end(here)) }

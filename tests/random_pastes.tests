@@ -1,0 +1,216 @@
+// Pastes random fragments at random positions, under the notes' rules and under random ones.
+
+import sim
+import ../pastefit { Pasted, paste }
+import ../src/document { Block, Node, Position, Span, Style }
+import ../src/notation { compiled, note_rules, positions_in }
+import ../src/pattern { KindId, Pattern }
+import ../src/rules { Rules }
+import ../src/syntax { text_kind }
+
+const names: List<Text> = ["a", "b", "c", "d", "leaf", "text"]
+
+fn draw_rules() -> Rules {
+  var source = "styles bold; block leaf; root r = ({draw_content(2)})+;"
+  for name in names[..4] {
+    keyword = if Sim.below(5) == 0 { "sealed" } else { "block" }
+    source.add("{keyword} {name} = {draw_content(2)} [{sim.one_of(["", "bold"])}];")
+  }
+
+  compiled(source)
+}
+
+fn draw_content(depth: Int) -> Text {
+  if depth == 0 or Sim.below(3) == 0 { return sim.one_of(names) + sim.one_of(["", "?", "*", "+"]) }
+  "({draw_content(depth - 1)} {sim.one_of(["", "|"])} {draw_content(depth - 1)}){sim.one_of(["", "+"])}"
+}
+
+// Gives each node that it draws a label of its own, as its text or its attributes.
+type Drawer { schema: read Rules, prefix: Text, count: Int = 0 }
+
+fn Drawer.label(edit self) -> Text {
+  @count += 1
+  "{@prefix}{@count}"
+}
+
+// Returns none if the rules would need more depth.
+fn Drawer.valid_node(edit self, id: KindId, depth: Int) -> Node? {
+  if id == text_kind { return :text(Span { text: @label() }) }
+  if depth == 0 { return none }
+  kind = @schema.kinds[id]
+  children = try @valid_children(kind.content, depth - 1)
+  :block(Block { kind: kind.name, attributes: @label(), children })
+}
+
+fn Drawer.valid_children(edit self, content: Pattern, depth: Int) -> List<Node>? {
+  match content {
+    :empty => []
+    :one(id) => [try @valid_node(id, depth)]
+    :sequence(first, second) =>
+      (try @valid_children(first, depth)) + (try @valid_children(second, depth))
+    :either(left, right) if Sim.below(3) == 0 =>
+      @valid_children(left, depth) else @valid_children(right, depth)
+    :either(left, right) => @valid_children(right, depth) else @valid_children(left, depth)
+    :one_or_more(item) if Sim.below(3) == 0 => @valid_children(:sequence(item, item), depth)
+    :one_or_more(item) => @valid_children(item, depth)
+  }
+}
+
+// Mixes valid blocks with styled text, unknown blocks, and blocks that hold anything at all.
+fn Drawer.fragment(edit self, depth: Int) -> List<Node> {
+  var nodes = List<Node>()
+  for _ in 0..Sim.below(4) {
+    id = Sim.below(@schema.kinds.size)
+    if depth == 0 or Sim.below(4) == 0 {
+      nodes.push(:text(Span { text: @label(), styles: [Style { name: "bold" }] }))
+    } else if Sim.below(2) == 0 and @valid_node(id, 3) is some(node) {
+      nodes.push(node)
+    } else {
+      kind = if id == text_kind { "unknown" } else { @schema.kinds[id].name }
+      nodes.push(:block(Block { kind, attributes: @label(), children: @fragment(depth - 1) }))
+    }
+  }
+
+  nodes
+}
+
+fn all_nodes(nodes: [Node]) -> List<Node> {
+  nodes.flat_map(node => if node is :block(block) {
+    [node] + all_nodes(block.children)
+  } else {
+    [node]
+  })
+}
+
+fn blocks_in(nodes: [Node]) -> List<Block> {
+  all_nodes(nodes).filter_map(node => if node is :block(block) { block } else { none })
+}
+
+fn style_count(nodes: [Node]) -> Int {
+  all_nodes(nodes).sum(node => if node is :text(span) { span.styles.size } else { 0 })
+}
+
+// Returns what a reader sees, which is the text and the leaves.
+fn content_of(nodes: [Node]) -> Text {
+  var seen = ""
+  for node in all_nodes(nodes) {
+    match node {
+      :text(span) => seen.add(span.text)
+      :block(block) if is_leaf(block) => seen.add("<{block.attributes}>")
+      :block(_) => {}
+    }
+  }
+
+  seen
+}
+
+fn is_leaf(block: Block) -> Bool {
+  block.kind is "leaf" | "image" | "line_break"
+    or (block.kind == "unknown" and block.children.is_empty())
+}
+
+fn content_before(block: Block, path: [Size], offset: Size) -> Text {
+  [index, ..] = path else return content_of(block.children[..offset])
+  content_of(block.children[..index]) + match block.children[index] {
+    :text(span) => span.text[..offset]
+    :block(inner) => content_before(inner, path[1..], offset)
+  }
+}
+
+// Returns the blocks that a path goes through.
+fn blocks_around(block: Block, path: [Size]) -> List<Block> {
+  if path.first() is some(index) and block.children[index] is :block(inner) {
+    return [block] + blocks_around(inner, path[1..])
+  }
+
+  [block]
+}
+
+type Trial { schema: Rules, original: Block, position: Position, fragment: List<Node> }
+
+fn draw_trial(schema: Rules) -> Trial? {
+  var existing = Drawer { schema, prefix: "é" }, clipboard = Drawer { schema, prefix: "p" }
+  :block(original) = try existing.valid_node(schema.root, 5) else panic("the root is a block")
+  Trial {
+    schema,
+    original,
+    position: sim.one_of(positions_in(original)),
+    fragment: clipboard.fragment(3),
+  }
+}
+
+fn Trial.expect_content_is_kept(self, outcome: Pasted) {
+  var before = content_before(@original, @position.path, @position.offset)
+
+  // A position inside a leaf is on neither side of it, until a repair chooses one.
+  if outcome.repairs.any(repair => repair is :moved_after(_, path) and path == @position.path) {
+    left = blocks_around(@original, @position.path)[@position.path.size]
+    if is_leaf(left) { before.add(content_of([:block(left)])) }
+  }
+
+  whole = content_of(@original.children)
+  up_to_cursor = before + content_of(@fragment)
+  expect content_of(outcome.document.children) == up_to_cursor + whole[before.size..]
+  expect content_before(outcome.document, outcome.cursor.path, outcome.cursor.offset)
+    == up_to_cursor
+}
+
+// Every block and style that appears or disappears has a repair that says so.
+fn Trial.expect_repairs_add_up(self, outcome: Pasted) {
+  given = @original.children + @fragment
+  holder = Block { kind: "", children: @fragment }
+  var expected = blocks_in(given).map(block => (block.kind, block.attributes))
+  var styles = style_count(given)
+  for repair in outcome.repairs {
+    match repair {
+      :wrapped(kind, _) => expected.push((kind, ""))
+      :unwrapped(kind, path) =>
+        expected.retain(block => block != (kind, blocks_around(holder, path)[path.size].attributes))
+      :split(kind, path) =>
+        expected.push((kind, blocks_around(@original, path)[path.size].attributes))
+      :unstyled(_, _) => styles -= 1
+      :moved_before(_, _) | :moved_after(_, _) => {}
+    }
+  }
+
+  found = blocks_in(outcome.document.children).map(block => (block.kind, block.attributes))
+  expect found.sorted() == expected.sorted()
+  expect style_count(outcome.document.children) == styles
+}
+
+fn Trial.expect_seals_hold(self, outcome: Pasted) {
+  around_cursor = blocks_around(outcome.document, outcome.cursor.path)
+  all_blocks = blocks_in([:block(outcome.document)])
+  for block in blocks_around(@original, @position.path) {
+    if @schema.kinds.any(kind => kind.name == block.kind and kind.is_sealed) {
+      expect around_cursor.any(other => other.attributes == block.attributes)
+      expect all_blocks.count(other => other.attributes == block.attributes) == 1
+    }
+  }
+}
+
+// Returns whether the paste was accepted.
+fn Trial.run(self) -> Bool {
+  outcome = paste(@schema, @original, @position, @fragment) catch :no_fit(_) { return false }
+  expect @schema.find_violation(outcome.document) is none
+  @expect_content_is_kept(outcome)
+  @expect_repairs_add_up(outcome)
+  @expect_seals_hold(outcome)
+  true
+}
+
+test "a paste under random rules keeps everything, and reports what it changed" (_seed: Int) {
+  schema = draw_rules()
+  for _ in 0..5 {
+    if draw_trial(schema) is some(trial) { _ = trial.run() }
+  }
+}
+
+test "wherever a note has text, a fragment without leaves is accepted" (_seed: Int) {
+  schema = note_rules()
+  for _ in 0..5 {
+    trial = draw_trial(schema) else panic("a note needs only two levels")
+    is_in_text = blocks_around(trial.original, trial.position.path).size == trial.position.path.size
+    expect trial.run() or not is_in_text or blocks_in(trial.fragment).any(is_leaf)
+  }
+}
