@@ -1,5 +1,6 @@
 //! The part of a notes server that calls the library. Storage and revisions stay on this side.
 
+use std::time::Duration;
 use stet_pastefit::{paste, stet, Block, Node, Pasted, Position, Refusal, Rules, Span};
 
 pub const NOTE_RULES: &str = include_str!("../notes.rules");
@@ -23,7 +24,9 @@ impl Note {
         position: &Position,
         fragment: &[Node],
     ) -> Result<Pasted, stet::Error<Refusal>> {
-        let pasted = paste(rules, &self.document, position, fragment)?;
+        // A clipboard can hold anything, so one paste only gets a share of the server.
+        let limits = stet::Limits::new().memory(512 << 20).time(Duration::from_secs(10));
+        let pasted = limits.run(|| paste(rules, &self.document, position, fragment))?;
         self.document = pasted.document.clone();
         self.revision += 1;
         Ok(pasted)

@@ -1,5 +1,5 @@
 use notes::{block, outline, paragraph, text, Note, NOTE_RULES};
-use stet_pastefit::{stet, Position, Problem, Refusal, Rules};
+use stet_pastefit::{stet, Position, Problem, Refusal, Repair, Rules};
 
 fn rules() -> Rules {
     Rules::compile(NOTE_RULES).unwrap()
@@ -41,4 +41,47 @@ fn a_mistake_in_the_rules_is_located() {
         panic!("expected an error in the rules");
     };
     assert_eq!(error.to_string(), "line 1, column 13: `pargraph` is never declared");
+}
+
+fn captioned_picture() -> Note {
+    let caption = block("caption", vec![text("ab")]);
+    Note::new("Team", vec![block("figure", vec![block("image", vec![]), caption])])
+}
+
+#[test]
+fn a_picture_in_a_caption_changes_nothing() {
+    let mut note = captioned_picture();
+    let outcome = note.paste(&rules(), &at(&[1, 1, 0], 1), &[text("x"), block("image", vec![])]);
+    let Err(stet::Error::Failed(refusal)) = outcome else { panic!("expected a refusal") };
+    assert_eq!(refusal.to_string(), "there's no place for the fragment's node at [1]");
+    assert_eq!(note, captioned_picture());
+}
+
+#[test]
+fn threads_share_the_rules_as_they_paste_headings_into_captions() {
+    let rules = &rules();
+    std::thread::scope(|scope| {
+        for author in 0..8 {
+            scope.spawn(move || {
+                for round in 0..100 {
+                    let words = format!("{author}.{round}");
+                    let heading = block("heading", vec![text(&words)]);
+                    let mut note = captioned_picture();
+                    let pasted = note.paste(rules, &at(&[1, 1, 0], 1), &[heading]).unwrap();
+                    let repair =
+                        Repair::Unwrapped { kind: "heading".into(), fragment_path: vec![0] };
+                    assert_eq!(pasted.repairs, [repair]);
+                    assert!(outline(&note.document).contains(&format!(r#"("a" "{words}" "b")"#)));
+                }
+            });
+        }
+    });
+}
+
+#[test]
+fn the_demo_prints_what_the_readme_shows() {
+    let output = std::process::Command::new(env!("CARGO_BIN_EXE_notes")).output().unwrap();
+    let printed = String::from_utf8(output.stdout).unwrap();
+    assert!(output.status.success());
+    assert!(include_str!("../../../README.md").contains(&format!("```text\n{printed}```")));
 }

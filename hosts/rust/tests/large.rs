@@ -1,0 +1,99 @@
+//! Pastes at and beyond the sizes that a server would see. `--nocapture` shows the times.
+
+use notes::{block, paragraph, text, Note, NOTE_RULES};
+use std::time::{Duration, Instant};
+use stet_pastefit::{paste, stet, Node, Pasted, Position, Refusal, Rules};
+
+const COUNT: usize = 10_000;
+
+/// Pastes after the first letter of the note's body.
+fn timed(name: &str, body: Vec<Node>, fragment: &[Node]) -> Result<Pasted, stet::Error<Refusal>> {
+    let mut path = vec![1];
+    let mut node = &body[0];
+    while let Node::Block(parent) = node {
+        path.push(0);
+        node = &parent.children[0];
+    }
+
+    let rules = Rules::compile(NOTE_RULES).unwrap();
+    let note = Note::new("Large", body);
+    let start = Instant::now();
+    let outcome = paste(&rules, &note.document, &Position { path, offset: 1 }, fragment);
+    println!("{name}: {:?}", start.elapsed());
+    outcome
+}
+
+fn stop_reason(outcome: Result<Pasted, stet::Error<Refusal>>) -> stet::ErrorKind {
+    let Err(stet::Error::Call(error)) = outcome else { panic!("expected the call to be stopped") };
+    error.kind
+}
+
+fn checklist() -> Node {
+    block("checklist", vec![block("task", vec![paragraph("ab")]); 3])
+}
+
+fn quoted(depth: usize, inner: Node) -> Node {
+    (0..depth).fold(inner, |node, _| block("quote", vec![node]))
+}
+
+fn foreign_lines() -> Vec<Node> {
+    vec![block("div", vec![text("line")]); COUNT]
+}
+
+#[test]
+fn a_heading_in_a_long_note() {
+    let fragment = [block("heading", vec![text("x")])];
+    let pasted = timed("long note", vec![paragraph("ab"); 10 * COUNT], &fragment).unwrap();
+    assert_eq!(pasted.document.children.len(), 10 * COUNT + 3);
+}
+
+#[test]
+fn a_large_table_in_a_checklist() {
+    let row = block("row", vec![block("cell", vec![paragraph("x")]); 10]);
+    let fragment = [block("table", vec![row; COUNT])];
+    let pasted = timed("large table", vec![checklist()], &fragment).unwrap();
+    assert_eq!(pasted.repairs.len(), 3);
+    assert!(pasted.document.children[2] == fragment[0]);
+}
+
+#[test]
+fn many_blocks_that_each_need_repair() {
+    let pasted = timed("many repairs", vec![checklist()], &foreign_lines()).unwrap();
+    assert_eq!(pasted.document.children.len(), COUNT + 1);
+}
+
+#[test]
+fn a_refusal_at_the_very_end() {
+    let mut fragment = vec![paragraph("line"); COUNT];
+    fragment.push(block("video", vec![]));
+    let outcome = timed("late refusal", vec![checklist()], &fragment);
+    let Err(stet::Error::Failed(refusal)) = outcome else { panic!("expected a refusal") };
+    assert_eq!(refusal, Refusal::NoFit { fragment_path: vec![COUNT] });
+}
+
+#[test]
+fn a_deep_fragment_in_a_deep_note() {
+    let pasted = timed("deep", vec![quoted(30, paragraph("ab"))], &[quoted(30, text("x"))]);
+    assert_eq!(pasted.unwrap().repairs.len(), 2);
+}
+
+#[test]
+fn a_server_can_limit_the_time() {
+    let limits = stet::Limits::new().time(Duration::from_millis(200));
+    let body = vec![quoted(60, paragraph("ab"))];
+    let outcome = limits.run(|| timed("stopped", body, &foreign_lines()));
+    assert_eq!(stop_reason(outcome), stet::ErrorKind::TimedOut);
+}
+
+#[test]
+fn a_server_can_limit_the_memory() {
+    let limits = stet::Limits::new().memory(16 << 20);
+    let outcome = limits.run(|| timed("too large", vec![checklist()], &foreign_lines()));
+    assert_eq!(stop_reason(outcome), stet::ErrorKind::TooLarge);
+}
+
+#[test]
+fn absurd_nesting_is_an_error_and_not_a_crash() {
+    let outcome = timed("too deep", vec![checklist()], &[quoted(1_000, text("x"))]);
+    assert_eq!(stop_reason(outcome), stet::ErrorKind::TooDeep);
+}
