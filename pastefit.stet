@@ -33,6 +33,9 @@ Refusal is Shown {
 // Returns a new document with the fragment pasted at the position.
 export fn paste(schema: Rules, original: Block, position: Position, fragment: [Node]) -> Pasted
     fails Refusal {
+  // **Every result obeys the rules.** After repairs, that's checked on each call.
+  claim if succeeds { schema.allow(result.document) }
+
   opened = Draft.at(original, position) else fail :bad_position
   plain = opened.document_with(fragment)
   if schema.find_violation(plain) is none {

@@ -1,6 +1,6 @@
 // Compiles a pattern into a deterministic automaton, which reads a block's children one at a time.
 
-import ./pattern { KindId, Pattern, allows_empty, remainders }
+import ./pattern { KindId, Pattern, allows_empty, matches, matches_any, remainders }
 
 pub type State = Size
 
@@ -9,24 +9,61 @@ pub const start: State = 0
 
 type Row { is_complete: Bool, next: List<State?> }
 
-pub type Automaton { rows: List<Row> }
+// Each state stands for the choices of what may still follow.
+pub type Automaton { rows: List<Row>, states: ProofOnly<List<List<Pattern>>> }
+  claim @rows.size == @states.size
+  claim every state, row in @rows { is_row_for(row, @states[state], @states) }
+
+pub spec fn Automaton.is_for(self, source: Pattern) -> Bool {
+  @states.size > 0 and @states[start] == [source]
+}
+
+spec fn is_row_for(row: Row, choices: [Pattern], states: [List<Pattern>]) -> Bool {
+  row.is_complete == matches_any(choices, [])
+    and every kind in 0..row.next.size { is_step(choices, kind, row.next[kind], states) }
+}
+
+spec fn is_step(choices: [Pattern], kind: Int, next: State?, states: [List<Pattern>]) -> Bool {
+  match next {
+    some(state) => state < states.size and remains_after(choices, kind, states[state])
+    none => remains_after(choices, kind, [])
+  }
+}
+
+// Whether `rest` matches just what the choices allow after a first child of this kind.
+spec fn remains_after(choices: [Pattern], kind: Int, rest: [Pattern]) -> Bool {
+  every kinds: List<KindId> {
+    if kinds.size > 0 and kinds[0] == kind {
+      matches_any(choices, kinds) == matches_any(rest, kinds[1..])
+    }
+  }
+}
 
 // Compiles a pattern for children whose kinds are below `kind_count`.
 pub fn Automaton.new(source: Pattern, kind_count: Size) -> Automaton {
-  // Each state stands for the choices of what may still follow.
+  claim result.is_for(source)
+
   var states: List<List<Pattern>> = [[source]]
   var rows = List<Row>()
   while rows.size < states.size {
+    invariant rows.size <= states.size and states.size > 0 and states[start] == [source]
+    invariant every state, row in rows { is_row_for(row, states[state], states) }
+
     choices = copy states[rows.size]
     rows.push(build_row(choices, kind_count, edit states))
   }
 
-  Automaton { rows }
+  Automaton { rows, states: proof_only(states) }
 }
 
 fn build_row(choices: [Pattern], kind_count: Size, edit states: List<List<Pattern>>) -> Row {
+  claim (old states).is_prefix_of(states) and is_row_for(result, choices, states)
+
   var next = List<State?>()
   for kind in 0..kind_count {
+    invariant (old states).is_prefix_of(states) and next.size == kind
+    invariant every done in 0..kind { is_step(choices, done, next[done], states) }
+
     rest = choices_after(choices, kind)
     next.push(if rest.is_empty() { none } else { find_or_add(edit states, rest) })
   }
@@ -35,15 +72,32 @@ fn build_row(choices: [Pattern], kind_count: Size, edit states: List<List<Patter
 }
 
 fn choices_after(choices: [Pattern], kind: KindId) -> List<Pattern> {
+  claim remains_after(choices, kind, result)
+
   var found = List<Pattern>()
-  for choice in choices {
-    for rest in remainders(choice, kind) { found.push_unique(rest) }
+  for at, choice in choices {
+    invariant remains_after(choices[..at], kind, found)
+
+    add_choices(edit found, remainders(choice, kind))
   }
 
   found
 }
 
+fn add_choices(edit choices: List<Pattern>, more: [Pattern]) {
+  claim every choice: Pattern {
+    choices.has(choice) == ((old choices).has(choice) or more.has(choice))
+  }
+
+  for choice in more { choices.push_unique(choice) }
+}
+
 fn find_or_add(edit states: List<List<Pattern>>, choices: [Pattern]) -> State {
+  claim (old states).is_prefix_of(states) and result < states.size
+  claim every kinds: List<KindId> {
+    matches_any(states[result], kinds) == matches_any(choices, kinds)
+  }
+
   if states.find_where(known => are_same_choices(known, choices)) is some(state) { return state }
   states.push(choices)
   states.size - 1
@@ -63,12 +117,29 @@ pub fn Automaton.is_complete(self, state: State) -> Bool { @rows[state].is_compl
 
 // Returns the state after all of these children, or none if one of them isn't allowed.
 pub fn Automaton.run(self, from: State, kinds: [KindId]) -> State? {
+  claim if from < @rows.size {
+    matches_any(@states[from], kinds)
+      == (result is some(end) and end < @rows.size and @rows[end].is_complete)
+  }
+
   var state = from
-  for kind in kinds { state = try @step(state, kind) }
+  for at, kind in kinds {
+    invariant if from < @rows.size {
+      state < @rows.size
+        and matches_any(@states[from], kinds) == matches_any(@states[state], kinds[at..])
+    }
+
+    state = try @step(state, kind)
+  }
+
   state
 }
 
 // Returns whether a block in this state may end with exactly these children.
 pub fn Automaton.accepts(self, from: State, kinds: [KindId]) -> Bool {
+  claim every source: Pattern {
+    if from == start and @is_for(source) { result == matches(source, kinds) }
+  }
+
   @run(from, kinds) is some(state) and @is_complete(state)
 }

@@ -2,7 +2,7 @@
 
 import ./automaton { Automaton }
 import ./document { Block, Node }
-import ./pattern { KindId }
+import ./pattern { KindId, matches }
 import ./syntax { Declaration, RulesError, text_kind }
 import ./wrapping { Chain, chains_around }
 
@@ -15,6 +15,29 @@ pub type Rules {
   // For each kind, the ways to wrap it.
   pub readonly chains: List<List<Chain>>,
   pub readonly block_ids: Map<Text, KindId>,
+}
+  claim @automata.size == @kinds.size
+  claim every id, kind in @kinds { @automata[id].is_for(kind.content) }
+  claim every name, id in @block_ids { text_kind < id < @kinds.size and @kinds[id].name == name }
+  claim every id, kind in @kinds { id == text_kind or @block_ids.has(kind.name) }
+
+// What it means for a document to obey the rules.
+pub spec fn Rules.allow(self, document: Block) -> Bool {
+  @block_ids.get(document.kind) == @root and @allow_block(document)
+}
+
+spec fn Rules.allow_block(self, block: Block) -> Bool {
+  id = @block_ids.get(block.kind) else return false
+  kind = @kinds.get(id) else return false
+  matches(kind.content, block.children.filter_map(child => @kind_of(child)))
+    and every child in block.children { @allow_child(kind, child) }
+}
+
+spec fn Rules.allow_child(self, parent: Declaration, child: Node) -> Bool {
+  match child {
+    :text(span) => every style in span.styles { parent.styles.has(style.name) }
+    :block(block) => @allow_block(block)
+  }
 }
 
 // A place where a document breaks the rules. `path` has the index of each child on the way from the
@@ -61,6 +84,8 @@ export fn Rules.compile(source: Str) -> Rules fails RulesError {
 
 // Returns a place where the document breaks the rules, or nothing if it obeys them.
 export fn Rules.find_violation(self, document: Block) -> Violation? {
+  claim (result is none) == @allow(document)
+
   if @block_ids.get(document.kind) != @root {
     return Violation { path: [], problem: :wrong_root(document.kind) }
   }
@@ -82,11 +107,13 @@ pub fn Rules.kinds_of(self, nodes: [Node]) -> List<KindId> {
 }
 
 fn Rules.violation_in_block(self, block: Block) -> Violation? {
+  claim (result is none) == @allow_block(block)
+
   id = @block_ids.get(block.kind)
     else return Violation { path: [], problem: :unknown_block(block.kind) }
 
   for index, child in block.children {
-    if @violation_in_child(id, child) is some(found) {
+    if @violation_in_child(@kinds[id], child) is some(found) {
       return Violation { path: [index] + found.path, problem: found.problem }
     }
   }
@@ -96,11 +123,13 @@ fn Rules.violation_in_block(self, block: Block) -> Violation? {
   @explain_mismatch(id, children)
 }
 
-fn Rules.violation_in_child(self, parent: KindId, child: Node) -> Violation? {
+fn Rules.violation_in_child(self, parent: Declaration, child: Node) -> Violation? {
+  claim (result is none) == @allow_child(parent, child)
+
   match child {
     :block(block) => @violation_in_block(block)
     :text(span) => {
-      forbidden = try span.styles.first_where(style => not @kinds[parent].styles.has(style.name))
+      forbidden = try span.styles.first_where(style => not parent.styles.has(style.name))
       Violation { path: [], problem: :forbidden_style(forbidden.name) }
     }
   }
