@@ -1,7 +1,7 @@
 // Fits pasted fragments into documents, under rules about which blocks may contain which.
 
 import ./src/assembly { Repair, assemble }
-import ./src/document { Block, Node, Position }
+import ./src/document { Block, Node, Position, has_position, text_after, text_before, text_of }
 import ./src/draft { Draft }
 import ./src/plan { plan_repairs }
 import ./src/rules { Rules, Violation }
@@ -36,18 +36,32 @@ export fn paste(schema: Rules, original: Block, position: Position, fragment: [N
   // **Every result obeys the rules.** After repairs, that's checked on each call.
   claim if succeeds { schema.allow(result.document) }
 
+  spec up_to_cursor = text_before(original, position.path, position.offset) + text_of(fragment)
+
+  // **All text survives, in order.**
+  claim if succeeds {
+    text_of(result.document.children)
+      == up_to_cursor + text_after(original, position.path, position.offset)
+  }
+
+  // **The cursor is a real position, right after the pasted text.**
+  claim if succeeds {
+    has_position(result.document, result.cursor.path, result.cursor.offset)
+      and text_before(result.document, result.cursor.path, result.cursor.offset) == up_to_cursor
+  }
+
   opened = Draft.at(original, position) else fail :bad_position
-  plain = opened.document_with(fragment)
+  (plain, after_fragment) = opened.finish(fragment)
   if schema.find_violation(plain) is none {
-    return Pasted { document: plain, repairs: [], cursor: opened.cursor_after(fragment) }
+    return Pasted { document: plain, repairs: [], cursor: after_fragment }
   }
 
   if schema.find_violation(original) is some(violation) { fail :invalid_document(violation) }
   chosen = plan_repairs(schema, opened, fragment) catch e { fail :no_fit(e.path) }
   repaired = assemble(schema, opened, position.path, fragment, chosen)
-  fitted = repaired.draft.document_with([])
+  (fitted, cursor) = repaired.draft.finish([])
 
   // The search isn't trusted, so a bug in it aborts the call and can't spoil a note.
   if schema.find_violation(fitted) is not none { panic("a repair broke the rules") }
-  Pasted { document: fitted, repairs: repaired.repairs, cursor: repaired.draft.cursor_after([]) }
+  Pasted { document: fitted, repairs: repaired.repairs, cursor }
 }

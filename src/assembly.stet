@@ -1,6 +1,6 @@
 // Carries out a plan, and records the repairs that it makes.
 
-import ./document { Node, Span }
+import ./document { Node, Span, text_in, text_of }
 import ./draft { Draft }
 import ./plan { Placement, Plan }
 import ./rules { Rules }
@@ -41,6 +41,8 @@ pub fn assemble(
   fragment: [Node],
   chosen: Plan,
 ) -> Assembly {
+  claim result.draft.extends(opened, text_of(fragment))
+
   var assembly = Assembly { draft: opened, origin }
   assembly.add_nodes(rules, chosen.placements, fragment)
   for move in chosen.last_moves { assembly.move_cursor(move) }
@@ -48,6 +50,8 @@ pub fn assemble(
 }
 
 fn Assembly.add_nodes(edit self, rules: Rules, placements: [Placement], nodes: [Node]) {
+  claim @draft.extends(old @draft, text_of(nodes))
+
   for index, node in nodes {
     @path.push(index)
     @add_node(rules, placements, node)
@@ -56,6 +60,8 @@ fn Assembly.add_nodes(edit self, rules: Rules, placements: [Placement], nodes: [
 }
 
 fn Assembly.add_node(edit self, rules: Rules, placements: [Placement], node: Node) {
+  claim @draft.extends(old @draft, text_in(node))
+
   placement = placements[@placed]
   @placed += 1
   @make_room(rules, placement)
@@ -77,6 +83,8 @@ fn Assembly.add_node(edit self, rules: Rules, placements: [Placement], node: Nod
 }
 
 fn Assembly.make_room(edit self, rules: Rules, placement: Placement) {
+  claim @draft.extends(old @draft, [])
+
   for move in placement.moves { @move_cursor(move) }
   for wrapper in placement.wrappers {
     kind = rules.kinds[wrapper].name
@@ -86,6 +94,8 @@ fn Assembly.make_room(edit self, rules: Rules, placement: Placement) {
 }
 
 fn Assembly.move_cursor(edit self, move: Move) {
+  claim @draft.extends(old @draft, [])
+
   if @repair_for(move) is some(repair) { @repairs.push(repair) }
   match move {
     :close | :step_after => @draft.close()
@@ -107,6 +117,8 @@ fn Assembly.repair_for(self, move: Move) -> Repair? {
 }
 
 fn Assembly.add_span(edit self, rules: Rules, span: Span) {
+  claim @draft.extends(old @draft, span.text.bytes)
+
   parent = rules.block_ids.get(@draft.innermost().kind) else panic("unknown blocks are unwrapped")
   var kept = Span { text: span.text }
   for style in span.styles {

@@ -20,3 +20,45 @@ pub type Node = text(Span) | block(Block)
 // If that's a block, `offset` counts its children before the cursor. If it's text, `offset` counts
 // its UTF-8 bytes before the cursor.
 pub data Position { path: List<Size>, offset: Size }
+
+// All the text in these nodes, in reading order.
+pub spec fn text_of(nodes: [Node]) -> [u8] { nodes.flat_map(node => text_in(node)) }
+
+pub spec fn text_in(node: Node) -> [u8] {
+  match node {
+    :text(span) => span.text.bytes
+    :block(block) => text_of(block.children)
+  }
+}
+
+pub spec fn has_position(block: Block, path: [Size], offset: Int) -> Bool {
+  index = path.first() else return 0 <= offset <= block.children.size
+  match block.children.get(index) {
+    some(:text(span)) =>
+      path.size == 1 and 0 <= offset <= span.text.size and span.text.is_boundary(offset)
+    some(:block(child)) => has_position(child, path[1..], offset)
+    none => false
+  }
+}
+
+pub spec fn text_before(block: Block, path: [Size], offset: Int) -> [u8] {
+  if not has_position(block, path, offset) { return [] }
+  index = path.first() else return text_of(block.children[..offset])
+  match block.children[index] {
+    :text(span) => text_of(block.children[..index]) + span.text.bytes[..offset]
+    :block(child) => text_of(block.children[..index]) + text_before(child, path[1..], offset)
+  }
+}
+
+pub spec fn text_after(block: Block, path: [Size], offset: Int) -> [u8] {
+  claim if has_position(block, path, offset) {
+    text_before(block, path, offset) + result == text_of(block.children)
+  }
+
+  if not has_position(block, path, offset) { return [] }
+  index = path.first() else return text_of(block.children[offset..])
+  match block.children[index] {
+    :text(span) => span.text.bytes[offset..] + text_of(block.children[index + 1..])
+    :block(child) => text_after(child, path[1..], offset) + text_of(block.children[index + 1..])
+  }
+}

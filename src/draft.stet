@@ -1,6 +1,8 @@
 // A document that's held open at a cursor, so that nodes can be added there.
 
-import ./document { Block, Node, Position, Span }
+import ./document {
+  Block, Node, Position, Span, has_position, text_after, text_before, text_in, text_of,
+}
 
 // A block that the cursor is inside. The child that holds the cursor, if any, is in neither list.
 pub data Level { kind: Text, attributes: Text, before: List<Node>, after: List<Node> }
@@ -8,37 +10,76 @@ pub data Level { kind: Text, attributes: Text, before: List<Node>, after: List<N
 // The levels go from the root to the block that the cursor is directly in.
 pub type Draft { pub readonly levels: List<Level> } where levels.size > 0
 
+// The text before and after the cursor.
+pub spec fn Draft.head(self) -> [u8] { head_of(@levels) }
+pub spec fn Draft.tail(self) -> [u8] { tail_of(@levels) }
+
+// Whether this has the text of an earlier draft, with `added` just before the cursor.
+pub spec fn Draft.extends(self, earlier: Draft, added: [u8]) -> Bool {
+  @head() == earlier.head() + added and @tail() == earlier.tail()
+}
+
+spec fn head_of(levels: [Level]) -> [u8] { levels.flat_map(level => text_of(level.before)) }
+
+spec fn tail_of(levels: [Level]) -> [u8] {
+  innermost = levels.last() else return []
+  text_of(innermost.after) + tail_of(levels[..levels.size - 1])
+}
+
+proof fn tail_ends_with_outermost(levels: [Level]) {
+  require levels.size > 0
+  claim tail_of(levels) == tail_of(levels[1..]) + text_of(levels[0].after)
+
+  if levels.size > 1 { tail_ends_with_outermost(levels[..levels.size - 1]) }
+}
+
 // Opens a copy of the document, or returns none if it has no such position.
 pub fn Draft.at(root: Block, position: Position) -> Draft? {
+  claim (result is not none) == has_position(root, position.path, position.offset)
+  claim if result is some(opened) {
+    opened.head() == text_before(root, position.path, position.offset)
+      and opened.tail() == text_after(root, position.path, position.offset)
+  }
+
   Draft { levels: try levels_to(root, position.path, position.offset) }
 }
 
-// Returns the document, with `middle` where the cursor is.
-pub fn Draft.document_with(self, middle: [Node]) -> Block { join(@levels, middle) }
+// Returns the document with `middle` where the cursor is, and the position just after that.
+pub fn Draft.finish(self, middle: [Node]) -> (Block, Position) {
+  claim has_position(result.0, result.1.path, result.1.offset)
+  claim text_before(result.0, result.1.path, result.1.offset) == @head() + text_of(middle)
+  claim text_after(result.0, result.1.path, result.1.offset) == @tail()
 
-// Returns the position just after `middle` in that document.
-pub fn Draft.cursor_after(self, middle: [Node]) -> Position {
   depth = @levels.size - 1
-  Position {
+  cursor = Position {
     path: @levels[..depth].map(level => level.before.size),
     offset: @levels[depth].before.size + middle.size,
   }
+
+  (join(@levels, middle), cursor)
 }
 
 // Returns the block that the cursor is directly in.
 pub fn Draft.innermost(self) -> read Level { @levels[@levels.size - 1] }
 
 // Adds a node just before the cursor.
-pub fn Draft.add(edit self, take node: Node) { @levels[@levels.size - 1].before.push(node) }
+pub fn Draft.add(edit self, take node: Node) {
+  claim @extends(old self, text_in(node))
+
+  @levels[@levels.size - 1].before.push(node)
+}
 
 // Adds an empty block, and moves the cursor into it.
 pub fn Draft.open(edit self, kind: Str, attributes: Str) {
+  claim @extends(old self, [])
+
   @levels.push(Level { kind, attributes, before: [], after: [] })
 }
 
 // Moves the cursor from the end of a block to just after it.
 pub fn Draft.close(edit self) {
   require @levels.size > 1 and @innermost().after.is_empty()
+  claim @extends(old self, [])
 
   level = @levels.remove(@levels.size - 1)
   @add(:block(Block { kind: level.kind, attributes: level.attributes, children: level.before }))
@@ -47,6 +88,7 @@ pub fn Draft.close(edit self) {
 // Moves the cursor from the start of a block to just before it.
 pub fn Draft.step_before(edit self) {
   require @levels.size > 1 and @innermost().before.is_empty()
+  claim @extends(old self, [])
 
   level = @levels.remove(@levels.size - 1)
   @add_after(:block(Block {
@@ -59,6 +101,7 @@ pub fn Draft.step_before(edit self) {
 // Cuts the block in two, and leaves the cursor between the halves.
 pub fn Draft.split(edit self) {
   require @levels.size > 1
+  claim @extends(old self, [])
 
   Level { kind, attributes, before, after } = @levels.remove(@levels.size - 1)
   @add(:block(Block { kind, attributes, children: before }))
@@ -67,13 +110,23 @@ pub fn Draft.split(edit self) {
 
 // Moves the cursor from just before a block to its start.
 pub fn Draft.enter(edit self) {
+  claim @extends(old self, [])
+
   :block(block) = @levels[@levels.size - 1].after.remove(0) else panic("only a block is entered")
   @levels.push(level_of(block, [], block.children))
 }
 
-fn Draft.add_after(edit self, take node: Node) { @levels[@levels.size - 1].after.insert(0, node) }
+fn Draft.add_after(edit self, take node: Node) {
+  claim @head() == (old self).head() and @tail() == text_in(node) + (old self).tail()
+
+  @levels[@levels.size - 1].after.insert(0, node)
+}
 
 fn levels_to(block: Block, path: [Size], offset: Size) -> List<Level>? {
+  claim (result is not none) == has_position(block, path, offset)
+  claim if result is some(levels) { head_of(levels) == text_before(block, path, offset) }
+  claim if result is some(levels) { tail_of(levels) == text_after(block, path, offset) }
+
   children = block.children
   [index, ..] = path else {
     if offset > children.size { return none }
@@ -84,6 +137,7 @@ fn levels_to(block: Block, path: [Size], offset: Size) -> List<Level>? {
     :block(child) => {
       var levels = try levels_to(child, path[1..], offset)
       levels.insert(0, level_of(block, children[..index], children[index + 1..]))
+      proof tail_ends_with_outermost(levels)
       levels
     }
     :text(span) => {
@@ -110,6 +164,18 @@ fn divide(span: Span, offset: Size) -> (List<Node>, List<Node>)? {
 
 fn join(levels: [Level], middle: [Node]) -> Block {
   require levels.size > 0
+  spec path = levels[..levels.size - 1].map(level => level.before.size)
+  spec offset = levels[levels.size - 1].before.size + middle.size
+
+  claim has_position(result, path, offset)
+  claim text_before(result, path, offset) == head_of(levels) + text_of(middle)
+  claim text_after(result, path, offset) == tail_of(levels)
+
+  proof tail_ends_with_outermost(levels)
+  prove head_of(levels) == text_of(levels[0].before) + head_of(levels[1..])
+  prove if levels.size > 1 {
+    path[1..] == levels[1..][..levels.size - 2].map(level => level.before.size)
+  }
 
   level = levels[0]
   var children = copy level.before
@@ -120,5 +186,7 @@ fn join(levels: [Level], middle: [Node]) -> Block {
   }
 
   children.extend(level.after)
+  prove children[..level.before.size] == level.before
+  prove if levels.size == 1 { children[..offset] == level.before + middle }
   Block { kind: level.kind, attributes: level.attributes, children }
 }
