@@ -1,7 +1,9 @@
 // Fits pasted fragments into documents, under rules about which blocks may contain which.
 
 import ./src/assembly { Repair, assemble }
-import ./src/document { Block, Node, Position, has_position, text_after, text_before, text_of }
+import ./src/document {
+  Block, Node, Position, has_position, is_insertion, text_after, text_before, text_of,
+}
 import ./src/draft { Draft }
 import ./src/plan { plan_repairs }
 import ./src/rules { Rules, Violation }
@@ -49,6 +51,18 @@ export fn paste(schema: Rules, original: Block, position: Position, fragment: [N
     has_position(result.document, result.cursor.path, result.cursor.offset)
       and text_before(result.document, result.cursor.path, result.cursor.offset) == up_to_cursor
   }
+
+  // **A fragment that already fits is inserted as it is.**
+  claim every inserted: Block {
+    if is_insertion(inserted, original, position.path, position.offset, fragment)
+        and schema.allow(inserted) {
+      succeeds and result.document == inserted and result.repairs.is_empty()
+    }
+  }
+
+  // A position or a document is only blamed if it's at fault.
+  claim (fails :bad_position) == not has_position(original, position.path, position.offset)
+  claim if fails :invalid_document(_) { not schema.allow(original) }
 
   opened = Draft.at(original, position) else fail :bad_position
   (plain, after_fragment) = opened.finish(fragment)

@@ -21,6 +21,20 @@ pub type Node = text(Span) | block(Block)
 // its UTF-8 bytes before the cursor.
 pub data Position { path: List<Size>, offset: Size }
 
+// Returns the parts of a span before and after an offset, without making an empty one. Returns none
+// if the offset is past the end, or inside a character.
+pub fn divide(span: Span, offset: Size) -> (List<Node>, List<Node>)? {
+  claim if result is some((head, tail)) {
+    every node in head + tail { node is :text(part) and part.styles == span.styles }
+  }
+
+  if offset == 0 { return ([], [:text(span)]) }
+  if offset == span.text.size { return ([:text(span)], []) }
+  head = Span { ..span, text: try span.text.slice(0, offset) }
+  tail = Span { ..span, text: try span.text.slice(offset, span.text.size) }
+  ([:text(head)], [:text(tail)])
+}
+
 // All the text in these nodes, in reading order.
 pub spec fn text_of(nodes: [Node]) -> [u8] { nodes.flat_map(node => text_in(node)) }
 
@@ -60,5 +74,28 @@ pub spec fn text_after(block: Block, path: [Size], offset: Int) -> [u8] {
   match block.children[index] {
     :text(span) => span.text.bytes[offset..] + text_of(block.children[index + 1..])
     :block(child) => text_after(child, path[1..], offset) + text_of(block.children[index + 1..])
+  }
+}
+
+// Whether `pasted` is `block` with the fragment at the position, and no other change.
+pub spec fn is_insertion(
+  pasted: Block,
+  block: Block,
+  path: [Size],
+  offset: Size,
+  fragment: [Node],
+) -> Bool {
+  if not has_position(block, path, offset) { return false }
+  if pasted.kind != block.kind or pasted.attributes != block.attributes { return false }
+
+  children = block.children
+  index =
+    path.first() else return pasted.children == children[..offset] + fragment + children[offset..]
+  match children[index] {
+    :text(span) => divide(span, offset) is some((head, tail))
+      and pasted.children == children[..index] + head + fragment + tail + children[index + 1..]
+    :block(child) => pasted.children.get(index) is some(:block(changed))
+      and pasted.children == children[..index] + [pasted.children[index]] + children[index + 1..]
+      and is_insertion(changed, child, path[1..], offset, fragment)
   }
 }

@@ -1,7 +1,8 @@
 // A document that's held open at a cursor, so that nodes can be added there.
 
 import ./document {
-  Block, Node, Position, Span, has_position, text_after, text_before, text_in, text_of,
+  Block, Node, Position, divide, has_position, is_insertion, text_after, text_before, text_in,
+  text_of,
 }
 
 // A block that the cursor is inside. The child that holds the cursor, if any, is in neither list.
@@ -26,6 +27,18 @@ spec fn tail_of(levels: [Level]) -> [u8] {
   text_of(innermost.after) + tail_of(levels[..levels.size - 1])
 }
 
+// Whether `block` is what the levels make, with `middle` at the cursor.
+pub spec fn is_joined(block: Block, levels: [Level], middle: [Node]) -> Bool {
+  level = levels.first() else return false
+  if block.kind != level.kind or block.attributes != level.attributes { return false }
+  if levels.size == 1 { return block.children == level.before + middle + level.after }
+
+  index = level.before.size
+  block.children.get(index) is some(:block(inner))
+    and block.children == level.before + [block.children[index]] + level.after
+    and is_joined(inner, levels[1..], middle)
+}
+
 proof fn tail_ends_with_outermost(levels: [Level]) {
   require levels.size > 0
   claim tail_of(levels) == tail_of(levels[1..]) + text_of(levels[0].after)
@@ -41,6 +54,15 @@ pub fn Draft.at(root: Block, position: Position) -> Draft? {
       and opened.tail() == text_after(root, position.path, position.offset)
   }
 
+  claim if result is some(opened) {
+    every pasted: Block {
+      every fragment: List<Node> {
+        is_joined(pasted, opened.levels, fragment)
+          == is_insertion(pasted, root, position.path, position.offset, fragment)
+      }
+    }
+  }
+
   Draft { levels: try levels_to(root, position.path, position.offset) }
 }
 
@@ -49,6 +71,7 @@ pub fn Draft.finish(self, middle: [Node]) -> (Block, Position) {
   claim has_position(result.0, result.1.path, result.1.offset)
   claim text_before(result.0, result.1.path, result.1.offset) == @head() + text_of(middle)
   claim text_after(result.0, result.1.path, result.1.offset) == @tail()
+  claim every block: Block { is_joined(block, @levels, middle) == (block == result.0) }
 
   depth = @levels.size - 1
   cursor = Position {
@@ -126,6 +149,13 @@ fn levels_to(block: Block, path: [Size], offset: Size) -> List<Level>? {
   claim (result is not none) == has_position(block, path, offset)
   claim if result is some(levels) { head_of(levels) == text_before(block, path, offset) }
   claim if result is some(levels) { tail_of(levels) == text_after(block, path, offset) }
+  claim if result is some(levels) {
+    levels.size > 0 and every pasted: Block {
+      every fragment: List<Node> {
+        is_joined(pasted, levels, fragment) == is_insertion(pasted, block, path, offset, fragment)
+      }
+    }
+  }
 
   children = block.children
   [index, ..] = path else {
@@ -152,16 +182,6 @@ fn level_of(block: Block, take before: List<Node>, take after: List<Node>) -> Le
   Level { kind: block.kind, attributes: block.attributes, before, after }
 }
 
-// Returns the parts of a span before and after an offset, without making an empty one. Returns none
-// if the offset is past the end, or inside a character.
-fn divide(span: Span, offset: Size) -> (List<Node>, List<Node>)? {
-  if offset == 0 { return ([], [:text(span)]) }
-  if offset == span.text.size { return ([:text(span)], []) }
-  head = Span { ..span, text: try span.text.slice(0, offset) }
-  tail = Span { ..span, text: try span.text.slice(offset, span.text.size) }
-  ([:text(head)], [:text(tail)])
-}
-
 fn join(levels: [Level], middle: [Node]) -> Block {
   require levels.size > 0
   spec path = levels[..levels.size - 1].map(level => level.before.size)
@@ -170,6 +190,10 @@ fn join(levels: [Level], middle: [Node]) -> Block {
   claim has_position(result, path, offset)
   claim text_before(result, path, offset) == head_of(levels) + text_of(middle)
   claim text_after(result, path, offset) == tail_of(levels)
+  claim is_joined(result, levels, middle)
+  claim every block: Block {
+    if is_joined(block, levels, middle) { block == result }
+  }
 
   proof tail_ends_with_outermost(levels)
   prove head_of(levels) == text_of(levels[0].before) + head_of(levels[1..])
