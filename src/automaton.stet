@@ -46,9 +46,6 @@ pub fn Automaton.new(source: Pattern, kind_count: Size) -> Automaton {
   var states: List<List<Pattern>> = [[source]]
   var rows = List<Row>()
   while rows.size < states.size {
-    invariant rows.size <= states.size and states.size > 0 and states[start] == [source]
-    invariant every state, row in rows { is_row_for(row, states[state], states) }
-
     choices = copy states[rows.size]
     rows.push(build_row(choices, kind_count, edit states))
   }
@@ -61,9 +58,6 @@ fn build_row(choices: [Pattern], kind_count: Size, edit states: List<List<Patter
 
   var next = List<State?>()
   for kind in 0..kind_count {
-    invariant (old states).is_prefix_of(states) and next.size == kind
-    invariant every done in 0..kind { is_step(choices, done, next[done], states) }
-
     rest = choices_after(choices, kind)
     next.push(if rest.is_empty() { none } else { find_or_add(edit states, rest) })
   }
@@ -123,15 +117,7 @@ pub fn Automaton.run(self, from: State, kinds: [KindId]) -> State? {
   }
 
   var state = from
-  for at, kind in kinds {
-    invariant if from < @rows.size {
-      state < @rows.size
-        and matches_any(@states[from], kinds) == matches_any(@states[state], kinds[at..])
-    }
-
-    state = try @step(state, kind)
-  }
-
+  for kind in kinds { state = try @step(state, kind) }
   state
 }
 

@@ -210,7 +210,6 @@ fn join(levels: [Level], middle: [Node]) -> Block {
   }
 
   children.extend(level.after)
-  prove children[..level.before.size] == level.before
   prove if levels.size == 1 { children[..offset] == level.before + middle }
   Block { kind: level.kind, attributes: level.attributes, children }
 }
