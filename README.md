@@ -4,8 +4,10 @@ A library for a Rust notes server. It compiles rules about which document blocks
 
 ## Try it
 
-    stet build --lib rust pastefit.stet --cancelable -o dist/rust
-    cargo run --quiet --manifest-path hosts/rust/Cargo.toml
+```sh
+stet build --lib rust pastefit.stet --cancelable -o dist/rust
+cargo run --quiet --manifest-path hosts/rust/Cargo.toml
+```
 
 That pastes a table at the end of a checklist's first task:
 
@@ -19,3 +21,83 @@ MovedAfter { kind: "task", document_path: [1, 0] }
 Split { kind: "checklist", document_path: [1] }
 Position { path: [], offset: 3 }
 ```
+
+## Call it
+
+Add `stet_pastefit = { path = "dist/rust" }` to your dependencies.
+
+```rust
+use stet_pastefit::{paste, Block, Node, Position, Repair, Rules, Span};
+
+fn main() -> Result<(), Box<dyn std::error::Error>> {
+    let rules = Rules::compile("root note = paragraph*; block paragraph = text*;")?;
+    let note = Block::with_defaults("note".into(), vec![]);
+    let fragment = [Node::Text(Span::with_defaults("Hello".into()))];
+
+    let pasted = paste(&rules, &note, &Position { path: vec![], offset: 0 }, &fragment)?;
+    assert_eq!(pasted.repairs, [Repair::Wrapped { kind: "paragraph".into(), fragment_path: vec![0] }]);
+    assert_eq!(pasted.cursor, Position { path: vec![0], offset: 1 });
+    assert_eq!(rules.find_violation(&pasted.document)?, None);
+    Ok(())
+}
+```
+
+- A position is a path of child indexes, and an offset. In a block that counts children, and in text it counts **UTF-8 bytes**.
+- Blocks and styles have `attributes`, a string of yours that's carried along and never read.
+- A refusal is `BadPosition`, `InvalidDocument` or `NoFit`. The last two say where.
+- Compile the rules once. Threads can share them.
+
+## Write rules
+
+```text
+styles bold italic link;                  # Declare styles and groups before you use them.
+group flow = paragraph | figure;
+
+root note = title flow+;                  # The outermost block.
+block title = text*;
+block paragraph = text* [bold italic link];   # The styles that its own text may have.
+sealed figure = image caption?;           # A paste never splits or leaves a sealed block.
+sealed caption = text* [italic];
+block image;                              # A leaf, which has no children.
+```
+
+Children are a pattern of names, with `|`, `?`, `*`, `+` and parentheses. `text` is one or more spans. hosts/rust/notes.rules has checklists and tables too.
+
+## How repairs are chosen
+
+The library searches for the repairs that do the least harm. Each line here only decides a tie in those above it.
+
+1. Unwrap the fewest pasted blocks.
+2. Run the fewest lines of text together.
+3. Add the fewest blocks, by wrapping or by splitting.
+4. Avoid nesting, such as a new list inside a list.
+5. Stay closest to the cursor.
+6. Avoid splitting a block at its very start or end.
+7. Wrap in the blocks that the rules mention first.
+
+Styles that aren't allowed where their text lands are then removed. Every repair is reported.
+
+## What's proved
+
+These hold for any rules, document, position and fragment, in each call that returns. The claims are on `paste`, in pastefit.stet.
+
+- The result's text is exactly the text before the position, then the pasted text, then the rest.
+- The new cursor is a real position, with just the first two of those before it.
+- If inserting the fragment as it is obeys the rules, that's the result, with no repairs.
+- `find_violation` finds nothing exactly when a document obeys the rules, by the meaning of their patterns. That covers compiling the patterns.
+- A position or a document is only blamed if it's at fault.
+
+**Checked on every call:** that a repaired document obeys the rules. It's proved that no result skips that check. If a bug made it fail, the call would end with `Aborted`.
+
+**Only tested,** by examples and by random pastes under random rules: reading the rules' text; that repairs are found, and which; that the list of repairs is accurate; that leaves, attributes and allowed styles survive repairs; that a paste stays inside a sealed block; the places that errors name; and the Rust caller.
+
+## Size
+
+| A paste of | Time | The process's peak memory |
+|-|-|-|
+| a heading, into a note of 100,000 paragraphs | 0.1 s | 100 MB |
+| a table of 100,000 cells, into a checklist | 0.7 s | 240 MB |
+| 10,000 blocks that each need repair, into a checklist | 0.8 s | 120 MB |
+| 10,000 blocks, into a checklist, refused at the last | 1.6 s | 170 MB |
+
+A repair's cost grows with the fragment's size times the cursor's depth. The library sets no limit on time or memory, so a server should set its own with `stet::Limits`, as hosts/rust/src/lib.rs does. Use those too if you compile rules that you didn't write, since a contrived pattern can take exponential time. Blocks nested more than about 85 deep are an error, unless you raise `Limits::depth`.

@@ -3,6 +3,11 @@
 use std::time::Duration;
 use stet_pastefit::{paste, stet, Block, Node, Pasted, Position, Refusal, Rules, Span};
 
+/// Runs the README's example as a test.
+#[cfg(doctest)]
+#[doc = include_str!("../../../README.md")]
+struct Readme;
+
 pub const NOTE_RULES: &str = include_str!("../notes.rules");
 
 #[derive(Clone, Debug, PartialEq)]
