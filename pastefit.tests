@@ -187,3 +187,10 @@ test "a leaf is never split into two copies" {
   framed = compiled("root r = image (text image)?; block image;")
   expect paste_under(framed, "r(image(|))", "'a'") fails :no_fit([])
 }
+
+const tea = "table(row(cell(paragraph('Tea')) cell#e cell(paragraph('4'))))"
+
+test "a blank cell keeps its column" {
+  expect pasted("paragraph('x') |", tea)
+    == "paragraph('x') table(row(cell(paragraph('Tea')) cell#e(paragraph) cell(paragraph('4')))) |"
+}
