@@ -3,7 +3,7 @@
 import sim
 import ../pastefit { Pasted, paste }
 import ../src/document { Block, Node, Position, Span, Style }
-import ../src/notation { compiled, note_rules, positions_in }
+import ../src/notation { compiled, note_rules, positions_in, read_nodes, show }
 import ../src/pattern { KindId, Pattern }
 import ../src/rules { Rules }
 import ../src/syntax { text_kind }
@@ -213,4 +213,56 @@ test "wherever a note has text, a fragment without leaves is accepted" (_seed: I
     is_in_text = blocks_around(trial.original, trial.position.path).size == trial.position.path.size
     expect trial.run() or not is_in_text or blocks_in(trial.fragment).any(is_leaf)
   }
+}
+
+fn draw_sound(schema: Rules, kind: Str, prefix: Str, depth: Int) -> Block {
+  var drawer = Drawer { schema, prefix }
+  id = schema.block_ids.get(kind) else panic("the rules have no {kind}")
+  some(:block(block)) = drawer.valid_node(id, depth) else panic("a {kind} needs more depth")
+  block
+}
+
+// Draws a note, with the cursor in some text that's outside its title, tables and figures.
+fn draw_trial_in_text(schema: Rules, block: Block, depth: Int) -> Trial {
+  loop {
+    original = draw_sound(schema, "note", "é", depth)
+    positions = positions_in(original).filter(position => {
+      around = blocks_around(original, position.path)
+      around.size == position.path.size
+        and not around.any(outer => outer.kind is "title" | "table" | "figure")
+    })
+
+    if positions.is_empty() { continue }
+    return Trial { schema, original, position: sim.one_of(positions), fragment: [:block(block)] }
+  }
+}
+
+fn Trial.expect_arrival_of(self, wanted: Block) {
+  outcome = paste(@schema, @original, @position, @fragment)
+  found =
+    blocks_in(outcome.document.children).filter(block => block.attributes == wanted.attributes)
+  expect found.map(block => show(block)) == [show(wanted)]
+  expect @run()
+}
+
+// Returns the block with other children in the cells that have these labels.
+fn with_cells(block: Block, labels: [Text], children: [Node]) -> Block {
+  if labels.has(block.attributes) { return Block { ..block, children } }
+  var changed = block
+  for edit child in changed.children {
+    if child is :block(inner) { child = :block(with_cells(inner, labels, children)) }
+  }
+
+  changed
+}
+
+test "a table keeps every cell in its row and column, whichever are blank" (_seed: Int) {
+  schema = note_rules()
+  sound = draw_sound(schema, "table", "p", 5)
+  blank = blocks_in(sound.children)
+    .filter(block => block.kind == "cell" and Sim.below(2) == 0)
+    .map(cell => cell.attributes)
+
+  trial = draw_trial_in_text(schema, with_cells(sound, blank, []), 3)
+  trial.expect_arrival_of(with_cells(sound, blank, read_nodes("paragraph")))
 }
