@@ -1,5 +1,7 @@
 // How one way to repair a paste is weighed against another.
 
+import ./pattern { KindId }
+
 // The fields are compared in order, so each only decides a tie in those above it.
 pub data Harm {
   // Pasted blocks that are replaced with their children.
@@ -16,9 +18,17 @@ pub data Harm {
   edge_splits: Int = 0,
   // The sum of the wrappers' ids, which favors the blocks that the rules mention first.
   wrapper_rank: Int = 0,
+  // The same for empty blocks.
+  empty_rank: Int = 0,
 }
 
 pub Harm is Ordered
+
+// `size` counts the block and those inside it, which all take its rank. Among wrappers they rank
+// last, or else an empty block beside a node would beat a wrapper of the same kind around it.
+pub fn Harm.of_empty_block(kind: KindId, size: Int, last_kind: KindId) -> Harm {
+  Harm { new_blocks: size, wrapper_rank: size * last_kind, empty_rank: size * kind }
+}
 
 pub fn Harm.plus(self, other: Harm) -> Harm {
   Harm {
@@ -29,6 +39,7 @@ pub fn Harm.plus(self, other: Harm) -> Harm {
     exits: @exits + other.exits,
     edge_splits: @edge_splits + other.edge_splits,
     wrapper_rank: @wrapper_rank + other.wrapper_rank,
+    empty_rank: @empty_rank + other.empty_rank,
   }
 }
 

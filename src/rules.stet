@@ -2,6 +2,7 @@
 
 import ./automaton { Automaton }
 import ./document { Block, Node }
+import ./filling { Filler, fillers_for }
 import ./pattern { KindId, matches }
 import ./syntax { Declaration, RulesError, text_kind }
 import ./wrapping { Chain, chains_around }
@@ -12,6 +13,8 @@ pub type Rules {
   pub readonly root: KindId,
   // One for each kind.
   pub readonly automata: List<Automaton>,
+  // For each kind, the ways to make up for children that it lacks.
+  pub readonly fillers: List<Filler>,
   // For each kind, the ways to wrap it.
   pub readonly chains: List<List<Chain>>,
   pub readonly block_ids: Map<Text, KindId>,
@@ -78,8 +81,9 @@ export fn Rules.compile(source: Str) -> Rules fails RulesError {
   }
 
   automata = kinds.map(kind => Automaton.new(kind.content, kinds.size))
+  fillers = fillers_for(kinds, automata)
   chains = List.filled_by(kinds.size, id => chains_around(id, automata))
-  Rules { kinds, root: description.root, automata, chains, block_ids }
+  Rules { kinds, root: description.root, automata, fillers, chains, block_ids }
 }
 
 // Returns a place where the document breaks the rules, or nothing if it obeys them.
