@@ -83,9 +83,11 @@ test "the inside of a pasted block is repaired too" {
     == [:unwrapped("heading", [0, 1, 0]), :wrapped("task", [1, 0]), :wrapped("paragraph", [1, 0])]
 }
 
-test "a block is unwrapped if it's unknown, or lacks a child that it needs" {
+test "a block is unwrapped if it's unknown, or lacks a child that can't be made up" {
   expect pasted("paragraph(|)", "div(span('a'))") == "paragraph('a' |)"
-  expect pasted("paragraph(|)", "figure(caption('a')) checklist") == "paragraph('a' |)"
+  expect pasted("paragraph(|)", "figure(caption('a'))") == "paragraph('a' |)"
+  expect pasted("paragraph(|)", "figure(caption('a')) checklist")
+    == "paragraph('a') checklist(task(paragraph)) |"
 }
 
 test "a leaf is never dropped" {
@@ -193,4 +195,41 @@ const tea = "table(row(cell(paragraph('Tea')) cell#e cell(paragraph('4'))))"
 test "a blank cell keeps its column" {
   expect pasted("paragraph('x') |", tea)
     == "paragraph('x') table(row(cell(paragraph('Tea')) cell#e(paragraph) cell(paragraph('4')))) |"
+  expect repairs_for("paragraph('x') |", tea) == [:added_empty("paragraph", [2, 0, 1, 0])]
+}
+
+test "an empty block holds the empty blocks that it needs, and each is reported" {
+  expect pasted("paragraph('x') |", "checklist#c")
+    == "paragraph('x') checklist#c(task(paragraph)) |"
+  expect repairs_for("paragraph('x') |", "checklist#c")
+    == [:added_empty("task", [2, 0]), :added_empty("paragraph", [2, 0, 0])]
+}
+
+test "a pasted block gets empty blocks before, between and after its children" {
+  cards = compiled("root r = card*; block card = p x p x p; block p = text*; block x;")
+  expect paste_under(cards, "r(|)", "card(x x)").shown() == "r(card(p x p x p) |)"
+}
+
+test "an empty block is added early if a later child needs it" {
+  cards = compiled("root r = card*; block card = x | p x x; block p = text*; block x;")
+  expect paste_under(cards, "r(|)", "card(x x)").shown() == "r(card(p x x) |)"
+}
+
+test "a wrapper gets the children that it lacks, after the cursor" {
+  glossary =
+    compiled("root r = entry*; block entry = term sense; block term = text; block sense = text*;")
+  outcome = paste_under(glossary, "r(|)", "'a'")
+  expect outcome.shown() == "r(entry(term('a' |) sense))"
+  expect outcome.repairs
+    == [:wrapped("entry", [0]), :wrapped("term", [0]), :added_empty("sense", [0, 1])]
+}
+
+test "no empty block is added just to keep two lines apart" {
+  spaced = compiled("root r = box*; block box = text (gap text)?; block gap = x*; block x;")
+  expect paste_under(spaced, "r(|)", "box(div('1') div('2'))").shown() == "r(box('1' '2') |)"
+}
+
+test "a node goes into a block that's needed, and not beside an empty one" {
+  folds = compiled("root r = fold*; block fold = summary text*; block summary = text*;")
+  expect paste_under(folds, "r(|)", "fold('a')").shown() == "r(fold(summary('a')) |)"
 }

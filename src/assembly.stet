@@ -1,14 +1,16 @@
 // Carries out a plan, and records the repairs that it makes.
 
+import ./automaton
 import ./document { Node, Span, text_in, text_of }
 import ./draft { Draft }
+import ./pattern { KindId }
 import ./plan { Placement, Plan }
 import ./rules { Rules }
 import ./search { Move }
 
 // A change that was needed to make a paste fit. A `fragment_path` has the index of each child on
 // the way to a node of the fragment, as it was given. A `document_path` is the same for a block of
-// the document, as it was before the paste.
+// the document, as it was before the paste, and a `result_path` for one of the new document.
 pub type Repair =
   // A new block of this kind was put around the node, and perhaps around some that follow it.
   | wrapped(kind: Text, fragment_path: List<Size>)
@@ -22,6 +24,8 @@ pub type Repair =
   | moved_before(kind: Text, document_path: List<Size>)
   // The paste went on behind the block that the cursor was at the end of.
   | moved_after(kind: Text, document_path: List<Size>)
+  // An empty block stands in for a child that the rules need. Any inside it have their own repairs.
+  | added_empty(kind: Text, result_path: List<Size>)
 
 pub type Assembly {
   pub readonly draft: Draft,
@@ -45,7 +49,11 @@ pub fn assemble(
 
   var assembly = Assembly { draft: opened, origin }
   assembly.add_nodes(rules, chosen.placements, fragment)
-  for move in chosen.last_moves { assembly.move_cursor(move) }
+  assembly.make_moves(rules, chosen.last_moves)
+
+  after_fragment = assembly.draft.cursor()
+  assembly.make_moves(rules, chosen.trailing_moves)
+  assembly.draft.rewind(after_fragment)
   assembly
 }
 
@@ -64,7 +72,7 @@ fn Assembly.add_node(edit self, rules: Rules, placements: [Placement], node: Nod
 
   placement = placements[@placed]
   @placed += 1
-  @make_room(rules, placement)
+  @make_moves(rules, placement.moves)
   match node {
     :text(span) => @add_span(rules, span)
     :block(block) if placement.is_unwrapped => {
@@ -72,32 +80,27 @@ fn Assembly.add_node(edit self, rules: Rules, placements: [Placement], node: Nod
       @add_nodes(rules, placements, block.children)
     }
     :block(block) => {
-      depth = @draft.levels.size
       @draft.open(block.kind, block.attributes)
       @add_nodes(rules, placements, block.children)
-
-      // Wrappers around its last children end with it.
-      while @draft.levels.size > depth { @draft.close() }
+      @make_moves(rules, placement.last_moves)
+      @draft.close()
     }
   }
 }
 
-fn Assembly.make_room(edit self, rules: Rules, placement: Placement) {
+fn Assembly.make_moves(edit self, rules: Rules, moves: [Move]) {
   claim @draft.extends(old @draft, [])
 
-  for move in placement.moves { @move_cursor(move) }
-  for wrapper in placement.wrappers {
-    kind = rules.kinds[wrapper].name
-    @draft.open(kind, "")
-    @repairs.push(:wrapped(kind, @path))
-  }
+  for move in moves { @move_cursor(rules, move) }
 }
 
-fn Assembly.move_cursor(edit self, move: Move) {
+fn Assembly.move_cursor(edit self, rules: Rules, move: Move) {
   claim @draft.extends(old @draft, [])
 
-  if @repair_for(move) is some(repair) { @repairs.push(repair) }
+  if @repair_for(rules, move) is some(repair) { @repairs.push(repair) }
   match move {
+    :fill(kind) => @add_empty(rules, kind)
+    :wrap(kind) => @draft.open(rules.kinds[kind].name, "")
     :close | :step_after => @draft.close()
     :step_before => @draft.step_before()
     :split => @draft.split()
@@ -105,15 +108,31 @@ fn Assembly.move_cursor(edit self, move: Move) {
   }
 }
 
-fn Assembly.repair_for(self, move: Move) -> Repair? {
+fn Assembly.repair_for(self, rules: Rules, move: Move) -> Repair? {
   kind = @draft.innermost().kind
   depth = @draft.levels.size - 1
   match move {
+    :fill(id) => {
+      cursor = @draft.cursor()
+      :added_empty(rules.kinds[id].name, cursor.path + [cursor.offset])
+    }
+    :wrap(id) => :wrapped(rules.kinds[id].name, @path)
     :close | :enter => none
     :step_before => :moved_before(kind, @origin[..depth])
     :step_after => :moved_after(kind, @origin[..depth])
     :split => :split(kind, @origin[..depth])
   }
+}
+
+fn Assembly.add_empty(edit self, rules: Rules, kind: KindId) {
+  claim @draft.extends(old @draft, [])
+
+  needed = rules.fillers[kind].completion(automaton.start) else panic("this kind can be empty")
+  @draft.open(rules.kinds[kind].name, "")
+
+  // allow(may-not-terminate): each child is a smaller empty block.
+  for child in needed.kinds { @move_cursor(rules, :fill(child)) }
+  @draft.close()
 }
 
 fn Assembly.add_span(edit self, rules: Rules, span: Span) {

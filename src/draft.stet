@@ -73,13 +73,13 @@ pub fn Draft.finish(self, middle: [Node]) -> (Block, Position) {
   claim text_after(result.0, result.1.path, result.1.offset) == @tail()
   claim every block: Block { is_joined(block, @levels, middle) == (block == result.0) }
 
-  depth = @levels.size - 1
-  cursor = Position {
-    path: @levels[..depth].map(level => level.before.size),
-    offset: @levels[depth].before.size + middle.size,
-  }
+  start = @cursor()
+  (join(@levels, middle), Position { ..start, offset: start.offset + middle.size })
+}
 
-  (join(@levels, middle), cursor)
+pub fn Draft.cursor(self) -> Position {
+  path: List<Size> = @levels[..@levels.size - 1].map(level => level.before.size)
+  Position { path, offset: @innermost().before.size }
 }
 
 // Returns the block that the cursor is directly in.
@@ -137,6 +137,23 @@ pub fn Draft.enter(edit self) {
 
   :block(block) = @levels[@levels.size - 1].after.remove(0) else panic("only a block is entered")
   @levels.push(level_of(block, [], block.children))
+}
+
+// Moves the cursor back to an earlier position, with no text in between.
+pub fn Draft.rewind(edit self, earlier: Position) {
+  claim @extends(old self, [])
+
+  while @cursor() != earlier {
+    if @innermost().before.is_empty() { @step_before() } else { @reopen() }
+  }
+}
+
+// Moves the cursor from just after a block to its end.
+fn Draft.reopen(edit self) {
+  claim @extends(old self, [])
+
+  some(:block(block)) = @levels[@levels.size - 1].before.pop() else panic("text isn't passed")
+  @levels.push(level_of(block, block.children, []))
 }
 
 fn Draft.add_after(edit self, take node: Node) {

@@ -5,18 +5,24 @@ import ./draft { Draft }
 import ./outline { Piece, path_to, pieces_of }
 import ./rules { Rules }
 import ./search { Frame, Move, Search, Solution, Step }
-import ./wrapping { Chain }
 
 // What happens to one node of the fragment.
 pub data Placement {
   // How the cursor gets to the node's place.
   moves: List<Move> = [],
-  wrappers: Chain = [],
   is_unwrapped: Bool = false,
+  // For a block that's kept, how the cursor gets from its last child to its end.
+  last_moves: List<Move> = [],
 }
 
-// There's a placement for each node of the fragment, in reading order.
-pub data Plan { placements: List<Placement>, last_moves: List<Move> }
+pub data Plan {
+  // One for each node of the fragment, in reading order.
+  placements: List<Placement>,
+  // How the cursor gets from the last node to its new position.
+  last_moves: List<Move>,
+  // These complete the blocks beyond that position, and the cursor then goes back.
+  trailing_moves: List<Move>,
+}
 
 // No repair helps. `path` leads to the first node of the fragment that has no place. It's empty if
 // they all have one, but the rest of the document couldn't follow them.
@@ -43,13 +49,23 @@ pub fn plan_repairs(rules: Rules, draft: Draft, fragment: [Node]) -> Plan fails 
   }
 
   var placements = List.filled(pieces.size, Placement {})
-  last_moves = record_steps(edit placements, pieces, interiors, 0, solution.steps)
-  Plan { placements, last_moves }
+  var moves = record_steps(edit placements, pieces, interiors, 0, solution.steps)
+  last_moves = take_through_last_exit(edit moves)
+  Plan { placements, last_moves, trailing_moves: moves }
 }
 
 fn fit_interior(rules: Rules, pieces: [Piece], interiors: [Solution?], number: Size) -> Solution? {
   frames = [Frame.new(rules, try pieces[number].kind, [], [])]
-  job = Search { rules, pieces, interiors, frames, first: number + 1, end: pieces[number].end }
+  job = Search {
+    rules,
+    pieces,
+    interiors,
+    frames,
+    is_interior: true,
+    first: number + 1,
+    end: pieces[number].end,
+  }
+
   job.solve() catch search.Stuck { .. } { none }
 }
 
@@ -66,21 +82,29 @@ fn record_steps(
     match step {
       :move(move) => moves.push(move)
       :unwrap => {
-        placements[number] = Placement { moves: replace(edit moves, []), is_unwrapped: true }
+        placements[number].moves = take_through_last_exit(edit moves)
+        placements[number].is_unwrapped = true
         number += 1
       }
-      :keep(wrappers) => {
-        placements[number] = Placement { moves: replace(edit moves, []), wrappers }
+      :keep => {
+        placements[number].moves = replace(edit moves, [])
         interior = interiors[number] else panic("a piece is only kept if its children fit")
 
         // allow(may-not-terminate): each call goes one level further into the fragment.
-        _ = record_steps(edit placements, pieces, interiors, number + 1, interior.steps)
+        left_over = record_steps(edit placements, pieces, interiors, number + 1, interior.steps)
+        placements[number].last_moves = left_over
         number = pieces[number].end
       }
     }
   }
 
-  // At the end these don't change the document, and would take the cursor away from the paste.
-  while moves.last() is some(:close | :enter) { _ = moves.pop() }
   moves
+}
+
+// Removes and returns the moves up to the last that leaves one of the document's blocks. The rest
+// would take the cursor away from the paste, unless another node follows them.
+fn take_through_last_exit(edit moves: List<Move>) -> List<Move> {
+  last = moves.find_last_where(move => move is :step_before | :step_after | :split) else return []
+  rest = moves.split_off(last + 1)
+  replace(edit moves, rest)
 }

@@ -11,8 +11,9 @@ fn planned(rules: Rules, source: Str, fragment: Str) -> Text {
 
 fn describe(rules: Rules, placement: Placement) -> Text {
   if placement.is_unwrapped { return "-" }
-  if placement.wrappers.is_empty() { return "=" }
-  placement.wrappers.map(id => rules.kinds[id].name).join("/")
+  wrappers = placement.moves.filter_map(move => if move is :wrap(id) { id } else { none })
+  if wrappers.is_empty() { return "=" }
+  wrappers.map(id => rules.kinds[id].name).join("/")
 }
 
 test "neighbors share their wrappers" {

@@ -4,11 +4,11 @@
 
 import ./automaton { State }
 import ./document { Node }
+import ./filling { Filling, Lead }
 import ./outline { Piece }
 import ./pattern { KindId }
 import ./rules { Rules }
 import ./syntax { text_kind }
-import ./wrapping { Chain }
 import ./harm { Harm }
 
 // A block around the cursor, as its automaton sees it.
@@ -36,15 +36,18 @@ pub fn Frame.new(rules: Rules, kind: KindId, before: [Node], after: [Node]) -> F
 }
 
 pub type Step =
-  // Puts the next piece at the cursor, inside these new wrappers.
-  | keep(Chain)
+  // Puts the next piece at the cursor.
+  | keep
   // Replaces the next piece with its children.
   | unwrap
   | move(Move)
 
 // The cursor first goes out through the document's blocks, and then back into what's left of them.
 pub type Move =
-  // Out of the innermost wrapper.
+  // Past a new empty block.
+  | fill(KindId)
+  // Into a new wrapper, and out of the innermost one.
+  | wrap(KindId)
   | close
   // Out of one of the document's blocks, from its start or its end, or by cutting it in two.
   | step_before
@@ -66,6 +69,8 @@ pub data Search {
   interiors: [Solution?],
   // The blocks around the cursor, from the outermost to the innermost.
   frames: [Frame],
+  // Whether the only frame is a pasted block. Otherwise they're the document's.
+  is_interior: Bool = false,
   first: Size,
   end: Size,
 }
@@ -82,17 +87,25 @@ type Situation {
   wrappers: List<OpenBlock> = [],
   // Whether nothing in the frame is before the cursor.
   is_at_start: Bool,
-  // Whether pasted text is right before the cursor, in the same block.
+  // Whether pasted text is right before the cursor, in the same block. An empty block isn't taken
+  // to part two lines, or one would be added for that alone.
   is_after_text: Bool = false,
   // The deepest level that the cursor has to go back into, or 0 if there's none.
   return_level: Size = 0,
   has_entered: Bool = false,
+  // Whether empty blocks have completed the frame, after the last piece.
+  is_completed: Bool = false,
 }
 
-// A step, and the number of the visit that it's taken from.
-type Link { visit: Size, step: Step }
+// An edge's steps, and the number of the visit that they're taken from.
+type Link { visit: Size, steps: List<Step> }
 type Candidate { situation: Situation, harm: Harm, link: Link? }
-type Edge { step: Step, harm: Harm = Harm {}, next: Situation }
+type Edge { steps: List<Step> = [], harm: Harm = Harm {}, next: Situation }
+
+fn Edge.fill(edit self, empties: Filling) {
+  for kind in empties.kinds { @steps.push(:move(:fill(kind))) }
+  @harm = @harm.plus(empties.harm)
+}
 
 pub fn Search.solve(self) -> Solution fails Stuck {
   level = @frames.size - 1
@@ -120,7 +133,7 @@ pub fn Search.solve(self) -> Solution fails Stuck {
 
     for edge in take @edges_from(here) {
       if visited.has(edge.next) { continue }
-      link = Link { visit: links.size - 1, step: edge.step }
+      link = Link { visit: links.size - 1, steps: edge.steps }
       queue.push(
         Candidate { situation: edge.next, harm: best.harm.plus(edge.harm), link },
         is_better,
@@ -136,7 +149,7 @@ fn is_better(a: Candidate, b: Candidate) -> Bool { a.harm < b.harm }
 fn steps_to_last(links: [Link?]) -> List<Step> {
   var steps = List<Step>(), visit = links.size - 1
   while links[visit] is some(link) {
-    steps.push(link.step)
+    steps.append(link.steps.reversed())
     visit = link.visit
   }
 
@@ -148,15 +161,15 @@ fn Search.is_finished(self, here: Situation) -> Bool {
   here.piece == @end
     and here.wrappers.is_empty()
     and here.return_level <= here.level
-    and @frames[here.level].can_finish[here.state]
+    and (here.is_completed or @frames[here.level].can_finish[here.state])
 }
 
 fn Search.edges_from(self, here: Situation) -> List<Edge> {
   var edges = List<Edge>()
   if here.piece < @end {
     if @pieces[here.piece].kind is some(kind) {
-      offer(edit edges, @keep(here, kind, []))
-      for chain in @rules.chains[kind] { offer(edit edges, @wrap(here, kind, chain)) }
+      @keep(edit edges, here, kind, [])
+      for chain in @rules.chains[kind] { @wrap(edit edges, here, kind, chain) }
     }
 
     offer(edit edges, @unwrap(here))
@@ -167,6 +180,7 @@ fn Search.edges_from(self, here: Situation) -> List<Edge> {
     offer(edit edges, @step_after(here))
     offer(edit edges, @split(here))
     offer(edit edges, @enter(here))
+    offer(edit edges, @complete(here))
   } else {
     offer(edit edges, @close(here))
   }
@@ -180,39 +194,54 @@ fn offer(edit edges: List<Edge>, take edge: Edge?) {
 
 // The wrappers that are open have to be the start of the chain. Otherwise they could nest without
 // end, and so could the search.
-fn Search.wrap(self, here: Situation, kind: KindId, chain: [KindId]) -> Edge? {
+fn Search.wrap(self, edit edges: List<Edge>, here: Situation, kind: KindId, chain: [KindId]) {
   open = here.wrappers.size
-  if open >= chain.size or any at in 0..open { here.wrappers[at].kind != chain[at] } { return none }
-  @keep(here, kind, chain[open..])
+  if open >= chain.size or any at in 0..open { here.wrappers[at].kind != chain[at] } { return }
+  @keep(edit edges, here, kind, chain[open..])
 }
 
-fn Search.keep(self, here: Situation, kind: KindId, wrappers: [KindId]) -> Edge? {
-  interior = try @interiors[here.piece]
-  parent = here.wrappers.last() else OpenBlock { kind: @frames[here.level].kind, state: here.state }
-  state = try @rules.automata[parent.kind].step(parent.state, wrappers.first() else kind)
-
-  var next = Situation {
+fn Search.keep(self, edit edges: List<Edge>, here: Situation, kind: KindId, wrappers: [KindId]) {
+  interior = @interiors[here.piece] else return
+  if @leads_to(here, wrappers.first() else kind).is_empty() { return }
+  next = Situation {
     ..here,
     piece: @pieces[here.piece].end,
     is_at_start: false,
     is_after_text: kind == text_kind,
   }
 
-  if edit next.wrappers.last() is some(innermost) {
-    innermost.state = state
-  } else {
-    next.state = state
-  }
+  harm = @harm_of_keeping(here, wrappers).plus(interior.harm)
+  @descend(edit edges, Edge { harm, next }, kind, wrappers)
+}
 
-  for at, wrapper in wrappers {
-    child = wrappers.get(at + 1) else kind
-    next.wrappers.push(OpenBlock {
-      kind: wrapper,
-      state: try @rules.automata[wrapper].step(automaton.start, child),
-    })
-  }
+// Adds an edge for each way to go on through these new wrappers to the piece.
+fn Search.descend(self, edit edges: List<Edge>, so_far: Edge, kind: KindId, wrappers: [KindId]) {
+  claim terminates
 
-  Edge { step: :keep(wrappers), harm: @harm_of_keeping(here, wrappers).plus(interior.harm), next }
+  for lead in @leads_to(so_far.next, wrappers.first() else kind) {
+    if not (lead.filling.kinds.is_empty() or @can_fill(so_far.next)) { continue }
+    var edge = so_far
+    edge.fill(lead.filling)
+    if edit edge.next.wrappers.last() is some(innermost) {
+      innermost.state = lead.state
+    } else {
+      edge.next.state = lead.state
+    }
+
+    if wrappers.first() is some(wrapper) {
+      edge.steps.push(:move(:wrap(wrapper)))
+      edge.next.wrappers.push(OpenBlock { kind: wrapper, state: automaton.start })
+      @descend(edit edges, edge, kind, wrappers[1..])
+    } else {
+      edge.steps.push(:keep)
+      edges.push(edge)
+    }
+  }
+}
+
+fn Search.leads_to(self, here: Situation, child: KindId) -> [Lead] {
+  parent = here.wrappers.last() else OpenBlock { kind: @frames[here.level].kind, state: here.state }
+  @rules.fillers[parent.kind].leads_to(parent.state, child)
 }
 
 fn Search.harm_of_keeping(self, here: Situation, wrappers: [KindId]) -> Harm {
@@ -230,7 +259,7 @@ fn Search.harm_of_keeping(self, here: Situation, wrappers: [KindId]) -> Harm {
 fn Search.unwrap(self, here: Situation) -> Edge? {
   if not @pieces[here.piece].can_unwrap { return none }
   Edge {
-    step: :unwrap,
+    steps: [:unwrap],
     harm: Harm { unwraps: 1 },
     next: Situation { ..here, piece: here.piece + 1 },
   }
@@ -238,15 +267,11 @@ fn Search.unwrap(self, here: Situation) -> Edge? {
 
 fn Search.close(self, here: Situation) -> Edge? {
   wrapper = try here.wrappers.last()
-  if not @rules.automata[wrapper.kind].is_complete(wrapper.state) { return none }
-  Edge {
-    step: :move(:close),
-    next: Situation {
-      ..here,
-      wrappers: here.wrappers[..here.wrappers.size - 1],
-      is_after_text: false,
-    },
-  }
+  outer = here.wrappers[..here.wrappers.size - 1]
+  var edge = Edge { next: Situation { ..here, wrappers: outer, is_after_text: false } }
+  edge.fill(try @rules.fillers[wrapper.kind].completion(wrapper.state))
+  edge.steps.push(:move(:close))
+  edge
 }
 
 fn Search.step_before(self, here: Situation) -> Edge? {
@@ -260,12 +285,12 @@ fn Search.step_before(self, here: Situation) -> Edge? {
     return_level: max(here.return_level, here.level),
   }
 
-  Edge { step: :move(:step_before), harm: Harm { exits: 1 }, next }
+  Edge { steps: [:move(:step_before)], harm: Harm { exits: 1 }, next }
 }
 
 fn Search.step_after(self, here: Situation) -> Edge? {
   if not @is_at_end(here) { return none }
-  Edge { step: :move(:step_after), harm: Harm { exits: 1 }, next: try @after_frame(here) }
+  Edge { steps: [:move(:step_after)], harm: Harm { exits: 1 }, next: try @after_frame(here) }
 }
 
 // An empty second half is only worth making of the innermost block. Its parent may need one, as a
@@ -275,7 +300,7 @@ fn Search.split(self, here: Situation) -> Edge? {
   var next = try @after_frame(here)
   next.return_level = max(here.return_level, here.level)
   harm = Harm { new_blocks: 1, exits: 1, edge_splits: Int(here.is_at_start or @is_at_end(here)) }
-  Edge { step: :move(:split), harm, next }
+  Edge { steps: [:move(:split)], harm, next }
 }
 
 fn Search.enter(self, here: Situation) -> Edge? {
@@ -295,8 +320,18 @@ fn Search.enter(self, here: Situation) -> Edge? {
     has_entered: true,
   }
 
-  Edge { step: :move(:enter), next }
+  Edge { steps: [:move(:enter)], next }
 }
+
+// Adds what a pasted block still lacks after its last child.
+fn Search.complete(self, here: Situation) -> Edge? {
+  if here.piece < @end or not @can_fill(here) { return none }
+  var edge = Edge { next: Situation { ..here, is_completed: true } }
+  edge.fill(try @rules.fillers[@frames[here.level].kind].completion(here.state))
+  edge
+}
+
+fn Search.can_fill(self, here: Situation) -> Bool { @is_interior or not here.wrappers.is_empty() }
 
 // Returns the situation just after the cursor's frame, if the frame can end at the cursor.
 fn Search.after_frame(self, here: Situation) -> Situation? {

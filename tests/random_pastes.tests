@@ -163,7 +163,7 @@ fn Trial.expect_repairs_add_up(self, outcome: Pasted) {
   var styles = style_count(given)
   for repair in outcome.repairs {
     match repair {
-      :wrapped(kind, _) => expected.push((kind, ""))
+      :wrapped(kind, _) | :added_empty(kind, _) => expected.push((kind, ""))
       :unwrapped(kind, path) =>
         expected.retain(block => block != (kind, blocks_around(holder, path)[path.size].attributes))
       :split(kind, path) =>
@@ -176,6 +176,30 @@ fn Trial.expect_repairs_add_up(self, outcome: Pasted) {
   found = blocks_in(outcome.document.children).map(block => (block.kind, block.attributes))
   expect found.sorted() == expected.sorted()
   expect style_count(outcome.document.children) == styles
+}
+
+// Each is where its repair says, holds only others like it, and can't be left out.
+fn Trial.expect_empty_blocks_are_needed(self, outcome: Pasted) {
+  for repair in outcome.repairs {
+    :added_empty(kind, path) = repair else continue
+    around = blocks_around(outcome.document, path)
+    added = around[path.size]
+    expect added.kind == kind and added.attributes == "" and not is_leaf(added)
+    for index in 0..added.children.size {
+      expect outcome.repairs.any(other => other is :added_empty(_, at) and at == path + [index])
+    }
+
+    expect @schema.find_violation(without(outcome.document, path)) is not none
+  }
+}
+
+fn without(block: Block, path: [Size]) -> Block {
+  var rest = block
+  if rest.children.remove(path[0]) is :block(inner) and path.size > 1 {
+    rest.children.insert(path[0], :block(without(inner, path[1..])))
+  }
+
+  rest
 }
 
 fn Trial.expect_seals_hold(self, outcome: Pasted) {
@@ -195,6 +219,7 @@ fn Trial.run(self) -> Bool {
   expect @schema.find_violation(outcome.document) is none
   @expect_content_is_kept(outcome)
   @expect_repairs_add_up(outcome)
+  @expect_empty_blocks_are_needed(outcome)
   @expect_seals_hold(outcome)
   true
 }
@@ -265,4 +290,31 @@ test "a table keeps every cell in its row and column, whichever are blank" (_see
 
   trial = draw_trial_in_text(schema, with_cells(sound, blank, []), 3)
   trial.expect_arrival_of(with_cells(sound, blank, read_nodes("paragraph")))
+}
+
+// Leaves out some of the blocks inside this one that show a reader nothing.
+fn thinned(block: Block) -> Block {
+  var children = List<Node>()
+  for child in block.children {
+    if content_of([child]).is_empty() and Sim.below(2) == 0 { continue }
+    children.push(if child is :block(inner) { :block(thinned(inner)) } else { child })
+  }
+
+  Block { ..block, children }
+}
+
+test "under random rules, a block that only lacks empty blocks isn't unwrapped" (_seed: Int) {
+  schema = draw_rules()
+  for _ in 0..5 {
+    original = (draw_trial(schema) else continue).original
+
+    // The root's children can be repeated, so a second set fits in front of them.
+    var clipboard = Drawer { schema, prefix: "p" }
+    sound = clipboard.valid_children(schema.kinds[schema.root].content, 3) else continue
+    fragment = sound.map(node => if node is :block(block) { :block(thinned(block)) } else { node })
+    position = Position { path: [], offset: 0 }
+    repairs = paste(schema, original, position, fragment).repairs
+    expect not repairs.any(repair => repair is :unwrapped(_, _))
+    expect Trial { schema, original, position, fragment }.run()
+  }
 }
