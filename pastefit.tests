@@ -224,6 +224,14 @@ test "a wrapper gets the children that it lacks, after the cursor" {
     == [:wrapped("entry", [0]), :wrapped("term", [0]), :added_empty("sense", [0, 1])]
 }
 
+test "a wrapper gets the children that have to come first" {
+  subtasks = "checklist#2(task(paragraph('a')))"
+  expect pasted("paragraph |", "checklist#1({subtasks})")
+    == "paragraph checklist#1(task(paragraph {subtasks})) |"
+  expect repairs_for("paragraph |", "checklist#1({subtasks})")
+    == [:wrapped("task", [0, 0]), :added_empty("paragraph", [2, 0, 0])]
+}
+
 test "no empty block is added just to keep two lines apart" {
   spaced = compiled("root r = box*; block box = text (gap text)?; block gap = x*; block x;")
   expect paste_under(spaced, "r(|)", "box(div('1') div('2'))").shown() == "r(box('1' '2') |)"

@@ -82,7 +82,7 @@ export fn Rules.compile(source: Str) -> Rules fails RulesError {
 
   automata = kinds.map(kind => Automaton.new(kind.content, kinds.size))
   fillers = fillers_for(kinds, automata)
-  chains = List.filled_by(kinds.size, id => chains_around(id, automata))
+  chains = List.filled_by(kinds.size, id => chains_around(id, fillers))
   Rules { kinds, root: description.root, automata, fillers, chains, block_ids }
 }
 

@@ -216,8 +216,6 @@ fn Search.keep(self, edit edges: List<Edge>, here: Situation, kind: KindId, wrap
 
 // Adds an edge for each way to go on through these new wrappers to the piece.
 fn Search.descend(self, edit edges: List<Edge>, so_far: Edge, kind: KindId, wrappers: [KindId]) {
-  claim terminates
-
   for lead in @leads_to(so_far.next, wrappers.first() else kind) {
     if not (lead.filling.kinds.is_empty() or @can_fill(so_far.next)) { continue }
     var edge = so_far
@@ -231,6 +229,8 @@ fn Search.descend(self, edit edges: List<Edge>, so_far: Edge, kind: KindId, wrap
     if wrappers.first() is some(wrapper) {
       edge.steps.push(:move(:wrap(wrapper)))
       edge.next.wrappers.push(OpenBlock { kind: wrapper, state: automaton.start })
+
+      // allow(may-not-terminate): each call has one wrapper fewer.
       @descend(edit edges, edge, kind, wrappers[1..])
     } else {
       edge.steps.push(:keep)

@@ -26,3 +26,17 @@ test "a longer chain is kept if the shortest needs more children" {
 test "a block that can't begin with a node doesn't wrap it" {
   expect chains_around_text("root figure = image text; block image;").is_empty()
 }
+
+test "a block wraps a node that empty blocks have to come before" {
+  expect chains_around_text("root card = top text; block top = image*; block image;") == ["card"]
+}
+
+test "a longer chain is kept if empty blocks can complete it, but not the shortest" {
+  source = """
+    root page = text image | card;
+    block card = text footer;
+    block footer = image*;
+    block image;
+    """
+  expect chains_around_text(source) == ["page", "card", "page card"]
+}
