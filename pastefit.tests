@@ -241,3 +241,22 @@ test "a node goes into a block that's needed, and not beside an empty one" {
   folds = compiled("root r = fold*; block fold = summary text*; block summary = text*;")
   expect paste_under(folds, "r(|)", "fold('a')").shown() == "r(fold(summary('a')) |)"
 }
+
+const trip = "checklist(task#t(paragraph('Trip') "
+  + "checklist(task(paragraph('Flights|')) task(paragraph('Hotel')))))"
+
+const trip_head = "checklist(task#t(paragraph('Trip') checklist(task(paragraph('Flights')))))"
+const trip_tail = "checklist(task#t(paragraph checklist(task(paragraph('Hotel')))))"
+const prices = "table(row(cell(paragraph('Lisbon')) cell(paragraph('90'))))"
+
+test "a table or a figure that's pasted among subtasks arrives whole" {
+  whole = each(prices, "figure(image#map)", "figure(image#map caption('Route'))")
+  expect pasted(trip, whole) == "{trip_head} {whole} | {trip_tail}"
+}
+
+test "a table that's pasted into a nested list arrives whole" {
+  body = "list(item(paragraph('a') list(item(paragraph('b') list(item(paragraph('c|d')))))))"
+  expect pasted(body, prices)
+    == "list(item(paragraph('a') list(item(paragraph('b') list(item(paragraph('c'))))))) {prices} | "
+      + "list(item(paragraph list(item(paragraph list(item(paragraph('d')))))))"
+}
