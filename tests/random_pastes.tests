@@ -3,7 +3,7 @@
 import sim
 import ../pastefit { Pasted, paste }
 import ../src/document { Block, Node, Position, Span, Style }
-import ../src/notation { compiled, note_rules, positions_in, read_nodes, show }
+import ../src/notation { compiled, note_rules, positions_in, read_block, read_nodes, show }
 import ../src/pattern { KindId, Pattern }
 import ../src/rules { Rules }
 import ../src/syntax { text_kind }
@@ -240,17 +240,22 @@ test "wherever a note has text, a fragment without leaves is accepted" (_seed: I
   }
 }
 
-fn draw_sound(schema: Rules, kind: Str, prefix: Str, depth: Int) -> Block {
+fn draw_sound(schema: Rules, kind: Str, prefix: Str) -> Block {
   var drawer = Drawer { schema, prefix }
   id = schema.block_ids.get(kind) else panic("the rules have no {kind}")
-  some(:block(block)) = drawer.valid_node(id, depth) else panic("a {kind} needs more depth")
+  some(:block(block)) = drawer.valid_node(id, 5) else panic("a {kind} needs more depth")
   block
 }
 
 // Draws a note, with the cursor in some text that's outside its title, tables and figures.
-fn draw_trial_in_text(schema: Rules, block: Block, depth: Int) -> Trial {
+fn draw_trial_in_text(schema: Rules, block: Block) -> Trial {
   loop {
-    original = draw_sound(schema, "note", "é", depth)
+    original = if Sim.below(3) == 0 {
+      draw_sound(schema, "note", "é")
+    } else {
+      read_block(draw_nested_note())
+    }
+
     positions = positions_in(original).filter(position => {
       around = blocks_around(original, position.path)
       around.size == position.path.size
@@ -283,12 +288,12 @@ fn with_cells(block: Block, labels: [Text], children: [Node]) -> Block {
 
 test "a table keeps every cell in its row and column, whichever are blank" (_seed: Int) {
   schema = note_rules()
-  sound = draw_sound(schema, "table", "p", 5)
+  sound = draw_sound(schema, "table", "p")
   blank = blocks_in(sound.children)
     .filter(block => block.kind == "cell" and Sim.below(2) == 0)
     .map(cell => cell.attributes)
 
-  trial = draw_trial_in_text(schema, with_cells(sound, blank, []), 3)
+  trial = draw_trial_in_text(schema, with_cells(sound, blank, []))
   trial.expect_arrival_of(with_cells(sound, blank, read_nodes("paragraph")))
 }
 
@@ -317,4 +322,31 @@ test "under random rules, a block that only lacks empty blocks isn't unwrapped" 
     expect not repairs.any(repair => repair is :unwrapped(_, _))
     expect Trial { schema, original, position, fragment }.run()
   }
+}
+
+// Draws a note with a list or a checklist that's nested up to ten deep, perhaps in
+// quotes. At each level, there may be other blocks on either side.
+fn draw_nested_note() -> Text {
+  (outer, inner) = sim.one_of([("list", "item"), ("checklist", "task")])
+  beside: List<Text> = ["", "paragraph('x') "]
+  siblings: List<Text> = ["", "{inner}(paragraph('y')) "]
+  var body = "paragraph('innermost') "
+  for level in 0..=Sim.below(10) {
+    if level > 0 { body = "paragraph('z') {body}" }
+    if inner == "item" { body = among(beside, body) }
+    body = "{outer}({among(siblings, "{inner}({body}) ")}) "
+  }
+
+  for _ in 0..Sim.below(3) { body = "quote({among(beside, body)}) " }
+  "note#root(title {among(beside, body)})".replace(" )", ")")
+}
+
+fn among(neighbors: [Text], middle: Str) -> Text {
+  "{sim.one_of(neighbors)}{middle}{sim.one_of(neighbors)}"
+}
+
+test "a sound table or figure arrives whole, however deep the cursor is" (_seed: Int) {
+  schema = note_rules()
+  sound = draw_sound(schema, sim.one_of(["table", "figure"]), "p")
+  draw_trial_in_text(schema, sound).expect_arrival_of(sound)
 }
