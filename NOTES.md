@@ -1,5 +1,8 @@
 # Notes
 
+## Open questions
+- **May an empty block go in a block of the note that isn't split?** The ticket names pasted blocks, wrappers and halves. I took those as examples of "where the rules need a child", so it may. Otherwise a term that's pasted into a glossary would split it, just to get its empty definition. Under the notes' rules, this shows when a list is pasted at the very start of an item.
+
 ## Rules that must always hold
 1. A paste never leaves a note that the editor can't display: the result obeys the rules, or the paste is refused and nothing changes.
 2. No text is lost, repeated or reordered: the note reads as what was before the cursor, then what I pasted, then what was after it.
@@ -8,10 +11,12 @@
 5. A picture, or any other block that can't have children, is never dropped.
 6. A repair never makes up text or a picture, and every block that it adds is reported.
 7. No empty block is added that the result would be valid without.
+8. Under the notes' rules, a sound table or figure that I paste into any text outside the title, a table or a figure arrives whole, however deep the cursor is.
+9. Such a table keeps every cell in its row and column, even if some cells have no children.
 
 ## Other rules
 - A pasted block of an unknown kind is unwrapped. If it's empty it may be a video or the like, so the paste is refused.
-- A pasted block that lacks a child gets an empty one. If it lacks text or a leaf, such as a figure's image, it's unwrapped.
+- A pasted block that lacks text or a leaf that it needs, such as a figure's image, is unwrapped.
 - Blocks that are unwrapped into one caption run together, with no space added. They stay separate spans.
 - A link that isn't allowed where it lands is removed with its address, like any other style.
 - A paste into a broken note is refused, unless inserting the fragment as it is mends the note.

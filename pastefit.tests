@@ -252,6 +252,14 @@ const prices = "table(row(cell(paragraph('Lisbon')) cell(paragraph('90'))))"
 test "a table or a figure that's pasted among subtasks arrives whole" {
   whole = each(prices, "figure(image#map)", "figure(image#map caption('Route'))")
   expect pasted(trip, whole) == "{trip_head} {whole} | {trip_tail}"
+  expect repairs_for(trip, whole) == [
+    :moved_after("paragraph", [1, 0, 1, 0, 0]),
+    :moved_after("task", [1, 0, 1, 0]),
+    :split("checklist", [1, 0, 1]),
+    :split("task", [1, 0]),
+    :split("checklist", [1]),
+    :added_empty("paragraph", [3, 0, 0]),
+  ]
 }
 
 test "a table that's pasted into a nested list arrives whole" {
@@ -259,4 +267,46 @@ test "a table that's pasted into a nested list arrives whole" {
   expect pasted(body, prices)
     == "list(item(paragraph('a') list(item(paragraph('b') list(item(paragraph('c'))))))) {prices} | "
       + "list(item(paragraph list(item(paragraph list(item(paragraph('d')))))))"
+  expect repairs_for(body, prices).filter(repair => repair is not :split(_, _))
+    == [:added_empty("paragraph", [3, 0, 0]), :added_empty("paragraph", [3, 0, 1, 0, 0])]
+}
+
+test "a paragraph that's pasted among subtasks becomes one, with no empty block" {
+  expect pasted(trip, "paragraph('Visa')")
+    == "checklist(task#t(paragraph('Trip') checklist(task(paragraph('Flights')) "
+      + "task(paragraph('Visa') |) task(paragraph('Hotel')))))"
+  expect not repairs_for(trip, "paragraph('Visa')").any(repair => repair is :added_empty(_, _))
+}
+
+test "each half of a split block gets the children that it lacks" {
+  cards =
+    compiled("root r = (card | x)+; block card = e p+ e; block e = text*; block p = text; block x;")
+  expect paste_under(cards, "r(card(e#1 p('a|b') e#2))", "x").shown()
+    == "r(card(e#1 p('a') e) x | card(e p('b') e#2))"
+}
+
+test "a second half gets empty blocks between and after its own children" {
+  cards = compiled("""
+    root r = (card | x)+;
+    block card = x p y? | p e y e;
+    block e = text*; block p = text; block x; block y;
+    """)
+  outcome = paste_under(cards, "r(card(x p('a|b') y))", "x card(x p('1')) '2'")
+  expect outcome.shown() == "r(card(x p('a')) x card(x p('1')) card(p('2' | 'b') e y e))"
+  expect outcome.repairs[2..] == [:added_empty("e", [3, 1]), :added_empty("e", [3, 3])]
+}
+
+test "a block isn't split if an empty block lets the paste fit inside it" {
+  glossary = compiled("""
+    root r = entries+;
+    block entries = (term sense)+;
+    block term = text; block sense = text*;
+    """)
+  expect paste_under(glossary, "r(entries(term('a') sense#1 | term('c') sense#2))", "term('b')")
+      .shown()
+    == "r(entries(term('a') sense#1 term('b') | sense term('c') sense#2))"
+}
+
+test "a block that's unwrapped to nothing doesn't take the cursor past an empty block" {
+  expect pasted(trip, "{prices} figure") == "{trip_head} {prices} | {trip_tail}"
 }

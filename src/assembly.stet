@@ -1,7 +1,7 @@
 // Carries out a plan, and records the repairs that it makes.
 
 import ./automaton
-import ./document { Node, Span, text_in, text_of }
+import ./document { Block, Node, Span, text_in, text_of }
 import ./draft { Draft }
 import ./pattern { KindId }
 import ./plan { Placement, Plan }
@@ -99,7 +99,9 @@ fn Assembly.move_cursor(edit self, rules: Rules, move: Move) {
 
   if @repair_for(rules, move) is some(repair) { @repairs.push(repair) }
   match move {
-    :fill(kind) => @add_empty(rules, kind)
+    :fill(kind) => @draft.add(empty_block(rules, kind, @draft.path_ahead(0), edit @repairs))
+    :fill_ahead(kind, offset) =>
+      @draft.add_ahead(offset, empty_block(rules, kind, @draft.path_ahead(offset), edit @repairs))
     :wrap(kind) => @draft.open(rules.kinds[kind].name, "")
     :close | :step_after => @draft.close()
     :step_before => @draft.step_before()
@@ -112,27 +114,27 @@ fn Assembly.repair_for(self, rules: Rules, move: Move) -> Repair? {
   kind = @draft.innermost().kind
   depth = @draft.levels.size - 1
   match move {
-    :fill(id) => {
-      cursor = @draft.cursor()
-      :added_empty(rules.kinds[id].name, cursor.path + [cursor.offset])
-    }
     :wrap(id) => :wrapped(rules.kinds[id].name, @path)
-    :close | :enter => none
+    :fill(_) | :fill_ahead(_, _) | :close | :enter => none
     :step_before => :moved_before(kind, @origin[..depth])
     :step_after => :moved_after(kind, @origin[..depth])
     :split => :split(kind, @origin[..depth])
   }
 }
 
-fn Assembly.add_empty(edit self, rules: Rules, kind: KindId) {
-  claim @draft.extends(old @draft, [])
+// Builds the empty block that will be at this path, and reports it and those inside it.
+fn empty_block(rules: Rules, id: KindId, path: [Size], edit repairs: List<Repair>) -> Node {
+  claim text_in(result) == []
 
-  needed = rules.fillers[kind].completion(automaton.start) else panic("this kind can be empty")
-  @draft.open(rules.kinds[kind].name, "")
+  var block = Block { kind: rules.kinds[id].name, children: [] }
+  repairs.push(:added_empty(block.kind, path))
+  needed = rules.fillers[id].completion(automaton.start) else panic("this kind can be empty")
+  for index, child in needed.kinds {
+    // allow(may-not-terminate): each child is a smaller empty block.
+    block.children.push(empty_block(rules, child, path + [index], edit repairs))
+  }
 
-  // allow(may-not-terminate): each child is a smaller empty block.
-  for child in needed.kinds { @move_cursor(rules, :fill(child)) }
-  @draft.close()
+  :block(block)
 }
 
 fn Assembly.add_span(edit self, rules: Rules, span: Span) {

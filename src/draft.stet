@@ -82,6 +82,12 @@ pub fn Draft.cursor(self) -> Position {
   Position { path, offset: @innermost().before.size }
 }
 
+// Returns the path of the node that's behind `offset` of those that follow the cursor.
+pub fn Draft.path_ahead(self, offset: Size) -> List<Size> {
+  start = @cursor()
+  start.path + [start.offset + offset]
+}
+
 // Returns the block that the cursor is directly in.
 pub fn Draft.innermost(self) -> read Level { @levels[@levels.size - 1] }
 
@@ -90,6 +96,13 @@ pub fn Draft.add(edit self, take node: Node) {
   claim @extends(old self, text_in(node))
 
   @levels[@levels.size - 1].before.push(node)
+}
+
+// Adds a node behind `offset` of those that follow the cursor.
+pub fn Draft.add_ahead(edit self, offset: Size, take node: Node) {
+  claim if text_in(node) == [] { @extends(old self, []) }
+
+  @levels[@levels.size - 1].after.insert(offset, node)
 }
 
 // Adds an empty block, and moves the cursor into it.

@@ -11,6 +11,10 @@ pub data Filling { kinds: List<KindId> = [], harm: Harm = Harm {} }
 // A way to add a child: the empty blocks that go in front of it, and its parent's state after it.
 pub data Lead { filling: Filling, state: State }
 
+// The empty blocks that complete a block, in order. Each has the number of the block's remaining
+// children that come before it.
+pub data Ending { blocks: List<(KindId, Size)>, harm: Harm }
+
 // The least harmful fillings for one kind of block, from each of its states.
 pub type Filler { leads: List<List<List<Lead>>>, completions: List<Filling?> }
 
@@ -30,6 +34,43 @@ pub fn Filler.leads_to(self, from: State, child: KindId) -> [Lead] { @leads[from
 // Returns what lets a block end, or none if empty blocks can't. From the start, that's what an
 // empty block of this kind holds.
 pub fn Filler.completion(self, from: State) -> read Filling? { @completions[from] }
+
+// Returns the best ending from each state, for a block whose remaining children are `rest`.
+pub fn Filler.endings(self, rest: [KindId]) -> List<Ending?> {
+  // Going backward finds which lead to take to each child, from each state.
+  var harms = @completions.map(last => last?.harm)
+  var choices: List<List<Size>> = List.filled(harms.size, List.filled(rest.size, 0))
+  for offset, child in reverse rest {
+    var earlier: List<Harm?> = List.filled(harms.size, none)
+    for state in 0..harms.size {
+      for choice, lead in @leads_to(state, child) {
+        total = lead.filling.harm.plus(harms[lead.state] else continue)
+        if earlier[state] is some(known) and known <= total { continue }
+        earlier[state] = total
+        choices[state][offset] = choice
+      }
+    }
+
+    harms = earlier
+  }
+
+  List.filled_by(harms.size, from => {
+    harms[from].map(total => Ending { blocks: @follow(choices, from, rest), harm: total })
+  })
+}
+
+fn Filler.follow(self, choices: [List<Size>], from: State, rest: [KindId]) -> List<(KindId, Size)> {
+  var blocks = List<(KindId, Size)>(), state = from
+  for offset, child in rest {
+    lead = @leads_to(state, child)[choices[state][offset]]
+    for kind in lead.filling.kinds { blocks.push((kind, offset)) }
+    state = lead.state
+  }
+
+  last = @completion(state) else panic("the choices lead to an ending")
+  for kind in last.kinds { blocks.push((kind, rest.size)) }
+  blocks
+}
 
 fn Filler.new(content: Automaton, harms: [Harm?]) -> Filler {
   var filler = Filler { leads: [], completions: [] }

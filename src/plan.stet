@@ -56,15 +56,7 @@ pub fn plan_repairs(rules: Rules, draft: Draft, fragment: [Node]) -> Plan fails 
 
 fn fit_interior(rules: Rules, pieces: [Piece], interiors: [Solution?], number: Size) -> Solution? {
   frames = [Frame.new(rules, try pieces[number].kind, [], [])]
-  job = Search {
-    rules,
-    pieces,
-    interiors,
-    frames,
-    is_interior: true,
-    first: number + 1,
-    end: pieces[number].end,
-  }
+  job = Search { rules, pieces, interiors, frames, first: number + 1, end: pieces[number].end }
 
   job.solve() catch search.Stuck { .. } { none }
 }

@@ -4,7 +4,7 @@
 
 import ./automaton { State }
 import ./document { Node }
-import ./filling { Filling, Lead }
+import ./filling { Ending, Filling, Lead }
 import ./outline { Piece }
 import ./pattern { KindId }
 import ./rules { Rules }
@@ -16,8 +16,8 @@ pub type Frame {
   kind: KindId,
   // The state after the children that are before the cursor.
   state: State,
-  // For each state, whether the children after the cursor would complete the block from there.
-  can_finish: List<Bool>,
+  // For each state, how the children after the cursor can complete the block from there.
+  endings: List<Ending?>,
   has_children_before: Bool,
   has_children_after: Bool,
 }
@@ -25,11 +25,10 @@ pub type Frame {
 // The children before the cursor have to obey the rules.
 pub fn Frame.new(rules: Rules, kind: KindId, before: [Node], after: [Node]) -> Frame {
   content = rules.automata[kind]
-  rest = rules.kinds_of(after)
   Frame {
     kind,
     state: content.run(automaton.start, rules.kinds_of(before)) else panic("the document is valid"),
-    can_finish: List.filled_by(content.state_count(), state => content.accepts(state, rest)),
+    endings: rules.fillers[kind].endings(rules.kinds_of(after)),
     has_children_before: not before.is_empty(),
     has_children_after: not after.is_empty(),
   }
@@ -46,6 +45,8 @@ pub type Step =
 pub type Move =
   // Past a new empty block.
   | fill(KindId)
+  // Nowhere, as the new empty block goes behind this many of the children that follow.
+  | fill_ahead(KindId, Size)
   // Into a new wrapper, and out of the innermost one.
   | wrap(KindId)
   | close
@@ -69,8 +70,6 @@ pub data Search {
   interiors: [Solution?],
   // The blocks around the cursor, from the outermost to the innermost.
   frames: [Frame],
-  // Whether the only frame is a pasted block. Otherwise they're the document's.
-  is_interior: Bool = false,
   first: Size,
   end: Size,
 }
@@ -105,6 +104,21 @@ type Edge { steps: List<Step> = [], harm: Harm = Harm {}, next: Situation }
 fn Edge.fill(edit self, empties: Filling) {
   for kind in empties.kinds { @steps.push(:move(:fill(kind))) }
   @harm = @harm.plus(empties.harm)
+}
+
+// `skipped` counts the children between the cursor and those that the ending is for.
+fn Edge.complete(edit self, ending: Ending, skipped: Size) {
+  var ahead = skipped
+  for (kind, offset) in ending.blocks {
+    if ahead + offset == 0 {
+      @steps.push(:move(:fill(kind)))
+    } else {
+      @steps.push(:move(:fill_ahead(kind, ahead + offset)))
+      ahead += 1
+    }
+  }
+
+  @harm = @harm.plus(ending.harm)
 }
 
 pub fn Search.solve(self) -> Solution fails Stuck {
@@ -158,10 +172,16 @@ fn steps_to_last(links: [Link?]) -> List<Step> {
 }
 
 fn Search.is_finished(self, here: Situation) -> Bool {
-  here.piece == @end
-    and here.wrappers.is_empty()
-    and here.return_level <= here.level
-    and (here.is_completed or @frames[here.level].can_finish[here.state])
+  here.is_completed or (@last_ending(here) is some(ending) and ending.blocks.is_empty())
+}
+
+// Returns how to complete the cursor's frame, if that's all that's left to do.
+fn Search.last_ending(self, here: Situation) -> read Ending? {
+  if here.piece < @end or not here.wrappers.is_empty() or here.return_level > here.level {
+    return none
+  }
+
+  @frames[here.level].endings[here.state]
 }
 
 fn Search.edges_from(self, here: Situation) -> List<Edge> {
@@ -179,7 +199,7 @@ fn Search.edges_from(self, here: Situation) -> List<Edge> {
     offer(edit edges, @step_before(here))
     offer(edit edges, @step_after(here))
     offer(edit edges, @split(here))
-    offer(edit edges, @enter(here))
+    @enter(edit edges, here)
     offer(edit edges, @complete(here))
   } else {
     offer(edit edges, @close(here))
@@ -217,7 +237,6 @@ fn Search.keep(self, edit edges: List<Edge>, here: Situation, kind: KindId, wrap
 // Adds an edge for each way to go on through these new wrappers to the piece.
 fn Search.descend(self, edit edges: List<Edge>, so_far: Edge, kind: KindId, wrappers: [KindId]) {
   for lead in @leads_to(so_far.next, wrappers.first() else kind) {
-    if not (lead.filling.kinds.is_empty() or @can_fill(so_far.next)) { continue }
     var edge = so_far
     edge.fill(lead.filling)
     if edit edge.next.wrappers.last() is some(innermost) {
@@ -290,27 +309,21 @@ fn Search.step_before(self, here: Situation) -> Edge? {
 
 fn Search.step_after(self, here: Situation) -> Edge? {
   if not @is_at_end(here) { return none }
-  Edge { steps: [:move(:step_after)], harm: Harm { exits: 1 }, next: try @after_frame(here) }
+  @leave(here, :step_after, Harm { exits: 1 })
 }
 
 // An empty second half is only worth making of the innermost block. Its parent may need one, as a
 // list item needs a first paragraph. Two empty halves would just be two copies, as of a picture.
 fn Search.split(self, here: Situation) -> Edge? {
   if @is_at_end(here) and (here.is_at_start or here.level < @frames.size - 1) { return none }
-  var next = try @after_frame(here)
-  next.return_level = max(here.return_level, here.level)
   harm = Harm { new_blocks: 1, exits: 1, edge_splits: Int(here.is_at_start or @is_at_end(here)) }
-  Edge { steps: [:move(:split)], harm, next }
+  var edge = try @leave(here, :split, harm)
+  edge.next.return_level = max(here.return_level, here.level)
+  edge
 }
 
-fn Search.enter(self, here: Situation) -> Edge? {
-  if here.return_level <= here.level { return none }
-
-  // The cursor won't come out again, so this frame has to be complete now.
-  frame = @frames[here.level]
-  state = try @rules.automata[frame.kind].step(here.state, @frames[here.level + 1].kind)
-  if not frame.can_finish[state] { return none }
-
+fn Search.enter(self, edit edges: List<Edge>, here: Situation) {
+  if here.return_level <= here.level { return }
   next = Situation {
     piece: here.piece,
     level: here.level + 1,
@@ -320,26 +333,36 @@ fn Search.enter(self, here: Situation) -> Edge? {
     has_entered: true,
   }
 
-  Edge { steps: [:move(:enter)], next }
+  for lead in @leads_to(here, @frames[next.level].kind) {
+    // The cursor won't come out again, so this frame has to be complete now.
+    ending = @frames[here.level].endings[lead.state] else continue
+    var edge = Edge { next }
+    edge.fill(lead.filling)
+    edge.complete(ending, skipped: 1)
+    edge.steps.push(:move(:enter))
+    edges.push(edge)
+  }
 }
 
-// Adds what a pasted block still lacks after its last child.
 fn Search.complete(self, here: Situation) -> Edge? {
-  if here.piece < @end or not @can_fill(here) { return none }
+  ending = try @last_ending(here)
   var edge = Edge { next: Situation { ..here, is_completed: true } }
-  edge.fill(try @rules.fillers[@frames[here.level].kind].completion(here.state))
+  edge.complete(ending, skipped: 0)
   edge
 }
 
-fn Search.can_fill(self, here: Situation) -> Bool { @is_interior or not here.wrappers.is_empty() }
-
-// Returns the situation just after the cursor's frame, if the frame can end at the cursor.
-fn Search.after_frame(self, here: Situation) -> Situation? {
+// Ends the cursor's frame at the cursor, and goes just after it.
+fn Search.leave(self, here: Situation, move: Move, harm: Harm) -> Edge? {
+  if not @can_leave(here) { return none }
   kind = @frames[here.level].kind
-  if not (@can_leave(here) and @rules.automata[kind].is_complete(here.state)) { return none }
   parent = @frames[here.level - 1]
   state = try @rules.automata[parent.kind].step(parent.state, kind)
-  Situation { piece: here.piece, level: here.level - 1, state, is_at_start: false }
+  next = Situation { piece: here.piece, level: here.level - 1, state, is_at_start: false }
+
+  var edge = Edge { harm, next }
+  edge.fill(try @rules.fillers[kind].completion(here.state))
+  edge.steps.push(:move(move))
+  edge
 }
 
 fn Search.can_leave(self, here: Situation) -> Bool {
