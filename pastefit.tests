@@ -310,3 +310,7 @@ test "a block isn't split if an empty block lets the paste fit inside it" {
 test "a block that's unwrapped to nothing doesn't take the cursor past an empty block" {
   expect pasted(trip, "{prices} figure") == "{trip_head} {prices} | {trip_tail}"
 }
+
+test "a node in front of the title is blamed, since an empty title is no help" {
+  expect paste_under(note_rules(), "note(| title paragraph)", "image") fails :no_fit([0])
+}

@@ -109,6 +109,18 @@ pub fn Automaton.step(self, state: State, kind: KindId) -> State? { @rows[state]
 // Returns whether a block may end in this state.
 pub fn Automaton.is_complete(self, state: State) -> Bool { @rows[state].is_complete }
 
+// Returns this state, and all that more children could lead to.
+pub fn Automaton.reachable_from(self, from: State) -> Set<State> {
+  var found = Set<State>(), pending: List<State> = [from]
+  while pending.pop() is some(state) {
+    if found.has(state) { continue }
+    found.add(state)
+    pending.append(@rows[state].next.filter_map(next => next))
+  }
+
+  found
+}
+
 // Returns the state after all of these children, or none if one of them isn't allowed.
 pub fn Automaton.run(self, from: State, kinds: [KindId]) -> State? {
   claim if from < @rows.size {

@@ -237,6 +237,7 @@ fn Search.keep(self, edit edges: List<Edge>, here: Situation, kind: KindId, wrap
 // Adds an edge for each way to go on through these new wrappers to the piece.
 fn Search.descend(self, edit edges: List<Edge>, so_far: Edge, kind: KindId, wrappers: [KindId]) {
   for lead in @leads_to(so_far.next, wrappers.first() else kind) {
+    if not lead.filling.kinds.is_empty() and @is_dead_end(so_far.next, lead.state) { continue }
     var edge = so_far
     edge.fill(lead.filling)
     if edit edge.next.wrappers.last() is some(innermost) {
@@ -256,6 +257,14 @@ fn Search.descend(self, edit edges: List<Edge>, so_far: Edge, kind: KindId, wrap
       edges.push(edge)
     }
   }
+}
+
+// Whether the cursor would be shut in a frame that nothing can complete. An empty block that leads
+// there, such as a second title, would make it seem that a piece had found a place.
+fn Search.is_dead_end(self, here: Situation, state: State) -> Bool {
+  if not here.wrappers.is_empty() or @can_leave(here) { return false }
+  frame = @frames[here.level]
+  @rules.automata[frame.kind].reachable_from(state).all(later => frame.endings[later] is none)
 }
 
 fn Search.leads_to(self, here: Situation, child: KindId) -> [Lead] {
