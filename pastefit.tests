@@ -215,6 +215,12 @@ test "an empty block is added early if a later child needs it" {
   expect paste_under(cards, "r(|)", "card(x x)").shown() == "r(card(p x x) |)"
 }
 
+test "a wrapper begins with an empty block only if a later node needs that" {
+  cards = compiled("root r = card?; block card = x | p x x; block p = text*; block x;")
+  expect paste_under(cards, "r(|)", "x").shown() == "r(card(x |))"
+  expect paste_under(cards, "r(|)", "x x").shown() == "r(card(p x x |))"
+}
+
 test "a wrapper gets the children that it lacks, after the cursor" {
   glossary =
     compiled("root r = entry*; block entry = term sense; block term = text; block sense = text*;")

@@ -96,14 +96,22 @@ type Situation {
   is_completed: Bool = false,
 }
 
-// An edge's steps, and the number of the visit that they're taken from.
-type Link { visit: Size, steps: List<Step> }
-type Candidate { situation: Situation, harm: Harm, link: Link? }
+// A step, and the number of the link before it.
+type Link { previous: Size?, step: Step }
+
+// A situation that these steps would reach, after those up to the link `previous`.
+type Candidate { situation: Situation, harm: Harm, previous: Size?, steps: List<Step> }
 type Edge { steps: List<Step> = [], harm: Harm = Harm {}, next: Situation }
 
 fn Edge.fill(edit self, empties: Filling) {
   for kind in empties.kinds { @steps.push(:move(:fill(kind))) }
   @harm = @harm.plus(empties.harm)
+}
+
+fn Edge.wrap(edit self, wrapper: KindId, lead: Lead) {
+  @steps.push(:move(:wrap(wrapper)))
+  @fill(lead.filling)
+  @next.wrappers.push(OpenBlock { kind: wrapper, state: lead.state })
 }
 
 // `skipped` counts the children between the cursor and those that the ending is for.
@@ -131,25 +139,33 @@ pub fn Search.solve(self) -> Solution fails Stuck {
     is_at_start: not frame.has_children_before,
   }
 
-  var queue = Heap<Candidate>(), visited = Set<Situation>(), links = List<Link?>()
+  var queue = Heap<Candidate>(), visited = Set<Situation>(), links = List<Link>()
   var furthest = @first
-  queue.push(Candidate { situation: start, harm: Harm {}, link: none }, is_better)
+  queue.push(Candidate { situation: start, harm: Harm {}, previous: none, steps: [] }, is_better)
   while queue.pop(is_better) is some(best) {
     here = best.situation
-    if visited.has(here) { continue }
-    visited.add(here)
-    links.push(best.link)
+    if not visited.add(here) { continue }
+    var previous = best.previous
+    for step in best.steps {
+      links.push(Link { previous, step })
+      previous = links.size - 1
+    }
+
     if @is_finished(here) {
-      return Solution { steps: steps_to_last(links), harm: best.harm }
+      return Solution { steps: steps_to(previous, links), harm: best.harm }
     }
 
     if here.wrappers.is_empty() { furthest = max(furthest, here.piece) }
 
     for edge in take @edges_from(here) {
       if visited.has(edge.next) { continue }
-      link = Link { visit: links.size - 1, steps: edge.steps }
       queue.push(
-        Candidate { situation: edge.next, harm: best.harm.plus(edge.harm), link },
+        Candidate {
+          situation: edge.next,
+          harm: best.harm.plus(edge.harm),
+          previous,
+          steps: edge.steps,
+        },
         is_better,
       )
     }
@@ -160,11 +176,11 @@ pub fn Search.solve(self) -> Solution fails Stuck {
 
 fn is_better(a: Candidate, b: Candidate) -> Bool { a.harm < b.harm }
 
-fn steps_to_last(links: [Link?]) -> List<Step> {
-  var steps = List<Step>(), visit = links.size - 1
-  while links[visit] is some(link) {
-    steps.append(link.steps.reversed())
-    visit = link.visit
+fn steps_to(last: Size?, links: [Link]) -> List<Step> {
+  var steps = List<Step>(), next = last
+  while next is some(number) {
+    steps.push(links[number].step)
+    next = links[number].previous
   }
 
   steps.reverse()
@@ -222,41 +238,47 @@ fn Search.wrap(self, edit edges: List<Edge>, here: Situation, kind: KindId, chai
 
 fn Search.keep(self, edit edges: List<Edge>, here: Situation, kind: KindId, wrappers: [KindId]) {
   interior = @interiors[here.piece] else return
-  if @leads_to(here, wrappers.first() else kind).is_empty() { return }
-  next = Situation {
-    ..here,
-    piece: @pieces[here.piece].end,
-    is_at_start: false,
-    is_after_text: kind == text_kind,
-  }
+  for lead in @leads_to(here, wrappers.first() else kind) {
+    if not lead.filling.kinds.is_empty() and @is_dead_end(here, lead.state) { continue }
+    var next = Situation {
+      ..here,
+      piece: @pieces[here.piece].end,
+      is_at_start: false,
+      is_after_text: kind == text_kind,
+    }
 
-  harm = @harm_of_keeping(here, wrappers).plus(interior.harm)
-  @descend(edit edges, Edge { harm, next }, kind, wrappers)
+    if edit next.wrappers.last() is some(innermost) {
+      innermost.state = lead.state
+    } else {
+      next.state = lead.state
+    }
+
+    var edge = Edge { harm: @harm_of_keeping(here, wrappers).plus(interior.harm), next }
+    edge.fill(lead.filling)
+    @descend(edit edges, edge, kind, wrappers)
+  }
 }
 
 // Adds an edge for each way to go on through these new wrappers to the piece.
-fn Search.descend(self, edit edges: List<Edge>, so_far: Edge, kind: KindId, wrappers: [KindId]) {
-  for lead in @leads_to(so_far.next, wrappers.first() else kind) {
-    if not lead.filling.kinds.is_empty() and @is_dead_end(so_far.next, lead.state) { continue }
-    var edge = so_far
-    edge.fill(lead.filling)
-    if edit edge.next.wrappers.last() is some(innermost) {
-      innermost.state = lead.state
-    } else {
-      edge.next.state = lead.state
+fn Search.descend(self, edit edges: List<Edge>, take edge: Edge, kind: KindId, wrappers: [KindId]) {
+  for at, wrapper in wrappers {
+    inner = wrappers[at + 1..]
+    leads = @rules.fillers[wrapper].leads_to(automaton.start, inner.first() else kind)
+
+    // There's usually just one way, so only the others get a copy of the edge.
+    for lead in leads[1..] {
+      var other = edge
+      other.wrap(wrapper, lead)
+
+      // allow(may-not-terminate): each call has fewer wrappers.
+      @descend(edit edges, other, kind, inner)
     }
 
-    if wrappers.first() is some(wrapper) {
-      edge.steps.push(:move(:wrap(wrapper)))
-      edge.next.wrappers.push(OpenBlock { kind: wrapper, state: automaton.start })
-
-      // allow(may-not-terminate): each call has one wrapper fewer.
-      @descend(edit edges, edge, kind, wrappers[1..])
-    } else {
-      edge.steps.push(:keep)
-      edges.push(edge)
-    }
+    edge.wrap(wrapper, leads[0])
   }
+
+  edge.steps.push(:keep)
+  edges.push(edge)
 }
 
 // Whether the cursor would be shut in a frame that nothing can complete. An empty block that leads
