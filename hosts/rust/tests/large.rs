@@ -2,7 +2,7 @@
 
 use notes::{block, paragraph, text, Note, NOTE_RULES};
 use std::time::{Duration, Instant};
-use stet_pastefit::{paste, stet, Node, Pasted, Position, Refusal, Rules};
+use stet_pastefit::{paste, stet, Node, Pasted, Position, Refusal, Repair, Rules};
 
 const COUNT: usize = 10_000;
 
@@ -54,6 +54,27 @@ fn a_large_table_in_a_checklist() {
     let pasted = timed("large table", vec![checklist()], &fragment).unwrap();
     assert_eq!(pasted.repairs.len(), 3);
     assert!(pasted.document.children[2] == fragment[0]);
+}
+
+#[test]
+fn a_large_blank_table_among_the_deepest_subtasks() {
+    const DEPTH: usize = 38;
+    let task = |children| block("task", children);
+    let body = (0..DEPTH).fold(checklist(), |inner, _| {
+        block("checklist", vec![task(vec![paragraph("a"), inner]), task(vec![paragraph("b")])])
+    });
+    let table = |content| {
+        block("table", vec![block("row", vec![block("cell", content); 10]); COUNT])
+    };
+
+    let rules = Rules::compile(NOTE_RULES).unwrap();
+    let path = [vec![1], [0, 1].repeat(DEPTH), vec![0, 0, 0]].concat();
+    let mut note = Note::new("Large", vec![body]);
+    let pasted = note.paste(&rules, &Position { path, offset: 1 }, &[table(vec![])]).unwrap();
+    assert!(pasted.document.children[2] == table(vec![block("paragraph", vec![])]));
+
+    let empties = pasted.repairs.iter().filter(|repair| matches!(repair, Repair::AddedEmpty { .. }));
+    assert_eq!(empties.count(), 10 * COUNT + DEPTH);
 }
 
 #[test]

@@ -1,5 +1,5 @@
 use notes::{block, outline, paragraph, text, Note, NOTE_RULES};
-use stet_pastefit::{stet, Position, Problem, Refusal, Repair, Rules};
+use stet_pastefit::{stet, Node, Position, Problem, Refusal, Repair, Rules};
 
 fn rules() -> Rules {
     Rules::compile(NOTE_RULES).unwrap()
@@ -41,6 +41,25 @@ fn a_mistake_in_the_rules_is_located() {
         panic!("expected an error in the rules");
     };
     assert_eq!(error.to_string(), "line 1, column 13: `pargraph` is never declared");
+}
+
+#[test]
+fn the_server_can_find_an_empty_block_by_its_repair() {
+    let mut note = Note::new("Menu", vec![paragraph("ab")]);
+    let cells = vec![block("cell", vec![paragraph("Tea")]), block("cell", vec![])];
+    let table = block("table", vec![block("row", cells)]);
+    let pasted = note.paste(&rules(), &at(&[1, 0], 1), &[table]).unwrap();
+    let [Repair::Split { .. }, Repair::AddedEmpty { kind, result_path }] = &pasted.repairs[..] else {
+        panic!("expected a split and an empty block");
+    };
+    assert_eq!(result_path, &[2, 0, 1, 0]);
+
+    let added = result_path.iter().fold(&note.document, |parent, &index| {
+        let Node::Block(child) = &parent.children[index] else { panic!("expected a block") };
+        child
+    });
+    assert_eq!(kind, "paragraph");
+    assert_eq!(outline(added), "paragraph()");
 }
 
 fn captioned_picture() -> Note {
