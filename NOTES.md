@@ -24,6 +24,8 @@
 - Both halves of a split block have its attributes, so a server that keeps ids there has to give the second half a new one. A wrapper has no attributes.
 - A split only leaves an empty half if that does less harm than any other repair, and never leaves two.
 - Only the shortest chains of wrappers are tried, so under unusual rules a paste may be unwrapped or refused although a longer chain would have worked.
+- An empty block never goes in front of any of the note's nodes that are before the cursor, so under unusual rules a paste may be unwrapped or refused although one there would have helped.
+- Where several empty blocks are needed side by side, a tie goes to the kinds that the rules mention earliest on average.
 - The rules can't say that a table's rows are equally long, so a paste between two cells can lengthen one row.
 - Spans are never merged. A paste in the middle of one divides it, even if the fragment is empty.
 - The new cursor is always between a block's children. It stays inside any wrapper around the last pasted node, unless a block had to be split after that node. Empty blocks that follow don't move it.

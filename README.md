@@ -1,6 +1,6 @@
 # pastefit
 
-A library for a Rust notes server. It compiles rules about which document blocks may contain which, and makes a pasted fragment fit by wrapping, splitting or unwrapping. A paste returns a new document, the repairs and the new cursor, or else a refusal. It never changes what it's given.
+A library for a Rust notes server. It compiles rules about which document blocks may contain which, and makes a pasted fragment fit by wrapping, splitting, unwrapping or adding empty blocks. A paste returns a new document, the repairs and the new cursor, or else a refusal. It never changes what it's given.
 
 ## Try it
 
@@ -44,6 +44,7 @@ fn main() -> Result<(), Box<dyn std::error::Error>> {
 
 - A position is a path of child indexes, and an offset. In a block that counts children, and in text it counts **UTF-8 bytes**.
 - Blocks and styles have `attributes`, a string of yours that's carried along and never read.
+- Each empty block is reported as `AddedEmpty { kind, result_path }`, even one inside another. Its path is in the **new** document, while the other repairs' paths are in the fragment or the old document.
 - A refusal is `BadPosition`, `InvalidDocument` or `NoFit`. The last two say where.
 - Compile the rules once. Threads can share them.
 
@@ -69,11 +70,14 @@ The library searches for the repairs that do the least harm. Each line here only
 
 1. Unwrap the fewest pasted blocks.
 2. Run the fewest lines of text together.
-3. Add the fewest blocks, by wrapping or by splitting.
+3. Add the fewest blocks, whether wrappers, halves or empty blocks.
 4. Avoid nesting, such as a new list inside a list.
 5. Stay closest to the cursor.
 6. Avoid splitting a block at its very start or end.
 7. Wrap in the blocks that the rules mention first.
+8. Add the empty blocks that the rules mention first.
+
+An empty block goes where the rules need a child that isn't there, as in a blank cell, or in the second half of a task that's split among its subtasks. It has no attributes, and holds only the empty blocks that it needs itself. Text is never made up, and nor is a leaf such as a picture.
 
 Styles that aren't allowed where their text lands are then removed. Every repair is reported.
 
@@ -89,7 +93,7 @@ These hold for any rules, document, position and fragment, in each call that ret
 
 **Checked on every call:** that a repaired document obeys the rules. It's proved that no result skips that check. If a bug made it fail, the call would end with `Aborted`.
 
-**Only tested,** by examples and by random pastes under random rules: reading the rules' text; that repairs are found, and which; that the list of repairs is accurate; that leaves, attributes and allowed styles survive repairs; that a paste stays inside a sealed block; the places that errors name; and the Rust caller.
+**Only tested,** by examples and by random pastes under random rules: reading the rules' text; that repairs are found, and which; that a table or a figure arrives whole, with any blank cells; that each empty block is needed, and isn't a leaf; that the list of repairs is accurate; that leaves, attributes and allowed styles survive repairs; that a paste stays inside a sealed block; the places that errors name; and the Rust caller.
 
 ## Size
 
@@ -97,7 +101,8 @@ These hold for any rules, document, position and fragment, in each call that ret
 |-|-|-|
 | a heading, into a note of 100,000 paragraphs | 0.1 s | 100 MB |
 | a table of 100,000 cells, into a checklist | 0.7 s | 240 MB |
-| 10,000 blocks that each need repair, into a checklist | 0.8 s | 120 MB |
-| 10,000 blocks, into a checklist, refused at the last | 1.6 s | 170 MB |
+| a table of 100,000 blank cells, among subtasks 38 deep | 0.3 s | 170 MB |
+| 10,000 blocks that each need repair, into a checklist | 0.9 s | 120 MB |
+| 10,000 blocks, into a checklist, refused at the last | 2.2 s | 190 MB |
 
 A repair's cost grows with the fragment's size times the cursor's depth. The library sets no limit on time or memory, so a server should set its own with `stet::Limits`, as hosts/rust/src/lib.rs does. Use those too if you compile rules that you didn't write, since a contrived pattern can take exponential time. Blocks nested more than about 85 deep are an error, unless you raise `Limits::depth`.

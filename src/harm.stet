@@ -18,7 +18,7 @@ pub data Harm {
   edge_splits: Int = 0,
   // The sum of the wrappers' ids, which favors the blocks that the rules mention first.
   wrapper_rank: Int = 0,
-  // The same for empty blocks.
+  // The sum of the empty blocks' ids, which does the same for them.
   empty_rank: Int = 0,
 }
 
