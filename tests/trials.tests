@@ -1,0 +1,108 @@
+// Draws rules, documents, positions and fragments for the random tests.
+
+import sim
+import ../src/document { Block, Node, Position, Span, Style }
+import ../src/notation { compiled, positions_in }
+import ../src/pattern { KindId, Pattern }
+import ../src/rules { Rules }
+import ../src/syntax { text_kind }
+
+const names: List<Text> = ["a", "b", "c", "d", "leaf", "text"]
+
+pub fn draw_rules() -> Rules {
+  var source = "styles bold; block leaf; root r = ({draw_content(2)})+;"
+  for name in names[..4] {
+    keyword = if Sim.below(5) == 0 { "sealed" } else { "block" }
+    source.add("{keyword} {name} = {draw_content(2)} [{sim.one_of(["", "bold"])}];")
+  }
+
+  compiled(source)
+}
+
+fn draw_content(depth: Int) -> Text {
+  if depth == 0 or Sim.below(3) == 0 { return sim.one_of(names) + sim.one_of(["", "?", "*", "+"]) }
+  "({draw_content(depth - 1)} {sim.one_of(["", "|"])} {draw_content(depth - 1)}){sim.one_of(["", "+"])}"
+}
+
+// Gives each node that it draws a label of its own, as its text or its attributes.
+pub data Drawer { schema: read Rules, prefix: Text, count: Int = 0 }
+
+fn Drawer.label(edit self) -> Text {
+  @count += 1
+  "{@prefix}{@count}"
+}
+
+// Returns none if the rules would need more depth.
+pub fn Drawer.valid_node(edit self, id: KindId, depth: Int) -> Node? {
+  if id == text_kind { return :text(Span { text: @label() }) }
+  if depth == 0 { return none }
+  kind = @schema.kinds[id]
+  children = try @valid_children(kind.content, depth - 1)
+  :block(Block { kind: kind.name, attributes: @label(), children })
+}
+
+pub fn Drawer.valid_children(edit self, content: Pattern, depth: Int) -> List<Node>? {
+  match content {
+    :empty => []
+    :one(id) => [try @valid_node(id, depth)]
+    :sequence(first, second) =>
+      (try @valid_children(first, depth)) + (try @valid_children(second, depth))
+    :either(left, right) if Sim.below(3) == 0 =>
+      @valid_children(left, depth) else @valid_children(right, depth)
+    :either(left, right) => @valid_children(right, depth) else @valid_children(left, depth)
+    :one_or_more(item) if Sim.below(3) == 0 => @valid_children(:sequence(item, item), depth)
+    :one_or_more(item) => @valid_children(item, depth)
+  }
+}
+
+// Mixes valid blocks with styled text, unknown blocks, and blocks that hold anything at all.
+pub fn Drawer.fragment(edit self, depth: Int) -> List<Node> {
+  var nodes = List<Node>()
+  for _ in 0..Sim.below(4) {
+    id = Sim.below(@schema.kinds.size)
+    if depth == 0 or Sim.below(4) == 0 {
+      nodes.push(:text(Span { text: @label(), styles: [Style { name: "bold" }] }))
+    } else if Sim.below(2) == 0 and @valid_node(id, 3) is some(node) {
+      nodes.push(node)
+    } else {
+      kind = if id == text_kind { "unknown" } else { @schema.kinds[id].name }
+      nodes.push(:block(Block { kind, attributes: @label(), children: @fragment(depth - 1) }))
+    }
+  }
+
+  nodes
+}
+
+pub fn all_nodes(nodes: [Node]) -> List<Node> {
+  nodes.flat_map(node => if node is :block(block) {
+    [node] + all_nodes(block.children)
+  } else {
+    [node]
+  })
+}
+
+pub fn blocks_in(nodes: [Node]) -> List<Block> {
+  all_nodes(nodes).filter_map(node => if node is :block(block) { block } else { none })
+}
+
+// Returns the blocks that a path goes through.
+pub fn blocks_around(block: Block, path: [Size]) -> List<Block> {
+  if path.first() is some(index) and block.children[index] is :block(inner) {
+    return [block] + blocks_around(inner, path[1..])
+  }
+
+  [block]
+}
+
+pub data Trial { schema: Rules, original: Block, position: Position, fragment: List<Node> }
+
+pub fn draw_trial(schema: Rules) -> Trial? {
+  var existing = Drawer { schema, prefix: "é" }, clipboard = Drawer { schema, prefix: "p" }
+  :block(original) = try existing.valid_node(schema.root, 5) else panic("the root is a block")
+  Trial {
+    schema,
+    original,
+    position: sim.one_of(positions_in(original)),
+    fragment: clipboard.fragment(3),
+  }
+}
