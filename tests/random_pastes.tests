@@ -5,10 +5,10 @@ import ../pastefit { Pasted, paste }
 import ../src/document { Block, Node, Position }
 import ../src/notation { note_rules, positions_in, read_block, read_nodes, show }
 import ../src/rules { Rules }
-import ./trials { Drawer, Trial, all_nodes, blocks_around, blocks_in, draw_rules, draw_trial }
-
-fn style_count(nodes: [Node]) -> Int {
-  all_nodes(nodes).sum(node => if node is :text(span) { span.styles.size } else { 0 })
+import ./audit { audit }
+import ./trials {
+  Drawer, Trial, all_nodes, blocks_around, blocks_in, draw_rules, draw_trial, own_prefix,
+  pasted_prefix,
 }
 
 // Returns what a reader sees, which is the text and the leaves.
@@ -54,12 +54,11 @@ fn Trial.expect_content_is_kept(self, outcome: Pasted) {
     == up_to_cursor
 }
 
-// Every block and style that appears or disappears has a repair that says so.
+// Every block that appears or disappears has a repair that says so.
 fn Trial.expect_repairs_add_up(self, outcome: Pasted) {
   given = @original.children + @fragment
   holder = Block { kind: "", children: @fragment }
   var expected = blocks_in(given).map(block => (block.kind, block.attributes))
-  var styles = style_count(given)
   for repair in outcome.repairs {
     match repair {
       :wrapped(kind, _) | :added_empty(kind, _) => expected.push((kind, ""))
@@ -67,14 +66,12 @@ fn Trial.expect_repairs_add_up(self, outcome: Pasted) {
         expected.retain(block => block != (kind, blocks_around(holder, path)[path.size].attributes))
       :split(kind, path) =>
         expected.push((kind, blocks_around(@original, path)[path.size].attributes))
-      :unstyled(_, _) => styles -= 1
-      :moved_before(_, _) | :moved_after(_, _) => {}
+      :unstyled(_, _) | :moved_before(_, _) | :moved_after(_, _) => {}
     }
   }
 
   found = blocks_in(outcome.document.children).map(block => (block.kind, block.attributes))
   expect found.sorted() == expected.sorted()
-  expect style_count(outcome.document.children) == styles
 }
 
 // Each is where its repair says, holds only others like it, and can't be left out.
@@ -120,6 +117,7 @@ fn Trial.run(self) -> Bool {
   @expect_repairs_add_up(outcome)
   @expect_empty_blocks_are_needed(outcome)
   @expect_seals_hold(outcome)
+  audit(self, outcome)
   true
 }
 
@@ -150,9 +148,9 @@ fn draw_sound(schema: Rules, kind: Str, prefix: Str) -> Block {
 fn draw_trial_in_text(schema: Rules, block: Block) -> Trial {
   loop {
     original = if Sim.below(3) == 0 {
-      draw_sound(schema, "note", "é")
+      draw_sound(schema, "note", own_prefix)
     } else {
-      read_block(draw_nested_note())
+      draw_nested_note(schema)
     }
 
     positions = positions_in(original).filter(position => {
@@ -187,7 +185,7 @@ fn with_cells(block: Block, labels: [Text], children: [Node]) -> Block {
 
 test "a table keeps every cell in its row and column, whichever are blank" (_seed: Int) {
   schema = note_rules()
-  sound = draw_sound(schema, "table", "p")
+  sound = draw_sound(schema, "table", pasted_prefix)
   blank = blocks_in(sound.children)
     .filter(block => block.kind == "cell" and Sim.below(2) == 0)
     .map(cell => cell.attributes)
@@ -213,7 +211,7 @@ test "under random rules, a block that only lacks empty blocks isn't unwrapped" 
     original = (draw_trial(schema) else continue).original
 
     // The root's children can be repeated, so a second set fits in front of them.
-    var clipboard = Drawer { schema, prefix: "p" }
+    var clipboard = Drawer { schema, prefix: pasted_prefix }
     sound = clipboard.valid_children(schema.kinds[schema.root].content, 3) else continue
     fragment = sound.map(node => if node is :block(block) { :block(thinned(block)) } else { node })
     position = Position { path: [], offset: 0 }
@@ -225,7 +223,7 @@ test "under random rules, a block that only lacks empty blocks isn't unwrapped" 
 
 // Draws a note with a list or a checklist that's nested up to ten deep, perhaps in
 // quotes. At each level, there may be other blocks on either side.
-fn draw_nested_note() -> Text {
+fn draw_nested_note(schema: Rules) -> Block {
   (outer, inner) = sim.one_of([("list", "item"), ("checklist", "task")])
   beside: List<Text> = ["", "paragraph('x') "]
   siblings: List<Text> = ["", "{inner}(paragraph('y')) "]
@@ -237,7 +235,10 @@ fn draw_nested_note() -> Text {
   }
 
   for _ in 0..Sim.below(3) { body = "quote({among(beside, body)}) " }
-  "note#root(title {among(beside, body)})".replace(" )", ")")
+  var note = read_block("note(title {among(beside, body)})".replace(" )", ")"))
+  var drawer = Drawer { schema, prefix: own_prefix }
+  drawer.relabel(edit note)
+  note
 }
 
 fn among(neighbors: [Text], middle: Str) -> Text {
@@ -246,6 +247,6 @@ fn among(neighbors: [Text], middle: Str) -> Text {
 
 test "a sound table or figure arrives whole, however deep the cursor is" (_seed: Int) {
   schema = note_rules()
-  sound = draw_sound(schema, sim.one_of(["table", "figure"]), "p")
+  sound = draw_sound(schema, sim.one_of(["table", "figure"]), pasted_prefix)
   draw_trial_in_text(schema, sound).expect_arrival_of(sound)
 }

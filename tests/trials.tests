@@ -10,21 +10,30 @@ import ../src/syntax { text_kind }
 const names: List<Text> = ["a", "b", "c", "d", "leaf", "text"]
 
 pub fn draw_rules() -> Rules {
-  var source = "styles bold; block leaf; root r = ({draw_content(2)})+;"
+  var source = "styles bold link; block leaf; root r = ({draw_content(2)})+ [{draw_allowed()}];"
   for name in names[..4] {
     keyword = if Sim.below(5) == 0 { "sealed" } else { "block" }
-    source.add("{keyword} {name} = {draw_content(2)} [{sim.one_of(["", "bold"])}];")
+    source.add("{keyword} {name} = {draw_content(2)} [{draw_allowed()}];")
   }
 
   compiled(source)
 }
+
+fn draw_allowed() -> Text { sim.one_of(["", "bold", "link", "bold link"]) }
 
 fn draw_content(depth: Int) -> Text {
   if depth == 0 or Sim.below(3) == 0 { return sim.one_of(names) + sim.one_of(["", "?", "*", "+"]) }
   "({draw_content(depth - 1)} {sim.one_of(["", "|"])} {draw_content(depth - 1)}){sim.one_of(["", "+"])}"
 }
 
-// Gives each node that it draws a label of its own, as its text or its attributes.
+// The notes' rules don't declare the last of these, and random rules only declare the first two.
+const style_names: List<Text> = ["bold", "link", "italic", "blink"]
+
+// A label begins with one of these, which tells where its node came from.
+pub const own_prefix = "é"
+pub const pasted_prefix = "p"
+
+// Gives each node and style that it draws a label of its own, as its text or its attributes.
 pub data Drawer { schema: read Rules, prefix: Text, count: Int = 0 }
 
 fn Drawer.label(edit self) -> Text {
@@ -32,26 +41,43 @@ fn Drawer.label(edit self) -> Text {
   "{@prefix}{@count}"
 }
 
-// Returns none if the rules would need more depth.
-pub fn Drawer.valid_node(edit self, id: KindId, depth: Int) -> Node? {
-  if id == text_kind { return :text(Span { text: @label() }) }
+// A style may be drawn twice, as two links can overlap.
+fn Drawer.span(edit self, choices: [Text]) -> Node {
+  var span = Span { text: @label() }
+  for _ in 0..Sim.below(3) {
+    if choices.is_empty() { break }
+    span.styles.push(Style { name: sim.one_of(choices), attributes: @label() })
+  }
+
+  :text(span)
+}
+
+// Returns none if the rules would need more depth. If it's text, it has some of the `styles`.
+pub fn Drawer.valid_node(edit self, id: KindId, depth: Int, styles: [Text] = []) -> Node? {
+  if id == text_kind { return @span(styles) }
   if depth == 0 { return none }
   kind = @schema.kinds[id]
-  children = try @valid_children(kind.content, depth - 1)
+  children = try @valid_children(kind.content, depth - 1, kind.styles)
   :block(Block { kind: kind.name, attributes: @label(), children })
 }
 
-pub fn Drawer.valid_children(edit self, content: Pattern, depth: Int) -> List<Node>? {
+pub fn Drawer.valid_children(
+  edit self,
+  content: Pattern,
+  depth: Int,
+  styles: [Text] = [],
+) -> List<Node>? {
   match content {
     :empty => []
-    :one(id) => [try @valid_node(id, depth)]
+    :one(id) => [try @valid_node(id, depth, styles)]
     :sequence(first, second) =>
-      (try @valid_children(first, depth)) + (try @valid_children(second, depth))
+      (try @valid_children(first, depth, styles)) + (try @valid_children(second, depth, styles))
     :either(left, right) if Sim.below(3) == 0 =>
-      @valid_children(left, depth) else @valid_children(right, depth)
-    :either(left, right) => @valid_children(right, depth) else @valid_children(left, depth)
-    :one_or_more(item) if Sim.below(3) == 0 => @valid_children(:sequence(item, item), depth)
-    :one_or_more(item) => @valid_children(item, depth)
+      @valid_children(left, depth, styles) else @valid_children(right, depth, styles)
+    :either(left, right) =>
+      @valid_children(right, depth, styles) else @valid_children(left, depth, styles)
+    :one_or_more(item) if Sim.below(3) == 0 => @valid_children(:sequence(item, item), depth, styles)
+    :one_or_more(item) => @valid_children(item, depth, styles)
   }
 }
 
@@ -61,7 +87,7 @@ pub fn Drawer.fragment(edit self, depth: Int) -> List<Node> {
   for _ in 0..Sim.below(4) {
     id = Sim.below(@schema.kinds.size)
     if depth == 0 or Sim.below(4) == 0 {
-      nodes.push(:text(Span { text: @label(), styles: [Style { name: "bold" }] }))
+      nodes.push(@span(style_names))
     } else if Sim.below(2) == 0 and @valid_node(id, 3) is some(node) {
       nodes.push(node)
     } else {
@@ -71,6 +97,17 @@ pub fn Drawer.fragment(edit self, depth: Int) -> List<Node> {
   }
 
   nodes
+}
+
+// Gives new labels to a block and to everything in it.
+pub fn Drawer.relabel(edit self, edit block: Block) {
+  block.attributes = @label()
+  for edit child in block.children {
+    match edit child {
+      :text(span) => span.text = @label()
+      :block(inner) => @relabel(edit inner)
+    }
+  }
 }
 
 pub fn all_nodes(nodes: [Node]) -> List<Node> {
@@ -97,7 +134,8 @@ pub fn blocks_around(block: Block, path: [Size]) -> List<Block> {
 pub data Trial { schema: Rules, original: Block, position: Position, fragment: List<Node> }
 
 pub fn draw_trial(schema: Rules) -> Trial? {
-  var existing = Drawer { schema, prefix: "é" }, clipboard = Drawer { schema, prefix: "p" }
+  var existing = Drawer { schema, prefix: own_prefix }
+  var clipboard = Drawer { schema, prefix: pasted_prefix }
   :block(original) = try existing.valid_node(schema.root, 5) else panic("the root is a block")
   Trial {
     schema,
