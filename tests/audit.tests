@@ -2,8 +2,8 @@
 
 import ../pastefit { Pasted }
 import ../src/assembly { Repair }
-import ../src/document { Block, Node, Span }
-import ./trials { Trial, own_prefix, pasted_prefix }
+import ../src/document { Block, Node, Position, Span }
+import ./trials { Trial, blocks_around, own_prefix, pasted_prefix }
 
 fn label_of(node: Node) -> Str {
   match node {
@@ -28,10 +28,27 @@ fn found_in(block: Block, path: [Size] = []) -> List<Found> {
   all
 }
 
-type Audit { trial: read Trial, outcome: read Pasted, nodes: List<Found> }
+fn is_inside(path: [Size], outer: [Size]) -> Bool { path.first_items(outer.size) == outer }
+
+// Paths compare in reading order, and so does a position once it's written as one.
+fn path_of(position: Position) -> List<Size> { position.path + [position.offset] }
+
+// `given` has the nodes of the fragment, and `nodes` has those of the result.
+type Audit { trial: read Trial, given: List<Found>, nodes: List<Found> }
 
 fn Audit.find(self, node: Node) -> read Found? {
   @nodes.first_where(found => label_of(found.node) == label_of(node))
+}
+
+// Returns where a block of the note is now, which is two places if it was split.
+fn Audit.paths_of(self, block: Block) -> List<List<Size>> {
+  @nodes
+    .filter(found => found.node is :block(other) and other.attributes == block.attributes)
+    .map(found => found.path)
+}
+
+fn Audit.pasted_paths(self) -> List<List<Size>> {
+  @nodes.filter(found => is_pasted(found.node)).map(found => found.path)
 }
 
 fn Audit.allows(self, parent: Str, style: Str) -> Bool {
@@ -92,25 +109,95 @@ fn Audit.what_remains_of(self, nodes: [Node]) -> List<Node> {
   })
 }
 
-fn Audit.removed_styles(self) -> List<Repair> {
+fn Audit.removals(self) -> List<Repair> {
   var repairs = List<Repair>()
-  for given in found_in(Block { kind: "", children: @trial.fragment }) {
-    :text(span) = given.node else continue
-    some(:text(landed)) = @find(given.node)?.node else panic("the text `{span.text}` is lost")
-    for style in span.styles {
-      if not landed.styles.has(style) { repairs.push(:unstyled(style.name, given.path)) }
+  for given in @given {
+    match (given.node, @find(given.node)?.node) {
+      (:block(block), none) => repairs.push(:unwrapped(block.kind, given.path))
+      (:text(span), some(:text(landed))) => for style in span.styles {
+        if not landed.styles.has(style) { repairs.push(:unstyled(style.name, given.path)) }
+      }
+      else => {}
     }
   }
 
   repairs
 }
 
+// A new block is a wrapper of the first pasted node in it, or else an empty block.
+fn Audit.additions(self) -> List<Repair> {
+  @nodes.filter(found => is_new(found.node)).map(found => {
+    :block(block) = found.node else panic("an empty span was made up")
+    first = found_in(block).first_where(inner => is_pasted(inner.node))
+      else return :added_empty(block.kind, found.path)
+    given = @given.first_where(other => label_of(other.node) == label_of(first.node))
+      else panic("a node was made up")
+    :wrapped(block.kind, given.path)
+  })
+}
+
+// Tells how the paste left each block around the position. If it left one, it left those inside.
+fn Audit.exits(self) -> List<Repair> {
+  pasted = @pasted_paths()
+  var repairs = List<Repair>(), nearest_second_half: List<Size>? = none
+  for depth, block in blocks_around(@trial.original, @trial.position.path) {
+    if depth == 0 { continue }
+    was_at = copy @trial.position.path[..depth]
+    paths = @paths_of(block)
+    if paths is [_, second] {
+      repairs.push(:split(block.kind, was_at))
+      nearest_second_half = second
+    } else if pasted.any(path => path < paths[0]) {
+      repairs.push(:moved_before(block.kind, was_at))
+    } else if pasted.any(path => not is_inside(path, paths[0])) {
+      repairs.push(:moved_after(block.kind, was_at))
+    } else if nearest_second_half is some(half) {
+      is_behind_cut = is_inside(paths[0], half)
+      repairs.push(
+        if is_behind_cut {
+          :moved_before(block.kind, was_at)
+        } else {
+          :moved_after(block.kind, was_at)
+        }
+      )
+    }
+  }
+
+  repairs
+}
+
+fn is_at_end(node: Node, path: [Size]) -> Bool {
+  match node {
+    :text(span) => path == [span.text.size]
+    :block(block) if path.size == 1 => path[0] == block.children.size
+    :block(block) =>
+      path[0] == block.children.size - 1 and is_at_end(block.children[path[0]], path[1..])
+  }
+}
+
+// A paste only goes in front of a block from its very start, and behind it from its very end.
+fn Audit.expect_moves_are_from_edges(self, repairs: [Repair]) {
+  around = blocks_around(@trial.original, @trial.position.path)
+  origin = path_of(@trial.position)
+  for repair in repairs {
+    if repair is :moved_before(_, path) { expect origin[path.size..].all(index => index == 0) }
+    if repair is :moved_after(_, path) {
+      expect is_at_end(:block(around[path.size]), origin[path.size..])
+    }
+  }
+}
+
+fn sorted(repairs: [Repair]) -> List<Text> { repairs.map(repair => "{repair}").sorted() }
+
 pub fn audit(trial: Trial, outcome: Pasted) {
-  seen = Audit { trial, outcome, nodes: found_in(outcome.document) }
+  given = found_in(Block { kind: "", children: trial.fragment })
+  seen = Audit { trial, given, nodes: found_in(outcome.document) }
 
   // These compare every kind, attribute, style and link, and what's inside what.
   expect own_part([:block(outcome.document)]) == [:block(trial.original)]
   expect pasted_part(outcome.document.children) == seen.what_remains_of(trial.fragment)
 
-  expect outcome.repairs.filter(repair => repair is :unstyled(_, _)) == seen.removed_styles()
+  // Each repair is true, with its path, and none is missing.
+  expect sorted(outcome.repairs) == sorted(seen.removals() + seen.additions() + seen.exits())
+  seen.expect_moves_are_from_edges(outcome.repairs)
 }
