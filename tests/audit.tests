@@ -187,6 +187,34 @@ fn Audit.expect_moves_are_from_edges(self, repairs: [Repair]) {
   }
 }
 
+// Returns the place just after the last pasted node, or after a split that had to follow it.
+fn Audit.end_of_paste(self) -> List<Size>? {
+  pasted = @pasted_paths()
+  final = try pasted.last()
+  last = try pasted.first_where(path => is_inside(final, path))
+  for block in blocks_around(@trial.original, @trial.position.path) {
+    if @paths_of(block) is [first_half, _] and is_inside(last, first_half) {
+      return just_after(first_half)
+    }
+  }
+
+  just_after(last)
+}
+
+fn just_after(path: [Size]) -> List<Size> { path[..path.size - 1] + [path[path.size - 1] + 1] }
+
+// Each of the note's nodes stays on its side of the paste and the cursor, even if it's blank.
+fn Audit.expect_sides_are_kept(self, cursor: Position) {
+  origin = path_of(@trial.position)
+  start = copy (@pasted_paths().first() else path_of(cursor))
+  for own in found_in(@trial.original) {
+    if is_inside(@trial.position.path, own.path) { continue }
+    now = @nodes.first_where(found => found.node == own.node)
+      else panic("a node of the note changed")
+    expect if own.path < origin { now.path < start } else { now.path >= path_of(cursor) }
+  }
+}
+
 fn sorted(repairs: [Repair]) -> List<Text> { repairs.map(repair => "{repair}").sorted() }
 
 pub fn audit(trial: Trial, outcome: Pasted) {
@@ -200,4 +228,8 @@ pub fn audit(trial: Trial, outcome: Pasted) {
   // Each repair is true, with its path, and none is missing.
   expect sorted(outcome.repairs) == sorted(seen.removals() + seen.additions() + seen.exits())
   seen.expect_moves_are_from_edges(outcome.repairs)
+
+  seen.expect_sides_are_kept(outcome.cursor)
+  expect blocks_around(outcome.document, outcome.cursor.path).size > outcome.cursor.path.size
+  if seen.end_of_paste() is some(end) { expect path_of(outcome.cursor) == end }
 }
