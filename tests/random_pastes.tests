@@ -2,13 +2,14 @@
 
 import sim
 import ../pastefit { Pasted, paste }
+import ../src/automaton { State }
 import ../src/document { Block, Node, Position }
-import ../src/notation { note_rules, positions_in, read_block, read_nodes, show }
+import ../src/notation { compiled, note_rules, positions_in, read_block, read_nodes, show }
 import ../src/rules { Rules }
 import ./audit { audit }
 import ./trials {
-  Drawer, Trial, all_nodes, blocks_around, blocks_in, draw_rules, draw_trial, own_prefix,
-  pasted_prefix,
+  Drawer, Trial, all_nodes, blocks_around, blocks_in, draw_rules, draw_rules_of_sequences,
+  draw_trial, own_prefix, pasted_prefix,
 }
 
 // Returns what a reader sees, which is the text and the leaves.
@@ -74,28 +75,53 @@ fn Trial.expect_repairs_add_up(self, outcome: Pasted) {
   expect found.sorted() == expected.sorted()
 }
 
-// Each is where its repair says, holds only others like it, and can't be left out.
+// Each is where its repair says, and holds only others like it. None can be left out, alone or
+// with others.
 fn Trial.expect_empty_blocks_are_needed(self, outcome: Pasted) {
+  var paths = List<List<Size>>()
   for repair in outcome.repairs {
     :added_empty(kind, path) = repair else continue
+    paths.push(path)
     around = blocks_around(outcome.document, path)
     added = around[path.size]
     expect added.kind == kind and added.attributes == "" and not is_leaf(added)
     for index in 0..added.children.size {
       expect outcome.repairs.any(other => other is :added_empty(_, at) and at == path + [index])
     }
-
-    expect @schema.find_violation(without(outcome.document, path)) is not none
   }
+
+  expect not can_spare_any(@schema, outcome.document, paths)
 }
 
-fn without(block: Block, path: [Size]) -> Block {
-  var rest = block
-  if rest.children.remove(path[0]) is :block(inner) and path.size > 1 {
-    rest.children.insert(path[0], :block(without(inner, path[1..])))
-  }
+// Whether the document would be valid without some of the blocks at these paths. The rules judge
+// each block's children by themselves, so it's enough to look at one parent at a time.
+fn can_spare_any(schema: Rules, document: Block, paths: [List<Size>]) -> Bool {
+  paths.any(path => {
+    above = path[..path.size - 1]
+    parent = blocks_around(document, above)[above.size]
+    content = schema.automata[schema.block_ids.get(parent.kind) else panic("it's valid")]
 
-  rest
+    // Each way to read the children so far ends in a state, and may have skipped some.
+    var ways = Set.of([(automaton.start, false)])
+    for index, kind in schema.kinds_of(parent.children) {
+      var longer = Set<(State, Bool)>()
+      for (state, has_skipped) in ways {
+        if content.step(state, kind) is some(next) { longer.add((next, has_skipped)) }
+        if paths.has(above + [index]) { longer.add((state, true)) }
+      }
+
+      ways = longer
+    }
+
+    ways.any(((state, has_skipped)) => has_skipped and content.is_complete(state))
+  })
+}
+
+test "two empty blocks that only need each other count as spare" {
+  pairs = compiled("root r = (a x b)? x? (a b)*; block a = text*; block b = text*; block x;")
+  expect can_spare_any(pairs, read_block("r(x a b)"), [[1], [2]])
+  expect can_spare_any(pairs, read_block("r(a x b)"), [[0], [2]])
+  expect not can_spare_any(pairs, read_block("r(x a b)"), [[2]])
 }
 
 fn Trial.expect_seals_hold(self, outcome: Pasted) {
@@ -249,4 +275,12 @@ test "a sound table or figure arrives whole, however deep the cursor is" (_seed:
   schema = note_rules()
   sound = draw_sound(schema, sim.one_of(["table", "figure"]), pasted_prefix)
   draw_trial_in_text(schema, sound).expect_arrival_of(sound)
+}
+
+// The sequences in `draw_rules` are short, so they seldom need several empty blocks side by side.
+test "no empty blocks are spare where the rules have long sequences" (_seed: Int) {
+  schema = draw_rules_of_sequences()
+  for _ in 0..5 {
+    if draw_trial(schema) is some(trial) { _ = trial.run() }
+  }
 }

@@ -19,6 +19,30 @@ pub fn draw_rules() -> Rules {
   compiled(source)
 }
 
+// Draws rules whose blocks need several children in a row, of which `c` and `d` can be empty.
+pub fn draw_rules_of_sequences() -> Rules {
+  compiled("""
+    block leaf; root r = (a | {draw_sequence(3)})+;
+    block a = {draw_sequence(4)} | {draw_sequence(3)};
+    block b = {draw_sequence(2)} | text;
+    block c = text*;
+    block d = {sim.one_of(["c", "c c", "leaf*"])};
+    """)
+}
+
+fn draw_sequence(most: Int) -> Text {
+  var items = List<Text>()
+  for _ in 0..=Sim.below(most) {
+    items.push(match Sim.below(4) {
+      0 => "({sim.one_of(names)} {sim.one_of(names)}){sim.one_of(["?", "*", "+"])}"
+      1 => sim.one_of(["c", "d"])
+      else => sim.one_of(names)
+    })
+  }
+
+  items.join(" ")
+}
+
 fn draw_allowed() -> Text { sim.one_of(["", "bold", "link", "bold link"]) }
 
 fn draw_content(depth: Int) -> Text {
