@@ -320,3 +320,10 @@ test "a block that's unwrapped to nothing doesn't take the cursor past an empty 
 test "a node in front of the title is blamed, since an empty title is no help" {
   expect paste_under(note_rules(), "note(| title paragraph)", "image") fails :no_fit([0])
 }
+
+test "an outer block isn't split at its end, even if that would keep the paste closer" {
+  body = "list(item#1(paragraph list#2(item(paragraph('a|'))) paragraph('b')))"
+  expect repairs_for(body, "item(paragraph) paragraph item(paragraph)")
+      .filter(repair => repair is :split(_, _))
+    == [:split("item", [1, 0])]
+}

@@ -5,20 +5,20 @@ import ../src/assembly { Repair }
 import ../src/document { Block, Node, Position, Span }
 import ./trials { Trial, blocks_around, own_prefix, pasted_prefix }
 
-fn label_of(node: Node) -> Str {
+pub fn label_of(node: Node) -> Str {
   match node {
     :text(span) => span.text
     :block(block) => block.attributes
   }
 }
 
-fn is_pasted(node: Node) -> Bool { label_of(node).starts_with(pasted_prefix) }
-fn is_new(node: Node) -> Bool { label_of(node).is_empty() }
+pub fn is_pasted(node: Node) -> Bool { label_of(node).starts_with(pasted_prefix) }
+pub fn is_new(node: Node) -> Bool { label_of(node).is_empty() }
 
 // A node, where it is, and the kind of the block that it's in.
-data Found { node: Node, path: List<Size>, parent: Text }
+pub data Found { node: Node, path: List<Size>, parent: Text }
 
-fn found_in(block: Block, path: [Size] = []) -> List<Found> {
+pub fn found_in(block: Block, path: [Size] = []) -> List<Found> {
   var all = List<Found>()
   for index, node in block.children {
     all.push(Found { node, path: path + [index], parent: block.kind })

@@ -1,0 +1,402 @@
+// A slow, plain model of how repairs are chosen, as README.md and NOTES.md describe it. It tries
+// every series of single edits, the least harmful first. Of the library it only uses the
+// declarations and their automata, which are proved to match the patterns, and the chains of
+// wrappers if it's asked to.
+
+import ../src/automaton { State }
+import ../src/document { Block, Node, Position }
+import ../src/pattern { KindId }
+import ../src/rules { Rules }
+import ../src/syntax { text_kind }
+import ./trials { Trial, blocks_around }
+
+// README.md's order of harm.
+pub type Damage =
+  | unwrap
+  | joined_line
+  | new_block
+  | nesting
+  | exit
+  | edge_split
+  | wrapper_rank
+  | empty_rank
+
+// How much there is of each sort of damage, so that the lesser array is the better repair.
+pub type Cost = [Int; 8]
+
+pub fn charge(edit cost: Cost, damage: Damage, amount: Int = 1) { cost[Int(damage)] += amount }
+
+// An empty block's rank counts for each block that it's made of. As wrappers, they all rank last.
+pub fn charge_empty(edit cost: Cost, schema: Rules, kind: KindId, size: Int) {
+  charge(edit cost, :new_block, size)
+  charge(edit cost, :wrapper_rank, size * (schema.kinds.size - 1))
+  charge(edit cost, :empty_rank, size * kind)
+}
+
+// A fragment is read as tags, and a block's two tags have the same number.
+pub type Tag = text(Text) | start(Size, Block) | end(Size)
+
+pub fn tags_of(nodes: [Node], take tags: List<Tag> = []) -> List<Tag> {
+  for node in nodes {
+    match node {
+      :text(span) => tags.push(:text(span.text))
+      :block(block) => {
+        number = tags.size
+        tags = tags_of(block.children, tags + [:start(number, block)]) + [:end(number)]
+      }
+    }
+  }
+
+  tags
+}
+
+// Whether one block has ended and the next begun, since the text before this one.
+pub fn starts_line(tags: [Tag], at: Size) -> Bool {
+  since = tags[..at].find_last_where(tag => tag is :text(_)) else 0
+  any i in since + 1..at { tags[i - 1] is :end(_) and tags[i] is :start(_, _) }
+}
+
+// A block around the position. `before` and `after` are its children on either side.
+type Level { kind: KindId, before: List<KindId>, after: List<KindId> }
+
+// A wrapper is new until a pasted node is in it.
+type Role = own | pasted(Size) | wrapper | new_wrapper
+type Open { kind: KindId, state: State, role: Role }
+type Phase = leaving | entering | finishing
+
+// How far an attempt has got.
+type Attempt {
+  next_tag: Size = 0,
+  // The blocks around the cursor, from the root inward.
+  blocks: List<Open>,
+  phase: Phase = :leaving,
+  // How many of the note's blocks the cursor has to be in again, before it can finish.
+  depth_to_regain: Size = 0,
+  is_at_start: Bool,
+  is_after_text: Bool = false,
+  // While it's finishing, how many of the innermost block's remaining children it has passed.
+  passed: Size = 0,
+}
+
+type Try { attempt: Attempt, cost: Cost }
+
+// Which wrappers may be open around a node that gets a new one: any at all, up to some depth, or
+// only the chains that were compiled for it.
+pub type Wrapping = any_up_to(Size) | compiled
+
+type Model {
+  schema: read Rules,
+  wrapping: Wrapping,
+  levels: List<Level>,
+  tags: List<Tag>,
+  empty_sizes: List<Int?>,
+}
+
+// Returns the cost of the best repair, or none if there's no repair.
+pub fn least_cost(trial: Trial, wrapping: Wrapping) -> Cost? {
+  schema = trial.schema
+  levels = levels_of(trial)
+  model = Model {
+    schema,
+    wrapping,
+    levels,
+    tags: tags_of(trial.fragment),
+    empty_sizes: empty_sizes(schema),
+  }
+
+  blocks = List.filled_by(levels.size, depth => {
+    child = levels.get(depth + 1).map(inner => inner.kind)
+    model.reopened(depth, levels[depth].before + [child].filter_map(kind => kind))
+  })
+
+  first = Attempt { blocks, is_at_start: levels[levels.size - 1].before.is_empty() }
+  var queue = Heap<Try>(), seen = Set<Attempt>()
+  queue.push(Try { attempt: first, cost: [0; 8] }, is_cheaper)
+  while queue.pop(is_cheaper) is some(best) {
+    if best.attempt.blocks.is_empty() { return best.cost }
+    if not seen.add(best.attempt) { continue }
+    for next in take model.edits(best) { queue.push(next, is_cheaper) }
+  }
+
+  none
+}
+
+fn is_cheaper(a: Try, b: Try) -> Bool { a.cost < b.cost }
+
+fn levels_of(trial: Trial) -> List<Level> {
+  schema = trial.schema
+  Position { path, offset } = trial.position
+  var levels = List<Level>()
+  for depth, block in blocks_around(trial.original, path) {
+    kinds = schema.kinds_of(block.children)
+    (end, start) = match path.get(depth).map(index => (index, block.children[index])) {
+      none => (offset, offset)
+      some((index, :block(_))) => (index, index + 1)
+      some((index, :text(span))) => (index + Int(offset > 0), index + Int(offset == span.text.size))
+    }
+
+    kind = schema.block_ids.get(block.kind) else panic("the note is valid")
+    levels.push(Level { kind, before: kinds[..end], after: kinds[start..] })
+  }
+
+  levels
+}
+
+// Returns the fewest blocks that make an empty block of each kind, by improving until nothing does.
+fn empty_sizes(schema: Rules) -> List<Int?> {
+  var sizes: List<Int?> = List.filled(schema.kinds.size, none)
+  var to_end: List<List<Int?>> = schema.automata.map(content => {
+    List.filled_by(content.state_count(), state => if content.is_complete(state) {
+      0
+    } else {
+      none
+    })
+  })
+
+  loop {
+    earlier = copy to_end
+    for kind, content in schema.automata {
+      if schema.kinds[kind].content is :empty { continue }
+      sizes[kind] = to_end[kind][automaton.start].map(inside => inside + 1)
+    }
+
+    for kind, content in schema.automata {
+      for state in 0..content.state_count() {
+        for child, size in sizes {
+          total = (size else continue)
+            + (to_end[kind][content.step(state, child) else continue] else continue)
+          to_end[kind][state] = min(total, to_end[kind][state] else total)
+        }
+      }
+    }
+
+    if to_end == earlier { return sizes }
+  }
+}
+
+fn Model.reopened(self, depth: Size, children: [KindId]) -> Open {
+  kind = @levels[depth].kind
+  state = @schema.automata[kind].run(automaton.start, children) else panic("the note is valid")
+  Open { kind, state, role: :own }
+}
+
+fn Model.edits(self, from: Try) -> List<Try> {
+  var found = [
+    @keep(from),
+    @unwrap(from),
+    @end_pasted(from),
+    @end_wrapper(from),
+    @step_before(from),
+    @step_after(from),
+    @split(from),
+    @enter(from),
+    @finish(from),
+  ].filter_map(next => next)
+  for kind in 0..@schema.kinds.size {
+    if @add_empty(from, kind) is some(next) { found.push(next) }
+    if @wrap(from, kind) is some(next) { found.push(next) }
+  }
+
+  found
+}
+
+fn Try.innermost(self) -> read Open { @attempt.blocks[@attempt.blocks.size - 1] }
+
+fn Model.with_child(self, from: Try, kind: KindId) -> Try? {
+  state = try @schema.automata[from.innermost().kind].step(from.innermost().state, kind)
+  var next = from
+  next.attempt.blocks[from.attempt.blocks.size - 1].state = state
+  next
+}
+
+fn Model.opened(self, from: Try, kind: KindId, role: Role) -> Try? {
+  var next = try @with_child(from, kind)
+  next.attempt.blocks.push(Open { kind, state: automaton.start, role })
+  next.attempt.is_after_text = false
+  next
+}
+
+fn Model.closed(self, from: Try) -> Try? {
+  if not @schema.automata[from.innermost().kind].is_complete(from.innermost().state) { return none }
+  var next = from
+  _ = next.attempt.blocks.pop()
+  next.attempt.is_after_text = false
+  next.attempt.is_at_start = false
+  next
+}
+
+fn Model.next_kind(self, from: Try) -> KindId? {
+  match try @tags.get(from.attempt.next_tag) {
+    :text(_) => text_kind
+    :start(_, block) => @schema.block_ids.get(block.kind)
+    :end(_) => none
+  }
+}
+
+// Returns the wrappers that the cursor is directly in, from the outermost.
+fn Try.wrappers(self) -> [Open] {
+  last = @attempt.blocks.find_last_where(block => block.role is :own | :pasted(_))
+    else panic("there's a root")
+  @attempt.blocks[last + 1..]
+}
+
+fn Model.keep(self, from: Try) -> Try? {
+  kind = try @next_kind(from)
+  if from.innermost().role is :new_wrapper and @wrapping is :compiled {
+    if not @schema.chains[kind].has(from.wrappers().map(block => block.kind)) { return none }
+  }
+
+  at = from.attempt.next_tag
+  var next = try if kind == text_kind {
+    @with_child(from, kind)
+  } else {
+    @opened(from, kind, :pasted(at))
+  }
+
+  if kind == text_kind and from.attempt.is_after_text and starts_line(@tags, at) {
+    charge(edit next.cost, :joined_line)
+  }
+
+  for edit block in next.attempt.blocks {
+    if block.role is :new_wrapper { block.role = :wrapper }
+  }
+
+  next.attempt.next_tag += 1
+  next.attempt.is_at_start = false
+  next.attempt.is_after_text = kind == text_kind
+  next
+}
+
+fn Model.unwrap(self, from: Try) -> Try? {
+  some(:start(_, block)) = @tags.get(from.attempt.next_tag) else return none
+  is_leaf = match @next_kind(from) {
+    some(kind) => @schema.kinds[kind].content is :empty
+    none => block.children.is_empty()
+  }
+
+  if is_leaf or from.innermost().role is :new_wrapper { return none }
+  var next = from
+  next.attempt.next_tag += 1
+  charge(edit next.cost, :unwrap)
+  next
+}
+
+fn Model.end_pasted(self, from: Try) -> Try? {
+  some(:end(number)) = @tags.get(from.attempt.next_tag) else return none
+  was_kept = from.attempt.blocks.any(block => block.role == :pasted(number))
+  if was_kept and from.innermost().role != :pasted(number) { return none }
+  var next = if was_kept { try @closed(from) } else { from }
+  next.attempt.next_tag += 1
+  next
+}
+
+fn Model.wrap(self, from: Try, kind: KindId) -> Try? {
+  if @next_kind(from) is none or @schema.kinds[kind].content is :empty { return none }
+  open = from.wrappers().size
+  if open >= match @wrapping {
+    :any_up_to(most) => most
+    :compiled => @schema.kinds.size
+  } {
+    return none
+  }
+
+  var next = try @opened(from, kind, :new_wrapper)
+  if @wrapping is :compiled {
+    kinds = next.wrappers().map(block => block.kind)
+    if not @schema.chains[try @next_kind(from)].any(
+      chain => chain.first_items(kinds.size) == kinds
+    ) {
+      return none
+    }
+  }
+
+  // In a pasted block, only that block counts as being around the wrapper.
+  around = from.attempt.blocks[..from.attempt.blocks.size - open]
+  counted = if around[around.size - 1].role is :own { around } else { around.last_items(1) }
+  if counted.any(block => block.kind == kind) { charge(edit next.cost, :nesting) }
+  charge(edit next.cost, :new_block)
+  charge(edit next.cost, :wrapper_rank, kind)
+  next
+}
+
+fn Model.end_wrapper(self, from: Try) -> Try? {
+  if from.innermost().role is :wrapper { @closed(from) } else { none }
+}
+
+fn Model.add_empty(self, from: Try, kind: KindId) -> Try? {
+  size = try @empty_sizes[kind]
+  var next = try @with_child(from, kind)
+  charge_empty(edit next.cost, @schema, kind, size)
+  next
+}
+
+fn Model.can_leave(self, from: Try) -> Bool {
+  from.attempt.phase is :leaving
+    and from.innermost().role is :own
+    and from.attempt.blocks.size > 1
+    and not @schema.kinds[from.innermost().kind].is_sealed
+}
+
+fn Model.is_at_end(self, from: Try) -> Bool {
+  depth = from.attempt.blocks.size
+  @levels[depth - 1].after.is_empty() and from.attempt.depth_to_regain <= depth
+}
+
+fn Model.step_before(self, from: Try) -> Try? {
+  if not (@can_leave(from) and from.attempt.is_at_start) { return none }
+  depth = from.attempt.blocks.size
+  before = @levels[depth - 2].before
+  var next = from
+  next.attempt.blocks = from.attempt.blocks[..depth - 2] + [@reopened(depth - 2, before)]
+  next.attempt.is_at_start = before.is_empty()
+  next.attempt.depth_to_regain = max(depth, from.attempt.depth_to_regain)
+  charge(edit next.cost, :exit)
+  next
+}
+
+fn Model.step_after(self, from: Try) -> Try? {
+  if not (@can_leave(from) and @is_at_end(from)) { return none }
+  var next = try @closed(from)
+  charge(edit next.cost, :exit)
+  next
+}
+
+fn Model.split(self, from: Try) -> Try? {
+  if not @can_leave(from) { return none }
+
+  // Only the innermost block is split at its end, and no split leaves two empty halves.
+  is_innermost = from.attempt.blocks.size == @levels.size
+  if @is_at_end(from) and (from.attempt.is_at_start or not is_innermost) { return none }
+  var next = try @closed(from)
+  next.attempt.depth_to_regain = max(from.attempt.blocks.size, from.attempt.depth_to_regain)
+  charge(edit next.cost, :exit)
+  charge(edit next.cost, :new_block)
+  if from.attempt.is_at_start or @is_at_end(from) { charge(edit next.cost, :edge_split) }
+  next
+}
+
+// Goes into a second half, or a block that the cursor stepped in front of.
+fn Model.enter(self, from: Try) -> Try? {
+  depth = from.attempt.blocks.size
+  if from.innermost().role is not :own or from.attempt.depth_to_regain <= depth { return none }
+  var next = try @opened(from, @levels[depth].kind, :own)
+  next.attempt.phase = :entering
+  next
+}
+
+// Once the fragment is placed, this passes one more of the note's nodes, or ends a block.
+fn Model.finish(self, from: Try) -> Try? {
+  depth = from.attempt.blocks.size
+  if from.attempt.next_tag < @tags.size
+      or from.innermost().role is not :own
+      or from.attempt.depth_to_regain > depth {
+    return none
+  }
+
+  following = @levels[depth - 1].after.get(from.attempt.passed)
+  var next = try if following is some(kind) { @with_child(from, kind) } else { @closed(from) }
+  next.attempt.passed = if following is none { 0 } else { from.attempt.passed + 1 }
+  next.attempt.phase = :finishing
+  next.attempt.depth_to_regain = 0
+  next
+}
