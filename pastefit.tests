@@ -327,3 +327,12 @@ test "an outer block isn't split at its end, even if that would keep the paste c
       .filter(repair => repair is :split(_, _))
     == [:split("item", [1, 0])]
 }
+
+test "a block can be wrapped in another of its own kind, so that nothing is unwrapped" {
+  expect pasted("paragraph |", "task#1(checklist#2(task(paragraph)) 'a')")
+    == "paragraph checklist(task#1(paragraph checklist(task(paragraph checklist#2(task(paragraph))) "
+      + "task(paragraph('a')))) |)"
+
+  nested = compiled("root r = box?; sealed box = (box | x)+; block x;")
+  expect paste_under(nested, "r(|)", "box#1(x) box#2(x)").shown() == "r(box(box#1(x) box#2(x) |))"
+}

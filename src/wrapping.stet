@@ -29,15 +29,19 @@ pub fn chains_around(kind: KindId, fillers: [Filler]) -> List<Chain> {
 }
 
 fn shortest_chains(kind: KindId, fillers: [Filler], demand: Demand) -> List<Chain> {
-  var found = List<Chain>(), least = Map.of_pairs([(kind, Harm {})])
+  // `least` is by the outermost wrapper, which may be of the node's own kind.
+  var found = List<Chain>(), least = Map<KindId, Harm>()
 
   // This isn't a heap, so that a tie goes to the chain that was found first.
   var queue: List<(Chain, Harm)> = [([], Harm {})]
   while queue.find_min_by(((_, total)) => total) is some(best) {
     (inner, so_far) = queue.remove(best)
     child = inner.first() else kind
-    if least.get(child) != so_far { continue }
-    if not inner.is_empty() { found.push(inner) }
+    if not inner.is_empty() {
+      if least.get(child) != so_far { continue }
+      found.push(inner)
+    }
+
     for wrapper, filler in fillers {
       total = so_far.plus(harm_of_wrapping(wrapper, filler, child, demand) else continue)
       if least.get(wrapper) is some(known) and known <= total { continue }

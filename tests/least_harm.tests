@@ -3,6 +3,7 @@
 import sim
 import ../pastefit { Pasted, paste }
 import ../src/document { Block, Node }
+import ../src/notation { note_rules }
 import ../src/rules { Rules }
 import ./audit { audit, found_in, is_new, is_pasted }
 import ./model { Cost, charge, charge_empty, least_cost, starts_line, tags_of }
@@ -98,6 +99,13 @@ fn draw_small_trial(schema: Rules) -> Trial? {
   }
 
   trial
+}
+
+test "under the notes' rules, a paste does the least harm, and is only refused if it has to be" (
+  _seed: Int,
+) {
+  trial = draw_small_trial(note_rules()) else panic("a note needs only two levels")
+  expect actual_cost(trial) == least_cost(trial, :any_up_to(5))
 }
 
 test "under random rules, a paste does the least harm that its chains of wrappers allow" (
