@@ -89,12 +89,12 @@ fn actual_cost(trial: Trial) -> Cost? {
   cost_of(trial, outcome)
 }
 
-// The model is slow, so the fragment has at most seven nodes.
+// The model is slow, so the fragment has at most twelve nodes.
 fn draw_small_trial(schema: Rules) -> Trial? {
   var trial = try draw_trial(schema)
   var clipboard = Drawer { schema, prefix: pasted_prefix }
   for depth in [2, 2, 1, 1, 0] {
-    if 1 <= all_nodes(trial.fragment).size <= 7 { break }
+    if 1 <= all_nodes(trial.fragment).size <= 12 { break }
     trial.fragment = clipboard.fragment(depth)
   }
 

@@ -33,34 +33,26 @@ pub fn charge_empty(edit cost: Cost, schema: Rules, kind: KindId, size: Int) {
   charge(edit cost, :empty_rank, size * kind)
 }
 
-// A fragment is read as tags, and a block's two tags have the same number.
-pub type Tag = text(Text) | start(Size, Block) | end(Size)
+pub type Tag = text(Text) | start(Block) | end
 
-pub fn tags_of(nodes: [Node], take tags: List<Tag> = []) -> List<Tag> {
-  for node in nodes {
-    match node {
-      :text(span) => tags.push(:text(span.text))
-      :block(block) => {
-        number = tags.size
-        tags = tags_of(block.children, tags + [:start(number, block)]) + [:end(number)]
-      }
-    }
-  }
-
-  tags
+pub fn tags_of(nodes: [Node]) -> List<Tag> {
+  nodes.flat_map(node => match node {
+    :text(span) => [Tag.text(span.text)]
+    :block(block) => [Tag.start(block)] + tags_of(block.children) + [Tag.end]
+  })
 }
 
 // Whether one block has ended and the next begun, since the text before this one.
 pub fn starts_line(tags: [Tag], at: Size) -> Bool {
   since = tags[..at].find_last_where(tag => tag is :text(_)) else 0
-  any i in since + 1..at { tags[i - 1] is :end(_) and tags[i] is :start(_, _) }
+  any i in since + 1..at { tags[i - 1] is :end and tags[i] is :start(_) }
 }
 
 // A block around the position. `before` and `after` are its children on either side.
 type Level { kind: KindId, before: List<KindId>, after: List<KindId> }
 
 // A wrapper is new until a pasted node is in it.
-type Role = own | pasted(Size) | wrapper | new_wrapper
+type Role = own | wrapper | new_wrapper
 type Open { kind: KindId, state: State, role: Role }
 type Phase = leaving | entering | finishing
 
@@ -90,20 +82,32 @@ type Model {
   levels: List<Level>,
   tags: List<Tag>,
   empty_sizes: List<Int?>,
+  // For each start tag, the least cost of making the block's children fit it.
+  insides: List<Cost?> = [],
 }
 
 // Returns the cost of the best repair, or none if there's no repair.
 pub fn least_cost(trial: Trial, wrapping: Wrapping) -> Cost? {
   schema = trial.schema
-  levels = levels_of(trial)
-  model = Model {
+  cheapest(Model {
     schema,
     wrapping,
-    levels,
+    levels: levels_of(trial),
     tags: tags_of(trial.fragment),
     empty_sizes: empty_sizes(schema),
-  }
+  })
+}
 
+// What's inside a pasted block is repaired as if it were pasted into an empty one, with no parent.
+fn Model.cost_inside(self, tag: Tag) -> Cost? {
+  :start(block) = tag else return none
+  level = Level { kind: try @schema.block_ids.get(block.kind), before: [], after: [] }
+  cheapest(Model { ..self, levels: [level], tags: tags_of(block.children) })
+}
+
+fn cheapest(take model: Model) -> Cost? {
+  model.insides = model.tags.map(tag => model.cost_inside(tag))
+  levels = model.levels
   blocks = List.filled_by(levels.size, depth => {
     child = levels.get(depth + 1).map(inner => inner.kind)
     model.reopened(depth, levels[depth].before + [child].filter_map(kind => kind))
@@ -184,7 +188,7 @@ fn Model.edits(self, from: Try) -> List<Try> {
   var found = [
     @keep(from),
     @unwrap(from),
-    @end_pasted(from),
+    @pass_end_tag(from),
     @end_wrapper(from),
     @step_before(from),
     @step_after(from),
@@ -228,16 +232,14 @@ fn Model.closed(self, from: Try) -> Try? {
 fn Model.next_kind(self, from: Try) -> KindId? {
   match try @tags.get(from.attempt.next_tag) {
     :text(_) => text_kind
-    :start(_, block) => @schema.block_ids.get(block.kind)
-    :end(_) => none
+    :start(block) => @schema.block_ids.get(block.kind)
+    :end => none
   }
 }
 
 // Returns the wrappers that the cursor is directly in, from the outermost.
 fn Try.wrappers(self) -> [Open] {
-  last = @attempt.blocks.find_last_where(block => block.role is :own | :pasted(_))
-    else panic("there's a root")
-  @attempt.blocks[last + 1..]
+  @attempt.blocks[@attempt.blocks.count(block => block.role is :own)..]
 }
 
 fn Model.keep(self, from: Try) -> Try? {
@@ -247,28 +249,29 @@ fn Model.keep(self, from: Try) -> Try? {
   }
 
   at = from.attempt.next_tag
-  var next = try if kind == text_kind {
-    @with_child(from, kind)
+  var next = try @with_child(from, kind)
+  if @tags[at] is :start(block) {
+    for damage, amount in try @insides[at] { next.cost[damage] += amount }
+    next.attempt.next_tag += tags_of([:block(block)]).size
   } else {
-    @opened(from, kind, :pasted(at))
-  }
+    if from.attempt.is_after_text and starts_line(@tags, at) {
+      charge(edit next.cost, :joined_line)
+    }
 
-  if kind == text_kind and from.attempt.is_after_text and starts_line(@tags, at) {
-    charge(edit next.cost, :joined_line)
+    next.attempt.next_tag += 1
   }
 
   for edit block in next.attempt.blocks {
     if block.role is :new_wrapper { block.role = :wrapper }
   }
 
-  next.attempt.next_tag += 1
   next.attempt.is_at_start = false
   next.attempt.is_after_text = kind == text_kind
   next
 }
 
 fn Model.unwrap(self, from: Try) -> Try? {
-  some(:start(_, block)) = @tags.get(from.attempt.next_tag) else return none
+  some(:start(block)) = @tags.get(from.attempt.next_tag) else return none
   is_leaf = match @next_kind(from) {
     some(kind) => @schema.kinds[kind].content is :empty
     none => block.children.is_empty()
@@ -281,11 +284,9 @@ fn Model.unwrap(self, from: Try) -> Try? {
   next
 }
 
-fn Model.end_pasted(self, from: Try) -> Try? {
-  some(:end(number)) = @tags.get(from.attempt.next_tag) else return none
-  was_kept = from.attempt.blocks.any(block => block.role == :pasted(number))
-  if was_kept and from.innermost().role != :pasted(number) { return none }
-  var next = if was_kept { try @closed(from) } else { from }
+fn Model.pass_end_tag(self, from: Try) -> Try? {
+  if @tags.get(from.attempt.next_tag) is not some(:end) { return none }
+  var next = from
   next.attempt.next_tag += 1
   next
 }
@@ -310,10 +311,10 @@ fn Model.wrap(self, from: Try, kind: KindId) -> Try? {
     }
   }
 
-  // In a pasted block, only that block counts as being around the wrapper.
-  around = from.attempt.blocks[..from.attempt.blocks.size - open]
-  counted = if around[around.size - 1].role is :own { around } else { around.last_items(1) }
-  if counted.any(block => block.kind == kind) { charge(edit next.cost, :nesting) }
+  if from.attempt.blocks.any(block => block.role is :own and block.kind == kind) {
+    charge(edit next.cost, :nesting)
+  }
+
   charge(edit next.cost, :new_block)
   charge(edit next.cost, :wrapper_rank, kind)
   next
