@@ -336,3 +336,13 @@ test "a block can be wrapped in another of its own kind, so that nothing is unwr
   nested = compiled("root r = box?; sealed box = (box | x)+; block x;")
   expect paste_under(nested, "r(|)", "box#1(x) box#2(x)").shown() == "r(box(box#1(x) box#2(x) |))"
 }
+
+test "a node gets a wrapper inside one that it couldn't have begun" {
+  figures =
+    compiled("root r = figure*; block figure = image caption; block image; block caption = text;")
+  expect paste_under(figures, "r(|)", "image 'a'").shown() == "r(figure(image caption('a' |)))"
+
+  glossary =
+    compiled("root r = entry*; block entry = term sense; block term = text; block sense = text;")
+  expect paste_under(glossary, "r(|)", "'a' 'b'").shown() == "r(entry(term('a') sense('b' |)))"
+}

@@ -206,6 +206,7 @@ fn Search.edges_from(self, here: Situation) -> List<Edge> {
     if @pieces[here.piece].kind is some(kind) {
       @keep(edit edges, here, kind, [])
       for chain in @rules.chains[kind] { @wrap(edit edges, here, kind, chain) }
+      if edges.is_empty() { @wrap_further(edit edges, here, kind) }
     }
 
     offer(edit edges, @unwrap(here))
@@ -234,6 +235,18 @@ fn Search.wrap(self, edit edges: List<Edge>, here: Situation, kind: KindId, chai
   open = here.wrappers.size
   if open >= chain.size or any at in 0..open { here.wrappers[at].kind != chain[at] } { return }
   @keep(edit edges, here, kind, chain[open..])
+}
+
+// A wrapper that has begun may take a child that it couldn't begin with, as a figure takes a
+// caption after its image. Only one chain is tried, and none that repeats a kind, to keep the
+// search small.
+fn Search.wrap_further(self, edit edges: List<Edge>, here: Situation, kind: KindId) {
+  if here.wrappers.is_empty() { return }
+  chain = @rules.chains[kind].first_where(inner => {
+    not @leads_to(here, inner[0]).is_empty() and not here.wrappers.any(open => inner.has(open.kind))
+  }) else return
+
+  @keep(edit edges, here, kind, chain)
 }
 
 fn Search.keep(self, edit edges: List<Edge>, here: Situation, kind: KindId, wrappers: [KindId]) {

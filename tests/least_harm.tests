@@ -8,8 +8,8 @@ import ../src/rules { Rules }
 import ./audit { audit, found_in, is_new, is_pasted }
 import ./model { Cost, charge, charge_empty, least_cost, starts_line, tags_of }
 import ./trials {
-  Drawer, Trial, all_nodes, blocks_around, blocks_in, draw_rules, draw_rules_of_sequences,
-  draw_trial, pasted_prefix,
+  Drawer, Trial, all_nodes, blocks_around, blocks_in, draw_rules, draw_rules_of_one_tree,
+  draw_rules_of_sequences, draw_trial, pasted_prefix,
 }
 
 fn is_empty_block(node: Node) -> Bool { all_nodes([node]).all(is_new) }
@@ -108,12 +108,37 @@ test "under the notes' rules, a paste does the least harm, and is only refused i
   expect actual_cost(trial) == least_cost(trial, :any_up_to(5))
 }
 
+test "where each kind has one parent, a paste does the least harm, and is only refused if it has to be" (
+  _seed: Int,
+) {
+  schema = draw_rules_of_one_tree()
+  for _ in 0..5 {
+    trial = draw_small_trial(schema) else continue
+    expect actual_cost(trial) == least_cost(trial, :any_up_to(3))
+  }
+}
+
+// Whether a wrapper gets another inside it after its first pasted node. That's the only way for the
+// search to go beyond the compiled chains.
+fn wraps_further(trial: Trial) -> Bool {
+  document = paste(trial.schema, trial.original, trial.position, trial.fragment).document
+  blocks_in(document.children).any(block => {
+    children = block.children.filter(child => not is_empty_block(child))
+    is_new(:block(block)) and any at in 1..children.size { is_new(children[at]) }
+  })
+}
+
 test "under random rules, a paste does the least harm that its chains of wrappers allow" (
   _seed: Int,
 ) {
   schema = if Sim.below(2) == 0 { draw_rules() } else { draw_rules_of_sequences() }
   for _ in 0..5 {
     trial = draw_small_trial(schema) else continue
-    expect actual_cost(trial) == least_cost(trial, :compiled)
+    (actual, least) = (actual_cost(trial), least_cost(trial, :compiled))
+    if actual is some(cost) and (least is none or (least is some(bound) and cost < bound)) {
+      expect wraps_further(trial)
+    } else {
+      expect actual == least
+    }
   }
 }

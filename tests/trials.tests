@@ -30,6 +30,19 @@ pub fn draw_rules_of_sequences() -> Rules {
     """)
 }
 
+// Draws rules in which each kind has one parent apart from the root, so that there's never a choice
+// between two chains of wrappers that begin alike.
+pub fn draw_rules_of_one_tree() -> Rules {
+  compiled("""
+    block leaf; block pin; block mark;
+    root r = (a | {draw_content(1)})+;
+    block a = {draw_content(2, ["b", "c", "mark"])};
+    block b = {draw_content(2, ["d", "leaf"])};
+    block c = {draw_content(1, ["pin"])};
+    block d = {draw_content(1, ["text"])};
+    """)
+}
+
 fn draw_sequence(most: Int) -> Text {
   var items = List<Text>()
   for _ in 0..=Sim.below(most) {
@@ -45,9 +58,12 @@ fn draw_sequence(most: Int) -> Text {
 
 fn draw_allowed() -> Text { sim.one_of(["", "bold", "link", "bold link"]) }
 
-fn draw_content(depth: Int) -> Text {
-  if depth == 0 or Sim.below(3) == 0 { return sim.one_of(names) + sim.one_of(["", "?", "*", "+"]) }
-  "({draw_content(depth - 1)} {sim.one_of(["", "|"])} {draw_content(depth - 1)}){sim.one_of(["", "+"])}"
+fn draw_content(depth: Int, choices: [Text] = names) -> Text {
+  if depth == 0 or Sim.below(3) == 0 {
+    return sim.one_of(choices) + sim.one_of(["", "?", "*", "+"])
+  }
+
+  "({draw_content(depth - 1, choices)} {sim.one_of(["", "|"])} {draw_content(depth - 1, choices)}){sim.one_of(["", "+"])}"
 }
 
 // The notes' rules don't declare the last of these, and random rules only declare the first two.
