@@ -2,9 +2,10 @@
 
 import ./src/assembly { Repair, assemble }
 import ./src/document {
-  Block, Node, Position, has_position, is_insertion, text_after, text_before, text_of,
+  Block, Node, Position, differs_only_inside, has_position, is_insertion, kinds_around, text_after,
+  text_before, text_of,
 }
-import ./src/draft { Draft }
+import ./src/draft { Draft, stays_inside }
 import ./src/plan { plan_repairs }
 import ./src/rules { Rules, Violation }
 
@@ -52,6 +53,16 @@ export fn paste(schema: Rules, original: Block, position: Position, fragment: [N
       and text_before(result.document, result.cursor.path, result.cursor.offset) == up_to_cursor
   }
 
+  // **A paste stays inside each sealed block around the position,** and so does the cursor.
+  claim if succeeds {
+    every depth, kind in kinds_around(original, position.path) {
+      if schema.seals(kind) {
+        differs_only_inside(result.document, original, position.path[..depth])
+          and position.path[..depth].is_prefix_of(result.cursor.path)
+      }
+    }
+  }
+
   // **A fragment that already fits is inserted as it is.**
   claim every inserted: Block {
     if is_insertion(inserted, original, position.path, position.offset, fragment)
@@ -65,8 +76,18 @@ export fn paste(schema: Rules, original: Block, position: Position, fragment: [N
   claim if fails :invalid_document(_) { not schema.allow(original) }
 
   opened = Draft.at(original, position) else fail :bad_position
+  spec levels = opened.levels
   (plain, after_fragment) = opened.finish(fragment)
   if schema.find_violation(plain) is none {
+    proof stays_inside(
+      plain,
+      after_fragment.path,
+      levels,
+      original,
+      position.path,
+      levels,
+      levels.size - 1,
+    )
     return Pasted { document: plain, repairs: [], cursor: after_fragment }
   }
 
@@ -77,5 +98,13 @@ export fn paste(schema: Rules, original: Block, position: Position, fragment: [N
 
   // The search isn't trusted, so a bug in it aborts the call and can't spoil a note.
   if schema.find_violation(fitted) is not none { panic("a repair broke the rules") }
+  prove every depth, kind in kinds_around(original, position.path) {
+    if schema.seals(kind) { depth <= repaired.draft.fence }
+  }
+
+  proof stays_inside(
+    fitted, cursor.path, repaired.draft.levels, original, position.path, levels,
+    repaired.draft.fence,
+  )
   Pasted { document: fitted, repairs: repaired.repairs, cursor }
 }

@@ -45,9 +45,13 @@ pub fn assemble(
   fragment: [Node],
   chosen: Plan,
 ) -> Assembly {
-  claim result.draft.extends(opened, text_of(fragment))
+  claim result.draft.extends(opened.fenced_at(result.draft.fence), text_of(fragment))
+  claim every depth, level in opened.levels {
+    if rules.seals(level.kind) { depth <= result.draft.fence }
+  }
 
-  var assembly = Assembly { draft: opened, origin }
+  fence = opened.levels.find_last_where(level => rules.is_sealed(level.kind)) else 0
+  var assembly = Assembly { draft: opened.fenced_at(fence), origin }
   assembly.add_nodes(rules, chosen.placements, fragment)
   assembly.make_moves(rules, chosen.last_moves)
 

@@ -99,3 +99,23 @@ pub spec fn is_insertion(
       and is_insertion(changed, child, path[1..], offset, fragment)
   }
 }
+
+// The kinds of the blocks that a path goes through, from `block` inward.
+pub spec fn kinds_around(block: Block, path: [Size]) -> [Text] {
+  if path.first() is some(index) and block.children.get(index) is some(:block(child)) {
+    return [block.kind] + kinds_around(child, path[1..])
+  }
+
+  [block.kind]
+}
+
+// Whether two documents are the same, apart from the children of the block at the path.
+pub spec fn differs_only_inside(changed: Block, block: Block, path: [Size]) -> Bool {
+  if changed.kind != block.kind or changed.attributes != block.attributes { return false }
+  index = path.first() else return true
+  block.children.get(index) is some(:block(child))
+    and changed.children.get(index) is some(:block(changed_child))
+    and changed.children[..index] == block.children[..index]
+    and changed.children[index + 1..] == block.children[index + 1..]
+    and differs_only_inside(changed_child, child, path[1..])
+}

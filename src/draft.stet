@@ -1,15 +1,17 @@
 // A document that's held open at a cursor, so that nodes can be added there.
 
 import ./document {
-  Block, Node, Position, divide, has_position, is_insertion, text_after, text_before, text_in,
-  text_of,
+  Block, Node, Position, differs_only_inside, divide, has_position, is_insertion, kinds_around,
+  text_after, text_before, text_in, text_of,
 }
 
 // A block that the cursor is inside. The child that holds the cursor, if any, is in neither list.
 pub data Level { kind: Text, attributes: Text, before: List<Node>, after: List<Node> }
 
-// The levels go from the root to the block that the cursor is directly in.
-pub type Draft { pub readonly levels: List<Level> } where levels.size > 0
+// The levels go from the root to the block that the cursor is directly in. The cursor can't
+// leave the one at `fence`, so nothing outside that block can change.
+pub type Draft { pub readonly levels: List<Level>, pub readonly fence: Size = 0 }
+  where fence < levels.size
 
 // The text before and after the cursor.
 pub spec fn Draft.head(self) -> [u8] { head_of(@levels) }
@@ -17,7 +19,73 @@ pub spec fn Draft.tail(self) -> [u8] { tail_of(@levels) }
 
 // Whether this has the text of an earlier draft, with `added` just before the cursor.
 pub spec fn Draft.extends(self, earlier: Draft, added: [u8]) -> Bool {
-  @head() == earlier.head() + added and @tail() == earlier.tail()
+  @head() == earlier.head() + added
+    and @tail() == earlier.tail()
+    and @fence == earlier.fence
+    and agree_outside(@levels, earlier.levels, @fence)
+}
+
+// Whether two lists of levels are the same, apart from what's inside the block at this depth.
+pub spec fn agree_outside(left: [Level], right: [Level], depth: Size) -> Bool {
+  depth < left.size
+    and depth < right.size
+    and left[..depth] == right[..depth]
+    and left[depth].kind == right[depth].kind
+    and left[depth].attributes == right[depth].attributes
+}
+
+// Whether `block` is what the levels make, whatever is inside the one at this depth.
+pub spec fn is_framed(block: Block, levels: [Level], depth: Int) -> Bool {
+  level = levels.first() else return false
+  if block.kind != level.kind or block.attributes != level.attributes { return false }
+  if depth <= 0 { return true }
+
+  index = level.before.size
+  block.children.get(index) is some(:block(inner))
+    and block.children[..index] == level.before
+    and block.children[index + 1..] == level.after
+    and is_framed(inner, levels[1..], depth - 1)
+}
+
+pub proof fn stays_inside(
+  changed: Block,
+  cursor: [Size],
+  later: [Level],
+  block: Block,
+  path: [Size],
+  earlier: [Level],
+  fence: Size,
+) {
+  require lie_along(earlier, block, path) and agree_outside(later, earlier, fence)
+  require is_framed(changed, later, later.size - 1)
+  require cursor == later[..later.size - 1].map(level => level.before.size)
+  claim every depth in 0..=fence { differs_only_inside(changed, block, path[..depth]) }
+  claim every depth in 0..=fence { path[..depth].is_prefix_of(cursor) }
+
+  prove every depth in 0..=fence { differs_only_inside(changed, block, path[..depth]) } by {
+    same_frame(changed, later, block, earlier, path[..depth])
+  }
+}
+
+proof fn same_frame(changed: Block, later: [Level], block: Block, earlier: [Level], path: [Size]) {
+  require is_framed(changed, later, later.size - 1) and is_framed(block, earlier, earlier.size - 1)
+  require agree_outside(later, earlier, path.size)
+  require every depth, index in path { index == earlier[depth].before.size }
+  claim differs_only_inside(changed, block, path)
+
+  if path.first() is some(index)
+      and block.children.get(index) is some(:block(child))
+      and changed.children.get(index) is some(:block(changed_child)) {
+    same_frame(changed_child, later[1..], child, earlier[1..], path[1..])
+  }
+}
+
+// Whether the levels are those of the blocks that the path goes through.
+pub spec fn lie_along(levels: [Level], block: Block, path: [Size]) -> Bool {
+  levels.map(level => level.kind) == kinds_around(block, path)
+    and is_framed(block, levels, levels.size - 1)
+    and levels.size <= path.size + 1
+    and every depth in 0..levels.size - 1 { path[depth] == levels[depth].before.size }
 }
 
 spec fn head_of(levels: [Level]) -> [u8] { levels.flat_map(level => text_of(level.before)) }
@@ -63,6 +131,8 @@ pub fn Draft.at(root: Block, position: Position) -> Draft? {
     }
   }
 
+  claim if result is some(opened) { lie_along(opened.levels, root, position.path) }
+
   Draft { levels: try levels_to(root, position.path, position.offset) }
 }
 
@@ -72,6 +142,7 @@ pub fn Draft.finish(self, middle: [Node]) -> (Block, Position) {
   claim text_before(result.0, result.1.path, result.1.offset) == @head() + text_of(middle)
   claim text_after(result.0, result.1.path, result.1.offset) == @tail()
   claim every block: Block { is_joined(block, @levels, middle) == (block == result.0) }
+  claim is_framed(result.0, @levels, @levels.size - 1)
 
   start = @cursor()
   (join(@levels, middle), Position { ..start, offset: start.offset + middle.size })
@@ -90,6 +161,9 @@ pub fn Draft.path_ahead(self, offset: Size) -> List<Size> {
 
 // Returns the block that the cursor is directly in.
 pub fn Draft.innermost(self) -> read Level { @levels[@levels.size - 1] }
+
+// Returns a draft whose cursor has to stay inside the block at this depth.
+pub fn Draft.fenced_at(take self, depth: Size) -> Draft { Draft { levels: @levels, fence: depth } }
 
 // Adds a node just before the cursor.
 pub fn Draft.add(edit self, take node: Node) {
@@ -114,7 +188,7 @@ pub fn Draft.open(edit self, kind: Str, attributes: Str) {
 
 // Moves the cursor from the end of a block to just after it.
 pub fn Draft.close(edit self) {
-  require @levels.size > 1 and @innermost().after.is_empty()
+  require @levels.size > @fence + 1 and @innermost().after.is_empty()
   claim @extends(old self, [])
 
   level = @levels.remove(@levels.size - 1)
@@ -123,7 +197,7 @@ pub fn Draft.close(edit self) {
 
 // Moves the cursor from the start of a block to just before it.
 pub fn Draft.step_before(edit self) {
-  require @levels.size > 1 and @innermost().before.is_empty()
+  require @levels.size > @fence + 1 and @innermost().before.is_empty()
   claim @extends(old self, [])
 
   level = @levels.remove(@levels.size - 1)
@@ -136,7 +210,7 @@ pub fn Draft.step_before(edit self) {
 
 // Cuts the block in two, and leaves the cursor between the halves.
 pub fn Draft.split(edit self) {
-  require @levels.size > 1
+  require @levels.size > @fence + 1
   claim @extends(old self, [])
 
   Level { kind, attributes, before, after } = @levels.remove(@levels.size - 1)
@@ -171,6 +245,7 @@ fn Draft.reopen(edit self) {
 
 fn Draft.add_after(edit self, take node: Node) {
   claim @head() == (old self).head() and @tail() == text_in(node) + (old self).tail()
+  claim @fence == old @fence and agree_outside(@levels, old @levels, @fence)
 
   @levels[@levels.size - 1].after.insert(0, node)
 }
@@ -186,6 +261,8 @@ fn levels_to(block: Block, path: [Size], offset: Size) -> List<Level>? {
       }
     }
   }
+
+  claim if result is some(levels) { lie_along(levels, block, path) }
 
   children = block.children
   [index, ..] = path else {
@@ -220,7 +297,7 @@ fn join(levels: [Level], middle: [Node]) -> Block {
   claim has_position(result, path, offset)
   claim text_before(result, path, offset) == head_of(levels) + text_of(middle)
   claim text_after(result, path, offset) == tail_of(levels)
-  claim is_joined(result, levels, middle)
+  claim is_joined(result, levels, middle) and is_framed(result, levels, levels.size - 1)
   claim every block: Block {
     if is_joined(block, levels, middle) { block == result }
   }

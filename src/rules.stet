@@ -43,6 +43,11 @@ spec fn Rules.allow_child(self, parent: Declaration, child: Node) -> Bool {
   }
 }
 
+pub spec fn Rules.seals(self, name: Text) -> Bool {
+  id = @block_ids.get(name) else return false
+  @kinds.get(id) is some(kind) and kind.is_sealed
+}
+
 // A place where a document breaks the rules. `path` has the index of each child on the way from the
 // root to the node that's wrong.
 pub data Violation { path: List<Size>, problem: Problem }
@@ -103,6 +108,10 @@ pub fn Rules.kind_of(self, node: Node) -> KindId? {
     :text(_) => text_kind
     :block(block) => @block_ids.get(block.kind)
   }
+}
+
+pub fn Rules.is_sealed(self, kind: Str) -> Bool {
+  @block_ids.get(kind) is some(id) and @kinds[id].is_sealed
 }
 
 // Returns the kinds of those nodes that the rules declare.

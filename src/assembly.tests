@@ -1,0 +1,43 @@
+// The search isn't trusted, so these carry out plans that a bug in it might propose.
+
+import sim
+import tasks
+import ./notation { compiled, read_nodes, read_with_cursor, show }
+
+const source = """
+  root r = (open | shut | image | text)*;
+  block open = (open | image | text)*;
+  sealed shut = (open | text)*;
+  block image;
+  """
+
+// Returns the new document, or "aborted".
+fn carried_out(note: Str, fragment: Str, placements: [Placement]) -> Text {
+  sim.allow_panics(1)
+  tasks.isolated(() => {
+    (root, position) = read_with_cursor(note)
+    opened = Draft.at(root, position) else panic("the cursor is in the document")
+    chosen = Plan { placements, last_moves: [], trailing_moves: [] }
+    (document, cursor) = assemble(
+      compiled(source),
+      opened,
+      position.path,
+      read_nodes(fragment),
+      chosen,
+    ).draft.finish([])
+    show(document, cursor)
+  }) catch _ {
+    "aborted"
+  }
+}
+
+fn text_after(moves: [Move], note: Str) -> Text { carried_out(note, "'x'", [Placement { moves }]) }
+
+test "a plan can't cut or leave a sealed block" {
+  expect text_after([:split], "r(shut(open('a|b')))") == "r(shut(open('a') 'x' | open('b')))"
+
+  move = each(Move.split, :step_before, :step_after)
+  expect text_after([move], "r(open(|))") != "aborted"
+  expect text_after([move], "r(shut(|))") == "aborted"
+  expect text_after([:split, :split], "r(shut(open('a|b')))") == "aborted"
+}
