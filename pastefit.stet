@@ -2,8 +2,8 @@
 
 import ./src/assembly { Repair, assemble }
 import ./src/document {
-  Block, Node, Position, differs_only_inside, has_position, is_insertion, kinds_around, text_after,
-  text_before, text_of,
+  Block, Node, Position, differs_only_inside, has_position, is_insertion, kinds_around, marks_after,
+  marks_before, marks_of, text_of, written,
 }
 import ./src/draft { Draft, stays_inside }
 import ./src/plan { plan_repairs }
@@ -39,18 +39,20 @@ export fn paste(schema: Rules, original: Block, position: Position, fragment: [N
   // **Every result obeys the rules.** After repairs, that's checked on each call.
   claim if succeeds { schema.allow(result.document) }
 
-  spec up_to_cursor = text_before(original, position.path, position.offset) + text_of(fragment)
+  // What would be on each side of the cursor, if the fragment were inserted as it is.
+  spec head = marks_before(original, position.path, position.offset) + marks_of(fragment)
+  spec tail = marks_after(original, position.path, position.offset)
 
   // **All text survives, in order.**
   claim if succeeds {
-    text_of(result.document.children)
-      == up_to_cursor + text_after(original, position.path, position.offset)
+    text_of(written(result.document)) == text_of(head) + text_of(tail)
   }
 
   // **The cursor is a real position, right after the pasted text.**
   claim if succeeds {
     has_position(result.document, result.cursor.path, result.cursor.offset)
-      and text_before(result.document, result.cursor.path, result.cursor.offset) == up_to_cursor
+      and text_of(marks_before(result.document, result.cursor.path, result.cursor.offset))
+        == text_of(head)
   }
 
   // **A paste stays inside each sealed block around the position,** and so does the cursor.

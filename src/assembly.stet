@@ -1,7 +1,7 @@
 // Carries out a plan, and records the repairs that it makes.
 
 import ./automaton
-import ./document { Block, Node, Span, text_in, text_of }
+import ./document { Block, Mark, Node, Span, marks_in, marks_of, text_of }
 import ./draft { Draft }
 import ./pattern { KindId }
 import ./plan { Placement, Plan }
@@ -37,6 +37,12 @@ pub type Assembly {
   placed: Size = 0,
 }
 
+pub spec fn extends(draft: Draft, earlier: Draft, added: [Mark]) -> Bool {
+  text_of(draft.head()) == text_of(earlier.head()) + text_of(added)
+    and text_of(draft.tail()) == text_of(earlier.tail())
+    and draft.keeps_fence(earlier)
+}
+
 // Adds the fragment to the draft, and leaves the cursor just after it.
 pub fn assemble(
   rules: Rules,
@@ -45,7 +51,7 @@ pub fn assemble(
   fragment: [Node],
   chosen: Plan,
 ) -> Assembly {
-  claim result.draft.extends(opened.fenced_at(result.draft.fence), text_of(fragment))
+  claim extends(result.draft, opened.fenced_at(result.draft.fence), marks_of(fragment))
   claim every depth, level in opened.levels {
     if rules.seals(level.kind) { depth <= result.draft.fence }
   }
@@ -54,15 +60,12 @@ pub fn assemble(
   var assembly = Assembly { draft: opened.fenced_at(fence), origin }
   assembly.add_nodes(rules, chosen.placements, fragment)
   assembly.make_moves(rules, chosen.last_moves)
-
-  after_fragment = assembly.draft.cursor()
-  assembly.make_moves(rules, chosen.trailing_moves)
-  assembly.draft.rewind(after_fragment)
+  assembly.complete_ahead(rules, chosen.trailing_moves)
   assembly
 }
 
 fn Assembly.add_nodes(edit self, rules: Rules, placements: [Placement], nodes: [Node]) {
-  claim @draft.extends(old @draft, text_of(nodes))
+  claim extends(@draft, old @draft, marks_of(nodes))
 
   for index, node in nodes {
     @path.push(index)
@@ -72,7 +75,7 @@ fn Assembly.add_nodes(edit self, rules: Rules, placements: [Placement], nodes: [
 }
 
 fn Assembly.add_node(edit self, rules: Rules, placements: [Placement], node: Node) {
-  claim @draft.extends(old @draft, text_in(node))
+  claim extends(@draft, old @draft, marks_in(node))
 
   placement = placements[@placed]
   @placed += 1
@@ -93,13 +96,45 @@ fn Assembly.add_node(edit self, rules: Rules, placements: [Placement], node: Nod
 }
 
 fn Assembly.make_moves(edit self, rules: Rules, moves: [Move]) {
-  claim @draft.extends(old @draft, [])
+  claim extends(@draft, old @draft, [])
 
   for move in moves { @move_cursor(rules, move) }
 }
 
+// Makes the moves that complete the blocks ahead of the cursor, and then takes it back.
+fn Assembly.complete_ahead(edit self, rules: Rules, moves: [Move]) {
+  claim extends(@draft, old @draft, [])
+  claim @draft.head() == (old @draft).head()
+
+  var distance: Size = 0
+  for move in moves {
+    invariant extends(@draft, old @draft, [])
+    invariant (old @draft).head().is_prefix_of(@draft.head())
+    invariant @draft.head().size == (old @draft).head().size + distance
+
+    reported = @repairs.size
+    @move_cursor(rules, move)
+    distance += match move {
+      :fill(_) => 2 * (@repairs.size - reported)
+      :fill_ahead(_, _) => 0
+      :close | :enter => 1
+      :wrap(_) | :step_before | :step_after | :split => panic("the paste is over")
+    }
+  }
+
+  @draft.rewind(distance)
+}
+
 fn Assembly.move_cursor(edit self, rules: Rules, move: Move) {
-  claim @draft.extends(old @draft, [])
+  claim extends(@draft, old @draft, [])
+
+  claim if move is not :step_before { (old @draft).head().is_prefix_of(@draft.head()) }
+  claim @draft.head().size - (old @draft).head().size == match move {
+    :fill(_) => 2 * (@repairs.size - (old @repairs).size)
+    :fill_ahead(_, _) => 0
+    :step_before => -1
+    else => 1
+  }
 
   if @repair_for(rules, move) is some(repair) { @repairs.push(repair) }
   match move {
@@ -128,7 +163,8 @@ fn Assembly.repair_for(self, rules: Rules, move: Move) -> Repair? {
 
 // Builds the empty block that will be at this path, and reports it and those inside it.
 fn empty_block(rules: Rules, id: KindId, path: [Size], edit repairs: List<Repair>) -> Node {
-  claim text_in(result) == []
+  claim text_of(marks_in(result)) == []
+  claim marks_in(result).size == 2 * (repairs.size - (old repairs).size)
 
   var block = Block { kind: rules.kinds[id].name, children: [] }
   repairs.push(:added_empty(block.kind, path))
@@ -142,7 +178,7 @@ fn empty_block(rules: Rules, id: KindId, path: [Size], edit repairs: List<Repair
 }
 
 fn Assembly.add_span(edit self, rules: Rules, span: Span) {
-  claim @draft.extends(old @draft, span.text.bytes)
+  claim extends(@draft, old @draft, marks_in(:text(span)))
 
   parent = rules.block_ids.get(@draft.innermost().kind) else panic("unknown blocks are unwrapped")
   var kept = Span { text: span.text }

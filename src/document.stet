@@ -28,6 +28,11 @@ pub fn divide(span: Span, offset: Size) -> (List<Node>, List<Node>)? {
     every node in head + tail { node is :text(part) and part.styles == span.styles }
   }
 
+  claim if result is some((head, tail)) {
+    marks_of(head) == letters(span.text.bytes[..offset], span.styles)
+      and marks_of(tail) == letters(span.text.bytes[offset..], span.styles)
+  }
+
   if offset == 0 { return ([], [:text(span)]) }
   if offset == span.text.size { return ([:text(span)], []) }
   head = Span { ..span, text: try span.text.slice(0, offset) }
@@ -35,14 +40,29 @@ pub fn divide(span: Span, offset: Size) -> (List<Node>, List<Node>)? {
   ([:text(head)], [:text(tail)])
 }
 
-// All the text in these nodes, in reading order.
-pub spec fn text_of(nodes: [Node]) -> [u8] { nodes.flat_map(node => text_in(node)) }
+// For claims, a document is written out in reading order. Each byte of text is a mark, and so is
+// each block's start and its end.
+pub spec type Mark = letter(u8, List<Style>) | start(kind: Text, attributes: Text) | end(kind: Text)
 
-pub spec fn text_in(node: Node) -> [u8] {
+pub spec fn marks_of(nodes: [Node]) -> [Mark] { nodes.flat_map(node => marks_in(node)) }
+
+pub spec fn marks_in(node: Node) -> [Mark] {
   match node {
-    :text(span) => span.text.bytes
-    :block(block) => text_of(block.children)
+    :text(span) => letters(span.text.bytes, span.styles)
+    :block(block) => written(block)
   }
+}
+
+pub spec fn written(block: Block) -> [Mark] {
+  [Mark.start(block.kind, block.attributes)] + marks_of(block.children) + [Mark.end(block.kind)]
+}
+
+pub spec fn letters(bytes: [u8], styles: List<Style>) -> [Mark] {
+  bytes.map(byte => Mark.letter(byte, styles))
+}
+
+pub spec fn text_of(marks: [Mark]) -> [u8] {
+  marks.flat_map(mark => if mark is :letter(byte, _) { [byte] } else { [] })
 }
 
 pub spec fn has_position(block: Block, path: [Size], offset: Int) -> Bool {
@@ -55,26 +75,30 @@ pub spec fn has_position(block: Block, path: [Size], offset: Int) -> Bool {
   }
 }
 
-pub spec fn text_before(block: Block, path: [Size], offset: Int) -> [u8] {
+pub spec fn marks_before(block: Block, path: [Size], offset: Int) -> [Mark] {
   if not has_position(block, path, offset) { return [] }
-  index = path.first() else return text_of(block.children[..offset])
-  match block.children[index] {
-    :text(span) => text_of(block.children[..index]) + span.text.bytes[..offset]
-    :block(child) => text_of(block.children[..index]) + text_before(child, path[1..], offset)
+  start = [Mark.start(block.kind, block.attributes)]
+  index = path.first() else return start + marks_of(block.children[..offset])
+  start + marks_of(block.children[..index]) + match block.children[index] {
+    :text(span) => letters(span.text.bytes[..offset], span.styles)
+    :block(child) => marks_before(child, path[1..], offset)
   }
 }
 
-pub spec fn text_after(block: Block, path: [Size], offset: Int) -> [u8] {
+pub spec fn marks_after(block: Block, path: [Size], offset: Int) -> [Mark] {
   claim if has_position(block, path, offset) {
-    text_before(block, path, offset) + result == text_of(block.children)
+    marks_before(block, path, offset) + result == written(block)
   }
 
   if not has_position(block, path, offset) { return [] }
-  index = path.first() else return text_of(block.children[offset..])
-  match block.children[index] {
-    :text(span) => span.text.bytes[offset..] + text_of(block.children[index + 1..])
-    :block(child) => text_after(child, path[1..], offset) + text_of(block.children[index + 1..])
+  end = [Mark.end(block.kind)]
+  index = path.first() else return marks_of(block.children[offset..]) + end
+  inside = match block.children[index] {
+    :text(span) => letters(span.text.bytes[offset..], span.styles)
+    :block(child) => marks_after(child, path[1..], offset)
   }
+
+  inside + marks_of(block.children[index + 1..]) + end
 }
 
 // Whether `pasted` is `block` with the fragment at the position, and no other change.

@@ -1,8 +1,8 @@
 // A document that's held open at a cursor, so that nodes can be added there.
 
 import ./document {
-  Block, Node, Position, differs_only_inside, divide, has_position, is_insertion, kinds_around,
-  text_after, text_before, text_in, text_of,
+  Block, Mark, Node, Position, differs_only_inside, divide, has_position, is_insertion,
+  kinds_around, marks_after, marks_before, marks_in, marks_of,
 }
 
 // A block that the cursor is inside. The child that holds the cursor, if any, is in neither list.
@@ -13,16 +13,25 @@ pub data Level { kind: Text, attributes: Text, before: List<Node>, after: List<N
 pub type Draft { pub readonly levels: List<Level>, pub readonly fence: Size = 0 }
   where fence < levels.size
 
-// The text before and after the cursor.
-pub spec fn Draft.head(self) -> [u8] { head_of(@levels) }
-pub spec fn Draft.tail(self) -> [u8] { tail_of(@levels) }
+pub spec fn Level.start(self) -> Mark { :start(@kind, @attributes) }
+pub spec fn Level.end(self) -> Mark { :end(@kind) }
 
-// Whether this has the text of an earlier draft, with `added` just before the cursor.
-pub spec fn Draft.extends(self, earlier: Draft, added: [u8]) -> Bool {
-  @head() == earlier.head() + added
-    and @tail() == earlier.tail()
-    and @fence == earlier.fence
-    and agree_outside(@levels, earlier.levels, @fence)
+// What's before and after the cursor.
+pub spec fn Draft.head(self) -> [Mark] { head_of(@levels) }
+pub spec fn Draft.tail(self) -> [Mark] { tail_of(@levels) }
+
+// Whether this is an earlier draft with more marks on either side of the cursor.
+pub spec fn Draft.has_gained(self, earlier: Draft, behind: [Mark], ahead: [Mark]) -> Bool {
+  @head() == earlier.head() + behind and @tail() == ahead + earlier.tail() and @keeps_fence(earlier)
+}
+
+// Whether the cursor has only moved forward, past these marks.
+pub spec fn Draft.has_passed(self, earlier: Draft, marks: [Mark]) -> Bool {
+  @head() == earlier.head() + marks and marks + @tail() == earlier.tail() and @keeps_fence(earlier)
+}
+
+pub spec fn Draft.keeps_fence(self, earlier: Draft) -> Bool {
+  @fence == earlier.fence and agree_outside(@levels, earlier.levels, @fence)
 }
 
 // Whether two lists of levels are the same, apart from what's inside the block at this depth.
@@ -88,11 +97,13 @@ pub spec fn lie_along(levels: [Level], block: Block, path: [Size]) -> Bool {
     and every depth in 0..levels.size - 1 { path[depth] == levels[depth].before.size }
 }
 
-spec fn head_of(levels: [Level]) -> [u8] { levels.flat_map(level => text_of(level.before)) }
+spec fn head_of(levels: [Level]) -> [Mark] {
+  levels.flat_map(level => [level.start()] + marks_of(level.before))
+}
 
-spec fn tail_of(levels: [Level]) -> [u8] {
+spec fn tail_of(levels: [Level]) -> [Mark] {
   innermost = levels.last() else return []
-  text_of(innermost.after) + tail_of(levels[..levels.size - 1])
+  marks_of(innermost.after) + [innermost.end()] + tail_of(levels[..levels.size - 1])
 }
 
 // Whether `block` is what the levels make, with `middle` at the cursor.
@@ -109,7 +120,7 @@ pub spec fn is_joined(block: Block, levels: [Level], middle: [Node]) -> Bool {
 
 proof fn tail_ends_with_outermost(levels: [Level]) {
   require levels.size > 0
-  claim tail_of(levels) == tail_of(levels[1..]) + text_of(levels[0].after)
+  claim tail_of(levels) == tail_of(levels[1..]) + marks_of(levels[0].after) + [levels[0].end()]
 
   if levels.size > 1 { tail_ends_with_outermost(levels[..levels.size - 1]) }
 }
@@ -118,8 +129,8 @@ proof fn tail_ends_with_outermost(levels: [Level]) {
 pub fn Draft.at(root: Block, position: Position) -> Draft? {
   claim (result is not none) == has_position(root, position.path, position.offset)
   claim if result is some(opened) {
-    opened.head() == text_before(root, position.path, position.offset)
-      and opened.tail() == text_after(root, position.path, position.offset)
+    opened.head() == marks_before(root, position.path, position.offset)
+      and opened.tail() == marks_after(root, position.path, position.offset)
   }
 
   claim if result is some(opened) {
@@ -139,8 +150,8 @@ pub fn Draft.at(root: Block, position: Position) -> Draft? {
 // Returns the document with `middle` where the cursor is, and the position just after that.
 pub fn Draft.finish(self, middle: [Node]) -> (Block, Position) {
   claim has_position(result.0, result.1.path, result.1.offset)
-  claim text_before(result.0, result.1.path, result.1.offset) == @head() + text_of(middle)
-  claim text_after(result.0, result.1.path, result.1.offset) == @tail()
+  claim marks_before(result.0, result.1.path, result.1.offset) == @head() + marks_of(middle)
+  claim marks_after(result.0, result.1.path, result.1.offset) == @tail()
   claim every block: Block { is_joined(block, @levels, middle) == (block == result.0) }
   claim is_framed(result.0, @levels, @levels.size - 1)
 
@@ -167,21 +178,25 @@ pub fn Draft.fenced_at(take self, depth: Size) -> Draft { Draft { levels: @level
 
 // Adds a node just before the cursor.
 pub fn Draft.add(edit self, take node: Node) {
-  claim @extends(old self, text_in(node))
+  claim @has_gained(old self, marks_in(node), [])
 
   @levels[@levels.size - 1].before.push(node)
 }
 
 // Adds a node behind `offset` of those that follow the cursor.
 pub fn Draft.add_ahead(edit self, offset: Size, take node: Node) {
-  claim if text_in(node) == [] { @extends(old self, []) }
+  spec skipped = marks_of((old self).innermost().after.first_items(offset))
+
+  claim @head() == (old self).head() and @keeps_fence(old self)
+  claim skipped.is_prefix_of((old self).tail())
+  claim @tail() == skipped + marks_in(node) + (old self).tail()[skipped.size..]
 
   @levels[@levels.size - 1].after.insert(offset, node)
 }
 
 // Adds an empty block, and moves the cursor into it.
 pub fn Draft.open(edit self, kind: Str, attributes: Str) {
-  claim @extends(old self, [])
+  claim @has_gained(old self, [:start(kind, attributes)], [:end(kind)])
 
   @levels.push(Level { kind, attributes, before: [], after: [] })
 }
@@ -189,7 +204,7 @@ pub fn Draft.open(edit self, kind: Str, attributes: Str) {
 // Moves the cursor from the end of a block to just after it.
 pub fn Draft.close(edit self) {
   require @levels.size > @fence + 1 and @innermost().after.is_empty()
-  claim @extends(old self, [])
+  claim @has_passed(old self, [(old self).innermost().end()])
 
   level = @levels.remove(@levels.size - 1)
   @add(:block(Block { kind: level.kind, attributes: level.attributes, children: level.before }))
@@ -198,7 +213,7 @@ pub fn Draft.close(edit self) {
 // Moves the cursor from the start of a block to just before it.
 pub fn Draft.step_before(edit self) {
   require @levels.size > @fence + 1 and @innermost().before.is_empty()
-  claim @extends(old self, [])
+  claim (old self).has_passed(self, [(old self).innermost().start()])
 
   level = @levels.remove(@levels.size - 1)
   @add_after(:block(Block {
@@ -211,7 +226,7 @@ pub fn Draft.step_before(edit self) {
 // Cuts the block in two, and leaves the cursor between the halves.
 pub fn Draft.split(edit self) {
   require @levels.size > @fence + 1
-  claim @extends(old self, [])
+  claim @has_gained(old self, [(old self).innermost().end()], [(old self).innermost().start()])
 
   Level { kind, attributes, before, after } = @levels.remove(@levels.size - 1)
   @add(:block(Block { kind, attributes, children: before }))
@@ -220,40 +235,43 @@ pub fn Draft.split(edit self) {
 
 // Moves the cursor from just before a block to its start.
 pub fn Draft.enter(edit self) {
-  claim @extends(old self, [])
+  claim @has_passed(old self, [@innermost().start()])
 
   :block(block) = @levels[@levels.size - 1].after.remove(0) else panic("only a block is entered")
   @levels.push(level_of(block, [], block.children))
 }
 
-// Moves the cursor back to an earlier position, with no text in between.
-pub fn Draft.rewind(edit self, earlier: Position) {
-  claim @extends(old self, [])
+// Moves the cursor back past this many starts and ends of blocks, with no text in between.
+pub fn Draft.rewind(edit self, distance: Size) {
+  claim @head() + @tail() == (old self).head() + (old self).tail() and @keeps_fence(old self)
+  claim @head().size == (old self).head().size - distance
 
-  while @cursor() != earlier {
+  for done in 0..distance {
+    invariant @head() + @tail() == (old self).head() + (old self).tail() and @keeps_fence(old self)
+    invariant @head().size == (old self).head().size - done
+
     if @innermost().before.is_empty() { @step_before() } else { @reopen() }
   }
 }
 
 // Moves the cursor from just after a block to its end.
 fn Draft.reopen(edit self) {
-  claim @extends(old self, [])
+  claim (old self).has_passed(self, [@innermost().end()])
 
   some(:block(block)) = @levels[@levels.size - 1].before.pop() else panic("text isn't passed")
   @levels.push(level_of(block, block.children, []))
 }
 
 fn Draft.add_after(edit self, take node: Node) {
-  claim @head() == (old self).head() and @tail() == text_in(node) + (old self).tail()
-  claim @fence == old @fence and agree_outside(@levels, old @levels, @fence)
+  claim @has_gained(old self, [], marks_in(node))
 
   @levels[@levels.size - 1].after.insert(0, node)
 }
 
 fn levels_to(block: Block, path: [Size], offset: Size) -> List<Level>? {
   claim (result is not none) == has_position(block, path, offset)
-  claim if result is some(levels) { head_of(levels) == text_before(block, path, offset) }
-  claim if result is some(levels) { tail_of(levels) == text_after(block, path, offset) }
+  claim if result is some(levels) { head_of(levels) == marks_before(block, path, offset) }
+  claim if result is some(levels) { tail_of(levels) == marks_after(block, path, offset) }
   claim if result is some(levels) {
     levels.size > 0 and every pasted: Block {
       every fragment: List<Node> {
@@ -295,15 +313,15 @@ fn join(levels: [Level], middle: [Node]) -> Block {
   spec offset = levels[levels.size - 1].before.size + middle.size
 
   claim has_position(result, path, offset)
-  claim text_before(result, path, offset) == head_of(levels) + text_of(middle)
-  claim text_after(result, path, offset) == tail_of(levels)
+  claim marks_before(result, path, offset) == head_of(levels) + marks_of(middle)
+  claim marks_after(result, path, offset) == tail_of(levels)
   claim is_joined(result, levels, middle) and is_framed(result, levels, levels.size - 1)
   claim every block: Block {
     if is_joined(block, levels, middle) { block == result }
   }
 
   proof tail_ends_with_outermost(levels)
-  prove head_of(levels) == text_of(levels[0].before) + head_of(levels[1..])
+  prove head_of(levels) == [levels[0].start()] + marks_of(levels[0].before) + head_of(levels[1..])
   prove if levels.size > 1 {
     path[1..] == levels[1..][..levels.size - 2].map(level => level.before.size)
   }
