@@ -1,12 +1,13 @@
 // Fits pasted fragments into documents, under rules about which blocks may contain which.
 
-import ./src/assembly { Repair, assemble }
+import ./src/assembly { assemble }
 import ./src/document {
   Block, Node, Position, differs_only_inside, has_position, is_insertion, kinds_around, marks_after,
   marks_before, marks_of, text_of, written,
 }
 import ./src/draft { Draft, stays_inside }
 import ./src/plan { plan_repairs }
+import ./src/repair { Repair, text_is_unrepaired, unrepaired }
 import ./src/rules { Rules, Violation }
 
 // The outcome of a paste. The cursor is just after what was pasted.
@@ -53,6 +54,20 @@ export fn paste(schema: Rules, original: Block, position: Position, fragment: [N
     has_position(result.document, result.cursor.path, result.cursor.offset)
       and text_of(marks_before(result.document, result.cursor.path, result.cursor.offset))
         == text_of(head)
+  }
+
+  // **Only what the repairs name has changed.** Every other kind of block and every other style is
+  // just as it would be in a plain insertion, with its attributes, and on the same side of the
+  // cursor.
+  claim if succeeds {
+    unrepaired(
+      marks_before(result.document, result.cursor.path, result.cursor.offset),
+      result.repairs,
+    ) == unrepaired(head, result.repairs)
+      and unrepaired(
+        marks_after(result.document, result.cursor.path, result.cursor.offset),
+        result.repairs,
+      ) == unrepaired(tail, result.repairs)
   }
 
   // **A paste stays inside each sealed block around the position,** and so does the cursor.
@@ -108,5 +123,9 @@ export fn paste(schema: Rules, original: Block, position: Position, fragment: [N
     fitted, cursor.path, repaired.draft.levels, original, position.path, levels,
     repaired.draft.fence,
   )
+  proof text_is_unrepaired(repaired.draft.head(), repaired.repairs)
+  proof text_is_unrepaired(repaired.draft.tail(), repaired.repairs)
+  proof text_is_unrepaired(head, repaired.repairs)
+  proof text_is_unrepaired(tail, repaired.repairs)
   Pasted { document: fitted, repairs: repaired.repairs, cursor }
 }

@@ -1,31 +1,13 @@
 // Carries out a plan, and records the repairs that it makes.
 
 import ./automaton
-import ./document { Block, Mark, Node, Span, marks_in, marks_of, text_of }
-import ./draft { Draft }
+import ./document { Block, Mark, Node, Span, marks_in, marks_of }
+import ./draft { Draft, agree_outside }
 import ./pattern { KindId }
 import ./plan { Placement, Plan }
+import ./repair { Repair, unnamed, unrepaired, unrepaired_letters }
 import ./rules { Rules }
 import ./search { Move }
-
-// A change that was needed to make a paste fit. A `fragment_path` has the index of each child on
-// the way to a node of the fragment, as it was given. A `document_path` is the same for a block of
-// the document, as it was before the paste, and a `result_path` for one of the new document.
-pub type Repair =
-  // A new block of this kind was put around the node, and perhaps around some that follow it.
-  | wrapped(kind: Text, fragment_path: List<Size>)
-  // The block was replaced with its children.
-  | unwrapped(kind: Text, fragment_path: List<Size>)
-  // The text lost a style that isn't allowed where it landed.
-  | unstyled(style: Text, fragment_path: List<Size>)
-  // The block was cut in two. Both halves have its attributes.
-  | split(kind: Text, document_path: List<Size>)
-  // The paste began in front of the block that the cursor was at the start of.
-  | moved_before(kind: Text, document_path: List<Size>)
-  // The paste went on behind the block that the cursor was at the end of.
-  | moved_after(kind: Text, document_path: List<Size>)
-  // An empty block stands in for a child that the rules need. Any inside it have their own repairs.
-  | added_empty(kind: Text, result_path: List<Size>)
 
 pub type Assembly {
   pub readonly draft: Draft,
@@ -35,12 +17,25 @@ pub type Assembly {
   // The path of the node that's being added, and how many nodes came before it.
   path: List<Size> = [],
   placed: Size = 0,
+  // The numbers of the repairs whose blocks the cursor has yet to close or to enter.
+  unfinished: List<Size> = [],
 }
 
-pub spec fn extends(draft: Draft, earlier: Draft, added: [Mark]) -> Bool {
-  text_of(draft.head()) == text_of(earlier.head()) + text_of(added)
-    and text_of(draft.tail()) == text_of(earlier.tail())
-    and draft.keeps_fence(earlier)
+// Whether a draft is an earlier one with `added` just before the cursor, apart from the kinds and
+// styles that these repairs name.
+pub spec fn extends(draft: Draft, earlier: Draft, added: [Mark], repairs: [Repair]) -> Bool {
+  unrepaired(draft.head(), repairs)
+      == unrepaired(earlier.head(), repairs) + unrepaired(added, repairs)
+    and unrepaired(draft.tail(), repairs) == unrepaired(earlier.tail(), repairs)
+}
+
+// The same, whichever repairs are still to come.
+spec fn Assembly.follows(self, earlier: Assembly, added: [Mark]) -> Bool {
+  @draft.keeps_fence(earlier.draft)
+    and earlier.repairs.is_prefix_of(@repairs)
+    and every all: List<Repair> {
+      if @repairs.is_prefix_of(all) { extends(@draft, earlier.draft, added, all) }
+    }
 }
 
 // Adds the fragment to the draft, and leaves the cursor just after it.
@@ -51,7 +46,8 @@ pub fn assemble(
   fragment: [Node],
   chosen: Plan,
 ) -> Assembly {
-  claim extends(result.draft, opened.fenced_at(result.draft.fence), marks_of(fragment))
+  claim extends(result.draft, opened, marks_of(fragment), result.repairs)
+  claim agree_outside(result.draft.levels, opened.levels, result.draft.fence)
   claim every depth, level in opened.levels {
     if rules.seals(level.kind) { depth <= result.draft.fence }
   }
@@ -65,7 +61,7 @@ pub fn assemble(
 }
 
 fn Assembly.add_nodes(edit self, rules: Rules, placements: [Placement], nodes: [Node]) {
-  claim extends(@draft, old @draft, marks_of(nodes))
+  claim @follows(old self, marks_of(nodes))
 
   for index, node in nodes {
     @path.push(index)
@@ -75,7 +71,7 @@ fn Assembly.add_nodes(edit self, rules: Rules, placements: [Placement], nodes: [
 }
 
 fn Assembly.add_node(edit self, rules: Rules, placements: [Placement], node: Node) {
-  claim extends(@draft, old @draft, marks_in(node))
+  claim @follows(old self, marks_in(node))
 
   placement = placements[@placed]
   @placed += 1
@@ -90,25 +86,26 @@ fn Assembly.add_node(edit self, rules: Rules, placements: [Placement], node: Nod
       @draft.open(block.kind, block.attributes)
       @add_nodes(rules, placements, block.children)
       @make_moves(rules, placement.last_moves)
+      if @draft.innermost().kind != block.kind { panic("a repair reached past a pasted block") }
       @draft.close()
     }
   }
 }
 
 fn Assembly.make_moves(edit self, rules: Rules, moves: [Move]) {
-  claim extends(@draft, old @draft, [])
+  claim @follows(old self, [])
 
   for move in moves { @move_cursor(rules, move) }
 }
 
 // Makes the moves that complete the blocks ahead of the cursor, and then takes it back.
 fn Assembly.complete_ahead(edit self, rules: Rules, moves: [Move]) {
-  claim extends(@draft, old @draft, [])
+  claim @follows(old self, [])
   claim @draft.head() == (old @draft).head()
 
   var distance: Size = 0
   for move in moves {
-    invariant extends(@draft, old @draft, [])
+    invariant @follows(old self, [])
     invariant (old @draft).head().is_prefix_of(@draft.head())
     invariant @draft.head().size == (old @draft).head().size + distance
 
@@ -122,11 +119,20 @@ fn Assembly.complete_ahead(edit self, rules: Rules, moves: [Move]) {
     }
   }
 
+  spec completed = @draft
+  spec passed = completed.head()[(old @draft).head().size..]
+  prove completed.head() == (old @draft).head() + passed
+  prove every all: List<Repair> {
+    if @repairs.is_prefix_of(all) { unrepaired(passed, all) == [] }
+  }
+
   @draft.rewind(distance)
+  prove @draft.head() == (old @draft).head()
+  prove @draft.tail() == passed + completed.tail()
 }
 
 fn Assembly.move_cursor(edit self, rules: Rules, move: Move) {
-  claim extends(@draft, old @draft, [])
+  claim @follows(old self, [])
 
   claim if move is not :step_before { (old @draft).head().is_prefix_of(@draft.head()) }
   claim @draft.head().size - (old @draft).head().size == match move {
@@ -136,17 +142,31 @@ fn Assembly.move_cursor(edit self, rules: Rules, move: Move) {
     else => 1
   }
 
+  if move is :wrap(_) | :step_before | :split { @unfinished.push(@repairs.size) }
   if @repair_for(rules, move) is some(repair) { @repairs.push(repair) }
   match move {
     :fill(kind) => @draft.add(empty_block(rules, kind, @draft.path_ahead(0), edit @repairs))
     :fill_ahead(kind, offset) =>
       @draft.add_ahead(offset, empty_block(rules, kind, @draft.path_ahead(offset), edit @repairs))
     :wrap(kind) => @draft.open(rules.kinds[kind].name, "")
-    :close | :step_after => @draft.close()
+    :close => {
+      @finish_repair()
+      @draft.close()
+    }
+    :step_after => @draft.close()
     :step_before => @draft.step_before()
     :split => @draft.split()
-    :enter => @draft.enter()
+    :enter => {
+      @draft.enter()
+      @finish_repair()
+    }
   }
+}
+
+// Closing and entering aren't reported, so they have to finish what an earlier repair began.
+fn Assembly.finish_repair(edit self) {
+  number = @unfinished.pop() else panic("no repair is unfinished")
+  if @repairs[number].kind() != @draft.innermost().kind[..] { panic("the block wasn't repaired") }
 }
 
 fn Assembly.repair_for(self, rules: Rules, move: Move) -> Repair? {
@@ -163,7 +183,11 @@ fn Assembly.repair_for(self, rules: Rules, move: Move) -> Repair? {
 
 // Builds the empty block that will be at this path, and reports it and those inside it.
 fn empty_block(rules: Rules, id: KindId, path: [Size], edit repairs: List<Repair>) -> Node {
-  claim text_of(marks_in(result)) == []
+  claim (old repairs).is_prefix_of(repairs)
+  claim every all: List<Repair> {
+    if repairs.is_prefix_of(all) { unrepaired(marks_in(result), all) == [] }
+  }
+
   claim marks_in(result).size == 2 * (repairs.size - (old repairs).size)
 
   var block = Block { kind: rules.kinds[id].name, children: [] }
@@ -178,16 +202,32 @@ fn empty_block(rules: Rules, id: KindId, path: [Size], edit repairs: List<Repair
 }
 
 fn Assembly.add_span(edit self, rules: Rules, span: Span) {
-  claim extends(@draft, old @draft, marks_in(:text(span)))
+  claim @follows(old self, marks_in(:text(span)))
 
   parent = rules.block_ids.get(@draft.innermost().kind) else panic("unknown blocks are unwrapped")
   var kept = Span { text: span.text }
-  for style in span.styles {
+  for at, style in span.styles {
+    invariant @draft == old @draft
+      and (old @repairs).is_prefix_of(@repairs)
+      and kept.text == span.text
+    invariant every all: List<Repair> {
+      if @repairs.is_prefix_of(all) { unnamed(kept.styles, all) == unnamed(span.styles[..at], all) }
+    }
+
     if rules.kinds[parent].styles.has(style.name) {
       kept.styles.push(style)
     } else {
       @repairs.push(:unstyled(style.name, @path))
     }
+  }
+
+  prove every all: List<Repair> {
+    if @repairs.is_prefix_of(all) {
+      unrepaired(marks_in(:text(kept)), all) == unrepaired(marks_in(:text(span)), all)
+    }
+  } by {
+    unrepaired_letters(span.text.bytes, span.styles, all)
+    unrepaired_letters(span.text.bytes, kept.styles, all)
   }
 
   @draft.add(:text(kept))

@@ -41,3 +41,9 @@ test "a plan can't cut or leave a sealed block" {
   expect text_after([move], "r(shut(|))") == "aborted"
   expect text_after([:split, :split], "r(shut(open('a|b')))") == "aborted"
 }
+
+test "a plan can't move the cursor past a block's edge without a repair" {
+  expect text_after([:step_before, :enter], "r(open(|))") == "r(open('x' |))"
+  expect text_after([:close], "r(open(|))") == "aborted"
+  expect text_after([:enter], "r(| open)") == "aborted"
+}

@@ -1,8 +1,8 @@
 // Takes the result of a paste apart by its labels, to see what really happened to each node.
 
 import ../pastefit { Pasted }
-import ../src/assembly { Repair }
 import ../src/document { Block, Node, Position, Span }
+import ../src/repair { Repair }
 import ./trials { Trial, blocks_around, own_prefix, pasted_prefix }
 
 pub fn label_of(node: Node) -> Str {

@@ -1,0 +1,59 @@
+// The repairs that a paste reports, and what they say about its result.
+
+import ./document { Mark, Style, letters, text_of }
+
+// A change that was needed to make a paste fit. A `fragment_path` has the index of each child on
+// the way to a node of the fragment, as it was given. A `document_path` is the same for a block of
+// the document, as it was before the paste, and a `result_path` for one of the new document.
+pub type Repair =
+  // A new block of this kind was put around the node, and perhaps around some that follow it.
+  | wrapped(kind: Text, fragment_path: List<Size>)
+  // The block was replaced with its children.
+  | unwrapped(kind: Text, fragment_path: List<Size>)
+  // The text lost a style that isn't allowed where it landed.
+  | unstyled(style: Text, fragment_path: List<Size>)
+  // The block was cut in two. Both halves have its attributes.
+  | split(kind: Text, document_path: List<Size>)
+  // The paste began in front of the block that the cursor was at the start of.
+  | moved_before(kind: Text, document_path: List<Size>)
+  // The paste went on behind the block that the cursor was at the end of.
+  | moved_after(kind: Text, document_path: List<Size>)
+  // An empty block stands in for a child that the rules need. Any inside it have their own repairs.
+  | added_empty(kind: Text, result_path: List<Size>)
+
+// Returns the kind of block that a repair is about, or none if it's about a style.
+pub fn Repair.kind(self) -> Str? {
+  match self {
+    :wrapped(kind, _) | :unwrapped(kind, _) | :split(kind, _) | :added_empty(kind, _) => kind
+    :moved_before(kind, _) | :moved_after(kind, _) => kind
+    :unstyled(_, _) => none
+  }
+}
+
+pub spec fn names_kind(repairs: [Repair], kind: Text) -> Bool {
+  any repair in repairs { repair.kind() is some(named) and named == kind }
+}
+
+pub spec fn names_style(repairs: [Repair], style: Style) -> Bool {
+  any repair in repairs { repair is :unstyled(named, _) and named == style.name }
+}
+
+// Leaves out the kinds of block and the styles that the repairs name. What's in such a block stays.
+pub spec fn unrepaired(marks: [Mark], repairs: [Repair]) -> [Mark] {
+  marks.flat_map(mark => match mark {
+    :letter(byte, styles) => [Mark.letter(byte, unnamed(styles, repairs))]
+    :start(kind, _) | :end(kind) => if names_kind(repairs, kind) { [] } else { [mark] }
+  })
+}
+
+pub spec fn unnamed(styles: [Style], repairs: [Repair]) -> List<Style> {
+  styles.filter(style => not names_style(repairs, style))
+}
+
+pub proof fn text_is_unrepaired(marks: [Mark], repairs: [Repair]) {
+  claim text_of(unrepaired(marks, repairs)) == text_of(marks)
+}
+
+pub proof fn unrepaired_letters(bytes: [u8], styles: List<Style>, repairs: [Repair]) {
+  claim unrepaired(letters(bytes, styles), repairs) == letters(bytes, unnamed(styles, repairs))
+}
