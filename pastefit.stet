@@ -2,12 +2,12 @@
 
 import ./src/assembly { assemble }
 import ./src/document {
-  Block, Node, Position, differs_only_inside, has_position, is_insertion, kinds_around, marks_after,
-  marks_before, marks_of, text_of, written,
+  Block, Node, Position, block_count, differs_only_inside, has_position, is_insertion, kinds_around,
+  marks_after, marks_before, marks_of, text_of, written,
 }
 import ./src/draft { Draft, stays_inside }
 import ./src/plan { plan_repairs }
-import ./src/repair { Repair, text_is_unrepaired, unrepaired }
+import ./src/repair { Repair, net_gain, text_is_unrepaired, unrepaired }
 import ./src/rules { Rules, Violation }
 
 // The outcome of a paste. The cursor is just after what was pasted.
@@ -68,6 +68,14 @@ export fn paste(schema: Rules, original: Block, position: Position, fragment: [N
         marks_after(result.document, result.cursor.path, result.cursor.offset),
         result.repairs,
       ) == unrepaired(tail, result.repairs)
+  }
+
+  // **The repairs account for every block** that appears or disappears, kind by kind.
+  claim if succeeds {
+    every kind: Text {
+      block_count(written(result.document), kind)
+        == block_count(head + tail, kind) + net_gain(result.repairs, kind)
+    }
   }
 
   // **A paste stays inside each sealed block around the position,** and so does the cursor.

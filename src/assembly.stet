@@ -1,11 +1,11 @@
 // Carries out a plan, and records the repairs that it makes.
 
 import ./automaton
-import ./document { Block, Mark, Node, Span, marks_in, marks_of }
+import ./document { Block, Mark, Node, Span, block_count, marks_in, marks_of }
 import ./draft { Draft, agree_outside }
 import ./pattern { KindId }
 import ./plan { Placement, Plan }
-import ./repair { Repair, unnamed, unrepaired, unrepaired_letters }
+import ./repair { Repair, net_gain, unnamed, unrepaired, unrepaired_letters }
 import ./rules { Rules }
 import ./search { Move }
 
@@ -29,12 +29,21 @@ pub spec fn extends(draft: Draft, earlier: Draft, added: [Mark], repairs: [Repai
     and unrepaired(draft.tail(), repairs) == unrepaired(earlier.tail(), repairs)
 }
 
-// The same, whichever repairs are still to come.
+// How many blocks of a kind the draft has that no repair accounts for.
+pub spec fn Assembly.given_count(self, kind: Text) -> Int {
+  block_count(@draft.head(), kind) + block_count(@draft.tail(), kind) - net_gain(@repairs, kind)
+}
+
+// Whether this is an earlier assembly with `added` at the cursor, and no change that isn't
+// reported.
 spec fn Assembly.follows(self, earlier: Assembly, added: [Mark]) -> Bool {
   @draft.keeps_fence(earlier.draft)
     and earlier.repairs.is_prefix_of(@repairs)
     and every all: List<Repair> {
       if @repairs.is_prefix_of(all) { extends(@draft, earlier.draft, added, all) }
+    }
+    and every kind: Text {
+      @given_count(kind) == earlier.given_count(kind) + block_count(added, kind)
     }
 }
 
@@ -47,6 +56,11 @@ pub fn assemble(
   chosen: Plan,
 ) -> Assembly {
   claim extends(result.draft, opened, marks_of(fragment), result.repairs)
+  claim every kind: Text {
+    result.given_count(kind)
+      == block_count(opened.head() + marks_of(fragment) + opened.tail(), kind)
+  }
+
   claim agree_outside(result.draft.levels, opened.levels, result.draft.fence)
   claim every depth, level in opened.levels {
     if rules.seals(level.kind) { depth <= result.draft.fence }
@@ -132,7 +146,7 @@ fn Assembly.complete_ahead(edit self, rules: Rules, moves: [Move]) {
 }
 
 fn Assembly.move_cursor(edit self, rules: Rules, move: Move) {
-  claim @follows(old self, [])
+  claim @follows(old self, []) by { cases move }
 
   claim if move is not :step_before { (old @draft).head().is_prefix_of(@draft.head()) }
   claim @draft.head().size - (old @draft).head().size == match move {
@@ -186,6 +200,10 @@ fn empty_block(rules: Rules, id: KindId, path: [Size], edit repairs: List<Repair
   claim (old repairs).is_prefix_of(repairs)
   claim every all: List<Repair> {
     if repairs.is_prefix_of(all) { unrepaired(marks_in(result), all) == [] }
+  }
+
+  claim every kind: Text {
+    block_count(marks_in(result), kind) == net_gain(repairs, kind) - net_gain(old repairs, kind)
   }
 
   claim marks_in(result).size == 2 * (repairs.size - (old repairs).size)

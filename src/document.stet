@@ -65,6 +65,10 @@ pub spec fn text_of(marks: [Mark]) -> [u8] {
   marks.flat_map(mark => if mark is :letter(byte, _) { [byte] } else { [] })
 }
 
+pub spec fn block_count(marks: [Mark], kind: Text) -> Int {
+  marks.count(mark => mark is :start(found, _) and found == kind)
+}
+
 pub spec fn has_position(block: Block, path: [Size], offset: Int) -> Bool {
   index = path.first() else return 0 <= offset <= block.children.size
   match block.children.get(index) {

@@ -50,6 +50,15 @@ pub spec fn unnamed(styles: [Style], repairs: [Repair]) -> List<Style> {
   styles.filter(style => not names_style(repairs, style))
 }
 
+// How many blocks of a kind the repairs say were added, less those that they say were unwrapped.
+pub spec fn net_gain(repairs: [Repair], kind: Text) -> Int {
+  repairs.sum(repair => match repair {
+    :wrapped(named, _) | :split(named, _) | :added_empty(named, _) => Int(named == kind)
+    :unwrapped(named, _) => -Int(named == kind)
+    :unstyled(_, _) | :moved_before(_, _) | :moved_after(_, _) => 0
+  })
+}
+
 pub proof fn text_is_unrepaired(marks: [Mark], repairs: [Repair]) {
   claim text_of(unrepaired(marks, repairs)) == text_of(marks)
 }
