@@ -7,7 +7,9 @@ import ./src/document {
 }
 import ./src/draft { Draft, stays_inside }
 import ./src/plan { plan_repairs }
-import ./src/repair { Repair, net_gain, text_is_unrepaired, unrepaired }
+import ./src/repair {
+  Repair, content_is_unrepaired, net_gain, no_leaf_is_gained, text_is_unrepaired, unrepaired,
+}
 import ./src/rules { Rules, Violation }
 
 // The outcome of a paste. The cursor is just after what was pasted.
@@ -54,6 +56,26 @@ export fn paste(schema: Rules, original: Block, position: Position, fragment: [N
     has_position(result.document, result.cursor.path, result.cursor.offset)
       and text_of(marks_before(result.document, result.cursor.path, result.cursor.offset))
         == text_of(head)
+  }
+
+  // **No picture or other leaf is dropped, repeated or made up.**
+  claim if succeeds {
+    every kind: Text {
+      if schema.bars_children(kind) {
+        block_count(written(result.document), kind) == block_count(head + tail, kind)
+      }
+    }
+  }
+
+  // **Each keeps its attributes, its place in the text and its side of the cursor.** A position
+  // inside a leaf is left out, since that leaf may end up on either side.
+  claim if succeeds
+      and kinds_around(original, position.path).last() is some(holder)
+      and not schema.bars_children(holder) {
+    schema.content_of(marks_before(result.document, result.cursor.path, result.cursor.offset))
+        == schema.content_of(head)
+      and schema.content_of(marks_after(result.document, result.cursor.path, result.cursor.offset))
+        == schema.content_of(tail)
   }
 
   // **Only what the repairs name has changed.** Every other kind of block and every other style is
@@ -135,5 +157,11 @@ export fn paste(schema: Rules, original: Block, position: Position, fragment: [N
   proof text_is_unrepaired(repaired.draft.tail(), repaired.repairs)
   proof text_is_unrepaired(head, repaired.repairs)
   proof text_is_unrepaired(tail, repaired.repairs)
+  spec holder = levels[levels.size - 1].kind
+  proof no_leaf_is_gained(repaired.repairs, schema, holder)
+  proof content_is_unrepaired(repaired.draft.head(), repaired.repairs, schema, holder)
+  proof content_is_unrepaired(repaired.draft.tail(), repaired.repairs, schema, holder)
+  proof content_is_unrepaired(head, repaired.repairs, schema, holder)
+  proof content_is_unrepaired(tail, repaired.repairs, schema, holder)
   Pasted { document: fitted, repairs: repaired.repairs, cursor }
 }

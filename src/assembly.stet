@@ -5,7 +5,7 @@ import ./document { Block, Mark, Node, Span, block_count, marks_in, marks_of }
 import ./draft { Draft, agree_outside }
 import ./pattern { KindId }
 import ./plan { Placement, Plan }
-import ./repair { Repair, net_gain, unnamed, unrepaired, unrepaired_letters }
+import ./repair { Repair, net_gain, spare_leaves, unnamed, unrepaired, unrepaired_letters }
 import ./rules { Rules }
 import ./search { Move }
 
@@ -61,17 +61,33 @@ pub fn assemble(
       == block_count(opened.head() + marks_of(fragment) + opened.tail(), kind)
   }
 
+  claim spare_leaves(result.repairs, rules, opened.innermost().kind)
   claim agree_outside(result.draft.levels, opened.levels, result.draft.fence)
   claim every depth, level in opened.levels {
     if rules.seals(level.kind) { depth <= result.draft.fence }
   }
 
+  holder = copy opened.innermost().kind
   fence = opened.levels.find_last_where(level => rules.is_sealed(level.kind)) else 0
   var assembly = Assembly { draft: opened.fenced_at(fence), origin }
   assembly.add_nodes(rules, chosen.placements, fragment)
   assembly.make_moves(rules, chosen.last_moves)
   assembly.complete_ahead(rules, chosen.trailing_moves)
+  if assembly.repairs.any(repair => harms_leaf(rules, repair, holder)) {
+    panic("a repair changed a leaf")
+  }
+
   assembly
+}
+
+// A paste may step out of a leaf that the cursor was in, and may do nothing else to one.
+fn harms_leaf(rules: Rules, repair: Repair, holder: Str) -> Bool {
+  match repair {
+    :wrapped(kind, _) | :unwrapped(kind, _) | :split(kind, _) | :added_empty(kind, _) =>
+      rules.is_leaf(kind)
+    :moved_before(kind, _) | :moved_after(kind, _) => kind != holder and rules.is_leaf(kind)
+    :unstyled(_, _) => false
+  }
 }
 
 fn Assembly.add_nodes(edit self, rules: Rules, placements: [Placement], nodes: [Node]) {

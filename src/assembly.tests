@@ -47,3 +47,13 @@ test "a plan can't move the cursor past a block's edge without a repair" {
   expect text_after([:close], "r(open(|))") == "aborted"
   expect text_after([:enter], "r(| open)") == "aborted"
 }
+
+test "a plan can't drop, repeat or make up a leaf" {
+  image = compiled(source).block_ids.get("image") else panic("it's declared")
+  expect carried_out("r(|)", "image", [Placement {}]) == "r(image |)"
+  expect carried_out("r(|)", "image", [Placement { is_unwrapped: true }]) == "aborted"
+  expect text_after([:step_after], "r(image(|))") == "r(image 'x' |)"
+  expect text_after([:split], "r(image(|))") == "aborted"
+  expect text_after([:fill(image)], "r(|)") == "aborted"
+  expect text_after([:wrap(image), :close], "r(|)") == "aborted"
+}

@@ -1,6 +1,7 @@
 // The repairs that a paste reports, and what they say about its result.
 
 import ./document { Mark, Style, letters, text_of }
+import ./rules { Rules }
 
 // A change that was needed to make a paste fit. A `fragment_path` has the index of each child on
 // the way to a node of the fragment, as it was given. A `document_path` is the same for a block of
@@ -57,6 +58,29 @@ pub spec fn net_gain(repairs: [Repair], kind: Text) -> Int {
     :unwrapped(named, _) => -Int(named == kind)
     :unstyled(_, _) | :moved_before(_, _) | :moved_after(_, _) => 0
   })
+}
+
+// Whether the repairs only name a leaf to step out of the block that held the cursor.
+pub spec fn spare_leaves(repairs: [Repair], rules: Rules, holder: Text) -> Bool {
+  every repair in repairs {
+    if repair.kind() is some(kind) and rules.bars_children(kind) {
+      kind == holder and repair is :moved_before(_, _) | :moved_after(_, _)
+    }
+  }
+}
+
+pub proof fn content_is_unrepaired(marks: [Mark], repairs: [Repair], rules: Rules, holder: Text) {
+  require spare_leaves(repairs, rules, holder)
+  claim if not rules.bars_children(holder) {
+    rules.content_of(unrepaired(marks, repairs)) == rules.content_of(marks)
+  }
+}
+
+pub proof fn no_leaf_is_gained(repairs: [Repair], rules: Rules, holder: Text) {
+  require spare_leaves(repairs, rules, holder)
+  claim every kind: Text {
+    if rules.bars_children(kind) { net_gain(repairs, kind) == 0 }
+  }
 }
 
 pub proof fn text_is_unrepaired(marks: [Mark], repairs: [Repair]) {

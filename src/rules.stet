@@ -1,7 +1,7 @@
 // Compiled rules, and the check of a document against them.
 
 import ./automaton { Automaton }
-import ./document { Block, Node }
+import ./document { Block, Mark, Node }
 import ./filling { Filler, fillers_for }
 import ./pattern { KindId, matches }
 import ./syntax { Declaration, RulesError, text_kind }
@@ -46,6 +46,21 @@ spec fn Rules.allow_child(self, parent: Declaration, child: Node) -> Bool {
 pub spec fn Rules.seals(self, name: Text) -> Bool {
   id = @block_ids.get(name) else return false
   @kinds.get(id) is some(kind) and kind.is_sealed
+}
+
+// Whether this kind is a leaf, such as a picture.
+pub spec fn Rules.bars_children(self, name: Text) -> Bool {
+  id = @block_ids.get(name) else return false
+  @kinds.get(id) is some(kind) and kind.content is :empty
+}
+
+// What a reader sees: the text, and each leaf with its attributes.
+pub spec fn Rules.content_of(self, marks: [Mark]) -> [Mark] {
+  marks.flat_map(mark => match mark {
+    :letter(byte, _) => [Mark.letter(byte, [])]
+    :start(kind, _) if @bars_children(kind) => [mark]
+    else => []
+  })
 }
 
 // A place where a document breaks the rules. `path` has the index of each child on the way from the
@@ -112,6 +127,10 @@ pub fn Rules.kind_of(self, node: Node) -> KindId? {
 
 pub fn Rules.is_sealed(self, kind: Str) -> Bool {
   @block_ids.get(kind) is some(id) and @kinds[id].is_sealed
+}
+
+pub fn Rules.is_leaf(self, kind: Str) -> Bool {
+  @block_ids.get(kind) is some(id) and @kinds[id].content is :empty
 }
 
 // Returns the kinds of those nodes that the rules declare.
