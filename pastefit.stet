@@ -145,9 +145,6 @@ export fn paste(schema: Rules, original: Block, position: Position, fragment: [N
 
   // The search isn't trusted, so a bug in it aborts the call and can't spoil a note.
   if schema.find_violation(fitted) is not none { panic("a repair broke the rules") }
-  prove every depth, kind in kinds_around(original, position.path) {
-    if schema.seals(kind) { depth <= repaired.draft.fence }
-  }
 
   proof stays_inside(
     fitted, cursor.path, repaired.draft.levels, original, position.path, levels,

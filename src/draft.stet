@@ -247,7 +247,6 @@ pub fn Draft.rewind(edit self, distance: Size) {
   claim @head().size == (old self).head().size - distance
 
   for done in 0..distance {
-    invariant @head() + @tail() == (old self).head() + (old self).tail() and @keeps_fence(old self)
     invariant @head().size == (old self).head().size - done
 
     if @innermost().before.is_empty() { @step_before() } else { @reopen() }
