@@ -2,18 +2,20 @@
 
 import ./src/assembly { assemble }
 import ./src/document {
-  Block, Node, Position, block_count, differs_only_inside, has_position, is_insertion, kinds_around,
-  marks_after, marks_before, marks_of, text_of, written,
+  Block, Mark, Node, Position, block_count, differs_only_inside, has_position, is_insertion,
+  kinds_around, marks_after, marks_before, marks_of, text_of, written,
 }
 import ./src/draft { Draft, stays_inside }
 import ./src/plan { plan_repairs }
-import ./src/repair {
-  Repair, content_is_unrepaired, net_gain, no_leaf_is_gained, text_is_unrepaired, unrepaired,
-}
+import ./src/repair { Repair, net_gain, no_leaf_is_gained, reads_the_same, unrepaired }
 import ./src/rules { Rules, Violation }
 
 // The outcome of a paste. The cursor is just after what was pasted.
 pub data Pasted { document: Block, repairs: List<Repair>, cursor: Position }
+
+// What's before and after the new cursor.
+spec fn Pasted.head(self) -> [Mark] { marks_before(@document, @cursor.path, @cursor.offset) }
+spec fn Pasted.tail(self) -> [Mark] { marks_after(@document, @cursor.path, @cursor.offset) }
 
 // Why nothing was pasted.
 pub type Refusal =
@@ -54,8 +56,7 @@ export fn paste(schema: Rules, original: Block, position: Position, fragment: [N
   // **The cursor is a real position, right after the pasted text.**
   claim if succeeds {
     has_position(result.document, result.cursor.path, result.cursor.offset)
-      and text_of(marks_before(result.document, result.cursor.path, result.cursor.offset))
-        == text_of(head)
+      and text_of(result.head()) == text_of(head)
   }
 
   // **No picture or other leaf is dropped, repeated or made up.**
@@ -72,24 +73,16 @@ export fn paste(schema: Rules, original: Block, position: Position, fragment: [N
   claim if succeeds
       and kinds_around(original, position.path).last() is some(holder)
       and not schema.bars_children(holder) {
-    schema.content_of(marks_before(result.document, result.cursor.path, result.cursor.offset))
-        == schema.content_of(head)
-      and schema.content_of(marks_after(result.document, result.cursor.path, result.cursor.offset))
-        == schema.content_of(tail)
+    schema.content_of(result.head()) == schema.content_of(head)
+      and schema.content_of(result.tail()) == schema.content_of(tail)
   }
 
   // **Only what the repairs name has changed.** Every other kind of block and every other style is
   // just as it would be in a plain insertion, with its attributes, and on the same side of the
   // cursor.
   claim if succeeds {
-    unrepaired(
-      marks_before(result.document, result.cursor.path, result.cursor.offset),
-      result.repairs,
-    ) == unrepaired(head, result.repairs)
-      and unrepaired(
-        marks_after(result.document, result.cursor.path, result.cursor.offset),
-        result.repairs,
-      ) == unrepaired(tail, result.repairs)
+    unrepaired(result.head(), result.repairs) == unrepaired(head, result.repairs)
+      and unrepaired(result.tail(), result.repairs) == unrepaired(tail, result.repairs)
   }
 
   // **The repairs account for every block** that appears or disappears, kind by kind.
@@ -146,19 +139,13 @@ export fn paste(schema: Rules, original: Block, position: Position, fragment: [N
   // The search isn't trusted, so a bug in it aborts the call and can't spoil a note.
   if schema.find_violation(fitted) is not none { panic("a repair broke the rules") }
 
+  spec holder = levels[levels.size - 1].kind
   proof stays_inside(
     fitted, cursor.path, repaired.draft.levels, original, position.path, levels,
     repaired.draft.fence,
   )
-  proof text_is_unrepaired(repaired.draft.head(), repaired.repairs)
-  proof text_is_unrepaired(repaired.draft.tail(), repaired.repairs)
-  proof text_is_unrepaired(head, repaired.repairs)
-  proof text_is_unrepaired(tail, repaired.repairs)
-  spec holder = levels[levels.size - 1].kind
+  proof reads_the_same(repaired.draft.head(), head, repaired.repairs, schema, holder)
+  proof reads_the_same(repaired.draft.tail(), tail, repaired.repairs, schema, holder)
   proof no_leaf_is_gained(repaired.repairs, schema, holder)
-  proof content_is_unrepaired(repaired.draft.head(), repaired.repairs, schema, holder)
-  proof content_is_unrepaired(repaired.draft.tail(), repaired.repairs, schema, holder)
-  proof content_is_unrepaired(head, repaired.repairs, schema, holder)
-  proof content_is_unrepaired(tail, repaired.repairs, schema, holder)
   Pasted { document: fitted, repairs: repaired.repairs, cursor }
 }

@@ -5,7 +5,9 @@ import ./document { Block, Mark, Node, Span, block_count, marks_in, marks_of }
 import ./draft { Draft, agree_outside }
 import ./pattern { KindId }
 import ./plan { Placement, Plan }
-import ./repair { Repair, net_gain, spare_leaves, unnamed, unrepaired, unrepaired_letters }
+import ./repair {
+  Repair, net_gain, parts_add_up, spare_leaves, unnamed, unrepaired, unrepaired_letters,
+}
 import ./rules { Rules }
 import ./search { Move }
 
@@ -45,6 +47,12 @@ spec fn Assembly.follows(self, earlier: Assembly, added: [Mark]) -> Bool {
     and every kind: Text {
       @given_count(kind) == earlier.given_count(kind) + block_count(added, kind)
     }
+}
+
+// Whether there are this many more marks before the cursor, and the earlier ones are the same.
+spec fn Assembly.has_advanced(self, earlier: Assembly, distance: Int) -> Bool {
+  earlier.draft.head().is_prefix_of(@draft.head())
+    and @draft.head().size == earlier.draft.head().size + distance
 }
 
 // Adds the fragment to the draft, and leaves the cursor just after it.
@@ -136,11 +144,12 @@ fn Assembly.complete_ahead(edit self, rules: Rules, moves: [Move]) {
   var distance: Size = 0
   for move in moves {
     invariant @follows(old self, [])
-    invariant (old @draft).head().is_prefix_of(@draft.head())
-    invariant @draft.head().size == (old @draft).head().size + distance
+    invariant @has_advanced(old self, distance)
 
     reported = @repairs.size
     @move_cursor(rules, move)
+
+    // Each empty block has a repair, and two marks.
     distance += match move {
       :fill(_) => 2 * (@repairs.size - reported)
       :fill_ahead(_, _) => 0
@@ -162,53 +171,101 @@ fn Assembly.complete_ahead(edit self, rules: Rules, moves: [Move]) {
 }
 
 fn Assembly.move_cursor(edit self, rules: Rules, move: Move) {
-  claim @follows(old self, []) by { cases move }
-
-  claim if move is not :step_before { (old @draft).head().is_prefix_of(@draft.head()) }
-  claim @draft.head().size - (old @draft).head().size == match move {
-    :fill(_) => 2 * (@repairs.size - (old @repairs).size)
-    :fill_ahead(_, _) => 0
-    :step_before => -1
-    else => 1
+  claim @follows(old self, [])
+  claim match move {
+    :fill(_) => @has_advanced(old self, 2 * (@repairs.size - (old @repairs).size))
+    :fill_ahead(_, _) => @has_advanced(old self, 0)
+    :close | :enter => @has_advanced(old self, 1)
+    else => true
   }
 
-  if move is :wrap(_) | :step_before | :split { @unfinished.push(@repairs.size) }
-  if @repair_for(rules, move) is some(repair) { @repairs.push(repair) }
   match move {
-    :fill(kind) => @draft.add(empty_block(rules, kind, @draft.path_ahead(0), edit @repairs))
-    :fill_ahead(kind, offset) =>
-      @draft.add_ahead(offset, empty_block(rules, kind, @draft.path_ahead(offset), edit @repairs))
-    :wrap(kind) => @draft.open(rules.kinds[kind].name, "")
-    :close => {
-      @finish_repair()
-      @draft.close()
-    }
-    :step_after => @draft.close()
-    :step_before => @draft.step_before()
-    :split => @draft.split()
-    :enter => {
-      @draft.enter()
-      @finish_repair()
-    }
+    :fill(kind) => @fill(rules, kind)
+    :fill_ahead(kind, offset) => @fill_ahead(rules, kind, offset)
+    :wrap(kind) => @wrap(rules.kinds[kind].name)
+    :close => @close_wrapper()
+    :step_before => @step_before()
+    :step_after => @step_after()
+    :split => @split()
+    :enter => @enter()
   }
+}
+
+fn Assembly.fill(edit self, rules: Rules, kind: KindId) {
+  claim @follows(old self, [])
+  claim @has_advanced(old self, 2 * (@repairs.size - (old @repairs).size))
+
+  @draft.add(empty_block(rules, kind, @draft.path_ahead(0), edit @repairs))
+}
+
+fn Assembly.fill_ahead(edit self, rules: Rules, kind: KindId, offset: Size) {
+  claim @follows(old self, []) and @has_advanced(old self, 0)
+
+  empty = empty_block(rules, kind, @draft.path_ahead(offset), edit @repairs)
+
+  // The block goes between two parts of what's ahead.
+  spec added = marks_in(empty)
+  spec skipped = marks_of(@draft.innermost().after.first_items(offset))
+  spec rest = @draft.tail()[min(skipped.size, @draft.tail().size)..]
+  @draft.add_ahead(offset, empty)
+  prove (old @draft).tail() == skipped + rest and @draft.tail() == skipped + added + rest
+  proof parts_add_up(skipped, added, rest)
+}
+
+fn Assembly.wrap(edit self, kind: Text) {
+  claim @follows(old self, [])
+
+  @begin_repair(:wrapped(kind, @path))
+  @draft.open(kind, "")
+}
+
+fn Assembly.close_wrapper(edit self) {
+  claim @follows(old self, []) and @has_advanced(old self, 1)
+
+  @finish_repair()
+  @draft.close()
+}
+
+fn Assembly.step_before(edit self) {
+  claim @follows(old self, [])
+
+  @begin_repair(:moved_before(@draft.innermost().kind, @document_path()))
+  @draft.step_before()
+}
+
+fn Assembly.step_after(edit self) {
+  claim @follows(old self, [])
+
+  @repairs.push(:moved_after(@draft.innermost().kind, @document_path()))
+  @draft.close()
+}
+
+fn Assembly.split(edit self) {
+  claim @follows(old self, [])
+
+  @begin_repair(:split(@draft.innermost().kind, @document_path()))
+  @draft.split()
+}
+
+fn Assembly.enter(edit self) {
+  claim @follows(old self, []) and @has_advanced(old self, 1)
+
+  @draft.enter()
+  @finish_repair()
+}
+
+// Returns where the block that the cursor is in was, before the paste.
+fn Assembly.document_path(self) -> [Size] { @origin[..@draft.levels.size - 1] }
+
+fn Assembly.begin_repair(edit self, take repair: Repair) {
+  @unfinished.push(@repairs.size)
+  @repairs.push(repair)
 }
 
 // Closing and entering aren't reported, so they have to finish what an earlier repair began.
 fn Assembly.finish_repair(edit self) {
   number = @unfinished.pop() else panic("no repair is unfinished")
   if @repairs[number].kind() != @draft.innermost().kind[..] { panic("the block wasn't repaired") }
-}
-
-fn Assembly.repair_for(self, rules: Rules, move: Move) -> Repair? {
-  kind = @draft.innermost().kind
-  depth = @draft.levels.size - 1
-  match move {
-    :wrap(id) => :wrapped(rules.kinds[id].name, @path)
-    :fill(_) | :fill_ahead(_, _) | :close | :enter => none
-    :step_before => :moved_before(kind, @origin[..depth])
-    :step_after => :moved_after(kind, @origin[..depth])
-    :split => :split(kind, @origin[..depth])
-  }
 }
 
 // Builds the empty block that will be at this path, and reports it and those inside it.

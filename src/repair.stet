@@ -1,6 +1,6 @@
 // The repairs that a paste reports, and what they say about its result.
 
-import ./document { Mark, Style, letters, text_of }
+import ./document { Mark, Style, block_count, letters, text_of }
 import ./rules { Rules }
 
 // A change that was needed to make a paste fit. A `fragment_path` has the index of each child on
@@ -69,11 +69,30 @@ pub spec fn spare_leaves(repairs: [Repair], rules: Rules, holder: Text) -> Bool 
   }
 }
 
-pub proof fn content_is_unrepaired(marks: [Mark], repairs: [Repair], rules: Rules, holder: Text) {
+proof fn content_is_unrepaired(marks: [Mark], repairs: [Repair], rules: Rules, holder: Text) {
   require spare_leaves(repairs, rules, holder)
   claim if not rules.bars_children(holder) {
     rules.content_of(unrepaired(marks, repairs)) == rules.content_of(marks)
   }
+}
+
+// Marks that agree apart from the repairs have the same text, and the same leaves.
+pub proof fn reads_the_same(
+  found: [Mark],
+  wanted: [Mark],
+  repairs: [Repair],
+  rules: Rules,
+  holder: Text,
+) {
+  require spare_leaves(repairs, rules, holder)
+  require unrepaired(found, repairs) == unrepaired(wanted, repairs)
+  claim text_of(found) == text_of(wanted)
+  claim if not rules.bars_children(holder) { rules.content_of(found) == rules.content_of(wanted) }
+
+  text_is_unrepaired(found, repairs)
+  text_is_unrepaired(wanted, repairs)
+  content_is_unrepaired(found, repairs, rules, holder)
+  content_is_unrepaired(wanted, repairs, rules, holder)
 }
 
 pub proof fn no_leaf_is_gained(repairs: [Repair], rules: Rules, holder: Text) {
@@ -83,10 +102,23 @@ pub proof fn no_leaf_is_gained(repairs: [Repair], rules: Rules, holder: Text) {
   }
 }
 
-pub proof fn text_is_unrepaired(marks: [Mark], repairs: [Repair]) {
+proof fn text_is_unrepaired(marks: [Mark], repairs: [Repair]) {
   claim text_of(unrepaired(marks, repairs)) == text_of(marks)
 }
 
 pub proof fn unrepaired_letters(bytes: [u8], styles: List<Style>, repairs: [Repair]) {
   claim unrepaired(letters(bytes, styles), repairs) == letters(bytes, unnamed(styles, repairs))
+}
+
+pub proof fn parts_add_up(left: [Mark], middle: [Mark], right: [Mark]) {
+  claim every repairs: List<Repair> {
+    if unrepaired(middle, repairs) == [] {
+      unrepaired(left + middle + right, repairs) == unrepaired(left + right, repairs)
+    }
+  }
+
+  claim every kind: Text {
+    block_count(left + middle + right, kind)
+      == block_count(left + right, kind) + block_count(middle, kind)
+  }
 }
