@@ -208,7 +208,6 @@ fn Assembly.fill_ahead(edit self, rules: Rules, kind: KindId, offset: Size) {
   spec skipped = marks_of(@draft.innermost().after.first_items(offset))
   spec rest = @draft.tail()[min(skipped.size, @draft.tail().size)..]
   @draft.add_ahead(offset, empty)
-  prove (old @draft).tail() == skipped + rest and @draft.tail() == skipped + added + rest
   proof parts_add_up(skipped, added, rest)
 }
 

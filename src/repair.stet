@@ -92,6 +92,8 @@ pub proof fn reads_the_same(
   text_is_unrepaired(found, repairs)
   text_is_unrepaired(wanted, repairs)
   content_is_unrepaired(found, repairs, rules, holder)
+
+  // The same goes for the other side.
   content_is_unrepaired(wanted, repairs, rules, holder)
 }
 
