@@ -346,3 +346,22 @@ test "a node gets a wrapper inside one that it couldn't have begun" {
     compiled("root r = entry*; block entry = term sense; block term = text; block sense = text;")
   expect paste_under(glossary, "r(|)", "'a' 'b'").shown() == "r(entry(term('a') sense('b' |)))"
 }
+
+test "no empty block is added just so that another wrapper is tried" {
+  cards = compiled("""
+    root r = card?;
+    block card = y box | gap? y tray;
+    block gap = text*; block box = x; block tray = x z?; block x; block y; block z;
+    """)
+  expect paste_under(cards, "r(|)", "y x z").shown() == "r(card(y tray(x z |)))"
+}
+
+test "a wrapper can take several later nodes, each in a wrapper of its own kind" {
+  glossary = compiled("""
+    root r = entry*;
+    block entry = term sense source;
+    block term = text; block sense = text; block source = text;
+    """)
+  expect paste_under(glossary, "r(|)", "'a' 'b' 'c'").shown()
+    == "r(entry(term('a') sense('b') source('c' |)))"
+}

@@ -205,8 +205,7 @@ fn Search.edges_from(self, here: Situation) -> List<Edge> {
   if here.piece < @end {
     if @pieces[here.piece].kind is some(kind) {
       @keep(edit edges, here, kind, [])
-      for chain in @rules.chains[kind] { @wrap(edit edges, here, kind, chain) }
-      if edges.is_empty() { @wrap_further(edit edges, here, kind) }
+      @wrap(edit edges, here, kind)
     }
 
     offer(edit edges, @unwrap(here))
@@ -230,23 +229,38 @@ fn offer(edit edges: List<Edge>, take edge: Edge?) {
 }
 
 // The wrappers that are open have to be the start of the chain. Otherwise they could nest without
-// end, and so could the search.
-fn Search.wrap(self, edit edges: List<Edge>, here: Situation, kind: KindId, chain: [KindId]) {
-  open = here.wrappers.size
-  if open >= chain.size or any at in 0..open { here.wrappers[at].kind != chain[at] } { return }
-  @keep(edit edges, here, kind, chain[open..])
+// end, and so could the search. But one of them may take a new chain that it couldn't begin with,
+// as a figure takes a caption after its image.
+//
+// Which chains are tried mustn't depend on a wrapper's state, or an empty block would be added just
+// to change that.
+fn Search.wrap(self, edit edges: List<Edge>, here: Situation, kind: KindId) {
+  second_chain = @start_of_second_chain(here.wrappers)
+  open = here.wrappers[(second_chain else 0)..]
+  for chain in @rules.chains[kind] {
+    if open.size < chain.size and every at, wrapper in open { wrapper.kind == chain[at] } {
+      @keep(edit edges, here, kind, chain[open.size..])
+    }
+
+    if second_chain is none
+        and open.last() is some(innermost)
+        and not @can_begin(innermost.kind, chain[0]) {
+      @keep(edit edges, here, kind, chain)
+    }
+  }
 }
 
-// A wrapper that has begun may take a child that it couldn't begin with, as a figure takes a
-// caption after its image. Only one chain is tried, and none that repeats a kind, to keep the
-// search small.
-fn Search.wrap_further(self, edit edges: List<Edge>, here: Situation, kind: KindId) {
-  if here.wrappers.is_empty() { return }
-  chain = @rules.chains[kind].first_where(inner => {
-    not @leads_to(here, inner[0]).is_empty() and not here.wrappers.any(open => inner.has(open.kind))
-  }) else return
+fn Search.start_of_second_chain(self, wrappers: [OpenBlock]) -> Size? {
+  for at in 1..wrappers.size {
+    if not @can_begin(wrappers[at - 1].kind, wrappers[at].kind) { return at }
+  }
 
-  @keep(edit edges, here, kind, chain)
+  none
+}
+
+// Whether a block can begin with this child, or with empty blocks and then this child.
+fn Search.can_begin(self, parent: KindId, child: KindId) -> Bool {
+  not @rules.fillers[parent].leads_to(automaton.start, child).is_empty()
 }
 
 fn Search.keep(self, edit edges: List<Edge>, here: Situation, kind: KindId, wrappers: [KindId]) {

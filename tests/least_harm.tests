@@ -118,27 +118,12 @@ test "where each kind has one parent, a paste does the least harm, and is only r
   }
 }
 
-// Whether a wrapper gets another inside it after its first pasted node. That's the only way for the
-// search to go beyond the compiled chains.
-fn wraps_further(trial: Trial) -> Bool {
-  document = paste(trial.schema, trial.original, trial.position, trial.fragment).document
-  blocks_in(document.children).any(block => {
-    children = block.children.filter(child => not is_empty_block(child))
-    is_new(:block(block)) and any at in 1..children.size { is_new(children[at]) }
-  })
-}
-
 test "under random rules, a paste does the least harm that its chains of wrappers allow" (
   _seed: Int,
 ) {
   schema = if Sim.below(2) == 0 { draw_rules() } else { draw_rules_of_sequences() }
   for _ in 0..5 {
     trial = draw_small_trial(schema) else continue
-    (actual, least) = (actual_cost(trial), least_cost(trial, :compiled))
-    if actual is some(cost) and (least is none or (least is some(bound) and cost < bound)) {
-      expect wraps_further(trial)
-    } else {
-      expect actual == least
-    }
+    expect actual_cost(trial) == least_cost(trial, :compiled)
   }
 }

@@ -1,7 +1,7 @@
 // A slow, plain model of how repairs are chosen, as README.md and NOTES.md describe it. It tries
 // every series of single edits, the least harmful first. Of the library it only uses the
-// declarations and their automata, which are proved to match the patterns, and the chains of
-// wrappers if it's asked to.
+// declarations and their automata, which are proved to match the patterns, and what it
+// knows of wrappers if it's asked to.
 
 import ../src/automaton { State }
 import ../src/document { Block, Node, Position }
@@ -242,10 +242,23 @@ fn Try.wrappers(self) -> [Open] {
   @attempt.blocks[@attempt.blocks.count(block => block.role is :own)..]
 }
 
+// Returns the wrappers that have to be a compiled chain. A second chain begins at the first wrapper
+// that its parent couldn't have begun with.
+fn Model.chain_at(self, from: Try) -> List<KindId> {
+  kinds = from.wrappers().map(block => block.kind)
+  for at in 1..kinds.size {
+    if @schema.fillers[kinds[at - 1]].leads_to(automaton.start, kinds[at]).is_empty() {
+      return kinds[at..]
+    }
+  }
+
+  kinds
+}
+
 fn Model.keep(self, from: Try) -> Try? {
   kind = try @next_kind(from)
   if from.innermost().role is :new_wrapper and @wrapping is :compiled {
-    if not @schema.chains[kind].has(from.wrappers().map(block => block.kind)) { return none }
+    if not @schema.chains[kind].has(@chain_at(from)) { return none }
   }
 
   at = from.attempt.next_tag
@@ -303,7 +316,7 @@ fn Model.wrap(self, from: Try, kind: KindId) -> Try? {
 
   var next = try @opened(from, kind, :new_wrapper)
   if @wrapping is :compiled {
-    kinds = next.wrappers().map(block => block.kind)
+    kinds = @chain_at(next)
     if not @schema.chains[try @next_kind(from)].any(
       chain => chain.first_items(kinds.size) == kinds
     ) {

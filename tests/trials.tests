@@ -31,13 +31,15 @@ pub fn draw_rules_of_sequences() -> Rules {
 }
 
 // Draws rules in which each kind has one parent apart from the root, so that there's never a choice
-// between two chains of wrappers that begin alike.
+// between two chains of wrappers that begin alike. Either `a` can begin with `b`, or `b` with `d`,
+// since the search only starts a second chain of wrappers, and never a third.
 pub fn draw_rules_of_one_tree() -> Rules {
+  (in_a, in_b) = sim.one_of([("b |", ""), ("", "d |")])
   compiled("""
     block leaf; block pin; block mark;
     root r = (a | {draw_content(1)})+;
-    block a = {draw_content(2, ["b", "c", "mark"])};
-    block b = {draw_content(2, ["d", "leaf"])};
+    block a = {in_a} {draw_content(2, ["b", "c", "mark"])};
+    block b = {in_b} {draw_content(2, ["d", "leaf"])};
     block c = {draw_content(1, ["pin"])};
     block d = {draw_content(1, ["text"])};
     """)
