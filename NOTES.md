@@ -2,6 +2,7 @@
 
 ## Open questions
 - **May an empty block go in a block of the note that isn't split?** The ticket names pasted blocks, wrappers and halves. I took those as examples of "where the rules need a child", so it may. Otherwise a term that's pasted into a glossary would split it, just to get its empty definition. Under the notes' rules, this shows when a list is pasted at the very start of an item.
+- **May the search skip a split at the very end of an outer block?** README.md's order sometimes prefers one, as at the end of a nested list. Trying them all would make a paste's cost grow with the square of the cursor's depth, so I left them out.
 
 ## Rules that must always hold
 1. A paste never leaves a note that the editor can't display: the result obeys the rules, or the paste is refused and nothing changes.
@@ -10,9 +11,10 @@
 4. My cursor ends up at a real place in the note, just after what I pasted.
 5. A picture, or any other block that can't have children, is never dropped.
 6. A repair never makes up text or a picture, and every block that it adds is reported.
-7. No empty block is added that the result would be valid without.
+7. No empty block is added that the result would be valid without, whether alone or together with others.
 8. Under the notes' rules, a sound table or figure that I paste into any text outside the title, a table or a figure arrives whole, however deep the cursor is.
 9. Such a table keeps every cell in its row and column, even if some cells have no children.
+10. A paste never cuts or leaves a sealed block that my cursor is in.
 
 ## Other rules
 - A pasted block of an unknown kind is unwrapped. If it's empty it may be a video or the like, so the paste is refused.

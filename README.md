@@ -66,7 +66,7 @@ Children are a pattern of names, with `|`, `?`, `*`, `+` and parentheses. `text`
 
 ## How repairs are chosen
 
-The library searches for the repairs that do the least harm. Each line here only decides a tie in those above it.
+The library searches for the repairs that do the least harm. Each line here only decides a tie in those above it. NOTES.md lists the few repairs that it doesn't try.
 
 1. Unwrap the fewest pasted blocks.
 2. Run the fewest lines of text together.
@@ -83,17 +83,45 @@ Styles that aren't allowed where their text lands are then removed. Every repair
 
 ## What's proved
 
-These hold for any rules, document, position and fragment, in each call that returns. The claims are on `paste`, in pastefit.stet.
+These hold for any rules, document, position and fragment, in each call that returns. The claims are on `paste`, in pastefit.stet, and on `find_violation`, in src/rules.stet.
 
 - The result's text is exactly the text before the position, then the pasted text, then the rest.
 - The new cursor is a real position, with just the first two of those before it.
 - If inserting the fragment as it is obeys the rules, that's the result, with no repairs.
+- For each kind of block, the result has as many as the document and the fragment had, plus those reported as wrappers, halves or empty blocks, less those reported as unwrapped.
 - `find_violation` finds nothing exactly when a document obeys the rules, by the meaning of their patterns. That covers compiling the patterns.
 - A position or a document is only blamed if it's at fault.
 
-**Checked on every call:** that a repaired document obeys the rules. It's proved that no result skips that check. If a bug made it fail, the call would end with `Aborted`.
+The proofs stop at the search, which only proposes repairs. They don't say that it finds any, so they'd allow every paste that needs one to be refused. They also start from the declarations, after the rules' text is read.
 
-**Only tested,** by examples and by random pastes under random rules: reading the rules' text; that repairs are found, and which; that a table or a figure arrives whole, with any blank cells; that each empty block is needed, and isn't a leaf; that the list of repairs is accurate; that leaves, attributes and allowed styles survive repairs; that a paste stays inside a sealed block; the places that errors name; and the Rust caller.
+### Checked on every call
+
+The search's proposal is checked as it's carried out. It's proved that whatever it proposes, a result that gets past those checks keeps these rules. If a bug made a check fail, the call would end with `Aborted`.
+
+- A repaired document obeys the rules.
+- No picture, or other leaf that the rules declare, is dropped, repeated or made up.
+- Each such leaf keeps its attributes, its place in the text and its side of the cursor. This leaves out a paste at a position inside a leaf.
+- Nothing changes outside a sealed block that the position is in. That block isn't cut, and the cursor stays in it.
+- Every kind of block and every style that no repair names is just as it would be in a plain insertion, with its attributes, and on the same side of the cursor. So a pasted blank table comes before the cursor, with all its rows and cells, unless a repair names one of those kinds. Where a repair does name a kind, this says nothing about any block of that kind, and likewise for a style.
+
+### Only tested
+
+**That repairs are found, and do the least harm.** tests/model.tests tries every series of single edits, and random pastes of up to 12 nodes are compared with it. They have to do the same harm, and be refused only if it finds nothing.
+
+- Under the notes' rules, and under random ones where each kind has one parent, the model may use any wrappers, up to five and three deep. Those random rules never need a third chain of wrappers, which the search doesn't try.
+- Under other random rules it only uses the compiled chains of wrappers, as the search does. Those are compared with every chain of up to three.
+- The model shares the search's other limits, which NOTES.md lists.
+
+**By examples, and by random pastes** under the notes' rules and random ones:
+
+- Each repair is true, with its path, and none is missing.
+- Blocks and styles of the kinds that repairs name keep their attributes and their places too. A style is removed only if it isn't allowed where its text lands.
+- The cursor is exactly after the last pasted node, or after a split that has to follow it.
+- No empty block can be left out, alone or with others, and no empty span is made up.
+- A table or a figure arrives whole, with any blank cells.
+- An empty block of an unknown kind isn't dropped.
+
+**By examples alone:** reading the rules' text, the places that errors name, and the Rust caller.
 
 ## Size
 
