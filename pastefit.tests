@@ -365,3 +365,28 @@ test "a wrapper can take several later nodes, each in a wrapper of its own kind"
   expect paste_under(glossary, "r(|)", "'a' 'b' 'c'").shown()
     == "r(entry(term('a') sense('b') source('c' |)))"
 }
+
+const chat = """
+  root r = (p | caption)+;
+  block p = (text | mention | emoji)*;
+  sealed caption = (text | mention)*;
+  block mention = text; block emoji;
+  """
+
+test "a line isn't made into a mention to part it from its neighbors" {
+  lines = "div('1') div('2') div('3')"
+  expect paste_under(compiled(chat), "r(p(|))", lines).shown() == "r(p('1') p('2') p('3' |))"
+  expect paste_under(compiled(chat), "r(caption(|))", lines).shown() == "r(caption('1' '2' '3' |))"
+}
+
+test "lines stay apart when an emoji or a mention ends one or begins the next" {
+  expect paste_under(compiled(chat), "r(p(|))", "div('1' emoji) div('2')").shown()
+    == "r(p('1' emoji) p('2' |))"
+  expect paste_under(compiled(chat), "r(p(|))", "div('1') div(mention('Ann') '2')").shown()
+    == "r(p('1') p(mention('Ann') '2' |))"
+}
+
+test "a blank line between two pasted lines is kept" {
+  expect pasted("paragraph(|)", "div('1') div(line_break) div('2')")
+    == "paragraph('1') paragraph(line_break) paragraph('2' |)"
+}
