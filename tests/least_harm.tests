@@ -5,11 +5,11 @@ import ../pastefit { Pasted, paste }
 import ../src/document { Block, Node }
 import ../src/notation { note_rules }
 import ../src/rules { Rules }
-import ./audit { audit, found_in, is_new, is_pasted }
-import ./model { Cost, charge, charge_empty, least_cost, starts_line, tags_of }
+import ./audit { audit, found_in, is_new, is_pasted, label_of }
+import ./model { Cost, charge, charge_empty, inline_kinds, least_cost, starts_line, tags_of }
 import ./trials {
-  Drawer, Trial, all_nodes, blocks_around, blocks_in, draw_rules, draw_rules_of_one_tree,
-  draw_rules_of_sequences, draw_trial, pasted_prefix,
+  Drawer, Trial, all_nodes, blocks_around, blocks_in, draw_rules, draw_rules_of_lines,
+  draw_rules_of_one_tree, draw_rules_of_sequences, draw_trial, pasted_prefix,
 }
 
 fn is_empty_block(node: Node) -> Bool { all_nodes([node]).all(is_new) }
@@ -42,19 +42,52 @@ fn is_split_at_edge(whole: Block, document: Block) -> Bool {
   first.children.all(is_empty_block) or second.children.all(node => is_new(node) or is_pasted(node))
 }
 
+// Reads a result in order, and counts the pasted lines that carry on the one before them.
+type LineReader {
+  inline_names: Set<Text>,
+  // The labels of the pasted nodes that each began a line of the fragment.
+  first_nodes: Set<Text> = Set(),
+  is_in_line: Bool = false,
+  joins: Int = 0,
+}
+
 fn joined_lines(trial: Trial, document: Block) -> Int {
+  var reader = LineReader { inline_names: inline_kinds(trial.schema) }
+  kept = all_nodes(document.children).map(node => copy label_of(node))
   tags = tags_of(trial.fragment)
-  var count = 0
-  for block in blocks_in([:block(document)]) {
-    nodes = block.children.filter(node => not is_empty_block(node))
-    for at in 1..nodes.size {
-      (:text(_), :text(span)) = (nodes[at - 1], nodes[at]) else continue
-      if not (is_pasted(nodes[at - 1]) and is_pasted(nodes[at])) { continue }
-      if starts_line(tags, tags.find(:text(span.text)) else panic("it was pasted")) { count += 1 }
+  var is_at_new_line = false
+  for at, tag in tags {
+    if starts_line(tags, at, reader.inline_names) { is_at_new_line = true }
+    match tag {
+      :text(label) | :start(Block { attributes: label, .. }) | :end(Block { attributes: label, .. })
+        if kept.has(label) => if replace(edit is_at_new_line, false) and tag is not :end(_) {
+          reader.first_nodes.add(label)
+        }
+      else => {}
     }
   }
 
-  count
+  reader.read_nodes(document.children)
+  reader.joins
+}
+
+fn LineReader.read_nodes(edit self, nodes: [Node]) {
+  for node in nodes.filter(node => not is_empty_block(node)) {
+    is_inline = if node is :block(block) { @inline_names.has(block.kind) } else { true }
+    if not is_pasted(node) and not is_new(node) {
+      // One of the note's own nodes only ends a line, unless it's part of one.
+      if not is_inline { @is_in_line = false }
+      if node is :block(own) { @read_nodes(own.children) }
+      if not is_inline { @is_in_line = false }
+      continue
+    }
+
+    first = all_nodes([node]).first_where(is_pasted) else panic("it isn't an empty block")
+    if is_inline and @is_in_line and @first_nodes.has(label_of(first)) { @joins += 1 }
+    @is_in_line = false
+    if node is :block(added) { @read_nodes(added.children) }
+    @is_in_line = is_inline
+  }
 }
 
 fn charge_new_blocks(edit cost: Cost, trial: Trial, document: Block) {
@@ -126,4 +159,11 @@ test "under random rules, a paste does the least harm that its chains of wrapper
     trial = draw_small_trial(schema) else continue
     expect actual_cost(trial) == least_cost(trial, :compiled)
   }
+}
+
+test "where blocks can be part of a line, a paste does the least harm that its chains allow" (
+  _seed: Int,
+) {
+  trial = draw_small_trial(draw_rules_of_lines()) else panic("a note needs only two levels")
+  expect actual_cost(trial) == least_cost(trial, :compiled)
 }

@@ -33,19 +33,41 @@ pub fn charge_empty(edit cost: Cost, schema: Rules, kind: KindId, size: Int) {
   charge(edit cost, :empty_rank, size * kind)
 }
 
-pub type Tag = text(Text) | start(Block) | end
+pub type Tag = text(Text) | start(Block) | end(Block)
 
 pub fn tags_of(nodes: [Node]) -> List<Tag> {
   nodes.flat_map(node => match node {
     :text(span) => [Tag.text(span.text)]
-    :block(block) => [Tag.start(block)] + tags_of(block.children) + [Tag.end]
+    :block(block) => [Tag.start(block)] + tags_of(block.children) + [Tag.end(block)]
   })
 }
 
-// Whether one block has ended and the next begun, since the text before this one.
-pub fn starts_line(tags: [Tag], at: Size) -> Bool {
-  since = tags[..at].find_last_where(tag => tag is :text(_)) else 0
-  any i in since + 1..at { tags[i - 1] is :end and tags[i] is :start(_) }
+// Returns text, and the kinds that are part of a line as NOTES.md describes them.
+pub fn inline_kinds(schema: Rules) -> Set<Text> {
+  var inline_names = Set<Text>()
+  for id, kind in schema.kinds {
+    parents = List
+      .filled_by(schema.kinds.size, parent => parent)
+      .filter(parent => can_hold(schema, parent, [id]))
+    is_amid_text = parents.all(parent => can_hold(schema, parent, [text_kind, id, text_kind]))
+    if id == text_kind
+        or (is_amid_text and not parents.is_empty() and not parents.has(schema.root)) {
+      inline_names.add(kind.name)
+    }
+  }
+
+  inline_names
+}
+
+fn can_hold(schema: Rules, parent: KindId, children: [KindId]) -> Bool {
+  content = schema.automata[parent]
+  any state in 0..content.state_count() { content.run(state, children) is not none }
+}
+
+// Whether a block starts here, right after the end of another, and neither is part of a line.
+pub fn starts_line(tags: [Tag], at: Size, inline_names: Set<Text>) -> Bool {
+  (some(:end(ended)), some(:start(block))) = (tags.get(at - 1), tags.get(at)) else return false
+  not inline_names.has(ended.kind) and not inline_names.has(block.kind)
 }
 
 // A block around the position. `before` and `after` are its children on either side.
@@ -65,7 +87,9 @@ type Attempt {
   // How many of the note's blocks the cursor has to be in again, before it can finish.
   depth_to_regain: Size = 0,
   is_at_start: Bool,
-  is_after_text: Bool = false,
+  // Whether the cursor's line has a pasted node, and whether the fragment's has ended since.
+  is_in_line: Bool = false,
+  is_at_new_line: Bool = false,
   // While it's finishing, how many of the innermost block's remaining children it has passed.
   passed: Size = 0,
 }
@@ -82,6 +106,7 @@ type Model {
   levels: List<Level>,
   tags: List<Tag>,
   empty_sizes: List<Int?>,
+  inline_names: Set<Text>,
   // For each start tag, the least cost of making the block's children fit it.
   insides: List<Cost?> = [],
 }
@@ -95,6 +120,7 @@ pub fn least_cost(trial: Trial, wrapping: Wrapping) -> Cost? {
     levels: levels_of(trial),
     tags: tags_of(trial.fragment),
     empty_sizes: empty_sizes(schema),
+    inline_names: inline_kinds(schema),
   })
 }
 
@@ -213,10 +239,25 @@ fn Model.with_child(self, from: Try, kind: KindId) -> Try? {
   next
 }
 
+fn Model.is_inline(self, kind: KindId) -> Bool { @inline_names.has(@schema.kinds[kind].name) }
+
+fn Model.is_at_new_line(self, from: Try) -> Bool {
+  from.attempt.is_at_new_line or starts_line(@tags, from.attempt.next_tag, @inline_names)
+}
+
+// Charges for the next node, or a wrapper around it, if it carries on a line that should have
+// ended.
+fn Model.charge_join(self, edit next: Try, kind: KindId) {
+  if next.attempt.is_in_line and @is_at_new_line(next) and @is_inline(kind) {
+    charge(edit next.cost, :joined_line)
+  }
+}
+
 fn Model.opened(self, from: Try, kind: KindId, role: Role) -> Try? {
   var next = try @with_child(from, kind)
   next.attempt.blocks.push(Open { kind, state: automaton.start, role })
-  next.attempt.is_after_text = false
+  if role is not :own { @charge_join(edit next, kind) }
+  if role is not :own or not @is_inline(kind) { next.attempt.is_in_line = false }
   next
 }
 
@@ -224,7 +265,8 @@ fn Model.closed(self, from: Try) -> Try? {
   if not @schema.automata[from.innermost().kind].is_complete(from.innermost().state) { return none }
   var next = from
   _ = next.attempt.blocks.pop()
-  next.attempt.is_after_text = false
+  next.attempt.is_in_line = @is_inline(from.innermost().kind)
+    and (from.innermost().role is :wrapper or from.attempt.is_in_line)
   next.attempt.is_at_start = false
   next
 }
@@ -233,7 +275,7 @@ fn Model.next_kind(self, from: Try) -> KindId? {
   match try @tags.get(from.attempt.next_tag) {
     :text(_) => text_kind
     :start(block) => @schema.block_ids.get(block.kind)
-    :end => none
+    :end(_) => none
   }
 }
 
@@ -263,14 +305,11 @@ fn Model.keep(self, from: Try) -> Try? {
 
   at = from.attempt.next_tag
   var next = try @with_child(from, kind)
+  @charge_join(edit next, kind)
   if @tags[at] is :start(block) {
     for damage, amount in try @insides[at] { next.cost[damage] += amount }
     next.attempt.next_tag += tags_of([:block(block)]).size
   } else {
-    if from.attempt.is_after_text and starts_line(@tags, at) {
-      charge(edit next.cost, :joined_line)
-    }
-
     next.attempt.next_tag += 1
   }
 
@@ -279,7 +318,8 @@ fn Model.keep(self, from: Try) -> Try? {
   }
 
   next.attempt.is_at_start = false
-  next.attempt.is_after_text = kind == text_kind
+  next.attempt.is_in_line = @is_inline(kind)
+  next.attempt.is_at_new_line = false
   next
 }
 
@@ -292,13 +332,14 @@ fn Model.unwrap(self, from: Try) -> Try? {
 
   if is_leaf or from.innermost().role is :new_wrapper { return none }
   var next = from
+  next.attempt.is_at_new_line = @is_at_new_line(from)
   next.attempt.next_tag += 1
   charge(edit next.cost, :unwrap)
   next
 }
 
 fn Model.pass_end_tag(self, from: Try) -> Try? {
-  if @tags.get(from.attempt.next_tag) is not some(:end) { return none }
+  if @tags.get(from.attempt.next_tag) is not some(:end(_)) { return none }
   var next = from
   next.attempt.next_tag += 1
   next

@@ -284,3 +284,21 @@ test "no empty blocks are spare where the rules have long sequences" (_seed: Int
     if draw_trial(schema) is some(trial) { _ = trial.run() }
   }
 }
+
+test "lines that are pasted into an empty paragraph each get one, with just what they held" (
+  _seed: Int,
+) {
+  schema = compiled("""
+    root r = p+;
+    block p = (text | emoji | mention | link)*;
+    block emoji; block mention = text; block link = (text | emoji)*;
+    """)
+  parts: List<Text> = ["'a'", "emoji", "mention('b')", "link", "link('c' emoji)"]
+  lines = List.filled_by(1 + Sim.below(5), _ => {
+    List.filled_by(1 + Sim.below(3), _ => copy sim.one_of(parts)).join(" ")
+  })
+
+  fragment = read_nodes(lines.map(line => "div({line})").join(" "))
+  outcome = paste(schema, read_block("r(p)"), Position { path: [0], offset: 0 }, fragment)
+  expect outcome.document == read_block("r({lines.map(line => "p({line})").join(" ")})")
+}

@@ -45,6 +45,16 @@ pub fn draw_rules_of_one_tree() -> Rules {
     """)
 }
 
+// Draws rules whose paragraphs hold blocks among their text.
+pub fn draw_rules_of_lines() -> Rules {
+  compiled("""
+    block leaf; root r = (p | box)+;
+    block p = (text | leaf | link)*;
+    block link = {sim.one_of(["text", "text*", "(text | leaf)+"])};
+    {sim.one_of(["block", "sealed"])} box = {sim.one_of(["p+", "p box?", "(text | link)*", "link+"])};
+    """)
+}
+
 fn draw_sequence(most: Int) -> Text {
   var items = List<Text>()
   for _ in 0..=Sim.below(most) {
