@@ -27,7 +27,8 @@
 - A split only leaves an empty half if that does less harm than any other repair, and never leaves two.
 - Of the blocks that the cursor is at the very end of, only the innermost can be split. So a paste may get a nested wrapper, or go further out, where a copy of an outer one would have done.
 - A wrapper counts as nested if one of the note's blocks around it has its kind. Inside a pasted block, only that block counts.
-- A pasted text begins a new line if one block ends and the next begins between it and the text before it.
+- A block is *inline*, like a line break or a mention, if every block that may hold it allows it between two texts, and the root can't hold it. It's part of a line, so it never keeps two lines apart.
+- A fragment starts a new line wherever one block ends and the next begins, unless either is inline.
 - For each outermost wrapper, only the shortest chains of wrappers are tried, and only one of those that tie. A wrapper may later take a second chain that it couldn't have begun with, as a figure takes a caption, but no third starts inside that. So under unusual rules a paste may be unwrapped or refused although another chain would have worked.
 - An empty block never goes in front of any of the note's nodes that are before the cursor, so under unusual rules a paste may be unwrapped or refused although one there would have helped.
 - A tie between wrappers goes to the least sum of their places in the rules, where an empty block counts as the last.

@@ -119,6 +119,7 @@ The search's proposal is checked as it's carried out. It's proved that whatever 
 - The cursor is exactly after the last pasted node, or after a split that has to follow it.
 - No empty block can be left out, alone or with others, and no empty span is made up.
 - A table or a figure arrives whole, with any blank cells.
+- Pasted lines stay apart, even if they hold blocks such as mentions.
 - An empty block of an unknown kind isn't dropped.
 
 **By examples alone:** reading the rules' text, the places that errors name, and the Rust caller.

@@ -133,6 +133,11 @@ pub fn Automaton.run(self, from: State, kinds: [KindId]) -> State? {
   state
 }
 
+// Returns whether a block may have these children side by side, anywhere among others.
+pub fn Automaton.allows_run(self, kinds: [KindId]) -> Bool {
+  any state in 0..@rows.size { @run(state, kinds) is not none }
+}
+
 // Returns whether a block in this state may end with exactly these children.
 pub fn Automaton.accepts(self, from: State, kinds: [KindId]) -> Bool {
   claim every source: Pattern {

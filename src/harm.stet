@@ -6,7 +6,7 @@ import ./pattern { KindId }
 pub data Harm {
   // Pasted blocks that are replaced with their children.
   unwraps: Int = 0,
-  // Places where the text of two unwrapped blocks runs together.
+  // Places where the lines of two unwrapped blocks run together.
   joined_lines: Int = 0,
   // Blocks that were in neither the document nor the fragment.
   new_blocks: Int = 0,

@@ -11,32 +11,29 @@ pub data Piece {
   // The number of the first piece that's after this one and not inside it.
   end: Size,
   can_unwrap: Bool = false,
-  // Whether this is text, and one block ended and the next began since the text before it. A block
-  // that has text on both sides is taken to be part of the line.
+  // Whether this block follows another, and neither is inline. Any other block may be part of a
+  // line, as an unknown one with text beside it is.
   starts_line: Bool = false,
 }
 
-type Outline { pieces: List<Piece> = [], is_at_new_line: Bool = false }
-
 pub fn pieces_of(rules: Rules, fragment: [Node]) -> List<Piece> {
-  var outline = Outline {}
-  outline.add(rules, fragment)
-  outline.pieces
+  var pieces = List<Piece>()
+  add_pieces(edit pieces, rules, fragment)
+  pieces
 }
 
-fn Outline.add(edit self, rules: Rules, nodes: [Node]) {
-  for index, node in nodes {
-    number = @pieces.size
+fn add_pieces(edit pieces: List<Piece>, rules: Rules, nodes: [Node]) {
+  var is_after_block = false
+  for node in nodes {
+    number = pieces.size
     kind = rules.kind_of(node)
-    @pieces.push(Piece { kind, end: number + 1 })
-    match node {
-      :text(_) => @pieces[number].starts_line = replace(edit @is_at_new_line, false)
-      :block(block) => {
-        if nodes.get(index - 1) is some(:block(_)) { @is_at_new_line = true }
-        @add(rules, block.children)
-        @pieces[number].end = @pieces.size
-        @pieces[number].can_unwrap = not is_leaf(rules, kind, block)
-      }
+    is_inline = kind is some(id) and rules.is_inline[id]
+    pieces.push(Piece { kind, end: number + 1, starts_line: is_after_block and not is_inline })
+    is_after_block = not is_inline
+    if node is :block(block) {
+      add_pieces(edit pieces, rules, block.children)
+      pieces[number].end = pieces.size
+      pieces[number].can_unwrap = not is_leaf(rules, kind, block)
     }
   }
 }

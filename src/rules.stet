@@ -3,6 +3,7 @@
 import ./automaton { Automaton }
 import ./document { Block, Mark, Node }
 import ./filling { Filler, fillers_for }
+import ./lines
 import ./pattern { KindId, matches }
 import ./syntax { Declaration, RulesError, text_kind }
 import ./wrapping { Chain, chains_around }
@@ -17,6 +18,8 @@ pub type Rules {
   pub readonly fillers: List<Filler>,
   // For each kind, the ways to wrap it.
   pub readonly chains: List<List<Chain>>,
+  // For each kind, whether it's part of a line of text.
+  pub readonly is_inline: List<Bool>,
   pub readonly block_ids: Map<Text, KindId>,
 }
   claim @automata.size == @kinds.size
@@ -103,7 +106,8 @@ export fn Rules.compile(source: Str) -> Rules fails RulesError {
   automata = kinds.map(kind => Automaton.new(kind.content, kinds.size))
   fillers = fillers_for(kinds, automata)
   chains = List.filled_by(kinds.size, id => chains_around(id, fillers))
-  Rules { kinds, root: description.root, automata, fillers, chains, block_ids }
+  is_inline = List.filled_by(kinds.size, id => lines.is_inline(id, automata, description.root))
+  Rules { kinds, root: description.root, automata, fillers, chains, is_inline, block_ids }
 }
 
 // Returns a place where the document breaks the rules, or nothing if it obeys them.

@@ -8,7 +8,6 @@ import ./filling { Ending, Filling, Lead }
 import ./outline { Piece }
 import ./pattern { KindId }
 import ./rules { Rules }
-import ./syntax { text_kind }
 import ./harm { Harm }
 
 // A block around the cursor, as its automaton sees it.
@@ -86,9 +85,11 @@ type Situation {
   wrappers: List<OpenBlock> = [],
   // Whether nothing in the frame is before the cursor.
   is_at_start: Bool,
-  // Whether pasted text is right before the cursor, in the same block. An empty block isn't taken
-  // to part two lines, or one would be added for that alone.
-  is_after_text: Bool = false,
+  // Whether the cursor's line has a pasted node. An inline block doesn't end a line, and nor does
+  // an empty one, or it would be added for that alone.
+  is_in_line: Bool = false,
+  // Whether a block that starts a line was unwrapped since the last piece was kept.
+  is_at_new_line: Bool = false,
   // The deepest level that the cursor has to go back into, or 0 if there's none.
   return_level: Size = 0,
   has_entered: Bool = false,
@@ -271,7 +272,8 @@ fn Search.keep(self, edit edges: List<Edge>, here: Situation, kind: KindId, wrap
       ..here,
       piece: @pieces[here.piece].end,
       is_at_start: false,
-      is_after_text: kind == text_kind,
+      is_in_line: @rules.is_inline[kind],
+      is_at_new_line: false,
     }
 
     if edit next.wrappers.last() is some(innermost) {
@@ -280,7 +282,7 @@ fn Search.keep(self, edit edges: List<Edge>, here: Situation, kind: KindId, wrap
       next.state = lead.state
     }
 
-    var edge = Edge { harm: @harm_of_keeping(here, wrappers).plus(interior.harm), next }
+    var edge = Edge { harm: @harm_of_keeping(here, kind, wrappers).plus(interior.harm), next }
     edge.fill(lead.filling)
     @descend(edit edges, edge, kind, wrappers)
   }
@@ -321,16 +323,19 @@ fn Search.leads_to(self, here: Situation, child: KindId) -> [Lead] {
   @rules.fillers[parent.kind].leads_to(parent.state, child)
 }
 
-fn Search.harm_of_keeping(self, here: Situation, wrappers: [KindId]) -> Harm {
+fn Search.harm_of_keeping(self, here: Situation, kind: KindId, wrappers: [KindId]) -> Harm {
   around = @frames[..here.level + 1]
+  is_inline = @rules.is_inline[wrappers.first() else kind]
   Harm {
-    joined_lines: Int(
-      here.is_after_text and wrappers.is_empty() and @pieces[here.piece].starts_line
-    ),
+    joined_lines: Int(here.is_in_line and is_inline and @is_at_new_line(here)),
     new_blocks: wrappers.size,
     nestings: wrappers.count(wrapper => around.any(frame => frame.kind == wrapper)),
     wrapper_rank: wrappers.sum(),
   }
+}
+
+fn Search.is_at_new_line(self, here: Situation) -> Bool {
+  here.is_at_new_line or @pieces[here.piece].starts_line
 }
 
 fn Search.unwrap(self, here: Situation) -> Edge? {
@@ -338,14 +343,15 @@ fn Search.unwrap(self, here: Situation) -> Edge? {
   Edge {
     steps: [:unwrap],
     harm: Harm { unwraps: 1 },
-    next: Situation { ..here, piece: here.piece + 1 },
+    next: Situation { ..here, piece: here.piece + 1, is_at_new_line: @is_at_new_line(here) },
   }
 }
 
 fn Search.close(self, here: Situation) -> Edge? {
   wrapper = try here.wrappers.last()
   outer = here.wrappers[..here.wrappers.size - 1]
-  var edge = Edge { next: Situation { ..here, wrappers: outer, is_after_text: false } }
+  is_in_line = @rules.is_inline[wrapper.kind]
+  var edge = Edge { next: Situation { ..here, wrappers: outer, is_in_line } }
   edge.fill(try @rules.fillers[wrapper.kind].completion(wrapper.state))
   edge.steps.push(:move(:close))
   edge
@@ -355,7 +361,7 @@ fn Search.step_before(self, here: Situation) -> Edge? {
   if not (@can_leave(here) and here.is_at_start) { return none }
   parent = @frames[here.level - 1]
   next = Situation {
-    piece: here.piece,
+    ..here,
     level: here.level - 1,
     state: parent.state,
     is_at_start: not parent.has_children_before,
@@ -382,16 +388,17 @@ fn Search.split(self, here: Situation) -> Edge? {
 
 fn Search.enter(self, edit edges: List<Edge>, here: Situation) {
   if here.return_level <= here.level { return }
+  kind = @frames[here.level + 1].kind
   next = Situation {
-    piece: here.piece,
+    ..here,
     level: here.level + 1,
     state: automaton.start,
     is_at_start: true,
-    return_level: here.return_level,
+    is_in_line: here.is_in_line and @rules.is_inline[kind],
     has_entered: true,
   }
 
-  for lead in @leads_to(here, @frames[next.level].kind) {
+  for lead in @leads_to(here, kind) {
     // The cursor won't come out again, so this frame has to be complete now.
     ending = @frames[here.level].endings[lead.state] else continue
     var edge = Edge { next }
@@ -415,7 +422,14 @@ fn Search.leave(self, here: Situation, move: Move, harm: Harm) -> Edge? {
   kind = @frames[here.level].kind
   parent = @frames[here.level - 1]
   state = try @rules.automata[parent.kind].step(parent.state, kind)
-  next = Situation { piece: here.piece, level: here.level - 1, state, is_at_start: false }
+  next = Situation {
+    piece: here.piece,
+    level: here.level - 1,
+    state,
+    is_at_start: false,
+    is_in_line: here.is_in_line and @rules.is_inline[kind],
+    is_at_new_line: here.is_at_new_line,
+  }
 
   var edge = Edge { harm, next }
   edge.fill(try @rules.fillers[kind].completion(here.state))
