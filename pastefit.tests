@@ -390,3 +390,15 @@ test "a blank line between two pasted lines is kept" {
   expect pasted("paragraph(|)", "div('1') div(line_break) div('2')")
     == "paragraph('1') paragraph(line_break) paragraph('2' |)"
 }
+
+test "an empty span after the cursor doesn't shut a paste in the title" {
+  fragment = "heading('x') figure(image)"
+  expect paste_under(note_rules(), "note(title('|') paragraph)", fragment).shown()
+    == "note(title('') {fragment} | paragraph)"
+  expect paste_under(note_rules(), "note(title('a|' '') paragraph)", grid).shown()
+    == "note(title('a' '') {grid} | paragraph)"
+}
+
+test "a block isn't split just to leave an empty span behind" {
+  expect pasted("list(item(paragraph('' '|a')))", grid) == "{grid} | list(item(paragraph('' 'a')))"
+}
