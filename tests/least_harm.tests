@@ -2,14 +2,14 @@
 
 import sim
 import ../pastefit { Pasted, paste }
-import ../src/document { Block, Node }
+import ../src/document { Block, Node, Position, Span }
 import ../src/notation { note_rules }
 import ../src/rules { Rules }
 import ./audit { audit, found_in, is_new, is_pasted, label_of }
 import ./model { Cost, charge, charge_empty, inline_kinds, least_cost, starts_line, tags_of }
 import ./trials {
   Drawer, Trial, all_nodes, blocks_around, blocks_in, draw_rules, draw_rules_of_lines,
-  draw_rules_of_one_tree, draw_rules_of_sequences, draw_trial, pasted_prefix,
+  draw_rules_of_one_tree, draw_rules_of_sequences, draw_trial, own_prefix, pasted_prefix,
 }
 
 fn is_empty_block(node: Node) -> Bool { all_nodes([node]).all(is_new) }
@@ -166,4 +166,73 @@ test "where blocks can be part of a line, a paste does the least harm that its c
 ) {
   trial = draw_small_trial(draw_rules_of_lines()) else panic("a note needs only two levels")
   expect actual_cost(trial) == least_cost(trial, :compiled)
+}
+
+// Stands for an empty span, since the audit needs each to have a label.
+const blank = "{own_prefix}blank"
+
+fn with_nodes(block: Block, path: [Size], offset: Size, nodes: [Node]) -> Block {
+  [index, ..] = path else return Block {
+    ..block,
+    children: block.children[..offset] + nodes + block.children[offset..],
+  }
+
+  :block(inner) = block.children[index] else panic("the path leads to a block")
+  var changed = block
+  changed.children[index] = :block(with_nodes(inner, path[1..], offset, nodes))
+  changed
+}
+
+fn emptied(block: Block) -> Block {
+  children = block.children.map(node => match node {
+    :text(span) if span.text.starts_with(blank) => Node.text(Span { text: "" })
+    :text(_) => node
+    :block(inner) => :block(emptied(inner))
+  })
+
+  Block { ..block, children }
+}
+
+// Returns none if the paste is refused.
+fn Trial.outcome(self) -> Pasted? {
+  paste(@schema, @original, @position, @fragment) catch :no_fit(_) { none }
+}
+
+fn expect_empty_spans_do_no_harm(drawn: Trial) {
+  Position { path, offset } = drawn.position
+  if blocks_around(drawn.original, path).size == path.size { return }
+  count = 1 + Sim.below(3)
+  spans = List.filled_by(count, number => Node.text(Span { text: "{blank}{number}" }))
+  original = with_nodes(drawn.original, path, offset, spans)
+  if drawn.schema.find_violation(original) is not none { return }
+
+  // These are the same place to a reader. The earliest in this list wins a tie.
+  own = offset + Sim.below(count + 1)
+  rivals = [own, offset, offset + count].map(at => Trial {
+    ..drawn,
+    original,
+    position: Position { path, offset: at },
+  })
+
+  best = rivals
+    .filter(rival => actual_cost(rival) is not none)
+    .min_by(rival => actual_cost(rival) else panic("it isn't refused"))
+    .map(rival => rival.outcome() else panic("it isn't refused"))
+
+  is_in_span = own < offset + count and Sim.below(2) == 0
+  position = if is_in_span {
+    Position { path: path + [own], offset: 0 }
+  } else {
+    rivals[0].position
+  }
+
+  expect Trial { ..drawn, original: emptied(original), position }.outcome()
+    == best.map(outcome => Pasted { ..outcome, document: emptied(outcome.document) })
+}
+
+test "among empty spans, a paste does no more harm than on either side of them" (_seed: Int) {
+  schema = if Sim.below(2) == 0 { note_rules() } else { draw_rules() }
+  for _ in 0..10 {
+    expect_empty_spans_do_no_harm(draw_small_trial(schema) else continue)
+  }
 }
