@@ -34,5 +34,6 @@
 - A tie between wrappers goes to the least sum of their places in the rules, where an empty block counts as the last.
 - Where several empty blocks are needed side by side, a tie goes to the kinds that the rules mention earliest on average.
 - The rules can't say that a table's rows are equally long, so a paste between two cells can lengthen one row.
+- If the cursor is in or beside empty spans, a paste that doesn't fit there goes in front of them all or behind them all, where that does less harm. That isn't reported as a repair.
 - Spans are never merged. A paste in the middle of one divides it, even if the fragment is empty.
 - The new cursor is always between a block's children. It stays inside any wrapper around the last pasted node, unless a block had to be split after that node. Empty blocks that follow don't move it.

@@ -121,6 +121,7 @@ The search's proposal is checked as it's carried out. It's proved that whatever 
 - A table or a figure arrives whole, with any blank cells.
 - Pasted lines stay apart, even if they hold blocks such as mentions.
 - An empty block of an unknown kind isn't dropped.
+- Among empty spans, a paste does no more harm than on either side of them.
 
 **By examples alone:** reading the rules' text, the places that errors name, and the Rust caller.
 

@@ -399,6 +399,11 @@ test "an empty span after the cursor doesn't shut a paste in the title" {
     == "note(title('a' '') {grid} | paragraph)"
 }
 
+test "a refusal names the node that has no place on either side of an empty span" {
+  ends = compiled("root r = text x?; block x;")
+  expect paste_under(ends, "r('|')", "x video") fails :no_fit([1])
+}
+
 test "a block isn't split just to leave an empty span behind" {
   expect pasted("list(item(paragraph('' '|a')))", grid) == "{grid} | list(item(paragraph('' 'a')))"
 }

@@ -78,6 +78,7 @@ pub fn assemble(
   holder = copy opened.innermost().kind
   fence = opened.levels.find_last_where(level => rules.is_sealed(level.kind)) else 0
   var assembly = Assembly { draft: opened.fenced_at(fence), origin }
+  if chosen.passed_side is some(side) { assembly.draft.pass_empty_spans(side) }
   assembly.add_nodes(rules, chosen.placements, fragment)
   assembly.make_moves(rules, chosen.last_moves)
   assembly.complete_ahead(rules, chosen.trailing_moves)

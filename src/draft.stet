@@ -8,6 +8,9 @@ import ./document {
 // A block that the cursor is inside. The child that holds the cursor, if any, is in neither list.
 pub data Level { kind: Text, attributes: Text, before: List<Node>, after: List<Node> }
 
+// A side of the cursor.
+pub type Side = before | after
+
 // The levels go from the root to the block that the cursor is directly in. The cursor can't
 // leave the one at `fence`, so nothing outside that block can change.
 pub type Draft { pub readonly levels: List<Level>, pub readonly fence: Size = 0 }
@@ -240,6 +243,38 @@ pub fn Draft.enter(edit self) {
   :block(block) = @levels[@levels.size - 1].after.remove(0) else panic("only a block is entered")
   @levels.push(level_of(block, [], block.children))
 }
+
+// Whether the node next to the cursor on this side is an empty span.
+pub fn Draft.has_empty_span(self, side: Side) -> Bool {
+  level = @innermost()
+  next = if side is :before { level.before.last() } else { level.after.first() }
+  next is some(node) and not is_visible(node)
+}
+
+// Moves the cursor past the empty spans on one side of it, which a reader can't see.
+pub fn Draft.pass_empty_spans(edit self, side: Side) {
+  claim @has_gained(old self, [], []) and @innermost().kind == (old self).innermost().kind
+
+  edit level = @levels[@levels.size - 1]
+  match side {
+    :before => {
+      start = level.before.find_last_where(is_visible).map(last => last + 1) else 0
+      spans = level.before.split_off(start)
+      prove marks_of(spans) == []
+      prove marks_of(level.before + spans) == marks_of(level.before)
+      level.after = spans + level.after
+    }
+    :after => {
+      rest = level.after.split_off(level.after.find_where(is_visible) else level.after.size)
+      spans = replace(edit level.after, rest)
+      prove marks_of(spans) == []
+      prove marks_of(spans + level.after) == marks_of(level.after)
+      level.before.append(spans)
+    }
+  }
+}
+
+fn is_visible(node: Node) -> Bool { not (node is :text(span) and span.text.is_empty()) }
 
 // Moves the cursor back past this many starts and ends of blocks, with no text in between.
 pub fn Draft.rewind(edit self, distance: Size) {

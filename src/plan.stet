@@ -1,7 +1,7 @@
 // Decides how to repair a paste. A plan is only a proposal, and holds none of the text.
 
 import ./document { Node }
-import ./draft { Draft }
+import ./draft { Draft, Side }
 import ./outline { Piece, path_to, pieces_of }
 import ./rules { Rules }
 import ./search { Frame, Move, Search, Solution, Step }
@@ -16,6 +16,8 @@ pub data Placement {
 }
 
 pub data Plan {
+  // The cursor first passes the empty spans on this side of it.
+  passed_side: Side? = none,
   // One for each node of the fragment, in reading order.
   placements: List<Placement>,
   // How the cursor gets from the last node to its new position.
@@ -38,20 +40,47 @@ pub fn plan_repairs(rules: Rules, draft: Draft, fragment: [Node]) -> Plan fails 
     interiors[number] = fit_interior(rules, pieces, interiors, number)
   }
 
+  // A reader can't see which side of an empty span the cursor is on, so the best one is taken.
+  var best = fit_at(rules, draft, pieces, interiors), passed_side: Side? = none
+  for side in Side.all {
+    if not draft.has_empty_span(side) { continue }
+    var moved = copy draft
+    moved.pass_empty_spans(side)
+    other = fit_at(rules, moved, pieces, interiors)
+    if other.beats(best) { (best, passed_side) = (other, side) }
+  }
+
+  solution = match best {
+    :solved(found) => found
+    :stuck(piece) => fail NoFit {
+      path: if piece < pieces.size { path_to(pieces, piece) } else { [] },
+    }
+  }
+
+  var placements = List.filled(pieces.size, Placement {})
+  var moves = record_steps(edit placements, pieces, interiors, 0, solution.steps)
+  last_moves = take_through_last_exit(edit moves)
+  Plan { passed_side, placements, last_moves, trailing_moves: moves }
+}
+
+type Fit = solved(Solution) | stuck(piece: Size)
+
+fn Fit.beats(self, other: Fit) -> Bool {
+  match (self, other) {
+    (:solved(mine), :solved(theirs)) => mine.harm < theirs.harm
+    (:stuck(mine), :stuck(theirs)) => mine > theirs
+    else => self is :solved(_)
+  }
+}
+
+fn fit_at(rules: Rules, draft: Draft, pieces: [Piece], interiors: [Solution?]) -> Fit {
   frames = draft.levels.map(level => {
     kind = rules.block_ids.get(level.kind) else panic("the document is valid")
     Frame.new(rules, kind, level.before, level.after)
   })
 
   job = Search { rules, pieces, interiors, frames, first: 0, end: pieces.size }
-  solution = job.solve() catch stuck {
-    fail NoFit { path: if stuck.piece < pieces.size { path_to(pieces, stuck.piece) } else { [] } }
-  }
-
-  var placements = List.filled(pieces.size, Placement {})
-  var moves = record_steps(edit placements, pieces, interiors, 0, solution.steps)
-  last_moves = take_through_last_exit(edit moves)
-  Plan { placements, last_moves, trailing_moves: moves }
+  Fit.solved(job.solve()) catch stuck { :stuck(stuck.piece) }
 }
 
 fn fit_interior(rules: Rules, pieces: [Piece], interiors: [Solution?], number: Size) -> Solution? {
