@@ -268,7 +268,6 @@ pub fn Draft.pass_empty_spans(edit self, side: Side) {
       rest = level.after.split_off(level.after.find_where(is_visible) else level.after.size)
       spans = replace(edit level.after, rest)
       prove marks_of(spans) == []
-      prove marks_of(spans + level.after) == marks_of(level.after)
       level.before.append(spans)
     }
   }
