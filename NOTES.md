@@ -1,6 +1,11 @@
 # Notes
 
 ## Open questions
+- **Should a pasted table keep its columns when a cell holds something that it can't?** The order of harm doesn't protect them, and rules 8 and 9 only cover sound tables. A cell with a list of three items, or with a picture, cuts the table in two, and the next cell lands in the first column. A table inside a cell lengthens its row, and a row of unknown header cells becomes one cell. Ranking a table's rows and cells above other blocks would flatten the list instead.
+- **Should a line break or an empty unknown block be allowed to refuse a whole paste?** One empty `div` does so anywhere, and a line break does in a caption or in the middle of a title. Dropping them would take a way for the rules to say which are harmless.
+- **Should a block that has loose text beside it start a line?** It doesn't, so `heading('Title') 'body'` reads "Titlebody" in a cell. And two unknown blocks side by side always do, so `span('x') span('y')` splits a paragraph.
+- **Should the rules say which blocks are inline?** It's inferred, as below. So a mention that's also allowed where text isn't can still be put around a line to part it from the next, and a paragraph that's only ever allowed among text doesn't part two. An inline block can also be a wrapper, so where a footnote holds paragraphs, one that's pasted into a line becomes a footnote.
+- **Will the rules have blocks with two different parts that both hold text?** The search then misses better repairs, since it tries one chain of wrappers for each. With `section = heading paragraph+`, where both may be empty, three loose lines become three sections. With `card = title image? body?` as the only place for them, `'a' image 'b'` is refused. The notes' rules have no such block, and trying more chains would slow every paste.
 - **May an empty block go in a block of the note that isn't split?** The ticket names pasted blocks, wrappers and halves. I took those as examples of "where the rules need a child", so it may. Otherwise a term that's pasted into a glossary would split it, just to get its empty definition. Under the notes' rules, this shows when a list is pasted at the very start of an item.
 - **May the search skip a split at the very end of an outer block?** README.md's order sometimes prefers one, as at the end of a nested list. Trying them all would make a paste's cost grow with the square of the cursor's depth, so I left them out.
 
@@ -29,7 +34,7 @@
 - A wrapper counts as nested if one of the note's blocks around it has its kind. Inside a pasted block, only that block counts.
 - A block is *inline*, like a line break or a mention, if every block that may hold it allows it between two texts, and the root can't hold it. It's part of a line, so it never keeps two lines apart.
 - A fragment starts a new line wherever one block ends and the next begins, unless either is inline.
-- For each outermost wrapper, only the shortest chains of wrappers are tried, and only one of those that tie. A wrapper may later take a second chain that it couldn't have begun with, as a figure takes a caption, but no third starts inside that. So under unusual rules a paste may be unwrapped or refused although another chain would have worked.
+- For each outermost wrapper, only the shortest chains of wrappers are tried, and only one of those that tie. A wrapper may later take a second chain that it couldn't have begun with, as a figure takes a caption, but no third starts inside that. So under other rules than the notes', a paste may get more blocks, be unwrapped or be refused although another chain would have worked.
 - An empty block never goes in front of any of the note's nodes that are before the cursor, so under unusual rules a paste may be unwrapped or refused although one there would have helped.
 - A tie between wrappers goes to the least sum of their places in the rules, where an empty block counts as the last.
 - Where several empty blocks are needed side by side, a tie goes to the kinds that the rules mention earliest on average.

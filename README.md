@@ -57,7 +57,7 @@ group flow = paragraph | figure;
 root note = title flow+;                  # The outermost block.
 block title = text*;
 block paragraph = text* [bold italic link];   # The styles that its own text may have.
-sealed figure = image caption?;           # A paste never splits or leaves a sealed block.
+sealed figure = image caption?;           # A paste inside a sealed block never splits or leaves it.
 sealed caption = text* [italic];
 block image;                              # A leaf, which has no children.
 ```
@@ -78,6 +78,8 @@ The library searches for the repairs that do the least harm. Each line here only
 8. Add the empty blocks that the rules mention first.
 
 An empty block goes where the rules need a child that isn't there, as in a blank cell, or in the second half of a task that's split among its subtasks. It has no attributes, and holds only the empty blocks that it needs itself. Text is never made up, and nor is a leaf such as a picture.
+
+A pasted block can be unwrapped even if it's sealed, so a table may be taken apart if a cell holds something that it can't.
 
 Styles that aren't allowed where their text lands are then removed. Every repair is reported.
 
@@ -133,6 +135,7 @@ The search's proposal is checked as it's carried out. It's proved that whatever 
 | a table of 100,000 cells, into a checklist | 0.7 s | 240 MB |
 | a table of 100,000 blank cells, among subtasks 38 deep | 0.3 s | 170 MB |
 | 10,000 blocks that each need repair, into a checklist | 0.9 s | 120 MB |
+| the same, into a list that's nested 11 deep | 9 s | 590 MB |
 | 10,000 blocks, into a checklist, refused at the last | 2.2 s | 190 MB |
 
-A repair's cost grows with the fragment's size times the cursor's depth. The library sets no limit on time or memory, so a server should set its own with `stet::Limits`, as hosts/rust/src/lib.rs does. Use those too if you compile rules that you didn't write, since a contrived pattern can take exponential time. Blocks nested more than about 85 deep are an error, unless you raise `Limits::depth`.
+A repair's cost grows with the fragment's size times the cursor's depth. It also grows with the rules: with eight kinds of box that each need a line of text and can then hold each other, 1,000 lines that need repair take 4 s. The library sets no limit on time or memory, so a server should set its own with `stet::Limits`, as hosts/rust/src/lib.rs does. Use those too if you compile rules that you didn't write, since a contrived pattern can take exponential time. Blocks nested more than about 85 deep are an error, unless you raise `Limits::depth`.
