@@ -1,4 +1,6 @@
-import ./src/notation { compiled, note_rules, read_block, read_nodes, read_with_cursor, show }
+import ./src/notation {
+  compiled, note_rules, note_source, read_block, read_nodes, read_with_cursor, show,
+}
 
 fn paste_under(schema: Rules, source: Str, fragment: Str) -> Pasted {
   (original, position) = read_with_cursor(source)
@@ -406,4 +408,48 @@ test "a refusal names the node that has no place on either side of an empty span
 
 test "a block isn't split just to leave an empty span behind" {
   expect pasted("list(item(paragraph('' '|a')))", grid) == "{grid} | list(item(paragraph('' 'a')))"
+}
+
+fn cell(words: Str) -> Text { "cell(paragraph('{words}'))" }
+
+const abc_list = "list(item(paragraph('a')) item(paragraph('b')) item(paragraph('c')))"
+const abc_lines = "paragraph('a') paragraph('b') paragraph('c')"
+const row_with_list = "table(row({cell("Lisbon")} cell#n({abc_list}) {cell("90")}))"
+
+test "a list in a pasted cell is flattened, and the table keeps its columns" {
+  expect pasted("paragraph('x') |", row_with_list)
+    == "paragraph('x') table(row({cell("Lisbon")} cell#n({abc_lines}) {cell("90")})) |"
+  expect repairs_for("paragraph('x') |", row_with_list) == [
+    :unwrapped("list", [0, 0, 1, 0]),
+    :unwrapped("item", [0, 0, 1, 0, 0]),
+    :unwrapped("item", [0, 0, 1, 0, 1]),
+    :unwrapped("item", [0, 0, 1, 0, 2]),
+  ]
+}
+
+test "a table that's only sealed is cut, if that unwraps fewer blocks" {
+  only_sealed = compiled(note_source.replace("firm", "sealed"))
+  expect paste_under(only_sealed, "note(title paragraph('x') |)", row_with_list).shown()
+    == "note(title paragraph('x') table(row({cell("Lisbon")})) {abc_list} table(row({cell("90")} |)))"
+}
+
+test "a table with subtasks in a cell keeps its columns in a checklist" {
+  subtasks = "checklist(task(paragraph('a') checklist(task(paragraph('b')) task(paragraph('c')))))"
+  body = "checklist(task(paragraph('Trip|')) task(paragraph('Hotel')))"
+  expect pasted(body, "table(row(cell({subtasks}) {cell("90")}))")
+    == "checklist(task(paragraph('Trip'))) table(row(cell({abc_lines}) {cell("90")})) | "
+      + "checklist(task(paragraph('Hotel')))"
+}
+
+test "a picture in a cell cuts the table, but the other rows stay whole" {
+  fragment = "table(row({cell("Lisbon")} cell(image#m)) row({cell("Rome")} cell({abc_list})))"
+  expect pasted("paragraph('x') |", fragment)
+    == "paragraph('x') table(row({cell("Lisbon")})) figure(image#m) "
+      + "table(row({cell("Rome")} cell({abc_lines})) |)"
+}
+
+test "a figure is taken apart to keep the paragraphs in its caption" {
+  lines = "paragraph('Harbour') paragraph('At dawn')"
+  expect pasted("paragraph('x') |", "figure(image#m caption({lines}))")
+    == "paragraph('x') figure(image#m) {lines} |"
 }

@@ -6,7 +6,7 @@ import ./document { Block, Node, Position, Span, Style }
 import ./rules { Rules }
 
 const word_letters = ascii_set_where(c => c is 'a'..='z' | '0'..='9' | '_')
-const note_source: Str = embed "../hosts/rust/notes.rules"
+pub const note_source: Str = embed "../hosts/rust/notes.rules"
 
 pub fn note_rules() -> Rules { compiled(note_source) }
 
