@@ -220,6 +220,62 @@ test "a table keeps every cell in its row and column, whichever are blank" (_see
   trial.expect_arrival_of(with_cells(sound, blank, read_nodes("paragraph")))
 }
 
+// Draws declared blocks, sound or not, apart from those of these kinds. A leaf has no children.
+fn draw_contents(edit clipboard: Drawer, except: [Text]) -> List<Node> {
+  schema = clipboard.schema
+  clipboard.fragment(3).filter(node => {
+    blocks_in([node]).all(block => {
+      schema.block_ids.has(block.kind)
+        and not except.has(block.kind)
+        and (block.children.is_empty() or not is_leaf(block))
+    })
+  })
+}
+
+// Draws a table that has such contents in about half of its cells.
+fn draw_trial_of_table(except: [Text]) -> Trial {
+  schema = note_rules()
+  var clipboard = Drawer { schema, prefix: pasted_prefix }
+  var full = draw_sound(schema, "table", "t")
+  for cell in blocks_in(full.children) {
+    if cell.kind != "cell" or Sim.below(2) == 0 { continue }
+    full = with_cells(full, [cell.attributes], draw_contents(edit clipboard, except))
+  }
+
+  clipboard.relabel(edit full)
+  draw_trial_in_text(schema, full)
+}
+
+const table_parts: List<Text> = ["table", "row", "cell"]
+
+// Returns each table, row and cell, with what a reader sees in it.
+fn grid_of(nodes: [Node]) -> List<(Text, Text)> {
+  blocks_in(nodes)
+    .filter(block => table_parts.has(block.kind) and not block.attributes.starts_with(own_prefix))
+    .map(block => (block.attributes, content_of(block.children)))
+}
+
+test "a table keeps every cell in its row and column, whatever declared blocks they hold" (
+  _seed: Int,
+) {
+  for _ in 0..5 {
+    trial = draw_trial_of_table(except: table_parts + ["image"])
+    outcome = paste(trial.schema, trial.original, trial.position, trial.fragment)
+    expect grid_of(outcome.document.children) == grid_of(trial.fragment)
+    expect trial.run()
+  }
+}
+
+test "a table that holds pictures or tables is accepted, and the repairs tell if it was torn" (
+  _seed: Int,
+) {
+  trial = draw_trial_of_table(except: [])
+  outcome = paste(trial.schema, trial.original, trial.position, trial.fragment)
+  expect (grid_of(outcome.document.children) != grid_of(trial.fragment))
+    == outcome.repairs.any(repair => repair is :unwrapped(kind, _) and table_parts.has(kind))
+  expect trial.run()
+}
+
 // Leaves out some of the blocks inside this one that show a reader nothing.
 fn thinned(block: Block) -> Block {
   var children = List<Node>()
