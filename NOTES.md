@@ -1,7 +1,7 @@
 # Notes
 
 ## Open questions
-- **Should a pasted table keep its columns when a cell holds something that it can't?** The order of harm doesn't protect them, and rules 8 and 9 only cover sound tables. A cell with a list of three items, or with a picture, cuts the table in two, and the next cell lands in the first column. A table inside a cell lengthens its row, and a row of unknown header cells becomes one cell. Ranking a table's rows and cells above other blocks would flatten the list instead.
+- **Should the cursor leave a row that's only a wrapper?** With `sealed` in place of `firm`, the ticket on tables says that its first case "still gives" `table(row(C(90)) |)`. It gave `table(row(C(90) |))` before that ticket, and still does, since the cursor stays inside any wrapper around the last pasted node. I took the ticket's for a slip of a bracket.
 - **Should a line break or an empty unknown block be allowed to refuse a whole paste?** One empty `div` does so anywhere, and a line break does in a caption or in the middle of a title. Dropping them would take a way for the rules to say which are harmless.
 - **Should a block that has loose text beside it start a line?** It doesn't, so `heading('Title') 'body'` reads "Titlebody" in a cell. And two unknown blocks side by side always do, so `span('x') span('y')` splits a paragraph.
 - **Should the rules say which blocks are inline?** It's inferred, as below. So a mention that's also allowed where text isn't can still be put around a line to part it from the next, and a paragraph that's only ever allowed among text doesn't part two. An inline block can also be a wrapper, so where a footnote holds paragraphs, one that's pasted into a line becomes a footnote.
@@ -18,7 +18,7 @@
 6. A repair never makes up text or a picture, and every block that it adds is reported.
 7. No empty block is added that the result would be valid without, whether alone or together with others.
 8. Under the notes' rules, a sound table or figure that I paste into any text outside the title, a table or a figure arrives whole, however deep the cursor is.
-9. Such a table keeps every cell in its row and column, even if some cells have no children.
+9. A table that I paste there keeps every cell in its row and column, even if some cells have no children, and whatever declared blocks they hold, unless one holds a picture or part of another table. (A line break that has children can't be kept or dropped, so rule 5 refuses that paste.)
 10. A paste never cuts or leaves a sealed block that my cursor is in.
 
 ## Other rules

@@ -60,6 +60,7 @@ block paragraph = text* [bold italic link];   # The styles that its own text may
 sealed figure = image caption?;           # A paste inside a sealed block never splits or leaves it.
 sealed caption = text* [italic];
 block image;                              # A leaf, which has no children.
+firm cell = paragraph+;                   # Sealed, and the last thing to be taken apart when pasted.
 ```
 
 Children are a pattern of names, with `|`, `?`, `*`, `+` and parentheses. `text` is one or more spans. hosts/rust/notes.rules has checklists and tables too.
@@ -68,20 +69,25 @@ Children are a pattern of names, with `|`, `?`, `*`, `+` and parentheses. `text`
 
 The library searches for the repairs that do the least harm. Each line here only decides a tie in those above it. NOTES.md lists the few repairs that it doesn't try.
 
-1. Unwrap the fewest pasted blocks.
-2. Run the fewest lines of text together.
-3. Add the fewest blocks, whether wrappers, halves or empty blocks.
-4. Avoid nesting, such as a new list inside a list.
-5. Stay closest to the cursor.
-6. Avoid splitting a block at its very start or end.
-7. Wrap in the blocks that the rules mention first.
-8. Add the empty blocks that the rules mention first.
+1. Unwrap the fewest firm blocks.
+2. Unwrap the fewest pasted blocks, firm or not.
+3. Run the fewest lines of text together.
+4. Add the fewest blocks, whether wrappers, halves or empty blocks.
+5. Avoid nesting, such as a new list inside a list.
+6. Stay closest to the cursor.
+7. Avoid splitting a block at its very start or end.
+8. Wrap in the blocks that the rules mention first.
+9. Add the empty blocks that the rules mention first.
 
 An empty block goes where the rules need a child that isn't there, as in a blank cell, or in the second half of a task that's split among its subtasks. It has no attributes, and holds only the empty blocks that it needs itself. Text is never made up, and nor is a leaf such as a picture.
 
-A pasted block can be unwrapped even if it's sealed, so a table may be taken apart if a cell holds something that it can't.
-
 Styles that aren't allowed where their text lands are then removed. Every repair is reported.
+
+### Tables
+
+Sealing doesn't keep a pasted block from being unwrapped, so the notes' rules make tables, rows and cells firm. A list, a quote or a heading in a pasted cell then becomes paragraphs in that cell.
+
+**A picture or another table inside a cell can still cost a table its columns.** The paste isn't refused: the table is cut in two, or a row gets longer. A server can tell by an `Unwrapped` repair whose `kind` is `table`, `row` or `cell`, and whose `fragment_path` says which. If there's none, each pasted cell is still in its row and its table.
 
 ## What's proved
 
@@ -120,7 +126,8 @@ The search's proposal is checked as it's carried out. It's proved that whatever 
 - Blocks and styles of the kinds that repairs name keep their attributes and their places too. A style is removed only if it isn't allowed where its text lands.
 - The cursor is exactly after the last pasted node, or after a split that has to follow it.
 - No empty block can be left out, alone or with others, and no empty span is made up.
-- A table or a figure arrives whole, with any blank cells.
+- A sound table or figure arrives whole, with any blank cells.
+- A table keeps its rows and columns, whatever declared blocks its cells hold, apart from pictures and parts of tables. With those it's still accepted.
 - Pasted lines stay apart, even if they hold blocks such as mentions.
 - An empty block of an unknown kind isn't dropped.
 - Among empty spans, a paste does no more harm than on either side of them.

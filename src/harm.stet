@@ -4,7 +4,8 @@ import ./pattern { KindId }
 
 // The fields are compared in order, so each only decides a tie in those above it.
 pub data Harm {
-  // Pasted blocks that are replaced with their children.
+  // Pasted blocks that are replaced with their children: the firm ones, and then all of them.
+  firm_unwraps: Int = 0,
   unwraps: Int = 0,
   // Places where the lines of two unwrapped blocks run together.
   joined_lines: Int = 0,
@@ -32,6 +33,7 @@ pub fn Harm.of_empty_block(kind: KindId, size: Int, last_kind: KindId) -> Harm {
 
 pub fn Harm.plus(self, other: Harm) -> Harm {
   Harm {
+    firm_unwraps: @firm_unwraps + other.firm_unwraps,
     unwraps: @unwraps + other.unwraps,
     joined_lines: @joined_lines + other.joined_lines,
     new_blocks: @new_blocks + other.new_blocks,
@@ -44,3 +46,4 @@ pub fn Harm.plus(self, other: Harm) -> Harm {
 }
 
 expect Harm { new_blocks: 9 } < Harm { unwraps: 1 }
+expect Harm { unwraps: 9 } < Harm { firm_unwraps: 1, unwraps: 1 }

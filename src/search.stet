@@ -339,10 +339,12 @@ fn Search.is_at_new_line(self, here: Situation) -> Bool {
 }
 
 fn Search.unwrap(self, here: Situation) -> Edge? {
-  if not @pieces[here.piece].can_unwrap { return none }
+  piece = @pieces[here.piece]
+  if not piece.can_unwrap { return none }
+  is_firm = piece.kind is some(kind) and @rules.kinds[kind].is_firm
   Edge {
     steps: [:unwrap],
-    harm: Harm { unwraps: 1 },
+    harm: Harm { firm_unwraps: Int(is_firm), unwraps: 1 },
     next: Situation { ..here, piece: here.piece + 1, is_at_new_line: @is_at_new_line(here) },
   }
 }

@@ -12,6 +12,8 @@ pub data Declaration {
   content: Pattern = :empty,
   styles: List<Text> = [],
   is_sealed: Bool = false,
+  // A firm block is sealed, and is also the last thing to be unwrapped.
+  is_firm: Bool = false,
 }
 
 // The kinds are in the order in which the text first mentions them.
@@ -65,9 +67,10 @@ fn Parser.read_statement(edit self) {
     "group" => @read_group()
     "block" => _ = @read_block(is_sealed: false)
     "sealed" => _ = @read_block(is_sealed: true)
+    "firm" => _ = @read_block(is_sealed: true, is_firm: true)
     "root" if @root is none => @root = @read_block(is_sealed: true)
     "root" => fail @error_about(keyword, "is declared twice")
-    else => fail @error_about(keyword, "isn't one of styles, group, root, block or sealed")
+    else => fail @error_about(keyword, "isn't one of styles, group, root, block, sealed or firm")
   }
 }
 
@@ -83,7 +86,7 @@ fn Parser.read_group(edit self) {
   @groups[name.text] = content
 }
 
-fn Parser.read_block(edit self, is_sealed: Bool) -> KindId {
+fn Parser.read_block(edit self, is_sealed: Bool, is_firm: Bool = false) -> KindId {
   name = @read_name()
   if @is_declared(name) { fail @error_about(name, "is declared twice") }
   id = @mention_block(name)
@@ -91,7 +94,7 @@ fn Parser.read_block(edit self, is_sealed: Bool) -> KindId {
 
   content: Pattern = if @input.eat_token("=") { @read_choice() } else { :empty }
   styles = @read_allowed_styles()
-  @kinds[id] = Declaration { name: name.text, content, styles, is_sealed }
+  @kinds[id] = Declaration { name: name.text, content, styles, is_sealed, is_firm }
   id
 }
 

@@ -6,7 +6,9 @@ import ../src/document { Block, Node, Position, Span }
 import ../src/notation { note_rules }
 import ../src/rules { Rules }
 import ./audit { audit, found_in, is_new, is_pasted, label_of }
-import ./model { Cost, charge, charge_empty, inline_kinds, least_cost, starts_line, tags_of }
+import ./model {
+  Cost, charge, charge_empty, charge_unwrap, inline_kinds, least_cost, starts_line, tags_of,
+}
 import ./trials {
   Drawer, Trial, all_nodes, blocks_around, blocks_in, draw_rules, draw_rules_of_lines,
   draw_rules_of_one_tree, draw_rules_of_sequences, draw_trial, own_prefix, pasted_prefix,
@@ -16,11 +18,11 @@ fn is_empty_block(node: Node) -> Bool { all_nodes([node]).all(is_new) }
 
 // Measures a result, whose list of repairs has been audited.
 fn cost_of(trial: Trial, outcome: Pasted) -> Cost {
-  var cost: Cost = [0; 8]
-  charge(edit cost, :unwrap, outcome.repairs.count(repair => repair is :unwrapped(_, _)))
+  var cost: Cost = [0; 9]
   charge(edit cost, :joined_line, joined_lines(trial, outcome.document))
   charge_new_blocks(edit cost, trial, outcome.document)
   for repair in outcome.repairs {
+    if repair is :unwrapped(kind, _) { charge_unwrap(edit cost, trial.schema, kind) }
     if repair is :moved_before(_, _) | :moved_after(_, _) | :split(_, _) {
       charge(edit cost, :exit)
     }

@@ -12,6 +12,7 @@ import ./trials { Trial, blocks_around }
 
 // README.md's order of harm.
 pub type Damage =
+  | firm_unwrap
   | unwrap
   | joined_line
   | new_block
@@ -22,9 +23,14 @@ pub type Damage =
   | empty_rank
 
 // How much there is of each sort of damage, so that the lesser array is the better repair.
-pub type Cost = [Int; 8]
+pub type Cost = [Int; 9]
 
 pub fn charge(edit cost: Cost, damage: Damage, amount: Int = 1) { cost[Int(damage)] += amount }
+
+pub fn charge_unwrap(edit cost: Cost, schema: Rules, name: Str) {
+  charge(edit cost, :unwrap)
+  charge(edit cost, :firm_unwrap, schema.kinds.count(kind => kind.name == name and kind.is_firm))
+}
 
 // An empty block's rank counts for each block that it's made of. As wrappers, they all rank last.
 pub fn charge_empty(edit cost: Cost, schema: Rules, kind: KindId, size: Int) {
@@ -141,7 +147,7 @@ fn cheapest(take model: Model) -> Cost? {
 
   first = Attempt { blocks, is_at_start: levels[levels.size - 1].before.is_empty() }
   var queue = Heap<Try>(), seen = Set<Attempt>()
-  queue.push(Try { attempt: first, cost: [0; 8] }, is_cheaper)
+  queue.push(Try { attempt: first, cost: [0; 9] }, is_cheaper)
   while queue.pop(is_cheaper) is some(best) {
     if best.attempt.blocks.is_empty() { return best.cost }
     if not seen.add(best.attempt) { continue }
@@ -334,7 +340,7 @@ fn Model.unwrap(self, from: Try) -> Try? {
   var next = from
   next.attempt.is_at_new_line = @is_at_new_line(from)
   next.attempt.next_tag += 1
-  charge(edit next.cost, :unwrap)
+  charge_unwrap(edit next.cost, @schema, block.kind)
   next
 }
 

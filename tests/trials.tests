@@ -12,7 +12,7 @@ const names: List<Text> = ["a", "b", "c", "d", "leaf", "text"]
 pub fn draw_rules() -> Rules {
   var source = "styles bold link; block leaf; root r = ({draw_content(2)})+ [{draw_allowed()}];"
   for name in names[..4] {
-    keyword = if Sim.below(5) == 0 { "sealed" } else { "block" }
+    keyword = if Sim.below(5) == 0 { sim.one_of(["sealed", "firm"]) } else { "block" }
     source.add("{keyword} {name} = {draw_content(2)} [{draw_allowed()}];")
   }
 
@@ -51,7 +51,7 @@ pub fn draw_rules_of_lines() -> Rules {
     block leaf; root r = (p | box)+;
     block p = (text | leaf | link)*;
     block link = {sim.one_of(["text", "text*", "(text | leaf)+"])};
-    {sim.one_of(["block", "sealed"])} box = {sim.one_of(["p+", "p box?", "(text | link)*", "link+"])};
+    {sim.one_of(["block", "sealed", "firm"])} box = {sim.one_of(["p+", "p box?", "(text | link)*", "link+"])};
     """)
 }
 

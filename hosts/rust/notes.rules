@@ -18,9 +18,9 @@ block task = paragraph checklist?;
 block list = item+;
 block item = paragraph (paragraph | list)*;
 
-sealed table = row+;
-sealed row = cell+;
-sealed cell = paragraph+;
+firm table = row+;
+firm row = cell+;
+firm cell = paragraph+;
 
 sealed figure = image caption?;
 sealed caption = text* [italic link];
