@@ -453,3 +453,42 @@ test "a figure is taken apart to keep the paragraphs in its caption" {
   expect pasted("paragraph('x') |", "figure(image#m caption({lines}))")
     == "paragraph('x') figure(image#m) {lines} |"
 }
+
+test "a declared block doesn't run into the loose text beside it" {
+  expect pasted("table(row(cell(paragraph('a|'))))", "heading('Title') 'body'")
+    == "table(row(cell(paragraph('a' 'Title') paragraph('body' |))))"
+  expect pasted("paragraph('x') |", "table(row(cell('Due' heading('Friday') 'noon')))")
+    == "paragraph('x') table(row(cell(paragraph('Due') paragraph('Friday') paragraph('noon')))) |"
+}
+
+test "a declared block starts and ends a line even inside an unknown one, or if it's empty" {
+  middle = each("span(heading('2'))", "heading '2' heading")
+  expect pasted("table(row(cell(paragraph(|))))", "'1' {middle} '3'")
+    == "table(row(cell(paragraph('1') paragraph('2') paragraph('3' |))))"
+}
+
+test "an unknown block only starts a line beside another block" {
+  expect pasted("paragraph('x|y')", "'a' span('b') 'c'") == "paragraph('x' 'a' 'b' 'c' | 'y')"
+  expect pasted("paragraph('x|y')", "span('a') span('b')")
+    == "paragraph('x' 'a') paragraph('b' | 'y')"
+}
+
+const essay = """
+  root r = (p | heading | box)+;
+  sealed box = p+;
+  block p = (text | link | footnote)*;
+  block heading = text*;
+  block link = text*;
+  block footnote = remark+;
+  block remark = text*;
+  """
+
+test "a heading that's inside a link doesn't run into the text beside the link" {
+  expect paste_under(compiled(essay), "r(box(p(|)))", "'1' link(heading('2')) '3'").shown()
+    == "r(box(p('1') p(link('2')) p('3' |)))"
+}
+
+test "the lines of a footnote don't break the line that it's in" {
+  expect paste_under(compiled(essay), "r(box(p(|)))", "'1' footnote(heading('2')) '3'").shown()
+    == "r(box(p('1' footnote(remark('2')) '3' |)))"
+}
