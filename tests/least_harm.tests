@@ -59,7 +59,7 @@ fn joined_lines(trial: Trial, document: Block) -> Int {
   tags = tags_of(trial.fragment)
   var is_at_new_line = false
   for at, tag in tags {
-    if starts_line(tags, at, reader.inline_names) { is_at_new_line = true }
+    if starts_line(trial.schema, tags, at, reader.inline_names) { is_at_new_line = true }
     match tag {
       :text(label) | :start(Block { attributes: label, .. }) | :end(Block { attributes: label, .. })
         if kept.has(label) => if replace(edit is_at_new_line, false) and tag is not :end(_) {

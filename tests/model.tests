@@ -70,10 +70,35 @@ fn can_hold(schema: Rules, parent: KindId, children: [KindId]) -> Bool {
   any state in 0..content.state_count() { content.run(state, children) is not none }
 }
 
-// Whether a block starts here, right after the end of another, and neither is part of a line.
-pub fn starts_line(tags: [Tag], at: Size, inline_names: Set<Text>) -> Bool {
-  (some(:end(ended)), some(:start(block))) = (tags.get(at - 1), tags.get(at)) else return false
-  not inline_names.has(ended.kind) and not inline_names.has(block.kind)
+// Whether a line starts just before this tag.
+pub fn starts_line(schema: Rules, tags: [Tag], at: Size, inline_names: Set<Text>) -> Bool {
+  (previous, next) = (tags.get(at - 1), tags.get(at))
+  if previous is some(:end(ended)) and has_line_edge(schema, ended, :end, inline_names) {
+    return true
+  }
+
+  some(:start(block)) = next else return false
+  if has_line_edge(schema, block, :start, inline_names) { return true }
+
+  // Unknown blocks only start one side by side.
+  previous is some(:end(ended))
+    and not inline_names.has(ended.kind)
+    and not inline_names.has(block.kind)
+}
+
+type Edge = start | end
+
+// Whether a declared block that isn't inline has this edge, leaving out those in a footnote.
+fn has_line_edge(schema: Rules, block: Block, edge: Edge, inline_names: Set<Text>) -> Bool {
+  if schema.block_ids.get(block.kind) is some(id) {
+    if not inline_names.has(block.kind) { return true }
+    for child, kind in schema.kinds {
+      if not inline_names.has(kind.name) and can_hold(schema, id, [child]) { return false }
+    }
+  }
+
+  outermost = if edge is :start { block.children.first() } else { block.children.last() }
+  outermost is some(:block(inner)) and has_line_edge(schema, inner, edge, inline_names)
 }
 
 // A block around the position. `before` and `after` are its children on either side.
@@ -248,7 +273,7 @@ fn Model.with_child(self, from: Try, kind: KindId) -> Try? {
 fn Model.is_inline(self, kind: KindId) -> Bool { @inline_names.has(@schema.kinds[kind].name) }
 
 fn Model.is_at_new_line(self, from: Try) -> Bool {
-  from.attempt.is_at_new_line or starts_line(@tags, from.attempt.next_tag, @inline_names)
+  from.attempt.is_at_new_line or starts_line(@schema, @tags, from.attempt.next_tag, @inline_names)
 }
 
 // Charges for the next node, or a wrapper around it, if it carries on a line that should have
@@ -347,6 +372,7 @@ fn Model.unwrap(self, from: Try) -> Try? {
 fn Model.pass_end_tag(self, from: Try) -> Try? {
   if @tags.get(from.attempt.next_tag) is not some(:end(_)) { return none }
   var next = from
+  next.attempt.is_at_new_line = @is_at_new_line(from)
   next.attempt.next_tag += 1
   next
 }

@@ -6,7 +6,7 @@ import ../src/automaton { State }
 import ../src/document { Block, Node, Position }
 import ../src/notation { compiled, note_rules, positions_in, read_block, read_nodes, show }
 import ../src/rules { Rules }
-import ./audit { audit }
+import ./audit { audit, is_pasted }
 import ./trials {
   Drawer, Trial, all_nodes, blocks_around, blocks_in, draw_rules, draw_rules_of_sequences,
   draw_trial, own_prefix, pasted_prefix,
@@ -220,10 +220,11 @@ test "a table keeps every cell in its row and column, whichever are blank" (_see
   trial.expect_arrival_of(with_cells(sound, blank, read_nodes("paragraph")))
 }
 
-// Draws declared blocks, sound or not, apart from those of these kinds. A leaf has no children.
-fn draw_contents(edit clipboard: Drawer, except: [Text]) -> List<Node> {
+// Draws text and declared blocks, apart from those of these kinds. A leaf has no children.
+fn draw_contents(edit clipboard: Drawer, except: [Text], is_sound: Bool) -> List<Node> {
   schema = clipboard.schema
-  clipboard.fragment(3).filter(node => {
+  drawn = if is_sound { clipboard.sound_fragment() } else { clipboard.fragment(3) }
+  drawn.filter(node => {
     blocks_in([node]).all(block => {
       schema.block_ids.has(block.kind)
         and not except.has(block.kind)
@@ -233,13 +234,13 @@ fn draw_contents(edit clipboard: Drawer, except: [Text]) -> List<Node> {
 }
 
 // Draws a table that has such contents in about half of its cells.
-fn draw_trial_of_table(except: [Text]) -> Trial {
+fn draw_trial_of_table(except: [Text], is_sound: Bool = false) -> Trial {
   schema = note_rules()
   var clipboard = Drawer { schema, prefix: pasted_prefix }
   var full = draw_sound(schema, "table", "t")
   for cell in blocks_in(full.children) {
     if cell.kind != "cell" or Sim.below(2) == 0 { continue }
-    full = with_cells(full, [cell.attributes], draw_contents(edit clipboard, except))
+    full = with_cells(full, [cell.attributes], draw_contents(edit clipboard, except, is_sound))
   }
 
   clipboard.relabel(edit full)
@@ -274,6 +275,33 @@ test "a table that holds pictures or tables is accepted, and the repairs tell if
   expect (grid_of(outcome.document.children) != grid_of(trial.fragment))
     == outcome.repairs.any(repair => repair is :unwrapped(kind, _) and table_parts.has(kind))
   expect trial.run()
+}
+
+// Writes out the text and the leaves, with a new line at both ends of every other block.
+fn laid_out(nodes: [Node]) -> Text {
+  var page = ""
+  for node in nodes {
+    match node {
+      :block(block) if not is_leaf(block) => page.add("\n{laid_out(block.children)}\n")
+      else => page.add(content_of([node]))
+    }
+  }
+
+  page
+}
+
+fn lines_of(nodes: [Node]) -> List<Text> {
+  laid_out(nodes).lines().filter(line => not line.is_empty()).map(line => copy line)
+}
+
+test "each line of a pasted cell stays a line, if the blocks in it are sound" (_seed: Int) {
+  for _ in 0..5 {
+    trial = draw_trial_of_table(except: table_parts + ["image"], is_sound: true)
+    outcome = paste(trial.schema, trial.original, trial.position, trial.fragment)
+    arrived = all_nodes(outcome.document.children)
+      .filter(node => is_pasted(node) and node is :block(Block { kind: "table", .. }))
+    expect lines_of(arrived) == lines_of(trial.fragment)
+  }
 }
 
 // Leaves out some of the blocks inside this one that show a reader nothing.

@@ -50,7 +50,7 @@ pub fn draw_rules_of_lines() -> Rules {
   compiled("""
     block leaf; root r = (p | box)+;
     block p = (text | leaf | link)*;
-    block link = {sim.one_of(["text", "text*", "(text | leaf)+"])};
+    block link = {sim.one_of(["text", "text*", "(text | leaf)+", "p+", "(text | p)*"])};
     {sim.one_of(["block", "sealed", "firm"])} box = {sim.one_of(["p+", "p box?", "(text | link)*", "link+"])};
     """)
 }
@@ -146,6 +146,17 @@ pub fn Drawer.fragment(edit self, depth: Int) -> List<Node> {
       kind = if id == text_kind { "unknown" } else { @schema.kinds[id].name }
       nodes.push(:block(Block { kind, attributes: @label(), children: @fragment(depth - 1) }))
     }
+  }
+
+  nodes
+}
+
+// Mixes text with blocks of any kind that are each sound in themselves.
+pub fn Drawer.sound_fragment(edit self) -> List<Node> {
+  var nodes = List<Node>()
+  for _ in 0..Sim.below(6) {
+    id = if Sim.below(3) == 0 { text_kind } else { Sim.below(@schema.kinds.size) }
+    if @valid_node(id, 4, style_names) is some(node) { nodes.push(node) }
   }
 
   nodes
