@@ -83,6 +83,12 @@ An empty block goes where the rules need a child that isn't there, as in a blank
 
 Styles that aren't allowed where their text lands are then removed. Every repair is reported.
 
+### Lines
+
+Between two parts of a fragment, a line starts wherever a block begins or ends that the rules declare and that isn't inline, as a mention is (NOTES.md). So `heading("Title") "body"` becomes two paragraphs in a cell. The fragment's first and last lines may still join the note's own text.
+
+**The library can't tell a `div` from a `span`.** Two unknown blocks side by side start a line, and one beside loose text doesn't. So `span("a") span("b")` is two lines, and `div("a") "b"` is one.
+
 ### Tables
 
 Sealing doesn't keep a pasted block from being unwrapped, so the notes' rules make tables, rows and cells firm. A list, a quote or a heading in a pasted cell then becomes paragraphs in that cell.
@@ -128,7 +134,7 @@ The search's proposal is checked as it's carried out. It's proved that whatever 
 - No empty block can be left out, alone or with others, and no empty span is made up.
 - A sound table or figure arrives whole, with any blank cells.
 - A table keeps its rows and columns, whatever declared blocks its cells hold, apart from pictures and parts of tables. With those it's still accepted.
-- Pasted lines stay apart, even if they hold blocks such as mentions.
+- Pasted lines stay apart, even if they hold blocks such as mentions. Those of a pasted cell do, if each block in it is sound.
 - An empty block of an unknown kind isn't dropped.
 - Among empty spans, a paste does no more harm than on either side of them.
 

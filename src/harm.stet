@@ -7,7 +7,7 @@ pub data Harm {
   // Pasted blocks that are replaced with their children: the firm ones, and then all of them.
   firm_unwraps: Int = 0,
   unwraps: Int = 0,
-  // Places where the lines of two unwrapped blocks run together.
+  // Places where two of the fragment's lines run together.
   joined_lines: Int = 0,
   // Blocks that were in neither the document nor the fragment.
   new_blocks: Int = 0,

@@ -14,3 +14,8 @@ pub fn is_inline(kind: KindId, automata: [Automaton], root: KindId) -> Bool {
       not content.allows_run([kind]) or content.allows_run([text_kind, kind, text_kind])
     })
 }
+
+// Whether a block can have lines of its own inside it, as a footnote of paragraphs does.
+pub fn holds_lines(content: Automaton, is_inline: [Bool]) -> Bool {
+  any kind, is_part_of_line in is_inline { not is_part_of_line and content.allows_run([kind]) }
+}

@@ -11,31 +11,55 @@ pub data Piece {
   // The number of the first piece that's after this one and not inside it.
   end: Size,
   can_unwrap: Bool = false,
-  // Whether this block follows another, and neither is inline. Any other block may be part of a
-  // line, as an unknown one with text beside it is.
+  // Whether one of the fragment's lines starts just before this node, and whether one ends just
+  // after it.
   starts_line: Bool = false,
+  ends_line: Bool = false,
 }
 
 pub fn pieces_of(rules: Rules, fragment: [Node]) -> List<Piece> {
   var pieces = List<Piece>()
-  add_pieces(edit pieces, rules, fragment)
+  _ = add_pieces(edit pieces, rules, fragment, parent_ends_line: false)
   pieces
 }
 
-fn add_pieces(edit pieces: List<Piece>, rules: Rules, nodes: [Node]) {
-  var is_after_block = false
-  for node in nodes {
+// Returns whether the last of the nodes ends a line.
+fn add_pieces(
+  edit pieces: List<Piece>,
+  rules: Rules,
+  nodes: [Node],
+  parent_ends_line: Bool,
+) -> Bool {
+  var is_after_block = false, ends_line = false
+  for index, node in nodes {
     number = pieces.size
     kind = rules.kind_of(node)
     is_inline = kind is some(id) and rules.is_inline[id]
-    pieces.push(Piece { kind, end: number + 1, starts_line: is_after_block and not is_inline })
+
+    // An unknown block may be part of a line, so it only starts one after another block.
+    is_own_line = kind is not none and not is_inline
+    var starts_line = is_own_line or (is_after_block and not is_inline)
+    ends_line = is_own_line or (parent_ends_line and index == nodes.size - 1)
     is_after_block = not is_inline
+
+    pieces.push(Piece { kind, end: number + 1 })
     if node is :block(block) {
-      add_pieces(edit pieces, rules, block.children)
+      last_ends_line = add_pieces(edit pieces, rules, block.children, ends_line)
       pieces[number].end = pieces.size
       pieces[number].can_unwrap = not is_leaf(rules, kind, block)
+
+      // A link can't part two lines inside itself, so those at its edges are parted around it.
+      if not block.children.is_empty() and not (kind is some(id) and rules.holds_lines[id]) {
+        starts_line = starts_line or pieces[number + 1].starts_line
+        ends_line = ends_line or last_ends_line
+      }
     }
+
+    pieces[number].starts_line = starts_line
+    pieces[number].ends_line = ends_line
   }
+
+  ends_line
 }
 
 // Unwrapping a leaf, such as a picture, would delete it. An empty block of an unknown kind may be

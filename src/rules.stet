@@ -20,6 +20,8 @@ pub type Rules {
   pub readonly chains: List<List<Chain>>,
   // For each kind, whether it's part of a line of text.
   pub readonly is_inline: List<Bool>,
+  // For each kind, whether it may hold a block that isn't.
+  pub readonly holds_lines: List<Bool>,
   pub readonly block_ids: Map<Text, KindId>,
 }
   claim @automata.size == @kinds.size
@@ -107,7 +109,17 @@ export fn Rules.compile(source: Str) -> Rules fails RulesError {
   fillers = fillers_for(kinds, automata)
   chains = List.filled_by(kinds.size, id => chains_around(id, fillers))
   is_inline = List.filled_by(kinds.size, id => lines.is_inline(id, automata, description.root))
-  Rules { kinds, root: description.root, automata, fillers, chains, is_inline, block_ids }
+  holds_lines = automata.map(content => lines.holds_lines(content, is_inline))
+  Rules {
+    kinds,
+    root: description.root,
+    automata,
+    fillers,
+    chains,
+    is_inline,
+    holds_lines,
+    block_ids,
+  }
 }
 
 // Returns a place where the document breaks the rules, or nothing if it obeys them.

@@ -88,7 +88,7 @@ type Situation {
   // Whether the cursor's line has a pasted node. An inline block doesn't end a line, and nor does
   // an empty one, or it would be added for that alone.
   is_in_line: Bool = false,
-  // Whether a block that starts a line was unwrapped since the last piece was kept.
+  // Whether one of the fragment's lines has ended since the last piece that was kept.
   is_at_new_line: Bool = false,
   // The deepest level that the cursor has to go back into, or 0 if there's none.
   return_level: Size = 0,
@@ -273,7 +273,7 @@ fn Search.keep(self, edit edges: List<Edge>, here: Situation, kind: KindId, wrap
       piece: @pieces[here.piece].end,
       is_at_start: false,
       is_in_line: @rules.is_inline[kind],
-      is_at_new_line: false,
+      is_at_new_line: @pieces[here.piece].ends_line,
     }
 
     if edit next.wrappers.last() is some(innermost) {
@@ -342,10 +342,13 @@ fn Search.unwrap(self, here: Situation) -> Edge? {
   piece = @pieces[here.piece]
   if not piece.can_unwrap { return none }
   is_firm = piece.kind is some(kind) and @rules.kinds[kind].is_firm
+
+  // If the block has children, the last of them ends its line.
+  is_at_new_line = @is_at_new_line(here) or (piece.ends_line and piece.end == here.piece + 1)
   Edge {
     steps: [:unwrap],
     harm: Harm { firm_unwraps: Int(is_firm), unwraps: 1 },
-    next: Situation { ..here, piece: here.piece + 1, is_at_new_line: @is_at_new_line(here) },
+    next: Situation { ..here, piece: here.piece + 1, is_at_new_line },
   }
 }
 
