@@ -492,3 +492,17 @@ test "the lines of a footnote don't break the line that it's in" {
   expect paste_under(compiled(essay), "r(box(p(|)))", "'1' footnote(heading('2')) '3'").shown()
     == "r(box(p('1' footnote(remark('2')) '3' |)))"
 }
+
+const icons = "root note = line+; block line = icon? text*; block icon;"
+
+test "a paste that goes in front of empty spans says so" {
+  outcome = paste_under(compiled(icons), "note(line('' | 'a'))", "icon")
+  expect outcome.shown() == "note(line(icon | '' 'a'))"
+  expect outcome.repairs.size == 1
+}
+
+test "a paste that fits beside empty spans has no repairs" {
+  outcome = paste_under(compiled(icons), "note(line(| '' 'a'))", "icon")
+  expect outcome.shown() == "note(line(icon | '' 'a'))"
+  expect outcome.repairs == []
+}
