@@ -111,6 +111,11 @@ export fn paste(schema: Rules, original: Block, position: Position, fragment: [N
     }
   }
 
+  // **A paste that reports no repairs is exactly the plain insertion,** down to its empty spans.
+  claim if succeeds and result.repairs.is_empty() {
+    is_insertion(result.document, original, position.path, position.offset, fragment)
+  }
+
   // A position or a document is only blamed if it's at fault.
   claim (fails :bad_position) == not has_position(original, position.path, position.offset)
   claim if fails :invalid_document(_) { not schema.allow(original) }
