@@ -20,6 +20,7 @@
 9. A table that I paste there keeps every cell in its row and column, even if some cells have no children, and whatever declared blocks they hold, unless one holds a picture or part of another table. (A line break that has children can't be kept or dropped, so rule 5 refuses that paste.)
 10. In such a table, no two lines of a cell run together, if each block in the cell is sound in itself.
 11. A paste never cuts or leaves a sealed block that my cursor is in.
+12. A paste that reports no repairs is exactly the plain insertion at my cursor.
 
 ## Other rules
 - A pasted block of an unknown kind is unwrapped. If it's empty it may be a video or the like, so the paste is refused.
@@ -40,6 +41,6 @@
 - A tie between wrappers goes to the least sum of their places in the rules, where an empty block counts as the last.
 - Where several empty blocks are needed side by side, a tie goes to the kinds that the rules mention earliest on average.
 - The rules can't say that a table's rows are equally long, so a paste between two cells can lengthen one row.
-- If the cursor is in or beside empty spans, a paste that doesn't fit there goes in front of them all or behind them all, where that does less harm. That isn't reported as a repair.
+- If the cursor is in or beside empty spans, a paste that doesn't fit there goes in front of them all or behind them all, where that does less harm.
 - Spans are never merged. A paste in the middle of one divides it, even if the fragment is empty.
 - The new cursor is always between a block's children. It stays inside any wrapper around the last pasted node, unless a block had to be split after that node. Empty blocks that follow don't move it.

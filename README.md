@@ -45,6 +45,7 @@ fn main() -> Result<(), Box<dyn std::error::Error>> {
 - A position is a path of child indexes, and an offset. In a block that counts children, and in text it counts **UTF-8 bytes**.
 - Blocks and styles have `attributes`, a string of yours that's carried along and never read.
 - Each empty block is reported as `AddedEmpty { kind, result_path }`, even one inside another. Its path is in the **new** document, while the other repairs' paths are in the fragment or the old document.
+- If a paste goes to the other side of empty spans at the cursor, its first repair is `MovedPastEmptySpans { side }`. That's `Side::Before` if it went in front of them, and `Side::After` if it went behind.
 - A refusal is `BadPosition`, `InvalidDocument` or `NoFit`. The last two say where.
 - Compile the rules once. Threads can share them.
 
@@ -102,6 +103,7 @@ These hold for any rules, document, position and fragment, in each call that ret
 - The result's text is exactly the text before the position, then the pasted text, then the rest.
 - The new cursor is a real position, with just the first two of those before it.
 - If inserting the fragment as it is obeys the rules, that's the result, with no repairs.
+- If there are no repairs, the new document is exactly that plain insertion at the position, down to its empty spans.
 - For each kind of block, the result has as many as the document and the fragment had, plus those reported as wrappers, halves or empty blocks, less those reported as unwrapped.
 - `find_violation` finds nothing exactly when a document obeys the rules, by the meaning of their patterns. That covers compiling the patterns.
 - A position or a document is only blamed if it's at fault.
@@ -136,7 +138,7 @@ The search's proposal is checked as it's carried out. It's proved that whatever 
 - A table keeps its rows and columns, whatever declared blocks its cells hold, apart from pictures and parts of tables. With those it's still accepted.
 - Pasted lines stay apart, even if they hold blocks such as mentions. Those of a pasted cell do, if each block in it is sound.
 - An empty block of an unknown kind isn't dropped.
-- Among empty spans, a paste does no more harm than on either side of them.
+- Among empty spans, a paste does no more harm than on either side of them, and one repair says which way it went, if it moved.
 
 **By examples alone:** reading the rules' text, the places that errors name, and the Rust caller.
 

@@ -5,7 +5,7 @@ import ./src/document {
   Block, Mark, Node, Position, block_count, differs_only_inside, has_position, is_insertion,
   kinds_around, marks_after, marks_before, marks_of, text_of, written,
 }
-import ./src/draft { Draft, stays_inside }
+import ./src/draft { Draft, joins_alike, stays_inside }
 import ./src/plan { plan_repairs }
 import ./src/repair { Repair, net_gain, no_leaf_is_gained, reads_the_same, unrepaired }
 import ./src/rules { Rules, Violation }
@@ -151,6 +151,7 @@ export fn paste(schema: Rules, original: Block, position: Position, fragment: [N
   )
   proof reads_the_same(repaired.draft.head(), head, repaired.repairs, schema, holder)
   proof reads_the_same(repaired.draft.tail(), tail, repaired.repairs, schema, holder)
+  proof joins_alike(fitted, repaired.draft.levels, levels, fragment)
   proof no_leaf_is_gained(repaired.repairs, schema, holder)
   Pasted { document: fitted, repairs: repaired.repairs, cursor }
 }

@@ -498,7 +498,12 @@ const icons = "root note = line+; block line = icon? text*; block icon;"
 test "a paste that goes in front of empty spans says so" {
   outcome = paste_under(compiled(icons), "note(line('' | 'a'))", "icon")
   expect outcome.shown() == "note(line(icon | '' 'a'))"
-  expect outcome.repairs.size == 1
+  expect outcome.repairs == [:moved_past_empty_spans(:before)]
+}
+
+test "a paste that goes behind several empty spans says so once, ahead of its other repairs" {
+  outcome = paste_under(note_rules(), "note(title('a|' '' '') paragraph)", grid)
+  expect outcome.repairs == [:moved_past_empty_spans(:after), :moved_after("title", [0])]
 }
 
 test "a paste that fits beside empty spans has no repairs" {

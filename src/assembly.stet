@@ -2,7 +2,7 @@
 
 import ./automaton
 import ./document { Block, Mark, Node, Span, block_count, marks_in, marks_of }
-import ./draft { Draft, agree_outside }
+import ./draft { Draft, Side, agree_outside, has_added }
 import ./pattern { KindId }
 import ./plan { Placement, Plan }
 import ./repair {
@@ -49,6 +49,11 @@ spec fn Assembly.follows(self, earlier: Assembly, added: [Mark]) -> Bool {
     }
 }
 
+// Whether there's a repair, or else exactly these nodes were added to an earlier assembly.
+spec fn Assembly.reports_or_adds(self, earlier: Assembly, nodes: [Node]) -> Bool {
+  if @repairs.is_empty() { has_added(@draft.levels, earlier.draft.levels, nodes) }
+}
+
 // Whether there are this many more marks before the cursor, and the earlier ones are the same.
 spec fn Assembly.has_advanced(self, earlier: Assembly, distance: Int) -> Bool {
   earlier.draft.head().is_prefix_of(@draft.head())
@@ -69,6 +74,7 @@ pub fn assemble(
       == block_count(opened.head() + marks_of(fragment) + opened.tail(), kind)
   }
 
+  claim if result.repairs.is_empty() { has_added(result.draft.levels, opened.levels, fragment) }
   claim spare_leaves(result.repairs, rules, opened.innermost().kind)
   claim agree_outside(result.draft.levels, opened.levels, result.draft.fence)
   claim every depth, level in opened.levels {
@@ -78,7 +84,7 @@ pub fn assemble(
   holder = copy opened.innermost().kind
   fence = opened.levels.find_last_where(level => rules.is_sealed(level.kind)) else 0
   var assembly = Assembly { draft: opened.fenced_at(fence), origin }
-  if chosen.passed_side is some(side) { assembly.draft.pass_empty_spans(side) }
+  if chosen.passed_side is some(side) { assembly.pass_empty_spans(side) }
   assembly.add_nodes(rules, chosen.placements, fragment)
   assembly.make_moves(rules, chosen.last_moves)
   assembly.complete_ahead(rules, chosen.trailing_moves)
@@ -95,14 +101,24 @@ fn harms_leaf(rules: Rules, repair: Repair, holder: Str) -> Bool {
     :wrapped(kind, _) | :unwrapped(kind, _) | :split(kind, _) | :added_empty(kind, _) =>
       rules.is_leaf(kind)
     :moved_before(kind, _) | :moved_after(kind, _) => kind != holder and rules.is_leaf(kind)
-    :unstyled(_, _) => false
+    :unstyled(_, _) | :moved_past_empty_spans(_) => false
   }
+}
+
+fn Assembly.pass_empty_spans(edit self, side: Side) {
+  claim @follows(old self, []) and not @repairs.is_empty()
+
+  @repairs.push(:moved_past_empty_spans(side))
+  @draft.pass_empty_spans(side)
 }
 
 fn Assembly.add_nodes(edit self, rules: Rules, placements: [Placement], nodes: [Node]) {
   claim @follows(old self, marks_of(nodes))
+  claim @reports_or_adds(old self, nodes)
 
   for index, node in nodes {
+    invariant @reports_or_adds(old self, nodes[..index])
+
     @path.push(index)
     @add_node(rules, placements, node)
     _ = @path.pop()
@@ -111,6 +127,7 @@ fn Assembly.add_nodes(edit self, rules: Rules, placements: [Placement], nodes: [
 
 fn Assembly.add_node(edit self, rules: Rules, placements: [Placement], node: Node) {
   claim @follows(old self, marks_in(node))
+  claim @reports_or_adds(old self, [node])
 
   placement = placements[@placed]
   @placed += 1
@@ -133,6 +150,7 @@ fn Assembly.add_node(edit self, rules: Rules, placements: [Placement], node: Nod
 
 fn Assembly.make_moves(edit self, rules: Rules, moves: [Move]) {
   claim @follows(old self, [])
+  claim if @repairs.is_empty() { @draft == old @draft }
 
   for move in moves { @move_cursor(rules, move) }
 }
@@ -141,11 +159,13 @@ fn Assembly.make_moves(edit self, rules: Rules, moves: [Move]) {
 fn Assembly.complete_ahead(edit self, rules: Rules, moves: [Move]) {
   claim @follows(old self, [])
   claim @draft.head() == (old @draft).head()
+  claim if @repairs.is_empty() { @draft == old @draft }
 
   var distance: Size = 0
   for move in moves {
     invariant @follows(old self, [])
     invariant @has_advanced(old self, distance)
+    invariant if @repairs.is_empty() { @draft == old @draft and distance == 0 }
 
     reported = @repairs.size
     @move_cursor(rules, move)
@@ -173,6 +193,7 @@ fn Assembly.complete_ahead(edit self, rules: Rules, moves: [Move]) {
 
 fn Assembly.move_cursor(edit self, rules: Rules, move: Move) {
   claim @follows(old self, [])
+  claim not @repairs.is_empty()
   claim match move {
     :fill(_) => @has_advanced(old self, 2 * (@repairs.size - (old @repairs).size))
     :fill_ahead(_, _) => @has_advanced(old self, 0)
@@ -270,7 +291,7 @@ fn Assembly.finish_repair(edit self) {
 
 // Builds the empty block that will be at this path, and reports it and those inside it.
 fn empty_block(rules: Rules, id: KindId, path: [Size], edit repairs: List<Repair>) -> Node {
-  claim (old repairs).is_prefix_of(repairs)
+  claim (old repairs).is_prefix_of(repairs) and not repairs.is_empty()
   claim every all: List<Repair> {
     if repairs.is_prefix_of(all) { unrepaired(marks_in(result), all) == [] }
   }
@@ -294,6 +315,7 @@ fn empty_block(rules: Rules, id: KindId, path: [Size], edit repairs: List<Repair
 
 fn Assembly.add_span(edit self, rules: Rules, span: Span) {
   claim @follows(old self, marks_in(:text(span)))
+  claim @reports_or_adds(old self, [:text(span)])
 
   parent = rules.block_ids.get(@draft.innermost().kind) else panic("unknown blocks are unwrapped")
   var kept = Span { text: span.text }
@@ -301,6 +323,7 @@ fn Assembly.add_span(edit self, rules: Rules, span: Span) {
     invariant @draft == old @draft
       and (old @repairs).is_prefix_of(@repairs)
       and kept.text == span.text
+    invariant if @repairs.is_empty() { kept.styles == span.styles[..at] }
     invariant every all: List<Repair> {
       if @repairs.is_prefix_of(all) { unnamed(kept.styles, all) == unnamed(span.styles[..at], all) }
     }

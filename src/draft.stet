@@ -37,6 +37,16 @@ pub spec fn Draft.keeps_fence(self, earlier: Draft) -> Bool {
   @fence == earlier.fence and agree_outside(@levels, earlier.levels, @fence)
 }
 
+// Whether the levels are earlier ones with exactly these nodes just before the cursor. Unlike a
+// comparison of marks, this sees empty spans.
+pub spec fn has_added(later: [Level], earlier: [Level], nodes: [Node]) -> Bool {
+  innermost = earlier.last() else return false
+  later.size == earlier.size
+    and agree_outside(later, earlier, earlier.size - 1)
+    and later[earlier.size - 1].before == innermost.before + nodes
+    and later[earlier.size - 1].after == innermost.after
+}
+
 // Whether two lists of levels are the same, apart from what's inside the block at this depth.
 pub spec fn agree_outside(left: [Level], right: [Level], depth: Size) -> Bool {
   depth < left.size
@@ -119,6 +129,18 @@ pub spec fn is_joined(block: Block, levels: [Level], middle: [Node]) -> Bool {
   block.children.get(index) is some(:block(inner))
     and block.children == level.before + [block.children[index]] + level.after
     and is_joined(inner, levels[1..], middle)
+}
+
+pub proof fn joins_alike(block: Block, later: [Level], earlier: [Level], nodes: [Node]) {
+  claim if has_added(later, earlier, nodes) and is_joined(block, later, []) {
+    is_joined(block, earlier, nodes)
+  }
+
+  if later.size > 1
+      and earlier.size > 1
+      and block.children.get(later[0].before.size) is some(:block(inner)) {
+    joins_alike(inner, later[1..], earlier[1..], nodes)
+  }
 }
 
 proof fn tail_ends_with_outermost(levels: [Level]) {
@@ -279,6 +301,7 @@ fn is_visible(node: Node) -> Bool { not (node is :text(span) and span.text.is_em
 pub fn Draft.rewind(edit self, distance: Size) {
   claim @head() + @tail() == (old self).head() + (old self).tail() and @keeps_fence(old self)
   claim @head().size == (old self).head().size - distance
+  claim if distance == 0 { self == old self }
 
   for done in 0..distance {
     invariant @head().size == (old self).head().size - done

@@ -1,6 +1,7 @@
 // The repairs that a paste reports, and what they say about its result.
 
 import ./document { Mark, Style, block_count, letters, text_of }
+import ./draft { Side }
 import ./rules { Rules }
 
 // A change that was needed to make a paste fit. A `fragment_path` has the index of each child on
@@ -21,13 +22,15 @@ pub type Repair =
   | moved_after(kind: Text, document_path: List<Size>)
   // An empty block stands in for a child that the rules need. Any inside it have their own repairs.
   | added_empty(kind: Text, result_path: List<Size>)
+  // The paste went past all the empty spans on this side of the cursor, before any other repair.
+  | moved_past_empty_spans(side: Side)
 
-// Returns the kind of block that a repair is about, or none if it's about a style.
+// Returns the kind of block that a repair is about, or none if it's about a style or spans.
 pub fn Repair.kind(self) -> Str? {
   match self {
     :wrapped(kind, _) | :unwrapped(kind, _) | :split(kind, _) | :added_empty(kind, _) => kind
     :moved_before(kind, _) | :moved_after(kind, _) => kind
-    :unstyled(_, _) => none
+    :unstyled(_, _) | :moved_past_empty_spans(_) => none
   }
 }
 
@@ -56,7 +59,7 @@ pub spec fn net_gain(repairs: [Repair], kind: Text) -> Int {
   repairs.sum(repair => match repair {
     :wrapped(named, _) | :split(named, _) | :added_empty(named, _) => Int(named == kind)
     :unwrapped(named, _) => -Int(named == kind)
-    :unstyled(_, _) | :moved_before(_, _) | :moved_after(_, _) => 0
+    :unstyled(_, _) | :moved_before(_, _) | :moved_after(_, _) | :moved_past_empty_spans(_) => 0
   })
 }
 

@@ -3,6 +3,7 @@
 import sim
 import ../pastefit { Pasted, paste }
 import ../src/document { Block, Node, Position, Span }
+import ../src/draft { Side }
 import ../src/notation { note_rules }
 import ../src/rules { Rules }
 import ./audit { audit, found_in, is_new, is_pasted, label_of }
@@ -219,7 +220,15 @@ fn expect_empty_spans_do_no_harm(drawn: Trial) {
   best = rivals
     .filter(rival => actual_cost(rival) is not none)
     .min_by(rival => actual_cost(rival) else panic("it isn't refused"))
-    .map(rival => rival.outcome() else panic("it isn't refused"))
+    .map(rival => {
+      var outcome = rival.outcome() else panic("it isn't refused")
+      if rival.position.offset != own {
+        side: Side = if rival.position.offset < own { :before } else { :after }
+        outcome.repairs.insert(0, :moved_past_empty_spans(side))
+      }
+
+      outcome
+    })
 
   is_in_span = own < offset + count and Sim.below(2) == 0
   position = if is_in_span {
@@ -232,7 +241,9 @@ fn expect_empty_spans_do_no_harm(drawn: Trial) {
     == best.map(outcome => Pasted { ..outcome, document: emptied(outcome.document) })
 }
 
-test "among empty spans, a paste does no more harm than on either side of them" (_seed: Int) {
+test "among empty spans, a paste does no more harm than on either side, and says if it moved" (
+  _seed: Int,
+) {
   schema = if Sim.below(2) == 0 { note_rules() } else { draw_rules() }
   for _ in 0..10 {
     expect_empty_spans_do_no_harm(draw_small_trial(schema) else continue)

@@ -67,7 +67,7 @@ fn Trial.expect_repairs_add_up(self, outcome: Pasted) {
         expected.retain(block => block != (kind, blocks_around(holder, path)[path.size].attributes))
       :split(kind, path) =>
         expected.push((kind, blocks_around(@original, path)[path.size].attributes))
-      :unstyled(_, _) | :moved_before(_, _) | :moved_after(_, _) => {}
+      :unstyled(_, _) | :moved_before(_, _) | :moved_after(_, _) | :moved_past_empty_spans(_) => {}
     }
   }
 

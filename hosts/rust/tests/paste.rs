@@ -1,5 +1,5 @@
 use notes::{block, outline, paragraph, text, Note, NOTE_RULES};
-use stet_pastefit::{stet, Node, Position, Problem, Refusal, Repair, Rules};
+use stet_pastefit::{paste, stet, Node, Position, Problem, Refusal, Repair, Rules, Side};
 
 fn rules() -> Rules {
     Rules::compile(NOTE_RULES).unwrap()
@@ -60,6 +60,36 @@ fn the_server_can_find_an_empty_block_by_its_repair() {
     });
     assert_eq!(kind, "paragraph");
     assert_eq!(outline(added), "paragraph()");
+}
+
+#[test]
+fn the_server_can_tell_that_a_table_was_torn() {
+    let unwrapped = |content| {
+        let cells = vec![block("cell", vec![content]), block("cell", vec![paragraph("90")])];
+        let table = block("table", vec![block("row", cells)]);
+        let mut note = Note::new("Trip", vec![paragraph("ab")]);
+        let repairs = note.paste(&rules(), &at(&[1, 0], 1), &[table]).unwrap().repairs;
+        let kinds = repairs.into_iter().filter_map(|repair| match repair {
+            Repair::Unwrapped { kind, .. } => Some(kind),
+            _ => None,
+        });
+        kinds.collect::<Vec<_>>()
+    };
+
+    let list = block("list", vec![block("item", vec![paragraph("a")]); 3]);
+    assert_eq!(unwrapped(list), ["list", "item", "item", "item"]);
+    assert_eq!(unwrapped(block("image", vec![])), ["table", "row", "cell"]);
+}
+
+#[test]
+fn the_server_is_told_which_way_a_paste_passed_empty_spans() {
+    let rules = Rules::compile("root note = line+; block line = icon? text*; block icon;").unwrap();
+    let Node::Block(note) = block("note", vec![block("line", vec![text(""), text("a")])]) else {
+        panic!("expected a block");
+    };
+    let pasted = paste(&rules, &note, &at(&[0], 1), &[block("icon", vec![])]).unwrap();
+    assert_eq!(outline(&pasted.document), r#"note(line(icon() "" "a"))"#);
+    assert_eq!(pasted.repairs, [Repair::MovedPastEmptySpans { side: Side::Before }]);
 }
 
 fn captioned_picture() -> Note {
