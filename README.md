@@ -149,6 +149,8 @@ The search's proposal is checked as it's carried out. It's proved that whatever 
 | a heading, into a note of 100,000 paragraphs | 0.1 s | 100 MB |
 | a table of 100,000 cells, into a checklist | 0.7 s | 240 MB |
 | a table of 100,000 blank cells, among subtasks 38 deep | 0.3 s | 170 MB |
+| a table of 10,000 cells that each hold a list of three, into a checklist | 0.1 s | 70 MB |
+| the same, with a picture in one more row | 4 s | 460 MB |
 | 10,000 blocks that each need repair, into a checklist | 0.9 s | 120 MB |
 | the same, into a list that's nested 11 deep | 9 s | 590 MB |
 | 10,000 blocks, into a checklist, refused at the last | 2.2 s | 190 MB |

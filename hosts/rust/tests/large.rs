@@ -57,6 +57,17 @@ fn a_large_table_in_a_checklist() {
 }
 
 #[test]
+fn a_large_table_with_a_list_in_every_cell() {
+    let table = |content| {
+        block("table", vec![block("row", vec![block("cell", content); 10]); COUNT / 10])
+    };
+
+    let list = block("list", vec![block("item", vec![paragraph("x")]); 3]);
+    let pasted = timed("lists in cells", vec![checklist()], &[table(vec![list])]).unwrap();
+    assert!(pasted.document.children[2] == table(vec![paragraph("x"); 3]));
+}
+
+#[test]
 fn a_large_blank_table_among_the_deepest_subtasks() {
     const DEPTH: usize = 38;
     let task = |children| block("task", children);
