@@ -1,12 +1,7 @@
 # Notes
 
 ## Open questions
-- **Should the cursor leave a row that's only a wrapper?** With `sealed` in place of `firm`, the ticket on tables says that its first case "still gives" `table(row(C(90)) |)`. It gave `table(row(C(90) |))` before that ticket, and still does, since the cursor stays inside any wrapper around the last pasted node. I took the ticket's for a slip of a bracket.
-- **Should a line break or an empty unknown block be allowed to refuse a whole paste?** One empty `div` does so anywhere, and a line break does in a caption or in the middle of a title. Dropping them would take a way for the rules to say which are harmless.
-- **Should the rules say which blocks are inline?** It's inferred, as below. So a mention that's also allowed where text isn't can still be put around a line to part it from the next, and a paragraph that's only ever allowed among text doesn't part two. An inline block can also be a wrapper, so where a footnote holds paragraphs, one that's pasted into a line becomes a footnote.
-- **Will the rules have blocks with two different parts that both hold text?** The search then misses better repairs, since it tries one chain of wrappers for each. With `section = heading paragraph+`, where both may be empty, three loose lines become three sections. With `card = title image? body?` as the only place for them, `'a' image 'b'` is refused. The notes' rules have no such block, and trying more chains would slow every paste.
-- **May an empty block go in a block of the note that isn't split?** The ticket names pasted blocks, wrappers and halves. I took those as examples of "where the rules need a child", so it may. Otherwise a term that's pasted into a glossary would split it, just to get its empty definition. Under the notes' rules, this shows when a list is pasted at the very start of an item.
-- **May the search skip a split at the very end of an outer block?** README.md's order sometimes prefers one, as at the end of a nested list. Trying them all would make a paste's cost grow with the square of the cursor's depth, so I left them out.
+- **Should the cursor leave a row that's only a wrapper?** With `sealed` in place of `firm`, the ticket on tables says that its first case "still gives" `table(row(C(90)) |)`. It gave `table(row(C(90) |))` before that ticket, and still does, since the cursor stays inside any wrapper around the last pasted node. I took it for a misplaced bracket in the ticket.
 
 ## Rules that must always hold
 1. A paste never leaves a note that the editor can't display: the result obeys the rules, or the paste is refused and nothing changes.
@@ -24,6 +19,7 @@
 
 ## Other rules
 - A pasted block of an unknown kind is unwrapped. If it's empty it may be a video or the like, so the paste is refused.
+- A line break that has no place, as in a caption or the middle of a title, refuses the whole paste.
 - A pasted block that lacks text or a leaf that it needs, such as a figure's image, is unwrapped.
 - Blocks that are unwrapped into one caption run together, with no space added. They stay separate spans.
 - A link that isn't allowed where it lands is removed with its address, like any other style.
@@ -33,10 +29,12 @@
 - A split only leaves an empty half if that does less harm than any other repair, and never leaves two.
 - Of the blocks that the cursor is at the very end of, only the innermost can be split. So a paste may get a nested wrapper, or go further out, where a copy of an outer one would have done.
 - A wrapper counts as nested if one of the note's blocks around it has its kind. Inside a pasted block, only that block counts.
-- A block is *inline*, like a line break or a mention, if every block that may hold it allows it between two texts, and the root can't hold it. It's part of a line, so it never keeps two lines apart.
+- A block is *inline*, like a line break or a mention, if every block that may hold it allows it between two texts, and the root can't hold it. It's part of a line, so it never keeps two lines apart. Hence a mention that's also allowed where text isn't can be put around a line to part it from the next, and a paragraph that's only ever allowed among text doesn't part two.
+- An inline block can be a wrapper, so where a footnote holds paragraphs, one that's pasted into a line becomes a footnote.
 - If a heading or the like begins or ends a link, or another inline block that can only hold inline ones, the line is parted outside the link. An inline block that may hold other blocks, such as a footnote, doesn't break the line that it's in, unless it's unwrapped.
 - Loose text beside a declared block is a line even if it's blank or empty, so it gets a paragraph.
-- For each outermost wrapper, only the shortest chains of wrappers are tried, and only one of those that tie. A wrapper may later take a second chain that it couldn't have begun with, as a figure takes a caption, but no third starts inside that. So under other rules than the notes', a paste may get more blocks, be unwrapped or be refused although another chain would have worked.
+- For each outermost wrapper, only the shortest chains of wrappers are tried, and only one of those that tie. A wrapper may later take a second chain that it couldn't have begun with, as a figure takes a caption, but no third starts inside that. So under other rules than the notes', a paste may get more blocks, be unwrapped or be refused although another chain would have worked. With `section = heading paragraph+`, where both may be empty, three loose lines become three sections.
+- An empty block may go in a block of the note that isn't split, as when a list is pasted at the very start of an item.
 - An empty block never goes in front of any of the note's nodes that are before the cursor, so under unusual rules a paste may be unwrapped or refused although one there would have helped.
 - A tie between wrappers goes to the least sum of their places in the rules, where an empty block counts as the last.
 - Where several empty blocks are needed side by side, a tie goes to the kinds that the rules mention earliest on average.

@@ -47,6 +47,7 @@ fn main() -> Result<(), Box<dyn std::error::Error>> {
 - Each empty block is reported as `AddedEmpty { kind, result_path }`, even one inside another. Its path is in the **new** document, while the other repairs' paths are in the fragment or the old document.
 - If a paste goes to the other side of empty spans at the cursor, its first repair is `MovedPastEmptySpans { side }`. That's `Side::Before` if it went in front of them, and `Side::After` if it went behind.
 - A refusal is `BadPosition`, `InvalidDocument` or `NoFit`. The last two say where.
+- **Renaming or removing another program's kinds, such as `th` and `div`, is your server's job.** The library unwraps a block that the rules don't declare, so a row of `th` becomes one cell. An empty one may be a video or the like, so it refuses the whole paste.
 - Compile the rules once. Threads can share them.
 
 ## Write rules
@@ -86,7 +87,7 @@ Styles that aren't allowed where their text lands are then removed. Every repair
 
 ### Lines
 
-Between two parts of a fragment, a line starts wherever a block begins or ends that the rules declare and that isn't inline, as a mention is (NOTES.md). So `heading("Title") "body"` becomes two paragraphs in a cell. The fragment's first and last lines may still join the note's own text.
+Between two parts of a fragment, a line starts wherever a block begins or ends that the rules declare and that isn't inline. So `heading("Title") "body"` becomes two paragraphs in a cell. NOTES.md says which blocks are inline, such as mentions. The fragment's first and last lines may still join the note's own text.
 
 **The library can't tell a `div` from a `span`.** Two unknown blocks side by side start a line, and one beside loose text doesn't. So `span("a") span("b")` is two lines, and `div("a") "b"` is one.
 
