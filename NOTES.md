@@ -1,9 +1,11 @@
 # Notes
 
 ## Open questions
-- **Should the cursor leave a row that's only a wrapper?** With `sealed` in place of `firm`, the ticket on tables says that its first case "still gives" `table(row(C(90)) |)`. It gave `table(row(C(90) |))` before that ticket, and still does, since the cursor stays inside any wrapper around the last pasted node. I took it for a misplaced bracket in the ticket.
+None.
 
 ## Rules that must always hold
+Rules 1 to 12 hold for a blend as they do for a paste.
+
 1. A paste never leaves a note that the editor can't display: the result obeys the rules, or the paste is refused and nothing changes.
 2. No text is lost, repeated or reordered: the note reads as what was before the cursor, then what I pasted, then what was after it.
 3. What already fits is inserted as it is, with no repairs.
@@ -16,6 +18,8 @@
 10. In such a table, no two lines of a cell run together, if each block in the cell is sound in itself.
 11. A paste never cuts or leaves a sealed block that my cursor is in.
 12. A paste that reports no repairs is exactly the plain insertion at my cursor.
+13. A blend accepts whatever a paste accepts.
+14. Under the notes' rules, sound paragraphs, or a sound series of the same kind, blended into a line of a list or checklist never cut it, nest a new one, or add a blank line that I didn't paste.
 
 ## Other rules
 - A pasted block of an unknown kind is unwrapped. If it's empty it may be a video or the like, so the paste is refused.
@@ -24,7 +28,7 @@
 - Blocks that are unwrapped into one caption run together, with no space added. They stay separate spans.
 - A link that isn't allowed where it lands is removed with its address, like any other style.
 - A paste into a broken note is refused, unless inserting the fragment as it is mends the note.
-- The note's own blocks are never removed or unwrapped, not even an empty paragraph at the cursor.
+- The note's own blocks are never unwrapped. A paste never removes one, not even an empty paragraph at the cursor.
 - Both halves of a split block have its attributes, so a server that keeps ids there has to give the second half a new one. A wrapper has no attributes.
 - A split only leaves an empty half if that does less harm than any other repair, and never leaves two.
 - Of the blocks that the cursor is at the very end of, only the innermost can be split. So a paste may get a nested wrapper, or go further out, where a copy of an outer one would have done.
@@ -41,4 +45,12 @@
 - The rules can't say that a table's rows are equally long, so a paste between two cells can lengthen one row.
 - If the cursor is in or beside empty spans, a paste that doesn't fit there goes in front of them all or behind them all, where that does less harm.
 - Spans are never merged. A paste in the middle of one divides it, even if the fragment is empty.
-- The new cursor is always between a block's children. It stays inside any wrapper around the last pasted node, unless a block had to be split after that node. Empty blocks that follow don't move it.
+- The new cursor is always between a block's children. It stays inside any wrapper around the last pasted node, even a row, unless a block had to be split after that node. Empty blocks that follow don't move it.
+
+### Blends
+- A line only joins if my line, or its half, then obeys the rules with no block added or unwrapped in it. So a paragraph that holds an unknown `span` doesn't join.
+- In a fragment of several nodes, a line that joins one side of the cursor is parted from the other side, even if the other nodes come to nothing.
+- A pasted series' child that isn't an entry gets a paste's repairs, inside my series. If an entry or a line can't be kept there, or a firm block would be unwrapped, the blend is just a paste.
+- A series only *follows* my line if it's the next node in my entry. Entries go into it even if my line is blank and starts the entry. That move has no repair of its own.
+- A blank line and the blocks that it leaves childless go together or stay together. A block that's removed isn't also reported as moved past.
+- Where a blend isn't just a paste, it drops the empty spans among the fragment's outermost nodes and among a pasted series' entries, with no repair.
