@@ -14,6 +14,9 @@ pub data Declaration {
   is_sealed: Bool = false,
   // A firm block is sealed, and is also the last thing to be unwrapped.
   is_firm: Bool = false,
+  // Only a blend heeds these. A plain block is ordinary text, and a series is a list of entries.
+  is_plain: Bool = false,
+  is_series: Bool = false,
 }
 
 // The kinds are in the order in which the text first mentions them.
@@ -66,11 +69,16 @@ fn Parser.read_statement(edit self) {
     "styles" => while @is_at_name() { @styles.push_unique(@read_name().text) }
     "group" => @read_group()
     "block" => _ = @read_block(is_sealed: false)
+    "plain" => _ = @read_block(is_sealed: false, is_plain: true)
+    "series" => _ = @read_block(is_sealed: false, is_series: true)
     "sealed" => _ = @read_block(is_sealed: true)
     "firm" => _ = @read_block(is_sealed: true, is_firm: true)
     "root" if @root is none => @root = @read_block(is_sealed: true)
     "root" => fail @error_about(keyword, "is declared twice")
-    else => fail @error_about(keyword, "isn't one of styles, group, root, block, sealed or firm")
+    else => fail @error_about(
+      keyword,
+      "isn't one of styles, group, root, block, plain, series, sealed or firm",
+    )
   }
 }
 
@@ -86,7 +94,13 @@ fn Parser.read_group(edit self) {
   @groups[name.text] = content
 }
 
-fn Parser.read_block(edit self, is_sealed: Bool, is_firm: Bool = false) -> KindId {
+fn Parser.read_block(
+  edit self,
+  is_sealed: Bool,
+  is_firm: Bool = false,
+  is_plain: Bool = false,
+  is_series: Bool = false,
+) -> KindId {
   name = @read_name()
   if @is_declared(name) { fail @error_about(name, "is declared twice") }
   id = @mention_block(name)
@@ -94,7 +108,16 @@ fn Parser.read_block(edit self, is_sealed: Bool, is_firm: Bool = false) -> KindI
 
   content: Pattern = if @input.eat_token("=") { @read_choice() } else { :empty }
   styles = @read_allowed_styles()
-  @kinds[id] = Declaration { name: name.text, content, styles, is_sealed, is_firm }
+  @kinds[id] = Declaration {
+    name: name.text,
+    content,
+    styles,
+    is_sealed,
+    is_firm,
+    is_plain,
+    is_series,
+  }
+
   id
 }
 

@@ -29,6 +29,11 @@ test "a firm block is sealed too" {
     == Declaration { name: "a", is_sealed: true, is_firm: true }
 }
 
+test "a block can be plain or a series, and neither is sealed" {
+  expect parse("root r = a b; plain a; series b;").kinds[2..]
+    == [Declaration { name: "a", is_plain: true }, Declaration { name: "b", is_series: true }]
+}
+
 test "a repetition binds more tightly than a sequence, and a sequence than a choice" {
   expect parse("root a = a b+ | (a | b)* b?; block b;").kinds[1].content == :either(
     :sequence(:one(1), :one_or_more(:one(2))),
@@ -51,7 +56,7 @@ test error_in {
   "group g = g;"            => "line 1, column 7: `g` is used before its group is declared"
   "root a = text [bold];"   => "line 1, column 16: `bold` isn't a declared style"
   "root a = text |;"        => "line 1, column 16: expected a name"
-  "node a;"                 => "line 1, column 1: `node` isn't one of styles, group, root, block, sealed or firm"
+  "node a;"                 => "line 1, column 1: `node` isn't one of styles, group, root, block, plain, series, sealed or firm"
 }
 
 test "rules that are cut short are refused" {

@@ -7,15 +7,15 @@ group flow = paragraph | heading | checklist | list | table | figure | quote | c
 root note = title flow+;
 block title = text*;
 
-block paragraph = inline* [bold italic code link];
+plain paragraph = inline* [bold italic code link];
 block heading = text* [italic code];
 block code_block = text*;
 block quote = flow+;
 block line_break;
 
-block checklist = task+;
+series checklist = task+;
 block task = paragraph checklist?;
-block list = item+;
+series list = item+;
 block item = paragraph (paragraph | list)*;
 
 firm table = row+;
