@@ -1,7 +1,7 @@
 // Decides how to repair a paste. A plan is only a proposal, and holds none of the text.
 
 import ./document { Node }
-import ./draft { Draft, Side }
+import ./draft { Draft, Level, Side }
 import ./outline { Piece, path_to, pieces_of }
 import ./rules { Rules }
 import ./search { Frame, Move, Search, Solution, Step }
@@ -30,8 +30,24 @@ pub data Plan {
 // they all have one, but the rest of the document couldn't follow them.
 pub data NoFit { path: List<Size> }
 
+// A way to place the whole fragment, once the cursor has passed any empty spans on one side.
+pub data Route { passed_side: Side? = none, solution: Solution }
+
+// What's known of a fragment wherever it goes.
+pub data Planner {
+  rules: read Rules,
+  pieces: List<Piece>,
+  // For each piece, how to make its children fit it, or none if they can't.
+  interiors: List<Solution?>,
+}
+
 // The draft has to be of a valid document.
 pub fn plan_repairs(rules: Rules, draft: Draft, fragment: [Node]) -> Plan fails NoFit {
+  planner = Planner(rules, fragment)
+  planner.plan(planner.best_route(draft))
+}
+
+pub fn Planner.new(rules: Rules, fragment: [Node]) -> Planner {
   pieces = pieces_of(rules, fragment)
 
   // Going backward fits each block's children before the block itself.
@@ -40,27 +56,43 @@ pub fn plan_repairs(rules: Rules, draft: Draft, fragment: [Node]) -> Plan fails 
     interiors[number] = fit_interior(rules, pieces, interiors, number)
   }
 
+  Planner { rules, pieces, interiors }
+}
+
+pub fn Planner.best_route(self, draft: Draft) -> Route fails NoFit {
   // A reader can't see which side of an empty span the cursor is on, so the best one is taken.
-  var best = fit_at(rules, draft, pieces, interiors), passed_side: Side? = none
+  var best = @fit_at(draft), passed_side: Side? = none
   for side in Side.all {
     if not draft.has_empty_span(side) { continue }
     var moved = copy draft
     moved.pass_empty_spans(side)
-    other = fit_at(rules, moved, pieces, interiors)
+    other = @fit_at(moved)
     if other.beats(best) { (best, passed_side) = (other, side) }
   }
 
-  solution = match best {
-    :solved(found) => found
+  match best {
+    :solved(solution) => Route { passed_side, solution }
     :stuck(piece) => fail NoFit {
-      path: if piece < pieces.size { path_to(pieces, piece) } else { [] },
+      path: if piece < @pieces.size { path_to(@pieces, piece) } else { [] },
     }
   }
+}
 
-  var placements = List.filled(pieces.size, Placement {})
-  var moves = record_steps(edit placements, pieces, interiors, 0, solution.steps)
+pub fn Planner.plan(self, route: Route) -> Plan {
+  var placements = List.filled(@pieces.size, Placement {})
+  var moves = record_steps(edit placements, @pieces, @interiors, 0, route.solution.steps)
   last_moves = take_through_last_exit(edit moves)
-  Plan { passed_side, placements, last_moves, trailing_moves: moves }
+  Plan { passed_side: route.passed_side, placements, last_moves, trailing_moves: moves }
+}
+
+// Returns the job of placing the pieces from `first` up to `end`.
+pub fn Planner.search(self, frames: [Frame], first: Size, end: Size) -> Search {
+  Search { rules: @rules, pieces: @pieces, interiors: @interiors, frames, first, end }
+}
+
+pub fn Planner.frame_of(self, level: Level) -> Frame {
+  kind = @rules.block_ids.get(level.kind) else panic("the document is valid")
+  Frame.new(@rules, kind, @rules.kinds_of(level.before), @rules.kinds_of(level.after))
 }
 
 type Fit = solved(Solution) | stuck(piece: Size)
@@ -73,14 +105,9 @@ fn Fit.beats(self, other: Fit) -> Bool {
   }
 }
 
-fn fit_at(rules: Rules, draft: Draft, pieces: [Piece], interiors: [Solution?]) -> Fit {
-  frames = draft.levels.map(level => {
-    kind = rules.block_ids.get(level.kind) else panic("the document is valid")
-    Frame.new(rules, kind, level.before, level.after)
-  })
-
-  job = Search { rules, pieces, interiors, frames, first: 0, end: pieces.size }
-  Fit.solved(job.solve()) catch stuck { :stuck(stuck.piece) }
+fn Planner.fit_at(self, draft: Draft) -> Fit {
+  frames = draft.levels.map(level => @frame_of(level))
+  Fit.solved(@search(frames, 0, @pieces.size).solve()) catch stuck { :stuck(stuck.piece) }
 }
 
 fn fit_interior(rules: Rules, pieces: [Piece], interiors: [Solution?], number: Size) -> Solution? {

@@ -3,7 +3,6 @@
 // well as possible in turn, since that can leave no room for a later one.
 
 import ./automaton { State }
-import ./document { Node }
 import ./filling { Ending, Filling, Lead }
 import ./outline { Piece }
 import ./pattern { KindId }
@@ -22,12 +21,12 @@ pub type Frame {
 }
 
 // The children before the cursor have to obey the rules.
-pub fn Frame.new(rules: Rules, kind: KindId, before: [Node], after: [Node]) -> Frame {
+pub fn Frame.new(rules: Rules, kind: KindId, before: [KindId], after: [KindId]) -> Frame {
   content = rules.automata[kind]
   Frame {
     kind,
-    state: content.run(automaton.start, rules.kinds_of(before)) else panic("the document is valid"),
-    endings: rules.fillers[kind].endings(rules.kinds_of(after)),
+    state: content.run(automaton.start, before) else panic("the document is valid"),
+    endings: rules.fillers[kind].endings(after),
     has_children_before: not before.is_empty(),
     has_children_after: not after.is_empty(),
   }
