@@ -1,6 +1,7 @@
 // Fits pasted fragments into documents, under rules about which blocks may contain which.
 
 import ./src/assembly { assemble }
+import ./src/blending { plan_blend }
 import ./src/document {
   Block, Mark, Node, Position, block_count, differs_only_inside, has_position, is_insertion,
   kinds_around, marks_after, marks_before, marks_of, text_of, written,
@@ -120,6 +121,27 @@ export fn paste(schema: Rules, original: Block, position: Position, fragment: [N
   claim (fails :bad_position) == not has_position(original, position.path, position.offset)
   claim if fails :invalid_document(_) { not schema.allow(original) }
 
+  fit(schema, original, position, fragment, :paste)
+}
+
+// Does what `paste` does, but lets the fragment join the line or the list that the position is in.
+export fn blend(schema: Rules, original: Block, position: Position, fragment: [Node]) -> Pasted
+    fails Refusal {
+  fit(schema, original, position, fragment, :blend)
+}
+
+type Manner = paste | blend
+
+fn fit(
+  schema: Rules,
+  original: Block,
+  position: Position,
+  fragment: [Node],
+  manner: Manner,
+) -> Pasted fails Refusal {
+  spec head = marks_before(original, position.path, position.offset) + marks_of(fragment)
+  spec tail = marks_after(original, position.path, position.offset)
+
   opened = Draft.at(original, position) else fail :bad_position
   spec levels = opened.levels
   (plain, after_fragment) = opened.finish(fragment)
@@ -137,7 +159,13 @@ export fn paste(schema: Rules, original: Block, position: Position, fragment: [N
   }
 
   if schema.find_violation(original) is some(violation) { fail :invalid_document(violation) }
-  chosen = plan_repairs(schema, opened, fragment) catch e { fail :no_fit(e.path) }
+  chosen = match manner {
+    :paste => plan_repairs(schema, opened, fragment)
+    :blend => plan_blend(schema, opened, fragment)
+  } catch e {
+    fail :no_fit(e.path)
+  }
+
   repaired = assemble(schema, opened, position.path, fragment, chosen)
   (fitted, cursor) = repaired.draft.finish([])
 

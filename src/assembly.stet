@@ -100,6 +100,7 @@ fn harms_leaf(rules: Rules, repair: Repair, holder: Str) -> Bool {
   match repair {
     :wrapped(kind, _) | :unwrapped(kind, _) | :split(kind, _) | :added_empty(kind, _) =>
       rules.is_leaf(kind)
+    :joined(kind, _) => rules.is_leaf(kind)
     :moved_before(kind, _) | :moved_after(kind, _) => kind != holder and rules.is_leaf(kind)
     :unstyled(_, _) | :moved_past_empty_spans(_) => false
   }
@@ -134,7 +135,11 @@ fn Assembly.add_node(edit self, rules: Rules, placements: [Placement], node: Nod
   @make_moves(rules, placement.moves)
   match node {
     :text(span) => @add_span(rules, span)
-    :block(block) if placement.is_unwrapped => {
+    :block(block) if placement.fate is :joined => {
+      @repairs.push(:joined(block.kind, @path))
+      @add_nodes(rules, placements, block.children)
+    }
+    :block(block) if placement.fate is :unwrapped => {
       @repairs.push(:unwrapped(block.kind, @path))
       @add_nodes(rules, placements, block.children)
     }

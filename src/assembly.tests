@@ -51,7 +51,8 @@ test "a plan can't move the cursor past a block's edge without a repair" {
 test "a plan can't drop, repeat or make up a leaf" {
   image = compiled(source).block_ids.get("image") else panic("it's declared")
   expect carried_out("r(|)", "image", [Placement {}]) == "r(image |)"
-  expect carried_out("r(|)", "image", [Placement { is_unwrapped: true }]) == "aborted"
+  expect carried_out("r(|)", "image", [Placement { fate: :unwrapped }]) == "aborted"
+  expect carried_out("r(|)", "image", [Placement { fate: :joined }]) == "aborted"
   expect text_after([:step_after], "r(image(|))") == "r(image 'x' |)"
   expect text_after([:split], "r(image(|))") == "aborted"
   expect text_after([:fill(image)], "r(|)") == "aborted"

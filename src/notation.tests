@@ -28,7 +28,8 @@ pub fn read_block(source: Str) -> Block {
 
 // Reads a document that has a cursor in it.
 pub fn read_with_cursor(source: Str) -> (Block, Position) {
-  root = read_block(source.replace("| ", "").replace("|", ""))
+  is_in_text = source.cut('|').0.count("'") % 2 == 1
+  root = read_block(source.replace(if is_in_text { "|" } else { "| " }, "").replace("|", ""))
   cursor = positions_in(root).first_where(position => show(root, position) == source)
     else panic("expected a document as `show` writes it")
   (root, cursor)

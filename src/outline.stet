@@ -68,6 +68,17 @@ fn is_leaf(rules: Rules, kind: KindId?, block: Block) -> Bool {
   if kind is some(id) { rules.kinds[id].content is :empty } else { block.children.is_empty() }
 }
 
+// Returns the numbers of the outermost pieces from `first` up to `end`.
+pub fn siblings(pieces: [Piece], first: Size, end: Size) -> List<Size> {
+  var numbers = List<Size>(), at = first
+  while at < end {
+    numbers.push(at)
+    at = pieces[at].end
+  }
+
+  numbers
+}
+
 // Returns the index of each child on the way from the top of the fragment to a piece.
 pub fn path_to(pieces: [Piece], number: Size) -> List<Size> {
   var path = List<Size>(), at: Size = 0, index: Size = 0

@@ -6,11 +6,14 @@ import ./outline { Piece, path_to, pieces_of }
 import ./rules { Rules }
 import ./search { Frame, Move, Search, Solution, Step }
 
+// A block that's unwrapped or joined is replaced with its children.
+pub type Fate = kept | unwrapped | joined
+
 // What happens to one node of the fragment.
 pub data Placement {
   // How the cursor gets to the node's place.
   moves: List<Move> = [],
-  is_unwrapped: Bool = false,
+  fate: Fate = :kept,
   // For a block that's kept, how the cursor gets from its last child to its end.
   last_moves: List<Move> = [],
 }
@@ -131,7 +134,11 @@ fn record_steps(
       :move(move) => moves.push(move)
       :unwrap => {
         placements[number].moves = take_through_last_exit(edit moves)
-        placements[number].is_unwrapped = true
+        placements[number].fate = :unwrapped
+        number += 1
+      }
+      :join => {
+        placements[number] = Placement { moves: replace(edit moves, []), fate: :joined }
         number += 1
       }
       :keep => {

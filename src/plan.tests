@@ -10,7 +10,7 @@ fn planned(rules: Rules, source: Str, fragment: Str) -> Text {
 }
 
 fn describe(rules: Rules, placement: Placement) -> Text {
-  if placement.is_unwrapped { return "-" }
+  if placement.fate is :unwrapped { return "-" }
   wrappers = placement.moves.filter_map(move => if move is :wrap(id) { id } else { none })
   if wrappers.is_empty() { return "=" }
   wrappers.map(id => rules.kinds[id].name).join("/")

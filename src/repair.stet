@@ -24,12 +24,14 @@ pub type Repair =
   | added_empty(kind: Text, result_path: List<Size>)
   // The paste went past all the empty spans on this side of the cursor, before any other repair.
   | moved_past_empty_spans(side: Side)
+  // In a blend, the line's children went into the cursor's line.
+  | joined(kind: Text, fragment_path: List<Size>)
 
 // Returns the kind of block that a repair is about, or none if it's about a style or spans.
 pub fn Repair.kind(self) -> Str? {
   match self {
     :wrapped(kind, _) | :unwrapped(kind, _) | :split(kind, _) | :added_empty(kind, _) => kind
-    :moved_before(kind, _) | :moved_after(kind, _) => kind
+    :moved_before(kind, _) | :moved_after(kind, _) | :joined(kind, _) => kind
     :unstyled(_, _) | :moved_past_empty_spans(_) => none
   }
 }
@@ -54,11 +56,11 @@ pub spec fn unnamed(styles: [Style], repairs: [Repair]) -> List<Style> {
   styles.filter(style => not names_style(repairs, style))
 }
 
-// How many blocks of a kind the repairs say were added, less those that they say were unwrapped.
+// How many blocks of a kind the repairs say were added, less those that they say are gone.
 pub spec fn net_gain(repairs: [Repair], kind: Text) -> Int {
   repairs.sum(repair => match repair {
     :wrapped(named, _) | :split(named, _) | :added_empty(named, _) => Int(named == kind)
-    :unwrapped(named, _) => -Int(named == kind)
+    :unwrapped(named, _) | :joined(named, _) => -Int(named == kind)
     :unstyled(_, _) | :moved_before(_, _) | :moved_after(_, _) | :moved_past_empty_spans(_) => 0
   })
 }

@@ -149,6 +149,11 @@ pub fn Rules.is_leaf(self, kind: Str) -> Bool {
   @block_ids.get(kind) is some(id) and @kinds[id].content is :empty
 }
 
+// Whether a blend can join blocks of this kind.
+pub fn Rules.is_line(self, kind: KindId) -> Bool {
+  @automata[kind].allows_run([text_kind]) and not @is_inline[kind] and not @kinds[kind].is_sealed
+}
+
 // Returns the kinds of those nodes that the rules declare.
 pub fn Rules.kinds_of(self, nodes: [Node]) -> List<KindId> {
   nodes.filter_map(node => @kind_of(node))

@@ -37,6 +37,8 @@ pub type Step =
   | keep
   // Replaces the next piece with its children.
   | unwrap
+  // Does the same, as part of a blend.
+  | join
   | move(Move)
 
 // The cursor first goes out through the document's blocks, and then back into what's left of them.

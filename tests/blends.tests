@@ -1,0 +1,99 @@
+// Examples of blends. A note is shown by its body, unless the test is about its title.
+
+import ../pastefit { Pasted, blend, paste }
+import ../src/document { Position }
+import ../src/notation { compiled, note_rules, read_block, read_nodes, read_with_cursor, show }
+import ../src/repair { Repair }
+import ../src/rules { Rules }
+
+fn blend_under(schema: Rules, source: Str, fragment: Str) -> Pasted {
+  (original, position) = read_with_cursor(source)
+  blend(schema, original, position, read_nodes(fragment))
+}
+
+fn blended_under(schema: Rules, source: Str, fragment: Str) -> Text {
+  outcome = blend_under(schema, source, fragment)
+  show(outcome.document, outcome.cursor)
+}
+
+fn blended(body: Str, fragment: Str) -> Text {
+  blended_under(note_rules(), "note(title {body})", fragment)
+    .trim_prefix("note(title ")
+    .trim_suffix(")")
+}
+
+fn repairs_for(body: Str, fragment: Str) -> List<Repair> {
+  blend_under(note_rules(), "note(title {body})", fragment).repairs
+}
+
+fn is_just_a_paste(schema: Rules, source: Str, fragment: Str) -> Bool {
+  (original, position) = read_with_cursor(source)
+  blend_under(schema, source, fragment) == paste(schema, original, position, read_nodes(fragment))
+}
+
+test "a line that's the whole fragment joins at the cursor" {
+  body = "paragraph#p('Hello | world')"
+  expect blended(body, "paragraph#q('big'.bold)") == "paragraph#p('Hello ' 'big'.bold | ' world')"
+  expect repairs_for(body, "paragraph#q('big'.bold)") == [:joined("paragraph", [0])]
+  expect blended("paragraph#p(|)", "paragraph#q('a')") == "paragraph#p('a' |)"
+  expect blended("paragraph('x|y')", "paragraph") == "paragraph('x' | 'y')"
+}
+
+test "a line that joins loses the styles that mine doesn't allow" {
+  body = "heading('Hello | world')"
+  expect blended(body, "paragraph#q('big'.bold)") == "heading('Hello ' 'big' | ' world')"
+  expect repairs_for(body, "paragraph#q('big'.bold)")
+    == [:joined("paragraph", [0]), :unstyled("bold", [0, 0])]
+}
+
+test "a line that isn't plain only joins one of its own kind" {
+  expect blended("heading#1('x|y')", "heading#2('H')") == "heading#1('x' 'H' | 'y')"
+  expect blended("paragraph('x|y')", "heading('H')")
+    == "paragraph('x') heading('H') | paragraph('y')"
+  expect is_just_a_paste(note_rules(), "note(title paragraph('x|y'))", "heading('H')")
+}
+
+test "a line only joins if all that it holds can stay in mine" {
+  broken = "paragraph('a' line_break 'b')"
+  expect blended("paragraph('x|y')", broken) == "paragraph('x' 'a' line_break 'b' | 'y')"
+  expect blended("heading('x|y')", broken) == "heading('x') {broken} | heading('y')"
+
+  fragment = each(broken, "paragraph(span('a'))", "paragraph(table(row(cell(paragraph('a')))))")
+  expect is_just_a_paste(note_rules(), "note(title heading('x|y'))", fragment)
+}
+
+const linked = """
+  styles bold;
+  root r = p+;
+  plain p = icon? (text | link)* [bold];
+  plain link = text*;
+  block icon;
+  """
+
+test "a line's children have to be allowed at the cursor, and to stay whole" {
+  schema = compiled(linked)
+  expect blended_under(schema, "r(p(| 'y'))", "p(icon 'a')") == "r(p(icon 'a' | 'y'))"
+  expect blended_under(schema, "r(p('x|'))", "p(link('a'.bold))") == "r(p('x' link('a') |))"
+  expect is_just_a_paste(schema, "r(p('x|y'))", each("p(icon 'a')", "p(link(span('a')))"))
+}
+
+test "an inline block isn't a line, even if it's plain" {
+  expect is_just_a_paste(compiled(linked), "r(p(link('x|y')))", each("p('a')", "link('a')"))
+}
+
+test "with no line, or a fragment that fits, a blend is just a paste" {
+  body = each("figure(image caption('x|y'))", "paragraph |", "list(item(paragraph) |)")
+  expect is_just_a_paste(note_rules(), "note(title {body})", "paragraph('a')")
+  expect is_just_a_paste(note_rules(), "note(title paragraph(|))", each("", "'a' line_break"))
+
+  nested = compiled("root r = p+; plain p = (text | p)*;")
+  expect blended_under(nested, "r(p('x|y'))", "p('a')") == "r(p('x' p('a') | 'y'))"
+}
+
+test "a blend has a paste's refusals" {
+  expect blended("paragraph('x|y')", "paragraph('a') video") fails :no_fit([1])
+  expect blended("checklist paragraph(|)", "paragraph('a')") fails :invalid_document(_)
+
+  nowhere = Position { path: [2], offset: 0 }
+  expect blend(note_rules(), read_block("note(title paragraph)"), nowhere, []) fails :bad_position
+}
