@@ -7,7 +7,7 @@ import ./outline { siblings }
 import ./pattern { KindId }
 import ./plan { NoFit, Plan, Planner, Route }
 import ./rules { Rules }
-import ./search { Solution, Step }
+import ./search { Frame, Solution, Step }
 
 // The draft has to be of a valid document.
 pub fn plan_blend(rules: Rules, draft: Draft, fragment: [Node]) -> Plan fails NoFit {
@@ -22,14 +22,61 @@ fn blended_route(planner: Planner, draft: Draft) -> Route? {
   line = try rules.block_ids.get(level.kind)
   if not rules.is_line(line) { return none }
 
-  blend = Blend { planner, line }
-  [only] = siblings(planner.pieces, 0, planner.pieces.size) else return none
-  joined = try blend.join(only, rules.kinds_of(level.before), rules.kinds_of(level.after))
-  Route { solution: Solution { steps: joined.steps } }
+  before = rules.kinds_of(level.before)
+  after = rules.kinds_of(level.after)
+  blend = Blend { planner, draft, line, before, after }
+  nodes = siblings(planner.pieces, 0, planner.pieces.size)
+  if nodes is [only] {
+    return Route { solution: Solution { steps: (try blend.join(only, before, after)).steps } }
+  }
+
+  ends = blend.ends_of(nodes)
+  if ends.head is none and ends.tail is none { return none }
+  Route { solution: try blend.place_between(ends, blend.frames_with(ends)) }
 }
 
-// `line` is the kind of the cursor's line.
-type Blend { planner: read Planner, line: KindId }
+// The kind of the cursor's line, and those of its children on either side.
+type Blend {
+  planner: read Planner,
+  draft: read Draft,
+  line: KindId,
+  before: List<KindId>,
+  after: List<KindId>,
+}
+
+// The joins at the two ends of a fragment. The pieces from `first` up to `end` are between them.
+type Ends { head: Join? = none, tail: Join? = none, first: Size, end: Size }
+
+fn Blend.ends_of(self, nodes: [Size]) -> Ends {
+  var ends = Ends { first: 0, end: @planner.pieces.size }
+  [first, .., last] = nodes else return ends
+  if not @before.is_empty() or @after.is_empty() { ends.head = @join(first, @before, []) }
+  if not @after.is_empty() { ends.tail = @join(last, [], @after) }
+  if ends.head is not none { ends.first = @planner.pieces[first].end }
+  if ends.tail is not none { ends.end = last }
+  ends
+}
+
+// Returns the blocks around the cursor, as they are once the ends have joined.
+fn Blend.frames_with(self, ends: Ends) -> List<Frame> {
+  before = @before + (ends.head?.kinds else [])
+  after = (ends.tail?.kinds else []) + @after
+  var line = Frame.new(@planner.rules, @line, before, after)
+  line.must_leave = true
+  line.is_shut_before = ends.head is not none
+  line.is_shut_after = ends.tail is not none
+
+  // Even a blank line that has joined comes before the rest of the fragment.
+  if ends.head is not none { line.has_children_before = true }
+  @draft.levels[..@draft.levels.size - 1].map(level => @planner.frame_of(level)) + [line]
+}
+
+// Returns the steps for the whole fragment, or none if the rules leave no way.
+fn Blend.place_between(self, ends: Ends, frames: [Frame]) -> Solution? {
+  middle = @planner.search(frames, ends.first, ends.end).solve() catch _ { return none }
+  steps = (ends.head?.steps else []) + middle.steps + (ends.tail?.steps else [])
+  Solution { steps, harm: middle.harm }
+}
 
 // How a pasted line gives up its children, and their kinds.
 type Join { steps: List<Step>, kinds: List<KindId> }

@@ -16,8 +16,13 @@ pub type Frame {
   state: State,
   // For each state, how the children after the cursor can complete the block from there.
   endings: List<Ending?>,
-  has_children_before: Bool,
-  has_children_after: Bool,
+  pub has_children_before: Bool,
+  pub has_children_after: Bool,
+  // A blend can make the cursor leave the block, and keep pieces out of it until then, or once the
+  // cursor is back.
+  pub must_leave: Bool = false,
+  pub is_shut_before: Bool = false,
+  pub is_shut_after: Bool = false,
 }
 
 // The children before the cursor have to obey the rules.
@@ -199,12 +204,13 @@ fn Search.last_ending(self, here: Situation) -> read Ending? {
     return none
   }
 
+  if @has_to_leave(here) { return none }
   @frames[here.level].endings[here.state]
 }
 
 fn Search.edges_from(self, here: Situation) -> List<Edge> {
   var edges = List<Edge>()
-  if here.piece < @end {
+  if here.piece < @end and not @is_shut(here) {
     if @pieces[here.piece].kind is some(kind) {
       @keep(edit edges, here, kind, [])
       @wrap(edit edges, here, kind)
@@ -393,7 +399,7 @@ fn Search.split(self, here: Situation) -> Edge? {
 }
 
 fn Search.enter(self, edit edges: List<Edge>, here: Situation) {
-  if here.return_level <= here.level { return }
+  if here.return_level <= here.level or @has_to_leave(here) { return }
   kind = @frames[here.level + 1].kind
   next = Situation {
     ..here,
@@ -445,6 +451,15 @@ fn Search.leave(self, here: Situation, move: Move, harm: Harm) -> Edge? {
 
 fn Search.can_leave(self, here: Situation) -> Bool {
   here.level > 0 and not here.has_entered and not @rules.kinds[@frames[here.level].kind].is_sealed
+}
+
+fn Search.has_to_leave(self, here: Situation) -> Bool {
+  @frames[here.level].must_leave and not here.has_entered
+}
+
+fn Search.is_shut(self, here: Situation) -> Bool {
+  frame = @frames[here.level]
+  if here.has_entered { frame.is_shut_after } else { frame.is_shut_before }
 }
 
 fn Search.is_at_end(self, here: Situation) -> Bool {

@@ -97,3 +97,53 @@ test "a blend has a paste's refusals" {
   nowhere = Position { path: [2], offset: 0 }
   expect blend(note_rules(), read_block("note(title paragraph)"), nowhere, []) fails :bad_position
 }
+
+test "the first and last lines join the halves of mine" {
+  fragment = "paragraph('a') heading('H') paragraph('b')"
+  expect blended("paragraph#p('x|y')", fragment)
+    == "paragraph#p('x' 'a') heading('H') paragraph#p('b' | 'y')"
+  expect repairs_for("paragraph#p('x|y')", fragment)
+    == [:joined("paragraph", [0]), :split("paragraph", [1]), :joined("paragraph", [2])]
+  expect blended("table(row(cell(paragraph#p('x|y'))))", fragment)
+    == "table(row(cell(paragraph#p('x' 'a') paragraph('H') paragraph#p('b' | 'y'))))"
+}
+
+const two_lines = "paragraph('a') paragraph('b')"
+
+test "a line only joins a side that has something, or a blank line" {
+  expect blended("paragraph#p(| 'y')", "paragraph#q('a') paragraph#r('b')")
+    == "paragraph#q('a') paragraph#p('b' | 'y')"
+  expect blended("heading#h(|)", two_lines) == "heading#h('a') paragraph('b') |"
+  expect blended_under(note_rules(), "note(title('T|') paragraph('z'))", two_lines)
+    == "note(title('T' 'a') paragraph('b') | paragraph('z'))"
+}
+
+test "a blank line can join, and stays in its place" {
+  expect blended("heading#h(|)", "paragraph paragraph('b')") == "heading#h paragraph('b') |"
+  expect blended("paragraph#p('x|y')", "paragraph paragraph")
+    == "paragraph#p('x') paragraph#p(| 'y')"
+}
+
+test "no other node runs into a line that has joined" {
+  expect blended("paragraph#p('x|y')", "paragraph('a') 'b'")
+    == "paragraph#p('x' 'a') paragraph#p('b' | 'y')"
+  expect blended("paragraph#p('x|y')", "'a' paragraph('b')")
+    == "paragraph#p('x' 'a') paragraph#p('b' | 'y')"
+  expect blended("paragraph#p('x|y')", "paragraph('a') 'm' paragraph('b')")
+    == "paragraph#p('x' 'a') paragraph('m') paragraph#p('b' | 'y')"
+  expect blended("paragraph#p('x|y')", "paragraph('a') figure paragraph('b')")
+    == "paragraph#p('x' 'a') paragraph#p('b' | 'y')"
+}
+
+test "one end can join although the other can't" {
+  expect blended_under(compiled(linked), "r(p#1('x|y'))", "p#2(icon 'a') p#3('b')")
+    == "r(p#1('x') p#2(icon 'a') p#1('b' | 'y'))"
+  expect blended("paragraph#p('x|y')", "paragraph('a') heading('H')")
+    == "paragraph#p('x' 'a') heading('H') | paragraph#p('y')"
+}
+
+test "where my line can't be parted, a blend is just a paste" {
+  expect blended_under(note_rules(), "note(title('T|x') paragraph('z'))", two_lines)
+    == "note(title('T' 'a' 'b' | 'x') paragraph('z'))"
+  expect is_just_a_paste(note_rules(), "note(title({each("'T|x'", "'|x'")}) paragraph)", two_lines)
+}
