@@ -1,4 +1,4 @@
-// Decides how a fragment blends into the line that the cursor is in.
+// Decides how a fragment blends into the line or the series that the cursor is in.
 
 import ./automaton
 import ./document { Node }
@@ -7,7 +7,7 @@ import ./outline { siblings }
 import ./pattern { KindId }
 import ./plan { NoFit, Plan, Planner, Route }
 import ./rules { Rules }
-import ./search { Frame, Solution, Step }
+import ./search { Frame, Role, Solution, Step }
 
 // The draft has to be of a valid document.
 pub fn plan_blend(rules: Rules, draft: Draft, fragment: [Node]) -> Plan fails NoFit {
@@ -26,11 +26,15 @@ fn blended_route(planner: Planner, draft: Draft) -> Route? {
   after = rules.kinds_of(level.after)
   blend = Blend { planner, draft, line, before, after }
   nodes = siblings(planner.pieces, 0, planner.pieces.size)
-  if nodes is [only] {
-    return Route { solution: Solution { steps: (try blend.join(only, before, after)).steps } }
+  if nodes is [only] and blend.join(only, before, after) is some(joined) {
+    return Route { solution: Solution { steps: joined.steps } }
   }
 
   ends = blend.ends_of(nodes)
+  if blend.roles_of(nodes) is some(roles) {
+    return Route { solution: try blend.place_entries(ends, roles) }
+  }
+
   if ends.head is none and ends.tail is none { return none }
   Route { solution: try blend.place_between(ends, blend.frames_with(ends)) }
 }
@@ -71,9 +75,63 @@ fn Blend.frames_with(self, ends: Ends) -> List<Frame> {
   @draft.levels[..@draft.levels.size - 1].map(level => @planner.frame_of(level)) + [line]
 }
 
+// Returns none unless the cursor's line is in an entry, and all the nodes can go beside that.
+fn Blend.roles_of(self, nodes: [Size]) -> List<Role>? {
+  Planner { rules, pieces, .. } = @planner
+  [.., outer, inner, _] = @draft.levels else return none
+  series = try rules.block_ids.get(outer.kind)
+  if not rules.kinds[series].is_series { return none }
+
+  var roles: List<Role> = List.filled(pieces.size, :free)
+  for number in nodes {
+    kind = try pieces[number].kind
+    if kind == series {
+      roles[number] = :series
+      for child in siblings(pieces, number + 1, pieces[number].end) {
+        if pieces[child].kind is some(id) and rules.automata[series].allows_run([id]) {
+          roles[child] = :entry
+        }
+      }
+    } else if is_plain_line(rules, kind) {
+      roles[number] = :line(try rules.block_ids.get(inner.kind))
+    } else {
+      return none
+    }
+  }
+
+  roles
+}
+
+fn Blend.place_entries(self, ends: Ends, roles: [Role]) -> Solution? {
+  solution = try @place_between(ends, @frames_of_series(ends), roles)
+
+  // A table in a pasted item has to arrive whole, and a paste can take it out of the list.
+  if solution.harm.firm_unwraps == 0 { solution } else { none }
+}
+
+// Returns the series, the entry and the line, with one way out of those two and no place in them.
+fn Blend.frames_of_series(self, ends: Ends) -> List<Frame> {
+  var frames = copy @frames_with(ends).last_items(3)
+  for edit frame in frames[1..] {
+    frame.must_leave = true
+    frame.is_shut_before = true
+    frame.is_shut_after = true
+    frame.can_split_at_edge = false
+  }
+
+  // Entries go in front of a blank line, unless it's just at the end of its entry.
+  is_last = frames[1].has_children_before and not frames[1].has_children_after
+  edit line = frames[2]
+  if not line.has_children_before and not line.has_children_after {
+    (line.has_children_before, line.has_children_after) = (is_last, not is_last)
+  }
+
+  frames
+}
+
 // Returns the steps for the whole fragment, or none if the rules leave no way.
-fn Blend.place_between(self, ends: Ends, frames: [Frame]) -> Solution? {
-  middle = @planner.search(frames, ends.first, ends.end).solve() catch _ { return none }
+fn Blend.place_between(self, ends: Ends, frames: [Frame], roles: [Role] = []) -> Solution? {
+  middle = @planner.search(frames, ends.first, ends.end, roles).solve() catch _ { return none }
   steps = (ends.head?.steps else []) + middle.steps + (ends.tail?.steps else [])
   Solution { steps, harm: middle.harm }
 }

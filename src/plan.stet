@@ -4,7 +4,7 @@ import ./document { Node }
 import ./draft { Draft, Level, Side }
 import ./outline { Piece, path_to, pieces_of }
 import ./rules { Rules }
-import ./search { Frame, Move, Search, Solution, Step }
+import ./search { Frame, Move, Role, Search, Solution, Step }
 
 // A block that's unwrapped or joined is replaced with its children.
 pub type Fate = kept | unwrapped | joined
@@ -89,8 +89,8 @@ pub fn Planner.plan(self, route: Route) -> Plan {
 }
 
 // Returns the job of placing the pieces from `first` up to `end`.
-pub fn Planner.search(self, frames: [Frame], first: Size, end: Size) -> Search {
-  Search { rules: @rules, pieces: @pieces, interiors: @interiors, frames, first, end }
+pub fn Planner.search(self, frames: [Frame], first: Size, end: Size, roles: [Role] = []) -> Search {
+  Search { rules: @rules, pieces: @pieces, interiors: @interiors, frames, first, end, roles }
 }
 
 pub fn Planner.frame_of(self, level: Level) -> Frame {

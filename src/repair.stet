@@ -24,7 +24,7 @@ pub type Repair =
   | added_empty(kind: Text, result_path: List<Size>)
   // The paste went past all the empty spans on this side of the cursor, before any other repair.
   | moved_past_empty_spans(side: Side)
-  // In a blend, the line's children went into the cursor's line.
+  // In a blend, a line's children went into the cursor's line, or a series gave up its entries.
   | joined(kind: Text, fragment_path: List<Size>)
 
 // Returns the kind of block that a repair is about, or none if it's about a style or spans.

@@ -23,6 +23,7 @@ pub type Frame {
   pub must_leave: Bool = false,
   pub is_shut_before: Bool = false,
   pub is_shut_after: Bool = false,
+  pub can_split_at_edge: Bool = true,
 }
 
 // The children before the cursor have to obey the rules.
@@ -67,6 +68,16 @@ pub data Solution { steps: List<Step> = [], harm: Harm = Harm {} }
 // There's no solution. All the pieces before this one could be placed.
 pub data Stuck { piece: Size }
 
+// What a blend asks for a piece.
+pub type Role =
+  | free
+  // It gives up its children.
+  | series
+  // It's kept, with no wrapper.
+  | entry
+  // It's kept, in a new entry of this kind that starts with it.
+  | line(entry: KindId)
+
 // The job of placing the pieces from `first` up to `end`.
 pub data Search {
   rules: read Rules,
@@ -77,6 +88,8 @@ pub data Search {
   frames: [Frame],
   first: Size,
   end: Size,
+  // For each piece, or else empty if they're all free.
+  roles: [Role] = [],
 }
 
 type OpenBlock { kind: KindId, state: State }
@@ -210,14 +223,7 @@ fn Search.last_ending(self, here: Situation) -> read Ending? {
 
 fn Search.edges_from(self, here: Situation) -> List<Edge> {
   var edges = List<Edge>()
-  if here.piece < @end and not @is_shut(here) {
-    if @pieces[here.piece].kind is some(kind) {
-      @keep(edit edges, here, kind, [])
-      @wrap(edit edges, here, kind)
-    }
-
-    offer(edit edges, @unwrap(here))
-  }
+  if here.piece < @end and not @is_shut(here) { @place(edit edges, here) }
 
   if here.wrappers.is_empty() {
     offer(edit edges, @step_before(here))
@@ -230,6 +236,25 @@ fn Search.edges_from(self, here: Situation) -> List<Edge> {
   }
 
   edges
+}
+
+fn Search.place(self, edit edges: List<Edge>, here: Situation) {
+  role: Role = if @roles.is_empty() { :free } else { @roles[here.piece] }
+  if role is not :free and not here.wrappers.is_empty() { return }
+  kind = @pieces[here.piece].kind else return offer(edit edges, @unwrap(here))
+  match role {
+    :free => {
+      @keep(edit edges, here, kind, [])
+      @wrap(edit edges, here, kind)
+      offer(edit edges, @unwrap(here))
+    }
+    :series =>
+      edges.push(Edge { steps: [:join], next: Situation { ..here, piece: here.piece + 1 } })
+    :entry => @keep(edit edges, here, kind, [])
+    :line(entry) => for chain in @rules.chains[kind] {
+      if chain[0] == entry { @keep(edit edges, here, kind, chain) }
+    }
+  }
 }
 
 fn offer(edit edges: List<Edge>, take edge: Edge?) {
@@ -392,7 +417,9 @@ fn Search.step_after(self, here: Situation) -> Edge? {
 // list item needs a first paragraph. Two empty halves would just be two copies, as of a picture.
 fn Search.split(self, here: Situation) -> Edge? {
   if @is_at_end(here) and (here.is_at_start or here.level < @frames.size - 1) { return none }
-  harm = Harm { new_blocks: 1, exits: 1, edge_splits: Int(here.is_at_start or @is_at_end(here)) }
+  is_at_edge = here.is_at_start or @is_at_end(here)
+  if is_at_edge and not @frames[here.level].can_split_at_edge { return none }
+  harm = Harm { new_blocks: 1, exits: 1, edge_splits: Int(is_at_edge) }
   var edge = try @leave(here, :split, harm)
   edge.next.return_level = max(here.return_level, here.level)
   edge

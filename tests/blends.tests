@@ -147,3 +147,87 @@ test "where my line can't be parted, a blend is just a paste" {
     == "note(title('T' 'a' 'b' | 'x') paragraph('z'))"
   expect is_just_a_paste(note_rules(), "note(title({each("'T|x'", "'|x'")}) paragraph)", two_lines)
 }
+
+fn task(words: Str) -> Text { "task(paragraph('{words}'))" }
+fn item(words: Str) -> Text { "item(paragraph('{words}'))" }
+
+const groceries = "paragraph('milk') paragraph('eggs') paragraph('tea')"
+
+test "lines that don't join become entries, behind mine or between its halves" {
+  milk = "task#done(paragraph('a' 'milk'))"
+  expect blended("checklist(task#done(paragraph('a|')) {task("b")})", groceries)
+    == "checklist({milk} {task("eggs")} task(paragraph('tea') |) {task("b")})"
+  expect blended("checklist(task#done(paragraph('a|z')) {task("b")})", groceries)
+    == "checklist({milk} {task("eggs")} task#done(paragraph('tea' | 'z')) {task("b")})"
+}
+
+test "entries go in front of mine if the cursor is at its start" {
+  expect blended("checklist(task#done(paragraph('|z')))", groceries)
+    == "checklist({task("milk")} {task("eggs")} task#done(paragraph('tea' | 'z')))"
+}
+
+test "my entry is split if my line is, although it could hold both halves" {
+  expect blended("list(item#i(paragraph('x|y')))", two_lines)
+    == "list(item#i(paragraph('x' 'a')) item#i(paragraph('b' | 'y')))"
+  expect blended("list(item#i(paragraph('x|y')))", "paragraph('a')")
+    == "list(item#i(paragraph('x' 'a' | 'y')))"
+}
+
+test "my entry is split between two of its lines" {
+  expect blended("list(item#i(paragraph('x|') paragraph('y')))", two_lines)
+    == "list(item#i(paragraph('x' 'a')) item(paragraph('b') |) item#i(paragraph('y')))"
+  expect blended("list(item#i(paragraph('x') paragraph('|y')))", two_lines)
+    == "list(item#i(paragraph('x')) {item("a")} item#i(paragraph('b' | 'y')))"
+}
+
+test "a series gives up its entries whole" {
+  entries = "item#m(paragraph('m') list#n({item("n")})) {item("o")}"
+  body = "list#l({item("x|y")})"
+  expect blended(body, "list#k({entries})") == "list#l({item("x")} {entries} | {item("y")})"
+  expect repairs_for(body, "list#k({entries})")
+    == [:split("paragraph", [1, 0, 0]), :split("item", [1, 0]), :joined("list", [0])]
+  expect blended(body, "paragraph('a') list({entries}) paragraph('b')")
+    == "list#l(item(paragraph('x' 'a')) {entries} item(paragraph('b' | 'y')))"
+}
+
+test "any other node leaves the list to a paste's repairs" {
+  note = "note(title list({item("x|")} {item("y")}))"
+  expect is_just_a_paste(note_rules(), note, each("checklist({task("a")})", "heading", item("a")))
+  expect blended("list({item("x|")} {item("y")})", "paragraph('a') heading('H')")
+    == "list(item(paragraph('x' 'a'))) heading('H') | list({item("y")})"
+}
+
+test "what's unsound in a pasted series is repaired inside mine" {
+  expect blended("list({item("x|")})", "list('a' item(heading('b')) item#e)")
+    == "list({item("x")} {item("a")} {item("b")} item#e(paragraph) |)"
+}
+
+test "a table or a figure in a pasted line or entry still arrives whole" {
+  whole = each("table(row(cell(paragraph('1'))))", "figure(image)")
+  fragment = each("list(item(paragraph {whole}))", "list({whole})", "paragraph({whole})")
+  expect is_just_a_paste(note_rules(), "note(title list({item("x|")}))", fragment)
+}
+
+const steps = """
+  root r = (p | steps)+;
+  plain p = text*;
+  series steps = (step | locked | labeled)+;
+  block step = tick p tick;
+  sealed locked = p+;
+  block labeled = label;
+  block tick = text*; block label = text*;
+  """
+
+test "new entries and halves get the empty blocks that they need" {
+  expect blended_under(
+    compiled(steps),
+    "r(steps(step(tick#1 p('x|y') tick#2)))",
+    "p('a') p('m') p('b')",
+  )
+    == "r(steps(step(tick#1 p('x' 'a') tick) step(tick p('m') tick) step(tick p('b' | 'y') tick#2)))"
+}
+
+test "if my entry can't be left, or a new one can't hold a line, a blend is just a paste" {
+  entry = each("locked(p('x|y'))", "labeled(label('x|'))")
+  expect is_just_a_paste(compiled(steps), "r(steps({entry}))", "p('a') p('b')")
+}
