@@ -180,7 +180,7 @@ fn Assembly.complete_ahead(edit self, rules: Rules, moves: [Move]) {
       :fill(_) => 2 * (@repairs.size - reported)
       :fill_ahead(_, _) => 0
       :close | :enter => 1
-      :wrap(_) | :step_before | :step_after | :split => panic("the paste is over")
+      :wrap(_) | :step_before | :step_after | :split | :step_into => panic("the paste is over")
     }
   }
 
@@ -215,6 +215,7 @@ fn Assembly.move_cursor(edit self, rules: Rules, move: Move) {
     :step_after => @step_after()
     :split => @split()
     :enter => @enter()
+    :step_into => @step_into(rules)
   }
 }
 
@@ -278,6 +279,11 @@ fn Assembly.enter(edit self) {
 
   @draft.enter()
   @finish_repair()
+}
+
+fn Assembly.step_into(edit self, rules: Rules) {
+  @draft.enter()
+  if not rules.is_series(@draft.innermost().kind) { panic("only a series is stepped into") }
 }
 
 // Returns where the block that the cursor is in was, before the paste.

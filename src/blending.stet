@@ -103,10 +103,27 @@ fn Blend.roles_of(self, nodes: [Size]) -> List<Role>? {
 }
 
 fn Blend.place_entries(self, ends: Ends, roles: [Role]) -> Solution? {
-  solution = try @place_between(ends, @frames_of_series(ends), roles)
+  var solution = Solution {}
+  if @series_ahead() is some(series) {
+    solution = try @place_between(ends, [series], roles)
+    at = ends.head?.steps.size else 0
+    solution.steps =
+      solution.steps[..at] + [:move(:step_after), :move(:step_into)] + solution.steps[at..]
+  } else {
+    solution = try @place_between(ends, @frames_of_series(ends), roles)
+  }
 
   // A table in a pasted item has to arrive whole, and a paste can take it out of the list.
   if solution.harm.firm_unwraps == 0 { solution } else { none }
+}
+
+// Returns the start of a series like the entry's own, if that's what comes next after the cursor.
+fn Blend.series_ahead(self) -> Frame? {
+  [.., series, entry, _] = @draft.levels else return none
+  some(:block(next)) = entry.after.first() else return none
+  if not @after.is_empty() or next.kind != series.kind { return none }
+  rules = @planner.rules
+  Frame.new(rules, try rules.block_ids.get(next.kind), [], rules.kinds_of(next.children))
 }
 
 // Returns the series, the entry and the line, with one way out of those two and no place in them.

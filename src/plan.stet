@@ -156,10 +156,11 @@ fn record_steps(
   moves
 }
 
-// Removes and returns the moves up to the last that leaves one of the document's blocks. The rest
-// would take the cursor away from the paste, unless another node follows them.
+// Removes and returns the moves up to the last that leaves one of the document's blocks, or steps
+// into one. The rest would take the cursor away from the paste, unless another node follows them.
 fn take_through_last_exit(edit moves: List<Move>) -> List<Move> {
-  last = moves.find_last_where(move => move is :step_before | :step_after | :split) else return []
+  last = moves.find_last_where(move => move is :step_before | :step_after | :split | :step_into)
+    else return []
   rest = moves.split_off(last + 1)
   replace(edit moves, rest)
 }

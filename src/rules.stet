@@ -149,6 +149,10 @@ pub fn Rules.is_leaf(self, kind: Str) -> Bool {
   @block_ids.get(kind) is some(id) and @kinds[id].content is :empty
 }
 
+pub fn Rules.is_series(self, kind: Str) -> Bool {
+  @block_ids.get(kind) is some(id) and @kinds[id].is_series
+}
+
 // Whether a blend can join blocks of this kind.
 pub fn Rules.is_line(self, kind: KindId) -> Bool {
   @automata[kind].allows_run([text_kind]) and not @is_inline[kind] and not @kinds[kind].is_sealed

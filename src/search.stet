@@ -62,6 +62,8 @@ pub type Move =
   | split
   // Back into a block that it stepped before, or into the second half of one that it split.
   | enter
+  // Into the start of the series that's next, which only a blend does.
+  | step_into
 
 pub data Solution { steps: List<Step> = [], harm: Harm = Harm {} }
 

@@ -231,3 +231,22 @@ test "if my entry can't be left, or a new one can't hold a line, a blend is just
   entry = each("locked(p('x|y'))", "labeled(label('x|'))")
   expect is_just_a_paste(compiled(steps), "r(steps({entry}))", "p('a') p('b')")
 }
+
+test "my task keeps its subtasks" {
+  body = "checklist(task#t(paragraph('Trip|') checklist#s({task("Hotel")})))"
+  entries = "task#done(paragraph('Visa')) {task("Train")}"
+  expect blended(body, "checklist#c({entries})")
+    == "checklist(task#t(paragraph('Trip') checklist#s({entries} | {task("Hotel")})))"
+  expect repairs_for(body, "checklist#c({entries})")
+    == [:moved_after("paragraph", [1, 0, 0]), :joined("checklist", [0])]
+  expect blended(body, two_lines)
+    == "checklist(task#t(paragraph('Trip' 'a') checklist#s(task(paragraph('b') |) {task("Hotel")})))"
+}
+
+test "entries only go into a series that comes right after the cursor" {
+  nested = "list({item("s")})"
+  expect blended("list(item(paragraph('x|y') {nested}))", two_lines)
+    == "list(item(paragraph('x' 'a')) item(paragraph('b' | 'y') {nested}))"
+  expect blended("list(item(paragraph('x|') paragraph('y') {nested}))", "list({item("a")})")
+    == "list({item("x")} {item("a")} | item(paragraph('y') {nested}))"
+}
