@@ -85,6 +85,7 @@ pub fn assemble(
   fence = opened.levels.find_last_where(level => rules.is_sealed(level.kind)) else 0
   var assembly = Assembly { draft: opened.fenced_at(fence), origin }
   if chosen.passed_side is some(side) { assembly.pass_empty_spans(side) }
+  for _ in 0..chosen.removed { assembly.remove_innermost() }
   assembly.add_nodes(rules, chosen.placements, fragment)
   assembly.make_moves(rules, chosen.last_moves)
   assembly.complete_ahead(rules, chosen.trailing_moves)
@@ -100,7 +101,7 @@ fn harms_leaf(rules: Rules, repair: Repair, holder: Str) -> Bool {
   match repair {
     :wrapped(kind, _) | :unwrapped(kind, _) | :split(kind, _) | :added_empty(kind, _) =>
       rules.is_leaf(kind)
-    :joined(kind, _) => rules.is_leaf(kind)
+    :joined(kind, _) | :removed(kind, _) => rules.is_leaf(kind)
     :moved_before(kind, _) | :moved_after(kind, _) => kind != holder and rules.is_leaf(kind)
     :unstyled(_, _) | :moved_past_empty_spans(_) => false
   }
@@ -111,6 +112,13 @@ fn Assembly.pass_empty_spans(edit self, side: Side) {
 
   @repairs.push(:moved_past_empty_spans(side))
   @draft.pass_empty_spans(side)
+}
+
+fn Assembly.remove_innermost(edit self) {
+  @repairs.push(:removed(@draft.innermost().kind, @document_path()))
+
+  // allow(slow-guard): it only reads empty spans, once.
+  @draft.remove_innermost()
 }
 
 fn Assembly.add_nodes(edit self, rules: Rules, placements: [Placement], nodes: [Node]) {

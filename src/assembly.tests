@@ -12,12 +12,12 @@ const source = """
   """
 
 // Returns the new document, or "aborted".
-fn carried_out(note: Str, fragment: Str, placements: [Placement]) -> Text {
+fn carried_out(note: Str, fragment: Str, placements: [Placement], removed: Size = 0) -> Text {
   sim.allow_panics(1)
   tasks.isolated(() => {
     (root, position) = read_with_cursor(note)
     opened = Draft.at(root, position) else panic("the cursor is in the document")
-    chosen = Plan { placements, last_moves: [], trailing_moves: [] }
+    chosen = Plan { removed, placements, last_moves: [], trailing_moves: [] }
     (document, cursor) = assemble(
       compiled(source),
       opened,
@@ -57,4 +57,11 @@ test "a plan can't drop, repeat or make up a leaf" {
   expect text_after([:split], "r(image(|))") == "aborted"
   expect text_after([:fill(image)], "r(|)") == "aborted"
   expect text_after([:wrap(image), :close], "r(|)") == "aborted"
+}
+
+test "a plan can only remove a blank block that's neither sealed nor a leaf" {
+  expect carried_out("r(open(open('' |)))", "'x'", [Placement {}], removed: 2) == "r('x' |)"
+
+  note = each("r(open('a' |))", "r(open(| open))", "r(shut(|))", "r(image(|))")
+  expect carried_out(note, "'x'", [Placement {}], removed: 1) == "aborted"
 }

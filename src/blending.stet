@@ -1,6 +1,7 @@
 // Decides how a fragment blends into the line or the series that the cursor is in.
 
 import ./automaton
+import ./blank { without_blank_line }
 import ./document { Node }
 import ./draft { Draft }
 import ./outline { siblings }
@@ -12,31 +13,10 @@ import ./search { Frame, Role, Solution, Step }
 // The draft has to be of a valid document.
 pub fn plan_blend(rules: Rules, draft: Draft, fragment: [Node]) -> Plan fails NoFit {
   planner = Planner(rules, fragment)
-  planner.plan(blended_route(planner, draft) else planner.best_route(draft))
-}
-
-// Returns none if the blend is just a paste.
-fn blended_route(planner: Planner, draft: Draft) -> Route? {
-  rules = planner.rules
-  level = draft.innermost()
-  line = try rules.block_ids.get(level.kind)
-  if not rules.is_line(line) { return none }
-
-  before = rules.kinds_of(level.before)
-  after = rules.kinds_of(level.after)
-  blend = Blend { planner, draft, line, before, after }
-  nodes = siblings(planner.pieces, 0, planner.pieces.size)
-  if nodes is [only] and blend.join(only, before, after) is some(joined) {
-    return Route { solution: Solution { steps: joined.steps } }
-  }
-
-  ends = blend.ends_of(nodes)
-  if blend.roles_of(nodes) is some(roles) {
-    return Route { solution: try blend.place_entries(ends, roles) }
-  }
-
-  if ends.head is none and ends.tail is none { return none }
-  Route { solution: try blend.place_between(ends, blend.frames_with(ends)) }
+  planner.plan(match Blend.at(planner, draft) {
+    some(blend) => blend.route() else planner.best_route(draft)
+    none => planner.best_route(draft)
+  })
 }
 
 // The kind of the cursor's line, and those of its children on either side.
@@ -46,6 +26,38 @@ type Blend {
   line: KindId,
   before: List<KindId>,
   after: List<KindId>,
+}
+
+// Returns none if the cursor isn't in a line.
+fn Blend.at(planner: Planner, draft: Draft) -> Blend? {
+  rules = planner.rules
+  level = draft.innermost()
+  line = try rules.block_ids.get(level.kind)
+  if not rules.is_line(line) { return none }
+  Blend {
+    planner,
+    draft,
+    line,
+    before: rules.kinds_of(level.before),
+    after: rules.kinds_of(level.after),
+  }
+}
+
+// Returns none if the rules leave no way to join the lines or to place the entries.
+fn Blend.route(self) -> Route? fails NoFit {
+  nodes = siblings(@planner.pieces, 0, @planner.pieces.size)
+  if nodes is [only] and @join(only, @before, @after) is some(joined) {
+    return Route { solution: Solution { steps: joined.steps } }
+  }
+
+  ends = @ends_of(nodes)
+  if @roles_of(nodes) is some(roles) { return @place_entries(ends, roles) }
+  if ends.head is not none or ends.tail is not none {
+    return Route { solution: try @place_between(ends, @frames_with(ends)) }
+  }
+
+  pasted = @planner.best_route(@draft)
+  without_blank_line(@planner, @draft, pasted.solution, []) else pasted
 }
 
 // The joins at the two ends of a fragment. The pieces from `first` up to `end` are between them.
@@ -102,19 +114,37 @@ fn Blend.roles_of(self, nodes: [Size]) -> List<Role>? {
   roles
 }
 
-fn Blend.place_entries(self, ends: Ends, roles: [Role]) -> Solution? {
-  var solution = Solution {}
-  if @series_ahead() is some(series) {
-    solution = try @place_between(ends, [series], roles)
-    at = ends.head?.steps.size else 0
-    solution.steps =
-      solution.steps[..at] + [:move(:step_after), :move(:step_into)] + solution.steps[at..]
-  } else {
-    solution = try @place_between(ends, @frames_of_series(ends), roles)
+fn Blend.place_entries(self, ends: Ends, roles: [Role]) -> Route? {
+  route = try match @series_ahead() {
+    some(series) => @place_ahead(ends, series, roles)
+    none => @place_beside(ends, roles)
   }
 
   // A table in a pasted item has to arrive whole, and a paste can take it out of the list.
-  if solution.harm.firm_unwraps == 0 { solution } else { none }
+  if route.solution.harm.firm_unwraps == 0 { route } else { none }
+}
+
+fn Blend.place_beside(self, ends: Ends, roles: [Role]) -> Route? {
+  solution = try @place_between(ends, @frames_of_series(ends), roles)
+  if ends.head is not none { return Route { solution } }
+  without_blank_line(@planner, @draft, solution, roles) else Route { solution }
+}
+
+fn Blend.place_ahead(self, ends: Ends, series: Frame, roles: [Role]) -> Route? {
+  var solution = try @place_between(ends, [series], roles)
+  at = ends.head?.steps.size else 0
+  solution.steps.insert(at, :move(:step_into))
+  if ends.head is none and @draft.innermost().is_blank() and @can_entry_spare_line() {
+    return Route { removed: 1, solution }
+  }
+
+  solution.steps.insert(at, :move(:step_after))
+  Route { solution }
+}
+
+fn Blend.can_entry_spare_line(self) -> Bool {
+  entry = @draft.levels[@draft.levels.size - 2]
+  @planner.rules.allow_children(entry.kind, entry.before + entry.after)
 }
 
 // Returns the start of a series like the entry's own, if that's what comes next after the cursor.

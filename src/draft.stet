@@ -16,6 +16,9 @@ pub type Side = before | after
 pub type Draft { pub readonly levels: List<Level>, pub readonly fence: Size = 0 }
   where fence < levels.size
 
+// Whether the block holds nothing that a reader can see, apart from any child with the cursor.
+pub fn Level.is_blank(self) -> Bool { not @before.any(is_visible) and not @after.any(is_visible) }
+
 pub spec fn Level.start(self) -> Mark { :start(@kind, @attributes) }
 pub spec fn Level.end(self) -> Mark { :end(@kind) }
 
@@ -256,6 +259,13 @@ pub fn Draft.split(edit self) {
   Level { kind, attributes, before, after } = @levels.remove(@levels.size - 1)
   @add(:block(Block { kind, attributes, children: before }))
   @add_after(:block(Block { kind, attributes, children: after }))
+}
+
+// Removes the blank block that the cursor is in, and leaves the cursor in its place.
+pub fn Draft.remove_innermost(edit self) {
+  require @levels.size > @fence + 1 and @innermost().is_blank()
+
+  _ = @levels.remove(@levels.size - 1)
 }
 
 // Moves the cursor from just before a block to its start.

@@ -21,6 +21,8 @@ pub data Placement {
 pub data Plan {
   // The cursor first passes the empty spans on this side of it.
   passed_side: Side? = none,
+  // Then this many of the blocks around it are removed, from the innermost outward.
+  removed: Size = 0,
   // One for each node of the fragment, in reading order.
   placements: List<Placement>,
   // How the cursor gets from the last node to its new position.
@@ -33,8 +35,8 @@ pub data Plan {
 // they all have one, but the rest of the document couldn't follow them.
 pub data NoFit { path: List<Size> }
 
-// A way to place the whole fragment, once the cursor has passed any empty spans on one side.
-pub data Route { passed_side: Side? = none, solution: Solution }
+// A way to place the whole fragment, after the same two preparations as a plan has.
+pub data Route { passed_side: Side? = none, removed: Size = 0, solution: Solution }
 
 // What's known of a fragment wherever it goes.
 pub data Planner {
@@ -85,7 +87,13 @@ pub fn Planner.plan(self, route: Route) -> Plan {
   var placements = List.filled(@pieces.size, Placement {})
   var moves = record_steps(edit placements, @pieces, @interiors, 0, route.solution.steps)
   last_moves = take_through_last_exit(edit moves)
-  Plan { passed_side: route.passed_side, placements, last_moves, trailing_moves: moves }
+  Plan {
+    passed_side: route.passed_side,
+    removed: route.removed,
+    placements,
+    last_moves,
+    trailing_moves: moves,
+  }
 }
 
 // Returns the job of placing the pieces from `first` up to `end`.

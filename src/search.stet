@@ -47,6 +47,8 @@ pub type Step =
   | join
   | move(Move)
 
+pub fn Step.is_filling(self) -> Bool { self is :move(:fill(_) | :fill_ahead(_, _)) }
+
 // The cursor first goes out through the document's blocks, and then back into what's left of them.
 pub type Move =
   // Past a new empty block.
@@ -92,6 +94,8 @@ pub data Search {
   end: Size,
   // For each piece, or else empty if they're all free.
   roles: [Role] = [],
+  // If there's a script, these are the steps to take, and only the empty blocks are left to choose.
+  script: [Step]? = none,
 }
 
 type OpenBlock { kind: KindId, state: State }
@@ -116,6 +120,8 @@ type Situation {
   has_entered: Bool = false,
   // Whether empty blocks have completed the frame, after the last piece.
   is_completed: Bool = false,
+  // How many steps of the script have been taken.
+  followed: u32 = 0,
 }
 
 // A step, and the number of the link before it.
@@ -149,6 +155,13 @@ fn Edge.complete(edit self, ending: Ending, skipped: Size) {
   }
 
   @harm = @harm.plus(ending.harm)
+}
+
+// Returns none unless the edge takes the script's next steps, with any empty blocks among them.
+fn Edge.along(self, script: [Step], followed: u32) -> Edge? {
+  taken = @steps.filter(step => not step.is_filling())
+  if script[followed..].first_items(taken.size) != taken { return none }
+  Edge { ..self, next: Situation { ..@next, followed: followed + u32(taken.size) } }
 }
 
 pub fn Search.solve(self) -> Solution fails Stuck {
@@ -219,7 +232,10 @@ fn Search.last_ending(self, here: Situation) -> read Ending? {
     return none
   }
 
-  if @has_to_leave(here) { return none }
+  if @has_to_leave(here) or (@script is some(script) and here.followed < script.size) {
+    return none
+  }
+
   @frames[here.level].endings[here.state]
 }
 
@@ -237,7 +253,11 @@ fn Search.edges_from(self, here: Situation) -> List<Edge> {
     offer(edit edges, @close(here))
   }
 
-  edges
+  if @script is some(script) {
+    edges.filter_map(edge => edge.along(script, here.followed))
+  } else {
+    edges
+  }
 }
 
 fn Search.place(self, edit edges: List<Edge>, here: Situation) {

@@ -250,3 +250,63 @@ test "entries only go into a series that comes right after the cursor" {
   expect blended("list(item(paragraph('x|') paragraph('y') {nested}))", "list({item("a")})")
     == "list({item("x")} {item("a")} | item(paragraph('y') {nested}))"
 }
+
+test "a blank entry is used up" {
+  body = "list#l({item("a")} item(paragraph(|)) {item("b")})"
+  entries = "{item("m")} {item("n")}"
+  expect blended(body, "list#k({entries})") == "list#l({item("a")} {entries} | {item("b")})"
+  expect repairs_for(body, "list#k({entries})")
+    == [:removed("paragraph", [1, 1, 0]), :removed("item", [1, 1]), :joined("list", [0])]
+  expect blended("list#l(item(paragraph(|)))", "list#k({entries})") == "list#l({entries} |)"
+}
+
+const grid = "table(row(cell(paragraph('1'))))"
+
+test "a blank line is removed, with each block that it leaves childless" {
+  body = "paragraph('x') checklist(task(paragraph(|)))"
+  expect blended(body, grid) == "paragraph('x') {grid} |"
+  expect repairs_for(body, grid)
+    == [:removed("paragraph", [2, 0, 0]), :removed("task", [2, 0]), :removed("checklist", [2])]
+  expect blended("paragraph(|)", "heading('H')") == "heading('H') |"
+  expect blended("paragraph(|)", "heading('H') paragraph('a')") == "heading('H') paragraph('a') |"
+  expect blended("quote(paragraph(|))", "heading('H')") == "quote(heading('H') |)"
+  expect blended("checklist({task("a")} task(paragraph(|)) {task("b")})", grid)
+    == "checklist({task("a")}) {grid} | checklist({task("b")})"
+}
+
+test "a blank line among the other lines of an entry is used up" {
+  (x, y, fragment) = ("paragraph('x')", "paragraph('y')", "list({item("a")})")
+  expect blended("list(item#i(paragraph(|) {y}))", fragment) == "list({item("a")} | item#i({y}))"
+  expect blended("list(item#i({x} paragraph(|)))", fragment) == "list(item#i({x}) {item("a")} |)"
+  expect blended("list(item#i({x} paragraph(|) {y}))", fragment)
+    == "list(item#i({x}) {item("a")} | item#i({y}))"
+  expect blended("list(item#i({x} paragraph(|) list({item("s")})))", fragment)
+    == "list(item#i({x} list({item("a")} | {item("s")})))"
+}
+
+test "a blank line stays if something lands in it" {
+  expect blended("paragraph#p(|)", "'a' {grid}") == "paragraph#p('a') {grid} |"
+  expect blended("paragraph#p(|)", "{grid} 'a'") == "{grid} paragraph#p('a' |)"
+  expect blended("table(row(cell(paragraph#p(|))))", "heading('H')")
+    == "table(row(cell(paragraph#p('H' |))))"
+}
+
+test "a blank line stays if the note needs it" {
+  expect is_just_a_paste(note_rules(), "note(title(|) paragraph)", "heading('H')")
+
+  body = "checklist(task(paragraph#p(|) checklist({task("s")})))"
+  expect is_just_a_paste(note_rules(), "note(title {body})", grid)
+  expect blended(body, "checklist({task("a")})")
+    == "checklist(task(paragraph#p checklist({task("a")} | {task("s")})))"
+}
+
+test "an empty block that only the blank line needed goes with it" {
+  gaps = compiled("root r = p | x (gap p)?; block p = text*; block gap = text*; block x;")
+  expect blended_under(gaps, "r(p(|))", "x") == "r(x |)"
+}
+
+test "an empty block that's still needed is reported where it ends up" {
+  body = "list(item(paragraph('x') list(item(paragraph(|))) list({item("s")})))"
+  expect blended(body, grid) == "list({item("x")}) {grid} | list(item(paragraph list({item("s")})))"
+  expect repairs_for(body, grid).last() == :added_empty("paragraph", [3, 0, 0])
+}

@@ -65,6 +65,9 @@ fn Trial.expect_repairs_add_up(self, outcome: Pasted) {
       :wrapped(kind, _) | :added_empty(kind, _) => expected.push((kind, ""))
       :unwrapped(kind, path) | :joined(kind, path) =>
         expected.retain(block => block != (kind, blocks_around(holder, path)[path.size].attributes))
+      :removed(kind, path) => expected.retain(
+        block => block != (kind, blocks_around(@original, path)[path.size].attributes)
+      )
       :split(kind, path) =>
         expected.push((kind, blocks_around(@original, path)[path.size].attributes))
       :unstyled(_, _) | :moved_before(_, _) | :moved_after(_, _) | :moved_past_empty_spans(_) => {}
