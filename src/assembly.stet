@@ -142,6 +142,9 @@ fn Assembly.add_node(edit self, rules: Rules, placements: [Placement], node: Nod
   @placed += 1
   @make_moves(rules, placement.moves)
   match node {
+    :text(span) if placement.fate is :dropped => if not span.text.is_empty() {
+      panic("text is never dropped")
+    }
     :text(span) => @add_span(rules, span)
     :block(block) if placement.fate is :joined => {
       @repairs.push(:joined(block.kind, @path))

@@ -65,3 +65,9 @@ test "a plan can only remove a blank block that's neither sealed nor a leaf" {
   note = each("r(open('a' |))", "r(open(| open))", "r(shut(|))", "r(image(|))")
   expect carried_out(note, "'x'", [Placement {}], removed: 1) == "aborted"
 }
+
+test "a plan can't drop text" {
+  dropped = [Placement { moves: [:step_after], fate: :dropped }]
+  expect carried_out("r(open(|))", "''", dropped) == "r(open |)"
+  expect carried_out("r(open(|))", "'x'", dropped) == "aborted"
+}

@@ -1,6 +1,7 @@
 // Takes a blank line out of a solution that has no use for it.
 
 import ./draft { Draft }
+import ./outline { Piece }
 import ./plan { Planner, Route }
 import ./search { Role, Search, Solution, Step }
 
@@ -12,7 +13,11 @@ pub fn without_blank_line(
   solution: Solution,
   roles: [Role],
 ) -> Route? {
-  var script = solution.steps.filter(step => not step.is_filling()), removed: Size = 0
+  if not draft.innermost().is_blank() { return none }
+  var script = solution.steps.filter(step => not step.is_filling())
+  drop_empty_spans(edit script, planner.pieces)
+
+  var removed: Size = 0
   for level in reverse draft.levels {
     if not level.is_blank() or planner.rules.is_sealed(level.kind) { break }
     if not cut_out_innermost(edit script) { break }
@@ -27,6 +32,19 @@ pub fn without_blank_line(
   shorter = job.solve() catch _ { return none }
   if shorter.harm.new_blocks > solution.harm.new_blocks { return none }
   Route { removed, solution: shorter }
+}
+
+// Drops those that would land in the line, before the cursor's first move or after its last.
+fn drop_empty_spans(edit script: [Step], pieces: [Piece]) {
+  first_move = script.find_where(step => step is :move(_)) else 0
+  last_move = script.find_last_where(step => step is :move(_)) else 0
+  var number: Size = 0
+  for at in 0..script.size {
+    if script[at] is :move(_) { continue }
+    if pieces[number].is_empty_span and not (first_move < at < last_move) { script[at] = :drop }
+
+    number = if script[at] is :keep { pieces[number].end } else { number + 1 }
+  }
 }
 
 // Removes the steps out of the innermost block and back in. Returns false if a piece lands there.

@@ -3,12 +3,13 @@
 import ./automaton
 import ./blank { without_blank_line }
 import ./document { Node }
-import ./draft { Draft }
+import ./draft { Draft, Side, is_visible }
 import ./outline { siblings }
 import ./pattern { KindId }
 import ./plan { NoFit, Plan, Planner, Route }
 import ./rules { Rules }
 import ./search { Frame, Role, Solution, Step }
+import ./syntax { text_kind }
 
 // The draft has to be of a valid document.
 pub fn plan_blend(rules: Rules, draft: Draft, fragment: [Node]) -> Plan fails NoFit {
@@ -19,11 +20,12 @@ pub fn plan_blend(rules: Rules, draft: Draft, fragment: [Node]) -> Plan fails No
   })
 }
 
-// The kind of the cursor's line, and those of its children on either side.
 type Blend {
   planner: read Planner,
   draft: read Draft,
+  // The kind of the cursor's line.
   line: KindId,
+  // The kinds of its children on either side, beyond any empty spans at the cursor.
   before: List<KindId>,
   after: List<KindId>,
 }
@@ -34,72 +36,164 @@ fn Blend.at(planner: Planner, draft: Draft) -> Blend? {
   level = draft.innermost()
   line = try rules.block_ids.get(level.kind)
   if not rules.is_line(line) { return none }
-  Blend {
-    planner,
-    draft,
-    line,
-    before: rules.kinds_of(level.before),
-    after: rules.kinds_of(level.after),
+  start = level.before.find_last_where(is_visible).map(last => last + 1) else 0
+  end = level.after.find_where(is_visible) else level.after.size
+  before = rules.kinds_of(level.before[..start])
+  Blend { planner, draft, line, before, after: rules.kinds_of(level.after[end..]) }
+}
+
+// Returns the kinds of all the line's children on either side, once the cursor has passed the empty
+// spans on this one.
+fn Blend.sides(self, passed: Side?) -> (List<KindId>, List<KindId>) {
+  level = @draft.innermost()
+  behind = List.filled(level.before.size - @before.size, text_kind)
+  ahead = List.filled(level.after.size - @after.size, text_kind)
+  match passed {
+    none => (@before + behind, ahead + @after)
+    some(:before) => (@before, behind + ahead + @after)
+    some(:after) => (@before + behind + ahead, @after)
   }
+}
+
+fn Blend.route_past(self, side: Side?, take solution: Solution) -> Route {
+  has_spans = side is some(passed) and @draft.has_empty_span(passed)
+  Route { passed_side: if has_spans { side } else { none }, solution }
 }
 
 // Returns none if the rules leave no way to join the lines or to place the entries.
 fn Blend.route(self) -> Route? fails NoFit {
-  nodes = siblings(@planner.pieces, 0, @planner.pieces.size)
-  if nodes is [only] and @join(only, @before, @after) is some(joined) {
-    return Route { solution: Solution { steps: joined.steps } }
-  }
+  var roles: List<Role> = List.filled(@planner.pieces.size, :free)
+  nodes = @visible_among(0, @planner.pieces.size, edit roles)
+  if nodes.is_empty() { return none }
+  if nodes is [only] and @join_at_cursor(only) is some(route) { return route }
 
   ends = @ends_of(nodes)
-  if @roles_of(nodes) is some(roles) { return @place_entries(ends, roles) }
+  if @roles_in_series(nodes, roles) is some(in_series) { return @place_entries(ends, in_series) }
   if ends.head is not none or ends.tail is not none {
-    return Route { solution: try @place_between(ends, @frames_with(ends)) }
+    return @route_past(ends.side, try @place_between(ends, @frames_with(ends), roles))
   }
 
   pasted = @planner.best_route(@draft)
   without_blank_line(@planner, @draft, pasted.solution, []) else pasted
 }
 
+// Returns the outermost pieces from `first` up to `end`, apart from empty spans, whose roles it
+// sets.
+fn Blend.visible_among(self, first: Size, end: Size, edit roles: [Role]) -> List<Size> {
+  var visible = List<Size>()
+  for number in siblings(@planner.pieces, first, end) {
+    if @planner.pieces[number].is_empty_span {
+      roles[number] = :nothing
+    } else {
+      visible.push(number)
+    }
+  }
+
+  visible
+}
+
+// How a pasted line gives up its children, and their kinds.
+type Join { steps: List<Step>, kinds: List<KindId> }
+
+// Returns none unless the piece is a line that can join the cursor's, between these children.
+fn Blend.join(self, number: Size, before: [KindId], after: [KindId]) -> Join? {
+  Planner { rules, pieces, interiors } = @planner
+  kind = try pieces[number].kind
+  if kind != @line and not is_plain_line(rules, kind) { return none }
+
+  var joined = Join { steps: [:join], kinds: [] }
+  for child in siblings(pieces, number + 1, pieces[number].end) {
+    if (try interiors[child]).harm.unwraps > 0 { return none }
+    joined.steps.push(:keep)
+    joined.kinds.push(try pieces[child].kind)
+  }
+
+  children = before + joined.kinds + after
+  if rules.automata[@line].accepts(automaton.start, children) { joined } else { none }
+}
+
+fn is_plain_line(rules: Rules, kind: KindId) -> Bool {
+  rules.kinds[kind].is_plain and rules.is_line(kind)
+}
+
+fn Blend.join_at_cursor(self, only: Size) -> Route? {
+  choices: List<Side?> = [none, :before, :after]
+  for side in choices {
+    (before, after) = @sides(side)
+    joined = @join(only, before, after) else continue
+    steps = @drops_before(only) + joined.steps + @drops_after(only)
+    return @route_past(side, Solution { steps })
+  }
+
+  none
+}
+
+// These leave out the empty spans in front of the fragment's first node, and behind its last.
+fn Blend.drops_before(self, first: Size) -> List<Step> { List.filled(first, Step.drop) }
+
+fn Blend.drops_after(self, last: Size) -> List<Step> {
+  List.filled(@planner.pieces.size - @planner.pieces[last].end, Step.drop)
+}
+
 // The joins at the two ends of a fragment. The pieces from `first` up to `end` are between them.
-type Ends { head: Join? = none, tail: Join? = none, first: Size, end: Size }
+type Ends {
+  // The end of the line that the cursor leaves it by, or none if the line is split.
+  side: Side?,
+  head: Join? = none,
+  tail: Join? = none,
+  first: Size = 0,
+  end: Size,
+}
 
 fn Blend.ends_of(self, nodes: [Size]) -> Ends {
-  var ends = Ends { first: 0, end: @planner.pieces.size }
+  side: Side? = if @after.is_empty() { :after } else if @before.is_empty() { :before } else { none }
+  var ends = Ends { side, end: @planner.pieces.size }
   [first, .., last] = nodes else return ends
-  if not @before.is_empty() or @after.is_empty() { ends.head = @join(first, @before, []) }
-  if not @after.is_empty() { ends.tail = @join(last, [], @after) }
-  if ends.head is not none { ends.first = @planner.pieces[first].end }
-  if ends.tail is not none { ends.end = last }
+  (before, after) = @sides(side)
+  if side != :before and @join(first, before, []) is some(head) {
+    ends.head = Join { ..head, steps: @drops_before(first) + head.steps }
+    ends.first = @planner.pieces[first].end
+  }
+
+  if side != :after and @join(last, [], after) is some(tail) {
+    ends.tail = Join { ..tail, steps: tail.steps + @drops_after(last) }
+    ends.end = last
+  }
+
   ends
 }
 
 // Returns the blocks around the cursor, as they are once the ends have joined.
 fn Blend.frames_with(self, ends: Ends) -> List<Frame> {
-  before = @before + (ends.head?.kinds else [])
-  after = (ends.tail?.kinds else []) + @after
-  var line = Frame.new(@planner.rules, @line, before, after)
+  (before, after) = @sides(ends.side)
+  var line = Frame.new(
+    @planner.rules,
+    @line,
+    before + (ends.head?.kinds else []),
+    (ends.tail?.kinds else []) + after,
+  )
   line.must_leave = true
   line.is_shut_before = ends.head is not none
   line.is_shut_after = ends.tail is not none
 
-  // Even a blank line that has joined comes before the rest of the fragment.
-  if ends.head is not none { line.has_children_before = true }
+  // A blank line is only left by the one end too.
+  line.has_children_before = ends.side != :before
+  line.has_children_after = ends.side != :after
   @draft.levels[..@draft.levels.size - 1].map(level => @planner.frame_of(level)) + [line]
 }
 
 // Returns none unless the cursor's line is in an entry, and all the nodes can go beside that.
-fn Blend.roles_of(self, nodes: [Size]) -> List<Role>? {
+fn Blend.roles_in_series(self, nodes: [Size], take roles: List<Role>) -> List<Role>? {
   Planner { rules, pieces, .. } = @planner
   [.., outer, inner, _] = @draft.levels else return none
   series = try rules.block_ids.get(outer.kind)
   if not rules.kinds[series].is_series { return none }
 
-  var roles: List<Role> = List.filled(pieces.size, :free)
   for number in nodes {
     kind = try pieces[number].kind
     if kind == series {
       roles[number] = :series
-      for child in siblings(pieces, number + 1, pieces[number].end) {
+      for child in @visible_among(number + 1, pieces[number].end, edit roles) {
         if pieces[child].kind is some(id) and rules.automata[series].allows_run([id]) {
           roles[child] = :entry
         }
@@ -124,10 +218,18 @@ fn Blend.place_entries(self, ends: Ends, roles: [Role]) -> Route? {
   if route.solution.harm.firm_unwraps == 0 { route } else { none }
 }
 
-fn Blend.place_beside(self, ends: Ends, roles: [Role]) -> Route? {
+fn Blend.place_beside(self, take ends: Ends, roles: [Role]) -> Route? {
+  // Entries go in front of a blank line, unless it's just at the end of its entry.
+  is_spare = ends.head is none and @draft.innermost().is_blank()
+  entry = @draft.levels[@draft.levels.size - 2]
+  if is_spare and (entry.before.is_empty() or not entry.after.is_empty()) { ends.side = :before }
+
   solution = try @place_between(ends, @frames_of_series(ends), roles)
-  if ends.head is not none { return Route { solution } }
-  without_blank_line(@planner, @draft, solution, roles) else Route { solution }
+  if is_spare and without_blank_line(@planner, @draft, solution, roles) is some(route) {
+    return route
+  }
+
+  @route_past(ends.side, solution)
 }
 
 fn Blend.place_ahead(self, ends: Ends, series: Frame, roles: [Role]) -> Route? {
@@ -139,7 +241,7 @@ fn Blend.place_ahead(self, ends: Ends, series: Frame, roles: [Role]) -> Route? {
   }
 
   solution.steps.insert(at, :move(:step_after))
-  Route { solution }
+  @route_past(:after, solution)
 }
 
 fn Blend.can_entry_spare_line(self) -> Bool {
@@ -166,43 +268,12 @@ fn Blend.frames_of_series(self, ends: Ends) -> List<Frame> {
     frame.can_split_at_edge = false
   }
 
-  // Entries go in front of a blank line, unless it's just at the end of its entry.
-  is_last = frames[1].has_children_before and not frames[1].has_children_after
-  edit line = frames[2]
-  if not line.has_children_before and not line.has_children_after {
-    (line.has_children_before, line.has_children_after) = (is_last, not is_last)
-  }
-
   frames
 }
 
 // Returns the steps for the whole fragment, or none if the rules leave no way.
-fn Blend.place_between(self, ends: Ends, frames: [Frame], roles: [Role] = []) -> Solution? {
+fn Blend.place_between(self, ends: Ends, frames: [Frame], roles: [Role]) -> Solution? {
   middle = @planner.search(frames, ends.first, ends.end, roles).solve() catch _ { return none }
   steps = (ends.head?.steps else []) + middle.steps + (ends.tail?.steps else [])
   Solution { steps, harm: middle.harm }
-}
-
-// How a pasted line gives up its children, and their kinds.
-type Join { steps: List<Step>, kinds: List<KindId> }
-
-// Returns none unless the piece is a line that can join the cursor's, between these children.
-fn Blend.join(self, number: Size, before: [KindId], after: [KindId]) -> Join? {
-  Planner { rules, pieces, interiors } = @planner
-  kind = try pieces[number].kind
-  if kind != @line and not is_plain_line(rules, kind) { return none }
-
-  var joined = Join { steps: [:join], kinds: [] }
-  for child in siblings(pieces, number + 1, pieces[number].end) {
-    if (try interiors[child]).harm.unwraps > 0 { return none }
-    joined.steps.push(:keep)
-    joined.kinds.push(try pieces[child].kind)
-  }
-
-  children = before + joined.kinds + after
-  if rules.automata[@line].accepts(automaton.start, children) { joined } else { none }
-}
-
-fn is_plain_line(rules: Rules, kind: KindId) -> Bool {
-  rules.kinds[kind].is_plain and rules.is_line(kind)
 }

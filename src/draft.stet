@@ -305,7 +305,7 @@ pub fn Draft.pass_empty_spans(edit self, side: Side) {
   }
 }
 
-fn is_visible(node: Node) -> Bool { not (node is :text(span) and span.text.is_empty()) }
+pub fn is_visible(node: Node) -> Bool { not (node is :text(span) and span.text.is_empty()) }
 
 // Moves the cursor back past this many starts and ends of blocks, with no text in between.
 pub fn Draft.rewind(edit self, distance: Size) {

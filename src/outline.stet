@@ -1,6 +1,7 @@
 // The shape of a fragment, flattened so that a search can refer to its nodes by number.
 
 import ./document { Block, Node }
+import ./draft { is_visible }
 import ./pattern { KindId }
 import ./rules { Rules }
 
@@ -11,6 +12,7 @@ pub data Piece {
   // The number of the first piece that's after this one and not inside it.
   end: Size,
   can_unwrap: Bool = false,
+  is_empty_span: Bool = false,
   // Whether one of the fragment's lines starts just before this node, and whether one ends just
   // after it.
   starts_line: Bool = false,
@@ -42,7 +44,7 @@ fn add_pieces(
     ends_line = is_own_line or (parent_ends_line and index == nodes.size - 1)
     is_after_block = not is_inline
 
-    pieces.push(Piece { kind, end: number + 1 })
+    pieces.push(Piece { kind, end: number + 1, is_empty_span: not is_visible(node) })
     if node is :block(block) {
       last_ends_line = add_pieces(edit pieces, rules, block.children, ends_line)
       pieces[number].end = pieces.size

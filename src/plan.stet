@@ -6,8 +6,8 @@ import ./outline { Piece, path_to, pieces_of }
 import ./rules { Rules }
 import ./search { Frame, Move, Role, Search, Solution, Step }
 
-// A block that's unwrapped or joined is replaced with its children.
-pub type Fate = kept | unwrapped | joined
+// A block that's unwrapped or joined is replaced with its children. Only an empty span is dropped.
+pub type Fate = kept | unwrapped | joined | dropped
 
 // What happens to one node of the fragment.
 pub data Placement {
@@ -147,6 +147,10 @@ fn record_steps(
       }
       :join => {
         placements[number] = Placement { moves: replace(edit moves, []), fate: :joined }
+        number += 1
+      }
+      :drop => {
+        placements[number].fate = :dropped
         number += 1
       }
       :keep => {

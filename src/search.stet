@@ -45,6 +45,8 @@ pub type Step =
   | unwrap
   // Does the same, as part of a blend.
   | join
+  // Leaves out the next piece, which is an empty span.
+  | drop
   | move(Move)
 
 pub fn Step.is_filling(self) -> Bool { self is :move(:fill(_) | :fill_ahead(_, _)) }
@@ -75,6 +77,8 @@ pub data Stuck { piece: Size }
 // What a blend asks for a piece.
 pub type Role =
   | free
+  // It's an empty span, and is left out.
+  | nothing
   // It gives up its children.
   | series
   // It's kept, with no wrapper.
@@ -130,6 +134,11 @@ type Link { previous: Size?, step: Step }
 // A situation that these steps would reach, after those up to the link `previous`.
 type Candidate { situation: Situation, harm: Harm, previous: Size?, steps: List<Step> }
 type Edge { steps: List<Step> = [], harm: Harm = Harm {}, next: Situation }
+
+// Goes on to the next piece in reading order, and places nothing.
+fn Edge.past(here: Situation, step: Step) -> Edge {
+  Edge { steps: [step], next: Situation { ..here, piece: here.piece + 1 } }
+}
 
 fn Edge.fill(edit self, empties: Filling) {
   for kind in empties.kinds { @steps.push(:move(:fill(kind))) }
@@ -262,16 +271,19 @@ fn Search.edges_from(self, here: Situation) -> List<Edge> {
 
 fn Search.place(self, edit edges: List<Edge>, here: Situation) {
   role: Role = if @roles.is_empty() { :free } else { @roles[here.piece] }
-  if role is not :free and not here.wrappers.is_empty() { return }
+  if role is :series | :entry | :line(_) and not here.wrappers.is_empty() { return }
   kind = @pieces[here.piece].kind else return offer(edit edges, @unwrap(here))
   match role {
     :free => {
       @keep(edit edges, here, kind, [])
       @wrap(edit edges, here, kind)
       offer(edit edges, @unwrap(here))
+      if @script is not none and @pieces[here.piece].is_empty_span {
+        edges.push(Edge.past(here, :drop))
+      }
     }
-    :series =>
-      edges.push(Edge { steps: [:join], next: Situation { ..here, piece: here.piece + 1 } })
+    :nothing => edges.push(Edge.past(here, :drop))
+    :series => edges.push(Edge.past(here, :join))
     :entry => @keep(edit edges, here, kind, [])
     :line(entry) => for chain in @rules.chains[kind] {
       if chain[0] == entry { @keep(edit edges, here, kind, chain) }

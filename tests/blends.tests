@@ -310,3 +310,22 @@ test "an empty block that's still needed is reported where it ends up" {
   expect blended(body, grid) == "list({item("x")}) {grid} | list(item(paragraph list({item("s")})))"
   expect repairs_for(body, grid).last() == :added_empty("paragraph", [3, 0, 0])
 }
+
+test "empty spans at the cursor count as nothing" {
+  expect blended("paragraph('|')", "paragraph('a')") == "paragraph('a' | '')"
+  expect blended("paragraph#p('x|' '')", two_lines) == "paragraph#p('x' '' 'a') paragraph('b') |"
+  expect repairs_for("paragraph#p('x|' '')", two_lines).first() == :moved_past_empty_spans(:after)
+  expect blended("paragraph#p('' '|y')", two_lines) == "paragraph('a') paragraph#p('b' | '' 'y')"
+  expect blended("list(item(paragraph('' | '')))", "list({item("a")})") == "list({item("a")} |)"
+  expect blended("paragraph('' | '')", "heading('H')") == "heading('H') |"
+  expect blended_under(compiled(linked), "r(p('' | 'y'))", "p(icon)") == "r(p(icon | '' 'y'))"
+}
+
+test "empty spans among the pasted nodes count as nothing" {
+  expect blended("paragraph('x|y')", "'' paragraph('a') ''") == "paragraph('x' 'a' | 'y')"
+  expect blended("list({item("x|")})", "'' paragraph('a') '' list('' {item("b")} '') ''")
+    == "list(item(paragraph('x' 'a')) {item("b")} |)"
+  expect blended("paragraph(|)", each("'' heading('H')", "heading('H') span('')"))
+    == "heading('H') |"
+  expect is_just_a_paste(note_rules(), "note(title heading(|) paragraph)", "''.bold")
+}
