@@ -85,6 +85,7 @@ pub fn assemble(
   fence = opened.levels.find_last_where(level => rules.is_sealed(level.kind)) else 0
   var assembly = Assembly { draft: opened.fenced_at(fence), origin }
   if chosen.passed_side is some(side) { assembly.pass_empty_spans(side) }
+  if chosen.trims_entry { assembly.draft.trim_parent() }
   for _ in 0..chosen.removed { assembly.remove_innermost() }
   assembly.add_nodes(rules, chosen.placements, fragment)
   assembly.make_moves(rules, chosen.last_moves)

@@ -3,7 +3,7 @@
 import ./automaton
 import ./blank { without_blank_line }
 import ./document { Node }
-import ./draft { Draft, Side, is_visible }
+import ./draft { Draft, Level, Side }
 import ./outline { siblings }
 import ./pattern { KindId }
 import ./plan { NoFit, Plan, Planner, Route }
@@ -36,10 +36,9 @@ fn Blend.at(planner: Planner, draft: Draft) -> Blend? {
   level = draft.innermost()
   line = try rules.block_ids.get(level.kind)
   if not rules.is_line(line) { return none }
-  start = level.before.find_last_where(is_visible).map(last => last + 1) else 0
-  end = level.after.find_where(is_visible) else level.after.size
-  before = rules.kinds_of(level.before[..start])
-  Blend { planner, draft, line, before, after: rules.kinds_of(level.after[end..]) }
+  before = rules.kinds_of(level.before[..level.start_of_empty_spans()])
+  after = rules.kinds_of(level.after[level.end_of_empty_spans()..])
+  Blend { planner, draft, line, before, after }
 }
 
 // Returns the kinds of all the line's children on either side, once the cursor has passed the empty
@@ -209,6 +208,21 @@ fn Blend.roles_in_series(self, nodes: [Size], take roles: List<Role>) -> List<Ro
 }
 
 fn Blend.place_entries(self, ends: Ends, roles: [Role]) -> Route? {
+  // Empty spans beside the line would hide the entry's start, its end or the series that follows.
+  entry = @entry()
+  if entry.start_of_empty_spans() < entry.before.size or entry.end_of_empty_spans() > 0 {
+    var trimmed = copy @draft
+    trimmed.trim_parent()
+    blend = Blend { ..self, draft: trimmed }
+    if blend.is_entry_sound_with([@line]) {
+      return Route { ..try blend.place_in_series(ends, roles), trims_entry: true }
+    }
+  }
+
+  @place_in_series(ends, roles)
+}
+
+fn Blend.place_in_series(self, ends: Ends, roles: [Role]) -> Route? {
   route = try match @series_ahead() {
     some(series) => @place_ahead(ends, series, roles)
     none => @place_beside(ends, roles)
@@ -221,7 +235,7 @@ fn Blend.place_entries(self, ends: Ends, roles: [Role]) -> Route? {
 fn Blend.place_beside(self, take ends: Ends, roles: [Role]) -> Route? {
   // Entries go in front of a blank line, unless it's just at the end of its entry.
   is_spare = ends.head is none and @draft.innermost().is_blank()
-  entry = @draft.levels[@draft.levels.size - 2]
+  entry = @entry()
   if is_spare and (entry.before.is_empty() or not entry.after.is_empty()) { ends.side = :before }
 
   solution = try @place_between(ends, @frames_of_series(ends), roles)
@@ -236,7 +250,7 @@ fn Blend.place_ahead(self, ends: Ends, series: Frame, roles: [Role]) -> Route? {
   var solution = try @place_between(ends, [series], roles)
   at = ends.head?.steps.size else 0
   solution.steps.insert(at, :move(:step_into))
-  if ends.head is none and @draft.innermost().is_blank() and @can_entry_spare_line() {
+  if ends.head is none and @draft.innermost().is_blank() and @is_entry_sound_with([]) {
     return Route { removed: 1, solution }
   }
 
@@ -244,9 +258,14 @@ fn Blend.place_ahead(self, ends: Ends, series: Frame, roles: [Role]) -> Route? {
   @route_past(:after, solution)
 }
 
-fn Blend.can_entry_spare_line(self) -> Bool {
-  entry = @draft.levels[@draft.levels.size - 2]
-  @planner.rules.allow_children(entry.kind, entry.before + entry.after)
+fn Blend.entry(self) -> read Level { @draft.levels[@draft.levels.size - 2] }
+
+// Whether the entry would obey the rules with these children in place of the cursor's line.
+fn Blend.is_entry_sound_with(self, middle: [KindId]) -> Bool {
+  (rules, entry) = (@planner.rules, @entry())
+  kind = rules.block_ids.get(entry.kind) else panic("the document is valid")
+  children = rules.kinds_of(entry.before) + middle + rules.kinds_of(entry.after)
+  rules.automata[kind].accepts(automaton.start, children)
 }
 
 // Returns the start of a series like the entry's own, if that's what comes next after the cursor.

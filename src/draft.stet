@@ -290,20 +290,35 @@ pub fn Draft.pass_empty_spans(edit self, side: Side) {
   edit level = @levels[@levels.size - 1]
   match side {
     :before => {
-      start = level.before.find_last_where(is_visible).map(last => last + 1) else 0
-      spans = level.before.split_off(start)
+      spans = level.before.split_off(level.start_of_empty_spans())
       prove marks_of(spans) == []
       prove marks_of(level.before + spans) == marks_of(level.before)
       level.after = spans + level.after
     }
     :after => {
-      rest = level.after.split_off(level.after.find_where(is_visible) else level.after.size)
+      rest = level.after.split_off(level.end_of_empty_spans())
       spans = replace(edit level.after, rest)
       prove marks_of(spans) == []
       level.before.append(spans)
     }
   }
 }
+
+// Drops the empty spans on either side of the block that the cursor is in.
+pub fn Draft.trim_parent(edit self) {
+  require @levels.size > @fence + 1
+
+  edit parent = @levels[@levels.size - 2]
+  parent.before.truncate(parent.start_of_empty_spans())
+  parent.after.remove_range(0, parent.end_of_empty_spans())
+}
+
+// The bounds of the empty spans at the cursor, in `before` and in `after`.
+pub fn Level.start_of_empty_spans(self) -> Size {
+  @before.find_last_where(is_visible).map(last => last + 1) else 0
+}
+
+pub fn Level.end_of_empty_spans(self) -> Size { @after.find_where(is_visible) else @after.size }
 
 pub fn is_visible(node: Node) -> Bool { not (node is :text(span) and span.text.is_empty()) }
 

@@ -21,7 +21,9 @@ pub data Placement {
 pub data Plan {
   // The cursor first passes the empty spans on this side of it.
   passed_side: Side? = none,
-  // Then this many of the blocks around it are removed, from the innermost outward.
+  // Whether the empty spans beside the cursor's line are dropped.
+  trims_entry: Bool = false,
+  // Then this many of the blocks around the cursor are removed, from the innermost outward.
   removed: Size = 0,
   // One for each node of the fragment, in reading order.
   placements: List<Placement>,
@@ -35,8 +37,13 @@ pub data Plan {
 // they all have one, but the rest of the document couldn't follow them.
 pub data NoFit { path: List<Size> }
 
-// A way to place the whole fragment, after the same two preparations as a plan has.
-pub data Route { passed_side: Side? = none, removed: Size = 0, solution: Solution }
+// A way to place the whole fragment, after the same preparations as a plan has.
+pub data Route {
+  passed_side: Side? = none,
+  trims_entry: Bool = false,
+  removed: Size = 0,
+  solution: Solution,
+}
 
 // What's known of a fragment wherever it goes.
 pub data Planner {
@@ -89,6 +96,7 @@ pub fn Planner.plan(self, route: Route) -> Plan {
   last_moves = take_through_last_exit(edit moves)
   Plan {
     passed_side: route.passed_side,
+    trims_entry: route.trims_entry,
     removed: route.removed,
     placements,
     last_moves,

@@ -158,11 +158,6 @@ pub fn Rules.is_line(self, kind: KindId) -> Bool {
   @automata[kind].allows_run([text_kind]) and not @is_inline[kind] and not @kinds[kind].is_sealed
 }
 
-// Whether these kinds of node, in this order, are all that a block needs.
-pub fn Rules.allow_children(self, kind: Str, nodes: [Node]) -> Bool {
-  @block_ids.get(kind) is some(id) and @automata[id].accepts(automaton.start, @kinds_of(nodes))
-}
-
 // Returns the kinds of those nodes that the rules declare.
 pub fn Rules.kinds_of(self, nodes: [Node]) -> List<KindId> {
   nodes.filter_map(node => @kind_of(node))

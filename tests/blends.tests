@@ -329,3 +329,14 @@ test "empty spans among the pasted nodes count as nothing" {
     == "heading('H') |"
   expect is_just_a_paste(note_rules(), "note(title heading(|) paragraph)", "''.bold")
 }
+
+test "empty spans beside my line count as nothing, where an entry may hold text" {
+  loose =
+    compiled("root r = (p | ul)+; plain p = text*; series ul = li+; block li = (text | p | ul)*;")
+  fragment = "ul(li('a'))"
+  expect blended_under(loose, "r(ul(li('' p('|x'))))", fragment) == "r(ul(li('a') | li(p('x'))))"
+  expect blended_under(loose, "r(ul(li(p('x|') '')))", fragment) == "r(ul(li(p('x')) li('a') |))"
+  expect blended_under(loose, "r(ul(li('' p(|) '')))", fragment) == "r(ul(li('a') |))"
+  expect blended_under(loose, "r(ul(li(p('x|') '' ul(li('s')))))", fragment)
+    == "r(ul(li(p('x') ul(li('a') | li('s')))))"
+}
