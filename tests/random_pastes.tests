@@ -138,14 +138,19 @@ fn Trial.expect_seals_hold(self, outcome: Pasted) {
   }
 }
 
+// These hold for a blend too.
+pub fn expect_no_harm(trial: Trial, outcome: Pasted) {
+  expect trial.schema.find_violation(outcome.document) is none
+  trial.expect_content_is_kept(outcome)
+  trial.expect_repairs_add_up(outcome)
+  trial.expect_empty_blocks_are_needed(outcome)
+  trial.expect_seals_hold(outcome)
+}
+
 // Returns whether the paste was accepted.
 fn Trial.run(self) -> Bool {
   outcome = paste(@schema, @original, @position, @fragment) catch :no_fit(_) { return false }
-  expect @schema.find_violation(outcome.document) is none
-  @expect_content_is_kept(outcome)
-  @expect_repairs_add_up(outcome)
-  @expect_empty_blocks_are_needed(outcome)
-  @expect_seals_hold(outcome)
+  expect_no_harm(self, outcome)
   audit(self, outcome)
   true
 }
@@ -237,7 +242,7 @@ fn draw_contents(edit clipboard: Drawer, except: [Text], is_sound: Bool) -> List
 }
 
 // Draws a table that has such contents in about half of its cells.
-fn draw_trial_of_table(except: [Text], is_sound: Bool = false) -> Trial {
+pub fn draw_trial_of_table(except: [Text], is_sound: Bool = false) -> Trial {
   schema = note_rules()
   var clipboard = Drawer { schema, prefix: pasted_prefix }
   var full = draw_sound(schema, "table", "t")
@@ -250,10 +255,10 @@ fn draw_trial_of_table(except: [Text], is_sound: Bool = false) -> Trial {
   draw_trial_in_text(schema, full)
 }
 
-const table_parts: List<Text> = ["table", "row", "cell"]
+pub const table_parts: List<Text> = ["table", "row", "cell"]
 
 // Returns each table, row and cell, with what a reader sees in it.
-fn grid_of(nodes: [Node]) -> List<(Text, Text)> {
+pub fn grid_of(nodes: [Node]) -> List<(Text, Text)> {
   blocks_in(nodes)
     .filter(block => table_parts.has(block.kind) and not block.attributes.starts_with(own_prefix))
     .map(block => (block.attributes, content_of(block.children)))
@@ -336,7 +341,7 @@ test "under random rules, a block that only lacks empty blocks isn't unwrapped" 
 
 // Draws a note with a list or a checklist that's nested up to ten deep, perhaps in
 // quotes. At each level, there may be other blocks on either side.
-fn draw_nested_note(schema: Rules) -> Block {
+pub fn draw_nested_note(schema: Rules) -> Block {
   (outer, inner) = sim.one_of([("list", "item"), ("checklist", "task")])
   beside: List<Text> = ["", "paragraph('x') "]
   siblings: List<Text> = ["", "{inner}(paragraph('y')) "]

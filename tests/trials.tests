@@ -55,6 +55,22 @@ pub fn draw_rules_of_lines() -> Rules {
     """)
 }
 
+// Draws rules with plain lines, other lines and a series.
+pub fn draw_rules_of_series() -> Rules {
+  kinds: List<Text> = ["p", "h", "s", "box", "leaf"]
+  lines: List<Text> = ["text*", "text*", "text+", "(text | leaf)*", "leaf? text*", "h? text*"]
+  entries: List<Text> = ["p s?", "p (p | s)*", "h? p h", "(text | p | s)*", draw_content(2, kinds)]
+  compiled("""
+    styles bold link; block leaf;
+    root r = (s | {draw_content(2, kinds)})+;
+    plain p = {sim.one_of(lines)} [{draw_allowed()}];
+    {sim.one_of(["block", "plain", "sealed"])} h = {sim.one_of(lines)} [{draw_allowed()}];
+    series s = {sim.one_of(["e+", "e*", "e e?", "(e e)+", "(e | box)+", "h e+"])};
+    {sim.one_of(["block", "block", "block", "sealed"])} e = {sim.one_of(entries)};
+    {sim.one_of(["block", "block", "sealed", "firm"])} box = {draw_content(2, kinds)};
+    """)
+}
+
 fn draw_sequence(most: Int) -> Text {
   var items = List<Text>()
   for _ in 0..=Sim.below(most) {
@@ -111,6 +127,11 @@ pub fn Drawer.valid_node(edit self, id: KindId, depth: Int, styles: [Text] = [])
   kind = @schema.kinds[id]
   children = try @valid_children(kind.content, depth - 1, kind.styles)
   :block(Block { kind: kind.name, attributes: @label(), children })
+}
+
+pub fn Drawer.sound_block(edit self, kind: Str) -> Node {
+  id = @schema.block_ids.get(kind) else panic("the rules have no {kind}")
+  @valid_node(id, 5) else panic("a {kind} needs more depth")
 }
 
 pub fn Drawer.valid_children(
@@ -206,4 +227,44 @@ pub fn draw_trial(schema: Rules) -> Trial? {
     position: sim.one_of(positions_in(original)),
     fragment: clipboard.fragment(3),
   }
+}
+
+// Draws a position in a block that may hold text, which is often blank. The fragment often has just
+// the kinds that a blend is for.
+pub fn draw_trial_in_line(schema: Rules, note: Block? = none) -> Trial? {
+  var trial = try draw_trial(schema)
+  if note is some(given) { trial.original = given }
+  positions = positions_in(trial.original).filter(position => {
+    holder = blocks_around(trial.original, position.path).last() else panic("there's a root")
+    schema.block_ids.get(holder.kind) is some(id) and schema.automata[id].allows_run([text_kind])
+  })
+
+  if positions.is_empty() { return none }
+  trial.position = sim.one_of(positions)
+  path = copy trial.position.path[..blocks_around(trial.original, trial.position.path).size - 1]
+  blanked = with_children(trial.original, path, [])
+  if Sim.below(3) == 0 and schema.find_violation(blanked) is none {
+    (trial.original, trial.position) = (blanked, Position { path, offset: 0 })
+  }
+
+  if Sim.below(2) == 0 { return trial }
+  var clipboard = Drawer { schema, prefix: pasted_prefix }
+  trial.fragment = if Sim.below(2) == 0 { clipboard.fragment(2) } else { [] }
+  plain = try schema.kinds.find_where(kind => kind.is_plain)
+  for _ in 0..=Sim.below(3) {
+    id = Sim.below(schema.kinds.size)
+    node =
+      clipboard.valid_node(if schema.kinds[id].is_series { id } else { plain }, 4) else continue
+    trial.fragment.insert(sim.one_of([0, trial.fragment.size]), node)
+  }
+
+  trial
+}
+
+pub fn with_children(block: Block, path: [Size], children: [Node]) -> Block {
+  [index, ..] = path else return Block { ..block, children }
+  :block(inner) = block.children[index] else panic("the path leads to a block")
+  var changed = block
+  changed.children[index] = :block(with_children(inner, path[1..], children))
+  changed
 }

@@ -1,0 +1,85 @@
+// Blends random fragments into random lines. Whatever has to hold for a paste has to hold here.
+
+import sim
+import ../pastefit { Pasted, blend, paste }
+import ../src/document { Block, Node }
+import ../src/notation { note_rules }
+import ./random_pastes {
+  draw_nested_note, draw_trial_of_table, expect_no_harm, grid_of, table_parts,
+}
+import ./trials {
+  Drawer, Trial, blocks_around, blocks_in, draw_rules_of_series, draw_trial_in_line, pasted_prefix,
+}
+
+// Returns none if the blend is refused.
+fn Trial.checked_blend(self) -> Pasted? {
+  outcome = blend(@schema, @original, @position, @fragment) catch refusal {
+    again = paste(@schema, @original, @position, @fragment) catch e {
+      expect e == refusal
+      return none
+    }
+
+    panic("a paste is accepted, with {again.repairs}")
+  }
+
+  expect_no_harm(self, outcome)
+  outcome
+}
+
+test "a blend keeps everything, reports what it changed, and accepts what a paste does" (
+  _seed: Int,
+) {
+  schema = if Sim.below(3) == 0 { note_rules() } else { draw_rules_of_series() }
+  for _ in 0..10 {
+    if draw_trial_in_line(schema) is some(trial) { _ = trial.checked_blend() }
+  }
+}
+
+fn draw_paragraphs(edit clipboard: Drawer) -> List<Node> {
+  List.filled_by(Sim.below(3), _ => clipboard.sound_block("paragraph"))
+}
+
+test "a table keeps its rows and columns among blended lines, or inside a pasted entry" (
+  _seed: Int,
+) {
+  var trial = draw_trial_of_table(except: table_parts + ["image"])
+  var clipboard = Drawer { schema: trial.schema, prefix: pasted_prefix, count: 1_000 }
+  var middle = copy trial.fragment
+  for kind in sim.one_of<List<Text>>([[], ["paragraph"], ["item", "list"], ["task", "checklist"]]) {
+    middle = [:block(Block { kind, attributes: "{pasted_prefix}{kind}", children: middle })]
+  }
+
+  fragment = draw_paragraphs(edit clipboard) + middle + draw_paragraphs(edit clipboard)
+  trial.fragment = fragment
+  outcome = trial.checked_blend() else panic("a paste would be accepted")
+  expect grid_of(outcome.document.children) == grid_of(trial.fragment)
+}
+
+fn labels_of(nodes: [Node], is_wanted: fn(Block) -> Bool) -> List<Text> {
+  blocks_in(nodes).filter(is_wanted).map(block => copy block.attributes)
+}
+
+fn is_series(block: Block) -> Bool { block.kind is "list" | "checklist" }
+fn is_blank_line(block: Block) -> Bool { block.kind == "paragraph" and block.children.is_empty() }
+
+test "paragraphs and entries never cut my list, nest a new one or add a blank line" (_seed: Int) {
+  schema = note_rules()
+  for _ in 0..5 {
+    var trial = draw_trial_in_line(schema, draw_nested_note(schema)) else panic("it has lines")
+    [.., series, _, _] = blocks_around(trial.original, trial.position.path) else continue
+    if not is_series(series) { continue }
+    var clipboard = Drawer { schema, prefix: pasted_prefix }
+    trial.fragment = List.filled_by(1 + Sim.below(4), _ => {
+      clipboard.sound_block(sim.one_of(["paragraph", series.kind[..]]))
+    })
+
+    outcome = trial.checked_blend() else panic("a paste would be accepted")
+    (own, found) = (trial.original.children, outcome.document.children)
+    nested =
+      trial.fragment.flat_map(node => if node is :block(block) { block.children } else { [] })
+    expect labels_of(found, is_series).sorted() == labels_of(own + nested, is_series).sorted()
+
+    blank = labels_of(own + trial.fragment, is_blank_line)
+    expect labels_of(found, is_blank_line).all(label => blank.has(label))
+  }
+}
