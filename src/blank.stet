@@ -1,6 +1,6 @@
 // Takes a blank line out of a solution that has no use for it.
 
-import ./draft { Draft }
+import ./draft { Draft, Level, Side }
 import ./outline { Piece }
 import ./plan { Planner, Route }
 import ./search { Role, Search, Solution, Step }
@@ -17,21 +17,28 @@ pub fn without_blank_line(
   var script = solution.steps.filter(step => not step.is_filling())
   drop_empty_spans(edit script, planner.pieces)
 
-  var removed: Size = 0
+  var removed: Size = 0, side = Side.after
   for level in reverse draft.levels {
     if not level.is_blank() or planner.rules.is_sealed(level.kind) { break }
-    if not cut_out_innermost(edit script) { break }
+    side = cut_out_innermost(edit script) else break
     removed += 1
   }
 
   if removed == 0 { return none }
+  levels = draft.levels[..draft.levels.size - removed]
+  spare_halves(edit script, levels, side)
 
   // Empty blocks are chosen again, since some may only have been there for the line's sake.
-  frames = draft.levels[..draft.levels.size - removed].map(level => planner.frame_of(level))
+  frames = levels.map(level => planner.frame_of(level))
   job = Search { ..planner.search(frames, 0, planner.pieces.size, roles), script }
   shorter = job.solve() catch _ { return none }
-  if shorter.harm.new_blocks > solution.harm.new_blocks { return none }
+  if added_blocks(shorter) > added_blocks(solution) { return none }
   Route { removed, solution: shorter }
+}
+
+// Counts the wrappers and the empty blocks.
+fn added_blocks(solution: Solution) -> Int {
+  solution.harm.new_blocks - solution.steps.count(step => step is :move(:split))
 }
 
 // Drops those that would land in the line, before the cursor's first move or after its last.
@@ -47,19 +54,44 @@ fn drop_empty_spans(edit script: [Step], pieces: [Piece]) {
   }
 }
 
-// Removes the steps out of the innermost block and back in. Returns false if a piece lands there.
-fn cut_out_innermost(edit script: List<Step>) -> Bool {
-  first = script.find_where(has_effect) else return true
-  if script[first] is :move(:step_before | :split) {
-    last = script.find_last_where(has_effect) else panic("there's at least one")
-    if script[last] is not :move(:enter) { return false }
-    _ = script.remove(last)
-  } else if script[first] is not :move(:step_after) {
-    return false
+// Removes the steps out of the innermost block and back in, and returns the side of the paste that
+// the block was on. Returns none if a piece lands in it.
+fn cut_out_innermost(edit script: List<Step>) -> Side? {
+  first = script.find_where(has_effect) else return :after
+  side: Side = match copy script[first] {
+    :move(:step_after) => :before
+    :move(:step_before | :split) if cut_last_return(edit script) => :after
+    else => return none
   }
 
   _ = script.remove(first)
+  side
+}
+
+// Removes the last step back into a block. Returns false if a piece lands after it.
+fn cut_last_return(edit script: List<Step>) -> Bool {
+  last = script.find_last_where(has_effect) else return false
+  if script[last] is not :move(:enter) { return false }
+  _ = script.remove(last)
   true
+}
+
+// A half that only held the line goes too, so its block is left whole on the other side.
+fn spare_halves(edit script: List<Step>, levels: [Level], side: Side) {
+  var from: Size = 0
+  for level in reverse levels {
+    split = from + (script[from..].find_where(step => step is :move(:split)) else return)
+    if side is :before {
+      if not level.before.is_empty() or script[from..split].any(has_effect) { return }
+      script[split] = :move(:step_before)
+    } else {
+      is_own_split = not script[from..split].any(step => step is :move(:step_before | :step_after))
+      if not (is_own_split and level.after.is_empty() and cut_last_return(edit script)) { return }
+      script[split] = :move(:step_after)
+    }
+
+    from = split + 1
+  }
 }
 
 // Whether a step moves the cursor or adds a node.

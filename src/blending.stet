@@ -79,13 +79,18 @@ fn Blend.route(self) -> Route? fails NoFit {
 // Returns the outermost pieces from `first` up to `end`, apart from empty spans, whose roles it
 // sets.
 fn Blend.visible_among(self, first: Size, end: Size, edit roles: [Role]) -> List<Size> {
+  pieces = @planner.pieces
   var visible = List<Size>()
-  for number in siblings(@planner.pieces, first, end) {
-    if @planner.pieces[number].is_empty_span {
-      roles[number] = :nothing
-    } else {
+  for number in siblings(pieces, first, end) {
+    if not pieces[number].is_empty_span {
       visible.push(number)
+      continue
     }
+
+    // Two unknown blocks are still side by side.
+    is_after_unknown = visible.last() is some(previous) and pieces[previous].kind is none
+    roles[number] =
+      :nothing(is_after_unknown and number + 1 < end and pieces[number + 1].kind is none)
   }
 
   visible

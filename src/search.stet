@@ -77,8 +77,8 @@ pub data Stuck { piece: Size }
 // What a blend asks for a piece.
 pub type Role =
   | free
-  // It's an empty span, and is left out.
-  | nothing
+  // It's an empty span, and is left out. Without it, a line may start that it hid.
+  | nothing(starts_line: Bool)
   // It gives up its children.
   | series
   // It's kept, with no wrapper.
@@ -185,7 +185,13 @@ pub fn Search.solve(self) -> Solution fails Stuck {
 
   var queue = Heap<Candidate>(), visited = Set<Situation>(), links = List<Link>()
   var furthest = @first
-  queue.push(Candidate { situation: start, harm: Harm {}, previous: none, steps: [] }, is_better)
+  var lead_in = Edge { next: start }
+  @drop_nothings(edit lead_in)
+  if @script is not none { lead_in.next.followed = u32(lead_in.steps.size) }
+  queue.push(
+    Candidate { situation: lead_in.next, harm: Harm {}, previous: none, steps: lead_in.steps },
+    is_better,
+  )
   while queue.pop(is_better) is some(best) {
     here = best.situation
     if not visited.add(here) { continue }
@@ -250,7 +256,10 @@ fn Search.last_ending(self, here: Situation) -> read Ending? {
 
 fn Search.edges_from(self, here: Situation) -> List<Edge> {
   var edges = List<Edge>()
-  if here.piece < @end and not @is_shut(here) { @place(edit edges, here) }
+  if here.piece < @end and not @is_shut(here) {
+    @place(edit edges, here)
+    for edit edge in edges { @drop_nothings(edit edge) }
+  }
 
   if here.wrappers.is_empty() {
     offer(edit edges, @step_before(here))
@@ -271,7 +280,7 @@ fn Search.edges_from(self, here: Situation) -> List<Edge> {
 
 fn Search.place(self, edit edges: List<Edge>, here: Situation) {
   role: Role = if @roles.is_empty() { :free } else { @roles[here.piece] }
-  if role is :series | :entry | :line(_) and not here.wrappers.is_empty() { return }
+  if role is not :free and not here.wrappers.is_empty() { return }
   kind = @pieces[here.piece].kind else return offer(edit edges, @unwrap(here))
   match role {
     :free => {
@@ -282,12 +291,21 @@ fn Search.place(self, edit edges: List<Edge>, here: Situation) {
         edges.push(Edge.past(here, :drop))
       }
     }
-    :nothing => edges.push(Edge.past(here, :drop))
+    :nothing(_) => panic("it's dropped with the step before it")
     :series => edges.push(Edge.past(here, :join))
     :entry => @keep(edit edges, here, kind, [])
     :line(entry) => for chain in @rules.chains[kind] {
       if chain[0] == entry { @keep(edit edges, here, kind, chain) }
     }
+  }
+}
+
+// The empty spans that come next get no edges of their own, which could turn a tie.
+fn Search.drop_nothings(self, edit edge: Edge) {
+  while edge.next.piece < @end and @roles.get(edge.next.piece) is some(:nothing(starts_line)) {
+    if starts_line { edge.next.is_at_new_line = true }
+    edge.steps.push(:drop)
+    edge.next.piece += 1
   }
 }
 
@@ -450,7 +468,8 @@ fn Search.step_after(self, here: Situation) -> Edge? {
 // An empty second half is only worth making of the innermost block. Its parent may need one, as a
 // list item needs a first paragraph. Two empty halves would just be two copies, as of a picture.
 fn Search.split(self, here: Situation) -> Edge? {
-  if @is_at_end(here) and (here.is_at_start or here.level < @frames.size - 1) { return none }
+  is_futile = @is_at_end(here) and (here.is_at_start or here.level < @frames.size - 1)
+  if is_futile and @script is none { return none }
   is_at_edge = here.is_at_start or @is_at_end(here)
   if is_at_edge and not @frames[here.level].can_split_at_edge { return none }
   harm = Harm { new_blocks: 1, exits: 1, edge_splits: Int(is_at_edge) }

@@ -327,6 +327,11 @@ test "empty spans among the pasted nodes count as nothing" {
     == "list(item(paragraph('x' 'a')) {item("b")} |)"
   expect blended("paragraph(|)", each("'' heading('H')", "heading('H') span('')"))
     == "heading('H') |"
+  expect blended("checklist(task(paragraph(|)))", "'' paragraph '' checklist '' heading ''")
+    == blended("checklist(task(paragraph(|)))", "paragraph checklist heading")
+  expect blended("list(item(paragraph(|)))", "'' list({item("a")})") == "list({item("a")} |)"
+  expect blended("paragraph('x|')", "paragraph('a') div('b') '' div('c')")
+    == "paragraph('x' 'a') paragraph('b') paragraph('c' |)"
   expect is_just_a_paste(note_rules(), "note(title heading(|) paragraph)", "''.bold")
 }
 
@@ -339,4 +344,24 @@ test "empty spans beside my line count as nothing, where an entry may hold text"
   expect blended_under(loose, "r(ul(li('' p(|) '')))", fragment) == "r(ul(li('a') |))"
   expect blended_under(loose, "r(ul(li(p('x|') '' ul(li('s')))))", fragment)
     == "r(ul(li(p('x') ul(li('a') | li('s')))))"
+}
+
+test "a half that only holds the blank line goes or stays with it" {
+  fragment = "x h('n')"
+  free = compiled("root r = (p | x)+; block p = h? text*; block h = text*; block x;")
+  expect blended_under(free, "r(p#1(h(|) 'y'))", fragment) == "r(x p#1(h('n') | 'y'))"
+
+  needed = compiled("root r = p (x p)?; block p = h text* | text; block h = text*; block x;")
+  expect is_just_a_paste(needed, "r(p#1(h(|) 'y'))", "x")
+}
+
+test "a blank line isn't traded for an empty block" {
+  pairs = compiled("root r = (s | x)+; block s = (e e)+; block e = p*; block p = text*; block x;")
+  expect is_just_a_paste(pairs, "r(s(e#1(p(|) p('y')) e#2))", "e#3 x")
+}
+
+test "a blank line is removed from the end of a half that pasted nodes have begun" {
+  twos = compiled("root r = s+; block s = e e?; block e = p; block p = text*;")
+  expect blended_under(twos, "r(s#1(e#2(p#3) e#4(p(|))))", "e#5(p) e#6(p)")
+    == "r(s#1(e#2(p#3) e#5(p)) s#1(e#6(p) |))"
 }
