@@ -8,7 +8,7 @@ import ./src/document {
 }
 import ./src/draft { Draft, joins_alike, stays_inside }
 import ./src/plan { plan_repairs }
-import ./src/repair { Repair, net_gain, no_leaf_is_gained, reads_the_same, unrepaired }
+import ./src/repair { Repair, net_gain, no_leaf_is_gained, reads_the_same, unrepaired, with_series }
 import ./src/rules { Rules, Violation }
 
 // The outcome of a paste. The cursor is just after what was pasted.
@@ -127,7 +127,73 @@ export fn paste(schema: Rules, original: Block, position: Position, fragment: [N
 // Does what `paste` does, but lets the fragment join the line or the list that the position is in.
 export fn blend(schema: Rules, original: Block, position: Position, fragment: [Node]) -> Pasted
     fails Refusal {
+  // **All that's claimed of a paste holds for a blend.** But series like the one that my entry is
+  // in count as named by a repair, since entries may go into one.
+  spec series = schema.series_among(kinds_around(original, position.path))
+  claim if succeeds {
+    result.is_faithful(schema, original, position, fragment, series)
+  }
+
+  claim if fits_as_it_is(schema, original, position, fragment) { succeeds }
+  claim (fails :bad_position) == not has_position(original, position.path, position.offset)
+  claim if fails :invalid_document(_) { not schema.allow(original) }
+
   fit(schema, original, position, fragment, :blend)
+}
+
+// What `paste` claims of its result, which it proves from this with no series.
+spec fn Pasted.is_faithful(
+  self,
+  schema: Rules,
+  original: Block,
+  position: Position,
+  fragment: [Node],
+  series: Text?,
+) -> Bool {
+  (path, offset) = (position.path, position.offset)
+  head = marks_before(original, path, offset) + marks_of(fragment)
+  tail = marks_after(original, path, offset)
+  named = with_series(@repairs, series)
+  schema.allow(@document)
+    and text_of(written(@document)) == text_of(head) + text_of(tail)
+    and has_position(@document, @cursor.path, @cursor.offset)
+    and text_of(@head()) == text_of(head)
+    and unrepaired(@head(), named) == unrepaired(head, named)
+    and unrepaired(@tail(), named) == unrepaired(tail, named)
+    and every kind: Text {
+      block_count(written(@document), kind)
+          == block_count(head + tail, kind) + net_gain(@repairs, kind)
+        and if schema.bars_children(kind) { net_gain(@repairs, kind) == 0 }
+    }
+    and if kinds_around(original, path).last() is some(holder)
+        and not schema.bars_children(holder) {
+          schema.content_of(@head()) == schema.content_of(head)
+            and schema.content_of(@tail()) == schema.content_of(tail)
+        }
+    and every depth, kind in kinds_around(original, path) {
+      if schema.seals(kind) {
+        differs_only_inside(@document, original, path[..depth])
+          and path[..depth].is_prefix_of(@cursor.path)
+      }
+    }
+    and if @repairs.is_empty() { is_insertion(@document, original, path, offset, fragment) }
+    and every inserted: Block {
+      if is_insertion(inserted, original, path, offset, fragment) and schema.allow(inserted) {
+        @document == inserted and @repairs.is_empty()
+      }
+    }
+}
+
+spec fn fits_as_it_is(
+  schema: Rules,
+  original: Block,
+  position: Position,
+  fragment: [Node],
+) -> Bool {
+  any inserted: Block {
+    is_insertion(inserted, original, position.path, position.offset, fragment)
+      and schema.allow(inserted)
+  }
 }
 
 type Manner = paste | blend
@@ -141,6 +207,19 @@ fn fit(
 ) -> Pasted fails Refusal {
   spec head = marks_before(original, position.path, position.offset) + marks_of(fragment)
   spec tail = marks_after(original, position.path, position.offset)
+  spec own_series = if manner is :blend {
+    schema.series_among(kinds_around(original, position.path))
+  } else {
+    none
+  }
+
+  claim if succeeds {
+    result.is_faithful(schema, original, position, fragment, own_series)
+  }
+
+  claim if fits_as_it_is(schema, original, position, fragment) { succeeds }
+  claim (fails :bad_position) == not has_position(original, position.path, position.offset)
+  claim if fails :invalid_document(_) { not schema.allow(original) }
 
   opened = Draft.at(original, position) else fail :bad_position
   spec levels = opened.levels
@@ -166,20 +245,29 @@ fn fit(
     fail :no_fit(e.path)
   }
 
-  repaired = assemble(schema, opened, position.path, fragment, chosen)
+  series = if manner is :blend {
+    schema.series_among(opened.levels.map(level => level.kind))
+  } else {
+    none
+  }
+
+  repaired = assemble(schema, opened, position.path, fragment, chosen, series)
   (fitted, cursor) = repaired.draft.finish([])
 
   // The search isn't trusted, so a bug in it aborts the call and can't spoil a note.
   if schema.find_violation(fitted) is not none { panic("a repair broke the rules") }
 
+  spec named = with_series(repaired.repairs, series)
   spec holder = levels[levels.size - 1].kind
   proof stays_inside(
     fitted, cursor.path, repaired.draft.levels, original, position.path, levels,
     repaired.draft.fence,
   )
-  proof reads_the_same(repaired.draft.head(), head, repaired.repairs, schema, holder)
-  proof reads_the_same(repaired.draft.tail(), tail, repaired.repairs, schema, holder)
+  proof reads_the_same(repaired.draft.head(), head, named, schema, holder)
+  proof reads_the_same(repaired.draft.tail(), tail, named, schema, holder)
   proof joins_alike(fitted, repaired.draft.levels, levels, fragment)
   proof no_leaf_is_gained(repaired.repairs, schema, holder)
+  prove written(fitted) == repaired.draft.head() + repaired.draft.tail()
+  prove series == own_series
   Pasted { document: fitted, repairs: repaired.repairs, cursor }
 }

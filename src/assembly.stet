@@ -6,7 +6,8 @@ import ./draft { Draft, Side, agree_outside, has_added }
 import ./pattern { KindId }
 import ./plan { Placement, Plan }
 import ./repair {
-  Repair, net_gain, parts_add_up, spare_leaves, unnamed, unrepaired, unrepaired_letters,
+  Repair, names_kind, net_gain, parts_add_up, spare_leaves, unnamed, unrepaired, unrepaired_letters,
+  with_series,
 }
 import ./rules { Rules }
 import ./search { Move }
@@ -21,6 +22,10 @@ pub type Assembly {
   placed: Size = 0,
   // The numbers of the repairs whose blocks the cursor has yet to close or to enter.
   unfinished: List<Size> = [],
+  // The one kind of block that the cursor may step into, which no repair reports.
+  series: Text?,
+  // Nor does one report an empty span that's dropped, so there has to be some other repair.
+  has_dropped: Bool = false,
 }
 
 // Whether a draft is an earlier one with `added` just before the cursor, apart from the kinds and
@@ -36,22 +41,32 @@ pub spec fn Assembly.given_count(self, kind: Text) -> Int {
   block_count(@draft.head(), kind) + block_count(@draft.tail(), kind) - net_gain(@repairs, kind)
 }
 
+// Whether these repairs name all that may have changed.
+spec fn Assembly.is_covered_by(self, all: [Repair]) -> Bool {
+  @repairs.is_prefix_of(all) and if @series is some(kind) { names_kind(all, kind) }
+}
+
 // Whether this is an earlier assembly with `added` at the cursor, and no change that isn't
 // reported.
 spec fn Assembly.follows(self, earlier: Assembly, added: [Mark]) -> Bool {
   @draft.keeps_fence(earlier.draft)
     and earlier.repairs.is_prefix_of(@repairs)
+    and @series == earlier.series
+    and (@has_dropped or not earlier.has_dropped)
     and every all: List<Repair> {
-      if @repairs.is_prefix_of(all) { extends(@draft, earlier.draft, added, all) }
+      if @is_covered_by(all) { extends(@draft, earlier.draft, added, all) }
     }
     and every kind: Text {
       @given_count(kind) == earlier.given_count(kind) + block_count(added, kind)
     }
 }
 
-// Whether there's a repair, or else exactly these nodes were added to an earlier assembly.
+// Whether there's a repair or a dropped span, or else exactly these nodes were added to an earlier
+// assembly.
 spec fn Assembly.reports_or_adds(self, earlier: Assembly, nodes: [Node]) -> Bool {
-  if @repairs.is_empty() { has_added(@draft.levels, earlier.draft.levels, nodes) }
+  if @repairs.is_empty() and not @has_dropped {
+    has_added(@draft.levels, earlier.draft.levels, nodes)
+  }
 }
 
 // Whether there are this many more marks before the cursor, and the earlier ones are the same.
@@ -67,8 +82,9 @@ pub fn assemble(
   origin: [Size],
   fragment: [Node],
   chosen: Plan,
+  series: Text? = none,
 ) -> Assembly {
-  claim extends(result.draft, opened, marks_of(fragment), result.repairs)
+  claim extends(result.draft, opened, marks_of(fragment), with_series(result.repairs, series))
   claim every kind: Text {
     result.given_count(kind)
       == block_count(opened.head() + marks_of(fragment) + opened.tail(), kind)
@@ -76,6 +92,7 @@ pub fn assemble(
 
   claim if result.repairs.is_empty() { has_added(result.draft.levels, opened.levels, fragment) }
   claim spare_leaves(result.repairs, rules, opened.innermost().kind)
+  claim spare_leaves(with_series(result.repairs, series), rules, opened.innermost().kind)
   claim agree_outside(result.draft.levels, opened.levels, result.draft.fence)
   claim every depth, level in opened.levels {
     if rules.seals(level.kind) { depth <= result.draft.fence }
@@ -83,18 +100,33 @@ pub fn assemble(
 
   holder = copy opened.innermost().kind
   fence = opened.levels.find_last_where(level => rules.is_sealed(level.kind)) else 0
-  var assembly = Assembly { draft: opened.fenced_at(fence), origin }
-  if chosen.passed_side is some(side) { assembly.pass_empty_spans(side) }
-  if chosen.trims_entry { assembly.draft.trim_parent() }
-  for _ in 0..chosen.removed { assembly.remove_innermost() }
-  assembly.add_nodes(rules, chosen.placements, fragment)
-  assembly.make_moves(rules, chosen.last_moves)
-  assembly.complete_ahead(rules, chosen.trailing_moves)
+  var assembly = Assembly { draft: opened.fenced_at(fence), origin, series }
+  assembly.carry_out(rules, chosen, fragment)
+
+  // Until the check is done, the series is listed as if a repair named it.
+  if series is some(kind) { assembly.repairs.push(:joined(kind, [])) }
+  spec named = assembly.repairs
   if assembly.repairs.any(repair => harms_leaf(rules, repair, holder)) {
     panic("a repair changed a leaf")
   }
 
+  if series is not none { _ = assembly.repairs.pop() }
+  prove named == with_series(assembly.repairs, series) and assembly.is_covered_by(named)
+  if assembly.has_dropped and assembly.repairs.is_empty() { panic("a change has no repair") }
+
   assembly
+}
+
+fn Assembly.carry_out(edit self, rules: Rules, chosen: Plan, fragment: [Node]) {
+  claim @follows(old self, marks_of(fragment))
+  claim @reports_or_adds(old self, fragment)
+
+  if chosen.passed_side is some(side) { @pass_empty_spans(side) }
+  if chosen.trims_entry { @trim_entry() }
+  @remove_blocks(chosen.removed)
+  @add_nodes(rules, chosen.placements, fragment)
+  @make_moves(rules, chosen.last_moves)
+  @complete_ahead(rules, chosen.trailing_moves)
 }
 
 // A paste may step out of a leaf that the cursor was in, and may do nothing else to one.
@@ -115,7 +147,23 @@ fn Assembly.pass_empty_spans(edit self, side: Side) {
   @draft.pass_empty_spans(side)
 }
 
+fn Assembly.trim_entry(edit self) {
+  claim @follows(old self, []) and @has_dropped
+
+  @has_dropped = true
+  @draft.trim_parent()
+}
+
+fn Assembly.remove_blocks(edit self, count: Size) {
+  claim @follows(old self, [])
+  claim if @repairs.is_empty() { @draft == old @draft }
+
+  for _ in 0..count { @remove_innermost() }
+}
+
 fn Assembly.remove_innermost(edit self) {
+  claim @follows(old self, []) and not @repairs.is_empty()
+
   @repairs.push(:removed(@draft.innermost().kind, @document_path()))
 
   // allow(slow-guard): it only reads empty spans, once.
@@ -143,9 +191,7 @@ fn Assembly.add_node(edit self, rules: Rules, placements: [Placement], node: Nod
   @placed += 1
   @make_moves(rules, placement.moves)
   match node {
-    :text(span) if placement.fate is :dropped => if not span.text.is_empty() {
-      panic("text is never dropped")
-    }
+    :text(span) if placement.fate is :dropped => @drop_span(span)
     :text(span) => @add_span(rules, span)
     :block(block) if placement.fate is :joined => {
       @repairs.push(:joined(block.kind, @path))
@@ -200,7 +246,7 @@ fn Assembly.complete_ahead(edit self, rules: Rules, moves: [Move]) {
   spec passed = completed.head()[(old @draft).head().size..]
   prove completed.head() == (old @draft).head() + passed
   prove every all: List<Repair> {
-    if @repairs.is_prefix_of(all) { unrepaired(passed, all) == [] }
+    if @is_covered_by(all) { unrepaired(passed, all) == [] }
   }
 
   @draft.rewind(distance)
@@ -227,7 +273,7 @@ fn Assembly.move_cursor(edit self, rules: Rules, move: Move) {
     :step_after => @step_after()
     :split => @split()
     :enter => @enter()
-    :step_into => @step_into(rules)
+    :step_into => @step_into()
   }
 }
 
@@ -293,9 +339,12 @@ fn Assembly.enter(edit self) {
   @finish_repair()
 }
 
-fn Assembly.step_into(edit self, rules: Rules) {
+fn Assembly.step_into(edit self) {
+  claim @follows(old self, []) and not @repairs.is_empty()
+
+  if @repairs.is_empty() { panic("the cursor is still in its line") }
   @draft.enter()
-  if not rules.is_series(@draft.innermost().kind) { panic("only a series is stepped into") }
+  if @series != @draft.innermost().kind { panic("only a series like my own is stepped into") }
 }
 
 // Returns where the block that the cursor is in was, before the paste.
@@ -334,6 +383,13 @@ fn empty_block(rules: Rules, id: KindId, path: [Size], edit repairs: List<Repair
   }
 
   :block(block)
+}
+
+fn Assembly.drop_span(edit self, span: Span) {
+  claim @follows(old self, marks_in(:text(span))) and @has_dropped
+
+  if not span.text.is_empty() { panic("text is never dropped") }
+  @has_dropped = true
 }
 
 fn Assembly.add_span(edit self, rules: Rules, span: Span) {

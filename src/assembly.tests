@@ -71,3 +71,8 @@ test "a plan can't drop text" {
   expect carried_out("r(open(|))", "''", dropped) == "r(open |)"
   expect carried_out("r(open(|))", "'x'", dropped) == "aborted"
 }
+
+test "a plan can't step into a block unless it's my series, or drop a span with no repair at all" {
+  expect text_after([:step_after, :step_into], "r(open(|) open)") == "aborted"
+  expect carried_out("r(|)", "''", [Placement { fate: :dropped }]) == "aborted"
+}

@@ -264,6 +264,11 @@ pub fn Draft.split(edit self) {
 // Removes the blank block that the cursor is in, and leaves the cursor in its place.
 pub fn Draft.remove_innermost(edit self) {
   require @levels.size > @fence + 1 and @innermost().is_blank()
+  claim (old self).has_gained(
+    self,
+    [(old self).innermost().start()],
+    [(old self).innermost().end()],
+  )
 
   _ = @levels.remove(@levels.size - 1)
 }
@@ -307,10 +312,23 @@ pub fn Draft.pass_empty_spans(edit self, side: Side) {
 // Drops the empty spans on either side of the block that the cursor is in.
 pub fn Draft.trim_parent(edit self) {
   require @levels.size > @fence + 1
+  claim @has_gained(old self, [], [])
 
-  edit parent = @levels[@levels.size - 2]
-  parent.before.truncate(parent.start_of_empty_spans())
-  parent.after.remove_range(0, parent.end_of_empty_spans())
+  innermost = @levels.remove(@levels.size - 1)
+  @drop_empty_spans()
+  @levels.push(innermost)
+}
+
+fn Draft.drop_empty_spans(edit self) {
+  claim @has_gained(old self, [], []) and @levels.size == (old @levels).size
+
+  edit level = @levels[@levels.size - 1]
+  behind = level.before.split_off(level.start_of_empty_spans())
+  prove marks_of(behind) == []
+  prove marks_of(level.before + behind) == marks_of(level.before)
+  rest = level.after.split_off(level.end_of_empty_spans())
+  ahead = replace(edit level.after, rest)
+  prove marks_of(ahead) == []
 }
 
 // The bounds of the empty spans at the cursor, in `before` and in `after`.

@@ -46,6 +46,11 @@ pub spec fn names_style(repairs: [Repair], style: Style) -> Bool {
   any repair in repairs { repair is :unstyled(named, _) and named == style.name }
 }
 
+// A blend may step into a series with no repair, so a claim has to treat that kind as named.
+pub spec fn with_series(repairs: [Repair], series: Text?) -> [Repair] {
+  if series is some(kind) { repairs + [Repair.joined(kind, [])] } else { repairs }
+}
+
 // Leaves out the kinds of block and the styles that the repairs name. What's in such a block stays.
 pub spec fn unrepaired(marks: [Mark], repairs: [Repair]) -> [Mark] {
   marks.flat_map(mark => match mark {

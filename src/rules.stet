@@ -149,8 +149,11 @@ pub fn Rules.is_leaf(self, kind: Str) -> Bool {
   @block_ids.get(kind) is some(id) and @kinds[id].content is :empty
 }
 
-pub fn Rules.is_series(self, kind: Str) -> Bool {
-  @block_ids.get(kind) is some(id) and @kinds[id].is_series
+// Returns the kind of the series that a line's entry is in, given the kinds from the root to the
+// line.
+pub fn Rules.series_among(self, kinds: [Text]) -> Text? {
+  kind = try kinds.get(kinds.size - 3)
+  if @block_ids.get(kind) is some(id) and @kinds[id].is_series { kind } else { none }
 }
 
 // Whether a blend can join blocks of this kind.
