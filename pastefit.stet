@@ -129,7 +129,7 @@ export fn blend(schema: Rules, original: Block, position: Position, fragment: [N
     fails Refusal {
   // **All that's claimed of a paste holds for a blend.** But series like the one that my entry is
   // in count as named by a repair, since entries may go into one.
-  spec series = schema.series_among(kinds_around(original, position.path))
+  spec series = schema.own_series(kinds_around(original, position.path))
   claim if succeeds {
     result.is_faithful(schema, original, position, fragment, series)
   }
@@ -137,6 +137,9 @@ export fn blend(schema: Rules, original: Block, position: Position, fragment: [N
   claim if fits_as_it_is(schema, original, position, fragment) { succeeds }
   claim (fails :bad_position) == not has_position(original, position.path, position.offset)
   claim if fails :invalid_document(_) { not schema.allow(original) }
+
+  // **A blend accepts whatever a paste accepts.**
+  claim if fails { paste(schema, original, position, fragment) fails Refusal }
 
   fit(schema, original, position, fragment, :blend)
 }
@@ -172,7 +175,8 @@ spec fn Pasted.is_faithful(
         }
     and every depth, kind in kinds_around(original, path) {
       if schema.seals(kind) {
-        differs_only_inside(@document, original, path[..depth])
+        depth <= path.size
+          and differs_only_inside(@document, original, path[..depth])
           and path[..depth].is_prefix_of(@cursor.path)
       }
     }
@@ -208,7 +212,7 @@ fn fit(
   spec head = marks_before(original, position.path, position.offset) + marks_of(fragment)
   spec tail = marks_after(original, position.path, position.offset)
   spec own_series = if manner is :blend {
-    schema.series_among(kinds_around(original, position.path))
+    schema.own_series(kinds_around(original, position.path))
   } else {
     none
   }
@@ -245,10 +249,9 @@ fn fit(
     fail :no_fit(e.path)
   }
 
-  series = if manner is :blend {
-    schema.series_among(opened.levels.map(level => level.kind))
-  } else {
-    none
+  var series: Text? = none
+  if manner is :blend and opened.levels is [.., outer, _, _] and schema.is_series(outer.kind) {
+    series = outer.kind
   }
 
   repaired = assemble(schema, opened, position.path, fragment, chosen, series)

@@ -6,13 +6,16 @@ import ./document { Node }
 import ./draft { Draft, Level, Side }
 import ./outline { siblings }
 import ./pattern { KindId }
-import ./plan { NoFit, Plan, Planner, Route }
+import ./plan { NoFit, Plan, Planner, Route, plan_repairs }
 import ./rules { Rules }
 import ./search { Frame, Role, Solution, Step }
 import ./syntax { text_kind }
 
 // The draft has to be of a valid document.
 pub fn plan_blend(rules: Rules, draft: Draft, fragment: [Node]) -> Plan fails NoFit {
+  // A blend is only refused if a paste would be.
+  claim if fails { plan_repairs(rules, draft, fragment) fails NoFit }
+
   planner = Planner(rules, fragment)
   planner.plan(match Blend.at(planner, draft) {
     some(blend) => blend.route() else planner.best_route(draft)
@@ -190,8 +193,8 @@ fn Blend.frames_with(self, ends: Ends) -> List<Frame> {
 fn Blend.roles_in_series(self, nodes: [Size], take roles: List<Role>) -> List<Role>? {
   Planner { rules, pieces, .. } = @planner
   [.., outer, inner, _] = @draft.levels else return none
+  if not rules.is_series(outer.kind) { return none }
   series = try rules.block_ids.get(outer.kind)
-  if not rules.kinds[series].is_series { return none }
 
   for number in nodes {
     kind = try pieces[number].kind

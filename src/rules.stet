@@ -59,6 +59,13 @@ pub spec fn Rules.bars_children(self, name: Text) -> Bool {
   @kinds.get(id) is some(kind) and kind.content is :empty
 }
 
+// The kind of the series that a line's entry is in, given the kinds from the root to the line.
+pub spec fn Rules.own_series(self, kinds: [Text]) -> Text? {
+  name = try kinds.get(kinds.size - 3)
+  id = try @block_ids.get(name)
+  if @kinds.get(id) is some(kind) and kind.is_series { name } else { none }
+}
+
 // What a reader sees: the text, and each leaf with its attributes.
 pub spec fn Rules.content_of(self, marks: [Mark]) -> [Mark] {
   marks.flat_map(mark => match mark {
@@ -149,11 +156,8 @@ pub fn Rules.is_leaf(self, kind: Str) -> Bool {
   @block_ids.get(kind) is some(id) and @kinds[id].content is :empty
 }
 
-// Returns the kind of the series that a line's entry is in, given the kinds from the root to the
-// line.
-pub fn Rules.series_among(self, kinds: [Text]) -> Text? {
-  kind = try kinds.get(kinds.size - 3)
-  if @block_ids.get(kind) is some(id) and @kinds[id].is_series { kind } else { none }
+pub fn Rules.is_series(self, kind: Str) -> Bool {
+  @block_ids.get(kind) is some(id) and @kinds[id].is_series
 }
 
 // Whether a blend can join blocks of this kind.
