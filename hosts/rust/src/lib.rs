@@ -1,7 +1,7 @@
 //! The part of a notes server that calls the library. Storage and revisions stay on this side.
 
 use std::time::Duration;
-use stet_pastefit::{paste, stet, Block, Node, Pasted, Position, Refusal, Rules, Span};
+use stet_pastefit::{blend, paste, stet, Block, Node, Pasted, Position, Refusal, Rules, Span};
 
 /// Runs the README's example as a test.
 #[cfg(doctest)]
@@ -29,9 +29,26 @@ impl Note {
         position: &Position,
         fragment: &[Node],
     ) -> Result<Pasted, stet::Error<Refusal>> {
+        self.store(|document| paste(rules, document, position, fragment))
+    }
+
+    /// Does the same, and lets the fragment join the line or the list that the position is in.
+    pub fn blend(
+        &mut self,
+        rules: &Rules,
+        position: &Position,
+        fragment: &[Node],
+    ) -> Result<Pasted, stet::Error<Refusal>> {
+        self.store(|document| blend(rules, document, position, fragment))
+    }
+
+    fn store(
+        &mut self,
+        change: impl FnOnce(&Block) -> Result<Pasted, stet::Error<Refusal>>,
+    ) -> Result<Pasted, stet::Error<Refusal>> {
         // A clipboard can hold anything, so one paste only gets a share of the server.
         let limits = stet::Limits::new().memory(512 << 20).time(Duration::from_secs(10));
-        let pasted = limits.run(|| paste(rules, &self.document, position, fragment))?;
+        let pasted = limits.run(|| change(&self.document))?;
         self.document = pasted.document.clone();
         self.revision += 1;
         Ok(pasted)

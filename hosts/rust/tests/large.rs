@@ -2,7 +2,7 @@
 
 use notes::{block, paragraph, text, Note, NOTE_RULES};
 use std::time::{Duration, Instant};
-use stet_pastefit::{paste, stet, Node, Pasted, Position, Refusal, Repair, Rules};
+use stet_pastefit::{blend, paste, stet, Node, Pasted, Position, Refusal, Repair, Rules};
 
 const COUNT: usize = 10_000;
 
@@ -128,4 +128,54 @@ fn a_server_can_limit_the_memory() {
 fn absurd_nesting_is_an_error_and_not_a_crash() {
     let outcome = timed("too deep", vec![checklist()], &[quoted(1_000, text("x"))]);
     assert_eq!(stop_reason(outcome), stet::ErrorKind::TooDeep);
+}
+
+/// Blends after the first letter of the note's body, or into its first line if that's blank.
+fn blended(name: &str, body: Vec<Node>, fragment: &[Node]) -> Pasted {
+    let mut path = vec![1];
+    let mut node = &body[0];
+    while let Node::Block(parent) = node {
+        let Some(first) = parent.children.first() else { break };
+        path.push(0);
+        node = first;
+    }
+
+    let offset = if matches!(node, Node::Text(_)) { 1 } else { 0 };
+    let rules = Rules::compile(NOTE_RULES).unwrap();
+    let note = Note::new("Large", body);
+    let start = Instant::now();
+    let outcome = blend(&rules, &note.document, &Position { path, offset }, fragment).unwrap();
+    println!("{name}: {:?}", start.elapsed());
+    outcome
+}
+
+fn blank_checklist() -> Node {
+    block("checklist", vec![block("task", vec![block("paragraph", vec![])])])
+}
+
+#[test]
+fn many_lines_blended_into_a_checklist() {
+    let outcome = blended("blended lines", vec![checklist()], &vec![paragraph("x"); 10 * COUNT]);
+    let [_, Node::Block(list)] = &outcome.document.children[..] else { panic!("it was cut") };
+    assert_eq!(list.children.len(), 10 * COUNT + 2);
+}
+
+#[test]
+fn a_long_checklist_blended_into_a_blank_task() {
+    let fragment = [block("checklist", vec![block("task", vec![paragraph("x")]); 10 * COUNT])];
+    let outcome = blended("blended checklist", vec![blank_checklist()], &fragment);
+    assert!(outcome.document.children[1..] == fragment);
+}
+
+#[test]
+fn many_blocks_that_each_need_repair_use_up_a_blank_line() {
+    let fragment = vec![block("div", vec![block("heading", vec![text("x")])]); COUNT];
+    let outcome = blended("blank line", vec![blank_checklist()], &fragment);
+    assert_eq!(outcome.document.children.len(), COUNT + 1);
+}
+
+#[test]
+fn a_word_blended_into_a_long_note() {
+    let outcome = blended("blended word", vec![paragraph("ab"); 10 * COUNT], &[paragraph("x")]);
+    assert_eq!(outcome.document.children.len(), 10 * COUNT + 1);
 }

@@ -92,6 +92,26 @@ fn the_server_is_told_which_way_a_paste_passed_empty_spans() {
     assert_eq!(pasted.repairs, [Repair::MovedPastEmptySpans { side: Side::Before }]);
 }
 
+#[test]
+fn a_copied_word_is_blended_into_my_sentence() {
+    let mut note = Note::new("Hi", vec![paragraph("Hello  world")]);
+    let blended = note.blend(&rules(), &at(&[1, 0], 6), &[paragraph("big")]).unwrap();
+    assert_eq!(outline(&note.document), r#"note(title("Hi") paragraph("Hello " "big" " world"))"#);
+    let joined = Repair::Joined { kind: "paragraph".into(), fragment_path: vec![0] };
+    assert_eq!(blended.repairs, [joined]);
+    assert_eq!(blended.cursor, at(&[1], 2));
+    assert_eq!(note.revision, 1);
+}
+
+#[test]
+fn the_server_is_told_that_a_blank_line_was_used_up() {
+    let mut note = Note::new("Hi", vec![block("paragraph", vec![])]);
+    let blended = note.blend(&rules(), &at(&[1], 0), &[block("heading", vec![text("H")])]).unwrap();
+    assert_eq!(outline(&note.document), r#"note(title("Hi") heading("H"))"#);
+    let removed = Repair::Removed { kind: "paragraph".into(), document_path: vec![1] };
+    assert_eq!(blended.repairs, [removed]);
+}
+
 fn captioned_picture() -> Note {
     let caption = block("caption", vec![text("ab")]);
     Note::new("Team", vec![block("figure", vec![block("image", vec![]), caption])])
