@@ -120,12 +120,13 @@ type Situation {
   // Whether one of the fragment's lines has ended since the last piece that was kept.
   is_at_new_line: Bool = false,
   // The deepest level that the cursor has to go back into, or 0 if there's none.
-  return_level: Size = 0,
+  return_level: u32 = 0,
+  // How many steps of the script have been taken. A search's memory is mostly situations, so this
+  // shares a word with the field above.
+  followed: u32 = 0,
   has_entered: Bool = false,
   // Whether empty blocks have completed the frame, after the last piece.
   is_completed: Bool = false,
-  // How many steps of the script have been taken.
-  followed: u32 = 0,
 }
 
 // A step, and the number of the link before it.
@@ -454,7 +455,7 @@ fn Search.step_before(self, here: Situation) -> Edge? {
     level: here.level - 1,
     state: parent.state,
     is_at_start: not parent.has_children_before,
-    return_level: max(here.return_level, here.level),
+    return_level: max(here.return_level, u32(here.level)),
   }
 
   Edge { steps: [:move(:step_before)], harm: Harm { exits: 1 }, next }
@@ -474,7 +475,7 @@ fn Search.split(self, here: Situation) -> Edge? {
   if is_at_edge and not @frames[here.level].can_split_at_edge { return none }
   harm = Harm { new_blocks: 1, exits: 1, edge_splits: Int(is_at_edge) }
   var edge = try @leave(here, :split, harm)
-  edge.next.return_level = max(here.return_level, here.level)
+  edge.next.return_level = max(here.return_level, u32(here.level))
   edge
 }
 
