@@ -48,9 +48,9 @@ Rules 1 to 12 hold for a blend as they do for a paste.
 - The new cursor is always between a block's children. It stays inside any wrapper around the last pasted node, even a row, unless a block had to be split after that node. Empty blocks that follow don't move it.
 
 ### Blends
-- A line only joins if my line, or its half, then obeys the rules with no block added or unwrapped in it. So a paragraph that holds an unknown `span` doesn't join.
+- A line only joins if my line, or its half, then obeys the rules with nothing added, and nothing in the pasted line has to be unwrapped. So a paragraph that holds an unknown `span` doesn't join.
 - In a fragment of several nodes, a line that joins one side of the cursor is parted from the other side, even if the other nodes come to nothing.
 - A pasted series' child that isn't an entry gets a paste's repairs, inside my series. If an entry or a line can't be kept there, or a firm block would be unwrapped, the blend is just a paste.
 - A series only *follows* my line if it's the next node in my entry. Entries go into it even if my line is blank and starts the entry. That move has no repair of its own.
-- A blank line and the blocks that it leaves childless go together or stay together. A block that's removed isn't also reported as moved past.
-- Where a blend isn't just a paste, it drops the empty spans among the fragment's outermost nodes and among a pasted series' entries, with no repair.
+- A blank line and the blocks that it leaves childless go together or stay together. A block that's removed isn't also reported as moved past, and a half that would be removed is never split off. An empty block that only the line needed goes with it.
+- Where lines join or entries go beside mine, a blend drops the empty spans among the fragment's outermost nodes. With entries, it also drops those in a pasted series, and those beside my line that its entry doesn't need. A blank line that's removed takes its empty spans with it, pasted or not. None of this has a repair.

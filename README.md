@@ -1,6 +1,6 @@
 # pastefit
 
-A library for a Rust notes server. It compiles rules about which document blocks may contain which, and makes a pasted fragment fit by wrapping, splitting, unwrapping or adding empty blocks. A paste returns a new document, the repairs and the new cursor, or else a refusal. It never changes what it's given.
+A library for a Rust notes server. It compiles rules about which document blocks may contain which, and makes a pasted fragment fit by wrapping, splitting, unwrapping or adding empty blocks. A paste returns a new document, the repairs and the new cursor, or else a refusal. It never changes what it's given. A blend is a paste that also joins the line or the list that the cursor is in.
 
 ## Try it
 
@@ -50,15 +50,46 @@ fn main() -> Result<(), Box<dyn std::error::Error>> {
 - **Renaming or removing another program's kinds, such as `th` and `div`, is your server's job.** The library unwraps a block that the rules don't declare, so a row of `th` becomes one cell. An empty one may be a video or the like, so it refuses the whole paste.
 - Compile the rules once. Threads can share them.
 
+## Paste or blend
+
+`blend` has the same inputs, outcome and refusals as `paste`.
+
+- **Call `blend` when a person pastes at their cursor.** A copied word joins their sentence, lines become tasks in their checklist, and a blank line is used up.
+- **Call `paste` when blocks should stay blocks,** as for a template, an import or a block that's dragged. It takes as few blocks apart as it can, and never removes one of the note's.
+
+| The note | The fragment | `paste` | `blend` |
+|-|-|-|-|
+| `p("x\|y")` | `p("a")` | `p("x") p("a") p("y")` | `p("x" "a" "y")` |
+| `list(item(p("x\|")))` | `p("a") p("b")` | `list(item(p("x") p("a") p("b")))` | `list(item(p("x" "a")) item(p("b")))` |
+| `p(\|)` | `heading("H")` | `heading("H") p()` | `heading("H")` |
+
+A *line* is a block that may hold text, and is neither inline nor sealed. *My line* directly holds the cursor, and is *blank* if it holds nothing. The children of a `series` are *entries*, and *my entry* is my line's parent, if that's one. Empty spans count as nothing.
+
+If I have no line, or the fragment fits as it is, a blend is just a paste. Otherwise these rules apply to the fragment's outermost nodes, and a paste's repairs do the rest. Where there's no way to follow the first two, it's just a paste too.
+
+1. **Lines join.** A pasted line can join mine if it's `plain` or of the same kind, and all that it holds can stay in mine. Its children go in, less any styles that aren't allowed. My line keeps its kind and attributes, in both halves if it's split.
+   - A line that's the whole fragment joins at the cursor.
+   - Otherwise the first node joins what's before the cursor, if there's anything there or my line is blank. The last joins what's after it, if there's anything there.
+   - No other pasted node runs into a line that has joined.
+2. **Entries go beside mine,** if every node is a plain line or a series of the same kind as mine.
+   - Each line that doesn't join gets a new entry of my entry's kind, with no attributes. Each series gives up its entries, whole.
+   - After any joins, they go in front of my entry if the cursor is at its start, behind it if the cursor is at its end, and else between its halves. If my line is split, so is my entry.
+   - But if my line ends at the cursor, and a series of that kind follows it, they go at the start of that series. So my task keeps its subtasks.
+3. **A blank line is used up,** if nothing joins it or lands in it. It's removed, with each unsealed block that this leaves childless, unless the note would then break the rules.
+
+Each line that joins, and each series that gives up its entries, is reported as `Joined { kind, fragment_path }`. Each block that's removed is reported as `Removed { kind, document_path }`. A paste reports neither. If the last node is a line that joins, the cursor is just after its children.
+
 ## Write rules
 
 ```text
 styles bold italic link;                  # Declare styles and groups before you use them.
-group flow = paragraph | figure;
+group flow = paragraph | list | figure;
 
 root note = title flow+;                  # The outermost block.
 block title = text*;
-block paragraph = text* [bold italic link];   # The styles that its own text may have.
+plain paragraph = text* [bold italic link];   # Ordinary text, and the styles that it may have.
+series list = item+;                      # A list. Only a blend tells `plain` or `series` from `block`.
+block item = paragraph list?;
 sealed figure = image caption?;           # A paste inside a sealed block never splits or leaves it.
 sealed caption = text* [italic];
 block image;                              # A leaf, which has no children.
@@ -99,17 +130,18 @@ Sealing doesn't keep a pasted block from being unwrapped, so the notes' rules ma
 
 ## What's proved
 
-These hold for any rules, document, position and fragment, in each call that returns. The claims are on `paste`, in pastefit.stet, and on `find_violation`, in src/rules.stet.
+These hold for any rules, document, position and fragment, in each call of `paste` or `blend` that returns. The claims are on those two, in pastefit.stet, and on `find_violation`, in src/rules.stet.
 
 - The result's text is exactly the text before the position, then the pasted text, then the rest.
 - The new cursor is a real position, with just the first two of those before it.
 - If inserting the fragment as it is obeys the rules, that's the result, with no repairs.
 - If there are no repairs, the new document is exactly that plain insertion at the position, down to its empty spans.
-- For each kind of block, the result has as many as the document and the fragment had, plus those reported as wrappers, halves or empty blocks, less those reported as unwrapped.
+- For each kind of block, the result has as many as the document and the fragment had, plus those reported as wrappers, halves or empty blocks, less those reported as unwrapped, joined or removed.
 - `find_violation` finds nothing exactly when a document obeys the rules, by the meaning of their patterns. That covers compiling the patterns.
 - A position or a document is only blamed if it's at fault.
+- A blend is only refused if the same paste would be.
 
-The proofs stop at the search, which only proposes repairs. They don't say that it finds any, so they'd allow every paste that needs one to be refused. They also start from the declarations, after the rules' text is read.
+The proofs stop at the search, which only proposes repairs. They don't say that it finds any, so they'd allow every paste that needs one to be refused, and a blend that never joins anything. They also start from the declarations, after the rules' text is read.
 
 ### Checked on every call
 
@@ -119,7 +151,7 @@ The search's proposal is checked as it's carried out. It's proved that whatever 
 - No picture, or other leaf that the rules declare, is dropped, repeated or made up.
 - Each such leaf keeps its attributes, its place in the text and its side of the cursor. This leaves out a paste at a position inside a leaf.
 - Nothing changes outside a sealed block that the position is in. That block isn't cut, and the cursor stays in it.
-- Every kind of block and every style that no repair names is just as it would be in a plain insertion, with its attributes, and on the same side of the cursor. So a pasted blank table comes before the cursor, with all its rows and cells, unless a repair names one of those kinds. Where a repair does name a kind, this says nothing about any block of that kind, and likewise for a style.
+- Every kind of block and every style that no repair names is just as it would be in a plain insertion, with its attributes, and on the same side of the cursor. So a pasted blank table comes before the cursor, with all its rows and cells, unless a repair names one of those kinds. Where a repair does name a kind, this says nothing about any block of that kind, and likewise for a style. A blend in an entry may step into the next series with no repair, so for that blend it also says nothing about series of that kind.
 
 ### Only tested
 
@@ -141,6 +173,13 @@ The search's proposal is checked as it's carried out. It's proved that whatever 
 - An empty block of an unknown kind isn't dropped.
 - Among empty spans, a paste does no more harm than on either side of them, and one repair says which way it went, if it moved.
 
+**That a blend follows its three rules.** tests/blend_model.tests builds the result by hand, and random blends under the notes' rules and random ones have to give the same note, cursor, joins and removals. The model has no answer where joins or entries come with other repairs, or a line is unable to join. It also has none for a blank line among added empty blocks, except under the notes' rules. Examples cover those. Random blends also test that:
+
+- No empty block can be left out, and the repairs account for each block with its attributes.
+- A table keeps its rows and columns among blended lines, or inside a pasted entry.
+- Under the notes' rules, sound paragraphs and series never cut my list, nest a new one or add a blank line.
+- Empty spans at the cursor or among the outermost nodes don't change a blend that joins something.
+
 **By examples alone:** reading the rules' text, the places that errors name, and the Rust caller.
 
 ## Size
@@ -156,4 +195,11 @@ The search's proposal is checked as it's carried out. It's proved that whatever 
 | the same, into a list that's nested 11 deep | 9 s | 590 MB |
 | 10,000 blocks, into a checklist, refused at the last | 2.2 s | 190 MB |
 
-A repair's cost grows with the fragment's size times the cursor's depth. It also grows with the rules: with eight kinds of box that each need a line of text and can then hold each other, 1,000 lines that need repair take 4 s. The library sets no limit on time or memory, so a server should set its own with `stet::Limits`, as hosts/rust/src/lib.rs does. Use those too if you compile rules that you didn't write, since a contrived pattern can take exponential time. Blocks nested more than about 85 deep are an error, unless you raise `Limits::depth`.
+| A blend of | Time | The process's peak memory |
+|-|-|-|
+| a paragraph, into a note of 100,000 | 0.1 s | 100 MB |
+| 100,000 paragraphs, into a checklist | 0.6 s | 220 MB |
+| a checklist of 100,000 tasks, into a blank task | 1.1 s | 210 MB |
+| 10,000 blocks that each need repair, into a blank task | 2.4 s | 230 MB |
+
+A blend that turns out to be just a paste may search twice. A repair's cost grows with the fragment's size times the cursor's depth. It also grows with the rules: with eight kinds of box that each need a line of text and can then hold each other, 1,000 lines that need repair take 4 s. The library sets no limit on time or memory, so a server should set its own with `stet::Limits`, as hosts/rust/src/lib.rs does. Use those too if you compile rules that you didn't write, since a contrived pattern can take exponential time. Blocks nested more than about 85 deep are an error, unless you raise `Limits::depth`.

@@ -49,7 +49,6 @@ fn drop_empty_spans(edit script: [Step], pieces: [Piece]) {
   for at in 0..script.size {
     if script[at] is :move(_) { continue }
     if pieces[number].is_empty_span and not (first_move < at < last_move) { script[at] = :drop }
-
     number = if script[at] is :keep { pieces[number].end } else { number + 1 }
   }
 }

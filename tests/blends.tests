@@ -2,7 +2,9 @@
 
 import ../pastefit { Pasted, blend, paste }
 import ../src/document { Position }
-import ../src/notation { compiled, note_rules, read_block, read_nodes, read_with_cursor, show }
+import ../src/notation {
+  compiled, note_rules, note_source, read_block, read_nodes, read_with_cursor, show,
+}
 import ../src/repair { Repair }
 import ../src/rules { Rules }
 
@@ -364,4 +366,23 @@ test "a blank line is removed from the end of a half that pasted nodes have begu
   twos = compiled("root r = s+; block s = e e?; block e = p; block p = text*;")
   expect blended_under(twos, "r(s#1(e#2(p#3) e#4(p(|))))", "e#5(p) e#6(p)")
     == "r(s#1(e#2(p#3) e#5(p)) s#1(e#6(p) |))"
+}
+
+test "the README's table is true" {
+  (body, fragment, pasted, wanted) = each(
+    ("p('x|y')", "p('a')", "p('x') p('a') p('y')", "p('x' 'a' 'y')"),
+    (
+      "list(item(p('x|')))",
+      "p('a') p('b')",
+      "list(item(p('x') p('a') p('b')))",
+      "list(item(p('x' 'a')) item(p('b')))",
+    ),
+    ("p(|)", "heading('H')", "heading('H') p", "heading('H')"),
+  )
+
+  schema = compiled(note_source.replace("paragraph", "p"))
+  (original, position) = read_with_cursor("note(title {body})")
+  nodes = read_nodes(fragment)
+  expect show(paste(schema, original, position, nodes).document) == "note(title {pasted})"
+  expect show(blend(schema, original, position, nodes).document) == "note(title {wanted})"
 }
