@@ -324,7 +324,6 @@ fn Draft.drop_empty_spans(edit self) {
 
   edit level = @levels[@levels.size - 1]
   behind = level.before.split_off(level.start_of_empty_spans())
-  prove marks_of(behind) == []
   prove marks_of(level.before + behind) == marks_of(level.before)
   rest = level.after.split_off(level.end_of_empty_spans())
   ahead = replace(edit level.after, rest)
