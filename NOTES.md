@@ -1,7 +1,8 @@
 # Notes
 
 ## Open questions
-None.
+- Should a blend leave out blank lines even if the fragment fits as it is, as paragraphs do between two blocks? Rule 3 says no, so for now they stay.
+- Should it leave out those in a sound table's cells? Rule 8 says no, so for now they stay too.
 
 ## Rules that must always hold
 Rules 1 to 12 hold for a blend as they do for a paste.
@@ -20,6 +21,8 @@ Rules 1 to 12 hold for a blend as they do for a paste.
 12. A paste that reports no repairs is exactly the plain insertion at my cursor.
 13. A blend accepts whatever a paste accepts.
 14. Under the notes' rules, sound paragraphs, or a sound series of the same kind, blended into a line of a list or checklist never cut it, nest a new one, or add a blank line that I didn't paste.
+15. Under the notes' rules, sound paragraphs blended into a line of a list or checklist never add a blank entry.
+16. Leaving out a blank line never runs two pasted lines together.
 
 ## Other rules
 - A pasted block of an unknown kind is unwrapped. If it's empty it may be a video or the like, so the paste is refused.
@@ -54,3 +57,10 @@ Rules 1 to 12 hold for a blend as they do for a paste.
 - A series only *follows* my line if it's the next node in my entry. Entries go into it even if my line is blank and starts the entry. That move has no repair of its own.
 - A blank line and the blocks that it leaves childless go together or stay together. A block that's removed isn't also reported as moved past, and a half that would be removed is never split off. An empty block that only the line needed goes with it.
 - Where lines join or entries go beside mine, a blend drops the empty spans among the fragment's outermost nodes. With entries, it also drops those in a pasted series, and those beside my line that its entry doesn't need. A blank line that's removed takes its empty spans with it, pasted or not. None of this has a repair.
+
+### Blank lines that I blend
+- A blend leaves out the blank lines that I paste, at any depth, with each block that this leaves childless. Each has a repair. The rest is blended as if it were all that I had copied, but paths still count the fragment as I gave it.
+- That goes for a cursor with no line too, as in a caption or between two tasks.
+- If a block has other children left and needs a line among them, the first blank line that will do stays.
+- A table keeps its rows and cells (rule 9), and a picture is never left out (rule 5).
+- If the rest would be refused, nothing is left out (rule 13).
