@@ -1,7 +1,7 @@
 // Fits pasted fragments into documents, under rules about which blocks may contain which.
 
 import ./src/assembly { assemble }
-import ./src/blending { plan_blend }
+import ./src/blending { mends, plan_blend }
 import ./src/document {
   Block, Mark, Node, Position, block_count, differs_only_inside, has_position, is_insertion,
   kinds_around, marks_after, marks_before, marks_of, text_of, written,
@@ -125,6 +125,7 @@ export fn paste(schema: Rules, original: Block, position: Position, fragment: [N
 }
 
 // Does what `paste` does, but lets the fragment join the line or the list that the position is in.
+// Unless the fragment fits as it is, its blank lines are left out.
 export fn blend(schema: Rules, original: Block, position: Position, fragment: [Node]) -> Pasted
     fails Refusal {
   // **All that's claimed of a paste holds for a blend.** But series like the one that my entry is
@@ -241,7 +242,11 @@ fn fit(
     return Pasted { document: plain, repairs: [], cursor: after_fragment }
   }
 
-  if schema.find_violation(original) is some(violation) { fail :invalid_document(violation) }
+  if schema.find_violation(original) is some(violation)
+      and not (manner is :blend and mends(schema, opened, fragment)) {
+    fail :invalid_document(violation)
+  }
+
   chosen = match manner {
     :paste => plan_repairs(schema, opened, fragment)
     :blend => plan_blend(schema, opened, fragment)

@@ -134,7 +134,7 @@ fn harms_leaf(rules: Rules, repair: Repair, holder: Str) -> Bool {
   match repair {
     :wrapped(kind, _) | :unwrapped(kind, _) | :split(kind, _) | :added_empty(kind, _) =>
       rules.is_leaf(kind)
-    :joined(kind, _) | :removed(kind, _) => rules.is_leaf(kind)
+    :joined(kind, _) | :removed(kind, _) | :left_out(kind, _) => rules.is_leaf(kind)
     :moved_before(kind, _) | :moved_after(kind, _) => kind != holder and rules.is_leaf(kind)
     :unstyled(_, _) | :moved_past_empty_spans(_) => false
   }
@@ -200,6 +200,10 @@ fn Assembly.add_node(edit self, rules: Rules, placements: [Placement], node: Nod
     :block(block) if placement.fate is :unwrapped => {
       @repairs.push(:unwrapped(block.kind, @path))
       @add_nodes(rules, placements, block.children)
+    }
+    :block(block) if placement.fate is :left_out => {
+      @add_nodes(rules, placements, block.children)
+      @repairs.push(:left_out(block.kind, @path))
     }
     :block(block) => {
       @draft.open(block.kind, block.attributes)

@@ -4,23 +4,46 @@ import ./automaton
 import ./blank { without_blank_line }
 import ./document { Node }
 import ./draft { Draft, Level, Side }
-import ./outline { siblings }
+import ./outline { pieces_of, siblings }
 import ./pattern { KindId }
-import ./plan { NoFit, Plan, Planner, Route, plan_repairs }
+import ./plan { NoFit, Placement, Plan, Planner, Route, plan_repairs }
 import ./rules { Rules }
 import ./search { Frame, Role, Solution, Step }
+import ./sifting { Rest }
 import ./syntax { text_kind }
 
-// The draft has to be of a valid document.
+// The draft has to be of a valid document, or of one that the fragment mends.
 pub fn plan_blend(rules: Rules, draft: Draft, fragment: [Node]) -> Plan fails NoFit {
   // A blend is only refused if a paste would be.
   claim if fails { plan_repairs(rules, draft, fragment) fails NoFit }
 
-  planner = Planner(rules, fragment)
-  planner.plan(match Blend.at(planner, draft) {
+  if plan_rest(rules, draft, fragment) is some(shorter) { return shorter }
+  planner = Planner(rules, pieces_of(rules, fragment))
+  planner.plan(blended_route(planner, draft))
+}
+
+// Whether the fragment makes a broken document whole, once its blank lines are left out.
+pub fn mends(rules: Rules, draft: Draft, fragment: [Node]) -> Bool {
+  Rest.of(rules, fragment) is some(rest) and rest.fits(rules, draft)
+}
+
+// Returns none if the fragment has no blank line to leave out, or has no place without them.
+fn plan_rest(rules: Rules, draft: Draft, fragment: [Node]) -> Plan? {
+  rest = try Rest.of(rules, fragment)
+  if rest.fits(rules, draft) {
+    return rest.widen(Plan { placements: List.filled(rest.pieces.size, Placement {}) })
+  }
+
+  planner = Planner(rules, rest.pieces)
+  route = blended_route(planner, draft) catch _ { return none }
+  rest.widen(planner.plan(route))
+}
+
+fn blended_route(planner: Planner, draft: Draft) -> Route fails NoFit {
+  match Blend.at(planner, draft) {
     some(blend) => blend.route() else planner.best_route(draft)
     none => planner.best_route(draft)
-  })
+  }
 }
 
 type Blend {

@@ -7,7 +7,8 @@ import ./rules { Rules }
 import ./search { Frame, Move, Role, Search, Solution, Step }
 
 // A block that's unwrapped or joined is replaced with its children. Only an empty span is dropped.
-pub type Fate = kept | unwrapped | joined | dropped
+// A block that's left out only holds nodes that are left out or dropped.
+pub type Fate = kept | unwrapped | joined | dropped | left_out
 
 // What happens to one node of the fragment.
 pub data Placement {
@@ -28,9 +29,9 @@ pub data Plan {
   // One for each node of the fragment, in reading order.
   placements: List<Placement>,
   // How the cursor gets from the last node to its new position.
-  last_moves: List<Move>,
+  last_moves: List<Move> = [],
   // These complete the blocks beyond that position, and the cursor then goes back.
-  trailing_moves: List<Move>,
+  trailing_moves: List<Move> = [],
 }
 
 // No repair helps. `path` leads to the first node of the fragment that has no place. It's empty if
@@ -55,13 +56,11 @@ pub data Planner {
 
 // The draft has to be of a valid document.
 pub fn plan_repairs(rules: Rules, draft: Draft, fragment: [Node]) -> Plan fails NoFit {
-  planner = Planner(rules, fragment)
+  planner = Planner(rules, pieces_of(rules, fragment))
   planner.plan(planner.best_route(draft))
 }
 
-pub fn Planner.new(rules: Rules, fragment: [Node]) -> Planner {
-  pieces = pieces_of(rules, fragment)
-
+pub fn Planner.new(rules: Rules, take pieces: List<Piece>) -> Planner {
   // Going backward fits each block's children before the block itself.
   var interiors: List<Solution?> = List.filled(pieces.size, none)
   for number in reverse 0..pieces.size {

@@ -28,12 +28,15 @@ pub type Repair =
   | joined(kind: Text, fragment_path: List<Size>)
   // A blend used up this blank line, or this block that held nothing else.
   | removed(kind: Text, document_path: List<Size>)
+  // A blend left out this pasted blank line, or this pasted block that held nothing else.
+  | left_out(kind: Text, fragment_path: List<Size>)
 
 // Returns the kind of block that a repair is about, or none if it's about a style or spans.
 pub fn Repair.kind(self) -> Str? {
   match self {
     :wrapped(kind, _) | :unwrapped(kind, _) | :split(kind, _) | :added_empty(kind, _) => kind
     :moved_before(kind, _) | :moved_after(kind, _) | :joined(kind, _) | :removed(kind, _) => kind
+    :left_out(kind, _) => kind
     :unstyled(_, _) | :moved_past_empty_spans(_) => none
   }
 }
@@ -67,7 +70,8 @@ pub spec fn unnamed(styles: [Style], repairs: [Repair]) -> List<Style> {
 pub spec fn net_gain(repairs: [Repair], kind: Text) -> Int {
   repairs.sum(repair => match repair {
     :wrapped(named, _) | :split(named, _) | :added_empty(named, _) => Int(named == kind)
-    :unwrapped(named, _) | :joined(named, _) | :removed(named, _) => -Int(named == kind)
+    :unwrapped(named, _) | :joined(named, _) | :removed(named, _) | :left_out(named, _) =>
+      -Int(named == kind)
     :unstyled(_, _) | :moved_before(_, _) | :moved_after(_, _) | :moved_past_empty_spans(_) => 0
   })
 }

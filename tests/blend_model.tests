@@ -7,11 +7,10 @@ import ../src/document { Block, Node, Position, Span }
 import ../src/draft { Draft, Level }
 import ../src/notation { note_rules, show }
 import ../src/repair { Repair }
-import ../src/rules { Rules }
-import ../src/syntax { Declaration, text_kind }
+import ../src/syntax { Declaration }
 import ./audit { found_in, label_of }
-import ./model { inline_kinds }
-import ./trials { Trial, blocks_around, draw_rules_of_series, draw_trial_in_line, with_children }
+import ./sifting_model { draw_schema, fits, is_line, rest_of, show_case }
+import ./trials { Trial, blocks_around, draw_trial_in_line, with_children }
 
 // This stands for the cursor, and is shown as one.
 const cursor = Node.block(Block { kind: "|", children: [] })
@@ -51,14 +50,7 @@ fn Model.declared(self, kind: Str) -> Declaration {
   @trial.schema.kinds.first_where(other => other.name == kind) else Declaration { name: kind }
 }
 
-fn Model.is_line(self, kind: Str) -> Bool {
-  schema = @trial.schema
-  id = schema.block_ids.get(kind) else return false
-  schema.automata[id].allows_run([text_kind])
-    and not inline_kinds(schema).has(kind)
-    and not schema.kinds[id].is_sealed
-}
-
+fn Model.is_line(self, kind: Str) -> Bool { is_line(@trial.schema, kind) }
 fn Model.is_plain_line(self, kind: Str) -> Bool { @is_line(kind) and @declared(kind).is_plain }
 
 fn Model.is_valid(self, document: Block) -> Bool {
@@ -231,19 +223,13 @@ fn expected(trial: Trial, pasted: Pasted) -> (Block, List<Repair>)? {
   (document, removals + joins)
 }
 
-// This is compared along with each result, so that a failure shows its input.
-fn show_case(trial: Trial) -> Text {
-  show(trial.original, trial.position) + show(Block { kind: " ", children: trial.fragment })
-}
-
-fn draw_schema() -> Rules {
-  if Sim.below(2) == 0 { note_rules() } else { draw_rules_of_series() }
-}
-
 test "a blend gives what the model does, with the same joins and removals" (_seed: Int) {
   schema = draw_schema()
   for _ in 0..10 {
-    trial = draw_trial_in_line(schema) else continue
+    var trial = draw_trial_in_line(schema) else continue
+
+    // The other model says that the whole fragment gives what its rest does.
+    if not fits(trial) { trial.fragment = rest_of(trial) }
     pasted = paste(schema, trial.original, trial.position, trial.fragment) catch _ { continue }
     (document, repairs) = expected(trial, pasted) else continue
     outcome = blend(schema, trial.original, trial.position, trial.fragment)

@@ -13,22 +13,22 @@ fn blend_under(schema: Rules, source: Str, fragment: Str) -> Pasted {
   blend(schema, original, position, read_nodes(fragment))
 }
 
-fn blended_under(schema: Rules, source: Str, fragment: Str) -> Text {
+pub fn blended_under(schema: Rules, source: Str, fragment: Str) -> Text {
   outcome = blend_under(schema, source, fragment)
   show(outcome.document, outcome.cursor)
 }
 
-fn blended(body: Str, fragment: Str) -> Text {
+pub fn blended(body: Str, fragment: Str) -> Text {
   blended_under(note_rules(), "note(title {body})", fragment)
     .trim_prefix("note(title ")
     .trim_suffix(")")
 }
 
-fn repairs_for(body: Str, fragment: Str) -> List<Repair> {
+pub fn repairs_for(body: Str, fragment: Str) -> List<Repair> {
   blend_under(note_rules(), "note(title {body})", fragment).repairs
 }
 
-fn is_just_a_paste(schema: Rules, source: Str, fragment: Str) -> Bool {
+pub fn is_just_a_paste(schema: Rules, source: Str, fragment: Str) -> Bool {
   (original, position) = read_with_cursor(source)
   blend_under(schema, source, fragment) == paste(schema, original, position, read_nodes(fragment))
 }
@@ -120,10 +120,9 @@ test "a line only joins a side that has something, or a blank line" {
     == "note(title('T' 'a') paragraph('b') | paragraph('z'))"
 }
 
-test "a blank line can join, and stays in its place" {
-  expect blended("heading#h(|)", "paragraph paragraph('b')") == "heading#h paragraph('b') |"
-  expect blended("paragraph#p('x|y')", "paragraph paragraph")
-    == "paragraph#p('x') paragraph#p(| 'y')"
+test "a blank line doesn't join, or cut mine" {
+  expect blended("heading#h(|)", "paragraph paragraph('b')") == "heading#h('b' |)"
+  expect blended("paragraph#p('x|y')", "paragraph paragraph") == "paragraph#p('x' | 'y')"
 }
 
 test "no other node runs into a line that has joined" {
@@ -150,8 +149,8 @@ test "where my line can't be parted, a blend is just a paste" {
   expect is_just_a_paste(note_rules(), "note(title({each("'T|x'", "'|x'")}) paragraph)", two_lines)
 }
 
-fn task(words: Str) -> Text { "task(paragraph('{words}'))" }
-fn item(words: Str) -> Text { "item(paragraph('{words}'))" }
+pub fn task(words: Str) -> Text { "task(paragraph('{words}'))" }
+pub fn item(words: Str) -> Text { "item(paragraph('{words}'))" }
 
 const groceries = "paragraph('milk') paragraph('eggs') paragraph('tea')"
 
@@ -194,7 +193,11 @@ test "a series gives up its entries whole" {
 
 test "any other node leaves the list to a paste's repairs" {
   note = "note(title list({item("x|")} {item("y")}))"
-  expect is_just_a_paste(note_rules(), note, each("checklist({task("a")})", "heading", item("a")))
+  expect is_just_a_paste(
+    note_rules(),
+    note,
+    each("checklist({task("a")})", "heading('H')", item("a")),
+  )
   expect blended("list({item("x|")} {item("y")})", "paragraph('a') heading('H')")
     == "list(item(paragraph('x' 'a'))) heading('H') | list({item("y")})"
 }

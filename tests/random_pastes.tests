@@ -63,7 +63,7 @@ fn Trial.expect_repairs_add_up(self, outcome: Pasted) {
   for repair in outcome.repairs {
     match repair {
       :wrapped(kind, _) | :added_empty(kind, _) => expected.push((kind, ""))
-      :unwrapped(kind, path) | :joined(kind, path) =>
+      :unwrapped(kind, path) | :joined(kind, path) | :left_out(kind, path) =>
         expected.retain(block => block != (kind, blocks_around(holder, path)[path.size].attributes))
       :removed(kind, path) => expected.retain(
         block => block != (kind, blocks_around(@original, path)[path.size].attributes)

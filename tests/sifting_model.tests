@@ -1,0 +1,111 @@
+// A plain model of what a blend leaves out. Every node has a label, so it goes by those.
+
+import sim
+import ../pastefit { Pasted, blend, paste }
+import ../src/document { Block, Node }
+import ../src/notation { note_rules, show }
+import ../src/repair { Repair }
+import ../src/rules { Rules }
+import ../src/syntax { text_kind }
+import ./audit { found_in, label_of }
+import ./model { inline_kinds }
+import ./trials { Trial, draw_rules_of_series, draw_trial_in_line }
+
+pub fn is_line(schema: Rules, kind: Str) -> Bool {
+  id = schema.block_ids.get(kind) else return false
+  schema.automata[id].allows_run([text_kind])
+    and not inline_kinds(schema).has(kind)
+    and not schema.kinds[id].is_sealed
+}
+
+fn is_blank_line(schema: Rules, node: Node) -> Bool {
+  node is :block(block) and block.children.is_empty() and is_line(schema, block.kind)
+}
+
+// Returns the fragment without what a blend leaves out, if it doesn't fit as it is.
+pub fn rest_of(trial: Trial) -> List<Node> {
+  trial.fragment.filter(node => not is_blank_line(trial.schema, node))
+}
+
+fn holder_of(fragment: [Node]) -> Block { Block { kind: " ", children: fragment } }
+
+// Returns the path in the whole fragment of the node that's at this path in the rest.
+fn given_path(trial: Trial, rest: [Node], path: [Size]) -> List<Size> {
+  node = (found_in(holder_of(rest)).first_where(found => found.path == path)
+    else panic("the path is real")).node
+  (found_in(holder_of(trial.fragment)).first_where(found => label_of(found.node) == label_of(node))
+    else panic("the node was given")).path
+}
+
+// Returns the repairs that the whole fragment should get, given those of the rest.
+fn repairs_with_omissions(trial: Trial, rest: [Node], repairs: [Repair]) -> List<Repair> {
+  var all: List<Repair> = repairs.map(repair => match repair {
+    :wrapped(kind, path) => Repair.wrapped(kind, given_path(trial, rest, path))
+    :unwrapped(kind, path) => :unwrapped(kind, given_path(trial, rest, path))
+    :unstyled(style, path) => :unstyled(style, given_path(trial, rest, path))
+    :joined(kind, path) => :joined(kind, given_path(trial, rest, path))
+    else => repair
+  })
+
+  kept = found_in(holder_of(rest)).map(found => copy label_of(found.node))
+  for found in found_in(holder_of(trial.fragment)) {
+    if found.node is :block(block) and not kept.has(block.attributes) {
+      all.push(:left_out(block.kind, found.path))
+    }
+  }
+
+  all
+}
+
+fn sorted(repairs: [Repair]) -> List<Text> { repairs.map(repair => "{repair}").sorted() }
+
+// This is compared along with each result, so that a failure shows its input.
+pub fn show_case(trial: Trial) -> Text {
+  show(trial.original, trial.position) + show(holder_of(trial.fragment))
+}
+
+pub fn draw_schema() -> Rules {
+  if Sim.below(2) == 0 { note_rules() } else { draw_rules_of_series() }
+}
+
+// Adds up to two lines with no children to each list of nodes, at every depth.
+fn with_blank_lines(schema: Rules, nodes: [Node], label: Str) -> List<Node> {
+  var more: List<Node> = nodes.map(node => if node is :block(block) and Sim.below(2) == 0 {
+    :block(Block { ..block, children: with_blank_lines(schema, block.children, block.attributes) })
+  } else {
+    node
+  })
+
+  for number in 0..Sim.below(3) {
+    kind = sim.one_of(schema.kinds.filter(kind => kind.is_plain or is_line(schema, kind.name))).name
+    blank = Block { kind, attributes: "{label}_{number}", children: [] }
+    more.insert(Sim.below(more.size + 1), :block(blank))
+  }
+
+  more
+}
+
+fn draw_trial_with_blank_lines(schema: Rules) -> Trial? {
+  trial = try draw_trial_in_line(schema)
+  Trial { ..trial, fragment: with_blank_lines(schema, trial.fragment, "p") }
+}
+
+pub fn fits(trial: Trial) -> Bool {
+  Trial { schema, original, position, fragment } = trial
+  (paste(schema, original, position, fragment) catch _ { return false }).repairs.is_empty()
+}
+
+test "a blend gives what the rest alone would, with paths in the whole fragment" (_seed: Int) {
+  schema = draw_schema()
+  for _ in 0..5 {
+    trial = draw_trial_with_blank_lines(schema) else continue
+    if fits(trial) { continue }
+    rest = rest_of(trial)
+    wanted = blend(schema, trial.original, trial.position, rest) catch _ { continue }
+    outcome = blend(schema, trial.original, trial.position, trial.fragment)
+    case = show_case(trial)
+    expect (case, show(outcome.document, outcome.cursor))
+      == (case, show(wanted.document, wanted.cursor))
+    expect sorted(outcome.repairs) == sorted(repairs_with_omissions(trial, rest, wanted.repairs))
+  }
+}
