@@ -14,7 +14,7 @@ pub fn without_blank_line(
   roles: [Role],
 ) -> Route? {
   if not draft.innermost().is_blank() { return none }
-  var script = solution.steps.filter(step => not step.is_filling())
+  var script = solution.steps.filter(step => step.is_scripted())
   drop_empty_spans(edit script, planner.pieces)
 
   var removed: Size = 0, side = Side.after

@@ -17,9 +17,21 @@ pub fn plan_blend(rules: Rules, draft: Draft, fragment: [Node]) -> Plan fails No
   // A blend is only refused if a paste would be.
   claim if fails { plan_repairs(rules, draft, fragment) fails NoFit }
 
-  if plan_rest(rules, draft, fragment) is some(shorter) { return shorter }
+  shorter = plan_rest(rules, draft, fragment)
+  if shorter is some(chosen) and not chosen.placements.any(placement => placement.runs_on) {
+    return chosen
+  }
+
+  // The blank lines stay if the rest has no place without them, or only they keep two lines apart.
   planner = Planner(rules, pieces_of(rules, fragment))
-  planner.plan(blended_route(planner, draft))
+  whole = planner.plan(blended_route(planner, draft) catch e { return shorter else fail e })
+  if shorter is some(chosen) and not has_more_run_ons(chosen, than: whole) { chosen } else { whole }
+}
+
+fn has_more_run_ons(chosen: Plan, than: Plan) -> Bool {
+  any number, placement in chosen.placements {
+    placement.runs_on and not than.placements[number].runs_on
+  }
 }
 
 // Whether the fragment makes a broken document whole, once its blank lines are left out.
@@ -39,7 +51,8 @@ fn plan_rest(rules: Rules, draft: Draft, fragment: [Node]) -> Plan? {
   rest.widen(planner.plan(route))
 }
 
-fn blended_route(planner: Planner, draft: Draft) -> Route fails NoFit {
+// Places all of the planner's pieces, blank or not.
+pub fn blended_route(planner: Planner, draft: Draft) -> Route fails NoFit {
   match Blend.at(planner, draft) {
     some(blend) => blend.route() else planner.best_route(draft)
     none => planner.best_route(draft)
@@ -130,6 +143,7 @@ fn Blend.join(self, number: Size, before: [KindId], after: [KindId]) -> Join? {
   Planner { rules, pieces, interiors } = @planner
   kind = try pieces[number].kind
   if kind != @line and not is_plain_line(rules, kind) { return none }
+  if @has_break_in(number) { return none }
 
   var joined = Join { steps: [:join], kinds: [] }
   for child in siblings(pieces, number + 1, pieces[number].end) {
@@ -140,6 +154,12 @@ fn Blend.join(self, number: Size, before: [KindId], after: [KindId]) -> Join? {
 
   children = before + joined.kinds + after
   if rules.automata[@line].accepts(automaton.start, children) { joined } else { none }
+}
+
+// Whether a blank line that was left out parts this one in two.
+fn Blend.has_break_in(self, number: Size) -> Bool {
+  pieces = @planner.pieces
+  pieces[number + 1..pieces[number].end].any(piece => piece.needs_break)
 }
 
 fn is_plain_line(rules: Rules, kind: KindId) -> Bool {
@@ -228,7 +248,7 @@ fn Blend.roles_in_series(self, nodes: [Size], take roles: List<Role>) -> List<Ro
           roles[child] = :entry
         }
       }
-    } else if is_plain_line(rules, kind) {
+    } else if is_plain_line(rules, kind) and not @has_break_in(number) {
       roles[number] = :line(try rules.block_ids.get(inner.kind))
     } else {
       return none

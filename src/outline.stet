@@ -17,6 +17,8 @@ pub data Piece {
   // after it.
   starts_line: Bool = false,
   ends_line: Bool = false,
+  // Whether it would run into the node before it, now that a blend has left out a blank line.
+  needs_break: Bool = false,
 }
 
 pub fn pieces_of(rules: Rules, fragment: [Node]) -> List<Piece> {
@@ -69,6 +71,49 @@ fn add_pieces(
 fn is_leaf(rules: Rules, kind: KindId?, block: Block) -> Bool {
   if kind is some(id) { rules.kinds[id].content is :empty } else { block.children.is_empty() }
 }
+
+// Removes these pieces, but not the starts and ends of lines that they made.
+pub fn pieces_without(rules: Rules, pieces: [Piece], is_out: [Bool]) -> List<Piece> {
+  var kept = List<Piece>()
+  add_remaining(edit kept, rules, pieces, is_out, 0, pieces.size)
+  kept
+}
+
+fn add_remaining(
+  edit kept: List<Piece>,
+  rules: Rules,
+  pieces: [Piece],
+  is_out: [Bool],
+  first: Size,
+  end: Size,
+) {
+  var previous: Size? = none
+  for number in siblings(pieces, first, end) {
+    if is_out[number] { continue }
+    var piece = pieces[number]
+    follows_gap = number > (previous.map(last => pieces[last].end) else first)
+    gap_after = is_out[piece.end..].find(false) else 0
+
+    // A gap is only marked where it may part two lines. Elsewhere that could just turn a tie.
+    if follows_gap and not kept.is_empty() { piece.starts_line = true }
+    if gap_after > 0 and not pieces[piece.end + gap_after].starts_line { piece.ends_line = true }
+    piece.needs_break = previous is some(last)
+      and pieces[last].is_inline(rules)
+      and piece.is_inline(rules)
+      and (pieces[last].ends_line or piece.starts_line)
+      and is_out[last..piece.end].has(true)
+
+    at = kept.size
+    kept.push(piece)
+
+    // allow(may-not-terminate): each call goes one level further into the fragment.
+    add_remaining(edit kept, rules, pieces, is_out, number + 1, pieces[number].end)
+    kept[at].end = kept.size
+    previous = number
+  }
+}
+
+fn Piece.is_inline(self, rules: Rules) -> Bool { @kind is some(id) and rules.is_inline[id] }
 
 // Returns the numbers of the outermost pieces from `first` up to `end`.
 pub fn siblings(pieces: [Piece], first: Size, end: Size) -> List<Size> {

@@ -48,8 +48,11 @@ pub type Step =
   // Leaves out the next piece, which is an empty span.
   | drop
   | move(Move)
+  // Does nothing, and tells that the next piece runs into the line before it.
+  | run_on
 
-pub fn Step.is_filling(self) -> Bool { self is :move(:fill(_) | :fill_ahead(_, _)) }
+// A script has no empty blocks or run-ons, since they follow from its other steps.
+pub fn Step.is_scripted(self) -> Bool { self is not :move(:fill(_) | :fill_ahead(_, _)) | :run_on }
 
 // The cursor first goes out through the document's blocks, and then back into what's left of them.
 pub type Move =
@@ -169,7 +172,7 @@ fn Edge.complete(edit self, ending: Ending, skipped: Size) {
 
 // Returns none unless the edge takes the script's next steps, with any empty blocks among them.
 fn Edge.along(self, script: [Step], followed: u32) -> Edge? {
-  taken = @steps.filter(step => not step.is_filling())
+  taken = @steps.filter(step => step.is_scripted())
   if script[followed..].first_items(taken.size) != taken { return none }
   Edge { ..self, next: Situation { ..@next, followed: followed + u32(taken.size) } }
 }
@@ -367,7 +370,9 @@ fn Search.keep(self, edit edges: List<Edge>, here: Situation, kind: KindId, wrap
       next.state = lead.state
     }
 
-    var edge = Edge { harm: @harm_of_keeping(here, kind, wrappers).plus(interior.harm), next }
+    harm = @harm_of_keeping(here, kind, wrappers)
+    var edge = Edge { harm: harm.plus(interior.harm), next }
+    if harm.joined_lines > 0 { edge.steps.push(:run_on) }
     edge.fill(lead.filling)
     @descend(edit edges, edge, kind, wrappers)
   }
@@ -411,8 +416,11 @@ fn Search.leads_to(self, here: Situation, child: KindId) -> [Lead] {
 fn Search.harm_of_keeping(self, here: Situation, kind: KindId, wrappers: [KindId]) -> Harm {
   around = @frames[..here.level + 1]
   is_inline = @rules.is_inline[wrappers.first() else kind]
+  runs_on = here.is_in_line and is_inline and @is_at_new_line(here)
   Harm {
-    joined_lines: Int(here.is_in_line and is_inline and @is_at_new_line(here)),
+    // This does as much harm as unwrapping the blank line that was between them.
+    unwraps: Int(runs_on and @pieces[here.piece].needs_break),
+    joined_lines: Int(runs_on),
     new_blocks: wrappers.size,
     nestings: wrappers.count(wrapper => around.any(frame => frame.kind == wrapper)),
     wrapper_rank: wrappers.sum(),

@@ -2,7 +2,7 @@
 
 import ./document { Block, Node }
 import ./draft { Draft, is_visible }
-import ./outline { Piece, pieces_of }
+import ./outline { Piece, pieces_of, pieces_without }
 import ./plan { Placement, Plan }
 import ./rules { Rules }
 
@@ -22,12 +22,13 @@ pub fn Rest.of(rules: Rules, fragment: [Node]) -> Rest? {
 
   var omissions = List<Placement?>()
   nodes = remaining(fragment, sieve.is_out, edit omissions)
-  Rest { pieces: pieces_of(rules, nodes), nodes, omissions }
+  Rest { pieces: pieces_without(rules, pieces_of(rules, fragment), sieve.is_out), nodes, omissions }
 }
 
-// Whether it can be inserted as it is.
+// Whether it can be inserted as it is, with its lines apart.
 pub fn Rest.fits(self, rules: Rules, draft: Draft) -> Bool {
-  rules.find_violation(draft.finish(@nodes).0) is none
+  not @pieces.any(piece => piece.needs_break)
+    and rules.find_violation(draft.finish(@nodes).0) is none
 }
 
 // Turns a plan for the rest into one for the whole fragment.

@@ -85,3 +85,20 @@ test "blank lines stay if the rest would be refused without them" {
   schema = compiled("root r = p (h x p)?; plain p = text*; block h = text+; block x;")
   expect is_just_a_paste(schema, "r(p('x|y'))", "h('') x")
 }
+
+test "lines that only a blank one parted stay apart" {
+  fragment = each("'a' paragraph 'b'", "div('a') paragraph 'b'", "'a' '' heading '' span('b')")
+  expect blended("paragraph('x|y')", fragment) == "paragraph('x' 'a') paragraph('b' | 'y')"
+  expect omissions("paragraph('x|y')", fragment).size == 1
+}
+
+test "a blank line stays if nothing else can part two lines" {
+  schema = compiled("root r = (text (p text)?)?; block p = text*;")
+  expect blended_under(schema, "r(|)", "'a'.link p 'b'") == "r('a' p 'b' |)"
+}
+
+test "a blank line is left out where lines would run together anyway" {
+  body = "figure(image caption(|))"
+  expect blended(body, "'a' paragraph 'b'") == "figure(image caption('a' 'b' |))"
+  expect repairs_for(body, "'a' paragraph 'b'") == [:left_out("paragraph", [1])]
+}

@@ -1,15 +1,22 @@
 // A plain model of what a blend leaves out. Every node has a label, so it goes by those.
 
 import sim
-import ../pastefit { Pasted, blend, paste }
+import ../pastefit { blend, paste }
+import ../src/assembly { assemble }
+import ../src/blending { blended_route }
 import ../src/document { Block, Node }
+import ../src/draft { Draft }
 import ../src/notation { note_rules, show }
+import ../src/outline { pieces_of }
+import ../src/plan { Planner }
 import ../src/repair { Repair }
 import ../src/rules { Rules }
 import ../src/syntax { text_kind }
 import ./audit { found_in, label_of }
+import ./layout { run_ons }
 import ./model { inline_kinds }
-import ./trials { Trial, draw_rules_of_series, draw_trial_in_line }
+import ./random_pastes { expect_no_harm }
+import ./trials { Trial, blocks_in, draw_rules_of_lines, draw_rules_of_series, draw_trial_in_line }
 
 pub fn is_line(schema: Rules, kind: Str) -> Bool {
   id = schema.block_ids.get(kind) else return false
@@ -95,6 +102,20 @@ pub fn fits(trial: Trial) -> Bool {
   (paste(schema, original, position, fragment) catch _ { return false }).repairs.is_empty()
 }
 
+// Returns each pair of inline nodes that are side by side.
+fn inline_pairs(schema: Rules, nodes: [Node]) -> Set<(Text, Text)> {
+  var pairs = Set<(Text, Text)>()
+  for Block { children, .. } in blocks_in([:block(holder_of(nodes))]) {
+    for at in 1..children.size {
+      if schema.kinds_of(children[at - 1..=at]).count(kind => schema.is_inline[kind]) == 2 {
+        pairs.add((label_of(children[at - 1]), label_of(children[at])))
+      }
+    }
+  }
+
+  pairs
+}
+
 test "a blend gives what the rest alone would, with paths in the whole fragment" (_seed: Int) {
   schema = draw_schema()
   for _ in 0..5 {
@@ -102,10 +123,40 @@ test "a blend gives what the rest alone would, with paths in the whole fragment"
     if fits(trial) { continue }
     rest = rest_of(trial)
     wanted = blend(schema, trial.original, trial.position, rest) catch _ { continue }
+
+    // The next test is about lines that blank ones may keep apart.
+    if not run_ons(trial, wanted.document.children, wanted.document).is_empty() { continue }
+    if not run_ons(trial, rest, wanted.document).is_empty() { continue }
+    if not inline_pairs(schema, trial.fragment).has_all(inline_pairs(schema, rest)) { continue }
+
     outcome = blend(schema, trial.original, trial.position, trial.fragment)
     case = show_case(trial)
     expect (case, show(outcome.document, outcome.cursor))
       == (case, show(wanted.document, wanted.cursor))
     expect sorted(outcome.repairs) == sorted(repairs_with_omissions(trial, rest, wanted.repairs))
+  }
+}
+
+// Returns what a blend would give if it left nothing out.
+fn blended_whole(trial: Trial) -> Block? {
+  Trial { schema, original, position, fragment } = trial
+  opened = try Draft.at(original, position)
+  planner = Planner(schema, pieces_of(schema, fragment))
+  route = blended_route(planner, opened) catch _ { return none }
+  series = opened.levels.get(opened.levels.size - 3).map(level => copy level.kind)
+  assemble(schema, opened, position.path, fragment, planner.plan(route), series).draft.finish([]).0
+}
+
+test "leaving out blank lines never runs two lines together" (_seed: Int) {
+  schema = if Sim.below(4) == 0 { draw_rules_of_lines() } else { draw_schema() }
+  for _ in 0..5 {
+    trial = draw_trial_with_blank_lines(schema) else continue
+    whole = blended_whole(trial) else continue
+    outcome = blend(schema, trial.original, trial.position, trial.fragment)
+    expect_no_harm(trial, outcome)
+    lost = run_ons(trial, outcome.document.children, outcome.document)
+      .difference(run_ons(trial, whole.children, whole))
+    case = show_case(trial)
+    expect lost.map(pair => "{pair} in {case}") == []
   }
 }

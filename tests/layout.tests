@@ -1,0 +1,80 @@
+// Lays out the pasted nodes in lines, to see whether two lines have run together.
+
+import ../src/document { Block, Node }
+import ../src/rules { Rules }
+import ./audit { is_pasted, label_of }
+import ./model { inline_kinds }
+import ./trials { Trial, all_nodes }
+
+// A pasted text or childless block, and the number of the line that it's in.
+type Atom { label: Text, line: Int }
+
+// `kept` has the labels of the pasted nodes that are in some result.
+type Layout {
+  schema: read Rules,
+  inline_names: Set<Text>,
+  kept: Set<Text>,
+  atoms: List<Atom> = [],
+  line: Int = 0,
+}
+
+// A line starts wherever a block begins or ends that's declared and isn't inline, and between two
+// unknown blocks.
+fn Layout.add(edit self, nodes: [Node]) {
+  var is_after_unknown = false
+  for node in nodes {
+    is_unknown = @schema.kind_of(node) is none
+    @line += Int(is_unknown and is_after_unknown)
+    is_after_unknown = is_unknown
+    :block(block) = node else {
+      @add_atom(node)
+      continue
+    }
+
+    is_own_line = not is_unknown and not @inline_names.has(block.kind)
+    holds_lines =
+      @kept.has(block.attributes) and @schema.kind_of(node) is some(id) and @schema.holds_lines[id]
+    if is_own_line or holds_lines {
+      // Unless it's unwrapped, an inline block with lines of its own is part of those beside it.
+      if not is_own_line { @add_atom(node) }
+      @line += 1
+      @add(block.children)
+      @line += 1
+      if not is_own_line { @add_atom(node) }
+    } else if block.children.is_empty() or @schema.is_leaf(block.kind) {
+      // A leaf takes the place of any children that it had, so their lines count on both sides.
+      @add(block.children)
+      @add_atom(node)
+      @add(block.children)
+    } else {
+      @add(block.children)
+    }
+  }
+}
+
+fn Layout.add_atom(edit self, node: Node) {
+  if is_pasted(node) { @atoms.push(Atom { label: label_of(node), line: @line }) }
+}
+
+fn atoms_of(schema: Rules, nodes: [Node], document: Block) -> List<Atom> {
+  kept = Set.of(all_nodes(document.children).filter(is_pasted).map(node => copy label_of(node)))
+  var layout = Layout { schema, inline_names: inline_kinds(schema), kept }
+  layout.add(nodes)
+  layout.atoms
+}
+
+// Returns the atoms that are side by side in a line of these nodes, and were in two of the
+// fragment.
+pub fn run_ons(trial: Trial, nodes: [Node], document: Block) -> Set<(Text, Text)> {
+  (given, atoms) =
+    (atoms_of(trial.schema, trial.fragment, document), atoms_of(trial.schema, nodes, document))
+  var pairs = Set<(Text, Text)>()
+  for at in 1..atoms.size {
+    (left, right) = (atoms[at - 1], atoms[at])
+    last = given.last_where(atom => atom.label == left.label) else continue
+    next = given.first_where(atom => atom.label == right.label) else continue
+    if left.line == right.line and last.line < next.line { pairs.add((left.label, right.label)) }
+  }
+
+  pairs
+}
