@@ -36,12 +36,12 @@ fn has_more_run_ons(chosen: Plan, than: Plan) -> Bool {
 
 // Whether the fragment makes a broken document whole, once its blank lines are left out.
 pub fn mends(rules: Rules, draft: Draft, fragment: [Node]) -> Bool {
-  Rest.of(rules, fragment) is some(rest) and rest.fits(rules, draft)
+  Rest.of(rules, draft, fragment) is some(rest) and rest.fits(rules, draft)
 }
 
 // Returns none if the fragment has no blank line to leave out, or has no place without them.
 fn plan_rest(rules: Rules, draft: Draft, fragment: [Node]) -> Plan? {
-  rest = try Rest.of(rules, fragment)
+  rest = try Rest.of(rules, draft, fragment)
   if rest.fits(rules, draft) {
     return rest.widen(Plan { placements: List.filled(rest.pieces.size, Placement {}) })
   }

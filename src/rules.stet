@@ -170,7 +170,22 @@ pub fn Rules.kinds_of(self, nodes: [Node]) -> List<KindId> {
   nodes.filter_map(node => @kind_of(node))
 }
 
-fn Rules.violation_in_block(self, block: Block) -> Violation? {
+// Returns the kinds that a block of this kind may hold, at any depth.
+pub fn Rules.kinds_inside(self, outer: KindId) -> Set<KindId> {
+  var found = Set<KindId>(), pending: List<KindId> = [outer]
+  while pending.pop() is some(parent) {
+    for kind in 0..@kinds.size {
+      if not found.has(kind) and @automata[parent].allows_run([kind]) {
+        found.add(kind)
+        pending.push(kind)
+      }
+    }
+  }
+
+  found
+}
+
+pub fn Rules.violation_in_block(self, block: Block) -> Violation? {
   claim (result is none) == @allow_block(block)
 
   id = @block_ids.get(block.kind)

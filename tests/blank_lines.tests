@@ -102,3 +102,118 @@ test "a blank line is left out where lines would run together anyway" {
   expect blended(body, "'a' paragraph 'b'") == "figure(image caption('a' 'b' |))"
   expect repairs_for(body, "'a' paragraph 'b'") == [:left_out("paragraph", [1])]
 }
+
+test "a blank entry of a pasted list is left out" {
+  body = "list#l({item("a|")} {item("b")})"
+  fragment = "list#k({item("m")} item(paragraph) {item("n")})"
+  expect blended(body, fragment) == "list#l({item("a")} {item("m")} {item("n")} | {item("b")})"
+  expect omissions(body, fragment) == [:left_out("paragraph", [0, 1, 0]), :left_out("item", [0, 1])]
+}
+
+test "a block that's left childless is left out too" {
+  fragment = "heading quote#q({spaced}) quote(paragraph)"
+  expect blended("paragraph('x|y')", fragment)
+    == "paragraph('x') quote#q(paragraph('a') paragraph('b')) | paragraph('y')"
+  expect repairs_for("paragraph('x|y')", fragment) == [
+    :left_out("heading", [0]),
+    :split("paragraph", [1]),
+    :left_out("paragraph", [1, 1]),
+    :left_out("paragraph", [2, 0]),
+    :left_out("quote", [2]),
+  ]
+
+  emptied = each("div(paragraph)", "quote('' heading(''))", "paragraph(heading)")
+  expect blended("paragraph('x|y')", emptied) == "paragraph('x' | 'y')"
+}
+
+test "a block that had no children isn't a blank line, unless it's a line" {
+  expect is_just_a_paste(
+    note_rules(),
+    "note(title paragraph('x|'))",
+    each("quote", "figure(image caption)"),
+  )
+}
+
+test "a picture isn't left out with the blank line that it held" {
+  expect blended("paragraph('x|')", "image#i(paragraph)") == "paragraph('x') figure(image#i |)"
+}
+
+fn grid(cells: Str) -> Text { "table(row({cells}) row(cell(paragraph) cell(paragraph)))" }
+
+test "a sound table arrives whole, with its blank lines" {
+  whole = grid("cell(paragraph) cell({spaced})")
+  fragment = each("paragraph {whole} paragraph", "list(item(paragraph {whole}))")
+  expect blended("paragraph('x|')", fragment) == "paragraph('x') {whole} |"
+}
+
+test "any other table loses its blank lines, but no row or cell" {
+  expect blended("paragraph('x|')", grid("cell(list(item(heading))) cell({spaced})"))
+    == "paragraph('x') {grid("cell(paragraph) cell(paragraph('a') paragraph('b'))")} |"
+}
+
+test "a table that has to be taken apart in my cell loses its blank cells" {
+  expect blended("table(row(cell(paragraph('x|'))))", grid("cell(paragraph) cell({spaced})"))
+    == "table(row(cell(paragraph('x') paragraph('a') paragraph('b') |)))"
+}
+
+test "lines that a blank one parted inside a pasted block stay apart" {
+  expect blended("paragraph('x|')", "quote('a' paragraph 'b')")
+    == "paragraph('x') quote(paragraph('a') paragraph('b')) |"
+
+  fragment = each("paragraph('a' heading 'b')", "div('a' paragraph) 'b'", "'a' div(paragraph) 'b'")
+  expect blended("paragraph('x|y')", fragment) == "paragraph('x' 'a') paragraph('b' | 'y')"
+  expect blended("list({item("x|y")})", fragment)
+    == "list(item(paragraph('x' 'a') paragraph('b' | 'y')))"
+}
+
+test "a blank line at the edge of a link parts my line, and one in a footnote doesn't" {
+  links = compiled("root r = p+; plain p = (text | link)*; block link = text*;")
+  fragment = each("link('a' p) 'b'", "p(link('a' p) 'b')")
+  expect blended_under(links, "r(p('x|y'))", fragment) == "r(p('x' link('a')) p('b' | 'y'))"
+
+  notes = compiled("root r = p+; plain p = (text | footnote)*; block footnote = p+;")
+  expect blended_under(notes, "r(p('x|'))", "p('a' footnote(p p('n') p) 'b')")
+    == "r(p('x' 'a' footnote(p('n')) 'b' |))"
+}
+
+test "a task keeps the blank line that its subtasks need" {
+  fragment = "checklist(task#t(paragraph#p checklist({task("s")} task(paragraph))))"
+  expect blended("paragraph('x|')", fragment)
+    == "paragraph('x') checklist(task#t(paragraph#p checklist({task("s")}))) |"
+  expect repairs_for("paragraph('x|')", fragment) == [
+    :moved_after("paragraph", [1]),
+    :left_out("paragraph", [0, 0, 1, 1, 0]),
+    :left_out("task", [0, 0, 1, 1]),
+  ]
+}
+
+test "only the first blank line that will do stays, and only if it's needed" {
+  inner = "list({item("s")})"
+  (children, wanted) = each(
+    ("heading#0 paragraph#1('') paragraph#2 {inner} paragraph#3", "paragraph#1('') {inner}"),
+    ("paragraph#1 paragraph('a') {inner}", "paragraph('a') {inner}"),
+    ("{inner} paragraph#1", "paragraph {inner}"),
+    ("paragraph#1 'a' {inner}", "paragraph('a') {inner}"),
+    ("paragraph#1 heading('a') {inner}", "paragraph('a') {inner}"),
+    ("paragraph#1 {inner} heading('a')", "paragraph#1 {inner} paragraph('a')"),
+    ("paragraph#1 {item("s")}", "paragraph#1 {inner}"),
+  )
+
+  expect blended("list({item("x|")})", "list(item({children}))")
+    == "list({item("x")} item({wanted}) |)"
+}
+
+test "a block that needs two blank lines keeps both" {
+  schema =
+    compiled("root r = (p | step)+; plain p = text*; block step = tick p tick; block tick = text+;")
+  expect blended_under(
+    schema,
+    "r(p('x|'))",
+    "step(tick#0 tick#1('') p p('a') tick#2('') tick#3(''))",
+  ) == "r(p('x') step(tick#1('') p('a') tick#2('')) |)"
+}
+
+test "a cell that only has blank lines keeps the first" {
+  expect blended("paragraph('x|')", "table(row(cell(paragraph#1 paragraph#2) cell('a')))")
+    == "paragraph('x') table(row(cell(paragraph#1) cell(paragraph('a')))) |"
+}

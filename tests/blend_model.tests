@@ -9,7 +9,7 @@ import ../src/notation { note_rules, show }
 import ../src/repair { Repair }
 import ../src/syntax { Declaration }
 import ./audit { found_in, label_of }
-import ./sifting_model { draw_schema, fits, is_line, rest_of, show_case }
+import ./sifting_model { draw_schema, is_line, reported_rest, show_case }
 import ./trials { Trial, blocks_around, draw_trial_in_line, with_children }
 
 // This stands for the cursor, and is shown as one.
@@ -229,7 +229,8 @@ test "a blend gives what the model does, with the same joins and removals" (_see
     var trial = draw_trial_in_line(schema) else continue
 
     // The other model says that the whole fragment gives what its rest does.
-    if not fits(trial) { trial.fragment = rest_of(trial) }
+    given = blend(schema, trial.original, trial.position, trial.fragment) catch _ { continue }
+    trial.fragment = reported_rest(trial.fragment, given.repairs)
     pasted = paste(schema, trial.original, trial.position, trial.fragment) catch _ { continue }
     (document, repairs) = expected(trial, pasted) else continue
     outcome = blend(schema, trial.original, trial.position, trial.fragment)

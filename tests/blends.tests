@@ -209,7 +209,7 @@ test "what's unsound in a pasted series is repaired inside mine" {
 
 test "a table or a figure in a pasted line or entry still arrives whole" {
   whole = each("table(row(cell(paragraph('1'))))", "figure(image)")
-  fragment = each("list(item(paragraph {whole}))", "list({whole})", "paragraph({whole})")
+  fragment = each("list(item(paragraph('a') {whole}))", "list({whole})", "paragraph({whole})")
   expect is_just_a_paste(note_rules(), "note(title list({item("x|")}))", fragment)
 }
 
@@ -367,8 +367,8 @@ test "a blank line isn't traded for an empty block" {
 
 test "a blank line is removed from the end of a half that pasted nodes have begun" {
   twos = compiled("root r = s+; block s = e e?; block e = p; block p = text*;")
-  expect blended_under(twos, "r(s#1(e#2(p#3) e#4(p(|))))", "e#5(p) e#6(p)")
-    == "r(s#1(e#2(p#3) e#5(p)) s#1(e#6(p) |))"
+  expect blended_under(twos, "r(s#1(e#2(p#3) e#4(p(|))))", "e#5(p('a')) e#6(p('b'))")
+    == "r(s#1(e#2(p#3) e#5(p('a'))) s#1(e#6(p('b')) |))"
 }
 
 test "the README's table is true" {

@@ -7,6 +7,7 @@ import ../src/notation { note_rules }
 import ./random_pastes {
   draw_nested_note, draw_trial_of_table, expect_no_harm, grid_of, table_parts,
 }
+import ./sifting_model { modeled_rest }
 import ./trials {
   Drawer, Trial, blocks_around, blocks_in, draw_rules_of_series, draw_trial_in_line, pasted_prefix,
 }
@@ -75,8 +76,8 @@ test "paragraphs and entries never cut my list, nest a new one or add a blank li
 
     outcome = trial.checked_blend() else panic("a paste would be accepted")
     (own, found) = (trial.original.children, outcome.document.children)
-    nested =
-      trial.fragment.flat_map(node => if node is :block(block) { block.children } else { [] })
+    rest = modeled_rest(trial) else panic("the fragment is sound")
+    nested = rest.flat_map(node => if node is :block(block) { block.children } else { [] })
     expect labels_of(found, is_series).sorted() == labels_of(own + nested, is_series).sorted()
 
     blank = labels_of(own + trial.fragment, is_blank_line)

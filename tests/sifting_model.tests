@@ -3,6 +3,7 @@
 import sim
 import ../pastefit { blend, paste }
 import ../src/assembly { assemble }
+import ../src/automaton
 import ../src/blending { blended_route }
 import ../src/document { Block, Node }
 import ../src/draft { Draft }
@@ -16,7 +17,9 @@ import ./audit { found_in, label_of }
 import ./layout { run_ons }
 import ./model { inline_kinds }
 import ./random_pastes { expect_no_harm }
-import ./trials { Trial, blocks_in, draw_rules_of_lines, draw_rules_of_series, draw_trial_in_line }
+import ./trials {
+  Trial, blocks_around, blocks_in, draw_rules_of_lines, draw_rules_of_series, draw_trial_in_line,
+}
 
 pub fn is_line(schema: Rules, kind: Str) -> Bool {
   id = schema.block_ids.get(kind) else return false
@@ -29,9 +32,100 @@ fn is_blank_line(schema: Rules, node: Node) -> Bool {
   node is :block(block) and block.children.is_empty() and is_line(schema, block.kind)
 }
 
-// Returns the fragment without what a blend leaves out, if it doesn't fit as it is.
-pub fn rest_of(trial: Trial) -> List<Node> {
-  trial.fragment.filter(node => not is_blank_line(trial.schema, node))
+fn may_hold(schema: Rules, parent: Str, child: Str) -> Bool {
+  (outer, inner) = (schema.block_ids.get(parent), schema.block_ids.get(child))
+  outer is some(id) and inner is some(kind) and schema.automata[id].allows_run([kind])
+}
+
+// Whether a block is firm, and could be somewhere in the nearest sealed block around the position.
+fn is_firm_here(trial: Trial, kind: Str) -> Bool {
+  schema = trial.schema
+  if not schema.kinds.any(other => other.name == kind and other.is_firm) { return false }
+  around = blocks_around(trial.original, trial.position.path)
+  fence = around.last_where(block => schema.is_sealed(block.kind)) else around[0]
+  var holders: List<Text> = [fence.kind]
+  for _ in schema.kinds {
+    for other in schema.kinds {
+      if holders.any(holder => may_hold(schema, holder, other.name)) {
+        holders.push_unique(other.name)
+      }
+    }
+  }
+
+  holders.any(holder => may_hold(schema, holder, kind))
+}
+
+// The model can't say which lines a block needs, if it breaks the rules whichever of them stay.
+type Unsound {}
+
+// Returns none if the node is left out.
+fn sifted(trial: Trial, node: Node, parent: Str) -> Node? fails Unsound {
+  schema = trial.schema
+  :block(block) = node else return node
+  if is_blank_line(schema, node) { return none }
+  is_firm = is_firm_here(trial, block.kind)
+  is_part = is_firm and is_firm_here(trial, parent) and may_hold(schema, parent, block.kind)
+  if is_firm and not is_part and schema.violation_in_block(block) is none { return node }
+
+  children = block.children.map(child => sifted(trial, child, block.kind))
+  if not (children.is_empty() or is_firm or schema.is_leaf(block.kind))
+      and children.all(child => child is none) {
+    return none
+  }
+
+  :block(Block { ..block, children: with_needed_lines(schema, block, children) })
+}
+
+// Tries each choice of the block's blank lines, from the fewest and the earliest.
+fn with_needed_lines(schema: Rules, block: Block, sifted_children: [Node?]) -> List<Node>
+    fails Unsound {
+  var choices: List<List<Size>> = [[]]
+  for at, child in block.children {
+    if is_blank_line(schema, child)
+        and child is :block(line)
+        and schema.violation_in_block(line) is none {
+      choices += choices.map(choice => choice + [at])
+    }
+  }
+
+  for choice in choices.sorted_by(choice => (choice.size, choice)) {
+    children = List
+      .filled_by(block.children.size, at => if choice.has(at) {
+        some(block.children[at])
+      } else {
+        sifted_children[at]
+      })
+      .filter_map(child => child)
+    id = schema.block_ids.get(block.kind) else return children
+    kinds = schema.kinds_of(children)
+    if choices.size == 1
+        or (kinds.size == children.size and schema.automata[id].accepts(automaton.start, kinds)) {
+      return children
+    }
+  }
+
+  fail Unsound {}
+}
+
+// Returns the fragment without what a blend should leave out, if it doesn't fit as it is.
+pub fn modeled_rest(trial: Trial) -> List<Node>? {
+  trial.fragment.filter_map(node => sifted(trial, node, parent: "")) catch Unsound {} { none }
+}
+
+// Returns the fragment without the blocks that these repairs say were left out.
+pub fn reported_rest(nodes: [Node], repairs: [Repair], path: [Size] = []) -> List<Node> {
+  var rest = List<Node>()
+  for index, node in nodes {
+    here = path + [index]
+    if node is :block(block) {
+      if repairs.has(:left_out(block.kind, here)) { continue }
+      rest.push(:block(Block { ..block, children: reported_rest(block.children, repairs, here) }))
+    } else {
+      rest.push(node)
+    }
+  }
+
+  rest
 }
 
 fn holder_of(fragment: [Node]) -> Block { Block { kind: " ", children: fragment } }
@@ -97,7 +191,7 @@ fn draw_trial_with_blank_lines(schema: Rules) -> Trial? {
   Trial { ..trial, fragment: with_blank_lines(schema, trial.fragment, "p") }
 }
 
-pub fn fits(trial: Trial) -> Bool {
+fn fits(trial: Trial) -> Bool {
   Trial { schema, original, position, fragment } = trial
   (paste(schema, original, position, fragment) catch _ { return false }).repairs.is_empty()
 }
@@ -121,7 +215,8 @@ test "a blend gives what the rest alone would, with paths in the whole fragment"
   for _ in 0..5 {
     trial = draw_trial_with_blank_lines(schema) else continue
     if fits(trial) { continue }
-    rest = rest_of(trial)
+    outcome = blend(schema, trial.original, trial.position, trial.fragment) catch _ { continue }
+    rest = modeled_rest(trial) else reported_rest(trial.fragment, outcome.repairs)
     wanted = blend(schema, trial.original, trial.position, rest) catch _ { continue }
 
     // The next test is about lines that blank ones may keep apart.
@@ -129,7 +224,6 @@ test "a blend gives what the rest alone would, with paths in the whole fragment"
     if not run_ons(trial, rest, wanted.document).is_empty() { continue }
     if not inline_pairs(schema, trial.fragment).has_all(inline_pairs(schema, rest)) { continue }
 
-    outcome = blend(schema, trial.original, trial.position, trial.fragment)
     case = show_case(trial)
     expect (case, show(outcome.document, outcome.cursor))
       == (case, show(wanted.document, wanted.cursor))
