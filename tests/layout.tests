@@ -63,18 +63,20 @@ fn atoms_of(schema: Rules, nodes: [Node], document: Block) -> List<Atom> {
   layout.atoms
 }
 
-// Returns the atoms that are side by side in a line of these nodes, and were in two of the
-// fragment.
-pub fn run_ons(trial: Trial, nodes: [Node], document: Block) -> Set<(Text, Text)> {
-  (given, atoms) =
-    (atoms_of(trial.schema, trial.fragment, document), atoms_of(trial.schema, nodes, document))
-  var pairs = Set<(Text, Text)>()
-  for at in 1..atoms.size {
-    (left, right) = (atoms[at - 1], atoms[at])
-    last = given.last_where(atom => atom.label == left.label) else continue
-    next = given.first_where(atom => atom.label == right.label) else continue
-    if left.line == right.line and last.line < next.line { pairs.add((left.label, right.label)) }
+// Returns each atom that's in the same line as the one before it, and wasn't in the fragment.
+pub fn run_ons(trial: Trial, nodes: [Node], document: Block) -> Set<Text> {
+  given = atoms_of(trial.schema, trial.fragment, document)
+  var found = Set<Text>(), previous: (Int, Int)? = none
+  for atom in atoms_of(trial.schema, nodes, document) {
+    // A block that has lost its children wasn't an atom of the fragment.
+    first = given.first_where(other => other.label == atom.label) else continue
+    last = given.last_where(other => other.label == atom.label) else first
+    if previous is some((line, given_line)) and line == atom.line and given_line < first.line {
+      found.add(atom.label)
+    }
+
+    previous = (atom.line, last.line)
   }
 
-  pairs
+  found
 }

@@ -251,6 +251,6 @@ test "leaving out blank lines never runs two lines together" (_seed: Int) {
     lost = run_ons(trial, outcome.document.children, outcome.document)
       .difference(run_ons(trial, whole.children, whole))
     case = show_case(trial)
-    expect lost.map(pair => "{pair} in {case}") == []
+    expect lost.map(label => "{label} in {case}") == []
   }
 }
