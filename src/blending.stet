@@ -9,7 +9,7 @@ import ./pattern { KindId }
 import ./plan { NoFit, Placement, Plan, Planner, Route, plan_repairs }
 import ./rules { Rules }
 import ./search { Frame, Role, Solution, Step }
-import ./sifting { Rest }
+import ./sifting { Rest, blank_kind }
 import ./syntax { text_kind }
 
 // The draft has to be of a valid document, or of one that the fragment mends.
@@ -284,8 +284,10 @@ fn Blend.place_in_series(self, ends: Ends, roles: [Role]) -> Route? {
 }
 
 fn Blend.place_beside(self, take ends: Ends, roles: [Role]) -> Route? {
-  // Entries go in front of a blank line, unless it's just at the end of its entry.
   is_spare = ends.head is none and @draft.innermost().is_blank()
+  if not is_spare and @place_in_blank_half(ends, roles) is some(route) { return route }
+
+  // Entries go in front of a blank line, unless it's just at the end of its entry.
   entry = @entry()
   if is_spare and (entry.before.is_empty() or not entry.after.is_empty()) { ends.side = :before }
 
@@ -295,6 +297,31 @@ fn Blend.place_beside(self, take ends: Ends, roles: [Role]) -> Route? {
   }
 
   @route_past(ends.side, solution)
+}
+
+// Pasted lines mustn't cut off a half of my entry that only has blank lines, since it would be a
+// blank entry. So the nearest of them goes in that half. Returns none if there's no such half.
+fn Blend.place_in_blank_half(self, ends: Ends, roles: [Role]) -> Route? {
+  side = try ends.side
+  half = if side is :before { @entry().before[..] } else { @entry().after[..] }
+  if not are_blank_lines(@planner.rules, half) or roles.has(:series) { return none }
+
+  between = roles[ends.first..ends.end]
+  nearest = ends.first
+    + try if side is :before {
+      between.find_where(role => role is :line(_))
+    } else {
+      between.find_last_where(role => role is :line(_))
+    }
+
+  var frames = @frames_of_series(ends), in_half = copy roles
+  in_half[nearest] = :entry
+  if side is :before { frames[1].is_shut_before = false } else { frames[1].is_shut_after = false }
+  @route_past(side, try @place_between(ends, frames, in_half))
+}
+
+fn are_blank_lines(rules: Rules, nodes: [Node]) -> Bool {
+  not nodes.is_empty() and nodes.all(node => blank_kind(rules, node) is not none)
 }
 
 fn Blend.place_ahead(self, ends: Ends, series: Frame, roles: [Role]) -> Route? {

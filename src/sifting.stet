@@ -137,7 +137,7 @@ fn Sieve.drop_empty_spans(edit self, nodes: [Node], numbers: [Size]) {
 }
 
 // Returns the kind of a blank line, and none for any other node.
-fn blank_kind(rules: Rules, node: Node) -> KindId? {
+pub fn blank_kind(rules: Rules, node: Node) -> KindId? {
   :block(block) = node else return none
   if block.children.any(is_visible) { return none }
   kind = try rules.block_ids.get(block.kind)

@@ -217,3 +217,11 @@ test "a cell that only has blank lines keeps the first" {
   expect blended("paragraph('x|')", "table(row(cell(paragraph#1 paragraph#2) cell('a')))")
     == "paragraph('x') table(row(cell(paragraph#1) cell(paragraph('a')))) |"
 }
+
+test "pasted lines don't cut my own blank line off as a blank entry" {
+  fragment = "paragraph('a') paragraph('m') paragraph('b')"
+  expect blended("list(item#i(paragraph('x|') paragraph#p))", fragment)
+    == "list(item#i(paragraph('x' 'a')) {item("m")} item#i(paragraph('b') | paragraph#p))"
+  expect blended("list(item#i(paragraph#p paragraph('|y')))", fragment)
+    == "list(item#i(paragraph#p paragraph('a')) {item("m")} item#i(paragraph('b' | 'y')))"
+}

@@ -9,7 +9,7 @@ import ../src/notation { note_rules, show }
 import ../src/repair { Repair }
 import ../src/syntax { Declaration }
 import ./audit { found_in, label_of }
-import ./sifting_model { draw_schema, is_line, reported_rest, show_case }
+import ./sifting_model { draw_schema, is_blank_line, is_line, reported_rest, show_case }
 import ./trials { Trial, blocks_around, draw_trial_in_line, with_children }
 
 // This stands for the cursor, and is shown as one.
@@ -151,10 +151,30 @@ fn Model.with_entries(self, first: [Node], middle: [Node], end: [Node], second: 
     ])
   }
 
+  // A half of my entry that only has blank lines takes the nearest pasted line.
+  if blank.is_empty()
+      and not middle.is_empty()
+      and middle.all(node => node is :block(block) and block.kind != series.kind) {
+    if first.is_empty() and @are_blank_lines(entry.before) {
+      opening = closed(entry, entry.before + middle[..1] + if middle.size == 1 { end } else { [] })
+      return @replacing(depth, [opening] + entries[1..] + [closed(entry, second + entry.after)])
+    }
+
+    if second.is_empty() and @are_blank_lines(entry.after) {
+      closing = closed(entry, middle.last_items(1) + end + entry.after)
+      others = entries[..entries.size - 1]
+      return @replacing(depth, [closed(entry, entry.before + first)] + others + [closing])
+    }
+  }
+
   is_last = entry.after.is_empty() and not entry.before.is_empty()
   before = half(entry, entry.before + first + if is_last { blank[..] } else { [] })
   after = half(entry, (if is_last { [] } else { blank[..] }) + second + entry.after)
   @replacing(depth, before + entries + after)
+}
+
+fn Model.are_blank_lines(self, nodes: [Node]) -> Bool {
+  not nodes.is_empty() and nodes.all(node => is_blank_line(@trial.schema, node))
 }
 
 // Rule 3. Returns the document, and the repairs.

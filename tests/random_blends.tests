@@ -9,7 +9,8 @@ import ./random_pastes {
 }
 import ./sifting_model { modeled_rest }
 import ./trials {
-  Drawer, Trial, blocks_around, blocks_in, draw_rules_of_series, draw_trial_in_line, pasted_prefix,
+  Drawer, Trial, blocks_around, blocks_in, draw_rules_of_series, draw_trial_in_line, own_prefix,
+  pasted_prefix,
 }
 
 // Returns none if the blend is refused.
@@ -82,5 +83,32 @@ test "paragraphs and entries never cut my list, nest a new one or add a blank li
 
     blank = labels_of(own + trial.fragment, is_blank_line)
     expect labels_of(found, is_blank_line).all(label => blank.has(label))
+  }
+}
+
+fn count_blank_entries(note: Block) -> Int {
+  blocks_in(note.children).count(block => {
+    block.kind is "item" | "task"
+      and block.children.all(child => child is :block(line) and is_blank_line(line))
+  })
+}
+
+test "sound paragraphs never add a blank entry" (_seed: Int) {
+  schema = note_rules()
+  var existing = Drawer { schema, prefix: own_prefix }
+  var clipboard = Drawer { schema, prefix: pasted_prefix }
+  for _ in 0..10 {
+    series = existing.sound_block(sim.one_of(["list", "checklist"]))
+    note = Block {
+      kind: "note",
+      attributes: own_prefix,
+      children: [existing.sound_block("title"), series],
+    }
+
+    var trial = draw_trial_in_line(schema, note) else panic("it has lines")
+    if trial.position.path[0] == 0 { continue }
+    trial.fragment = draw_paragraphs(edit clipboard) + draw_paragraphs(edit clipboard)
+    outcome = trial.checked_blend() else panic("a paste would be accepted")
+    expect count_blank_entries(outcome.document) <= count_blank_entries(trial.original)
   }
 }

@@ -28,7 +28,7 @@ pub fn is_line(schema: Rules, kind: Str) -> Bool {
     and not schema.kinds[id].is_sealed
 }
 
-fn is_blank_line(schema: Rules, node: Node) -> Bool {
+pub fn is_blank_line(schema: Rules, node: Node) -> Bool {
   node is :block(block) and block.children.is_empty() and is_line(schema, block.kind)
 }
 
