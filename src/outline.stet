@@ -75,7 +75,7 @@ fn is_leaf(rules: Rules, kind: KindId?, block: Block) -> Bool {
 // Removes these pieces, but not the starts and ends of lines that they made.
 pub fn pieces_without(rules: Rules, pieces: [Piece], is_out: [Bool]) -> List<Piece> {
   var kept = List<Piece>()
-  add_remaining(edit kept, rules, pieces, is_out, 0, pieces.size)
+  add_remaining(edit kept, rules, pieces, is_out, 0, pieces.size, parent_ends_line: false)
   kept
 }
 
@@ -86,31 +86,50 @@ fn add_remaining(
   is_out: [Bool],
   first: Size,
   end: Size,
+  parent_ends_line: Bool,
 ) {
-  var previous: Size? = none
+  // The last sibling that stays, by its number in `pieces` and in `kept`.
+  var previous: (Size, Size)? = none
   for number in siblings(pieces, first, end) {
     if is_out[number] { continue }
     var piece = pieces[number]
-    follows_gap = number > (previous.map(last => pieces[last].end) else first)
-    gap_after = is_out[piece.end..].find(false) else 0
+    follows_gap = number > (previous.map(((last, _)) => pieces[last].end) else first)
+    is_last = not is_out[piece.end..end].has(false)
 
-    // A gap is only marked where it may part two lines. Elsewhere that could just turn a tie.
+    // A gap at either end of the fragment parts nothing, and marking it could turn a tie.
     if follows_gap and not kept.is_empty() { piece.starts_line = true }
-    if gap_after > 0 and not pieces[piece.end + gap_after].starts_line { piece.ends_line = true }
-    piece.needs_break = previous is some(last)
-      and pieces[last].is_inline(rules)
-      and piece.is_inline(rules)
-      and (pieces[last].ends_line or piece.starts_line)
-      and is_out[last..piece.end].has(true)
-
+    if is_last and (parent_ends_line or (piece.end < end and first > 0)) { piece.ends_line = true }
     at = kept.size
     kept.push(piece)
 
     // allow(may-not-terminate): each call goes one level further into the fragment.
-    add_remaining(edit kept, rules, pieces, is_out, number + 1, pieces[number].end)
+    add_remaining(edit kept, rules, pieces, is_out, number + 1, piece.end, piece.ends_line)
     kept[at].end = kept.size
-    previous = number
+    is_link = piece.kind is some(id) and rules.is_inline[id] and not rules.holds_lines[id]
+    if is_link and is_out[number..piece.end].has(true) { part_around(edit kept, at) }
+
+    kept[at].needs_break = previous is some((last, last_kept))
+      and kept[last_kept].is_inline(rules)
+      and piece.is_inline(rules)
+      and (kept[last_kept].ends_line or kept[at].starts_line)
+      and is_out[last..piece.end].has(true)
+    previous = (number, at)
   }
+}
+
+// A line is parted around a link if it starts or ends at the link's edge, or beyond nodes that may
+// come to nothing.
+fn part_around(edit pieces: [Piece], link: Size) {
+  var is_at_start = true, ends_line = false
+  for child in siblings(pieces, link + 1, pieces[link].end) {
+    piece = pieces[child]
+    is_hollow = pieces[child..piece.end].all(inner => inner.can_unwrap or inner.is_empty_span)
+    if is_at_start and piece.starts_line { pieces[link].starts_line = true }
+    is_at_start = is_at_start and is_hollow
+    ends_line = piece.ends_line or (is_hollow and (ends_line or piece.starts_line))
+  }
+
+  if ends_line { pieces[link].ends_line = true }
 }
 
 fn Piece.is_inline(self, rules: Rules) -> Bool { @kind is some(id) and rules.is_inline[id] }

@@ -168,8 +168,16 @@ test "lines that a blank one parted inside a pasted block stay apart" {
 
 test "a blank line at the edge of a link parts my line, and one in a footnote doesn't" {
   links = compiled("root r = p+; plain p = (text | link)*; block link = text*;")
-  fragment = each("link('a' p) 'b'", "p(link('a' p) 'b')")
-  expect blended_under(links, "r(p('x|y'))", fragment) == "r(p('x' link('a')) p('b' | 'y'))"
+  edge = each("p", "'' p ''")
+  expect blended_under(
+    links,
+    "r(p('x|y'))",
+    each("link('a' {edge}) 'b'", "p(link('a' {edge}) 'b')"),
+  ) == "r(p('x' link('a')) p('b' | 'y'))"
+  expect blended_under(links, "r(p('x|y'))", "'a' link({edge} 'b')")
+    == "r(p('x' 'a') p(link('b') | 'y'))"
+  expect blended_under(links, "r(p('x|y'))", "'a' link(link p 'b')")
+    == "r(p('x' 'a') p(link('b') | 'y'))"
 
   notes = compiled("root r = p+; plain p = (text | footnote)*; block footnote = p+;")
   expect blended_under(notes, "r(p('x|'))", "p('a' footnote(p p('n') p) 'b')")

@@ -2,7 +2,7 @@
 
 import ../src/document { Block, Node }
 import ../src/rules { Rules }
-import ./audit { is_pasted, label_of }
+import ./audit { is_new, is_pasted, label_of }
 import ./model { inline_kinds }
 import ./trials { Trial, all_nodes }
 
@@ -47,7 +47,11 @@ fn Layout.add(edit self, nodes: [Node]) {
       @add_atom(node)
       @add(block.children)
     } else {
+      (count, line) = (@atoms.size, @line)
       @add(block.children)
+
+      // A new footnote around a blank line doesn't part the line that it's in.
+      if is_new(node) and @atoms.size == count { @line = line }
     }
   }
 }

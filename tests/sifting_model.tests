@@ -196,18 +196,21 @@ fn fits(trial: Trial) -> Bool {
   (paste(schema, original, position, fragment) catch _ { return false }).repairs.is_empty()
 }
 
-// Returns each pair of inline nodes that are side by side.
-fn inline_pairs(schema: Rules, nodes: [Node]) -> Set<(Text, Text)> {
-  var pairs = Set<(Text, Text)>()
-  for Block { children, .. } in blocks_in([:block(holder_of(nodes))]) {
-    for at in 1..children.size {
-      if schema.kinds_of(children[at - 1..=at]).count(kind => schema.is_inline[kind]) == 2 {
-        pairs.add((label_of(children[at - 1]), label_of(children[at])))
-      }
+// Whether something was left out between two inline nodes, or inside one. A line still ends there.
+fn parts_inline_nodes(trial: Trial, rest: [Node]) -> Bool {
+  schema = trial.schema
+  given = blocks_in([:block(holder_of(trial.fragment))])
+  blocks_in([:block(holder_of(rest))]).any(block => {
+    whole =
+      given.first_where(other => other.attributes == block.attributes) else panic("it's given")
+    labels = whole.children.map(child => copy label_of(child))
+    (block != whole and inline_kinds(schema).has(block.kind)) or any at in 1..block.children.size {
+      pair = block.children[at - 1..=at]
+      schema.kinds_of(pair).count(kind => schema.is_inline[kind]) == 2
+        and labels.find(copy label_of(pair[0])).map(first => first + 1)
+          != labels.find(copy label_of(pair[1]))
     }
-  }
-
-  pairs
+  })
 }
 
 test "a blend gives what the rest alone would, with paths in the whole fragment" (_seed: Int) {
@@ -222,7 +225,7 @@ test "a blend gives what the rest alone would, with paths in the whole fragment"
     // The next test is about lines that blank ones may keep apart.
     if not run_ons(trial, wanted.document.children, wanted.document).is_empty() { continue }
     if not run_ons(trial, rest, wanted.document).is_empty() { continue }
-    if not inline_pairs(schema, trial.fragment).has_all(inline_pairs(schema, rest)) { continue }
+    if parts_inline_nodes(trial, rest) { continue }
 
     case = show_case(trial)
     expect (case, show(outcome.document, outcome.cursor))
@@ -250,7 +253,10 @@ test "leaving out blank lines never runs two lines together" (_seed: Int) {
     expect_no_harm(trial, outcome)
     lost = run_ons(trial, outcome.document.children, outcome.document)
       .difference(run_ons(trial, whole.children, whole))
+
+    // An inline block that the whole fragment loses has nothing to be compared with.
+    labels = found_in(whole).map(found => copy label_of(found.node))
     case = show_case(trial)
-    expect lost.map(label => "{label} in {case}") == []
+    expect lost.filter(label => labels.has(label)).map(label => "{label} in {case}") == []
   }
 }
