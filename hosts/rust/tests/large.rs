@@ -179,3 +179,28 @@ fn a_word_blended_into_a_long_note() {
     let outcome = blended("blended word", vec![paragraph("ab"); 10 * COUNT], &[paragraph("x")]);
     assert_eq!(outcome.document.children.len(), 10 * COUNT + 1);
 }
+
+/// Puts a blank line after each of so many copies of a node.
+fn spaced(node: Node, count: usize) -> Vec<Node> {
+    vec![[node, block("paragraph", vec![])]; count].concat()
+}
+
+#[test]
+fn a_long_email_blended_into_a_checklist() {
+    let outcome = blended("email", vec![checklist()], &spaced(paragraph("x"), 10 * COUNT));
+    let [_, Node::Block(list)] = &outcome.document.children[..] else { panic!("it was cut") };
+    assert_eq!(list.children.len(), 10 * COUNT + 2);
+}
+
+#[test]
+fn a_long_quote_loses_its_blank_lines() {
+    let fragment = [block("quote", spaced(paragraph("x"), 10 * COUNT))];
+    let outcome = blended("spaced quote", vec![paragraph("a")], &fragment);
+    assert!(outcome.document.children[2] == block("quote", vec![paragraph("x"); 10 * COUNT]));
+}
+
+#[test]
+fn many_loose_lines_stay_apart_without_their_blank_ones() {
+    let outcome = blended("loose lines", vec![paragraph("a")], &spaced(text("x"), COUNT));
+    assert_eq!(outcome.document.children.len(), COUNT + 1);
+}

@@ -112,6 +112,17 @@ fn the_server_is_told_that_a_blank_line_was_used_up() {
     assert_eq!(blended.repairs, [removed]);
 }
 
+#[test]
+fn the_server_is_told_which_pasted_blank_lines_were_left_out() {
+    let mut note = Note::new("Hi", vec![paragraph("Hello  world")]);
+    let fragment = [block("paragraph", vec![]), paragraph("big"), paragraph("")];
+    let blended = note.blend(&rules(), &at(&[1, 0], 6), &fragment).unwrap();
+    assert_eq!(outline(&note.document), r#"note(title("Hi") paragraph("Hello " "big" " world"))"#);
+    let left_out = |index| Repair::LeftOut { kind: "paragraph".into(), fragment_path: vec![index] };
+    let joined = Repair::Joined { kind: "paragraph".into(), fragment_path: vec![1] };
+    assert_eq!(blended.repairs, [left_out(0), joined, left_out(2)]);
+}
+
 fn captioned_picture() -> Note {
     let caption = block("caption", vec![text("ab")]);
     Note::new("Team", vec![block("figure", vec![block("image", vec![]), caption])])
