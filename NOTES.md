@@ -59,8 +59,13 @@ Rules 1 to 12 hold for a blend as they do for a paste.
 - Where lines join or entries go beside mine, a blend drops the empty spans among the fragment's outermost nodes. With entries, it also drops those in a pasted series, and those beside my line that its entry doesn't need. A blank line that's removed takes its empty spans with it, pasted or not. None of this has a repair.
 
 ### Blank lines that I blend
-- A blend leaves out the blank lines that I paste, at any depth, with each block that this leaves childless. Each has a repair. The rest is blended as if it were all that I had copied, but paths still count the fragment as I gave it.
-- That goes for a cursor with no line too, as in a caption or between two tasks.
-- If a block has other children left and needs a line among them, the first blank line that will do stays.
-- A table keeps its rows and cells (rule 9), and a picture is never left out (rule 5).
-- If the rest would be refused, nothing is left out (rule 13).
+- They're left out where I have no line too, as in a caption or between two tasks, unless the fragment fits as it is.
+- A broken note accepts a blend if what's left of the fragment mends it.
+- Empty spans beside a block that's left out go with it, with no repair. A block that was childless to begin with, and isn't a line, isn't left out.
+- A block keeps the fewest blank lines that it needs, and only its own children count. A child that will be unwrapped, such as a heading in an item, is taken to supply the line. If it doesn't, an empty one is added.
+- A line that a block needs stays even if the block is then unwrapped.
+- A sound firm block keeps its blank lines, unless it's a row or a cell of an unsound one. No firm block is left out. Neither holds where the sealed block around my cursor can't hold that kind, as a cell can't hold a table.
+- A picture that only held blank lines isn't left out (rule 5).
+- A line still ends where a blank one was, so loose text on either side of it becomes two lines. A pasted line that it parts neither joins mine nor becomes an entry. Running the two together counts as one more unwrapped block.
+- If the rest would be refused (rule 13), or would run a line into another where the whole fragment doesn't (rule 16), nothing at all is left out.
+- If pasted lines would split off a half of my entry that only has blank lines, the nearest of them goes in that half, and gets no entry of its own (rule 15).

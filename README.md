@@ -54,18 +54,25 @@ fn main() -> Result<(), Box<dyn std::error::Error>> {
 
 `blend` has the same inputs, outcome and refusals as `paste`.
 
-- **Call `blend` when a person pastes at their cursor.** A copied word joins their sentence, lines become tasks in their checklist, and a blank line is used up.
-- **Call `paste` when blocks should stay blocks,** as for a template, an import or a block that's dragged. It takes as few blocks apart as it can, and never removes one of the note's.
+- **Call `blend` when a person pastes at their cursor.** A copied word joins their sentence, lines become tasks in their checklist, their own blank line is used up, and the blank lines that they paste are left out.
+- **Call `paste` when blocks should stay blocks,** as for a template, an import or a block that's dragged. It takes as few blocks apart as it can, keeps the fragment's blank lines, and never removes one of the note's.
 
 | The note | The fragment | `paste` | `blend` |
 |-|-|-|-|
 | `p("x\|y")` | `p("a")` | `p("x") p("a") p("y")` | `p("x" "a" "y")` |
 | `list(item(p("x\|")))` | `p("a") p("b")` | `list(item(p("x") p("a") p("b")))` | `list(item(p("x" "a")) item(p("b")))` |
 | `p(\|)` | `heading("H")` | `heading("H") p()` | `heading("H")` |
+| `p("x\|y")` | `p("a") p()` | `p("x") p("a") p() p("y")` | `p("x" "a" "y")` |
 
-A *line* is a block that may hold text, and is neither inline nor sealed. *My line* directly holds the cursor, and is *blank* if it holds nothing. The children of a `series` are *entries*, and *my entry* is my line's parent, if that's one. Empty spans count as nothing.
+A *line* is a block that may hold text, and is neither inline nor sealed. It's *blank* if it holds nothing, not even a space. *My line* directly holds the cursor. The children of a `series` are *entries*, and *my entry* is my line's parent, if that's one. Empty spans count as nothing.
 
-If I have no line, or the fragment fits as it is, a blend is just a paste. Otherwise these rules apply to the fragment's outermost nodes, and a paste's repairs do the rest. Where there's no way to follow the first two, it's just a paste too.
+If the fragment fits as it is, a blend is just a paste, and keeps its blank lines. Otherwise **the fragment's blank lines are left out first,** at any depth, with each block that this leaves childless.
+
+- If a block has other children left and needs a line among them, as a task with subtasks does, the first blank line that will do stays.
+- A sound table arrives whole, with its blank lines, and any other keeps its rows and cells. That's unless it has to be taken apart because my cursor is in a cell or a figure.
+- Lines that a blank one parted stay apart. In the rare case that only the blank lines can do that, or that the rest would be refused, they all stay.
+
+What's left is blended as if it were the whole fragment. If I have no line, or it fits as it is, it's just pasted. So if nothing is left, my own line stays even if it's blank. Otherwise these rules apply to its outermost nodes, and a paste's repairs do the rest. Where there's no way to follow the first two, it's just a paste too.
 
 1. **Lines join.** A pasted line can join mine if it's `plain` or of the same kind, and all that it holds can stay in mine. Its children go in, less any styles that aren't allowed. My line keeps its kind and attributes, in both halves if it's split.
    - A line that's the whole fragment joins at the cursor.
@@ -75,9 +82,10 @@ If I have no line, or the fragment fits as it is, a blend is just a paste. Other
    - Each line that doesn't join gets a new entry of my entry's kind, with no attributes. Each series gives up its entries, whole.
    - After any joins, they go in front of my entry if the cursor is at its start, behind it if the cursor is at its end, and else between its halves. If my line is split, so is my entry.
    - But if my line ends at the cursor, and a series of that kind follows it, they go at the start of that series. So my task keeps its subtasks.
-3. **A blank line is used up,** if nothing joins it or lands in it. It's removed, with each unsealed block that this leaves childless, unless the note would then break the rules.
+   - A half of my entry that would only have blank lines takes the nearest pasted line, unless a series is pasted too.
+3. **My blank line is used up,** if nothing joins it or lands in it. It's removed, with each unsealed block that this leaves childless, unless the note would then break the rules.
 
-Each line that joins, and each series that gives up its entries, is reported as `Joined { kind, fragment_path }`. Each block that's removed is reported as `Removed { kind, document_path }`. A paste reports neither. If the last node is a line that joins, the cursor is just after its children.
+Each line that joins, and each series that gives up its entries, is reported as `Joined { kind, fragment_path }`. Each block that's removed is reported as `Removed { kind, document_path }`. Each pasted block that's left out is reported as `LeftOut { kind, fragment_path }`, after those inside it. A paste reports none of these. Every `fragment_path`, in a repair or a refusal, counts the fragment as it was given. If the last node is a line that joins, the cursor is just after its children.
 
 ## Write rules
 
@@ -136,12 +144,12 @@ These hold for any rules, document, position and fragment, in each call of `past
 - The new cursor is a real position, with just the first two of those before it.
 - If inserting the fragment as it is obeys the rules, that's the result, with no repairs.
 - If there are no repairs, the new document is exactly that plain insertion at the position, down to its empty spans.
-- For each kind of block, the result has as many as the document and the fragment had, plus those reported as wrappers, halves or empty blocks, less those reported as unwrapped, joined or removed.
+- For each kind of block, the result has as many as the document and the fragment had, plus those reported as wrappers, halves or empty blocks, less those reported as unwrapped, joined, removed or left out.
 - `find_violation` finds nothing exactly when a document obeys the rules, by the meaning of their patterns. That covers compiling the patterns.
 - A position or a document is only blamed if it's at fault.
 - A blend is only refused if the same paste would be.
 
-The proofs stop at the search, which only proposes repairs. They don't say that it finds any, so they'd allow every paste that needs one to be refused, and a blend that never joins anything. They also start from the declarations, after the rules' text is read.
+The proofs stop at the search, which only proposes repairs. They don't say that it finds any, so they'd allow every paste that needs one to be refused, and a blend that never joins anything or leaves out a blank line. They also start from the declarations, after the rules' text is read.
 
 ### Checked on every call
 
@@ -180,6 +188,11 @@ The search's proposal is checked as it's carried out. It's proved that whatever 
 - Under the notes' rules, sound paragraphs and series never cut my list, nest a new one or add a blank line.
 - Empty spans at the cursor or among the outermost nodes don't change a blend that joins something.
 
+**Which blank lines a blend leaves out.** tests/sifting_model.tests works out what's left of a random fragment. The blend has to give the same note, cursor and repairs as a blend of just that, with paths in the whole fragment and a repair for each block that's left out. The model can't say which blank lines an unsound block needs, and the comparison skips fragments where lines run together, or a blank line is between or inside inline nodes. Examples cover those. Random blends also test that:
+
+- No lines run together that would stay apart if nothing were left out.
+- Under the notes' rules, sound paragraphs never add a blank entry to my list.
+
 **By examples alone:** reading the rules' text, the places that errors name, and the Rust caller.
 
 ## Size
@@ -199,7 +212,8 @@ The search's proposal is checked as it's carried out. It's proved that whatever 
 |-|-|-|
 | a paragraph, into a note of 100,000 | 0.1 s | 100 MB |
 | 100,000 paragraphs, into a checklist | 0.6 s | 220 MB |
+| the same, with a blank line after each | 0.8 s | 260 MB |
 | a checklist of 100,000 tasks, into a blank task | 1.1 s | 210 MB |
 | 10,000 blocks that each need repair, into a blank task | 2.4 s | 230 MB |
 
-A blend that turns out to be just a paste may search twice. A repair's cost grows with the fragment's size times the cursor's depth. It also grows with the rules: with eight kinds of box that each need a line of text and can then hold each other, 1,000 lines that need repair take 4 s. The library sets no limit on time or memory, so a server should set its own with `stet::Limits`, as hosts/rust/src/lib.rs does. Use those too if you compile rules that you didn't write, since a contrived pattern can take exponential time. Blocks nested more than about 85 deep are an error, unless you raise `Limits::depth`.
+A blend that turns out to be just a paste may search twice. One that leaves out blank lines may do all its searching again with them, if the rest is refused or runs lines together. A repair's cost grows with the fragment's size times the cursor's depth. It also grows with the rules: with eight kinds of box that each need a line of text and can then hold each other, 1,000 lines that need repair take 4 s. The library sets no limit on time or memory, so a server should set its own with `stet::Limits`, as hosts/rust/src/lib.rs does. Use those too if you compile rules that you didn't write, since a contrived pattern can take exponential time. Blocks nested more than about 85 deep are an error, unless you raise `Limits::depth`.

@@ -381,6 +381,7 @@ test "the README's table is true" {
       "list(item(p('x' 'a')) item(p('b')))",
     ),
     ("p(|)", "heading('H')", "heading('H') p", "heading('H')"),
+    ("p('x|y')", "p('a') p", "p('x') p('a') p p('y')", "p('x' 'a' 'y')"),
   )
 
   schema = compiled(note_source.replace("paragraph", "p"))
