@@ -138,28 +138,28 @@ Sealing doesn't keep a pasted block from being unwrapped, so the notes' rules ma
 
 ## What's proved
 
-These hold for any rules, document, position and fragment, in each call of `paste` or `blend` that returns. The claims are on those two, in pastefit.stet, and on `find_violation`, in src/rules.stet.
+These hold for any rules, document, position and fragment, in each call of `paste` or `blend` that returns a result or a refusal. The claims are on those two, in pastefit.stet, and on `find_violation`, in src/rules.stet. A *plain insertion* puts the fragment at the position as it is.
 
-- The result's text is exactly the text before the position, then the pasted text, then the rest.
-- The new cursor is a real position, with just the first two of those before it.
-- If inserting the fragment as it is obeys the rules, that's the result, with no repairs.
-- If there are no repairs, the new document is exactly that plain insertion at the position, down to its empty spans.
-- For each kind of block, the result has as many as the document and the fragment had, plus those reported as wrappers, halves or empty blocks, less those reported as unwrapped, joined, removed or left out.
-- `find_violation` finds nothing exactly when a document obeys the rules, by the meaning of their patterns. That covers compiling the patterns.
-- A position or a document is only blamed if it's at fault.
-- A blend is only refused if the same paste would be.
-
-The proofs stop at the search, which only proposes repairs. They don't say that it finds any, so they'd allow every paste that needs one to be refused, and a blend that never joins anything or leaves out a blank line. They also start from the declarations, after the rules' text is read.
+- If a plain insertion obeys the rules, that's the result, with no repairs.
+- `find_violation` finds nothing exactly when a document obeys the rules. That covers compiling their patterns, but reading the rules' text is only tested.
+- `BadPosition` or `InvalidDocument` is only given if the position or the document is at fault.
+- A blend is only refused if the same paste would be. It can still hit a limit on time or memory that the paste wouldn't.
 
 ### Checked on every call
 
-The search's proposal is checked as it's carried out. It's proved that whatever it proposes, a result that gets past those checks keeps these rules. If a bug made a check fail, the call would end with `Aborted`.
+A search proposes the repairs, and they're checked as they're carried out. It's proved that a result that gets past those checks keeps the rules below. If a bug made a check fail, the call would end with `Aborted`.
 
-- A repaired document obeys the rules.
+- The result obeys the rules.
+- Its text is exactly the text before the position, then the pasted text, then the rest.
+- The new cursor is a real position, between the pasted text and the rest.
 - No picture, or other leaf that the rules declare, is dropped, repeated or made up.
-- Each such leaf keeps its attributes, its place in the text and its side of the cursor. This leaves out a paste at a position inside a leaf.
+- Each such leaf keeps its attributes, its place in the text and its side of the cursor. That isn't proved if the position is inside a leaf.
 - Nothing changes outside a sealed block that the position is in. That block isn't cut, and the cursor stays in it.
-- Every kind of block and every style that no repair names is just as it would be in a plain insertion, with its attributes, and on the same side of the cursor. So a pasted blank table comes before the cursor, with all its rows and cells, unless a repair names one of those kinds. Where a repair does name a kind, this says nothing about any block of that kind, and likewise for a style. A blend in an entry may step into the next series with no repair, so for that blend it also says nothing about series of that kind.
+- If there are no repairs, the result is exactly the plain insertion, down to its empty spans.
+- The repairs account for how many blocks of each kind are gained or lost.
+- If no repair names a kind of block or a style, it's just as it would be in a plain insertion, with its attributes, and on the same side of the cursor. One repair that names `paragraph` takes every paragraph out of this rule. It also leaves out series of my own kind when I blend in an entry, since a blend may step into one with no repair.
+
+**Nothing is proved about which repairs are chosen.** The proofs would allow every paste that needs a repair to be refused. They'd also allow lines to run together, cells to change columns, and a blend to join nothing or keep every blank line. Those are only tested, and REVIEWS.md has cases where a blend runs lines together or moves a cell.
 
 ### Only tested
 
