@@ -1,7 +1,16 @@
 // A blend keeps apart the pasted lines that a paste does.
 
-import ../src/notation { compiled, note_source }
+import sim
+import ../pastefit { blend, paste }
+import ../src/document { Block, Node, Span }
+import ../src/notation { compiled, note_rules, note_source }
+import ../src/rules { Rules }
+import ./audit { found_in, label_of }
 import ./blends { blended, blended_under, item, repairs_for, task }
+import ./layout { run_ons }
+import ./random_pastes { draw_nested_note, expect_no_harm }
+import ./sifting_model { show_case, with_blank_lines }
+import ./trials { Trial, draw_rules_of_lines, draw_rules_of_series, draw_trial_in_line }
 
 const email = "paragraph(paragraph('milk') paragraph paragraph('eggs') paragraph paragraph('tea'))"
 
@@ -51,4 +60,53 @@ test "where a series may hold text, that of two pasted series stays apart" {
   loose = compiled("root r = (p | s)+; plain p = text*; series s = (e | text)+; block e = p;")
   expect blended_under(loose, "r(s(e(p('x|'))))", "s('a') s('b')")
     == "r(s(e(p('x'))) s('a') s('b') |)"
+}
+
+// Puts some of the nodes in plain lines or series, as an email nests them, and adds empty spans.
+fn nested(schema: Rules, nodes: [Node], label: Str) -> List<Node> {
+  kinds = schema.kinds.filter(kind => kind.is_plain or kind.is_series)
+  var outer = copy nodes
+  for number in 0..Sim.below(4) {
+    first = Sim.below(outer.size + 1)
+    end = if Sim.below(2) == 0 { outer.size } else { first + Sim.below(outer.size - first + 1) }
+    if Sim.below(4) == 0 { outer.insert(first, :text(Span { text: "" })) }
+    kind = sim.one_of(kinds).name
+    block = Block { kind, attributes: "{label}{number}", children: outer[first..end] }
+    outer = outer[..first] + [:block(block)] + outer[end..]
+  }
+
+  outer
+}
+
+fn draw_trial_of_nested_lines() -> Trial? {
+  var trial = try match Sim.below(4) {
+    0 => draw_trial_in_line(note_rules(), draw_nested_note(note_rules()))
+    1 => draw_trial_in_line(draw_rules_of_lines(line: "plain"))
+    else => draw_trial_in_line(draw_rules_of_series())
+  }
+
+  if Sim.below(2) == 0 {
+    trial.fragment = with_blank_lines(trial.schema, trial.fragment, "p")
+  }
+
+  Trial { ..trial, fragment: nested(trial.schema, trial.fragment, "pn") }
+}
+
+test "under any rules, a blend never runs together two lines that a paste keeps apart" (
+  _seed: Int,
+) {
+  for _ in 0..5 {
+    trial = draw_trial_of_nested_lines() else continue
+    Trial { schema, original, position, fragment } = trial
+    pasted = (paste(schema, original, position, fragment) catch _ { continue }).document
+    outcome = blend(schema, original, position, fragment)
+    expect_no_harm(trial, outcome)
+    lost = run_ons(trial, outcome.document.children, outcome.document)
+      .difference(run_ons(trial, pasted.children, pasted))
+
+    // An inline block that the paste loses has nothing to be compared with.
+    labels = found_in(pasted).map(found => copy label_of(found.node))
+    case = show_case(trial)
+    expect lost.filter(label => labels.has(label)).map(label => "{label} in {case}") == []
+  }
 }

@@ -170,7 +170,7 @@ pub fn draw_schema() -> Rules {
 }
 
 // Adds up to two lines with no children to each list of nodes, at every depth.
-fn with_blank_lines(schema: Rules, nodes: [Node], label: Str) -> List<Node> {
+pub fn with_blank_lines(schema: Rules, nodes: [Node], label: Str) -> List<Node> {
   var more: List<Node> = nodes.map(node => if node is :block(block) and Sim.below(2) == 0 {
     :block(Block { ..block, children: with_blank_lines(schema, block.children, block.attributes) })
   } else {

@@ -45,11 +45,11 @@ pub fn draw_rules_of_one_tree() -> Rules {
     """)
 }
 
-// Draws rules whose paragraphs hold blocks among their text.
-pub fn draw_rules_of_lines() -> Rules {
+// Draws rules whose paragraphs hold blocks among their text. `line` is their keyword.
+pub fn draw_rules_of_lines(line: Str = "block") -> Rules {
   compiled("""
     block leaf; root r = (p | box)+;
-    block p = (text | leaf | link)*;
+    {line} p = (text | leaf | link)*;
     block link = {sim.one_of(["text", "text*", "(text | leaf)+", "p+", "(text | p)*"])};
     {sim.one_of(["block", "sealed", "firm"])} box = {sim.one_of(["p+", "p box?", "(text | link)*", "link+"])};
     """)
