@@ -23,6 +23,7 @@ Rules 1 to 12 hold for a blend as they do for a paste.
 14. Under the notes' rules, sound paragraphs, or a sound series of the same kind, blended into a line of a list or checklist never cut it, nest a new one, or add a blank line that I didn't paste.
 15. Under the notes' rules, sound paragraphs blended into a line of a list or checklist never add a blank entry.
 16. Leaving out a blank line never runs two pasted lines together.
+17. A blend never runs together two pasted lines that the same paste keeps apart.
 
 ## Other rules
 - A pasted block of an unknown kind is unwrapped. If it's empty it may be a video or the like, so the paste is refused.
@@ -54,6 +55,7 @@ Rules 1 to 12 hold for a blend as they do for a paste.
 - A line only joins if my line, or its half, then obeys the rules with nothing added, and nothing in the pasted line has to be unwrapped. So a paragraph that holds an unknown `span` doesn't join.
 - In a fragment of several nodes, a line that joins one side of the cursor is parted from the other side, even if the other nodes come to nothing.
 - A pasted series' child that isn't an entry gets a paste's repairs, inside my series. If an entry or a line can't be kept there, or a firm block would be unwrapped, the blend is just a paste.
+- If entries would run two lines together that a paste keeps apart (rule 17), no entries are made, but lines still join and my blank line is still used up. If those would too, the blend is just a paste.
 - A series only *follows* my line if it's the next node in my entry. Entries go into it even if my line is blank and starts the entry. That move has no repair of its own.
 - A blank line and the blocks that it leaves childless go together or stay together. A block that's removed isn't also reported as moved past, and a half that would be removed is never split off. An empty block that only the line needed goes with it.
 - Where lines join or entries go beside mine, a blend drops the empty spans among the fragment's outermost nodes. With entries, it also drops those in a pasted series, and those beside my line that its entry doesn't need. A blank line that's removed takes its empty spans with it, pasted or not. None of this has a repair.

@@ -1,7 +1,7 @@
 // Fits pasted fragments into documents, under rules about which blocks may contain which.
 
 import ./src/assembly { assemble }
-import ./src/blending { mends, plan_blend }
+import ./src/blending { plan_blend, plan_mending }
 import ./src/document {
   Block, Mark, Node, Position, block_count, differs_only_inside, has_position, is_insertion,
   kinds_around, marks_after, marks_before, marks_of, text_of, written,
@@ -242,16 +242,16 @@ fn fit(
     return Pasted { document: plain, repairs: [], cursor: after_fragment }
   }
 
-  if schema.find_violation(original) is some(violation)
-      and not (manner is :blend and mends(schema, opened, fragment)) {
-    fail :invalid_document(violation)
-  }
-
-  chosen = match manner {
-    :paste => plan_repairs(schema, opened, fragment)
-    :blend => plan_blend(schema, opened, fragment)
-  } catch e {
-    fail :no_fit(e.path)
+  chosen = if schema.find_violation(original) is some(violation) {
+    mending = if manner is :blend { plan_mending(schema, opened, fragment) } else { none }
+    mending else fail :invalid_document(violation)
+  } else {
+    match manner {
+      :paste => plan_repairs(schema, opened, fragment)
+      :blend => plan_blend(schema, opened, fragment)
+    } catch e {
+      fail :no_fit(e.path)
+    }
   }
 
   var series: Text? = none

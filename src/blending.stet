@@ -8,55 +8,62 @@ import ./outline { pieces_of, siblings }
 import ./pattern { KindId }
 import ./plan { NoFit, Placement, Plan, Planner, Route, plan_repairs }
 import ./rules { Rules }
+import ./run_ons { RunOn, run_ons }
 import ./search { Frame, Role, Solution, Step }
 import ./sifting { Rest, blank_kind }
 import ./syntax { text_kind }
 
-// The draft has to be of a valid document, or of one that the fragment mends.
+// The draft has to be of a valid document.
 pub fn plan_blend(rules: Rules, draft: Draft, fragment: [Node]) -> Plan fails NoFit {
   // A blend is only refused if a paste would be.
   claim if fails { plan_repairs(rules, draft, fragment) fails NoFit }
 
-  shorter = plan_rest(rules, draft, fragment)
-  if shorter is some(chosen) and not chosen.placements.any(placement => placement.runs_on) {
-    return chosen
-  }
+  pieces = pieces_of(rules, fragment)
+  shorter = plan_rest(rules, draft, fragment) else return plan_pieces(Planner(rules, pieces), draft)
+  lost = run_ons(rules, pieces, draft, shorter)
+  if lost.is_empty() { return shorter }
 
-  // The blank lines stay if the rest has no place without them, or only they keep two lines apart.
-  planner = Planner(rules, pieces_of(rules, fragment))
-  whole = planner.plan(blended_route(planner, draft) catch e { return shorter else fail e })
-  if shorter is some(chosen) and not has_more_run_ons(chosen, than: whole) { chosen } else { whole }
+  // The blank lines stay if only they keep two lines apart.
+  whole = plan_pieces(Planner(rules, pieces), draft) catch _ { return shorter }
+  if run_ons(rules, pieces, draft, whole).has_all(lost) { shorter } else { whole }
 }
 
-fn has_more_run_ons(chosen: Plan, than: Plan) -> Bool {
-  any number, placement in chosen.placements {
-    placement.runs_on and not than.placements[number].runs_on
-  }
-}
-
-// Whether the fragment makes a broken document whole, once its blank lines are left out.
-pub fn mends(rules: Rules, draft: Draft, fragment: [Node]) -> Bool {
-  Rest.of(rules, draft, fragment) is some(rest) and rest.fits(rules, draft)
+// Returns none unless the fragment makes a broken document whole, without its blank lines.
+pub fn plan_mending(rules: Rules, draft: Draft, fragment: [Node]) -> Plan? {
+  (try Rest.of(rules, draft, fragment)).as_it_is(rules, draft)
 }
 
 // Returns none if the fragment has no blank line to leave out, or has no place without them.
 fn plan_rest(rules: Rules, draft: Draft, fragment: [Node]) -> Plan? {
   rest = try Rest.of(rules, draft, fragment)
-  if rest.fits(rules, draft) {
-    return rest.widen(Plan { placements: List.filled(rest.pieces.size, Placement {}) })
-  }
-
-  planner = Planner(rules, rest.pieces)
-  route = blended_route(planner, draft) catch _ { return none }
-  rest.widen(planner.plan(route))
+  if rest.as_it_is(rules, draft) is some(chosen) { return chosen }
+  rest.widen(plan_pieces(Planner(rules, rest.pieces), draft) catch _ { return none })
 }
 
-// Places all of the planner's pieces, blank or not.
-pub fn blended_route(planner: Planner, draft: Draft) -> Route fails NoFit {
-  match Blend.at(planner, draft) {
-    some(blend) => blend.route() else planner.best_route(draft)
-    none => planner.best_route(draft)
+// Places all of the planner's pieces, blank or not. Lines that a paste would keep apart stay apart,
+// even if they then don't become entries, or don't join.
+pub fn plan_pieces(planner: Planner, draft: Draft) -> Plan fails NoFit {
+  blend = Blend.at(planner, draft) else return planner.plan(planner.best_route(draft))
+  var attempt = blend.attempt(makes_entries: true)
+  if attempt is :placed(route) and blend.run_ons(route).is_empty() { return planner.plan(route) }
+
+  pasted = planner.best_route(draft) catch e {
+    return if attempt is :placed(route) { planner.plan(route) } else { fail e }
   }
+
+  allowed = blend.run_ons(pasted)
+  if attempt is :placed(route) and not allowed.has_all(blend.run_ons(route)) {
+    attempt = blend.attempt(makes_entries: false)
+  }
+
+  blended: Route? = match take attempt {
+    :placed(route) => route
+    :nothing_to_join => without_blank_line(planner, draft, pasted.solution, [])
+    :just_a_paste => none
+  }
+
+  if blended is some(route) and allowed.has_all(blend.run_ons(route)) { return planner.plan(route) }
+  planner.plan(pasted)
 }
 
 type Blend {
@@ -98,21 +105,32 @@ fn Blend.route_past(self, side: Side?, take solution: Solution) -> Route {
   Route { passed_side: if has_spans { side } else { none }, solution }
 }
 
-// Returns none if the rules leave no way to join the lines or to place the entries.
-fn Blend.route(self) -> Route? fails NoFit {
+fn Blend.run_ons(self, route: Route) -> Set<RunOn> {
+  run_ons(@planner.rules, @planner.pieces, @draft, @planner.plan(route))
+}
+
+// With nothing to join, a paste's repairs may still use up my blank line.
+type Attempt = placed(Route) | nothing_to_join | just_a_paste
+
+fn Attempt.of(take route: Route?) -> Attempt {
+  if take route is some(found) { :placed(found) } else { :just_a_paste }
+}
+
+// It's just a paste if the rules leave no way to join the lines or to place the entries.
+fn Blend.attempt(self, makes_entries: Bool) -> Attempt {
   var roles: List<Role> = List.filled(@planner.pieces.size, :free)
   nodes = @visible_among(0, @planner.pieces.size, edit roles)
-  if nodes.is_empty() { return none }
-  if nodes is [only] and @join_at_cursor(only) is some(route) { return route }
+  if nodes.is_empty() { return :just_a_paste }
+  if nodes is [only] and @join_at_cursor(only) is some(route) { return :placed(route) }
 
   ends = @ends_of(nodes)
-  if @roles_in_series(nodes, roles) is some(in_series) { return @place_entries(ends, in_series) }
-  if ends.head is not none or ends.tail is not none {
-    return @route_past(ends.side, try @place_between(ends, @frames_with(ends), roles))
+  if makes_entries and @roles_in_series(nodes, roles) is some(in_series) {
+    return Attempt.of(@place_entries(ends, in_series))
   }
 
-  pasted = @planner.best_route(@draft)
-  without_blank_line(@planner, @draft, pasted.solution, []) else pasted
+  if ends.head is none and ends.tail is none { return :nothing_to_join }
+  solution = @place_between(ends, @frames_with(ends), roles) else return :just_a_paste
+  :placed(@route_past(ends.side, solution))
 }
 
 // Returns the outermost pieces from `first` up to `end`, apart from empty spans, whose roles it

@@ -15,8 +15,6 @@ pub data Placement {
   // How the cursor gets to the node's place.
   moves: List<Move> = [],
   fate: Fate = :kept,
-  // Whether it starts one of the fragment's lines, but runs into the line before it.
-  runs_on: Bool = false,
   // For a block that's kept, how the cursor gets from its last child to its end.
   last_moves: List<Move> = [],
 }
@@ -149,7 +147,6 @@ fn record_steps(
   for step in steps {
     match step {
       :move(move) => moves.push(move)
-      :run_on => placements[number].runs_on = true
       :unwrap => {
         placements[number].moves = take_through_last_exit(edit moves)
         placements[number].fate = :unwrapped

@@ -48,11 +48,9 @@ pub type Step =
   // Leaves out the next piece, which is an empty span.
   | drop
   | move(Move)
-  // Does nothing, and tells that the next piece runs into the line before it.
-  | run_on
 
-// A script has no empty blocks or run-ons, since they follow from its other steps.
-pub fn Step.is_scripted(self) -> Bool { self is not :move(:fill(_) | :fill_ahead(_, _)) | :run_on }
+// A script has no empty blocks, since they follow from its other steps.
+pub fn Step.is_scripted(self) -> Bool { self is not :move(:fill(_) | :fill_ahead(_, _)) }
 
 // The cursor first goes out through the document's blocks, and then back into what's left of them.
 pub type Move =
@@ -372,7 +370,6 @@ fn Search.keep(self, edit edges: List<Edge>, here: Situation, kind: KindId, wrap
 
     harm = @harm_of_keeping(here, kind, wrappers)
     var edge = Edge { harm: harm.plus(interior.harm), next }
-    if harm.joined_lines > 0 { edge.steps.push(:run_on) }
     edge.fill(lead.filling)
     @descend(edit edges, edge, kind, wrappers)
   }

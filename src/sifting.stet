@@ -28,10 +28,12 @@ pub fn Rest.of(rules: Rules, draft: Draft, fragment: [Node]) -> Rest? {
   Rest { pieces: pieces_without(rules, pieces_of(rules, fragment), sieve.is_out), nodes, omissions }
 }
 
-// Whether it can be inserted as it is, with its lines apart.
-pub fn Rest.fits(self, rules: Rules, draft: Draft) -> Bool {
-  not @pieces.any(piece => piece.needs_break)
-    and rules.find_violation(draft.finish(@nodes).0) is none
+// Returns the plan that inserts it as it is, unless that breaks the rules or runs its lines
+// together.
+pub fn Rest.as_it_is(self, rules: Rules, draft: Draft) -> Plan? {
+  if @pieces.any(piece => piece.needs_break) { return none }
+  if rules.find_violation(draft.finish(@nodes).0) is not none { return none }
+  @widen(Plan { placements: List.filled(@pieces.size, Placement {}) })
 }
 
 // Turns a plan for the rest into one for the whole fragment.

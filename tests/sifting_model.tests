@@ -4,7 +4,7 @@ import sim
 import ../pastefit { blend, paste }
 import ../src/assembly { assemble }
 import ../src/automaton
-import ../src/blending { blended_route }
+import ../src/blending { plan_pieces }
 import ../src/document { Block, Node }
 import ../src/draft { Draft }
 import ../src/notation { note_rules, show }
@@ -239,9 +239,9 @@ fn blended_whole(trial: Trial) -> Block? {
   Trial { schema, original, position, fragment } = trial
   opened = try Draft.at(original, position)
   planner = Planner(schema, pieces_of(schema, fragment))
-  route = blended_route(planner, opened) catch _ { return none }
+  chosen = plan_pieces(planner, opened) catch _ { return none }
   series = opened.levels.get(opened.levels.size - 3).map(level => copy level.kind)
-  assemble(schema, opened, position.path, fragment, planner.plan(route), series).draft.finish([]).0
+  assemble(schema, opened, position.path, fragment, chosen, series).draft.finish([]).0
 }
 
 test "leaving out blank lines never runs two lines together" (_seed: Int) {
