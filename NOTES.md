@@ -24,6 +24,7 @@ Rules 1 to 12 hold for a blend as they do for a paste.
 15. Under the notes' rules, sound paragraphs blended into a line of a list or checklist never add a blank entry.
 16. Leaving out a blank line never runs two pasted lines together.
 17. A blend never runs together two pasted lines that the same paste keeps apart.
+18. Under the notes' rules, an empty span between a table's rows or cells never moves a pasted cell to another row or column.
 
 ## Other rules
 - A pasted block of an unknown kind is unwrapped. If it's empty it may be a video or the like, so the paste is refused.
@@ -40,7 +41,9 @@ Rules 1 to 12 hold for a blend as they do for a paste.
 - A block is *inline*, like a line break or a mention, if every block that may hold it allows it between two texts, and the root can't hold it. It's part of a line, so it never keeps two lines apart. Hence a mention that's also allowed where text isn't can be put around a line to part it from the next, and a paragraph that's only ever allowed among text doesn't part two.
 - An inline block can be a wrapper, so where a footnote holds paragraphs, one that's pasted into a line becomes a footnote.
 - If a heading or the like begins or ends a link, or another inline block that can only hold inline ones, the line is parted outside the link. An inline block that may hold other blocks, such as a footnote, doesn't break the line that it's in, unless it's unwrapped.
-- Loose text beside a declared block is a line even if it's blank or empty, so it gets a paragraph.
+- Loose text beside a declared block is a line even if it's blank or empty, so it gets a paragraph. The exception is an empty span beside a row or a cell.
+- A *row* or a *cell* is a firm block whose possible parents are all firm, and can't hold text.
+- An empty span is dropped if it's beside a row or a cell, even a loose one, or beside an unknown block that holds some. So is one that's beside anything else in a table or a row. One that's alone in its block stays, since `th('')` is a blank cell. Under other rules, they all stay if the paste would be refused without them.
 - For each outermost wrapper, only the shortest chains of wrappers are tried, and only one of those that tie. A wrapper may later take a second chain that it couldn't have begun with, as a figure takes a caption, but no third starts inside that. So under other rules than the notes', a paste may get more blocks, be unwrapped or be refused although another chain would have worked. With `section = heading paragraph+`, where both may be empty, three loose lines become three sections.
 - An empty block may go in a block of the note that isn't split, as when a list is pasted at the very start of an item.
 - An empty block never goes in front of any of the note's nodes that are before the cursor, so under unusual rules a paste may be unwrapped or refused although one there would have helped.

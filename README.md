@@ -46,6 +46,7 @@ fn main() -> Result<(), Box<dyn std::error::Error>> {
 - Blocks and styles have `attributes`, a string of yours that's carried along and never read.
 - Each empty block is reported as `AddedEmpty { kind, result_path }`, even one inside another. Its path is in the **new** document, while the other repairs' paths are in the fragment or the old document.
 - If a paste goes to the other side of empty spans at the cursor, its first repair is `MovedPastEmptySpans { side }`. That's `Side::Before` if it went in front of them, and `Side::After` if it went behind.
+- An empty span beside a pasted table's rows or cells is dropped, and reported as `DroppedEmptySpan { fragment_path }`.
 - A refusal is `BadPosition`, `InvalidDocument` or `NoFit`. The last two say where.
 - **Renaming or removing another program's kinds, such as `th` and `div`, is your server's job.** The library unwraps a block that the rules don't declare, so a row of `th` becomes one cell. An empty one may be a video or the like, so it refuses the whole paste.
 - Compile the rules once. Threads can share them.

@@ -7,9 +7,10 @@ import ./src/document {
   kinds_around, marks_after, marks_before, marks_of, text_of, written,
 }
 import ./src/draft { Draft, joins_alike, stays_inside }
-import ./src/plan { plan_repairs }
+import ./src/plan { NoFit, Plan, plan_repairs }
 import ./src/repair { Repair, net_gain, no_leaf_is_gained, reads_the_same, unrepaired, with_series }
 import ./src/rules { Rules, Violation }
+import ./src/stray_spans { without_stray_spans }
 
 // The outcome of a paste. The cursor is just after what was pasted.
 pub data Pasted { document: Block, repairs: List<Repair>, cursor: Position }
@@ -246,12 +247,7 @@ fn fit(
     mending = if manner is :blend { plan_mending(schema, opened, fragment) } else { none }
     mending else fail :invalid_document(violation)
   } else {
-    match manner {
-      :paste => plan_repairs(schema, opened, fragment)
-      :blend => plan_blend(schema, opened, fragment)
-    } catch e {
-      fail :no_fit(e.path)
-    }
+    plan_fit(schema, opened, fragment, manner) catch e { fail :no_fit(e.path) }
   }
 
   var series: Text? = none
@@ -278,4 +274,21 @@ fn fit(
   prove written(fitted) == repaired.draft.head() + repaired.draft.tail()
   prove series == own_series
   Pasted { document: fitted, repairs: repaired.repairs, cursor }
+}
+
+// Stray spans only stay if the rest has no place, so a refusal's path counts the whole fragment.
+fn plan_fit(schema: Rules, opened: Draft, fragment: [Node], manner: Manner) -> Plan fails NoFit {
+  if without_stray_spans(schema, fragment) is some(tidy) {
+    chosen: Plan? = manner.plan(schema, opened, tidy.nodes) catch _ { none }
+    if take chosen is some(found) { return tidy.widen(found) }
+  }
+
+  manner.plan(schema, opened, fragment)
+}
+
+fn Manner.plan(self, schema: Rules, opened: Draft, nodes: [Node]) -> Plan fails NoFit {
+  match self {
+    :paste => plan_repairs(schema, opened, nodes)
+    :blend => plan_blend(schema, opened, nodes)
+  }
 }

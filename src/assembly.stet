@@ -24,7 +24,7 @@ pub type Assembly {
   unfinished: List<Size> = [],
   // The one kind of block that the cursor may step into, which no repair reports.
   series: Text?,
-  // Nor does one report an empty span that's dropped, so there has to be some other repair.
+  // An empty span may be dropped with no repair of its own, so there has to be some other.
   has_dropped: Bool = false,
 }
 
@@ -136,7 +136,7 @@ fn harms_leaf(rules: Rules, repair: Repair, holder: Str) -> Bool {
       rules.is_leaf(kind)
     :joined(kind, _) | :removed(kind, _) | :left_out(kind, _) => rules.is_leaf(kind)
     :moved_before(kind, _) | :moved_after(kind, _) => kind != holder and rules.is_leaf(kind)
-    :unstyled(_, _) | :moved_past_empty_spans(_) => false
+    :unstyled(_, _) | :moved_past_empty_spans(_) | :dropped_empty_span(_) => false
   }
 }
 
@@ -192,6 +192,10 @@ fn Assembly.add_node(edit self, rules: Rules, placements: [Placement], node: Nod
   @make_moves(rules, placement.moves)
   match node {
     :text(span) if placement.fate is :dropped => @drop_span(span)
+    :text(span) if placement.fate is :left_out => {
+      @drop_span(span)
+      @repairs.push(:dropped_empty_span(@path))
+    }
     :text(span) => @add_span(rules, span)
     :block(block) if placement.fate is :joined => {
       @repairs.push(:joined(block.kind, @path))

@@ -6,8 +6,9 @@ import ./outline { Piece, path_to, pieces_of }
 import ./rules { Rules }
 import ./search { Frame, Move, Role, Search, Solution, Step }
 
-// A block that's unwrapped or joined is replaced with its children. Only an empty span is dropped.
-// A block that's left out only holds nodes that are left out or dropped.
+// A block that's unwrapped or joined is replaced with its children. Only an empty span is dropped,
+// and no repair says so unless it's left out instead. A block that's left out only holds nodes that
+// are left out or dropped.
 pub type Fate = kept | unwrapped | joined | dropped | left_out
 
 // What happens to one node of the fragment.

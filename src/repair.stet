@@ -30,6 +30,8 @@ pub type Repair =
   | removed(kind: Text, document_path: List<Size>)
   // A blend left out this pasted blank line, or this pasted block that held nothing else.
   | left_out(kind: Text, fragment_path: List<Size>)
+  // This empty span was beside a table's rows or cells, where it would have become another.
+  | dropped_empty_span(fragment_path: List<Size>)
 
 // Returns the kind of block that a repair is about, or none if it's about a style or spans.
 pub fn Repair.kind(self) -> Str? {
@@ -37,7 +39,7 @@ pub fn Repair.kind(self) -> Str? {
     :wrapped(kind, _) | :unwrapped(kind, _) | :split(kind, _) | :added_empty(kind, _) => kind
     :moved_before(kind, _) | :moved_after(kind, _) | :joined(kind, _) | :removed(kind, _) => kind
     :left_out(kind, _) => kind
-    :unstyled(_, _) | :moved_past_empty_spans(_) => none
+    :unstyled(_, _) | :moved_past_empty_spans(_) | :dropped_empty_span(_) => none
   }
 }
 
@@ -72,7 +74,8 @@ pub spec fn net_gain(repairs: [Repair], kind: Text) -> Int {
     :wrapped(named, _) | :split(named, _) | :added_empty(named, _) => Int(named == kind)
     :unwrapped(named, _) | :joined(named, _) | :removed(named, _) | :left_out(named, _) =>
       -Int(named == kind)
-    :unstyled(_, _) | :moved_before(_, _) | :moved_after(_, _) | :moved_past_empty_spans(_) => 0
+    :unstyled(_, _) | :moved_before(_, _) | :moved_after(_, _) => 0
+    :moved_past_empty_spans(_) | :dropped_empty_span(_) => 0
   })
 }
 

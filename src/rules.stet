@@ -6,6 +6,7 @@ import ./filling { Filler, fillers_for }
 import ./lines
 import ./pattern { KindId, matches }
 import ./syntax { Declaration, RulesError, text_kind }
+import ./tables
 import ./wrapping { Chain, chains_around }
 
 // Which blocks may contain which. Compile them once, and share them between threads.
@@ -22,6 +23,9 @@ pub type Rules {
   pub readonly is_inline: List<Bool>,
   // For each kind, whether it may hold a block that isn't.
   pub readonly holds_lines: List<Bool>,
+  // For each kind, whether it's a part of a table, and whether it holds such parts.
+  pub readonly is_row_or_cell: List<Bool>,
+  pub readonly is_table_or_row: List<Bool>,
   pub readonly block_ids: Map<Text, KindId>,
 }
   claim @automata.size == @kinds.size
@@ -117,6 +121,8 @@ export fn Rules.compile(source: Str) -> Rules fails RulesError {
   chains = List.filled_by(kinds.size, id => chains_around(id, fillers))
   is_inline = List.filled_by(kinds.size, id => lines.is_inline(id, automata, description.root))
   holds_lines = automata.map(content => lines.holds_lines(content, is_inline))
+  is_row_or_cell = List.filled_by(kinds.size, id => tables.is_row_or_cell(id, kinds, automata))
+  is_table_or_row = automata.map(content => tables.is_table_or_row(content, is_row_or_cell))
   Rules {
     kinds,
     root: description.root,
@@ -125,6 +131,8 @@ export fn Rules.compile(source: Str) -> Rules fails RulesError {
     chains,
     is_inline,
     holds_lines,
+    is_row_or_cell,
+    is_table_or_row,
     block_ids,
   }
 }

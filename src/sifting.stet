@@ -7,15 +7,11 @@ import ./needed_lines { Child, needed_lines }
 import ./outline { Piece, pieces_of, pieces_without }
 import ./pattern { KindId }
 import ./plan { Placement, Plan }
+import ./remainder { Remainder }
 import ./rules { Rules }
 
 // What's left of a fragment.
-pub type Rest {
-  pub readonly pieces: List<Piece>,
-  nodes: List<Node>,
-  // For each node of the whole fragment, in reading order, its placement if it's left out.
-  omissions: List<Placement?>,
-}
+pub type Rest { pub readonly pieces: List<Piece>, remainder: Remainder }
 
 // Returns none if there's nothing to leave out.
 pub fn Rest.of(rules: Rules, draft: Draft, fragment: [Node]) -> Rest? {
@@ -23,29 +19,22 @@ pub fn Rest.of(rules: Rules, draft: Draft, fragment: [Node]) -> Rest? {
   _ = sieve.sift(fragment, parent: none)
   if not sieve.is_out.has(true) { return none }
 
-  var omissions = List<Placement?>()
-  nodes = remaining(fragment, sieve.is_out, edit omissions)
-  Rest { pieces: pieces_without(rules, pieces_of(rules, fragment), sieve.is_out), nodes, omissions }
+  Rest {
+    pieces: pieces_without(rules, pieces_of(rules, fragment), sieve.is_out),
+    remainder: Remainder(fragment, sieve.is_out, span_fate: :dropped),
+  }
 }
 
 // Returns the plan that inserts it as it is, unless that breaks the rules or runs its lines
 // together.
 pub fn Rest.as_it_is(self, rules: Rules, draft: Draft) -> Plan? {
   if @pieces.any(piece => piece.needs_break) { return none }
-  if rules.find_violation(draft.finish(@nodes).0) is not none { return none }
+  if rules.find_violation(draft.finish(@remainder.nodes).0) is not none { return none }
   @widen(Plan { placements: List.filled(@pieces.size, Placement {}) })
 }
 
 // Turns a plan for the rest into one for the whole fragment.
-pub fn Rest.widen(self, take chosen: Plan) -> Plan {
-  var kept = replace(edit chosen.placements, [])
-  kept.reverse()
-  for omission in @omissions {
-    chosen.placements.push(omission else kept.pop() else panic("each piece has a placement"))
-  }
-
-  chosen
-}
+pub fn Rest.widen(self, take chosen: Plan) -> Plan { @remainder.widen(chosen) }
 
 type Sieve {
   rules: read Rules,
@@ -150,24 +139,4 @@ pub fn blank_kind(rules: Rules, node: Node) -> KindId? {
 fn is_complete(rules: Rules, kind: KindId, node: Node) -> Bool {
   node is :block(line)
     and rules.automata[kind].accepts(automaton.start, rules.kinds_of(line.children))
-}
-
-// Returns the nodes that stay, and adds an item to `omissions` for each that it reads.
-fn remaining(nodes: [Node], is_out: [Bool], edit omissions: List<Placement?>) -> List<Node> {
-  var kept = List<Node>()
-  for node in nodes {
-    stays = not is_out[omissions.size]
-    omission = Placement { fate: if node is :text(_) { :dropped } else { :left_out } }
-    omissions.push(if stays { none } else { omission })
-    if node is :block(Block { kind, attributes, children }) {
-      inner = remaining(children, is_out, edit omissions)
-      if stays {
-        kept.push(:block(Block { kind, attributes, children: inner }))
-      }
-    } else if stays {
-      kept.push(node)
-    }
-  }
-
-  kept
 }

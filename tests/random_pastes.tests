@@ -70,7 +70,8 @@ fn Trial.expect_repairs_add_up(self, outcome: Pasted) {
       )
       :split(kind, path) =>
         expected.push((kind, blocks_around(@original, path)[path.size].attributes))
-      :unstyled(_, _) | :moved_before(_, _) | :moved_after(_, _) | :moved_past_empty_spans(_) => {}
+      :unstyled(_, _) | :moved_before(_, _) | :moved_after(_, _) => {}
+      :moved_past_empty_spans(_) | :dropped_empty_span(_) => {}
     }
   }
 

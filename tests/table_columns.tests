@@ -3,7 +3,10 @@
 import sim
 import ../pastefit { Pasted, blend, paste }
 import ../src/document { Block, Node, Span }
-import ../src/notation { note_rules, read_nodes, read_with_cursor, show }
+import ../src/notation { compiled, note_rules, read_nodes, read_with_cursor, show }
+import ../src/repair { Repair }
+import ./audit { found_in }
+import ./blends { blended_under }
 import ./random_pastes { draw_trial_of_table, expect_no_harm }
 import ./sifting_model { show_case }
 import ./trials { Trial, blocks_in, draw_trial, pasted_prefix }
@@ -34,6 +37,42 @@ const spaced_prices = "table({heads} '' row({cell("Tea")} '' {cell("4")}))"
 test "an empty span between rows or cells adds no row or cell" {
   outcome = outcome_of(each(Manner.all), "paragraph('x|')", spaced_prices)
   expect outcome.body() == "paragraph('x') table({heads} row({cell("Tea")} {cell("4")})) |"
+  expect outcome.repairs
+    == [:moved_after("paragraph", [1]), :dropped_empty_span([0, 1]), :dropped_empty_span([0, 2, 1])]
+}
+
+test "an empty span that's all that a cell or a row holds isn't dropped" {
+  blank = "cell(paragraph(''))"
+  expect outcome_of(
+    each(Manner.all),
+    "paragraph('x|')",
+    "table(row(th('') '' {cell("Q1")}) row(''))",
+  ).body() == "paragraph('x') table(row({blank} {cell("Q1")}) row({blank})) |"
+}
+
+test "an empty span between two cells of an unknown kind adds no line" {
+  expect outcome_of(each(Manner.all), "paragraph('x|')", "table(row(th('a') '' th('b')))").body()
+    == "paragraph('x') table(row(cell(paragraph('a') paragraph('b')))) |"
+}
+
+test "a space between two cells is text, and its cell is reported" {
+  outcome =
+    outcome_of(each(Manner.all), "paragraph('x|')", "table(row({cell("a")} ' ' {cell("b")}))")
+  expect outcome.body() == "paragraph('x') table(row({cell("a")} {cell(" ")} {cell("b")})) |"
+  expect outcome.repairs.has(:wrapped("cell", [0, 0, 1]))
+}
+
+test "a refusal's path counts the empty spans among cells" {
+  expect outcome_of(
+    each(Manner.all),
+    "paragraph('x|')",
+    "table('' row('' {cell("a")} '' video))",
+  ) fails :no_fit([0, 1, 3])
+}
+
+test "an empty span stays if the paste would be refused without it" {
+  pairs = compiled("root r = pair*; firm pair = half half; firm half = text;")
+  expect blended_under(pairs, "r(|)", "pair(half('a') '')") == "r(pair(half('a') half('')) |)"
 }
 
 fn is_row_or_cell(node: Node) -> Bool { node is :block(Block { kind: "row" | "cell", .. }) }
@@ -71,7 +110,9 @@ fn holds_rows_or_cells(node: Node) -> Bool {
       and block.children.any(holds_rows_or_cells))
 }
 
-fn some_empty_spans() -> List<Node> { List.filled(Sim.below(3), Node.text(Span { text: "" })) }
+const empty_span = Node.text(Span { text: "" })
+
+fn some_empty_spans() -> List<Node> { List.filled(Sim.below(3), empty_span) }
 
 fn with_empty_spans(nodes: [Node]) -> List<Node> {
   nodes.flat_map(node => {
@@ -95,6 +136,10 @@ test "empty spans beside rows and cells change nothing in the result" (_seed: In
     if manner is :blend and plain.repairs.is_empty() { continue }
     outcome = spaced.outcome(manner)
     expect_no_harm(spaced, outcome)
+    expect outcome.repairs.filter(repair => repair is :dropped_empty_span(_))
+      == found_in(Block { kind: "", children: spaced.fragment })
+        .filter(found => found.node == empty_span)
+        .map(found => Repair.dropped_empty_span(found.path))
     case = show_case(spaced)
     expect (case, show(outcome.document, outcome.cursor))
       == (case, show(plain.document, plain.cursor))
