@@ -6,7 +6,7 @@ import ../src/document { Block, Node, Span }
 import ../src/notation { compiled, note_rules, read_nodes, read_with_cursor, show }
 import ../src/repair { Repair }
 import ./audit { found_in }
-import ./blends { blended_under }
+import ./blends { blended, blended_under }
 import ./random_pastes { draw_trial_of_table, expect_no_harm }
 import ./sifting_model { show_case }
 import ./trials { Trial, blocks_in, draw_trial, pasted_prefix }
@@ -73,6 +73,18 @@ test "a refusal's path counts the empty spans among cells" {
 test "an empty span stays if the paste would be refused without it" {
   pairs = compiled("root r = pair*; firm pair = half half; firm half = text;")
   expect blended_under(pairs, "r(|)", "pair(half('a') '')") == "r(pair(half('a') half('')) |)"
+}
+
+const lisbon = "row({cell("Lisbon")} {cell("90")})"
+
+test "a blend keeps a table's blank corner" {
+  rows = each(
+    "row(th(paragraph) {cell("Q1")}) row(th(paragraph('Lisbon')) {cell("90")})",
+    "row(paragraph {cell("Q1")}) row(paragraph('Lisbon') {cell("90")})",
+  )
+
+  expect blended("paragraph('x|')", "table({rows})")
+    == "paragraph('x') table(row(cell(paragraph) {cell("Q1")}) {lisbon}) |"
 }
 
 fn is_row_or_cell(node: Node) -> Bool { node is :block(Block { kind: "row" | "cell", .. }) }
