@@ -235,7 +235,7 @@ test "a blend gives what the rest alone would, with paths in the whole fragment"
 }
 
 // Returns what a blend would give if it left nothing out.
-fn blended_whole(trial: Trial) -> Block? {
+pub fn blended_whole(trial: Trial) -> Block? {
   Trial { schema, original, position, fragment } = trial
   opened = try Draft.at(original, position)
   planner = Planner(schema, pieces_of(schema, fragment))

@@ -5,11 +5,11 @@ import ../pastefit { Pasted, blend, paste }
 import ../src/document { Block, Node, Span }
 import ../src/notation { compiled, note_rules, read_nodes, read_with_cursor, show }
 import ../src/repair { Repair }
-import ./audit { found_in }
+import ./audit { found_in, is_pasted }
 import ./blends { blended, blended_under }
 import ./random_pastes { draw_trial_of_table, expect_no_harm }
-import ./sifting_model { show_case }
-import ./trials { Trial, blocks_in, draw_trial, pasted_prefix }
+import ./sifting_model { blended_whole, show_case, with_blank_lines }
+import ./trials { Drawer, Trial, blocks_in, draw_trial, pasted_prefix }
 
 fn cell(words: Str) -> Text { "cell(paragraph('{words}'))" }
 
@@ -156,4 +156,47 @@ test "empty spans beside rows and cells change nothing in the result" (_seed: In
     expect (case, show(outcome.document, outcome.cursor))
       == (case, show(plain.document, plain.cursor))
   }
+}
+
+// Turns some cells into unknown blocks, or into just what they held, and puts other nodes beside
+// them.
+fn with_odd_cells(edit clipboard: Drawer, nodes: [Node]) -> List<Node> {
+  var changed = List<Node>()
+  for node in nodes {
+    if Sim.below(8) == 0 { changed.append(clipboard.fragment(2)) }
+    match node {
+      :block(block) if block.kind != "cell" => {
+        changed.push(:block(Block {
+          ..block,
+          children: with_odd_cells(edit clipboard, block.children),
+        }))
+      }
+      :block(block) if Sim.below(3) == 0 => {
+        changed.push(:block(Block { ..block, kind: sim.one_of(["th", "quote", "paragraph"]) }))
+      }
+      else => changed.push(node)
+    }
+  }
+
+  changed
+}
+
+// Returns each pasted cell's label, its row and its column.
+fn places_of_cells(document: Block) -> List<(Text, List<Size>)> {
+  found_in(document).filter_map(found => {
+    :block(Block { kind: "cell", attributes, .. }) = found.node else return none
+    if is_pasted(found.node) { (attributes, copy found.path.last_items(2)) } else { none }
+  })
+}
+
+test "leaving out blank lines moves no cell to another row or column" (_seed: Int) {
+  var trial = draw_trial_of_cells()
+  var clipboard = Drawer { schema: trial.schema, prefix: pasted_prefix, count: 1_000 }
+  odd = with_odd_cells(edit clipboard, trial.fragment)
+  trial.fragment = with_blank_lines(trial.schema, odd, pasted_prefix)
+  whole = blended_whole(trial) else return
+  outcome = trial.outcome(:blend)
+  expect_no_harm(trial, outcome)
+  case = show_case(trial)
+  expect (case, places_of_cells(outcome.document)) == (case, places_of_cells(whole))
 }
