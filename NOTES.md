@@ -24,7 +24,7 @@ Rules 1 to 12 hold for a blend as they do for a paste.
 15. Under the notes' rules, sound paragraphs blended into a line of a list or checklist never add a blank entry.
 16. Leaving out a blank line never runs two pasted lines together.
 17. A blend never runs together two pasted lines that the same paste keeps apart.
-18. Under the notes' rules, an empty span between a table's rows or cells never moves a pasted cell to another row or column.
+18. Under the notes' rules, neither an empty span between a table's rows or cells, nor leaving out a blank line, moves a pasted cell to another row or column.
 
 ## Other rules
 - A pasted block of an unknown kind is unwrapped. If it's empty it may be a video or the like, so the paste is refused.
@@ -70,7 +70,8 @@ Rules 1 to 12 hold for a blend as they do for a paste.
 - A block keeps the fewest blank lines that it needs, and only its own children count. A child that will be unwrapped, such as a heading in an item, is taken to supply the line. If it doesn't, an empty one is added.
 - A line that a block needs stays even if the block is then unwrapped.
 - A sound firm block keeps its blank lines, unless it's a row or a cell of an unsound one. No firm block is left out. Neither holds where the sealed block around my cursor can't hold that kind, as a cell can't hold a table.
+- What's in a table or a row but in no cell, such as a `th`, gets a cell. If all of it between two rows or cells would be left out, the first line that a cell can hold stays (rule 18), even at the end of a row, or if the table is then unwrapped.
 - A picture that only held blank lines isn't left out (rule 5).
 - A line still ends where a blank one was, so loose text on either side of it becomes two lines. A pasted line that it parts neither joins mine nor becomes an entry. Running the two together counts as one more unwrapped block.
-- If the rest would be refused (rule 13), or would run a line into another where the whole fragment doesn't (rule 16), nothing at all is left out.
+- Nothing at all is left out if the rest would be refused (rule 13), or would run a line into another where the whole fragment doesn't (rule 16). Nor is it if the rest would move a cell (rule 18), as it can among loose cells or in a torn table.
 - If pasted lines would split off a half of my entry that only has blank lines, the nearest of them goes in that half, and gets no entry of its own (rule 15).

@@ -70,8 +70,8 @@ A *line* is a block that may hold text, and is neither inline nor sealed. It's *
 If the fragment fits as it is, a blend is just a paste, and keeps its blank lines. Otherwise **the fragment's blank lines are left out first,** at any depth, with each block that this leaves childless.
 
 - If a block has other children left and needs a line among them, as a task with subtasks does, the first blank line that will do stays.
-- A sound table arrives whole, with its blank lines, and any other keeps its rows and cells. That's unless it has to be taken apart because my cursor is in a cell or a figure.
-- Lines that a blank one parted stay apart. In the rare case that only the blank lines can do that, or that the rest would be refused, they all stay.
+- A sound table arrives whole, with its blank lines, and any other keeps its rows and cells. So a blank line stays where it stands for one, as in a blank `th`. That's unless it has to be taken apart because my cursor is in a cell or a figure.
+- Lines that a blank one parted stay apart. In the rare case that only the blank lines can do that, or keep a cell in its column, or that the rest would be refused, they all stay.
 
 What's left is blended as if it were the whole fragment. If I have no line, or it fits as it is, it's just pasted. So if nothing is left, my own line stays even if it's blank. Otherwise these rules apply to its outermost nodes, and a paste's repairs do the rest. Where there's no way to follow the first two, it's just a paste too.
 

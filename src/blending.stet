@@ -2,6 +2,7 @@
 
 import ./automaton
 import ./blank { without_blank_line }
+import ./blank_cells { has_loose_cells, openings }
 import ./document { Node }
 import ./draft { Draft, Level, Side }
 import ./outline { pieces_of, siblings }
@@ -21,11 +22,13 @@ pub fn plan_blend(rules: Rules, draft: Draft, fragment: [Node]) -> Plan fails No
   pieces = pieces_of(rules, fragment)
   shorter = plan_rest(rules, draft, fragment) else return plan_pieces(Planner(rules, pieces), draft)
   lost = run_ons(rules, pieces, draft, shorter)
-  if lost.is_empty() { return shorter }
+  if lost.is_empty() and not has_loose_cells(rules, pieces, shorter) { return shorter }
 
-  // The blank lines stay if only they keep two lines apart.
+  // The blank lines stay if only they keep two lines apart, or a cell in its row and column.
   whole = plan_pieces(Planner(rules, pieces), draft) catch _ { return shorter }
-  if run_ons(rules, pieces, draft, whole).has_all(lost) { shorter } else { whole }
+  is_as_good = run_ons(rules, pieces, draft, whole).has_all(lost)
+    and openings(rules, pieces, shorter) == openings(rules, pieces, whole)
+  if is_as_good { shorter } else { whole }
 }
 
 // Returns none unless the fragment makes a broken document whole, without its blank lines.

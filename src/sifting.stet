@@ -1,6 +1,7 @@
 // Takes the blank lines out of a fragment, before a blend places the rest.
 
 import ./automaton
+import ./blank_cells { keep_blank_cells }
 import ./document { Block, Node }
 import ./draft { Draft, is_visible }
 import ./needed_lines { Child, needed_lines }
@@ -19,8 +20,14 @@ pub fn Rest.of(rules: Rules, draft: Draft, fragment: [Node]) -> Rest? {
   _ = sieve.sift(fragment, parent: none)
   if not sieve.is_out.has(true) { return none }
 
+  pieces = pieces_of(rules, fragment)
+  if sieve.firm_kinds.any(kind => rules.is_row_or_cell[kind]) {
+    keep_blank_cells(rules, pieces, edit sieve.is_out)
+    if not sieve.is_out.has(true) { return none }
+  }
+
   Rest {
-    pieces: pieces_without(rules, pieces_of(rules, fragment), sieve.is_out),
+    pieces: pieces_without(rules, pieces, sieve.is_out),
     remainder: Remainder(fragment, sieve.is_out, span_fate: :dropped),
   }
 }

@@ -16,7 +16,7 @@ import ../src/syntax { text_kind }
 import ./audit { found_in, label_of }
 import ./layout { run_ons }
 import ./model { inline_kinds }
-import ./random_pastes { expect_no_harm }
+import ./random_pastes { expect_no_harm, table_parts }
 import ./trials {
   Trial, blocks_around, blocks_in, draw_rules_of_lines, draw_rules_of_series, draw_trial_in_line,
 }
@@ -213,13 +213,45 @@ fn parts_inline_nodes(trial: Trial, rest: [Node]) -> Bool {
   })
 }
 
+// Counts the nodes that are in a table or a row, and not in one of its cells.
+fn count_outside_cells(nodes: [Node], is_in_table: Bool = false) -> Int {
+  nodes.sum(node => {
+    :block(block) = node else return Int(is_in_table)
+    if table_parts.has(block.kind) {
+      return count_outside_cells(block.children, block.kind != "cell")
+    }
+
+    Int(is_in_table) + count_outside_cells(block.children, is_in_table)
+  })
+}
+
+// Returns the labels of the tables, rows and cells that a blend would give if it left nothing out.
+fn tables_from(trial: Trial) -> List<(Text, Text)> {
+  document = blended_whole(trial) else return []
+  blocks_in(document.children)
+    .filter(block => table_parts.has(block.kind))
+    .map(block => (block.kind, block.attributes))
+}
+
+// Whether something was left out that stands for a cell, or that decides where one goes.
+fn changes_tables(trial: Trial, rest: [Node]) -> Bool {
+  blocks_in(trial.fragment).any(block => table_parts.has(block.kind))
+    and is_firm_here(trial, "cell")
+    and (count_outside_cells(trial.fragment) != count_outside_cells(rest)
+      or tables_from(trial) != tables_from(Trial { ..trial, fragment: rest }))
+}
+
 test "a blend gives what the rest alone would, with paths in the whole fragment" (_seed: Int) {
   schema = draw_schema()
   for _ in 0..5 {
     trial = draw_trial_with_blank_lines(schema) else continue
     if fits(trial) { continue }
     outcome = blend(schema, trial.original, trial.position, trial.fragment) catch _ { continue }
-    rest = modeled_rest(trial) else reported_rest(trial.fragment, outcome.repairs)
+    var rest = modeled_rest(trial) else reported_rest(trial.fragment, outcome.repairs)
+
+    // Some blank lines have to stay if they'd change a table. Examples say which.
+    if changes_tables(trial, rest) { rest = reported_rest(trial.fragment, outcome.repairs) }
+
     wanted = blend(schema, trial.original, trial.position, rest) catch _ { continue }
 
     // The next test is about lines that blank ones may keep apart.

@@ -87,6 +87,38 @@ test "a blend keeps a table's blank corner" {
     == "paragraph('x') table(row(cell(paragraph) {cell("Q1")}) {lisbon}) |"
 }
 
+test "a blank cell of another kind keeps one line, and only if nothing else is left of it" {
+  (corner, wanted) = each(
+    ("th(paragraph#1('') paragraph#2)", "paragraph#1('')"),
+    ("th(heading paragraph#1) th(paragraph#2)", "paragraph#1"),
+    ("th(heading(''))", "paragraph('')"),
+    ("list(item(paragraph#1))", "paragraph#1"),
+    ("paragraph#1 figure", "paragraph#1"),
+    ("th(paragraph#1 paragraph('a') paragraph#2)", "paragraph('a')"),
+  )
+
+  expect blended(
+    "paragraph('x|')",
+    "paragraph table(row({corner} {cell("Q1")}) {lisbon}) paragraph",
+  ) == "paragraph('x') table(row(cell({wanted}) {cell("Q1")}) {lisbon}) |"
+}
+
+test "a blank line between two rows, or two loose cells, stays as it does in a paste" {
+  expect blended("paragraph('x|')", "paragraph table({lisbon} tr(td(paragraph)) {lisbon})")
+    == "paragraph('x') table({lisbon} row(cell(paragraph)) {lisbon}) |"
+  expect blended("paragraph('x|')", "{cell("a")} paragraph {cell("b")}")
+    == "paragraph('x') table(row({cell("a")} cell(paragraph) {cell("b")} |))"
+  expect blended("paragraph('x|')", "paragraph {cell("a")} {cell("b")} paragraph")
+    == "paragraph('x') table(row({cell("a")} {cell("b")} |))"
+}
+
+test "between two of my cells, a blank line only stays if a pasted cell follows it" {
+  body = "table(row({cell("x")} |))"
+  expect blended(body, "paragraph {cell("a")}")
+    == "table(row({cell("x")} cell(paragraph) {cell("a")} |))"
+  expect blended(body, "{cell("a")} paragraph") == "table(row({cell("x")} {cell("a")} |))"
+}
+
 fn is_row_or_cell(node: Node) -> Bool { node is :block(Block { kind: "row" | "cell", .. }) }
 
 // Puts some of the rows or cells in unknown blocks, such as a `tbody`, and leaves some loose.
