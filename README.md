@@ -135,7 +135,11 @@ Between two parts of a fragment, a line starts wherever a block begins or ends t
 
 Sealing doesn't keep a pasted block from being unwrapped, so the notes' rules make tables, rows and cells firm. A list, a quote or a heading in a pasted cell then becomes paragraphs in that cell.
 
-**A picture or another table inside a cell can still cost a table its columns.** The paste isn't refused: the table is cut in two, or a row gets longer. A server can tell by an `Unwrapped` repair whose `kind` is `table`, `row` or `cell`, and whose `fragment_path` says which. If there's none, each pasted cell is still in its row and its table.
+**A picture or another table inside a cell can still cost a table its columns.** The paste isn't refused: the table is cut in two, or a row gets longer. With pictures in cells, a neighboring block can also be pulled into a table.
+
+**Strip the indentation between blocks before you paste.** An empty span between rows or cells is dropped, but a space is text and has to survive, so it gets a row or a cell of its own.
+
+A server can tell that a table may be damaged by an `Unwrapped` or a `Wrapped` repair whose `kind` is `table`, `row` or `cell`, and whose `fragment_path` says where. If there's none, each pasted cell is still in its table, its row and its column.
 
 ## What's proved
 

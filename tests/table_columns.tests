@@ -7,7 +7,7 @@ import ../src/notation { compiled, note_rules, read_nodes, read_with_cursor, sho
 import ../src/repair { Repair }
 import ./audit { found_in, is_pasted }
 import ./blends { blended, blended_under }
-import ./random_pastes { draw_trial_of_table, expect_no_harm }
+import ./random_pastes { draw_trial_of_table, expect_no_harm, grid_of, table_parts }
 import ./sifting_model { blended_whole, show_case, with_blank_lines }
 import ./trials { Drawer, Trial, blocks_in, draw_trial, pasted_prefix }
 
@@ -137,7 +137,7 @@ fn loosened(nodes: [Node]) -> List<Node> {
 
 // Draws a table or its parts, and a position that's sometimes anywhere, even in another table.
 fn draw_trial_of_cells() -> Trial {
-  except: List<Text> = if Sim.below(4) == 0 { [] } else { ["table", "row", "cell", "image"] }
+  except: List<Text> = if Sim.below(4) == 0 { [] } else { table_parts + ["image"] }
   var trial = draw_trial_of_table(except)
   fragment = loosened(trial.fragment)
   if Sim.below(3) == 0 {
@@ -231,4 +231,39 @@ test "leaving out blank lines moves no cell to another row or column" (_seed: In
   expect_no_harm(trial, outcome)
   case = show_case(trial)
   expect (case, places_of_cells(outcome.document)) == (case, places_of_cells(whole))
+}
+
+// Puts a space in front of some of the rows and cells, as indented HTML has.
+fn indented(nodes: [Node]) -> List<Node> {
+  var more = List<Node>()
+  for node in nodes {
+    if is_row_or_cell(node) and Sim.below(12) == 0 { more.push(:text(Span { text: " " })) }
+    more.push(
+      if node is :block(block) {
+        :block(Block { ..block, children: indented(block.children) })
+      } else {
+        node
+      }
+    )
+  }
+
+  more
+}
+
+// README.md gives this test to servers.
+fn tells_of_damage(repair: Repair) -> Bool {
+  repair is :unwrapped(kind, _) | :wrapped(kind, _) and table_parts.has(kind)
+}
+
+test "the repairs tell whether a table was torn, or got another row or cell" (_seed: Int) {
+  var trial =
+    draw_trial_of_table(except: if Sim.below(4) == 0 { [] } else { table_parts + ["image"] })
+  given = places_of_cells(Block { kind: "", children: trial.fragment })
+  trial.fragment = with_empty_spans(indented(trial.fragment))
+  for manner in Manner.all {
+    outcome = trial.outcome(manner)
+    is_intact = places_of_cells(outcome.document) == given
+      and grid_of(outcome.document.children) == grid_of(trial.fragment)
+    expect is_intact == not outcome.repairs.any(tells_of_damage)
+  }
 }

@@ -81,6 +81,26 @@ fn the_server_can_tell_that_a_table_was_torn() {
     assert_eq!(unwrapped(block("image", vec![])), ["table", "row", "cell"]);
 }
 
+/// Pastes a row that has this text between its two cells, and returns the repairs of the table.
+fn repairs_with_text_between_cells(words: &str) -> Vec<Repair> {
+    let cell = |content| block("cell", vec![paragraph(content)]);
+    let table = block("table", vec![block("row", vec![cell("Tea"), text(words), cell("4")])]);
+    let mut note = Note::new("Menu", vec![paragraph("ab")]);
+    note.paste(&rules(), &at(&[], 2), &[table]).unwrap().repairs
+}
+
+#[test]
+fn the_server_is_told_that_an_empty_span_was_dropped() {
+    let dropped = Repair::DroppedEmptySpan { fragment_path: vec![0, 0, 1] };
+    assert_eq!(repairs_with_text_between_cells(""), [dropped]);
+}
+
+#[test]
+fn the_server_can_tell_that_a_space_got_a_cell() {
+    let wrapped = |kind: &str| Repair::Wrapped { kind: kind.into(), fragment_path: vec![0, 0, 1] };
+    assert_eq!(repairs_with_text_between_cells(" "), [wrapped("cell"), wrapped("paragraph")]);
+}
+
 #[test]
 fn the_server_is_told_which_way_a_paste_passed_empty_spans() {
     let rules = Rules::compile("root note = line+; block line = icon? text*; block icon;").unwrap();
