@@ -511,3 +511,17 @@ test "a paste that fits beside empty spans has no repairs" {
   expect outcome.shown() == "note(line(icon | '' 'a'))"
   expect outcome.repairs == []
 }
+
+test "two pictures can be pasted in a row" {
+  once = pasted("paragraph('x|y')", "image")
+  expect once == "paragraph('x') figure(image) | paragraph('y')"
+  expect pasted(once, "image") == "paragraph('x') figure(image) figure(image) | paragraph('y')"
+  expect pasted("paragraph('x|y')", "image caption('Map')")
+    == "paragraph('x') figure(image caption('Map')) | paragraph('y')"
+}
+
+test "the cursor stays in a new row or caption" {
+  cells = "{cell("a")} {cell("b")}"
+  expect pasted("paragraph('x|y')", cells) == "paragraph('x') table(row({cells} |)) paragraph('y')"
+  expect pasted("figure(image |)", "'Map'") == "figure(image caption('Map' |))"
+}

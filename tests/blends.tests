@@ -390,3 +390,11 @@ test "the README's table is true" {
   expect show(paste(schema, original, position, nodes).document) == "note(title {pasted})"
   expect show(blend(schema, original, position, nodes).document) == "note(title {wanted})"
 }
+
+test "two pictures can be blended in a row" {
+  once = blended("paragraph('x|y')", "image")
+  expect once == "paragraph('x') figure(image) | paragraph('y')"
+  expect blended(once, "image") == "paragraph('x') figure(image) figure(image) | paragraph('y')"
+  expect blended("paragraph('x|y')", "image caption('Map')")
+    == "paragraph('x') figure(image caption('Map')) | paragraph('y')"
+}
