@@ -3,6 +3,7 @@
 import ../pastefit { Pasted }
 import ../src/document { Block, Node, Position, Span }
 import ../src/repair { Repair }
+import ../src/syntax { text_kind }
 import ./trials { Trial, blocks_around, own_prefix, pasted_prefix }
 
 pub fn label_of(node: Node) -> Str {
@@ -198,7 +199,22 @@ fn Audit.end_of_paste(self) -> List<Size>? {
     }
   }
 
-  just_after(last)
+  var end = copy last
+  while @nodes.any(found => found.path == end[..end.size - 1] and @shuts_cursor_in(found.node)) {
+    _ = end.pop()
+  }
+
+  just_after(end)
+}
+
+// The cursor is never left directly in a new wrapper that's sealed, isn't firm and can't hold text.
+fn Audit.shuts_cursor_in(self, node: Node) -> Bool {
+  schema = @trial.schema
+  is_new(node)
+    and schema.kind_of(node) is some(id)
+    and schema.kinds[id].is_sealed
+    and not schema.kinds[id].is_firm
+    and not schema.automata[id].allows_run([text_kind])
 }
 
 fn just_after(path: [Size]) -> List<Size> { path[..path.size - 1] + [path[path.size - 1] + 1] }

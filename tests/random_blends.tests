@@ -3,14 +3,14 @@
 import sim
 import ../pastefit { Pasted, blend, paste }
 import ../src/document { Block, Node }
-import ../src/notation { note_rules }
+import ../src/notation { note_rules, positions_in, read_nodes }
 import ./random_pastes {
   draw_nested_note, draw_trial_of_table, expect_no_harm, grid_of, table_parts,
 }
 import ./sifting_model { modeled_rest }
 import ./trials {
-  Drawer, Trial, blocks_around, blocks_in, draw_rules_of_series, draw_trial_in_line, own_prefix,
-  pasted_prefix,
+  Drawer, Trial, blocks_around, blocks_in, draw_rules_of_series, draw_trial, draw_trial_in_line,
+  own_prefix, pasted_prefix,
 }
 
 // Returns none if the blend is refused.
@@ -110,5 +110,25 @@ test "sound paragraphs never add a blank entry" (_seed: Int) {
     trial.fragment = draw_paragraphs(edit clipboard) + draw_paragraphs(edit clipboard)
     outcome = trial.checked_blend() else panic("a paste would be accepted")
     expect count_blank_entries(outcome.document) <= count_blank_entries(trial.original)
+  }
+}
+
+test "a picture that's accepted can be pasted again, unless I began in a figure" (_seed: Int) {
+  schema = note_rules()
+  note = if Sim.below(2) == 0 {
+    draw_nested_note(schema)
+  } else {
+    (draw_trial(schema) else panic("a note needs only two levels")).original
+  }
+
+  for _ in 0..10 {
+    position = sim.one_of(positions_in(note))
+    if blocks_around(note, position.path).any(block => block.kind == "figure") { continue }
+    picture = read_nodes(sim.one_of(["image", "image caption('a')", "div(image)", "figure(image)"]))
+    pasted = paste(schema, note, position, picture) catch :no_fit(_) { continue }
+    for first in [pasted, blend(schema, note, position, picture)] {
+      expect paste(schema, first.document, first.cursor, picture) succeeds
+      expect blend(schema, first.document, first.cursor, picture) succeeds
+    }
   }
 }
