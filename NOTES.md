@@ -25,6 +25,7 @@ Rules 1 to 12 hold for a blend as they do for a paste.
 16. Leaving out a blank line never runs two pasted lines together.
 17. A blend never runs together two pasted lines that the same paste keeps apart.
 18. Under the notes' rules, neither an empty span between a table's rows or cells, nor leaving out a blank line, moves a pasted cell to another row or column.
+19. Under the notes' rules, a picture that's accepted can be pasted again at the cursor that I get back, unless I began inside a figure.
 
 ## Other rules
 - A pasted block of an unknown kind is unwrapped. If it's empty it may be a video or the like, so the paste is refused.
@@ -52,7 +53,7 @@ Rules 1 to 12 hold for a blend as they do for a paste.
 - The rules can't say that a table's rows are equally long, so a paste between two cells can lengthen one row.
 - If the cursor is in or beside empty spans, a paste that doesn't fit there goes in front of them all or behind them all, where that does less harm.
 - Spans are never merged. A paste in the middle of one divides it, even if the fragment is empty.
-- The new cursor is always between a block's children. It stays inside any wrapper around the last pasted node, even a row, unless a block had to be split after that node. Empty blocks that follow don't move it.
+- The new cursor is always between a block's children. It stays inside any wrapper around the last pasted node, even a row, unless a block had to be split after that node. Empty blocks that follow don't move it. But it's never left directly in a new wrapper that's sealed, isn't firm and can't hold text itself, such as a figure: it goes just after that (rule 19).
 
 ### Blends
 - A line only joins if my line, or its half, then obeys the rules with nothing added, and nothing in the pasted line has to be unwrapped. So a paragraph that holds an unknown `span` doesn't join.

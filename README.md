@@ -43,6 +43,7 @@ fn main() -> Result<(), Box<dyn std::error::Error>> {
 ```
 
 - A position is a path of child indexes, and an offset. In a block that counts children, and in text it counts **UTF-8 bytes**.
+- The new cursor is just after what was pasted. After a bare picture, that's behind its new figure.
 - Blocks and styles have `attributes`, a string of yours that's carried along and never read.
 - Each empty block is reported as `AddedEmpty { kind, result_path }`, even one inside another. Its path is in the **new** document, while the other repairs' paths are in the fragment or the old document.
 - If a paste goes to the other side of empty spans at the cursor, its first repair is `MovedPastEmptySpans { side }`. That's `Side::Before` if it went in front of them, and `Side::After` if it went behind.

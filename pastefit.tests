@@ -336,7 +336,7 @@ test "a block can be wrapped in another of its own kind, so that nothing is unwr
       + "task(paragraph('a')))) |)"
 
   nested = compiled("root r = box?; sealed box = (box | x)+; block x;")
-  expect paste_under(nested, "r(|)", "box#1(x) box#2(x)").shown() == "r(box(box#1(x) box#2(x) |))"
+  expect paste_under(nested, "r(|)", "box#1(x) box#2(x)").shown() == "r(box(box#1(x) box#2(x)) |)"
 }
 
 test "a node gets a wrapper inside one that it couldn't have begun" {
@@ -430,7 +430,7 @@ test "a list in a pasted cell is flattened, and the table keeps its columns" {
 test "a table that's only sealed is cut, if that unwraps fewer blocks" {
   only_sealed = compiled(note_source.replace("firm", "sealed"))
   expect paste_under(only_sealed, "note(title paragraph('x') |)", row_with_list).shown()
-    == "note(title paragraph('x') table(row({cell("Lisbon")})) {abc_list} table(row({cell("90")} |)))"
+    == "note(title paragraph('x') table(row({cell("Lisbon")})) {abc_list} table(row({cell("90")})) |)"
 }
 
 test "a table with subtasks in a cell keeps its columns in a checklist" {

@@ -3,8 +3,10 @@
 import ./document { Node }
 import ./draft { Draft, Level, Side }
 import ./outline { Piece, path_to, pieces_of }
+import ./pattern { KindId }
 import ./rules { Rules }
 import ./search { Frame, Move, Role, Search, Solution, Step }
+import ./syntax { text_kind }
 
 // A block that's unwrapped or joined is replaced with its children. Only an empty span is dropped,
 // and no repair says so unless it's left out instead. A block that's left out only holds nodes that
@@ -93,7 +95,15 @@ pub fn Planner.best_route(self, draft: Draft) -> Route fails NoFit {
 pub fn Planner.plan(self, route: Route) -> Plan {
   var placements = List.filled(@pieces.size, Placement {})
   var moves = record_steps(edit placements, @pieces, @interiors, 0, route.solution.steps)
-  last_moves = take_through_last_exit(edit moves)
+  var last_moves = take_through_last_exit(edit moves)
+  for kind in closed_wrappers(route.solution.steps)
+      .last_items(moves.count(move => move is :close)) {
+    if not shuts_cursor_in(@rules, kind) { break }
+    close = moves.find(:close) else panic("each was counted")
+    rest = moves.split_off(close + 1)
+    last_moves.append(replace(edit moves, rest))
+  }
+
   Plan {
     passed_side: route.passed_side,
     trims_entry: route.trims_entry,
@@ -102,6 +112,26 @@ pub fn Planner.plan(self, route: Route) -> Plan {
     last_moves,
     trailing_moves: moves,
   }
+}
+
+// Returns their kinds, in the order in which they're closed.
+fn closed_wrappers(steps: [Step]) -> List<KindId> {
+  var open = List<KindId>(), closed = List<KindId>()
+  for step in steps {
+    if step is :move(:wrap(kind)) { open.push(kind) }
+    if step is :move(:close) {
+      closed.push(open.pop() else panic("only a wrapper is closed"))
+    }
+  }
+
+  closed
+}
+
+// In a new figure, another picture would be refused. A new row is firm, and can take more cells.
+fn shuts_cursor_in(rules: Rules, wrapper: KindId) -> Bool {
+  rules.kinds[wrapper].is_sealed
+    and not rules.kinds[wrapper].is_firm
+    and not rules.automata[wrapper].allows_run([text_kind])
 }
 
 // Returns the job of placing the pieces from `first` up to `end`.

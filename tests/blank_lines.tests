@@ -135,7 +135,7 @@ test "a block that had no children isn't a blank line, unless it's a line" {
 }
 
 test "a picture isn't left out with the blank line that it held" {
-  expect blended("paragraph('x|')", "image#i(paragraph)") == "paragraph('x') figure(image#i |)"
+  expect blended("paragraph('x|')", "image#i(paragraph)") == "paragraph('x') figure(image#i) |"
 }
 
 fn grid(cells: Str) -> Text { "table(row({cells}) row(cell(paragraph) cell(paragraph)))" }
