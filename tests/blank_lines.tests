@@ -233,3 +233,12 @@ test "pasted lines don't cut my own blank line off as a blank entry" {
   expect blended("list(item#i(paragraph#p paragraph('|y')))", fragment)
     == "list(item#i(paragraph#p paragraph('a')) {item("m")} item#i(paragraph('b' | 'y')))"
 }
+
+test "a half whose own lines are blank takes the nearest pasted line, even with a sublist" {
+  fragment = "paragraph('a') paragraph('b')"
+  sublist = each("list(item(paragraph))", "list({item("s")})")
+  expect blended("list(item(paragraph('x|') paragraph {sublist}))", fragment)
+    == "list(item(paragraph('x' 'a')) item(paragraph('b') | paragraph {sublist}))"
+  expect blended("list(item(paragraph {sublist} paragraph('|x')))", fragment)
+    == "list(item(paragraph {sublist} paragraph('a')) item(paragraph('b' | 'x')))"
+}
