@@ -9,6 +9,7 @@ import ../src/notation { note_rules, show }
 import ../src/repair { Repair }
 import ../src/syntax { Declaration }
 import ./audit { found_in, label_of }
+import ./model { inline_kinds }
 import ./sifting_model { draw_schema, is_blank_line, is_line, reported_rest, show_case }
 import ./trials { Trial, blocks_around, draw_trial_in_line, with_children }
 
@@ -151,16 +152,16 @@ fn Model.with_entries(self, first: [Node], middle: [Node], end: [Node], second: 
     ])
   }
 
-  // A half of my entry that only has blank lines takes the nearest pasted line.
+  // A half of my entry whose own lines are all blank takes the nearest pasted line.
   if blank.is_empty()
       and not middle.is_empty()
       and middle.all(node => node is :block(block) and block.kind != series.kind) {
-    if first.is_empty() and @are_blank_lines(entry.before) {
+    if first.is_empty() and @is_blank_half(entry.before) {
       opening = closed(entry, entry.before + middle[..1] + if middle.size == 1 { end } else { [] })
       return @replacing(depth, [opening] + entries[1..] + [closed(entry, second + entry.after)])
     }
 
-    if second.is_empty() and @are_blank_lines(entry.after) {
+    if second.is_empty() and @is_blank_half(entry.after) {
       closing = closed(entry, middle.last_items(1) + end + entry.after)
       others = entries[..entries.size - 1]
       return @replacing(depth, [closed(entry, entry.before + first)] + others + [closing])
@@ -173,8 +174,13 @@ fn Model.with_entries(self, first: [Node], middle: [Node], end: [Node], second: 
   @replacing(depth, before + entries + after)
 }
 
-fn Model.are_blank_lines(self, nodes: [Node]) -> Bool {
-  not nodes.is_empty() and nodes.all(node => is_blank_line(@trial.schema, node))
+// Loose text is a line too. A half with neither a line nor a sublist isn't a blank entry.
+fn Model.is_blank_half(self, nodes: [Node]) -> Bool {
+  schema = @trial.schema
+  kinds = nodes.map(node => if node is :block(block) { copy block.kind } else { "text" })
+  kinds.any(kind => @is_line(kind) or @declared(kind).is_series) and every at, kind in kinds {
+    is_blank_line(schema, nodes[at]) or not (@is_line(kind) or inline_kinds(schema).has(kind))
+  }
 }
 
 // Rule 3. Returns the document, and the repairs.

@@ -86,10 +86,13 @@ test "paragraphs and entries never cut my list, nest a new one or add a blank li
   }
 }
 
+// An entry shows a blank bullet if its own lines are blank, whatever its sublists hold.
 fn count_blank_entries(note: Block) -> Int {
   blocks_in(note.children).count(block => {
     block.kind is "item" | "task"
-      and block.children.all(child => child is :block(line) and is_blank_line(line))
+      and block.children.all(
+        child => child is :block(inner) and (is_blank_line(inner) or is_series(inner))
+      )
   })
 }
 
