@@ -21,7 +21,7 @@ Rules 1 to 12 hold for a blend as they do for a paste.
 12. A paste that reports no repairs is exactly the plain insertion at my cursor.
 13. A blend accepts whatever a paste accepts.
 14. Under the notes' rules, sound paragraphs, or a sound series of the same kind, blended into a line of a list or checklist never cut it, nest a new one, or add a blank line that I didn't paste.
-15. Under the notes' rules, sound paragraphs blended into a line of a list or checklist never add a blank entry.
+15. Under the notes' rules, sound paragraphs blended into a line of a list or checklist never add a blank entry, which is one whose own lines are all blank.
 16. Leaving out a blank line never runs two pasted lines together.
 17. A blend never runs together two pasted lines that the same paste keeps apart.
 18. Under the notes' rules, neither an empty span between a table's rows or cells, nor leaving out a blank line, moves a pasted cell to another row or column.
@@ -75,4 +75,4 @@ Rules 1 to 12 hold for a blend as they do for a paste.
 - A picture that only held blank lines isn't left out (rule 5).
 - A line still ends where a blank one was, so loose text on either side of it becomes two lines. A pasted line that it parts neither joins mine nor becomes an entry. Running the two together counts as one more unwrapped block.
 - Nothing at all is left out if the rest would be refused (rule 13), or would run a line into another where the whole fragment doesn't (rule 16). Nor is it if the rest would move a cell (rule 18), as it can among loose cells or in a torn table.
-- If pasted lines would split off a half of my entry that only has blank lines, the nearest of them goes in that half, and gets no entry of its own (rule 15).
+- If pasted lines would split off a half of my entry whose own lines are all blank, the nearest of them goes in that half, and gets no entry of its own (rule 15). Loose text counts as a line. A half with neither a line nor a sublist takes none.

@@ -84,7 +84,7 @@ What's left is blended as if it were the whole fragment. If I have no line, or i
    - Each line that doesn't join gets a new entry of my entry's kind, with no attributes. Each series gives up its entries, whole.
    - After any joins, they go in front of my entry if the cursor is at its start, behind it if the cursor is at its end, and else between its halves. If my line is split, so is my entry.
    - But if my line ends at the cursor, and a series of that kind follows it, they go at the start of that series. So my task keeps its subtasks.
-   - A half of my entry that would only have blank lines takes the nearest pasted line, unless a series is pasted too.
+   - A half of my entry whose own lines would all be blank takes the nearest pasted line, even if it has a sublist, unless a series is pasted too.
 3. **My blank line is used up,** if nothing joins it or lands in it. It's removed, with each unsealed block that this leaves childless, unless the note would then break the rules.
 
 Each line that joins, and each series that gives up its entries, is reported as `Joined { kind, fragment_path }`. Each block that's removed is reported as `Removed { kind, document_path }`. Each pasted block that's left out is reported as `LeftOut { kind, fragment_path }`, after those inside it. A paste reports none of these. Every `fragment_path`, in a repair or a refusal, counts the fragment as it was given. If the last node is a line that joins, the cursor is just after its children.

@@ -4,7 +4,7 @@ import ./automaton
 import ./blank { without_blank_line }
 import ./blank_cells { has_loose_cells, openings }
 import ./document { Node }
-import ./draft { Draft, Level, Side }
+import ./draft { Draft, Level, Side, is_visible }
 import ./outline { pieces_of, siblings }
 import ./pattern { KindId }
 import ./plan { NoFit, Placement, Plan, Planner, Route, plan_repairs }
@@ -320,12 +320,12 @@ fn Blend.place_beside(self, take ends: Ends, roles: [Role]) -> Route? {
   @route_past(ends.side, solution)
 }
 
-// Pasted lines mustn't cut off a half of my entry that only has blank lines, since it would be a
-// blank entry. So the nearest of them goes in that half. Returns none if there's no such half.
+// Pasted lines mustn't cut off a half of my entry whose own lines are all blank, since it would be
+// a blank entry. So the nearest of them goes in that half. Returns none if there's no such half.
 fn Blend.place_in_blank_half(self, ends: Ends, roles: [Role]) -> Route? {
   side = try ends.side
   half = if side is :before { @entry().before[..] } else { @entry().after[..] }
-  if not are_blank_lines(@planner.rules, half) or roles.has(:series) { return none }
+  if not is_blank_half(@planner.rules, half) or roles.has(:series) { return none }
 
   between = roles[ends.first..ends.end]
   nearest = ends.first
@@ -341,8 +341,15 @@ fn Blend.place_in_blank_half(self, ends: Ends, roles: [Role]) -> Route? {
   @route_past(side, try @place_between(ends, frames, in_half))
 }
 
-fn are_blank_lines(rules: Rules, nodes: [Node]) -> Bool {
-  not nodes.is_empty() and nodes.all(node => blank_kind(rules, node) is not none)
+// Whether it has a line or a sublist, but nothing in a line of its own, and no loose text.
+fn is_blank_half(rules: Rules, nodes: [Node]) -> Bool {
+  rules.kinds_of(nodes).any(kind => rules.is_line(kind) or rules.kinds[kind].is_series)
+    and not nodes.any(node => {
+      rules.kind_of(node) is some(kind)
+        and (rules.is_line(kind) or rules.is_inline[kind])
+        and is_visible(node)
+        and blank_kind(rules, node) is none
+    })
 }
 
 fn Blend.place_ahead(self, ends: Ends, series: Frame, roles: [Role]) -> Route? {
