@@ -13,6 +13,7 @@ import ./run_ons { RunOn, run_ons }
 import ./search { Frame, Role, Solution, Step }
 import ./sifting { Rest, blank_kind }
 import ./syntax { text_kind }
+import ./whole_nodes { route_of_whole_nodes }
 
 // The draft has to be of a valid document.
 pub fn plan_blend(rules: Rules, draft: Draft, fragment: [Node]) -> Plan fails NoFit {
@@ -48,7 +49,7 @@ fn plan_rest(rules: Rules, draft: Draft, fragment: [Node]) -> Plan? {
 pub fn plan_pieces(planner: Planner, draft: Draft) -> Plan fails NoFit {
   blend = Blend.at(planner, draft) else return planner.plan(planner.best_route(draft))
   var attempt = blend.attempt(makes_entries: true)
-  if attempt is :placed(route) and blend.run_ons(route).is_empty() { return planner.plan(route) }
+  if attempt is :placed(route) and blend.is_plainly_safe(route) { return planner.plan(route) }
 
   pasted = planner.best_route(draft) catch e {
     return if attempt is :placed(route) { planner.plan(route) } else { fail e }
@@ -110,6 +111,13 @@ fn Blend.route_past(self, side: Side?, take solution: Solution) -> Route {
 
 fn Blend.run_ons(self, route: Route) -> Set<RunOn> {
   run_ons(@planner.rules, @planner.pieces, @draft, @planner.plan(route))
+}
+
+// Whether it can be seen without a paste that this runs no lines together that one keeps apart.
+fn Blend.is_plainly_safe(self, route: Route) -> Bool {
+  lost = @run_ons(route)
+  lost.is_empty()
+    or (route_of_whole_nodes(@planner, @draft) is some(whole) and @run_ons(whole).has_all(lost))
 }
 
 // With nothing to join, a paste's repairs may still use up my blank line.

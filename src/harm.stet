@@ -31,6 +31,8 @@ pub fn Harm.of_empty_block(kind: KindId, size: Int, last_kind: KindId) -> Harm {
   Harm { new_blocks: size, wrapper_rank: size * last_kind, empty_rank: size * kind }
 }
 
+pub fn Harm.of_unwrapping(is_firm: Bool) -> Harm { Harm { firm_unwraps: Int(is_firm), unwraps: 1 } }
+
 pub fn Harm.plus(self, other: Harm) -> Harm {
   Harm {
     firm_unwraps: @firm_unwraps + other.firm_unwraps,

@@ -437,7 +437,7 @@ fn Search.unwrap(self, here: Situation) -> Edge? {
   is_at_new_line = @is_at_new_line(here) or (piece.ends_line and piece.end == here.piece + 1)
   Edge {
     steps: [:unwrap],
-    harm: Harm { firm_unwraps: Int(is_firm), unwraps: 1 },
+    harm: Harm.of_unwrapping(is_firm),
     next: Situation { ..here, piece: here.piece + 1, is_at_new_line },
   }
 }

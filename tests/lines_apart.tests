@@ -56,6 +56,15 @@ test "where a task can't have subtasks, those that I paste stay apart" {
   ) == "note(title checklist({task("Buy")}) paragraph('Trip') {subtasks} |)"
 }
 
+test "a line doesn't become an entry if a paste has no room for it, and parts it" {
+  tight = compiled("""
+    root r = s h*;
+    plain p = text*; block h = text*; series s = e e?; block e = p;
+    """)
+  expect blended_under(tight, "r(s(e(p('x|'))))", "p('a') p(span('b') span('c'))")
+    == "r(s(e(p('x')) e(p('a'))) h('b') h('c' |))"
+}
+
 test "where a series may hold text, that of two pasted series stays apart" {
   loose = compiled("root r = (p | s)+; plain p = text*; series s = (e | text)+; block e = p;")
   expect blended_under(loose, "r(s(e(p('x|'))))", "s('a') s('b')")

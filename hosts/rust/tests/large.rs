@@ -192,6 +192,17 @@ fn a_long_email_blended_into_a_checklist() {
     assert_eq!(list.children.len(), 10 * COUNT + 2);
 }
 
+/// A paste's search of these would pass the server's limits, so the blend has to do without one.
+#[test]
+fn a_long_email_with_spans_in_its_lines() {
+    let line = block("paragraph", vec![block("span", vec![text("x")]); 2]);
+    let mut note = Note::new("Large", vec![checklist()]);
+    let position = Position { path: vec![1, 0, 0, 0], offset: 2 };
+    note.blend(&Rules::compile(NOTE_RULES).unwrap(), &position, &spaced(line, 3 * COUNT)).unwrap();
+    let [_, Node::Block(list)] = &note.document.children[..] else { panic!("it was cut") };
+    assert_eq!(list.children.len(), 3 * COUNT + 3);
+}
+
 #[test]
 fn a_long_quote_loses_its_blank_lines() {
     let fragment = [block("quote", spaced(paragraph("x"), 10 * COUNT))];
