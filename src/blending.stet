@@ -7,7 +7,7 @@ import ./document { Node }
 import ./draft { Draft, Level, Side, is_visible }
 import ./outline { pieces_of, siblings }
 import ./pattern { KindId }
-import ./plan { NoFit, Placement, Plan, Planner, Route, plan_repairs }
+import ./plan { NoFit, Plan, Planner, Route, plan_repairs }
 import ./rules { Rules }
 import ./run_ons { RunOn, run_ons }
 import ./search { Frame, Role, Solution, Step }

@@ -95,15 +95,8 @@ pub fn Planner.best_route(self, draft: Draft) -> Route fails NoFit {
 pub fn Planner.plan(self, route: Route) -> Plan {
   var placements = List.filled(@pieces.size, Placement {})
   var moves = record_steps(edit placements, @pieces, @interiors, 0, route.solution.steps)
-  var last_moves = take_through_last_exit(edit moves)
-  for kind in closed_wrappers(route.solution.steps)
-      .last_items(moves.count(move => move is :close)) {
-    if not shuts_cursor_in(@rules, kind) { break }
-    close = moves.find(:close) else panic("each was counted")
-    rest = moves.split_off(close + 1)
-    last_moves.append(replace(edit moves, rest))
-  }
-
+  last_moves = take_through_last_exit(edit moves)
+    + take_way_out(edit moves, @rules, closed_wrappers(route.solution.steps))
   Plan {
     passed_side: route.passed_side,
     trims_entry: route.trims_entry,
@@ -112,6 +105,18 @@ pub fn Planner.plan(self, route: Route) -> Plan {
     last_moves,
     trailing_moves: moves,
   }
+}
+
+// Removes and returns the moves that close the wrappers that would shut the cursor in.
+fn take_way_out(edit moves: List<Move>, rules: Rules, closed: [KindId]) -> List<Move> {
+  var end: Size = 0
+  for wrapper in closed.last_items(moves.count(move => move is :close)) {
+    if not shuts_cursor_in(rules, wrapper) { break }
+    end += 1 + (moves[end..].find(:close) else panic("each was counted"))
+  }
+
+  rest = moves.split_off(end)
+  replace(edit moves, rest)
 }
 
 // Returns their kinds, in the order in which they're closed.

@@ -9,7 +9,7 @@ import ./audit { found_in, is_pasted }
 import ./blends { blended, blended_under }
 import ./random_pastes { draw_trial_of_table, expect_no_harm, grid_of, table_parts }
 import ./sifting_model { blended_whole, show_case, with_blank_lines }
-import ./trials { Drawer, Trial, blocks_in, draw_trial, pasted_prefix }
+import ./trials { Drawer, Trial, draw_trial, pasted_prefix }
 
 fn cell(words: Str) -> Text { "cell(paragraph('{words}'))" }
 
