@@ -1,8 +1,7 @@
 # Notes
 
 ## Open questions
-- Should a blend leave out blank lines even if the fragment fits as it is, as paragraphs do between two blocks? Rule 3 says no, so for now they stay.
-- Should it leave out those in a sound table's cells? Rule 8 says no, so for now they stay too.
+- Should an unknown block that only holds an empty span, such as `span('')`, be dropped between two cells? The library can't tell it from a blank `th('')`, so for now it gets a cell, which a `Wrapped` repair reports.
 
 ## Rules that must always hold
 Rules 1 to 12 hold for a blend as they do for a paste.
@@ -62,12 +61,12 @@ Rules 1 to 12 hold for a blend as they do for a paste.
 - If entries would run two lines together that a paste keeps apart (rule 17), no entries are made, but lines still join and my blank line is still used up. If those would too, the blend is just a paste.
 - A series only *follows* my line if it's the next node in my entry. Entries go into it even if my line is blank and starts the entry. That move has no repair of its own.
 - A blank line and the blocks that it leaves childless go together or stay together. A block that's removed isn't also reported as moved past, and a half that would be removed is never split off. An empty block that only the line needed goes with it.
-- Where lines join or entries go beside mine, a blend drops the empty spans among the fragment's outermost nodes. With entries, it also drops those in a pasted series, and those beside my line that its entry doesn't need. A blank line that's removed takes its empty spans with it, pasted or not. None of this has a repair.
+- Where lines join or entries go beside mine, a blend drops the empty spans among the fragment's outermost nodes. With entries, it also drops those in a pasted series, and those beside my line that its entry doesn't need. A blank line that's removed takes its empty spans with it, pasted or not. None of this has a repair, unless the span is beside a row or a cell.
 
 ### Blank lines that I blend
-- They're left out where I have no line too, as in a caption or between two tasks, unless the fragment fits as it is.
+- They're left out where I have no line too, as in a caption or between two tasks. A fragment that fits as it is keeps them (rule 3), and so does a sound table (rule 8).
 - A broken note accepts a blend if what's left of the fragment mends it.
-- Empty spans beside a block that's left out go with it, with no repair. A block that was childless to begin with, and isn't a line, isn't left out.
+- Empty spans beside a block that's left out go with it, with no repair unless they're among rows or cells. A block that was childless to begin with, and isn't a line, isn't left out.
 - A block keeps the fewest blank lines that it needs, and only its own children count. A child that will be unwrapped, such as a heading in an item, is taken to supply the line. If it doesn't, an empty one is added.
 - A line that a block needs stays even if the block is then unwrapped.
 - A sound firm block keeps its blank lines, unless it's a row or a cell of an unsound one. No firm block is left out. Neither holds where the sealed block around my cursor can't hold that kind, as a cell can't hold a table.

@@ -74,7 +74,7 @@ If the fragment fits as it is, a blend is just a paste, and keeps its blank line
 - A sound table arrives whole, with its blank lines, and any other keeps its rows and cells. So a blank line stays where it stands for one, as in a blank `th`. That's unless it has to be taken apart because my cursor is in a cell or a figure.
 - Lines that a blank one parted stay apart. In the rare case that only the blank lines can do that, or keep a cell in its column, or that the rest would be refused, they all stay.
 
-What's left is blended as if it were the whole fragment. If I have no line, or it fits as it is, it's just pasted. So if nothing is left, my own line stays even if it's blank. Otherwise these rules apply to its outermost nodes, and a paste's repairs do the rest. Where there's no way to follow the first two, it's just a paste too.
+What's left is blended as if it were the whole fragment. If I have no line, or it fits as it is, it's just pasted. So if nothing is left, my own line stays even if it's blank. Otherwise these rules apply to its outermost nodes, and a paste's repairs do the rest. Where there's no way to follow the first two, it's just a paste too. **Two pasted lines that a paste keeps apart always stay apart,** even if they then don't become entries.
 
 1. **Lines join.** A pasted line can join mine if it's `plain` or of the same kind, and all that it holds can stay in mine. Its children go in, less any styles that aren't allowed. My line keeps its kind and attributes, in both halves if it's split.
    - A line that's the whole fragment joins at the cursor.
@@ -136,11 +136,20 @@ Between two parts of a fragment, a line starts wherever a block begins or ends t
 
 Sealing doesn't keep a pasted block from being unwrapped, so the notes' rules make tables, rows and cells firm. A list, a quote or a heading in a pasted cell then becomes paragraphs in that cell.
 
-**A picture or another table inside a cell can still cost a table its columns.** The paste isn't refused: the table is cut in two, or a row gets longer. With pictures in cells, a neighboring block can also be pulled into a table.
+**A picture or another table inside a cell can still cost a table its columns.** The paste isn't refused: the table is cut in two, or a row gets longer.
 
 **Strip the indentation between blocks before you paste.** An empty span between rows or cells is dropped, but a space is text and has to survive, so it gets a row or a cell of its own.
 
-A server can tell that a table may be damaged by an `Unwrapped` or a `Wrapped` repair whose `kind` is `table`, `row` or `cell`, and whose `fragment_path` says where. If there's none, each pasted cell is still in its table, its row and its column.
+A server can tell that a table may be damaged by an `Unwrapped` or a `Wrapped` repair whose `kind` is `table`, `row` or `cell`, and whose `fragment_path` says where. If there's none, each cell of a pasted table is still in that table, in its row and its column.
+
+## Known limits
+
+- Under other rules than the notes', a blend only keeps a table's blank cells if they're firm, and it can take apart a table or a figure that a paste keeps whole.
+- Seal a block that may hold text but keeps its content in attributes, such as an embed with an optional label. Otherwise a blend may take it for a blank line.
+- Where the rules fix a row's length, a short row's empty cells may go in any column.
+- With pictures in cells, a neighboring block can be pulled into a table.
+- Unknown blocks inside one paragraph run together, so `paragraph(div("a") div("b"))` reads "ab".
+- Time also grows with the fragment's depth. 10,000 `div`s take 0.9 s in one quote, and 7 s in quotes that are nested 50 deep.
 
 ## What's proved
 
@@ -165,7 +174,7 @@ A search proposes the repairs, and they're checked as they're carried out. It's 
 - The repairs account for how many blocks of each kind are gained or lost.
 - If no repair names a kind of block or a style, it's just as it would be in a plain insertion, with its attributes, and on the same side of the cursor. One repair that names `paragraph` takes every paragraph out of this rule. It also leaves out series of my own kind when I blend in an entry, since a blend may step into one with no repair.
 
-**Nothing is proved about which repairs are chosen.** The proofs would allow every paste that needs a repair to be refused. They'd also allow lines to run together, cells to change columns, and a blend to join nothing or keep every blank line. Those are only tested, and REVIEWS.md has cases where a blend runs lines together or moves a cell.
+**Nothing is proved about which repairs are chosen.** The proofs would allow every paste that needs a repair to be refused. They'd also allow lines to run together, cells to change columns, and a blend to join nothing or keep every blank line. Those are only tested.
 
 ### Only tested
 
@@ -179,24 +188,28 @@ A search proposes the repairs, and they're checked as they're carried out. It's 
 
 - Each repair is true, with its path, and none is missing.
 - Blocks and styles of the kinds that repairs name keep their attributes and their places too. A style is removed only if it isn't allowed where its text lands.
-- The cursor is exactly after the last pasted node, or after a split that has to follow it.
+- The cursor is exactly after the last pasted node, after a new wrapper that would shut it in, or after a split that has to follow it.
+- Under the notes' rules, a picture can be pasted or blended again at the new cursor, unless it began in a figure.
 - No empty block can be left out, alone or with others, and no empty span is made up.
 - A sound table or figure arrives whole, with any blank cells.
 - A table keeps its rows and columns, whatever declared blocks its cells hold, apart from pictures and parts of tables. With those it's still accepted.
+- Empty spans beside rows and cells change nothing in a paste or a blend, and each is reported. The repairs tell whether a table was torn, or got another row or cell.
 - Pasted lines stay apart, even if they hold blocks such as mentions. Those of a pasted cell do, if each block in it is sound.
 - An empty block of an unknown kind isn't dropped.
 - Among empty spans, a paste does no more harm than on either side of them, and one repair says which way it went, if it moved.
 
 **That a blend follows its three rules.** tests/blend_model.tests builds the result by hand, and random blends under the notes' rules and random ones have to give the same note, cursor, joins and removals. The model has no answer where joins or entries come with other repairs, or a line is unable to join. It also has none for a blank line among added empty blocks, except under the notes' rules. Examples cover those. Random blends also test that:
 
+- No two lines run together that the same paste keeps apart.
 - No empty block can be left out, and the repairs account for each block with its attributes.
 - A table keeps its rows and columns among blended lines, or inside a pasted entry.
 - Under the notes' rules, sound paragraphs and series never cut my list, nest a new one or add a blank line.
 - Empty spans at the cursor or among the outermost nodes don't change a blend that joins something.
 
-**Which blank lines a blend leaves out.** tests/sifting_model.tests works out what's left of a random fragment. The blend has to give the same note, cursor and repairs as a blend of just that, with paths in the whole fragment and a repair for each block that's left out. The model can't say which blank lines an unsound block needs, and the comparison skips fragments where lines run together, or a blank line is between or inside inline nodes. Examples cover those. Random blends also test that:
+**Which blank lines a blend leaves out.** tests/sifting_model.tests works out what's left of a random fragment. The blend has to give the same note, cursor and repairs as a blend of just that, with paths in the whole fragment and a repair for each block that's left out. The model can't say which blank lines an unsound block needs or which stand for cells, and the comparison skips fragments where lines run together, or a blank line is between or inside inline nodes. Examples cover those. Random blends also test that:
 
 - No lines run together that would stay apart if nothing were left out.
+- Under the notes' rules, each pasted cell is in the row and column that it would be in if nothing were left out.
 - Under the notes' rules, sound paragraphs never add a blank entry to my list.
 
 **By examples alone:** reading the rules' text, the places that errors name, and the Rust caller.
@@ -222,4 +235,4 @@ A search proposes the repairs, and they're checked as they're carried out. It's 
 | a checklist of 100,000 tasks, into a blank task | 1.1 s | 210 MB |
 | 10,000 blocks that each need repair, into a blank task | 2.4 s | 230 MB |
 
-A blend that turns out to be just a paste may search twice. One that leaves out blank lines may do all its searching again with them, if the rest is refused or runs lines together. A repair's cost grows with the fragment's size times the cursor's depth. It also grows with the rules: with eight kinds of box that each need a line of text and can then hold each other, 1,000 lines that need repair take 4 s. The library sets no limit on time or memory, so a server should set its own with `stet::Limits`, as hosts/rust/src/lib.rs does. Use those too if you compile rules that you didn't write, since a contrived pattern can take exponential time. Blocks nested more than about 85 deep are an error, unless you raise `Limits::depth`.
+A blend that turns out to be just a paste may search twice. So may one that runs lines together, to see whether a paste would. One that leaves out blank lines may do all its searching again with them, if the rest is refused, runs lines together, or has loose cells or a torn table. A repair's cost grows with the fragment's size times the cursor's depth. It also grows with the rules: with eight kinds of box that each need a line of text and can then hold each other, 1,000 lines that need repair take 4 s. The library sets no limit on time or memory, so a server should set its own with `stet::Limits`, as hosts/rust/src/lib.rs does. Use those too if you compile rules that you didn't write, since a contrived pattern can take exponential time. Blocks nested more than about 85 deep are an error, unless you raise `Limits::depth`.
