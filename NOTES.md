@@ -1,30 +1,26 @@
 # Notes
 
-## Open questions
-- Should an unknown block that only holds an empty span, such as `span('')`, be dropped between two cells? The library can't tell it from a blank `th('')`, so for now it gets a cell, which a `Wrapped` repair reports.
+"I" am the person who pastes. *My line* is the line that my cursor is in, and *my entry* is the entry that holds it. README.md defines the other terms.
 
 ## Rules that must always hold
-Rules 1 to 12 hold for a blend as they do for a paste.
+Rules 1 to 10 hold for a blend as they do for a paste.
 
 1. A paste never leaves a note that the editor can't display: the result obeys the rules, or the paste is refused and nothing changes.
 2. No text is lost, repeated or reordered: the note reads as what was before the cursor, then what I pasted, then what was after it.
-3. What already fits is inserted as it is, with no repairs.
+3. What already fits is inserted as it is, with no repairs, and a paste that reports no repairs is exactly the plain insertion at my cursor.
 4. My cursor ends up at a real place in the note, just after what I pasted.
 5. A picture, or any other block that can't have children, is never dropped.
 6. A repair never makes up text or a picture, and every block that it adds is reported.
 7. No empty block is added that the result would be valid without, whether alone or together with others.
-8. Under the notes' rules, a sound table or figure that I paste into any text outside the title, a table or a figure arrives whole, however deep the cursor is.
-9. A table that I paste there keeps every cell in its row and column, even if some cells have no children, and whatever declared blocks they hold, unless one holds a picture or part of another table. (A line break that has children can't be kept or dropped, so rule 5 refuses that paste.)
-10. In such a table, no two lines of a cell run together, if each block in the cell is sound in itself.
-11. A paste never cuts or leaves a sealed block that my cursor is in.
-12. A paste that reports no repairs is exactly the plain insertion at my cursor.
-13. A blend accepts whatever a paste accepts.
-14. Under the notes' rules, sound paragraphs, or a sound series of the same kind, blended into a line of a list or checklist never cut it, nest a new one, or add a blank line that I didn't paste.
-15. Under the notes' rules, sound paragraphs blended into a line of a list or checklist never add a blank entry, which is one whose own lines are all blank.
-16. Leaving out a blank line never runs two pasted lines together.
-17. A blend never runs together two pasted lines that the same paste keeps apart.
-18. Under the notes' rules, neither an empty span between a table's rows or cells, nor leaving out a blank line, moves a pasted cell to another row or column.
-19. Under the notes' rules, a picture that's accepted can be pasted again at the cursor that I get back, unless I began inside a figure.
+8. Under the notes' rules, a table keeps its shape. Wherever I paste, neither an empty span between its rows or cells, nor leaving out a blank line, moves a pasted cell to another row or column. If I paste into any text outside the title, a table or a figure, however deep the cursor is:
+   - A sound table or figure arrives whole.
+   - A table keeps every cell in its row and column, even if some cells have no children, and whatever declared blocks they hold, unless one holds a picture or part of another table. (A line break that has children can't be kept or dropped, so rule 5 refuses that paste.)
+   - In such a table, no two lines of a cell run together, if each block in the cell is sound in itself.
+9. A paste never cuts or leaves a sealed block that my cursor is in.
+10. Under the notes' rules, a picture that's accepted can be pasted again at the cursor that I get back, unless I began inside a figure.
+11. A blend accepts whatever a paste accepts.
+12. Under the notes' rules, sound paragraphs, or a sound series of the same kind, blended into a line of a list or checklist never cut it, nest a new one, or add a blank line that I didn't paste. Sound paragraphs also never add a blank entry, which is one whose own lines are all blank.
+13. A blend never runs together two pasted lines that the same paste keeps apart, and leaving out a blank line never runs two pasted lines together.
 
 ## Other rules
 - A pasted block of an unknown kind is unwrapped. If it's empty it may be a video or the like, so the paste is refused.
@@ -52,13 +48,13 @@ Rules 1 to 12 hold for a blend as they do for a paste.
 - The rules can't say that a table's rows are equally long, so a paste between two cells can lengthen one row.
 - If the cursor is in or beside empty spans, a paste that doesn't fit there goes in front of them all or behind them all, where that does less harm.
 - Spans are never merged. A paste in the middle of one divides it, even if the fragment is empty.
-- The new cursor is always between a block's children. It stays inside any wrapper around the last pasted node, even a row, unless a block had to be split after that node. Empty blocks that follow don't move it. But it's never left directly in a new wrapper that's sealed, isn't firm and can't hold text itself, such as a figure: it goes just after that (rule 19).
+- The new cursor is always between a block's children. It stays inside any wrapper around the last pasted node, even a row, unless a block had to be split after that node. Empty blocks that follow don't move it. But it's never left directly in a new wrapper that's sealed, isn't firm and can't hold text itself, such as a figure: it goes just after that (rule 10).
 
 ### Blends
 - A line only joins if my line, or its half, then obeys the rules with nothing added, and nothing in the pasted line has to be unwrapped. So a paragraph that holds an unknown `span` doesn't join.
 - In a fragment of several nodes, a line that joins one side of the cursor is parted from the other side, even if the other nodes come to nothing.
 - A pasted series' child that isn't an entry gets a paste's repairs, inside my series. If an entry or a line can't be kept there, or a firm block would be unwrapped, the blend is just a paste.
-- If entries would run two lines together that a paste keeps apart (rule 17), no entries are made, but lines still join and my blank line is still used up. If those would too, the blend is just a paste.
+- If entries would run two lines together that a paste keeps apart (rule 13), no entries are made, but lines still join and my blank line is still used up. If those would too, the blend is just a paste.
 - A series only *follows* my line if it's the next node in my entry. Entries go into it even if my line is blank and starts the entry. That move has no repair of its own.
 - A blank line and the blocks that it leaves childless go together or stay together. A block that's removed isn't also reported as moved past, and a half that would be removed is never split off. An empty block that only the line needed goes with it.
 - Where lines join or entries go beside mine, a blend drops the empty spans among the fragment's outermost nodes. With entries, it also drops those in a pasted series, and those beside my line that its entry doesn't need. A blank line that's removed takes its empty spans with it, pasted or not. None of this has a repair, unless the span is beside a row or a cell.
@@ -70,8 +66,8 @@ Rules 1 to 12 hold for a blend as they do for a paste.
 - A block keeps the fewest blank lines that it needs, and only its own children count. A child that will be unwrapped, such as a heading in an item, is taken to supply the line. If it doesn't, an empty one is added.
 - A line that a block needs stays even if the block is then unwrapped.
 - A sound firm block keeps its blank lines, unless it's a row or a cell of an unsound one. No firm block is left out. Neither holds where the sealed block around my cursor can't hold that kind, as a cell can't hold a table.
-- What's in a table or a row but in no cell, such as a `th`, gets a cell. If all of it between two rows or cells would be left out, the first line that a cell can hold stays (rule 18), even at the end of a row, or if the table is then unwrapped.
+- What's in a table or a row but in no cell, such as a `th`, gets a cell. If all of it between two rows or cells would be left out, the first line that a cell can hold stays (rule 8), even at the end of a row, or if the table is then unwrapped.
 - A picture that only held blank lines isn't left out (rule 5).
 - A line still ends where a blank one was, so loose text on either side of it becomes two lines. A pasted line that it parts neither joins mine nor becomes an entry. Running the two together counts as one more unwrapped block.
-- Nothing at all is left out if the rest would be refused (rule 13), or would run a line into another where the whole fragment doesn't (rule 16). Nor is it if the rest would move a cell (rule 18), as it can among loose cells or in a torn table.
-- If pasted lines would split off a half of my entry whose own lines are all blank, the nearest of them goes in that half, and gets no entry of its own (rule 15). Loose text counts as a line. A half with neither a line nor a sublist takes none.
+- Nothing at all is left out if the rest would be refused (rule 11), or would run a line into another where the whole fragment doesn't (rule 13). Nor is it if the rest would move a cell (rule 8), as it can among loose cells or in a torn table.
+- If pasted lines would split off a half of my entry whose own lines are all blank, the nearest of them goes in that half, and gets no entry of its own (rule 12). Loose text counts as a line. A half with neither a line nor a sublist takes none.

@@ -148,6 +148,7 @@ A server can tell that a table may be damaged by an `Unwrapped` or a `Wrapped` r
 - Seal a block that may hold text but keeps its content in attributes, such as an embed with an optional label. Otherwise a blend may take it for a blank line.
 - Where the rules fix a row's length, a short row's empty cells may go in any column.
 - With pictures in cells, a neighboring block can be pulled into a table.
+- An unknown block that only holds an empty span, such as `span("")`, gets a cell if it's between two cells. The library can't tell it from a blank `th("")`, and reports it as `Wrapped`.
 - Unknown blocks inside one paragraph run together, so `paragraph(div("a") div("b"))` reads "ab".
 - Time also grows with the fragment's depth. 10,000 `div`s take 0.9 s in one quote, and 7 s in quotes that are nested 50 deep.
 
