@@ -1,19 +1,5 @@
-import ./src/notation {
-  compiled, note_rules, note_source, read_block, read_nodes, read_with_cursor, show,
-}
-
-fn paste_under(schema: Rules, source: Str, fragment: Str) -> Pasted {
-  (original, position) = read_with_cursor(source)
-  paste(schema, original, position, read_nodes(fragment))
-}
-
-fn Pasted.shown(self) -> Text { show(@document, @cursor) }
-
-// Pastes into the body of a note that has an empty title, and returns the new body.
-fn pasted(body: Str, fragment: Str) -> Text {
-  outcome = paste_under(note_rules(), "note(title {body})", fragment)
-  outcome.shown().trim_prefix("note(title ").trim_suffix(")")
-}
+import ./src/notation { compiled, note_rules, note_source, read_block }
+import ./tests/examples { cell, note_of, outcome_under, pasted, pasted_under, repairs_for }
 
 test "a fragment that fits is inserted as it is" {
   expect pasted("paragraph('a|b'.link#x)", "'c'.bold line_break")
@@ -49,31 +35,28 @@ test "a broken note is refused, unless the fragment is just what it lacks" {
   expect pasted("checklist(|)", "task(paragraph)") == "checklist(task(paragraph) |)"
 }
 
-fn repairs_for(body: Str, fragment: Str) -> List<Repair> {
-  paste_under(note_rules(), "note(title {body})", fragment).repairs
-}
-
 test "a heading that's pasted into a caption is unwrapped" {
   body = "figure(image caption('a|b'))"
   expect pasted(body, "heading#2('x'.italic)") == "figure(image caption('a' 'x'.italic | 'b'))"
-  expect repairs_for(body, "heading#2('x'.italic)") == [:unwrapped("heading", [0])]
+  expect repairs_for(:paste, body, "heading#2('x'.italic)") == [:unwrapped("heading", [0])]
 }
 
 test "text between blocks is wrapped, and the cursor stays with it" {
   expect pasted("| heading", "'a' line_break 'b'") == "paragraph('a' line_break 'b' |) heading"
-  expect repairs_for("| heading", "'a' line_break 'b'") == [:wrapped("paragraph", [0])]
+  expect repairs_for(:paste, "| heading", "'a' line_break 'b'") == [:wrapped("paragraph", [0])]
 }
 
 test "loose cells and rows share one table" {
   fragment = "cell(paragraph) cell(paragraph) row(cell(paragraph)) heading"
   expect pasted("paragraph |", fragment)
     == "paragraph table(row(cell(paragraph) cell(paragraph)) row(cell(paragraph))) heading |"
-  expect repairs_for("paragraph |", fragment) == [:wrapped("table", [0]), :wrapped("row", [0])]
+  expect repairs_for(:paste, "paragraph |", fragment)
+    == [:wrapped("table", [0]), :wrapped("row", [0])]
 }
 
 test "only the styles that aren't allowed are removed" {
   expect pasted("heading(|)", "'a' 'b'.bold.italic.link#x") == "heading('a' 'b'.italic |)"
-  expect repairs_for("heading(|)", "'a' 'b'.bold.italic.link#x")
+  expect repairs_for(:paste, "heading(|)", "'a' 'b'.bold.italic.link#x")
     == [:unstyled("bold", [1]), :unstyled("link", [1])]
 }
 
@@ -81,7 +64,7 @@ test "the inside of a pasted block is repaired too" {
   fragment = "figure#1(image caption(heading('a'))) checklist#2('b')"
   expect pasted("paragraph |", fragment)
     == "paragraph figure#1(image caption('a')) checklist#2(task(paragraph('b'))) |"
-  expect repairs_for("paragraph |", fragment)
+  expect repairs_for(:paste, "paragraph |", fragment)
     == [:unwrapped("heading", [0, 1, 0]), :wrapped("task", [1, 0]), :wrapped("paragraph", [1, 0])]
 }
 
@@ -104,18 +87,18 @@ test "a table that's pasted into a checklist splits it" {
   expect pasted(body, grid)
     == "checklist#1(task#done(paragraph('a'))) {grid} | "
       + "checklist#1(task#done(paragraph('b')) task(paragraph('c')))"
-  expect repairs_for(body, grid)
+  expect repairs_for(:paste, body, grid)
     == [:split("paragraph", [1, 0, 0]), :split("task", [1, 0]), :split("checklist", [1])]
 }
 
 test "a block isn't split at its start or its end" {
   expect pasted("paragraph('|a')", grid) == "{grid} | paragraph('a')"
-  expect repairs_for("paragraph('|a')", grid) == [:moved_before("paragraph", [1])]
+  expect repairs_for(:paste, "paragraph('|a')", grid) == [:moved_before("paragraph", [1])]
 
   body = "checklist(task(paragraph('a|')) task(paragraph('b')))"
   expect pasted(body, grid)
     == "checklist(task(paragraph('a'))) {grid} | checklist(task(paragraph('b')))"
-  expect repairs_for(body, grid) == [
+  expect repairs_for(:paste, body, grid) == [
     :moved_after("paragraph", [1, 0, 0]),
     :moved_after("task", [1, 0]),
     :split("checklist", [1]),
@@ -141,7 +124,7 @@ test "an empty half is made if the rules need one" {
 }
 
 test "a block isn't split if there can't be two of it" {
-  expect paste_under(note_rules(), "note(title('a|b') paragraph)", grid).shown()
+  expect pasted_under(note_rules(), "note(title('a|b') paragraph)", grid)
     == "note(title('a' 'x' | 'b') paragraph)"
 }
 
@@ -152,14 +135,13 @@ test "a paste stays inside a sealed block" {
 
 test "a pasted block can complete the second half" {
   sections = compiled("root r = section+; block section = h p*; block h = text; block p = text;")
-  expect paste_under(sections, "r(section(h('a') | p('b')))", "h('1') h('2')").shown()
+  expect pasted_under(sections, "r(section(h('a') | p('b')))", "h('1') h('2')")
     == "r(section(h('a')) section(h('1')) section(h('2') | p('b')))"
 }
 
 test "a block is split after the fragment if its other children can't follow" {
   pairs = compiled("root r = pair+; block pair = a | a? b; block a; block b;")
-  expect paste_under(pairs, "r(pair(a | b#old))", "b#new").shown()
-    == "r(pair(a b#new) | pair(b#old))"
+  expect pasted_under(pairs, "r(pair(a | b#old))", "b#new") == "r(pair(a b#new) | pair(b#old))"
 }
 
 test "text that follows a block gets a wrapper, and not a copy of the block that was left" {
@@ -189,7 +171,7 @@ test "a paragraph between two tasks becomes a task" {
 
 test "a leaf is never split into two copies" {
   framed = compiled("root r = image (text image)?; block image;")
-  expect paste_under(framed, "r(image(|))", "'a'") fails :no_fit([])
+  expect pasted_under(framed, "r(image(|))", "'a'") fails :no_fit([])
 }
 
 const tea = "table(row(cell(paragraph('Tea')) cell#e cell(paragraph('4'))))"
@@ -197,37 +179,37 @@ const tea = "table(row(cell(paragraph('Tea')) cell#e cell(paragraph('4'))))"
 test "a blank cell keeps its column" {
   expect pasted("paragraph('x') |", tea)
     == "paragraph('x') table(row(cell(paragraph('Tea')) cell#e(paragraph) cell(paragraph('4')))) |"
-  expect repairs_for("paragraph('x') |", tea) == [:added_empty("paragraph", [2, 0, 1, 0])]
+  expect repairs_for(:paste, "paragraph('x') |", tea) == [:added_empty("paragraph", [2, 0, 1, 0])]
 }
 
 test "an empty block holds the empty blocks that it needs, and each is reported" {
   expect pasted("paragraph('x') |", "checklist#c")
     == "paragraph('x') checklist#c(task(paragraph)) |"
-  expect repairs_for("paragraph('x') |", "checklist#c")
+  expect repairs_for(:paste, "paragraph('x') |", "checklist#c")
     == [:added_empty("task", [2, 0]), :added_empty("paragraph", [2, 0, 0])]
 }
 
 test "a pasted block gets empty blocks before, between and after its children" {
   cards = compiled("root r = card*; block card = p x p x p; block p = text*; block x;")
-  expect paste_under(cards, "r(|)", "card(x x)").shown() == "r(card(p x p x p) |)"
+  expect pasted_under(cards, "r(|)", "card(x x)") == "r(card(p x p x p) |)"
 }
 
 test "an empty block is added early if a later child needs it" {
   cards = compiled("root r = card*; block card = x | p x x; block p = text*; block x;")
-  expect paste_under(cards, "r(|)", "card(x x)").shown() == "r(card(p x x) |)"
+  expect pasted_under(cards, "r(|)", "card(x x)") == "r(card(p x x) |)"
 }
 
 test "a wrapper begins with an empty block only if a later node needs that" {
   cards = compiled("root r = card?; block card = x | p x x; block p = text*; block x;")
-  expect paste_under(cards, "r(|)", "x").shown() == "r(card(x |))"
-  expect paste_under(cards, "r(|)", "x x").shown() == "r(card(p x x |))"
+  expect pasted_under(cards, "r(|)", "x") == "r(card(x |))"
+  expect pasted_under(cards, "r(|)", "x x") == "r(card(p x x |))"
 }
 
 test "a wrapper gets the children that it lacks, after the cursor" {
   glossary =
     compiled("root r = entry*; block entry = term sense; block term = text; block sense = text*;")
-  outcome = paste_under(glossary, "r(|)", "'a'")
-  expect outcome.shown() == "r(entry(term('a' |) sense))"
+  outcome = outcome_under(:paste, glossary, "r(|)", "'a'")
+  expect note_of(outcome) == "r(entry(term('a' |) sense))"
   expect outcome.repairs
     == [:wrapped("entry", [0]), :wrapped("term", [0]), :added_empty("sense", [0, 1])]
 }
@@ -236,18 +218,18 @@ test "a wrapper gets the children that have to come first" {
   subtasks = "checklist#2(task(paragraph('a')))"
   expect pasted("paragraph |", "checklist#1({subtasks})")
     == "paragraph checklist#1(task(paragraph {subtasks})) |"
-  expect repairs_for("paragraph |", "checklist#1({subtasks})")
+  expect repairs_for(:paste, "paragraph |", "checklist#1({subtasks})")
     == [:wrapped("task", [0, 0]), :added_empty("paragraph", [2, 0, 0])]
 }
 
 test "no empty block is added just to keep two lines apart" {
   spaced = compiled("root r = box*; block box = text (gap text)?; block gap = x*; block x;")
-  expect paste_under(spaced, "r(|)", "box(div('1') div('2'))").shown() == "r(box('1' '2') |)"
+  expect pasted_under(spaced, "r(|)", "box(div('1') div('2'))") == "r(box('1' '2') |)"
 }
 
 test "a node goes into a block that's needed, and not beside an empty one" {
   folds = compiled("root r = fold*; block fold = summary text*; block summary = text*;")
-  expect paste_under(folds, "r(|)", "fold('a')").shown() == "r(fold(summary('a')) |)"
+  expect pasted_under(folds, "r(|)", "fold('a')") == "r(fold(summary('a')) |)"
 }
 
 const trip = "checklist(task#t(paragraph('Trip') "
@@ -260,7 +242,7 @@ const prices = "table(row(cell(paragraph('Lisbon')) cell(paragraph('90'))))"
 test "a table or a figure that's pasted among subtasks arrives whole" {
   whole = each(prices, "figure(image#map)", "figure(image#map caption('Route'))")
   expect pasted(trip, whole) == "{trip_head} {whole} | {trip_tail}"
-  expect repairs_for(trip, whole) == [
+  expect repairs_for(:paste, trip, whole) == [
     :moved_after("paragraph", [1, 0, 1, 0, 0]),
     :moved_after("task", [1, 0, 1, 0]),
     :split("checklist", [1, 0, 1]),
@@ -275,7 +257,7 @@ test "a table that's pasted into a nested list arrives whole" {
   expect pasted(body, prices)
     == "list(item(paragraph('a') list(item(paragraph('b') list(item(paragraph('c'))))))) {prices} | "
       + "list(item(paragraph list(item(paragraph list(item(paragraph('d')))))))"
-  expect repairs_for(body, prices).filter(repair => repair is not :split(_, _))
+  expect repairs_for(:paste, body, prices).filter(repair => repair is not :split(_, _))
     == [:added_empty("paragraph", [3, 0, 0]), :added_empty("paragraph", [3, 0, 1, 0, 0])]
 }
 
@@ -283,13 +265,14 @@ test "a paragraph that's pasted among subtasks becomes one, with no empty block"
   expect pasted(trip, "paragraph('Visa')")
     == "checklist(task#t(paragraph('Trip') checklist(task(paragraph('Flights')) "
       + "task(paragraph('Visa') |) task(paragraph('Hotel')))))"
-  expect not repairs_for(trip, "paragraph('Visa')").any(repair => repair is :added_empty(_, _))
+  expect not repairs_for(:paste, trip, "paragraph('Visa')")
+    .any(repair => repair is :added_empty(_, _))
 }
 
 test "each half of a split block gets the children that it lacks" {
   cards =
     compiled("root r = (card | x)+; block card = e p+ e; block e = text*; block p = text; block x;")
-  expect paste_under(cards, "r(card(e#1 p('a|b') e#2))", "x").shown()
+  expect pasted_under(cards, "r(card(e#1 p('a|b') e#2))", "x")
     == "r(card(e#1 p('a') e) x | card(e p('b') e#2))"
 }
 
@@ -299,8 +282,8 @@ test "a second half gets empty blocks between and after its own children" {
     block card = x p y? | p e y e;
     block e = text*; block p = text; block x; block y;
     """)
-  outcome = paste_under(cards, "r(card(x p('a|b') y))", "x card(x p('1')) '2'")
-  expect outcome.shown() == "r(card(x p('a')) x card(x p('1')) card(p('2' | 'b') e y e))"
+  outcome = outcome_under(:paste, cards, "r(card(x p('a|b') y))", "x card(x p('1')) '2'")
+  expect note_of(outcome) == "r(card(x p('a')) x card(x p('1')) card(p('2' | 'b') e y e))"
   expect outcome.repairs[2..] == [:added_empty("e", [3, 1]), :added_empty("e", [3, 3])]
 }
 
@@ -310,8 +293,7 @@ test "a block isn't split if an empty block lets the paste fit inside it" {
     block entries = (term sense)+;
     block term = text; block sense = text*;
     """)
-  expect paste_under(glossary, "r(entries(term('a') sense#1 | term('c') sense#2))", "term('b')")
-      .shown()
+  expect pasted_under(glossary, "r(entries(term('a') sense#1 | term('c') sense#2))", "term('b')")
     == "r(entries(term('a') sense#1 term('b') | sense term('c') sense#2))"
 }
 
@@ -320,12 +302,12 @@ test "a block that's unwrapped to nothing doesn't take the cursor past an empty 
 }
 
 test "a node in front of the title is blamed, since an empty title is no help" {
-  expect paste_under(note_rules(), "note(| title paragraph)", "image") fails :no_fit([0])
+  expect pasted_under(note_rules(), "note(| title paragraph)", "image") fails :no_fit([0])
 }
 
 test "an outer block isn't split at its end, even if that would keep the paste closer" {
   body = "list(item#1(paragraph list#2(item(paragraph('a|'))) paragraph('b')))"
-  expect repairs_for(body, "item(paragraph) paragraph item(paragraph)")
+  expect repairs_for(:paste, body, "item(paragraph) paragraph item(paragraph)")
       .filter(repair => repair is :split(_, _))
     == [:split("item", [1, 0])]
 }
@@ -336,17 +318,17 @@ test "a block can be wrapped in another of its own kind, so that nothing is unwr
       + "task(paragraph('a')))) |)"
 
   nested = compiled("root r = box?; sealed box = (box | x)+; block x;")
-  expect paste_under(nested, "r(|)", "box#1(x) box#2(x)").shown() == "r(box(box#1(x) box#2(x)) |)"
+  expect pasted_under(nested, "r(|)", "box#1(x) box#2(x)") == "r(box(box#1(x) box#2(x)) |)"
 }
 
 test "a node gets a wrapper inside one that it couldn't have begun" {
   figures =
     compiled("root r = figure*; block figure = image caption; block image; block caption = text;")
-  expect paste_under(figures, "r(|)", "image 'a'").shown() == "r(figure(image caption('a' |)))"
+  expect pasted_under(figures, "r(|)", "image 'a'") == "r(figure(image caption('a' |)))"
 
   glossary =
     compiled("root r = entry*; block entry = term sense; block term = text; block sense = text;")
-  expect paste_under(glossary, "r(|)", "'a' 'b'").shown() == "r(entry(term('a') sense('b' |)))"
+  expect pasted_under(glossary, "r(|)", "'a' 'b'") == "r(entry(term('a') sense('b' |)))"
 }
 
 test "no empty block is added just so that another wrapper is tried" {
@@ -355,7 +337,7 @@ test "no empty block is added just so that another wrapper is tried" {
     block card = y box | gap? y tray;
     block gap = text*; block box = x; block tray = x z?; block x; block y; block z;
     """)
-  expect paste_under(cards, "r(|)", "y x z").shown() == "r(card(y tray(x z |)))"
+  expect pasted_under(cards, "r(|)", "y x z") == "r(card(y tray(x z |)))"
 }
 
 test "a wrapper can take several later nodes, each in a wrapper of its own kind" {
@@ -364,7 +346,7 @@ test "a wrapper can take several later nodes, each in a wrapper of its own kind"
     block entry = term sense source;
     block term = text; block sense = text; block source = text;
     """)
-  expect paste_under(glossary, "r(|)", "'a' 'b' 'c'").shown()
+  expect pasted_under(glossary, "r(|)", "'a' 'b' 'c'")
     == "r(entry(term('a') sense('b') source('c' |)))"
 }
 
@@ -377,14 +359,14 @@ const chat = """
 
 test "a line isn't made into a mention to part it from its neighbors" {
   lines = "div('1') div('2') div('3')"
-  expect paste_under(compiled(chat), "r(p(|))", lines).shown() == "r(p('1') p('2') p('3' |))"
-  expect paste_under(compiled(chat), "r(caption(|))", lines).shown() == "r(caption('1' '2' '3' |))"
+  expect pasted_under(compiled(chat), "r(p(|))", lines) == "r(p('1') p('2') p('3' |))"
+  expect pasted_under(compiled(chat), "r(caption(|))", lines) == "r(caption('1' '2' '3' |))"
 }
 
 test "lines stay apart when an emoji or a mention ends one or begins the next" {
-  expect paste_under(compiled(chat), "r(p(|))", "div('1' emoji) div('2')").shown()
+  expect pasted_under(compiled(chat), "r(p(|))", "div('1' emoji) div('2')")
     == "r(p('1' emoji) p('2' |))"
-  expect paste_under(compiled(chat), "r(p(|))", "div('1') div(mention('Ann') '2')").shown()
+  expect pasted_under(compiled(chat), "r(p(|))", "div('1') div(mention('Ann') '2')")
     == "r(p('1') p(mention('Ann') '2' |))"
 }
 
@@ -395,22 +377,20 @@ test "a blank line between two pasted lines is kept" {
 
 test "an empty span after the cursor doesn't shut a paste in the title" {
   fragment = "heading('x') figure(image)"
-  expect paste_under(note_rules(), "note(title('|') paragraph)", fragment).shown()
+  expect pasted_under(note_rules(), "note(title('|') paragraph)", fragment)
     == "note(title('') {fragment} | paragraph)"
-  expect paste_under(note_rules(), "note(title('a|' '') paragraph)", grid).shown()
+  expect pasted_under(note_rules(), "note(title('a|' '') paragraph)", grid)
     == "note(title('a' '') {grid} | paragraph)"
 }
 
 test "a refusal names the node that has no place on either side of an empty span" {
   ends = compiled("root r = text x?; block x;")
-  expect paste_under(ends, "r('|')", "x video") fails :no_fit([1])
+  expect pasted_under(ends, "r('|')", "x video") fails :no_fit([1])
 }
 
 test "a block isn't split just to leave an empty span behind" {
   expect pasted("list(item(paragraph('' '|a')))", grid) == "{grid} | list(item(paragraph('' 'a')))"
 }
-
-fn cell(words: Str) -> Text { "cell(paragraph('{words}'))" }
 
 const abc_list = "list(item(paragraph('a')) item(paragraph('b')) item(paragraph('c')))"
 const abc_lines = "paragraph('a') paragraph('b') paragraph('c')"
@@ -419,7 +399,7 @@ const row_with_list = "table(row({cell("Lisbon")} cell#n({abc_list}) {cell("90")
 test "a list in a pasted cell is flattened, and the table keeps its columns" {
   expect pasted("paragraph('x') |", row_with_list)
     == "paragraph('x') table(row({cell("Lisbon")} cell#n({abc_lines}) {cell("90")})) |"
-  expect repairs_for("paragraph('x') |", row_with_list) == [
+  expect repairs_for(:paste, "paragraph('x') |", row_with_list) == [
     :unwrapped("list", [0, 0, 1, 0]),
     :unwrapped("item", [0, 0, 1, 0, 0]),
     :unwrapped("item", [0, 0, 1, 0, 1]),
@@ -429,7 +409,7 @@ test "a list in a pasted cell is flattened, and the table keeps its columns" {
 
 test "a table that's only sealed is cut, if that unwraps fewer blocks" {
   only_sealed = compiled(note_source.replace("firm", "sealed"))
-  expect paste_under(only_sealed, "note(title paragraph('x') |)", row_with_list).shown()
+  expect pasted_under(only_sealed, "note(title paragraph('x') |)", row_with_list)
     == "note(title paragraph('x') table(row({cell("Lisbon")})) {abc_list} table(row({cell("90")})) |)"
 }
 
@@ -484,31 +464,31 @@ const essay = """
   """
 
 test "a heading that's inside a link doesn't run into the text beside the link" {
-  expect paste_under(compiled(essay), "r(box(p(|)))", "'1' link(heading('2')) '3'").shown()
+  expect pasted_under(compiled(essay), "r(box(p(|)))", "'1' link(heading('2')) '3'")
     == "r(box(p('1') p(link('2')) p('3' |)))"
 }
 
 test "the lines of a footnote don't break the line that it's in" {
-  expect paste_under(compiled(essay), "r(box(p(|)))", "'1' footnote(heading('2')) '3'").shown()
+  expect pasted_under(compiled(essay), "r(box(p(|)))", "'1' footnote(heading('2')) '3'")
     == "r(box(p('1' footnote(remark('2')) '3' |)))"
 }
 
 const icons = "root note = line+; block line = icon? text*; block icon;"
 
 test "a paste that goes in front of empty spans says so" {
-  outcome = paste_under(compiled(icons), "note(line('' | 'a'))", "icon")
-  expect outcome.shown() == "note(line(icon | '' 'a'))"
+  outcome = outcome_under(:paste, compiled(icons), "note(line('' | 'a'))", "icon")
+  expect note_of(outcome) == "note(line(icon | '' 'a'))"
   expect outcome.repairs == [:moved_past_empty_spans(:before)]
 }
 
 test "a paste that goes behind several empty spans says so once, ahead of its other repairs" {
-  outcome = paste_under(note_rules(), "note(title('a|' '' '') paragraph)", grid)
+  outcome = outcome_under(:paste, note_rules(), "note(title('a|' '' '') paragraph)", grid)
   expect outcome.repairs == [:moved_past_empty_spans(:after), :moved_after("title", [0])]
 }
 
 test "a paste that fits beside empty spans has no repairs" {
-  outcome = paste_under(compiled(icons), "note(line(| '' 'a'))", "icon")
-  expect outcome.shown() == "note(line(icon | '' 'a'))"
+  outcome = outcome_under(:paste, compiled(icons), "note(line(| '' 'a'))", "icon")
+  expect note_of(outcome) == "note(line(icon | '' 'a'))"
   expect outcome.repairs == []
 }
 

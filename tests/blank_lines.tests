@@ -1,12 +1,11 @@
 // Examples of the blank lines that a blend leaves out.
 
-import ../pastefit { paste }
-import ../src/notation { compiled, note_rules, read_nodes, read_with_cursor, show }
+import ../src/notation { compiled, note_rules }
 import ../src/repair { Repair }
-import ./blends { blended, blended_under, is_just_a_paste, item, repairs_for, task }
+import ./examples { blended, blended_under, is_just_a_paste, item, pasted, repairs_for, task }
 
 fn omissions(body: Str, fragment: Str) -> List<Repair> {
-  repairs_for(body, fragment).filter(repair => repair is :left_out(_, _))
+  repairs_for(:blend, body, fragment).filter(repair => repair is :left_out(_, _))
 }
 
 test "an email's blank lines don't become tasks" {
@@ -15,21 +14,21 @@ test "an email's blank lines don't become tasks" {
   expect blended(body, fragment)
     == "checklist(task(paragraph('a' 'milk')) task(paragraph('eggs') |) {task("b")})"
   expect omissions(body, fragment) == [:left_out("paragraph", [1]), :left_out("paragraph", [3])]
-  expect repairs_for(body, fragment).filter(repair => repair is :wrapped(_, _))
+  expect repairs_for(:blend, body, fragment).filter(repair => repair is :wrapped(_, _))
     == [:wrapped("task", [2])]
 }
 
 test "one line among blank ones joins at the cursor" {
   (body, fragment) = ("paragraph#p('Hello | world')", "paragraph paragraph('big') paragraph('')")
   expect blended(body, fragment) == "paragraph#p('Hello ' 'big' | ' world')"
-  expect repairs_for(body, fragment)
+  expect repairs_for(:blend, body, fragment)
     == [:left_out("paragraph", [0]), :joined("paragraph", [1]), :left_out("paragraph", [2])]
 }
 
 test "if nothing is left, my own line stays even if it's blank" {
   body = "paragraph('x') paragraph#p(|)"
   expect blended(body, "paragraph heading") == body
-  expect repairs_for(body, "paragraph heading")
+  expect repairs_for(:blend, body, "paragraph heading")
     == [:left_out("paragraph", [0]), :left_out("heading", [1])]
 }
 
@@ -43,15 +42,12 @@ test "a line that holds a space or a line break isn't blank" {
 const spaced = "paragraph('a') paragraph paragraph('b')"
 
 test "a paste keeps its blank lines" {
-  (original, position) = read_with_cursor("note(title paragraph('x|y'))")
-  outcome = paste(note_rules(), original, position, read_nodes(spaced))
-  expect show(outcome.document, outcome.cursor)
-    == "note(title paragraph('x') {spaced} | paragraph('y'))"
+  expect pasted("paragraph('x|y')", spaced) == "paragraph('x') {spaced} | paragraph('y')"
 }
 
 test "a fragment that fits as it is keeps its blank lines" {
   expect blended("paragraph('x') |", spaced) == "paragraph('x') {spaced} |"
-  expect repairs_for("paragraph('x') |", spaced) == []
+  expect repairs_for(:blend, "paragraph('x') |", spaced) == []
 }
 
 test "blank lines are left out where I have no line" {
@@ -76,7 +72,7 @@ test "empty spans go with the blank line that they're beside" {
 }
 
 test "paths count the fragment as I gave it" {
-  expect repairs_for("heading('x|y')", "paragraph paragraph('a'.bold)").last()
+  expect repairs_for(:blend, "heading('x|y')", "paragraph paragraph('a'.bold)").last()
     == :unstyled("bold", [1, 0])
   expect blended("paragraph('x|y')", "paragraph paragraph('a') paragraph video") fails :no_fit([3])
 }
@@ -100,7 +96,7 @@ test "a blank line stays if nothing else can part two lines" {
 test "a blank line is left out where lines would run together anyway" {
   body = "figure(image caption(|))"
   expect blended(body, "'a' paragraph 'b'") == "figure(image caption('a' 'b' |))"
-  expect repairs_for(body, "'a' paragraph 'b'") == [:left_out("paragraph", [1])]
+  expect repairs_for(:blend, body, "'a' paragraph 'b'") == [:left_out("paragraph", [1])]
 }
 
 test "a blank entry of a pasted list is left out" {
@@ -114,7 +110,7 @@ test "a block that's left childless is left out too" {
   fragment = "heading quote#q({spaced}) quote(paragraph)"
   expect blended("paragraph('x|y')", fragment)
     == "paragraph('x') quote#q(paragraph('a') paragraph('b')) | paragraph('y')"
-  expect repairs_for("paragraph('x|y')", fragment) == [
+  expect repairs_for(:blend, "paragraph('x|y')", fragment) == [
     :left_out("heading", [0]),
     :split("paragraph", [1]),
     :left_out("paragraph", [1, 1]),
@@ -188,7 +184,7 @@ test "a task keeps the blank line that its subtasks need" {
   fragment = "checklist(task#t(paragraph#p checklist({task("s")} task(paragraph))))"
   expect blended("paragraph('x|')", fragment)
     == "paragraph('x') checklist(task#t(paragraph#p checklist({task("s")}))) |"
-  expect repairs_for("paragraph('x|')", fragment) == [
+  expect repairs_for(:blend, "paragraph('x|')", fragment) == [
     :moved_after("paragraph", [1]),
     :left_out("paragraph", [0, 0, 1, 1, 0]),
     :left_out("task", [0, 0, 1, 1]),

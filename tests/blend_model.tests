@@ -2,7 +2,7 @@
 // only has an answer where a paste's own result will do, or where no other repair is needed.
 
 import sim
-import ../pastefit { Pasted, blend, paste }
+import ../pastefit { Pasted, blend }
 import ../src/document { Block, Node, Position, Span }
 import ../src/draft { Draft, Level }
 import ../src/notation { note_rules, show }
@@ -255,11 +255,11 @@ test "a blend gives what the model does, with the same joins and removals" (_see
     var trial = draw_trial_in_line(schema) else continue
 
     // The other model says that the whole fragment gives what its rest does.
-    given = blend(schema, trial.original, trial.position, trial.fragment) catch _ { continue }
+    given = trial.outcome(:blend) catch _ { continue }
     trial.fragment = reported_rest(trial.fragment, given.repairs)
-    pasted = paste(schema, trial.original, trial.position, trial.fragment) catch _ { continue }
+    pasted = trial.outcome(:paste) catch _ { continue }
     (document, repairs) = expected(trial, pasted) else continue
-    outcome = blend(schema, trial.original, trial.position, trial.fragment)
+    outcome = trial.outcome(:blend)
     case = show_case(trial)
     expect (case, show(with_cursor(outcome))) == (case, show(document))
     expect outcome.repairs.filter(repair => repair is :joined(_, _) | :removed(_, _)) == repairs
@@ -276,7 +276,7 @@ test "empty spans at the cursor and among the pasted nodes don't change how line
   schema = note_rules()
   for _ in 0..10 {
     trial = draw_trial_in_line(schema) else panic("a note has a title")
-    plain = blend(schema, trial.original, trial.position, trial.fragment) catch _ { continue }
+    plain = trial.outcome(:blend) catch _ { continue }
     if not plain.repairs.any(repair => repair is :joined(_, _)) { continue }
 
     opened = Draft.at(trial.original, trial.position) else panic("the position is real")

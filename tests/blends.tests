@@ -1,42 +1,16 @@
 // Examples of blends. A note is shown by its body, unless the test is about its title.
 
-import ../pastefit { Pasted, blend, paste }
+import ../pastefit { blend }
 import ../src/document { Position }
-import ../src/notation {
-  compiled, note_rules, note_source, read_block, read_nodes, read_with_cursor, show,
-}
-import ../src/repair { Repair }
-import ../src/rules { Rules }
-
-fn blend_under(schema: Rules, source: Str, fragment: Str) -> Pasted {
-  (original, position) = read_with_cursor(source)
-  blend(schema, original, position, read_nodes(fragment))
-}
-
-pub fn blended_under(schema: Rules, source: Str, fragment: Str) -> Text {
-  outcome = blend_under(schema, source, fragment)
-  show(outcome.document, outcome.cursor)
-}
-
-pub fn blended(body: Str, fragment: Str) -> Text {
-  blended_under(note_rules(), "note(title {body})", fragment)
-    .trim_prefix("note(title ")
-    .trim_suffix(")")
-}
-
-pub fn repairs_for(body: Str, fragment: Str) -> List<Repair> {
-  blend_under(note_rules(), "note(title {body})", fragment).repairs
-}
-
-pub fn is_just_a_paste(schema: Rules, source: Str, fragment: Str) -> Bool {
-  (original, position) = read_with_cursor(source)
-  blend_under(schema, source, fragment) == paste(schema, original, position, read_nodes(fragment))
+import ../src/notation { compiled, note_rules, note_source, read_block, show }
+import ./examples {
+  blended, blended_under, is_just_a_paste, item, outcome_under, repairs_for, task,
 }
 
 test "a line that's the whole fragment joins at the cursor" {
   body = "paragraph#p('Hello | world')"
   expect blended(body, "paragraph#q('big'.bold)") == "paragraph#p('Hello ' 'big'.bold | ' world')"
-  expect repairs_for(body, "paragraph#q('big'.bold)") == [:joined("paragraph", [0])]
+  expect repairs_for(:blend, body, "paragraph#q('big'.bold)") == [:joined("paragraph", [0])]
   expect blended("paragraph#p(|)", "paragraph#q('a')") == "paragraph#p('a' |)"
   expect blended("paragraph('x|y')", "paragraph") == "paragraph('x' | 'y')"
 }
@@ -44,7 +18,7 @@ test "a line that's the whole fragment joins at the cursor" {
 test "a line that joins loses the styles that mine doesn't allow" {
   body = "heading('Hello | world')"
   expect blended(body, "paragraph#q('big'.bold)") == "heading('Hello ' 'big' | ' world')"
-  expect repairs_for(body, "paragraph#q('big'.bold)")
+  expect repairs_for(:blend, body, "paragraph#q('big'.bold)")
     == [:joined("paragraph", [0]), :unstyled("bold", [0, 0])]
 }
 
@@ -104,7 +78,7 @@ test "the first and last lines join the halves of mine" {
   fragment = "paragraph('a') heading('H') paragraph('b')"
   expect blended("paragraph#p('x|y')", fragment)
     == "paragraph#p('x' 'a') heading('H') paragraph#p('b' | 'y')"
-  expect repairs_for("paragraph#p('x|y')", fragment)
+  expect repairs_for(:blend, "paragraph#p('x|y')", fragment)
     == [:joined("paragraph", [0]), :split("paragraph", [1]), :joined("paragraph", [2])]
   expect blended("table(row(cell(paragraph#p('x|y'))))", fragment)
     == "table(row(cell(paragraph#p('x' 'a') paragraph('H') paragraph#p('b' | 'y'))))"
@@ -149,9 +123,6 @@ test "where my line can't be parted, a blend is just a paste" {
   expect is_just_a_paste(note_rules(), "note(title({each("'T|x'", "'|x'")}) paragraph)", two_lines)
 }
 
-pub fn task(words: Str) -> Text { "task(paragraph('{words}'))" }
-pub fn item(words: Str) -> Text { "item(paragraph('{words}'))" }
-
 const groceries = "paragraph('milk') paragraph('eggs') paragraph('tea')"
 
 test "lines that don't join become entries, behind mine or between its halves" {
@@ -185,7 +156,7 @@ test "a series gives up its entries whole" {
   entries = "item#m(paragraph('m') list#n({item("n")})) {item("o")}"
   body = "list#l({item("x|y")})"
   expect blended(body, "list#k({entries})") == "list#l({item("x")} {entries} | {item("y")})"
-  expect repairs_for(body, "list#k({entries})")
+  expect repairs_for(:blend, body, "list#k({entries})")
     == [:split("paragraph", [1, 0, 0]), :split("item", [1, 0]), :joined("list", [0])]
   expect blended(body, "paragraph('a') list({entries}) paragraph('b')")
     == "list#l(item(paragraph('x' 'a')) {entries} item(paragraph('b' | 'y')))"
@@ -242,7 +213,7 @@ test "my task keeps its subtasks" {
   entries = "task#done(paragraph('Visa')) {task("Train")}"
   expect blended(body, "checklist#c({entries})")
     == "checklist(task#t(paragraph('Trip') checklist#s({entries} | {task("Hotel")})))"
-  expect repairs_for(body, "checklist#c({entries})")
+  expect repairs_for(:blend, body, "checklist#c({entries})")
     == [:moved_after("paragraph", [1, 0, 0]), :joined("checklist", [0])]
   expect blended(body, two_lines)
     == "checklist(task#t(paragraph('Trip' 'a') checklist#s(task(paragraph('b') |) {task("Hotel")})))"
@@ -260,7 +231,7 @@ test "a blank entry is used up" {
   body = "list#l({item("a")} item(paragraph(|)) {item("b")})"
   entries = "{item("m")} {item("n")}"
   expect blended(body, "list#k({entries})") == "list#l({item("a")} {entries} | {item("b")})"
-  expect repairs_for(body, "list#k({entries})")
+  expect repairs_for(:blend, body, "list#k({entries})")
     == [:removed("paragraph", [1, 1, 0]), :removed("item", [1, 1]), :joined("list", [0])]
   expect blended("list#l(item(paragraph(|)))", "list#k({entries})") == "list#l({entries} |)"
 }
@@ -270,7 +241,7 @@ const grid = "table(row(cell(paragraph('1'))))"
 test "a blank line is removed, with each block that it leaves childless" {
   body = "paragraph('x') checklist(task(paragraph(|)))"
   expect blended(body, grid) == "paragraph('x') {grid} |"
-  expect repairs_for(body, grid)
+  expect repairs_for(:blend, body, grid)
     == [:removed("paragraph", [2, 0, 0]), :removed("task", [2, 0]), :removed("checklist", [2])]
   expect blended("paragraph(|)", "heading('H')") == "heading('H') |"
   expect blended("paragraph(|)", "heading('H') paragraph('a')") == "heading('H') paragraph('a') |"
@@ -313,13 +284,14 @@ test "an empty block that only the blank line needed goes with it" {
 test "an empty block that's still needed is reported where it ends up" {
   body = "list(item(paragraph('x') list(item(paragraph(|))) list({item("s")})))"
   expect blended(body, grid) == "list({item("x")}) {grid} | list(item(paragraph list({item("s")})))"
-  expect repairs_for(body, grid).last() == :added_empty("paragraph", [3, 0, 0])
+  expect repairs_for(:blend, body, grid).last() == :added_empty("paragraph", [3, 0, 0])
 }
 
 test "empty spans at the cursor count as nothing" {
   expect blended("paragraph('|')", "paragraph('a')") == "paragraph('a' | '')"
   expect blended("paragraph#p('x|' '')", two_lines) == "paragraph#p('x' '' 'a') paragraph('b') |"
-  expect repairs_for("paragraph#p('x|' '')", two_lines).first() == :moved_past_empty_spans(:after)
+  expect repairs_for(:blend, "paragraph#p('x|' '')", two_lines).first()
+    == :moved_past_empty_spans(:after)
   expect blended("paragraph#p('' '|y')", two_lines) == "paragraph('a') paragraph#p('b' | '' 'y')"
   expect blended("list(item(paragraph('' | '')))", "list({item("a")})") == "list({item("a")} |)"
   expect blended("paragraph('' | '')", "heading('H')") == "heading('H') |"
@@ -385,10 +357,9 @@ test "the README's table is true" {
   )
 
   schema = compiled(note_source.replace("paragraph", "p"))
-  (original, position) = read_with_cursor("note(title {body})")
-  nodes = read_nodes(fragment)
-  expect show(paste(schema, original, position, nodes).document) == "note(title {pasted})"
-  expect show(blend(schema, original, position, nodes).document) == "note(title {wanted})"
+  note = "note(title {body})"
+  expect show(outcome_under(:paste, schema, note, fragment).document) == "note(title {pasted})"
+  expect show(outcome_under(:blend, schema, note, fragment).document) == "note(title {wanted})"
 }
 
 test "two pictures can be blended in a row" {

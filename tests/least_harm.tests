@@ -1,7 +1,7 @@
 // Compares the harm that a paste does with the least that the model can find.
 
 import sim
-import ../pastefit { Pasted, paste }
+import ../pastefit { Pasted }
 import ../src/document { Block, Node, Position, Span }
 import ../src/draft { Side }
 import ../src/notation { note_rules }
@@ -117,9 +117,7 @@ fn charge_new_blocks(edit cost: Cost, trial: Trial, document: Block) {
 
 // Returns none if the paste is refused.
 fn actual_cost(trial: Trial) -> Cost? {
-  outcome = paste(trial.schema, trial.original, trial.position, trial.fragment) catch :no_fit(_) {
-    return none
-  }
+  outcome = trial.outcome(:paste) catch :no_fit(_) { return none }
 
   audit(trial, outcome)
   cost_of(trial, outcome)
@@ -196,11 +194,6 @@ fn emptied(block: Block) -> Block {
   Block { ..block, children }
 }
 
-// Returns none if the paste is refused.
-fn Trial.outcome(self) -> Pasted? {
-  paste(@schema, @original, @position, @fragment) catch :no_fit(_) { none }
-}
-
 fn expect_empty_spans_do_no_harm(drawn: Trial) {
   Position { path, offset } = drawn.position
   if blocks_around(drawn.original, path).size == path.size { return }
@@ -221,7 +214,7 @@ fn expect_empty_spans_do_no_harm(drawn: Trial) {
     .filter(rival => actual_cost(rival) is not none)
     .min_by(rival => actual_cost(rival) else panic("it isn't refused"))
     .map(rival => {
-      var outcome = rival.outcome() else panic("it isn't refused")
+      var outcome = rival.outcome(:paste)
       if rival.position.offset != own {
         side: Side = if rival.position.offset < own { :before } else { :after }
         outcome.repairs.insert(0, :moved_past_empty_spans(side))
@@ -237,8 +230,9 @@ fn expect_empty_spans_do_no_harm(drawn: Trial) {
     rivals[0].position
   }
 
-  expect Trial { ..drawn, original: emptied(original), position }.outcome()
-    == best.map(outcome => Pasted { ..outcome, document: emptied(outcome.document) })
+  trial = Trial { ..drawn, original: emptied(original), position }
+  actual: Pasted? = trial.outcome(:paste) catch :no_fit(_) { none }
+  expect actual == best.map(outcome => Pasted { ..outcome, document: emptied(outcome.document) })
 }
 
 test "among empty spans, a paste does no more harm than on either side, and says if it moved" (

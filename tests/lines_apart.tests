@@ -1,12 +1,11 @@
 // A blend keeps apart the pasted lines that a paste does.
 
 import sim
-import ../pastefit { blend, paste }
 import ../src/document { Block, Node, Span }
 import ../src/notation { compiled, note_rules, note_source }
 import ../src/rules { Rules }
 import ./audit { found_in, label_of }
-import ./blends { blended, blended_under, item, repairs_for, task }
+import ./examples { blended, blended_under, item, repairs_for, task }
 import ./layout { run_ons }
 import ./random_pastes { draw_nested_note, expect_no_harm }
 import ./sifting_model { show_case, with_blank_lines }
@@ -24,7 +23,7 @@ test "the lines inside a pasted paragraph stay apart, without their blank lines"
   )
 
   expect blended(body, email) == wanted
-  expect repairs_for(body, email).filter(repair => repair is :left_out(_, _))
+  expect repairs_for(:blend, body, email).filter(repair => repair is :left_out(_, _))
     == [:left_out("paragraph", [0, 1]), :left_out("paragraph", [0, 3])]
 }
 
@@ -106,9 +105,8 @@ test "under any rules, a blend never runs together two lines that a paste keeps 
 ) {
   for _ in 0..5 {
     trial = draw_trial_of_nested_lines() else continue
-    Trial { schema, original, position, fragment } = trial
-    pasted = (paste(schema, original, position, fragment) catch _ { continue }).document
-    outcome = blend(schema, original, position, fragment)
+    pasted = (trial.outcome(:paste) catch _ { continue }).document
+    outcome = trial.outcome(:blend)
     expect_no_harm(trial, outcome)
     lost = run_ons(trial, outcome.document.children, outcome.document)
       .difference(run_ons(trial, pasted.children, pasted))

@@ -15,8 +15,8 @@ import ./trials {
 
 // Returns none if the blend is refused.
 fn Trial.checked_blend(self) -> Pasted? {
-  outcome = blend(@schema, @original, @position, @fragment) catch refusal {
-    again = paste(@schema, @original, @position, @fragment) catch e {
+  outcome = @outcome(:blend) catch refusal {
+    again = @outcome(:paste) catch e {
       expect e == refusal
       return none
     }

@@ -150,7 +150,7 @@ pub fn expect_no_harm(trial: Trial, outcome: Pasted) {
 
 // Returns whether the paste was accepted.
 fn Trial.run(self) -> Bool {
-  outcome = paste(@schema, @original, @position, @fragment) catch :no_fit(_) { return false }
+  outcome = @outcome(:paste) catch :no_fit(_) { return false }
   expect_no_harm(self, outcome)
   audit(self, outcome)
   true
@@ -200,7 +200,7 @@ fn draw_trial_in_text(schema: Rules, block: Block) -> Trial {
 }
 
 fn Trial.expect_arrival_of(self, wanted: Block) {
-  outcome = paste(@schema, @original, @position, @fragment)
+  outcome = @outcome(:paste)
   found =
     blocks_in(outcome.document.children).filter(block => block.attributes == wanted.attributes)
   expect found.map(block => show(block)) == [show(wanted)]
@@ -270,7 +270,7 @@ test "a table keeps every cell in its row and column, whatever declared blocks t
 ) {
   for _ in 0..5 {
     trial = draw_trial_of_table(except: table_parts + ["image"])
-    outcome = paste(trial.schema, trial.original, trial.position, trial.fragment)
+    outcome = trial.outcome(:paste)
     expect grid_of(outcome.document.children) == grid_of(trial.fragment)
     expect trial.run()
   }
@@ -280,7 +280,7 @@ test "a table that holds pictures or tables is accepted, and the repairs tell if
   _seed: Int,
 ) {
   trial = draw_trial_of_table(except: [])
-  outcome = paste(trial.schema, trial.original, trial.position, trial.fragment)
+  outcome = trial.outcome(:paste)
   expect (grid_of(outcome.document.children) != grid_of(trial.fragment))
     == outcome.repairs.any(repair => repair is :unwrapped(kind, _) and table_parts.has(kind))
   expect trial.run()
@@ -306,7 +306,7 @@ fn lines_of(nodes: [Node]) -> List<Text> {
 test "each line of a pasted cell stays a line, if the blocks in it are sound" (_seed: Int) {
   for _ in 0..5 {
     trial = draw_trial_of_table(except: table_parts + ["image"], is_sound: true)
-    outcome = paste(trial.schema, trial.original, trial.position, trial.fragment)
+    outcome = trial.outcome(:paste)
     arrived = all_nodes(outcome.document.children)
       .filter(node => is_pasted(node) and node is :block(Block { kind: "table", .. }))
     expect lines_of(arrived) == lines_of(trial.fragment)

@@ -1,7 +1,7 @@
 // A plain model of what a blend leaves out. Every node has a label, so it goes by those.
 
 import sim
-import ../pastefit { blend, paste }
+import ../pastefit { blend }
 import ../src/assembly { assemble }
 import ../src/automaton
 import ../src/blending { plan_pieces }
@@ -192,8 +192,7 @@ fn draw_trial_with_blank_lines(schema: Rules) -> Trial? {
 }
 
 fn fits(trial: Trial) -> Bool {
-  Trial { schema, original, position, fragment } = trial
-  (paste(schema, original, position, fragment) catch _ { return false }).repairs.is_empty()
+  (trial.outcome(:paste) catch _ { return false }).repairs.is_empty()
 }
 
 // Whether something was left out between two inline nodes, or inside one. A line still ends there.
@@ -246,7 +245,7 @@ test "a blend gives what the rest alone would, with paths in the whole fragment"
   for _ in 0..5 {
     trial = draw_trial_with_blank_lines(schema) else continue
     if fits(trial) { continue }
-    outcome = blend(schema, trial.original, trial.position, trial.fragment) catch _ { continue }
+    outcome = trial.outcome(:blend) catch _ { continue }
     var rest = modeled_rest(trial) else reported_rest(trial.fragment, outcome.repairs)
 
     // Some blank lines have to stay if they'd change a table. Examples say which.
@@ -281,7 +280,7 @@ test "leaving out blank lines never runs two lines together" (_seed: Int) {
   for _ in 0..5 {
     trial = draw_trial_with_blank_lines(schema) else continue
     whole = blended_whole(trial) else continue
-    outcome = blend(schema, trial.original, trial.position, trial.fragment)
+    outcome = trial.outcome(:blend)
     expect_no_harm(trial, outcome)
     lost = run_ons(trial, outcome.document.children, outcome.document)
       .difference(run_ons(trial, whole.children, whole))

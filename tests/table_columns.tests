@@ -1,64 +1,41 @@
 // What a reader can't see doesn't move a pasted cell to another row or column.
 
 import sim
-import ../pastefit { Pasted, blend, paste }
 import ../src/document { Block, Node, Span }
-import ../src/notation { compiled, note_rules, read_nodes, read_with_cursor, show }
+import ../src/notation { compiled, show }
 import ../src/repair { Repair }
 import ./audit { found_in, is_pasted }
-import ./blends { blended, blended_under }
+import ./examples { blended, blended_under, body_of, cell, outcome_of }
 import ./random_pastes { draw_trial_of_table, expect_no_harm, grid_of, table_parts }
 import ./sifting_model { blended_whole, show_case, with_blank_lines }
-import ./trials { Drawer, Trial, draw_trial, pasted_prefix }
-
-fn cell(words: Str) -> Text { "cell(paragraph('{words}'))" }
-
-type Manner = paste | blend
-
-fn Trial.outcome(self, manner: Manner) -> Pasted {
-  match manner {
-    :paste => paste(@schema, @original, @position, @fragment)
-    :blend => blend(@schema, @original, @position, @fragment)
-  }
-}
-
-fn outcome_of(manner: Manner, body: Str, fragment: Str) -> Pasted {
-  (original, position) = read_with_cursor("note(title {body})")
-  Trial { schema: note_rules(), original, position, fragment: read_nodes(fragment) }.outcome(manner)
-}
-
-fn Pasted.body(self) -> Text {
-  show(@document, @cursor).trim_prefix("note(title ").trim_suffix(")")
-}
+import ./trials { Drawer, Manner, Trial, draw_trial, pasted_prefix }
 
 const heads = "row({cell("Item")} {cell("Price")})"
 const spaced_prices = "table({heads} '' row({cell("Tea")} '' {cell("4")}))"
 
 test "an empty span between rows or cells adds no row or cell" {
   outcome = outcome_of(each(Manner.all), "paragraph('x|')", spaced_prices)
-  expect outcome.body() == "paragraph('x') table({heads} row({cell("Tea")} {cell("4")})) |"
+  expect body_of(outcome) == "paragraph('x') table({heads} row({cell("Tea")} {cell("4")})) |"
   expect outcome.repairs
     == [:moved_after("paragraph", [1]), :dropped_empty_span([0, 1]), :dropped_empty_span([0, 2, 1])]
 }
 
 test "an empty span that's all that a cell or a row holds isn't dropped" {
   blank = "cell(paragraph(''))"
-  expect outcome_of(
-    each(Manner.all),
-    "paragraph('x|')",
-    "table(row(th('') '' {cell("Q1")}) row(''))",
-  ).body() == "paragraph('x') table(row({blank} {cell("Q1")}) row({blank})) |"
+  fragment = "table(row(th('') '' {cell("Q1")}) row(''))"
+  expect body_of(outcome_of(each(Manner.all), "paragraph('x|')", fragment))
+    == "paragraph('x') table(row({blank} {cell("Q1")}) row({blank})) |"
 }
 
 test "an empty span between two cells of an unknown kind adds no line" {
-  expect outcome_of(each(Manner.all), "paragraph('x|')", "table(row(th('a') '' th('b')))").body()
+  expect body_of(outcome_of(each(Manner.all), "paragraph('x|')", "table(row(th('a') '' th('b')))"))
     == "paragraph('x') table(row(cell(paragraph('a') paragraph('b')))) |"
 }
 
 test "a space between two cells is text, and its cell is reported" {
   outcome =
     outcome_of(each(Manner.all), "paragraph('x|')", "table(row({cell("a")} ' ' {cell("b")}))")
-  expect outcome.body() == "paragraph('x') table(row({cell("a")} {cell(" ")} {cell("b")})) |"
+  expect body_of(outcome) == "paragraph('x') table(row({cell("a")} {cell(" ")} {cell("b")})) |"
   expect outcome.repairs.has(:wrapped("cell", [0, 0, 1]))
 }
 

@@ -1,6 +1,7 @@
 // Draws rules, documents, positions and fragments for the random tests.
 
 import sim
+import ../pastefit { Pasted, blend, paste }
 import ../src/document { Block, Node, Position, Span, Style }
 import ../src/notation { compiled, positions_in }
 import ../src/pattern { KindId, Pattern }
@@ -216,6 +217,15 @@ pub fn blocks_around(block: Block, path: [Size]) -> List<Block> {
 }
 
 pub data Trial { schema: Rules, original: Block, position: Position, fragment: List<Node> }
+
+pub type Manner = paste | blend
+
+pub fn Trial.outcome(self, manner: Manner) -> Pasted {
+  match manner {
+    :paste => paste(@schema, @original, @position, @fragment)
+    :blend => blend(@schema, @original, @position, @fragment)
+  }
+}
 
 pub fn draw_trial(schema: Rules) -> Trial? {
   var existing = Drawer { schema, prefix: own_prefix }
