@@ -2,7 +2,7 @@
 
 import ../src/notation { compiled, note_rules }
 import ../src/repair { Repair }
-import ./examples { blended, blended_under, is_just_a_paste, item, pasted, repairs_for, task }
+import ./examples { blended, blended_under, cell, is_just_a_paste, item, pasted, repairs_for, task }
 
 fn omissions(body: Str, fragment: Str) -> List<Repair> {
   repairs_for(:blend, body, fragment).filter(repair => repair is :left_out(_, _))
@@ -237,4 +237,58 @@ test "a half whose own lines are blank takes the nearest pasted line, even with 
     == "list(item(paragraph('x' 'a')) item(paragraph('b') | paragraph {sublist}))"
   expect blended("list(item(paragraph {sublist} paragraph('|x')))", fragment)
     == "list(item(paragraph {sublist} paragraph('a')) item(paragraph('b' | 'x')))"
+}
+
+test "blank lines, empty spans among cells and styles are reported in reading order" {
+  (body, cells) = ("paragraph('x|')", "{cell("a")} '' {cell("b")}")
+  fragment = "paragraph table('' row({cells})) paragraph heading('H'.bold)"
+  expect blended(body, fragment)
+    == "paragraph('x') table(row({cell("a")} {cell("b")})) heading('H') |"
+  expect repairs_for(:blend, body, fragment) == [
+    :left_out("paragraph", [0]),
+    :moved_after("paragraph", [1]),
+    :dropped_empty_span([1, 0]),
+    :dropped_empty_span([1, 1, 1]),
+    :left_out("paragraph", [2]),
+    :unstyled("bold", [3, 0]),
+  ]
+}
+
+test "blank lines are left out on the way into my subtasks, and no repair names that checklist" {
+  body = "checklist(task(paragraph('Trip|') checklist#s({task("Hotel")})))"
+  fragment = "paragraph('a') paragraph paragraph('b'.blink)"
+  expect blended(body, fragment)
+    == "checklist(task(paragraph('Trip' 'a') checklist#s(task(paragraph('b') |) {task("Hotel")})))"
+  expect repairs_for(:blend, body, fragment) == [
+    :joined("paragraph", [0]),
+    :left_out("paragraph", [1]),
+    :moved_after("paragraph", [1, 0, 0]),
+    :wrapped("task", [2]),
+    :unstyled("blink", [2, 0]),
+  ]
+}
+
+test "only the blank line that stands for a cell stays, and those around it go" {
+  cells = "th(paragraph#1 paragraph#2) cell(paragraph('Q1') paragraph)"
+  (body, fragment) =
+    ("paragraph('x|')", "quote(paragraph('a') paragraph) table(row({cells})) paragraph")
+  expect blended(body, fragment)
+    == "paragraph('x') quote(paragraph('a')) table(row(cell(paragraph#1) {cell("Q1")})) |"
+  expect omissions(body, fragment) == [
+    :left_out("paragraph", [0, 1]),
+    :left_out("paragraph", [1, 0, 0, 1]),
+    :left_out("paragraph", [1, 0, 1, 1]),
+    :left_out("paragraph", [2]),
+  ]
+}
+
+test "a picture among blank lines uses up mine" {
+  (body, fragment) = ("paragraph('x') paragraph#p(|)", "paragraph image paragraph")
+  expect blended(body, fragment) == "paragraph('x') figure(image) |"
+  expect repairs_for(:blend, body, fragment) == [
+    :removed("paragraph", [2]),
+    :left_out("paragraph", [0]),
+    :wrapped("figure", [1]),
+    :left_out("paragraph", [2]),
+  ]
 }

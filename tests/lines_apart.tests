@@ -39,10 +39,26 @@ test "a line that a paste would run together still becomes an entry" {
     == "checklist({task("Buy")} task(paragraph('a' 'b') |))"
 }
 
+test "such a line becomes an entry between two that join" {
+  fragment = "paragraph('a') paragraph(span('b') span('c')) paragraph('d')"
+  expect blended("list({item("x|y")})", fragment)
+    == "list(item(paragraph('x' 'a')) item(paragraph('b' 'c')) item(paragraph('d' | 'y')))"
+}
+
 test "where entries would run lines together, my line is still joined or used up" {
   expect blended("checklist({task("Buy|")})", "paragraph('a') paragraph({shopping})")
     == "checklist(task(paragraph('Buy' 'a'))) {shopping} |"
   expect blended("checklist(task(paragraph(|)))", "paragraph({shopping})") == "{shopping} |"
+}
+
+test "where entries would run lines together, blank lines are still left out" {
+  body = "checklist({task("Buy|")})"
+  fragment = "paragraph('a') paragraph paragraph(paragraph('b') paragraph paragraph('c'))"
+  expect blended(body, fragment)
+    == "checklist(task(paragraph('Buy' 'a'))) paragraph('b') paragraph('c') |"
+  expect repairs_for(:blend, body, fragment)
+      .filter(repair => repair is :joined(_, _) | :left_out(_, _))
+    == [:joined("paragraph", [0]), :left_out("paragraph", [1]), :left_out("paragraph", [2, 1])]
 }
 
 test "where a task can't have subtasks, those that I paste stay apart" {

@@ -32,6 +32,20 @@ test "an empty span between two cells of an unknown kind adds no line" {
     == "paragraph('x') table(row(cell(paragraph('a') paragraph('b')))) |"
 }
 
+test "an unknown block that only holds an empty span gets a cell" {
+  fragment = "table(row({cell("a")} span('') {cell("b")}))"
+  outcome = outcome_of(each(Manner.all), "paragraph('x|')", fragment)
+  expect body_of(outcome) == "paragraph('x') table(row({cell("a")} {cell("")} {cell("b")})) |"
+  expect outcome.repairs.has(:wrapped("cell", [0, 0, 1, 0]))
+  expect not outcome.repairs.any(repair => repair is :dropped_empty_span(_))
+}
+
+test "empty spans beside a loose row are dropped, even if that's the only repair" {
+  outcome = outcome_of(each(Manner.all), "table(row({cell("x")}) |)", "'' row({cell("a")}) ''")
+  expect body_of(outcome) == "table(row({cell("x")}) row({cell("a")}) |)"
+  expect outcome.repairs == [:dropped_empty_span([0]), :dropped_empty_span([2])]
+}
+
 test "a space between two cells is text, and its cell is reported" {
   outcome =
     outcome_of(each(Manner.all), "paragraph('x|')", "table(row({cell("a")} ' ' {cell("b")}))")
