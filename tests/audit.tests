@@ -4,7 +4,7 @@ import ../pastefit { Pasted }
 import ../src/document { Block, Node, Position, Span }
 import ../src/repair { Repair }
 import ../src/syntax { text_kind }
-import ./trials { Trial, blocks_around, own_prefix, pasted_prefix }
+import ./trials { Trial, blocks_around, own_prefix, pasted_prefix, sorted }
 
 pub fn label_of(node: Node) -> Str {
   match node {
@@ -230,8 +230,6 @@ fn Audit.expect_sides_are_kept(self, cursor: Position) {
     expect if own.path < origin { now.path < start } else { now.path >= path_of(cursor) }
   }
 }
-
-fn sorted(repairs: [Repair]) -> List<Text> { repairs.map(repair => "{repair}").sorted() }
 
 pub fn audit(trial: Trial, outcome: Pasted) {
   given = found_in(Block { kind: "", children: trial.fragment })

@@ -10,8 +10,10 @@ import ../src/repair { Repair }
 import ../src/syntax { Declaration }
 import ./audit { found_in, label_of }
 import ./model { inline_kinds }
-import ./sifting_model { draw_schema, is_blank_line, is_line, reported_rest, show_case }
-import ./trials { Trial, blocks_around, draw_trial_in_line, with_children }
+import ./sifting_model { draw_schema, is_blank_line, is_line, reported_rest }
+import ./trials {
+  Trial, blocks_around, draw_trial_in_line, empty_span, show_case, some_empty_spans, with_children,
+}
 
 // This stands for the cursor, and is shown as one.
 const cursor = Node.block(Block { kind: "|", children: [] })
@@ -265,10 +267,6 @@ test "a blend gives what the model does, with the same joins and removals" (_see
     expect outcome.repairs.filter(repair => repair is :joined(_, _) | :removed(_, _)) == repairs
   }
 }
-
-const empty_span = Node.text(Span { text: "" })
-
-fn some_empty_spans() -> List<Node> { List.filled(Sim.below(3), empty_span) }
 
 test "empty spans at the cursor and among the pasted nodes don't change how lines join" (
   _seed: Int,

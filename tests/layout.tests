@@ -2,9 +2,9 @@
 
 import ../src/document { Block, Node }
 import ../src/rules { Rules }
-import ./audit { is_new, is_pasted, label_of }
+import ./audit { found_in, is_new, is_pasted, label_of }
 import ./model { inline_kinds }
-import ./trials { Trial, all_nodes }
+import ./trials { Trial, all_nodes, show_case }
 
 // A pasted text or childless block, and the number of the line that it's in.
 type Atom { label: Text, line: Int }
@@ -83,4 +83,15 @@ pub fn run_ons(trial: Trial, nodes: [Node], document: Block) -> Set<Text> {
   }
 
   found
+}
+
+// Each two lines that are apart in the rival result are apart in this one.
+pub fn expect_no_new_run_ons(trial: Trial, document: Block, rival: Block) {
+  lost =
+    run_ons(trial, document.children, document).difference(run_ons(trial, rival.children, rival))
+
+  // An inline block that the rival loses has nothing to be compared with.
+  labels = found_in(rival).map(found => copy label_of(found.node))
+  case = show_case(trial)
+  expect lost.filter(label => labels.has(label)).map(label => "{label} in {case}") == []
 }

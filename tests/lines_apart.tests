@@ -4,11 +4,10 @@ import sim
 import ../src/document { Block, Node, Span }
 import ../src/notation { compiled, note_rules, note_source }
 import ../src/rules { Rules }
-import ./audit { found_in, label_of }
 import ./examples { blended, blended_under, item, repairs_for, task }
-import ./layout { run_ons }
+import ./layout { expect_no_new_run_ons }
 import ./random_pastes { draw_nested_note, expect_no_harm }
-import ./sifting_model { show_case, with_blank_lines }
+import ./sifting_model { with_blank_lines }
 import ./trials { Trial, draw_rules_of_lines, draw_rules_of_series, draw_trial_in_line }
 
 const email = "paragraph(paragraph('milk') paragraph paragraph('eggs') paragraph paragraph('tea'))"
@@ -124,12 +123,6 @@ test "under any rules, a blend never runs together two lines that a paste keeps 
     pasted = (trial.outcome(:paste) catch _ { continue }).document
     outcome = trial.outcome(:blend)
     expect_no_harm(trial, outcome)
-    lost = run_ons(trial, outcome.document.children, outcome.document)
-      .difference(run_ons(trial, pasted.children, pasted))
-
-    // An inline block that the paste loses has nothing to be compared with.
-    labels = found_in(pasted).map(found => copy label_of(found.node))
-    case = show_case(trial)
-    expect lost.filter(label => labels.has(label)).map(label => "{label} in {case}") == []
+    expect_no_new_run_ons(trial, outcome.document, rival: pasted)
   }
 }

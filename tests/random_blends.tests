@@ -38,7 +38,7 @@ test "a blend keeps everything, reports what it changed, and accepts what a past
 }
 
 fn draw_paragraphs(edit clipboard: Drawer) -> List<Node> {
-  List.filled_by(Sim.below(3), _ => clipboard.sound_block("paragraph"))
+  List.filled_by(Sim.below(3), _ => Node.block(clipboard.sound_block("paragraph")))
 }
 
 test "a table keeps its rows and columns among blended lines, or inside a pasted entry" (
@@ -72,7 +72,7 @@ test "paragraphs and entries never cut my list, nest a new one or add a blank li
     if not is_series(series) { continue }
     var clipboard = Drawer { schema, prefix: pasted_prefix }
     trial.fragment = List.filled_by(1 + Sim.below(4), _ => {
-      clipboard.sound_block(sim.one_of(["paragraph", series.kind[..]]))
+      Node.block(clipboard.sound_block(sim.one_of(["paragraph", series.kind[..]])))
     })
 
     outcome = trial.checked_blend() else panic("a paste would be accepted")
@@ -105,7 +105,7 @@ test "sound paragraphs never add a blank entry" (_seed: Int) {
     note = Block {
       kind: "note",
       attributes: own_prefix,
-      children: [existing.sound_block("title"), series],
+      children: [:block(existing.sound_block("title")), :block(series)],
     }
 
     var trial = draw_trial_in_line(schema, note) else panic("it has lines")

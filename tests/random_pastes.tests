@@ -172,18 +172,11 @@ test "wherever a note has text, a fragment without leaves is accepted" (_seed: I
   }
 }
 
-fn draw_sound(schema: Rules, kind: Str, prefix: Str) -> Block {
-  var drawer = Drawer { schema, prefix }
-  id = schema.block_ids.get(kind) else panic("the rules have no {kind}")
-  some(:block(block)) = drawer.valid_node(id, 5) else panic("a {kind} needs more depth")
-  block
-}
-
 // Draws a note, with the cursor in some text that's outside its title, tables and figures.
 fn draw_trial_in_text(schema: Rules, block: Block) -> Trial {
   loop {
     original = if Sim.below(3) == 0 {
-      draw_sound(schema, "note", own_prefix)
+      Drawer { schema, prefix: own_prefix }.sound_block("note")
     } else {
       draw_nested_note(schema)
     }
@@ -220,7 +213,7 @@ fn with_cells(block: Block, labels: [Text], children: [Node]) -> Block {
 
 test "a table keeps every cell in its row and column, whichever are blank" (_seed: Int) {
   schema = note_rules()
-  sound = draw_sound(schema, "table", pasted_prefix)
+  sound = Drawer { schema, prefix: pasted_prefix }.sound_block("table")
   blank = blocks_in(sound.children)
     .filter(block => block.kind == "cell" and Sim.below(2) == 0)
     .map(cell => cell.attributes)
@@ -246,7 +239,7 @@ fn draw_contents(edit clipboard: Drawer, except: [Text], is_sound: Bool) -> List
 pub fn draw_trial_of_table(except: [Text], is_sound: Bool = false) -> Trial {
   schema = note_rules()
   var clipboard = Drawer { schema, prefix: pasted_prefix }
-  var full = draw_sound(schema, "table", "t")
+  var full = Drawer { schema, prefix: "t" }.sound_block("table")
   for cell in blocks_in(full.children) {
     if cell.kind != "cell" or Sim.below(2) == 0 { continue }
     full = with_cells(full, [cell.attributes], draw_contents(edit clipboard, except, is_sound))
@@ -366,7 +359,7 @@ fn among(neighbors: [Text], middle: Str) -> Text {
 
 test "a sound table or figure arrives whole, however deep the cursor is" (_seed: Int) {
   schema = note_rules()
-  sound = draw_sound(schema, sim.one_of(["table", "figure"]), pasted_prefix)
+  sound = Drawer { schema, prefix: pasted_prefix }.sound_block(sim.one_of(["table", "figure"]))
   draw_trial_in_text(schema, sound).expect_arrival_of(sound)
 }
 

@@ -14,11 +14,12 @@ import ../src/repair { Repair }
 import ../src/rules { Rules }
 import ../src/syntax { text_kind }
 import ./audit { found_in, label_of }
-import ./layout { run_ons }
+import ./layout { expect_no_new_run_ons, run_ons }
 import ./model { inline_kinds }
 import ./random_pastes { expect_no_harm, table_parts }
 import ./trials {
   Trial, blocks_around, blocks_in, draw_rules_of_lines, draw_rules_of_series, draw_trial_in_line,
+  show_case, sorted,
 }
 
 pub fn is_line(schema: Rules, kind: Str) -> Bool {
@@ -158,13 +159,6 @@ fn repairs_with_omissions(trial: Trial, rest: [Node], repairs: [Repair]) -> List
   all
 }
 
-fn sorted(repairs: [Repair]) -> List<Text> { repairs.map(repair => "{repair}").sorted() }
-
-// This is compared along with each result, so that a failure shows its input.
-pub fn show_case(trial: Trial) -> Text {
-  show(trial.original, trial.position) + show(holder_of(trial.fragment))
-}
-
 pub fn draw_schema() -> Rules {
   if Sim.below(2) == 0 { note_rules() } else { draw_rules_of_series() }
 }
@@ -282,12 +276,6 @@ test "leaving out blank lines never runs two lines together" (_seed: Int) {
     whole = blended_whole(trial) else continue
     outcome = trial.outcome(:blend)
     expect_no_harm(trial, outcome)
-    lost = run_ons(trial, outcome.document.children, outcome.document)
-      .difference(run_ons(trial, whole.children, whole))
-
-    // An inline block that the whole fragment loses has nothing to be compared with.
-    labels = found_in(whole).map(found => copy label_of(found.node))
-    case = show_case(trial)
-    expect lost.filter(label => labels.has(label)).map(label => "{label} in {case}") == []
+    expect_no_new_run_ons(trial, outcome.document, rival: whole)
   }
 }

@@ -7,8 +7,10 @@ import ../src/repair { Repair }
 import ./audit { found_in, is_pasted }
 import ./examples { blended, blended_under, body_of, cell, outcome_of }
 import ./random_pastes { draw_trial_of_table, expect_no_harm, grid_of, table_parts }
-import ./sifting_model { blended_whole, show_case, with_blank_lines }
-import ./trials { Drawer, Manner, Trial, draw_trial, pasted_prefix }
+import ./sifting_model { blended_whole, with_blank_lines }
+import ./trials {
+  Drawer, Manner, Trial, draw_trial, empty_span, pasted_prefix, show_case, some_empty_spans,
+}
 
 const heads = "row({cell("Item")} {cell("Price")})"
 const spaced_prices = "table({heads} '' row({cell("Tea")} '' {cell("4")}))"
@@ -144,10 +146,6 @@ fn holds_rows_or_cells(node: Node) -> Bool {
       and block.kind == "unknown"
       and block.children.any(holds_rows_or_cells))
 }
-
-const empty_span = Node.text(Span { text: "" })
-
-fn some_empty_spans() -> List<Node> { List.filled(Sim.below(3), empty_span) }
 
 fn with_empty_spans(nodes: [Node]) -> List<Node> {
   nodes.flat_map(node => {

@@ -3,8 +3,9 @@
 import sim
 import ../pastefit { Pasted, blend, paste }
 import ../src/document { Block, Node, Position, Span, Style }
-import ../src/notation { compiled, positions_in }
+import ../src/notation { compiled, positions_in, show }
 import ../src/pattern { KindId, Pattern }
+import ../src/repair { Repair }
 import ../src/rules { Rules }
 import ../src/syntax { text_kind }
 
@@ -130,9 +131,10 @@ pub fn Drawer.valid_node(edit self, id: KindId, depth: Int, styles: [Text] = [])
   :block(Block { kind: kind.name, attributes: @label(), children })
 }
 
-pub fn Drawer.sound_block(edit self, kind: Str) -> Node {
+pub fn Drawer.sound_block(edit self, kind: Str) -> Block {
   id = @schema.block_ids.get(kind) else panic("the rules have no {kind}")
-  @valid_node(id, 5) else panic("a {kind} needs more depth")
+  some(:block(block)) = @valid_node(id, 5) else panic("a {kind} needs more depth")
+  block
 }
 
 pub fn Drawer.valid_children(
@@ -195,6 +197,10 @@ pub fn Drawer.relabel(edit self, edit block: Block) {
   }
 }
 
+pub const empty_span = Node.text(Span { text: "" })
+
+pub fn some_empty_spans() -> List<Node> { List.filled(Sim.below(3), empty_span) }
+
 pub fn all_nodes(nodes: [Node]) -> List<Node> {
   nodes.flat_map(node => if node is :block(block) {
     [node] + all_nodes(block.children)
@@ -226,6 +232,14 @@ pub fn Trial.outcome(self, manner: Manner) -> Pasted {
     :blend => blend(@schema, @original, @position, @fragment)
   }
 }
+
+// This is compared along with each result, so that a failure shows its input.
+pub fn show_case(trial: Trial) -> Text {
+  show(trial.original, trial.position) + show(Block { kind: " ", children: trial.fragment })
+}
+
+// Lets two lists of repairs be compared, whatever their order.
+pub fn sorted(repairs: [Repair]) -> List<Text> { repairs.map(repair => "{repair}").sorted() }
 
 pub fn draw_trial(schema: Rules) -> Trial? {
   var existing = Drawer { schema, prefix: own_prefix }
