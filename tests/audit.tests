@@ -4,30 +4,10 @@ import ../pastefit { Pasted }
 import ../src/document { Block, Node, Position, Span }
 import ../src/repair { Repair }
 import ../src/syntax { text_kind }
-import ./trials { Trial, blocks_around, own_prefix, pasted_prefix, sorted }
-
-pub fn label_of(node: Node) -> Str {
-  match node {
-    :text(span) => span.text
-    :block(block) => block.attributes
-  }
+import ./trees {
+  Found, blocks_around, found_in, holder_of, is_new, is_pasted, label_of, own_prefix,
 }
-
-pub fn is_pasted(node: Node) -> Bool { label_of(node).starts_with(pasted_prefix) }
-pub fn is_new(node: Node) -> Bool { label_of(node).is_empty() }
-
-// A node, where it is, and the kind of the block that it's in.
-pub data Found { node: Node, path: List<Size>, parent: Text }
-
-pub fn found_in(block: Block, path: [Size] = []) -> List<Found> {
-  var all = List<Found>()
-  for index, node in block.children {
-    all.push(Found { node, path: path + [index], parent: block.kind })
-    if node is :block(inner) { all.append(found_in(inner, path + [index])) }
-  }
-
-  all
-}
+import ./trials { Trial, sorted }
 
 fn is_inside(path: [Size], outer: [Size]) -> Bool { path.first_items(outer.size) == outer }
 
@@ -232,7 +212,7 @@ fn Audit.expect_sides_are_kept(self, cursor: Position) {
 }
 
 pub fn audit(trial: Trial, outcome: Pasted) {
-  given = found_in(Block { kind: "", children: trial.fragment })
+  given = found_in(holder_of(trial.fragment))
   seen = Audit { trial, given, nodes: found_in(outcome.document) }
 
   // These compare every kind, attribute, style and link, and what's inside what.

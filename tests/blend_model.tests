@@ -1,19 +1,16 @@
 // A plain model of a blend, as README.md describes it. It puts the result together by hand, so it
 // only has an answer where a paste's own result will do, or where no other repair is needed.
 
-import sim
 import ../pastefit { Pasted, blend }
 import ../src/document { Block, Node, Position, Span }
 import ../src/draft { Draft, Level }
 import ../src/notation { note_rules, show }
 import ../src/repair { Repair }
 import ../src/syntax { Declaration }
-import ./audit { found_in, label_of }
-import ./model { inline_kinds }
-import ./sifting_model { draw_schema, is_blank_line, is_line, reported_rest }
-import ./trials {
-  Trial, blocks_around, draw_trial_in_line, empty_span, show_case, some_empty_spans, with_children,
-}
+import ./kinds { inline_kinds, is_blank_line, is_line }
+import ./sifting_model { draw_schema, reported_rest }
+import ./trees { blocks_around, empty_span, found_in, label_of, with_children }
+import ./trials { Trial, draw_trial_in_line, show_case, some_empty_spans }
 
 // This stands for the cursor, and is shown as one.
 const cursor = Node.block(Block { kind: "|", children: [] })

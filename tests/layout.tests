@@ -2,9 +2,9 @@
 
 import ../src/document { Block, Node }
 import ../src/rules { Rules }
-import ./audit { found_in, is_new, is_pasted, label_of }
-import ./model { inline_kinds }
-import ./trials { Trial, all_nodes, show_case }
+import ./kinds { inline_kinds }
+import ./trees { all_nodes, found_in, is_new, is_pasted, label_of }
+import ./trials { Trial, show_case }
 
 // A pasted text or childless block, and the number of the line that it's in.
 type Atom { label: Text, line: Int }

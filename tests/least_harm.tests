@@ -6,13 +6,16 @@ import ../src/document { Block, Node, Position, Span }
 import ../src/draft { Side }
 import ../src/notation { note_rules }
 import ../src/rules { Rules }
-import ./audit { audit, found_in, is_new, is_pasted, label_of }
-import ./model {
-  Cost, charge, charge_empty, charge_unwrap, inline_kinds, least_cost, starts_line, tags_of,
+import ./audit { audit }
+import ./kinds { inline_kinds }
+import ./model { Cost, charge, charge_empty, charge_unwrap, least_cost, starts_line, tags_of }
+import ./trees {
+  all_nodes, blocks_around, blocks_in, found_in, is_new, is_pasted, label_of, own_prefix,
+  pasted_prefix,
 }
 import ./trials {
-  Drawer, Trial, all_nodes, blocks_around, blocks_in, draw_rules, draw_rules_of_lines,
-  draw_rules_of_one_tree, draw_rules_of_sequences, draw_trial, own_prefix, pasted_prefix,
+  Drawer, Trial, draw_rules, draw_rules_of_lines, draw_rules_of_one_tree, draw_rules_of_sequences,
+  draw_trial,
 }
 
 fn is_empty_block(node: Node) -> Bool { all_nodes([node]).all(is_new) }

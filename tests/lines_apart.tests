@@ -6,7 +6,8 @@ import ../src/notation { compiled, note_rules, note_source }
 import ../src/rules { Rules }
 import ./examples { blended, blended_under, item, repairs_for, task }
 import ./layout { expect_no_new_run_ons }
-import ./random_pastes { draw_nested_note, expect_no_harm }
+import ./no_harm { expect_no_harm }
+import ./random_pastes { draw_nested_note }
 import ./sifting_model { with_blank_lines }
 import ./trials { Trial, draw_rules_of_lines, draw_rules_of_series, draw_trial_in_line }
 

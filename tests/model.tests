@@ -8,7 +8,9 @@ import ../src/document { Block, Node, Position }
 import ../src/pattern { KindId }
 import ../src/rules { Rules }
 import ../src/syntax { text_kind }
-import ./trials { Trial, blocks_around }
+import ./kinds { can_hold, inline_kinds }
+import ./trees { blocks_around, is_leaf }
+import ./trials { Trial }
 
 // README.md's order of harm.
 pub type Damage =
@@ -46,28 +48,6 @@ pub fn tags_of(nodes: [Node]) -> List<Tag> {
     :text(span) => [Tag.text(span.text)]
     :block(block) => [Tag.start(block)] + tags_of(block.children) + [Tag.end(block)]
   })
-}
-
-// Returns text, and the kinds that are part of a line as NOTES.md describes them.
-pub fn inline_kinds(schema: Rules) -> Set<Text> {
-  var inline_names = Set<Text>()
-  for id, kind in schema.kinds {
-    parents = List
-      .filled_by(schema.kinds.size, parent => parent)
-      .filter(parent => can_hold(schema, parent, [id]))
-    is_amid_text = parents.all(parent => can_hold(schema, parent, [text_kind, id, text_kind]))
-    if id == text_kind
-        or (is_amid_text and not parents.is_empty() and not parents.has(schema.root)) {
-      inline_names.add(kind.name)
-    }
-  }
-
-  inline_names
-}
-
-fn can_hold(schema: Rules, parent: KindId, children: [KindId]) -> Bool {
-  content = schema.automata[parent]
-  any state in 0..content.state_count() { content.run(state, children) is not none }
 }
 
 // Whether a line starts just before this tag.

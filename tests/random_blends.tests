@@ -4,14 +4,11 @@ import sim
 import ../pastefit { Pasted, blend, paste }
 import ../src/document { Block, Node }
 import ../src/notation { note_rules, positions_in, read_nodes }
-import ./random_pastes {
-  draw_nested_note, draw_trial_of_table, expect_no_harm, grid_of, table_parts,
-}
+import ./no_harm { expect_no_harm }
+import ./random_pastes { draw_nested_note, draw_trial_of_table }
 import ./sifting_model { modeled_rest }
-import ./trials {
-  Drawer, Trial, blocks_around, blocks_in, draw_rules_of_series, draw_trial, draw_trial_in_line,
-  own_prefix, pasted_prefix,
-}
+import ./trees { blocks_around, blocks_in, grid_of, own_prefix, pasted_prefix, table_parts }
+import ./trials { Drawer, Trial, draw_rules_of_series, draw_trial, draw_trial_in_line }
 
 // Returns none if the blend is refused.
 fn Trial.checked_blend(self) -> Pasted? {
@@ -62,7 +59,10 @@ fn labels_of(nodes: [Node], is_wanted: fn(Block) -> Bool) -> List<Text> {
 }
 
 fn is_series(block: Block) -> Bool { block.kind is "list" | "checklist" }
-fn is_blank_line(block: Block) -> Bool { block.kind == "paragraph" and block.children.is_empty() }
+
+fn is_blank_paragraph(block: Block) -> Bool {
+  block.kind == "paragraph" and block.children.is_empty()
+}
 
 test "paragraphs and entries never cut my list, nest a new one or add a blank line" (_seed: Int) {
   schema = note_rules()
@@ -81,8 +81,8 @@ test "paragraphs and entries never cut my list, nest a new one or add a blank li
     nested = rest.flat_map(node => if node is :block(block) { block.children } else { [] })
     expect labels_of(found, is_series).sorted() == labels_of(own + nested, is_series).sorted()
 
-    blank = labels_of(own + trial.fragment, is_blank_line)
-    expect labels_of(found, is_blank_line).all(label => blank.has(label))
+    blank = labels_of(own + trial.fragment, is_blank_paragraph)
+    expect labels_of(found, is_blank_paragraph).all(label => blank.has(label))
   }
 }
 
@@ -91,7 +91,7 @@ fn count_blank_entries(note: Block) -> Int {
   blocks_in(note.children).count(block => {
     block.kind is "item" | "task"
       and block.children.all(
-        child => child is :block(inner) and (is_blank_line(inner) or is_series(inner))
+        child => child is :block(inner) and (is_blank_paragraph(inner) or is_series(inner))
       )
   })
 }

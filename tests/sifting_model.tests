@@ -12,25 +12,12 @@ import ../src/outline { pieces_of }
 import ../src/plan { Planner }
 import ../src/repair { Repair }
 import ../src/rules { Rules }
-import ../src/syntax { text_kind }
-import ./audit { found_in, label_of }
+import ./kinds { inline_kinds, is_blank_line, is_line }
 import ./layout { expect_no_new_run_ons, run_ons }
-import ./model { inline_kinds }
-import ./random_pastes { expect_no_harm, table_parts }
+import ./no_harm { expect_no_harm }
+import ./trees { blocks_around, blocks_in, found_in, holder_of, label_of, table_parts }
 import ./trials {
-  Trial, blocks_around, blocks_in, draw_rules_of_lines, draw_rules_of_series, draw_trial_in_line,
-  show_case, sorted,
-}
-
-pub fn is_line(schema: Rules, kind: Str) -> Bool {
-  id = schema.block_ids.get(kind) else return false
-  schema.automata[id].allows_run([text_kind])
-    and not inline_kinds(schema).has(kind)
-    and not schema.kinds[id].is_sealed
-}
-
-pub fn is_blank_line(schema: Rules, node: Node) -> Bool {
-  node is :block(block) and block.children.is_empty() and is_line(schema, block.kind)
+  Trial, draw_rules_of_lines, draw_rules_of_series, draw_trial_in_line, show_case, sorted,
 }
 
 fn may_hold(schema: Rules, parent: Str, child: Str) -> Bool {
@@ -128,8 +115,6 @@ pub fn reported_rest(nodes: [Node], repairs: [Repair], path: [Size] = []) -> Lis
 
   rest
 }
-
-fn holder_of(fragment: [Node]) -> Block { Block { kind: " ", children: fragment } }
 
 // Returns the path in the whole fragment of the node that's at this path in the rest.
 fn given_path(trial: Trial, rest: [Node], path: [Size]) -> List<Size> {

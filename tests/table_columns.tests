@@ -4,13 +4,12 @@ import sim
 import ../src/document { Block, Node, Span }
 import ../src/notation { compiled, show }
 import ../src/repair { Repair }
-import ./audit { found_in, is_pasted }
 import ./examples { blended, blended_under, body_of, cell, outcome_of }
-import ./random_pastes { draw_trial_of_table, expect_no_harm, grid_of, table_parts }
+import ./no_harm { expect_no_harm }
+import ./random_pastes { draw_trial_of_table }
 import ./sifting_model { blended_whole, with_blank_lines }
-import ./trials {
-  Drawer, Manner, Trial, draw_trial, empty_span, pasted_prefix, show_case, some_empty_spans,
-}
+import ./trees { empty_span, found_in, grid_of, holder_of, is_pasted, pasted_prefix, table_parts }
+import ./trials { Drawer, Manner, Trial, draw_trial, show_case, some_empty_spans }
 
 const heads = "row({cell("Item")} {cell("Price")})"
 const spaced_prices = "table({heads} '' row({cell("Tea")} '' {cell("4")}))"
@@ -170,7 +169,7 @@ test "empty spans beside rows and cells change nothing in the result" (_seed: In
     outcome = spaced.outcome(manner)
     expect_no_harm(spaced, outcome)
     expect outcome.repairs.filter(repair => repair is :dropped_empty_span(_))
-      == found_in(Block { kind: "", children: spaced.fragment })
+      == found_in(holder_of(spaced.fragment))
         .filter(found => found.node == empty_span)
         .map(found => Repair.dropped_empty_span(found.path))
     case = show_case(spaced)
@@ -247,7 +246,7 @@ fn tells_of_damage(repair: Repair) -> Bool {
 test "the repairs tell whether a table was torn, or got another row or cell" (_seed: Int) {
   var trial =
     draw_trial_of_table(except: if Sim.below(4) == 0 { [] } else { table_parts + ["image"] })
-  given = places_of_cells(Block { kind: "", children: trial.fragment })
+  given = places_of_cells(holder_of(trial.fragment))
   trial.fragment = with_empty_spans(indented(trial.fragment))
   for manner in Manner.all {
     outcome = trial.outcome(manner)

@@ -8,6 +8,7 @@ import ../src/pattern { KindId, Pattern }
 import ../src/repair { Repair }
 import ../src/rules { Rules }
 import ../src/syntax { text_kind }
+import ./trees { blocks_around, empty_span, holder_of, own_prefix, pasted_prefix, with_children }
 
 const names: List<Text> = ["a", "b", "c", "d", "leaf", "text"]
 
@@ -98,10 +99,6 @@ fn draw_content(depth: Int, choices: [Text] = names) -> Text {
 
 // The notes' rules don't declare the last of these, and random rules only declare the first two.
 const style_names: List<Text> = ["bold", "link", "italic", "blink"]
-
-// A label begins with one of these, which tells where its node came from.
-pub const own_prefix = "é"
-pub const pasted_prefix = "p"
 
 // Gives each node and style that it draws a label of its own, as its text or its attributes.
 pub data Drawer { schema: read Rules, prefix: Text, count: Int = 0 }
@@ -197,30 +194,7 @@ pub fn Drawer.relabel(edit self, edit block: Block) {
   }
 }
 
-pub const empty_span = Node.text(Span { text: "" })
-
 pub fn some_empty_spans() -> List<Node> { List.filled(Sim.below(3), empty_span) }
-
-pub fn all_nodes(nodes: [Node]) -> List<Node> {
-  nodes.flat_map(node => if node is :block(block) {
-    [node] + all_nodes(block.children)
-  } else {
-    [node]
-  })
-}
-
-pub fn blocks_in(nodes: [Node]) -> List<Block> {
-  all_nodes(nodes).filter_map(node => if node is :block(block) { block } else { none })
-}
-
-// Returns the blocks that a path goes through.
-pub fn blocks_around(block: Block, path: [Size]) -> List<Block> {
-  if path.first() is some(index) and block.children[index] is :block(inner) {
-    return [block] + blocks_around(inner, path[1..])
-  }
-
-  [block]
-}
 
 pub data Trial { schema: Rules, original: Block, position: Position, fragment: List<Node> }
 
@@ -235,7 +209,7 @@ pub fn Trial.outcome(self, manner: Manner) -> Pasted {
 
 // This is compared along with each result, so that a failure shows its input.
 pub fn show_case(trial: Trial) -> Text {
-  show(trial.original, trial.position) + show(Block { kind: " ", children: trial.fragment })
+  show(trial.original, trial.position) + show(holder_of(trial.fragment))
 }
 
 // Lets two lists of repairs be compared, whatever their order.
@@ -283,12 +257,4 @@ pub fn draw_trial_in_line(schema: Rules, note: Block? = none) -> Trial? {
   }
 
   trial
-}
-
-pub fn with_children(block: Block, path: [Size], children: [Node]) -> Block {
-  [index, ..] = path else return Block { ..block, children }
-  :block(inner) = block.children[index] else panic("the path leads to a block")
-  var changed = block
-  changed.children[index] = :block(with_children(inner, path[1..], children))
-  changed
 }
