@@ -8,9 +8,11 @@ import ../src/notation { note_rules, show }
 import ../src/repair { Repair }
 import ../src/syntax { Declaration }
 import ./kinds { inline_kinds, is_blank_line, is_line }
-import ./sifting_model { draw_schema, reported_rest }
+import ./random_nodes { some_empty_spans }
+import ./random_rules { draw_schema }
+import ./sifting_model { reported_rest }
 import ./trees { blocks_around, empty_span, found_in, label_of, with_children }
-import ./trials { Trial, draw_trial_in_line, show_case, some_empty_spans }
+import ./trials { Trial, draw_trial_in_line, show_case }
 
 // This stands for the cursor, and is shown as one.
 const cursor = Node.block(Block { kind: "|", children: [] })

@@ -5,7 +5,7 @@ import sim
 import ../src/automaton
 import ../src/pattern { KindId }
 import ../src/rules { Rules }
-import ./trials { draw_rules, draw_rules_of_sequences }
+import ./random_rules { draw_rules, draw_rules_of_sequences }
 
 // Counts the wrappers and the empty blocks that they need, or returns none if the chain can't work.
 fn blocks_for(schema: Rules, chain: [KindId], node: KindId, must_complete: Bool) -> Int? {

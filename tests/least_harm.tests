@@ -9,14 +9,15 @@ import ../src/rules { Rules }
 import ./audit { audit }
 import ./kinds { inline_kinds }
 import ./model { Cost, charge, charge_empty, charge_unwrap, least_cost, starts_line, tags_of }
+import ./random_nodes { Drawer }
+import ./random_rules {
+  draw_rules, draw_rules_of_lines, draw_rules_of_one_tree, draw_rules_of_sequences,
+}
 import ./trees {
   all_nodes, blocks_around, blocks_in, found_in, is_new, is_pasted, label_of, own_prefix,
   pasted_prefix,
 }
-import ./trials {
-  Drawer, Trial, draw_rules, draw_rules_of_lines, draw_rules_of_one_tree, draw_rules_of_sequences,
-  draw_trial,
-}
+import ./trials { Trial, draw_trial }
 
 fn is_empty_block(node: Node) -> Bool { all_nodes([node]).all(is_new) }
 

@@ -7,9 +7,9 @@ import ../src/rules { Rules }
 import ./examples { blended, blended_under, item, repairs_for, task }
 import ./layout { expect_no_new_run_ons }
 import ./no_harm { expect_no_harm }
-import ./random_pastes { draw_nested_note }
-import ./sifting_model { with_blank_lines }
-import ./trials { Trial, draw_rules_of_lines, draw_rules_of_series, draw_trial_in_line }
+import ./random_nodes { draw_nested_note, with_blank_lines }
+import ./random_rules { draw_rules_of_lines, draw_rules_of_series }
+import ./trials { Trial, draw_trial_in_line }
 
 const email = "paragraph(paragraph('milk') paragraph paragraph('eggs') paragraph paragraph('tea'))"
 

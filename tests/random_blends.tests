@@ -5,10 +5,11 @@ import ../pastefit { Pasted, blend, paste }
 import ../src/document { Block, Node }
 import ../src/notation { note_rules, positions_in, read_nodes }
 import ./no_harm { expect_no_harm }
-import ./random_pastes { draw_nested_note, draw_trial_of_table }
+import ./random_nodes { Drawer, draw_nested_note }
+import ./random_rules { draw_rules_of_series }
 import ./sifting_model { modeled_rest }
 import ./trees { blocks_around, blocks_in, grid_of, own_prefix, pasted_prefix, table_parts }
-import ./trials { Drawer, Trial, draw_rules_of_series, draw_trial, draw_trial_in_line }
+import ./trials { Trial, draw_trial, draw_trial_in_line, draw_trial_of_table }
 
 // Returns none if the blend is refused.
 fn Trial.checked_blend(self) -> Pasted? {

@@ -3,15 +3,16 @@
 import sim
 import ../pastefit { paste }
 import ../src/document { Block, Node, Position }
-import ../src/notation { compiled, note_rules, positions_in, read_block, read_nodes, show }
-import ../src/rules { Rules }
+import ../src/notation { compiled, note_rules, read_block, read_nodes, show }
 import ./audit { audit }
 import ./no_harm { expect_no_harm }
+import ./random_nodes { Drawer }
+import ./random_rules { draw_rules, draw_rules_of_sequences }
 import ./trees {
-  all_nodes, blocks_around, blocks_in, content_of, grid_of, is_leaf, is_pasted, own_prefix,
-  pasted_prefix, table_parts,
+  all_nodes, blocks_around, blocks_in, content_of, grid_of, is_leaf, is_pasted, pasted_prefix,
+  table_parts, with_cells,
 }
-import ./trials { Drawer, Trial, draw_rules, draw_rules_of_sequences, draw_trial }
+import ./trials { Trial, draw_trial, draw_trial_in_text, draw_trial_of_table }
 
 // Returns whether the paste was accepted.
 fn Trial.run(self) -> Bool {
@@ -37,43 +38,12 @@ test "wherever a note has text, a fragment without leaves is accepted" (_seed: I
   }
 }
 
-// Draws a note, with the cursor in some text that's outside its title, tables and figures.
-fn draw_trial_in_text(schema: Rules, block: Block) -> Trial {
-  loop {
-    original = if Sim.below(3) == 0 {
-      Drawer { schema, prefix: own_prefix }.sound_block("note")
-    } else {
-      draw_nested_note(schema)
-    }
-
-    positions = positions_in(original).filter(position => {
-      around = blocks_around(original, position.path)
-      around.size == position.path.size
-        and not around.any(outer => outer.kind is "title" | "table" | "figure")
-    })
-
-    if positions.is_empty() { continue }
-    return Trial { schema, original, position: sim.one_of(positions), fragment: [:block(block)] }
-  }
-}
-
 fn Trial.expect_arrival_of(self, wanted: Block) {
   outcome = @outcome(:paste)
   found =
     blocks_in(outcome.document.children).filter(block => block.attributes == wanted.attributes)
   expect found.map(block => show(block)) == [show(wanted)]
   expect @run()
-}
-
-// Returns the block with other children in the cells that have these labels.
-fn with_cells(block: Block, labels: [Text], children: [Node]) -> Block {
-  if labels.has(block.attributes) { return Block { ..block, children } }
-  var changed = block
-  for edit child in changed.children {
-    if child is :block(inner) { child = :block(with_cells(inner, labels, children)) }
-  }
-
-  changed
 }
 
 test "a table keeps every cell in its row and column, whichever are blank" (_seed: Int) {
@@ -85,33 +55,6 @@ test "a table keeps every cell in its row and column, whichever are blank" (_see
 
   trial = draw_trial_in_text(schema, with_cells(sound, blank, []))
   trial.expect_arrival_of(with_cells(sound, blank, read_nodes("paragraph")))
-}
-
-// Draws text and declared blocks, apart from those of these kinds. A leaf has no children.
-fn draw_contents(edit clipboard: Drawer, except: [Text], is_sound: Bool) -> List<Node> {
-  schema = clipboard.schema
-  drawn = if is_sound { clipboard.sound_fragment() } else { clipboard.fragment(3) }
-  drawn.filter(node => {
-    blocks_in([node]).all(block => {
-      schema.block_ids.has(block.kind)
-        and not except.has(block.kind)
-        and (block.children.is_empty() or not is_leaf(block))
-    })
-  })
-}
-
-// Draws a table that has such contents in about half of its cells.
-pub fn draw_trial_of_table(except: [Text], is_sound: Bool = false) -> Trial {
-  schema = note_rules()
-  var clipboard = Drawer { schema, prefix: pasted_prefix }
-  var full = Drawer { schema, prefix: "t" }.sound_block("table")
-  for cell in blocks_in(full.children) {
-    if cell.kind != "cell" or Sim.below(2) == 0 { continue }
-    full = with_cells(full, [cell.attributes], draw_contents(edit clipboard, except, is_sound))
-  }
-
-  clipboard.relabel(edit full)
-  draw_trial_in_text(schema, full)
 }
 
 test "a table keeps every cell in its row and column, whatever declared blocks they hold" (
@@ -187,30 +130,6 @@ test "under random rules, a block that only lacks empty blocks isn't unwrapped" 
     expect not repairs.any(repair => repair is :unwrapped(_, _))
     expect Trial { schema, original, position, fragment }.run()
   }
-}
-
-// Draws a note with a list or a checklist that's nested up to ten deep, perhaps in
-// quotes. At each level, there may be other blocks on either side.
-pub fn draw_nested_note(schema: Rules) -> Block {
-  (outer, inner) = sim.one_of([("list", "item"), ("checklist", "task")])
-  beside: List<Text> = ["", "paragraph('x') "]
-  siblings: List<Text> = ["", "{inner}(paragraph('y')) "]
-  var body = "paragraph('innermost') "
-  for level in 0..=Sim.below(10) {
-    if level > 0 { body = "paragraph('z') {body}" }
-    if inner == "item" { body = among(beside, body) }
-    body = "{outer}({among(siblings, "{inner}({body}) ")}) "
-  }
-
-  for _ in 0..Sim.below(3) { body = "quote({among(beside, body)}) " }
-  var note = read_block("note(title {among(beside, body)})".replace(" )", ")"))
-  var drawer = Drawer { schema, prefix: own_prefix }
-  drawer.relabel(edit note)
-  note
-}
-
-fn among(neighbors: [Text], middle: Str) -> Text {
-  "{sim.one_of(neighbors)}{middle}{sim.one_of(neighbors)}"
 }
 
 test "a sound table or figure arrives whole, however deep the cursor is" (_seed: Int) {

@@ -2,23 +2,18 @@
 
 import sim
 import ../pastefit { blend }
-import ../src/assembly { assemble }
 import ../src/automaton
-import ../src/blending { plan_pieces }
 import ../src/document { Block, Node }
-import ../src/draft { Draft }
-import ../src/notation { note_rules, show }
-import ../src/outline { pieces_of }
-import ../src/plan { Planner }
+import ../src/notation { show }
 import ../src/repair { Repair }
 import ../src/rules { Rules }
-import ./kinds { inline_kinds, is_blank_line, is_line }
+import ./kinds { inline_kinds, is_blank_line }
 import ./layout { expect_no_new_run_ons, run_ons }
 import ./no_harm { expect_no_harm }
+import ./random_nodes { with_blank_lines }
+import ./random_rules { draw_rules_of_lines, draw_schema }
 import ./trees { blocks_around, blocks_in, found_in, holder_of, label_of, table_parts }
-import ./trials {
-  Trial, draw_rules_of_lines, draw_rules_of_series, draw_trial_in_line, show_case, sorted,
-}
+import ./trials { Trial, blended_whole, draw_trial_in_line, show_case, sorted }
 
 fn may_hold(schema: Rules, parent: Str, child: Str) -> Bool {
   (outer, inner) = (schema.block_ids.get(parent), schema.block_ids.get(child))
@@ -144,27 +139,6 @@ fn repairs_with_omissions(trial: Trial, rest: [Node], repairs: [Repair]) -> List
   all
 }
 
-pub fn draw_schema() -> Rules {
-  if Sim.below(2) == 0 { note_rules() } else { draw_rules_of_series() }
-}
-
-// Adds up to two lines with no children to each list of nodes, at every depth.
-pub fn with_blank_lines(schema: Rules, nodes: [Node], label: Str) -> List<Node> {
-  var more: List<Node> = nodes.map(node => if node is :block(block) and Sim.below(2) == 0 {
-    :block(Block { ..block, children: with_blank_lines(schema, block.children, block.attributes) })
-  } else {
-    node
-  })
-
-  for number in 0..Sim.below(3) {
-    kind = sim.one_of(schema.kinds.filter(kind => kind.is_plain or is_line(schema, kind.name))).name
-    blank = Block { kind, attributes: "{label}_{number}", children: [] }
-    more.insert(Sim.below(more.size + 1), :block(blank))
-  }
-
-  more
-}
-
 fn draw_trial_with_blank_lines(schema: Rules) -> Trial? {
   trial = try draw_trial_in_line(schema)
   Trial { ..trial, fragment: with_blank_lines(schema, trial.fragment, "p") }
@@ -242,16 +216,6 @@ test "a blend gives what the rest alone would, with paths in the whole fragment"
       == (case, show(wanted.document, wanted.cursor))
     expect sorted(outcome.repairs) == sorted(repairs_with_omissions(trial, rest, wanted.repairs))
   }
-}
-
-// Returns what a blend would give if it left nothing out.
-pub fn blended_whole(trial: Trial) -> Block? {
-  Trial { schema, original, position, fragment } = trial
-  opened = try Draft.at(original, position)
-  planner = Planner(schema, pieces_of(schema, fragment))
-  chosen = plan_pieces(planner, opened) catch _ { return none }
-  series = opened.levels.get(opened.levels.size - 3).map(level => copy level.kind)
-  assemble(schema, opened, position.path, fragment, chosen, series).draft.finish([]).0
 }
 
 test "leaving out blank lines never runs two lines together" (_seed: Int) {

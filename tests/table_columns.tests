@@ -6,10 +6,11 @@ import ../src/notation { compiled, show }
 import ../src/repair { Repair }
 import ./examples { blended, blended_under, body_of, cell, outcome_of }
 import ./no_harm { expect_no_harm }
-import ./random_pastes { draw_trial_of_table }
-import ./sifting_model { blended_whole, with_blank_lines }
+import ./random_nodes { Drawer, some_empty_spans, with_blank_lines, with_odd_cells }
 import ./trees { empty_span, found_in, grid_of, holder_of, is_pasted, pasted_prefix, table_parts }
-import ./trials { Drawer, Manner, Trial, draw_trial, show_case, some_empty_spans }
+import ./trials {
+  Manner, Trial, blended_whole, draw_trial_of_cells, draw_trial_of_table, show_case,
+}
 
 const heads = "row({cell("Item")} {cell("Price")})"
 const spaced_prices = "table({heads} '' row({cell("Tea")} '' {cell("4")}))"
@@ -113,32 +114,6 @@ test "between two of my cells, a blank line only stays if a pasted cell follows 
 
 fn is_row_or_cell(node: Node) -> Bool { node is :block(Block { kind: "row" | "cell", .. }) }
 
-// Puts some of the rows or cells in unknown blocks, such as a `tbody`, and leaves some loose.
-fn loosened(nodes: [Node]) -> List<Node> {
-  nodes.flat_map(node => {
-    :block(block) = node else return [node]
-    if block.kind is not "table" | "row" { return [node] }
-    children = loosened(block.children)
-    match Sim.below(8) {
-      0 => children
-      1 => [:block(Block { ..block, kind: "unknown", children })]
-      else => [:block(Block { ..block, children })]
-    }
-  })
-}
-
-// Draws a table or its parts, and a position that's sometimes anywhere, even in another table.
-fn draw_trial_of_cells() -> Trial {
-  except: List<Text> = if Sim.below(4) == 0 { [] } else { table_parts + ["image"] }
-  var trial = draw_trial_of_table(except)
-  fragment = loosened(trial.fragment)
-  if Sim.below(3) == 0 {
-    trial = draw_trial(trial.schema) else panic("a note has two levels")
-  }
-
-  Trial { ..trial, fragment }
-}
-
 fn holds_rows_or_cells(node: Node) -> Bool {
   is_row_or_cell(node)
     or (node is :block(block)
@@ -176,29 +151,6 @@ test "empty spans beside rows and cells change nothing in the result" (_seed: In
     expect (case, show(outcome.document, outcome.cursor))
       == (case, show(plain.document, plain.cursor))
   }
-}
-
-// Turns some cells into unknown blocks, or into just what they held, and puts other nodes beside
-// them.
-fn with_odd_cells(edit clipboard: Drawer, nodes: [Node]) -> List<Node> {
-  var changed = List<Node>()
-  for node in nodes {
-    if Sim.below(8) == 0 { changed.append(clipboard.fragment(2)) }
-    match node {
-      :block(block) if block.kind != "cell" => {
-        changed.push(:block(Block {
-          ..block,
-          children: with_odd_cells(edit clipboard, block.children),
-        }))
-      }
-      :block(block) if Sim.below(3) == 0 => {
-        changed.push(:block(Block { ..block, kind: sim.one_of(["th", "quote", "paragraph"]) }))
-      }
-      else => changed.push(node)
-    }
-  }
-
-  changed
 }
 
 // Returns each pasted cell's label, its row and its column.

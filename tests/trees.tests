@@ -48,6 +48,17 @@ pub fn with_children(block: Block, path: [Size], children: [Node]) -> Block {
   changed
 }
 
+// Returns the block with other children in the cells that have these labels.
+pub fn with_cells(block: Block, labels: [Text], children: [Node]) -> Block {
+  if labels.has(block.attributes) { return Block { ..block, children } }
+  var changed = block
+  for edit child in changed.children {
+    if child is :block(inner) { child = :block(with_cells(inner, labels, children)) }
+  }
+
+  changed
+}
+
 // Lets a fragment be searched or shown as a block is.
 pub fn holder_of(fragment: [Node]) -> Block { Block { kind: " ", children: fragment } }
 
