@@ -207,7 +207,7 @@ A search proposes the repairs, and they're checked as they're carried out. It's 
 - Under the notes' rules, sound paragraphs and series never cut my list, nest a new one or add a blank line.
 - Empty spans at the cursor or among the outermost nodes don't change a blend that joins something.
 
-**Which blank lines a blend leaves out.** tests/sifting_model.tests works out what's left of a random fragment. The blend has to give the same note, cursor and repairs as a blend of just that, with paths in the whole fragment and a repair for each block that's left out. The model can't say which blank lines an unsound block needs or which stand for cells, and the comparison skips fragments where lines run together, or a blank line is between or inside inline nodes. Examples cover those. Random blends also test that:
+**Which blank lines a blend leaves out.** tests/sifting_model.tests works out what's left of a random fragment. The blend has to give the same note, cursor and repairs as a blend of just that, with paths in the whole fragment and a repair for each block that's left out. The model takes the blend's word for which of its own blank lines an unsound block needs. A blend may also keep every blank line among loose cells or in a torn table, where lines run together, or where a blank line is between or inside inline nodes. Examples cover those. Random blends also test that:
 
 - No lines run together that would stay apart if nothing were left out.
 - Under the notes' rules, each pasted cell is in the row and column that it would be in if nothing were left out.

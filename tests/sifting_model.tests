@@ -1,7 +1,6 @@
 // A plain model of what a blend leaves out. Every node has a label, so it goes by those.
 
 import sim
-import ../pastefit { blend }
 import ../src/automaton
 import ../src/document { Block, Node }
 import ../src/notation { show }
@@ -12,8 +11,10 @@ import ./layout { expect_no_new_run_ons, run_ons }
 import ./no_harm { expect_no_harm }
 import ./random_nodes { with_blank_lines }
 import ./random_rules { draw_rules_of_lines, draw_schema }
-import ./trees { blocks_around, blocks_in, found_in, holder_of, label_of, table_parts }
-import ./trials { Trial, blended_whole, draw_trial_in_line, show_case, sorted }
+import ./trees { all_nodes, blocks_around, blocks_in, found_in, holder_of, label_of, table_parts }
+import ./trials {
+  Trial, blended_whole, draw_trial_in_line, draw_trial_of_odd_cells, show_case, sorted,
+}
 
 fn may_hold(schema: Rules, parent: Str, child: Str) -> Bool {
   (outer, inner) = (schema.block_ids.get(parent), schema.block_ids.get(child))
@@ -38,11 +39,12 @@ fn is_firm_here(trial: Trial, kind: Str) -> Bool {
   holders.any(holder => may_hold(schema, holder, kind))
 }
 
-// The model can't say which lines a block needs, if it breaks the rules whichever of them stay.
+// The model can't say which lines a block needs, if it breaks the rules whichever of them stay. A
+// `hint` has the labels that a blend kept, which settle just that block's own lines.
 type Unsound {}
 
 // Returns none if the node is left out.
-fn sifted(trial: Trial, node: Node, parent: Str) -> Node? fails Unsound {
+fn sifted(trial: Trial, node: Node, parent: Str, hint: Set<Text>?) -> Node? fails Unsound {
   schema = trial.schema
   :block(block) = node else return node
   if is_blank_line(schema, node) { return none }
@@ -50,35 +52,34 @@ fn sifted(trial: Trial, node: Node, parent: Str) -> Node? fails Unsound {
   is_part = is_firm and is_firm_here(trial, parent) and may_hold(schema, parent, block.kind)
   if is_firm and not is_part and schema.violation_in_block(block) is none { return node }
 
-  children = block.children.map(child => sifted(trial, child, block.kind))
+  children = block.children.map(child => sifted(trial, child, block.kind, hint))
   if not (children.is_empty() or is_firm or schema.is_leaf(block.kind))
       and children.all(child => child is none) {
     return none
   }
 
-  :block(Block { ..block, children: with_needed_lines(schema, block, children) })
+  :block(Block { ..block, children: with_needed_lines(schema, block, children, hint) })
 }
 
-// Tries each choice of the block's blank lines, from the fewest and the earliest.
-fn with_needed_lines(schema: Rules, block: Block, sifted_children: [Node?]) -> List<Node>
-    fails Unsound {
+// Tries each choice of the blank lines that the block may hold, from the fewest and the earliest.
+fn with_needed_lines(
+  schema: Rules,
+  block: Block,
+  sifted_children: [Node?],
+  hint: Set<Text>?,
+) -> List<Node> fails Unsound {
   var choices: List<List<Size>> = [[]]
   for at, child in block.children {
     if is_blank_line(schema, child)
         and child is :block(line)
+        and may_hold(schema, block.kind, line.kind)
         and schema.violation_in_block(line) is none {
       choices += choices.map(choice => choice + [at])
     }
   }
 
   for choice in choices.sorted_by(choice => (choice.size, choice)) {
-    children = List
-      .filled_by(block.children.size, at => if choice.has(at) {
-        some(block.children[at])
-      } else {
-        sifted_children[at]
-      })
-      .filter_map(child => child)
+    children = with_choice(block, sifted_children, choice)
     id = schema.block_ids.get(block.kind) else return children
     kinds = schema.kinds_of(children)
     if choices.size == 1
@@ -87,12 +88,82 @@ fn with_needed_lines(schema: Rules, block: Block, sifted_children: [Node?]) -> L
     }
   }
 
-  fail Unsound {}
+  kept = hint else fail Unsound {}
+  hinted = choices[choices.size - 1].filter(at => kept.has(label_of(block.children[at])))
+  with_choice(block, sifted_children, hinted)
+}
+
+fn with_choice(block: Block, sifted_children: [Node?], choice: [Size]) -> List<Node> {
+  List
+    .filled_by(block.children.size, at => if choice.has(at) {
+      some(block.children[at])
+    } else {
+      sifted_children[at]
+    })
+    .filter_map(child => child)
+}
+
+fn is_table_part(node: Node) -> Bool { node is :block(block) and table_parts.has(block.kind) }
+
+// Returns the nodes in reading order, with none in place of each table, row or cell. A block around
+// one of those is passed over, since it will be unwrapped.
+fn outside_cells(nodes: [Node]) -> List<Node?> {
+  var found = List<Node?>()
+  for node in nodes {
+    if is_table_part(node) {
+      found.push(none)
+      continue
+    }
+
+    if not all_nodes([node]).any(is_table_part) { found.push(node) }
+    if node is :block(block) { found.append(outside_cells(block.children)) }
+  }
+
+  found
+}
+
+// What's in a table or a row but in no cell gets one. If all of it between two rows or cells would
+// be left out, the first line that a cell can hold stays. Returns the labels of those lines.
+fn lines_for_cells(trial: Trial, kept: Set<Text>) -> List<Text> {
+  if not is_firm_here(trial, "cell") { return [] }
+  var labels = List<Text>()
+  for block in blocks_in(trial.fragment).filter(block => block.kind is "table" | "row") {
+    for stretch in outside_cells(block.children).split_where(node => node is none) {
+      contents = stretch.filter_map(node => node).filter(node => {
+        node is :text(_) | :block(Block { kind: "paragraph" | "line_break", .. })
+      })
+
+      if contents.first() is some(first) and not contents.any(node => kept.has(label_of(node))) {
+        labels.push(label_of(first))
+      }
+    }
+  }
+
+  labels
+}
+
+// Returns the nodes that have these labels, and the blocks around them.
+fn with_only(nodes: [Node], labels: Set<Text>) -> List<Node> {
+  nodes.filter(node => labels_in([node]).has_any(labels)).map(node => if node is :block(block) {
+    :block(Block { ..block, children: with_only(block.children, labels) })
+  } else {
+    node
+  })
+}
+
+fn labels_in(nodes: [Node]) -> Set<Text> {
+  Set.of(all_nodes(nodes).map(node => copy label_of(node)))
 }
 
 // Returns the fragment without what a blend should leave out, if it doesn't fit as it is.
-pub fn modeled_rest(trial: Trial) -> List<Node>? {
-  trial.fragment.filter_map(node => sifted(trial, node, parent: "")) catch Unsound {} { none }
+pub fn modeled_rest(trial: Trial, hint: Set<Text>? = none) -> List<Node>? {
+  rest = trial.fragment.filter_map(node => sifted(trial, node, "", hint)) catch Unsound {} {
+    return none
+  }
+
+  var kept = labels_in(rest)
+  kept.extend(lines_for_cells(trial, kept))
+  with_only(trial.fragment, kept)
 }
 
 // Returns the fragment without the blocks that these repairs say were left out.
@@ -165,18 +236,6 @@ fn parts_inline_nodes(trial: Trial, rest: [Node]) -> Bool {
   })
 }
 
-// Counts the nodes that are in a table or a row, and not in one of its cells.
-fn count_outside_cells(nodes: [Node], is_in_table: Bool = false) -> Int {
-  nodes.sum(node => {
-    :block(block) = node else return Int(is_in_table)
-    if table_parts.has(block.kind) {
-      return count_outside_cells(block.children, block.kind != "cell")
-    }
-
-    Int(is_in_table) + count_outside_cells(block.children, is_in_table)
-  })
-}
-
 // Returns the labels of the tables, rows and cells that a blend would give if it left nothing out.
 fn tables_from(trial: Trial) -> List<(Text, Text)> {
   document = blended_whole(trial) else return []
@@ -185,37 +244,57 @@ fn tables_from(trial: Trial) -> List<(Text, Text)> {
     .map(block => (block.kind, block.attributes))
 }
 
-// Whether something was left out that stands for a cell, or that decides where one goes.
-fn changes_tables(trial: Trial, rest: [Node]) -> Bool {
-  blocks_in(trial.fragment).any(block => table_parts.has(block.kind))
+// Whether the rest has loose cells or a torn table, and its cells would be in other places.
+fn moves_cells(trial: Trial, rest: [Node], repairs: [Repair]) -> Bool {
+  is_torn = repairs.any(repair => repair is :unwrapped(kind, _) and table_parts.has(kind))
+  (is_torn or has_loose_cells(rest))
     and is_firm_here(trial, "cell")
-    and (count_outside_cells(trial.fragment) != count_outside_cells(rest)
-      or tables_from(trial) != tables_from(Trial { ..trial, fragment: rest }))
+    and tables_from(trial) != tables_from(Trial { ..trial, fragment: rest })
+}
+
+fn has_loose_cells(nodes: [Node]) -> Bool {
+  nodes.any(node => {
+    node is :block(block)
+      and block.kind != "table"
+      and (is_table_part(node) or has_loose_cells(block.children))
+  })
+}
+
+fn expect_blend_of_rest(trial: Trial) {
+  if fits(trial) { return }
+  outcome = trial.outcome(:blend) catch _ { return }
+  reported = reported_rest(trial.fragment, outcome.repairs)
+
+  // A blend leaves out just what the model does, or else nothing at all, which is no hint.
+  keeps_all = reported == trial.fragment
+  rest = modeled_rest(trial, if keeps_all { none } else { labels_in(reported) }) else return
+  case = show_case(trial)
+  if not keeps_all {
+    expect (case, show(holder_of(reported))) == (case, show(holder_of(rest)))
+  }
+
+  // It may keep them all if the rest would be refused, move a cell or run two lines together. Other
+  // tests are about the last two.
+  wanted = Trial { ..trial, fragment: rest }.outcome(:blend) catch _ { return }
+  if keeps_all and moves_cells(trial, rest, wanted.repairs) { return }
+  if not run_ons(trial, wanted.document.children, wanted.document).is_empty() { return }
+  if not run_ons(trial, rest, wanted.document).is_empty() { return }
+  if parts_inline_nodes(trial, rest) { return }
+
+  expect (case, show(outcome.document, outcome.cursor))
+    == (case, show(wanted.document, wanted.cursor))
+  expect sorted(outcome.repairs) == sorted(repairs_with_omissions(trial, rest, wanted.repairs))
 }
 
 test "a blend gives what the rest alone would, with paths in the whole fragment" (_seed: Int) {
   schema = draw_schema()
   for _ in 0..5 {
-    trial = draw_trial_with_blank_lines(schema) else continue
-    if fits(trial) { continue }
-    outcome = trial.outcome(:blend) catch _ { continue }
-    var rest = modeled_rest(trial) else reported_rest(trial.fragment, outcome.repairs)
-
-    // Some blank lines have to stay if they'd change a table. Examples say which.
-    if changes_tables(trial, rest) { rest = reported_rest(trial.fragment, outcome.repairs) }
-
-    wanted = blend(schema, trial.original, trial.position, rest) catch _ { continue }
-
-    // The next test is about lines that blank ones may keep apart.
-    if not run_ons(trial, wanted.document.children, wanted.document).is_empty() { continue }
-    if not run_ons(trial, rest, wanted.document).is_empty() { continue }
-    if parts_inline_nodes(trial, rest) { continue }
-
-    case = show_case(trial)
-    expect (case, show(outcome.document, outcome.cursor))
-      == (case, show(wanted.document, wanted.cursor))
-    expect sorted(outcome.repairs) == sorted(repairs_with_omissions(trial, rest, wanted.repairs))
+    expect_blend_of_rest(draw_trial_with_blank_lines(schema) else continue)
   }
+}
+
+test "among tables too, a blend gives what the rest alone would" (_seed: Int) {
+  expect_blend_of_rest(draw_trial_of_odd_cells())
 }
 
 test "leaving out blank lines never runs two lines together" (_seed: Int) {

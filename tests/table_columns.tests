@@ -6,10 +6,11 @@ import ../src/notation { compiled, show }
 import ../src/repair { Repair }
 import ./examples { blended, blended_under, body_of, cell, outcome_of }
 import ./no_harm { expect_no_harm }
-import ./random_nodes { Drawer, some_empty_spans, with_blank_lines, with_odd_cells }
-import ./trees { empty_span, found_in, grid_of, holder_of, is_pasted, pasted_prefix, table_parts }
+import ./random_nodes { some_empty_spans }
+import ./trees { empty_span, found_in, grid_of, holder_of, is_pasted, table_parts }
 import ./trials {
-  Manner, Trial, blended_whole, draw_trial_of_cells, draw_trial_of_table, show_case,
+  Manner, Trial, blended_whole, draw_trial_of_cells, draw_trial_of_odd_cells, draw_trial_of_table,
+  show_case,
 }
 
 const heads = "row({cell("Item")} {cell("Price")})"
@@ -162,10 +163,7 @@ fn places_of_cells(document: Block) -> List<(Text, List<Size>)> {
 }
 
 test "leaving out blank lines moves no cell to another row or column" (_seed: Int) {
-  var trial = draw_trial_of_cells()
-  var clipboard = Drawer { schema: trial.schema, prefix: pasted_prefix, count: 1_000 }
-  odd = with_odd_cells(edit clipboard, trial.fragment)
-  trial.fragment = with_blank_lines(trial.schema, odd, pasted_prefix)
+  trial = draw_trial_of_odd_cells()
   whole = blended_whole(trial) else return
   outcome = trial.outcome(:blend)
   expect_no_harm(trial, outcome)

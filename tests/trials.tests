@@ -12,7 +12,7 @@ import ../src/plan { Planner }
 import ../src/repair { Repair }
 import ../src/rules { Rules }
 import ../src/syntax { text_kind }
-import ./random_nodes { Drawer, draw_nested_note }
+import ./random_nodes { Drawer, draw_nested_note, with_blank_lines, with_odd_cells }
 import ./trees {
   blocks_around, blocks_in, holder_of, is_leaf, own_prefix, pasted_prefix, table_parts, with_cells,
   with_children,
@@ -162,4 +162,13 @@ pub fn draw_trial_of_cells() -> Trial {
   }
 
   Trial { ..trial, fragment }
+}
+
+// Draws such a trial with blank lines, and with other nodes among the cells or in their place.
+pub fn draw_trial_of_odd_cells() -> Trial {
+  var trial = draw_trial_of_cells()
+  var clipboard = Drawer { schema: trial.schema, prefix: pasted_prefix, count: 1_000 }
+  odd = with_odd_cells(edit clipboard, trial.fragment)
+  trial.fragment = with_blank_lines(trial.schema, odd, pasted_prefix)
+  trial
 }
