@@ -6,7 +6,7 @@ import ./src/document {
   Block, Mark, Node, Position, block_count, differs_only_inside, has_position, is_insertion,
   kinds_around, marks_after, marks_before, marks_of, text_of, written,
 }
-import ./src/draft { Draft, joins_alike, stays_inside }
+import ./src/draft { Draft, builds_alike, stays_inside }
 import ./src/plan { NoFit, Plan, plan_repairs }
 import ./src/repair { Repair, net_gain, no_leaf_is_gained, reads_the_same, unrepaired, with_series }
 import ./src/rules { Rules, Violation }
@@ -269,7 +269,7 @@ fn fit(
   )
   proof reads_the_same(repaired.draft.head(), head, named, schema, holder)
   proof reads_the_same(repaired.draft.tail(), tail, named, schema, holder)
-  proof joins_alike(fitted, repaired.draft.levels, levels, fragment)
+  proof builds_alike(fitted, repaired.draft.levels, levels, fragment)
   proof no_leaf_is_gained(repaired.repairs, schema, holder)
   prove written(fitted) == repaired.draft.head() + repaired.draft.tail()
   prove series == own_series

@@ -113,7 +113,7 @@ test "a split goes no further out than it has to" {
   expect pasted("quote(paragraph('a|b'))", grid) == "quote(paragraph('a') {grid} | paragraph('b'))"
 }
 
-test "text at the ends of a fragment joins the halves" {
+test "text at the ends of a fragment goes into the halves" {
   expect pasted("heading('a|b')", "'1' {grid} '2' {grid} '3'")
     == "heading('a' '1') {grid} paragraph('2') {grid} heading('3' | 'b')"
 }
@@ -159,7 +159,7 @@ test "unwrapping a block in the middle of a line doesn't break the line" {
   expect pasted("paragraph(|)", "'1' span('2') '3'") == "paragraph('1' '2' '3' |)"
 }
 
-test "an item that's pasted into a list joins it, and doesn't start a list inside it" {
+test "an item that's pasted into a list goes beside mine, and doesn't start a list inside it" {
   expect pasted("list(item(paragraph('a|b')))", "item(paragraph('x'))")
     == "list(item(paragraph('a')) item(paragraph('x')) | item(paragraph('b')))"
 }

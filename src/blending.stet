@@ -274,7 +274,7 @@ fn Blend.roles_in_series(self, nodes: [Size], take roles: List<Role>) -> List<Ro
       roles[number] = :series
       for child in @visible_among(number + 1, pieces[number].end, edit roles) {
         if pieces[child].kind is some(id) and rules.automata[series].allows_run([id]) {
-          roles[child] = :entry
+          roles[child] = :bare
         }
       }
     } else if is_plain_line(rules, kind) and not @has_break_in(number) {
@@ -344,7 +344,7 @@ fn Blend.place_in_blank_half(self, ends: Ends, roles: [Role]) -> Route? {
     }
 
   var frames = @frames_of_series(ends), in_half = copy roles
-  in_half[nearest] = :entry
+  in_half[nearest] = :bare
   if side is :before { frames[1].is_shut_before = false } else { frames[1].is_shut_after = false }
   @route_past(side, try @place_between(ends, frames, in_half))
 }

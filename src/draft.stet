@@ -123,7 +123,7 @@ spec fn tail_of(levels: [Level]) -> [Mark] {
 }
 
 // Whether `block` is what the levels make, with `middle` at the cursor.
-pub spec fn is_joined(block: Block, levels: [Level], middle: [Node]) -> Bool {
+pub spec fn is_built_from(block: Block, levels: [Level], middle: [Node]) -> Bool {
   level = levels.first() else return false
   if block.kind != level.kind or block.attributes != level.attributes { return false }
   if levels.size == 1 { return block.children == level.before + middle + level.after }
@@ -131,18 +131,18 @@ pub spec fn is_joined(block: Block, levels: [Level], middle: [Node]) -> Bool {
   index = level.before.size
   block.children.get(index) is some(:block(inner))
     and block.children == level.before + [block.children[index]] + level.after
-    and is_joined(inner, levels[1..], middle)
+    and is_built_from(inner, levels[1..], middle)
 }
 
-pub proof fn joins_alike(block: Block, later: [Level], earlier: [Level], nodes: [Node]) {
-  claim if has_added(later, earlier, nodes) and is_joined(block, later, []) {
-    is_joined(block, earlier, nodes)
+pub proof fn builds_alike(block: Block, later: [Level], earlier: [Level], nodes: [Node]) {
+  claim if has_added(later, earlier, nodes) and is_built_from(block, later, []) {
+    is_built_from(block, earlier, nodes)
   }
 
   if later.size > 1
       and earlier.size > 1
       and block.children.get(later[0].before.size) is some(:block(inner)) {
-    joins_alike(inner, later[1..], earlier[1..], nodes)
+    builds_alike(inner, later[1..], earlier[1..], nodes)
   }
 }
 
@@ -164,7 +164,7 @@ pub fn Draft.at(root: Block, position: Position) -> Draft? {
   claim if result is some(opened) {
     every pasted: Block {
       every fragment: List<Node> {
-        is_joined(pasted, opened.levels, fragment)
+        is_built_from(pasted, opened.levels, fragment)
           == is_insertion(pasted, root, position.path, position.offset, fragment)
       }
     }
@@ -180,11 +180,11 @@ pub fn Draft.finish(self, middle: [Node]) -> (Block, Position) {
   claim has_position(result.0, result.1.path, result.1.offset)
   claim marks_before(result.0, result.1.path, result.1.offset) == @head() + marks_of(middle)
   claim marks_after(result.0, result.1.path, result.1.offset) == @tail()
-  claim every block: Block { is_joined(block, @levels, middle) == (block == result.0) }
+  claim every block: Block { is_built_from(block, @levels, middle) == (block == result.0) }
   claim is_framed(result.0, @levels, @levels.size - 1)
 
   start = @cursor()
-  (join(@levels, middle), Position { ..start, offset: start.offset + middle.size })
+  (build(@levels, middle), Position { ..start, offset: start.offset + middle.size })
 }
 
 pub fn Draft.cursor(self) -> Position {
@@ -373,7 +373,8 @@ fn levels_to(block: Block, path: [Size], offset: Size) -> List<Level>? {
   claim if result is some(levels) {
     levels.size > 0 and every pasted: Block {
       every fragment: List<Node> {
-        is_joined(pasted, levels, fragment) == is_insertion(pasted, block, path, offset, fragment)
+        is_built_from(pasted, levels, fragment)
+          == is_insertion(pasted, block, path, offset, fragment)
       }
     }
   }
@@ -405,7 +406,7 @@ fn level_of(block: Block, take before: List<Node>, take after: List<Node>) -> Le
   Level { kind: block.kind, attributes: block.attributes, before, after }
 }
 
-fn join(levels: [Level], middle: [Node]) -> Block {
+fn build(levels: [Level], middle: [Node]) -> Block {
   require levels.size > 0
   spec path = levels[..levels.size - 1].map(level => level.before.size)
   spec offset = levels[levels.size - 1].before.size + middle.size
@@ -413,9 +414,9 @@ fn join(levels: [Level], middle: [Node]) -> Block {
   claim has_position(result, path, offset)
   claim marks_before(result, path, offset) == head_of(levels) + marks_of(middle)
   claim marks_after(result, path, offset) == tail_of(levels)
-  claim is_joined(result, levels, middle) and is_framed(result, levels, levels.size - 1)
+  claim is_built_from(result, levels, middle) and is_framed(result, levels, levels.size - 1)
   claim every block: Block {
-    if is_joined(block, levels, middle) { block == result }
+    if is_built_from(block, levels, middle) { block == result }
   }
 
   proof tail_ends_with_outermost(levels)
@@ -429,7 +430,7 @@ fn join(levels: [Level], middle: [Node]) -> Block {
   if levels.size == 1 {
     children.extend(middle)
   } else {
-    children.push(:block(join(levels[1..], middle)))
+    children.push(:block(build(levels[1..], middle)))
   }
 
   children.extend(level.after)

@@ -8,7 +8,7 @@ pub data Harm {
   firm_unwraps: Int = 0,
   unwraps: Int = 0,
   // Places where two of the fragment's lines run together.
-  joined_lines: Int = 0,
+  run_ons: Int = 0,
   // Blocks that were in neither the document nor the fragment.
   new_blocks: Int = 0,
   // Wrappers of a kind that the cursor is already inside, such as a new list in a list.
@@ -37,7 +37,7 @@ pub fn Harm.plus(self, other: Harm) -> Harm {
   Harm {
     firm_unwraps: @firm_unwraps + other.firm_unwraps,
     unwraps: @unwraps + other.unwraps,
-    joined_lines: @joined_lines + other.joined_lines,
+    run_ons: @run_ons + other.run_ons,
     new_blocks: @new_blocks + other.new_blocks,
     nestings: @nestings + other.nestings,
     exits: @exits + other.exits,

@@ -83,7 +83,7 @@ pub type Role =
   // It gives up its children.
   | series
   // It's kept, with no wrapper.
-  | entry
+  | bare
   // It's kept, in a new entry of this kind that starts with it.
   | line(entry: KindId)
 
@@ -295,7 +295,7 @@ fn Search.place(self, edit edges: List<Edge>, here: Situation) {
     }
     :nothing(_) => panic("it's dropped with the step before it")
     :series => edges.push(Edge.past(here, :join))
-    :entry => @keep(edit edges, here, kind, [])
+    :bare => @keep(edit edges, here, kind, [])
     :line(entry) => for chain in @rules.chains[kind] {
       if chain[0] == entry { @keep(edit edges, here, kind, chain) }
     }
@@ -417,7 +417,7 @@ fn Search.harm_of_keeping(self, here: Situation, kind: KindId, wrappers: [KindId
   Harm {
     // This does as much harm as unwrapping the blank line that was between them.
     unwraps: Int(runs_on and @pieces[here.piece].needs_break),
-    joined_lines: Int(runs_on),
+    run_ons: Int(runs_on),
     new_blocks: wrappers.size,
     nestings: wrappers.count(wrapper => around.any(frame => frame.kind == wrapper)),
     wrapper_rank: wrappers.sum(),

@@ -16,7 +16,7 @@ pub fn route_of_whole_nodes(planner: Planner, draft: Draft) -> Route? {
   for number in siblings(pieces, 0, pieces.size) {
     if pieces[number].is_empty_span { continue }
     if not is_best_kept[number] or rules.is_inline[try pieces[number].kind] { return none }
-    roles[number] = :entry
+    roles[number] = :bare
   }
 
   frames = draft.levels.map(level => planner.frame_of(level))

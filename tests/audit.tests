@@ -36,12 +36,12 @@ fn Audit.allows(self, parent: Str, style: Str) -> Bool {
   @trial.schema.kinds.any(kind => kind.name == parent and kind.styles.has(style))
 }
 
-// Leaves out all that was pasted or added, and joins the halves of what was cut.
+// Leaves out all that was pasted or added, and puts the halves of what was cut back together.
 fn own_part(nodes: [Node]) -> List<Node> {
   var kept = List<Node>()
   for node in nodes {
     if is_pasted(node) or is_new(node) { continue }
-    if kept.last() is some(last) and rejoined(last, node) is some(whole) {
+    if kept.last() is some(last) and made_whole(last, node) is some(whole) {
       kept[kept.size - 1] = whole
     } else {
       kept.push(node)
@@ -55,7 +55,7 @@ fn own_part(nodes: [Node]) -> List<Node> {
   })
 }
 
-fn rejoined(first: Node, second: Node) -> Node? {
+fn made_whole(first: Node, second: Node) -> Node? {
   match (first, second) {
     (:text(head), :text(tail))
       if head.styles == tail.styles and not tail.text.starts_with(own_prefix) =>

@@ -24,7 +24,7 @@ fn is_empty_block(node: Node) -> Bool { all_nodes([node]).all(is_new) }
 // Measures a result, whose list of repairs has been audited.
 fn cost_of(trial: Trial, outcome: Pasted) -> Cost {
   var cost: Cost = [0; 9]
-  charge(edit cost, :joined_line, joined_lines(trial, outcome.document))
+  charge(edit cost, :run_on, count_run_ons(trial, outcome.document))
   charge_new_blocks(edit cost, trial, outcome.document)
   for repair in outcome.repairs {
     if repair is :unwrapped(kind, _) { charge_unwrap(edit cost, trial.schema, kind) }
@@ -55,10 +55,10 @@ type LineReader {
   // The labels of the pasted nodes that each began a line of the fragment.
   first_nodes: Set<Text> = Set(),
   is_in_line: Bool = false,
-  joins: Int = 0,
+  run_ons: Int = 0,
 }
 
-fn joined_lines(trial: Trial, document: Block) -> Int {
+fn count_run_ons(trial: Trial, document: Block) -> Int {
   var reader = LineReader { inline_names: inline_kinds(trial.schema) }
   kept = all_nodes(document.children).map(node => copy label_of(node))
   tags = tags_of(trial.fragment)
@@ -75,7 +75,7 @@ fn joined_lines(trial: Trial, document: Block) -> Int {
   }
 
   reader.read_nodes(document.children)
-  reader.joins
+  reader.run_ons
 }
 
 fn LineReader.read_nodes(edit self, nodes: [Node]) {
@@ -90,7 +90,7 @@ fn LineReader.read_nodes(edit self, nodes: [Node]) {
     }
 
     first = all_nodes([node]).first_where(is_pasted) else panic("it isn't an empty block")
-    if is_inline and @is_in_line and @first_nodes.has(label_of(first)) { @joins += 1 }
+    if is_inline and @is_in_line and @first_nodes.has(label_of(first)) { @run_ons += 1 }
     @is_in_line = false
     if node is :block(added) { @read_nodes(added.children) }
     @is_in_line = is_inline

@@ -16,7 +16,7 @@ import ./trials { Trial }
 pub type Damage =
   | firm_unwrap
   | unwrap
-  | joined_line
+  | run_on
   | new_block
   | nesting
   | exit
@@ -258,16 +258,16 @@ fn Model.is_at_new_line(self, from: Try) -> Bool {
 
 // Charges for the next node, or a wrapper around it, if it carries on a line that should have
 // ended.
-fn Model.charge_join(self, edit next: Try, kind: KindId) {
+fn Model.charge_run_on(self, edit next: Try, kind: KindId) {
   if next.attempt.is_in_line and @is_at_new_line(next) and @is_inline(kind) {
-    charge(edit next.cost, :joined_line)
+    charge(edit next.cost, :run_on)
   }
 }
 
 fn Model.opened(self, from: Try, kind: KindId, role: Role) -> Try? {
   var next = try @with_child(from, kind)
   next.attempt.blocks.push(Open { kind, state: automaton.start, role })
-  if role is not :own { @charge_join(edit next, kind) }
+  if role is not :own { @charge_run_on(edit next, kind) }
   if role is not :own or not @is_inline(kind) { next.attempt.is_in_line = false }
   next
 }
@@ -316,7 +316,7 @@ fn Model.keep(self, from: Try) -> Try? {
 
   at = from.attempt.next_tag
   var next = try @with_child(from, kind)
-  @charge_join(edit next, kind)
+  @charge_run_on(edit next, kind)
   if @tags[at] is :start(block) {
     for damage, amount in try @insides[at] { next.cost[damage] += amount }
     next.attempt.next_tag += tags_of([:block(block)]).size
