@@ -1,5 +1,6 @@
 // Keeps a table's rows and columns while a blend leaves out blank lines.
 
+import ./lines { is_line }
 import ./outline { Piece }
 import ./pattern { KindId }
 import ./plan { Plan }
@@ -68,7 +69,7 @@ fn filler_of(
     kind = pieces[number].kind else continue
     if not contents.has(kind) or pieces[number].end > gap.end { continue }
     if not is_out[number] { return none }
-    if rules.is_line(kind) { line = line else number }
+    if is_line(rules, kind) { line = line else number }
     if kind == text_kind { span = span else number }
   }
 

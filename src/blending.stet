@@ -1,17 +1,18 @@
 // Decides how a fragment blends into the line or the series that the cursor is in.
 
 import ./automaton
-import ./blank { without_blank_line }
 import ./blank_cells { has_loose_cells, openings }
 import ./document { Node }
 import ./draft { Draft, Level, Side, is_visible }
+import ./lines { blank_line_kind, is_line, is_plain_line }
 import ./outline { pieces_of, siblings }
+import ./own_blank_line { use_up_blank_line }
 import ./pattern { KindId }
 import ./plan { NoFit, Plan, Planner, Route, plan_repairs }
 import ./rules { Rules }
 import ./run_ons { RunOn, run_ons }
 import ./search { Frame, Role, Solution, Step }
-import ./sifting { Rest, blank_kind }
+import ./sifting { Rest }
 import ./syntax { text_kind }
 import ./whole_nodes { route_of_whole_nodes }
 
@@ -62,7 +63,7 @@ pub fn plan_pieces(planner: Planner, draft: Draft) -> Plan fails NoFit {
 
   blended: Route? = match take attempt {
     :placed(route) => route
-    :nothing_to_join => without_blank_line(planner, draft, pasted.solution, [])
+    :nothing_to_join => use_up_blank_line(planner, draft, pasted.solution, [])
     :just_a_paste => none
   }
 
@@ -85,7 +86,7 @@ fn Blend.at(planner: Planner, draft: Draft) -> Blend? {
   rules = planner.rules
   level = draft.innermost()
   line = try rules.block_ids.get(level.kind)
-  if not rules.is_line(line) { return none }
+  if not is_line(rules, line) { return none }
   before = rules.kinds_of(level.before[..level.start_of_empty_spans()])
   after = rules.kinds_of(level.after[level.end_of_empty_spans()..])
   Blend { planner, draft, line, before, after }
@@ -189,10 +190,6 @@ fn Blend.join(self, number: Size, before: [KindId], after: [KindId]) -> Join? {
 fn Blend.has_break_in(self, number: Size) -> Bool {
   pieces = @planner.pieces
   pieces[number + 1..pieces[number].end].any(piece => piece.needs_break)
-}
-
-fn is_plain_line(rules: Rules, kind: KindId) -> Bool {
-  rules.kinds[kind].is_plain and rules.is_line(kind)
 }
 
 fn Blend.join_at_cursor(self, only: Size) -> Route? {
@@ -321,7 +318,7 @@ fn Blend.place_beside(self, take ends: Ends, roles: [Role]) -> Route? {
   if is_spare and (entry.before.is_empty() or not entry.after.is_empty()) { ends.side = :before }
 
   solution = try @place_between(ends, @frames_of_series(ends), roles)
-  if is_spare and without_blank_line(@planner, @draft, solution, roles) is some(route) {
+  if is_spare and use_up_blank_line(@planner, @draft, solution, roles) is some(route) {
     return route
   }
 
@@ -351,12 +348,12 @@ fn Blend.place_in_blank_half(self, ends: Ends, roles: [Role]) -> Route? {
 
 // Whether it has a line or a sublist, but nothing in a line of its own, and no loose text.
 fn is_blank_half(rules: Rules, nodes: [Node]) -> Bool {
-  rules.kinds_of(nodes).any(kind => rules.is_line(kind) or rules.kinds[kind].is_series)
+  rules.kinds_of(nodes).any(kind => is_line(rules, kind) or rules.kinds[kind].is_series)
     and not nodes.any(node => {
       rules.kind_of(node) is some(kind)
-        and (rules.is_line(kind) or rules.is_inline[kind])
+        and (is_line(rules, kind) or rules.is_inline[kind])
         and is_visible(node)
-        and blank_kind(rules, node) is none
+        and blank_line_kind(rules, node) is none
     })
 }
 

@@ -1,21 +1,27 @@
-// Works out which kinds are part of a line of text, as a mention is, and so don't end one.
+// Says which blocks are lines of text, as a paragraph is, and which of those are plain or blank.
 
-import ./automaton { Automaton }
+import ./document { Node }
+import ./draft { is_visible }
 import ./pattern { KindId }
+import ./rules { Rules }
 import ./syntax { text_kind }
 
-// The rules don't say, so a block is taken to be inline if all its parents allow it between two
-// texts. The root's children never are, or a root that allows loose text would have just one line.
-pub fn is_inline(kind: KindId, automata: [Automaton], root: KindId) -> Bool {
-  if kind == text_kind { return true }
-  not automata[root].allows_run([kind])
-    and automata.any(content => content.allows_run([kind]))
-    and automata.all(content => {
-      not content.allows_run([kind]) or content.allows_run([text_kind, kind, text_kind])
-    })
+// A line may hold text, and is neither inline nor sealed. A blend joins lines, makes entries of
+// them, and leaves out those that are blank.
+pub fn is_line(rules: Rules, kind: KindId) -> Bool {
+  rules.automata[kind].allows_run([text_kind])
+    and not rules.is_inline[kind]
+    and not rules.kinds[kind].is_sealed
 }
 
-// Whether a block can have lines of its own inside it, as a footnote of paragraphs does.
-pub fn holds_lines(content: Automaton, is_inline: [Bool]) -> Bool {
-  any kind, is_part_of_line in is_inline { not is_part_of_line and content.allows_run([kind]) }
+pub fn is_plain_line(rules: Rules, kind: KindId) -> Bool {
+  rules.kinds[kind].is_plain and is_line(rules, kind)
+}
+
+// Returns the kind of a blank line, and none for any other node.
+pub fn blank_line_kind(rules: Rules, node: Node) -> KindId? {
+  :block(block) = node else return none
+  if block.children.any(is_visible) { return none }
+  kind = try rules.block_ids.get(block.kind)
+  if is_line(rules, kind) { kind } else { none }
 }

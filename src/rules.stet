@@ -3,7 +3,7 @@
 import ./automaton { Automaton }
 import ./document { Block, Mark, Node }
 import ./filling { Filler, fillers_for }
-import ./lines
+import ./inline_kinds
 import ./pattern { KindId, matches }
 import ./syntax { Declaration, RulesError, text_kind }
 import ./tables
@@ -119,8 +119,9 @@ export fn Rules.compile(source: Str) -> Rules fails RulesError {
   automata = kinds.map(kind => Automaton.new(kind.content, kinds.size))
   fillers = fillers_for(kinds, automata)
   chains = List.filled_by(kinds.size, id => chains_around(id, fillers))
-  is_inline = List.filled_by(kinds.size, id => lines.is_inline(id, automata, description.root))
-  holds_lines = automata.map(content => lines.holds_lines(content, is_inline))
+  is_inline =
+    List.filled_by(kinds.size, id => inline_kinds.is_inline(id, automata, description.root))
+  holds_lines = automata.map(content => inline_kinds.holds_lines(content, is_inline))
   is_row_or_cell = List.filled_by(kinds.size, id => tables.is_row_or_cell(id, kinds, automata))
   is_table_or_row = automata.map(content => tables.is_table_or_row(content, is_row_or_cell))
   Rules {
@@ -166,11 +167,6 @@ pub fn Rules.is_leaf(self, kind: Str) -> Bool {
 
 pub fn Rules.is_series(self, kind: Str) -> Bool {
   @block_ids.get(kind) is some(id) and @kinds[id].is_series
-}
-
-// Whether a blend can join blocks of this kind.
-pub fn Rules.is_line(self, kind: KindId) -> Bool {
-  @automata[kind].allows_run([text_kind]) and not @is_inline[kind] and not @kinds[kind].is_sealed
 }
 
 // Returns the kinds of those nodes that the rules declare.

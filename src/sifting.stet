@@ -4,6 +4,7 @@ import ./automaton
 import ./blank_cells { keep_blank_cells }
 import ./document { Block, Node }
 import ./draft { Draft, is_visible }
+import ./lines { blank_line_kind }
 import ./needed_lines { Child, needed_lines }
 import ./outline { Piece, pieces_of, pieces_without }
 import ./pattern { KindId }
@@ -65,7 +66,7 @@ fn Sieve.sift(edit self, nodes: [Node], parent: KindId?) -> Bool {
     number = @is_out.size
     numbers.push(number)
     match node {
-      :block(_) if blank_kind(@rules, node) is not none => @mark(node, is_out: true)
+      :block(_) if blank_line_kind(@rules, node) is not none => @mark(node, is_out: true)
       :block(block) if not @arrives_whole(block, parent) => {
         @is_out.push(false)
         is_emptied = @sift(block.children, @rules.kind_of(node))
@@ -88,7 +89,7 @@ fn Sieve.keep_needed_lines(edit self, parent: KindId, nodes: [Node], numbers: [S
   for at, node in nodes {
     if is_visible(node) and not @is_out[numbers[at]] {
       children.push(:other(@rules.kind_of(node)))
-    } else if blank_kind(@rules, node) is some(kind) and is_complete(@rules, kind, node) {
+    } else if blank_line_kind(@rules, node) is some(kind) and is_complete(@rules, kind, node) {
       children.push(:blank_line(kind))
     } else {
       continue
@@ -132,14 +133,6 @@ fn Sieve.drop_empty_spans(edit self, nodes: [Node], numbers: [Size]) {
   for at in reverse 1..nodes.size {
     if @is_out[numbers[at]] and not is_visible(nodes[at - 1]) { @is_out[numbers[at - 1]] = true }
   }
-}
-
-// Returns the kind of a blank line, and none for any other node.
-pub fn blank_kind(rules: Rules, node: Node) -> KindId? {
-  :block(block) = node else return none
-  if block.children.any(is_visible) { return none }
-  kind = try rules.block_ids.get(block.kind)
-  if rules.is_line(kind) { kind } else { none }
 }
 
 // A line that needs text won't do without even an empty span.

@@ -1,4 +1,4 @@
-// Takes a blank line out of a solution that has no use for it.
+// Uses up the blank line that the cursor is in, if a solution puts nothing there.
 
 import ./draft { Draft, Level, Side }
 import ./outline { Piece }
@@ -7,7 +7,7 @@ import ./search { Role, Search, Solution, Step }
 
 // Returns a route that places every piece as the solution does, once the cursor's line and the
 // blocks that only hold it are removed. Returns none if the line has to stay.
-pub fn without_blank_line(
+pub fn use_up_blank_line(
   planner: Planner,
   draft: Draft,
   solution: Solution,
