@@ -24,8 +24,9 @@ pub type Assembly {
   unfinished: List<Size> = [],
   // The one kind of block that the cursor may step into, which no repair reports.
   series: Text?,
-  // An empty span may be dropped with no repair of its own, so there has to be some other.
-  has_dropped: Bool = false,
+  // An empty span may be ignored or trimmed with no repair of its own, so there has to be some
+  // other.
+  has_lost_span: Bool = false,
 }
 
 // Whether a draft is an earlier one with `added` just before the cursor, apart from the kinds and
@@ -52,7 +53,7 @@ spec fn Assembly.follows(self, earlier: Assembly, added: [Mark]) -> Bool {
   @draft.keeps_fence(earlier.draft)
     and earlier.repairs.is_prefix_of(@repairs)
     and @series == earlier.series
-    and (@has_dropped or not earlier.has_dropped)
+    and (@has_lost_span or not earlier.has_lost_span)
     and every all: List<Repair> {
       if @is_covered_by(all) { extends(@draft, earlier.draft, added, all) }
     }
@@ -61,10 +62,10 @@ spec fn Assembly.follows(self, earlier: Assembly, added: [Mark]) -> Bool {
     }
 }
 
-// Whether there's a repair or a dropped span, or else exactly these nodes were added to an earlier
+// Whether there's a repair or a lost span, or else exactly these nodes were added to an earlier
 // assembly.
 spec fn Assembly.reports_or_adds(self, earlier: Assembly, nodes: [Node]) -> Bool {
-  if @repairs.is_empty() and not @has_dropped {
+  if @repairs.is_empty() and not @has_lost_span {
     has_added(@draft.levels, earlier.draft.levels, nodes)
   }
 }
@@ -112,7 +113,7 @@ pub fn assemble(
 
   if series is not none { _ = assembly.repairs.pop() }
   prove named == with_series(assembly.repairs, series) and assembly.is_covered_by(named)
-  if assembly.has_dropped and assembly.repairs.is_empty() { panic("a change has no repair") }
+  if assembly.has_lost_span and assembly.repairs.is_empty() { panic("a change has no repair") }
 
   assembly
 }
@@ -148,9 +149,9 @@ fn Assembly.pass_empty_spans(edit self, side: Side) {
 }
 
 fn Assembly.trim_entry(edit self) {
-  claim @follows(old self, []) and @has_dropped
+  claim @follows(old self, []) and @has_lost_span
 
-  @has_dropped = true
+  @has_lost_span = true
   @draft.trim_parent()
 }
 
@@ -191,9 +192,9 @@ fn Assembly.add_node(edit self, rules: Rules, placements: [Placement], node: Nod
   @placed += 1
   @make_moves(rules, placement.moves)
   match node {
-    :text(span) if placement.fate is :dropped => @drop_span(span)
-    :text(span) if placement.fate is :left_out => {
-      @drop_span(span)
+    :text(span) if placement.fate is :ignored => @skip_span(span)
+    :text(span) if placement.fate is :dropped => {
+      @skip_span(span)
       @repairs.push(:dropped_empty_span(@path))
     }
     :text(span) => @add_span(rules, span)
@@ -393,11 +394,11 @@ fn empty_block(rules: Rules, id: KindId, path: [Size], edit repairs: List<Repair
   :block(block)
 }
 
-fn Assembly.drop_span(edit self, span: Span) {
-  claim @follows(old self, marks_in(:text(span))) and @has_dropped
+fn Assembly.skip_span(edit self, span: Span) {
+  claim @follows(old self, marks_in(:text(span))) and @has_lost_span
 
   if not span.text.is_empty() { panic("text is never dropped") }
-  @has_dropped = true
+  @has_lost_span = true
 }
 
 fn Assembly.add_span(edit self, rules: Rules, span: Span) {

@@ -3,6 +3,7 @@
 import sim
 import tasks
 import ./notation { compiled, read_nodes, read_with_cursor, show }
+import ./plan { Fate }
 
 const source = """
   root r = (open | shut | image | text)*;
@@ -67,12 +68,12 @@ test "a plan can only remove a blank block that's neither sealed nor a leaf" {
 }
 
 test "a plan can't drop text" {
-  dropped = [Placement { moves: [:step_after], fate: :dropped }]
+  dropped = [Placement { moves: [:step_after], fate: each(Fate.dropped, :ignored) }]
   expect carried_out("r(open(|))", "''", dropped) == "r(open |)"
   expect carried_out("r(open(|))", "'x'", dropped) == "aborted"
 }
 
 test "a plan can't step into a block unless it's my series, or drop a span with no repair at all" {
   expect text_after([:step_after, :step_into], "r(open(|) open)") == "aborted"
-  expect carried_out("r(|)", "''", [Placement { fate: :dropped }]) == "aborted"
+  expect carried_out("r(|)", "''", [Placement { fate: :ignored }]) == "aborted"
 }

@@ -159,7 +159,7 @@ fn Blend.visible_among(self, first: Size, end: Size, edit roles: [Role]) -> List
     // Two unknown blocks are still side by side.
     is_after_unknown = visible.last() is some(previous) and pieces[previous].kind is none
     roles[number] =
-      :nothing(is_after_unknown and number + 1 < end and pieces[number + 1].kind is none)
+      :ignored(is_after_unknown and number + 1 < end and pieces[number + 1].kind is none)
   }
 
   visible
@@ -197,18 +197,18 @@ fn Blend.join_at_cursor(self, only: Size) -> Route? {
   for side in choices {
     (before, after) = @sides(side)
     joined = @join(only, before, after) else continue
-    steps = @drops_before(only) + joined.steps + @drops_after(only)
+    steps = @ignore_before(only) + joined.steps + @ignore_after(only)
     return @route_past(side, Solution { steps })
   }
 
   none
 }
 
-// These leave out the empty spans in front of the fragment's first node, and behind its last.
-fn Blend.drops_before(self, first: Size) -> List<Step> { List.filled(first, Step.drop) }
+// These pass over the empty spans in front of the fragment's first node, and behind its last.
+fn Blend.ignore_before(self, first: Size) -> List<Step> { List.filled(first, Step.ignore) }
 
-fn Blend.drops_after(self, last: Size) -> List<Step> {
-  List.filled(@planner.pieces.size - @planner.pieces[last].end, Step.drop)
+fn Blend.ignore_after(self, last: Size) -> List<Step> {
+  List.filled(@planner.pieces.size - @planner.pieces[last].end, Step.ignore)
 }
 
 // The joins at the two ends of a fragment. The pieces from `first` up to `end` are between them.
@@ -227,12 +227,12 @@ fn Blend.ends_of(self, nodes: [Size]) -> Ends {
   [first, .., last] = nodes else return ends
   (before, after) = @sides(side)
   if side != :before and @join(first, before, []) is some(head) {
-    ends.head = Join { ..head, steps: @drops_before(first) + head.steps }
+    ends.head = Join { ..head, steps: @ignore_before(first) + head.steps }
     ends.first = @planner.pieces[first].end
   }
 
   if side != :after and @join(last, [], after) is some(tail) {
-    ends.tail = Join { ..tail, steps: tail.steps + @drops_after(last) }
+    ends.tail = Join { ..tail, steps: tail.steps + @ignore_after(last) }
     ends.end = last
   }
 

@@ -309,17 +309,17 @@ pub fn Draft.pass_empty_spans(edit self, side: Side) {
   }
 }
 
-// Drops the empty spans on either side of the block that the cursor is in.
+// Trims the empty spans on either side of the block that the cursor is in.
 pub fn Draft.trim_parent(edit self) {
   require @levels.size > @fence + 1
   claim @has_gained(old self, [], [])
 
   innermost = @levels.remove(@levels.size - 1)
-  @drop_empty_spans()
+  @trim_empty_spans()
   @levels.push(innermost)
 }
 
-fn Draft.drop_empty_spans(edit self) {
+fn Draft.trim_empty_spans(edit self) {
   claim @has_gained(old self, [], []) and @levels.size == (old @levels).size
 
   edit level = @levels[@levels.size - 1]

@@ -15,7 +15,7 @@ pub fn use_up_blank_line(
 ) -> Route? {
   if not draft.innermost().is_blank() { return none }
   var script = solution.steps.filter(step => step.is_scripted())
-  drop_empty_spans(edit script, planner.pieces)
+  ignore_empty_spans(edit script, planner.pieces)
 
   var removed: Size = 0, side = Side.after
   for level in reverse draft.levels {
@@ -41,14 +41,14 @@ fn added_blocks(solution: Solution) -> Int {
   solution.harm.new_blocks - solution.steps.count(step => step is :move(:split))
 }
 
-// Drops those that would land in the line, before the cursor's first move or after its last.
-fn drop_empty_spans(edit script: [Step], pieces: [Piece]) {
+// Passes over those that would land in the line, before the cursor's first move or after its last.
+fn ignore_empty_spans(edit script: [Step], pieces: [Piece]) {
   first_move = script.find_where(step => step is :move(_)) else 0
   last_move = script.find_last_where(step => step is :move(_)) else 0
   var number: Size = 0
   for at in 0..script.size {
     if script[at] is :move(_) { continue }
-    if pieces[number].is_empty_span and not (first_move < at < last_move) { script[at] = :drop }
+    if pieces[number].is_empty_span and not (first_move < at < last_move) { script[at] = :ignore }
     number = if script[at] is :keep { pieces[number].end } else { number + 1 }
   }
 }

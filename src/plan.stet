@@ -8,10 +8,18 @@ import ./rules { Rules }
 import ./search { Frame, Move, Role, Search, Solution, Step }
 import ./syntax { text_kind }
 
-// A block that's unwrapped or joined is replaced with its children. Only an empty span is dropped,
-// and no repair says so unless it's left out instead. A block that's left out only holds nodes that
-// are left out or dropped.
-pub type Fate = kept | unwrapped | joined | dropped | left_out
+// What becomes of a node of the fragment.
+pub type Fate =
+  | kept
+  // The block is replaced with its children. The repair of the same name reports it.
+  | unwrapped
+  | joined
+  // The block is a blank line, or held nothing else, and is reported as `left_out`.
+  | left_out
+  // The empty span was beside a row or a cell, and is reported as `dropped_empty_span`.
+  | dropped
+  // The empty span counts as nothing in a blend, and no repair reports it.
+  | ignored
 
 // What happens to one node of the fragment.
 pub data Placement {
@@ -25,7 +33,7 @@ pub data Placement {
 pub data Plan {
   // The cursor first passes the empty spans on this side of it.
   passed_side: Side? = none,
-  // Whether the empty spans beside the cursor's line are dropped.
+  // Whether the empty spans beside the cursor's line are trimmed.
   trims_entry: Bool = false,
   // Then this many of the blocks around the cursor are removed, from the innermost outward.
   removed: Size = 0,
@@ -192,8 +200,8 @@ fn record_steps(
         placements[number] = Placement { moves: replace(edit moves, []), fate: :joined }
         number += 1
       }
-      :drop => {
-        placements[number].fate = :dropped
+      :ignore => {
+        placements[number].fate = :ignored
         number += 1
       }
       :keep => {

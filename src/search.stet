@@ -45,8 +45,8 @@ pub type Step =
   | unwrap
   // Does the same, as part of a blend.
   | join
-  // Leaves out the next piece, which is an empty span.
-  | drop
+  // Passes over the next piece, which is an empty span.
+  | ignore
   | move(Move)
 
 // A script has no empty blocks, since they follow from its other steps.
@@ -78,8 +78,8 @@ pub data Stuck { piece: Size }
 // What a blend asks for a piece.
 pub type Role =
   | free
-  // It's an empty span, and is left out. Without it, a line may start that it hid.
-  | nothing(starts_line: Bool)
+  // It's an empty span that counts as nothing. Without it, a line may start that it hid.
+  | ignored(starts_line: Bool)
   // It gives up its children.
   | series
   // It's kept, with no wrapper.
@@ -188,7 +188,7 @@ pub fn Search.solve(self) -> Solution fails Stuck {
   var queue = Heap<Candidate>(), visited = Set<Situation>(), links = List<Link>()
   var furthest = @first
   var lead_in = Edge { next: start }
-  @drop_nothings(edit lead_in)
+  @pass_ignored_spans(edit lead_in)
   if @script is not none { lead_in.next.followed = u32(lead_in.steps.size) }
   queue.push(
     Candidate { situation: lead_in.next, harm: Harm {}, previous: none, steps: lead_in.steps },
@@ -260,7 +260,7 @@ fn Search.edges_from(self, here: Situation) -> List<Edge> {
   var edges = List<Edge>()
   if here.piece < @end and not @is_shut(here) {
     @place(edit edges, here)
-    for edit edge in edges { @drop_nothings(edit edge) }
+    for edit edge in edges { @pass_ignored_spans(edit edge) }
   }
 
   if here.wrappers.is_empty() {
@@ -290,10 +290,10 @@ fn Search.place(self, edit edges: List<Edge>, here: Situation) {
       @wrap(edit edges, here, kind)
       offer(edit edges, @unwrap(here))
       if @script is not none and @pieces[here.piece].is_empty_span {
-        edges.push(Edge.past(here, :drop))
+        edges.push(Edge.past(here, :ignore))
       }
     }
-    :nothing(_) => panic("it's dropped with the step before it")
+    :ignored(_) => panic("it's passed with the step before it")
     :series => edges.push(Edge.past(here, :join))
     :bare => @keep(edit edges, here, kind, [])
     :line(entry) => for chain in @rules.chains[kind] {
@@ -303,10 +303,10 @@ fn Search.place(self, edit edges: List<Edge>, here: Situation) {
 }
 
 // The empty spans that come next get no edges of their own, which could turn a tie.
-fn Search.drop_nothings(self, edit edge: Edge) {
-  while edge.next.piece < @end and @roles.get(edge.next.piece) is some(:nothing(starts_line)) {
+fn Search.pass_ignored_spans(self, edit edge: Edge) {
+  while edge.next.piece < @end and @roles.get(edge.next.piece) is some(:ignored(starts_line)) {
     if starts_line { edge.next.is_at_new_line = true }
-    edge.steps.push(:drop)
+    edge.steps.push(:ignore)
     edge.next.piece += 1
   }
 }

@@ -29,7 +29,7 @@ pub fn Rest.of(rules: Rules, draft: Draft, fragment: [Node]) -> Rest? {
 
   Rest {
     pieces: pieces_without(rules, pieces, sieve.is_out),
-    remainder: Remainder(fragment, sieve.is_out, span_fate: :dropped),
+    remainder: Remainder(fragment, sieve.is_out, span_fate: :ignored),
   }
 }
 
@@ -80,7 +80,7 @@ fn Sieve.sift(edit self, nodes: [Node], parent: KindId?) -> Bool {
   stays = @must_stay(parent)
     or any at, node in nodes { is_visible(node) and not @is_out[numbers[at]] }
   if stays and parent is some(kind) { @keep_needed_lines(kind, nodes, numbers) }
-  @drop_empty_spans(nodes, numbers)
+  @mark_empty_spans(nodes, numbers)
   not stays
 }
 
@@ -125,7 +125,7 @@ fn Sieve.mark(edit self, node: Node, is_out: Bool) {
 }
 
 // Those beside a block that's left out go with it, or they'd become a blank line themselves.
-fn Sieve.drop_empty_spans(edit self, nodes: [Node], numbers: [Size]) {
+fn Sieve.mark_empty_spans(edit self, nodes: [Node], numbers: [Size]) {
   for at in 1..nodes.size {
     if @is_out[numbers[at - 1]] and not is_visible(nodes[at]) { @is_out[numbers[at]] = true }
   }

@@ -9,7 +9,7 @@ import ./rules { Rules }
 pub fn without_stray_spans(rules: Rules, fragment: [Node]) -> Remainder? {
   var is_out = List<Bool>()
   mark(edit is_out, rules, fragment, is_in_table: false)
-  if is_out.has(true) { Remainder(fragment, is_out, span_fate: :left_out) } else { none }
+  if is_out.has(true) { Remainder(fragment, is_out, span_fate: :dropped) } else { none }
 }
 
 // A span with nothing beside it stays, since it may be all that a blank cell holds.
