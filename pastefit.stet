@@ -7,6 +7,7 @@ import ./src/document {
   kinds_around, marks_after, marks_before, marks_of, text_of, written,
 }
 import ./src/draft { Draft, builds_alike, stays_inside }
+import ./src/outline { Piece, pieces_of }
 import ./src/plan { NoFit, Plan, plan_repairs }
 import ./src/repair { Repair, net_gain, no_leaf_is_gained, reads_the_same, unrepaired, with_series }
 import ./src/rules { Rules, Violation }
@@ -279,16 +280,17 @@ fn fit(
 // Stray spans only stay if the rest has no place, so a refusal's path counts the whole fragment.
 fn plan_fit(schema: Rules, opened: Draft, fragment: [Node], manner: Manner) -> Plan fails NoFit {
   if without_stray_spans(schema, fragment) is some(tidy) {
-    chosen: Plan? = manner.plan(schema, opened, tidy.nodes) catch _ { none }
+    chosen: Plan? = manner.plan(schema, opened, tidy.nodes, tidy.pieces) catch _ { none }
     if take chosen is some(found) { return tidy.widen(found) }
   }
 
-  manner.plan(schema, opened, fragment)
+  manner.plan(schema, opened, fragment, pieces_of(schema, fragment))
 }
 
-fn Manner.plan(self, schema: Rules, opened: Draft, nodes: [Node]) -> Plan fails NoFit {
+fn Manner.plan(self, schema: Rules, opened: Draft, nodes: [Node], pieces: [Piece]) -> Plan
+    fails NoFit {
   match self {
-    :paste => plan_repairs(schema, opened, nodes)
-    :blend => plan_blend(schema, opened, nodes)
+    :paste => plan_repairs(schema, opened, pieces)
+    :blend => plan_blend(schema, opened, nodes, pieces)
   }
 }

@@ -5,24 +5,26 @@ import ./blank_cells { has_loose_cells, openings }
 import ./document { Node }
 import ./draft { Draft, Level, Side, is_visible }
 import ./lines { blank_line_kind, is_line, is_plain_line }
-import ./outline { pieces_of, siblings }
+import ./outline { Piece, pieces_of, siblings }
 import ./own_blank_line { use_up_blank_line }
 import ./pattern { KindId }
-import ./plan { NoFit, Plan, Planner, Route, plan_repairs }
+import ./plan { NoFit, Placement, Plan, Planner, Route, plan_repairs }
+import ./remainder { Remainder }
 import ./rules { Rules }
 import ./run_ons { RunOn, run_ons }
 import ./search { Frame, Role, Solution, Step }
-import ./sifting { Rest }
+import ./sifting { without_blank_lines }
 import ./syntax { text_kind }
 import ./whole_nodes { route_of_whole_nodes }
 
 // The draft has to be of a valid document.
-pub fn plan_blend(rules: Rules, draft: Draft, fragment: [Node]) -> Plan fails NoFit {
+pub fn plan_blend(rules: Rules, draft: Draft, fragment: [Node], pieces: [Piece]) -> Plan
+    fails NoFit {
   // A blend is only refused if a paste would be.
-  claim if fails { plan_repairs(rules, draft, fragment) fails NoFit }
+  claim if fails { plan_repairs(rules, draft, pieces) fails NoFit }
 
-  pieces = pieces_of(rules, fragment)
-  shorter = plan_rest(rules, draft, fragment) else return plan_pieces(Planner(rules, pieces), draft)
+  shorter =
+    plan_rest(rules, draft, fragment, pieces) else return plan_pieces(Planner(rules, pieces), draft)
   lost = run_ons(rules, pieces, draft, shorter)
   if lost.is_empty() and not has_loose_cells(rules, pieces, shorter) { return shorter }
 
@@ -35,13 +37,25 @@ pub fn plan_blend(rules: Rules, draft: Draft, fragment: [Node]) -> Plan fails No
 
 // Returns none unless the fragment makes a broken document whole, without its blank lines.
 pub fn plan_mending(rules: Rules, draft: Draft, fragment: [Node]) -> Plan? {
-  (try Rest.of(rules, draft, fragment)).as_it_is(rules, draft)
+  plan_insertion(
+    rules,
+    draft,
+    try without_blank_lines(rules, draft, fragment, pieces_of(rules, fragment)),
+  )
+}
+
+// Returns the plan that inserts what's left as it is, unless that breaks the rules or runs its
+// lines together.
+fn plan_insertion(rules: Rules, draft: Draft, rest: Remainder) -> Plan? {
+  if rest.pieces.any(piece => piece.needs_break) { return none }
+  if rules.find_violation(draft.finish(rest.nodes).0) is not none { return none }
+  rest.widen(Plan { placements: List.filled(rest.pieces.size, Placement {}) })
 }
 
 // Returns none if the fragment has no blank line to leave out, or has no place without them.
-fn plan_rest(rules: Rules, draft: Draft, fragment: [Node]) -> Plan? {
-  rest = try Rest.of(rules, draft, fragment)
-  if rest.as_it_is(rules, draft) is some(chosen) { return chosen }
+fn plan_rest(rules: Rules, draft: Draft, fragment: [Node], pieces: [Piece]) -> Plan? {
+  rest = try without_blank_lines(rules, draft, fragment, pieces)
+  if plan_insertion(rules, draft, rest) is some(chosen) { return chosen }
   rest.widen(plan_pieces(Planner(rules, rest.pieces), draft) catch _ { return none })
 }
 

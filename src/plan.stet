@@ -1,8 +1,7 @@
 // Decides how to repair a paste. A plan is only a proposal, and holds none of the text.
 
-import ./document { Node }
 import ./draft { Draft, Level, Side }
-import ./outline { Piece, path_to, pieces_of }
+import ./outline { Piece, path_to }
 import ./pattern { KindId }
 import ./rules { Rules }
 import ./search { Frame, Move, Role, Search, Solution, Step }
@@ -60,18 +59,18 @@ pub data Route {
 // What's known of a fragment wherever it goes.
 pub data Planner {
   rules: read Rules,
-  pieces: List<Piece>,
+  pieces: [Piece],
   // For each piece, how to make its children fit it, or none if they can't.
   interiors: List<Solution?>,
 }
 
 // The draft has to be of a valid document.
-pub fn plan_repairs(rules: Rules, draft: Draft, fragment: [Node]) -> Plan fails NoFit {
-  planner = Planner(rules, pieces_of(rules, fragment))
+pub fn plan_repairs(rules: Rules, draft: Draft, pieces: [Piece]) -> Plan fails NoFit {
+  planner = Planner(rules, pieces)
   planner.plan(planner.best_route(draft))
 }
 
-pub fn Planner.new(rules: Rules, take pieces: List<Piece>) -> Planner {
+pub fn Planner.new(rules: Rules, pieces: [Piece]) -> Planner {
   // Going backward fits each block's children before the block itself.
   var interiors: List<Solution?> = List.filled(pieces.size, none)
   for number in reverse 0..pieces.size {

@@ -1,10 +1,11 @@
 import ./notation { compiled, note_rules, read_nodes, read_with_cursor }
+import ./outline { pieces_of }
 
 // Describes each node's placement, as its wrappers, as "-" if it's unwrapped, or else as "=".
 fn planned(rules: Rules, source: Str, fragment: Str) -> Text {
   (root, position) = read_with_cursor(source)
   opened = Draft.at(root, position) else panic("the cursor is in the document")
-  plan_repairs(rules, opened, read_nodes(fragment)).placements
+  plan_repairs(rules, opened, pieces_of(rules, read_nodes(fragment))).placements
     .map(placement => describe(rules, placement))
     .join(" ")
 }

@@ -1,46 +1,48 @@
-// Lets a part of a fragment be planned by itself, while paths still count all of it.
+// Lets what's left of a fragment be planned by itself, while paths still count all of it.
 
 import ./document { Block, Node }
+import ./outline { Piece }
 import ./plan { Fate, Placement, Plan }
 
-pub type Remainder {
-  pub readonly nodes: List<Node>,
-  // For each node of the whole fragment, in reading order, its placement if it's taken out.
-  omissions: List<Placement?>,
+// What's left once a fragment's stray spans, or its blank lines, are taken out.
+pub data Remainder {
+  nodes: List<Node>,
+  pieces: List<Piece>,
+  // One for each node of the whole fragment, in reading order. It's `:kept` for those that are
+  // left.
+  fates: List<Fate>,
 }
 
-// `is_out` is in reading order too. `span_fate` says whether a repair reports an empty span.
-pub fn Remainder.new(fragment: [Node], is_out: [Bool], span_fate: Fate) -> Remainder {
-  var omissions = List<Placement?>()
-  nodes = remaining(fragment, is_out, span_fate, edit omissions)
-  Remainder { nodes, omissions }
-}
-
-// Turns a plan for what remains into one for the whole fragment.
+// Turns a plan for what's left into one for the whole fragment.
 pub fn Remainder.widen(self, take chosen: Plan) -> Plan {
   var kept = replace(edit chosen.placements, [])
   kept.reverse()
-  for omission in @omissions {
-    chosen.placements.push(omission else kept.pop() else panic("each piece has a placement"))
+  for fate in @fates {
+    chosen.placements.push(
+      if fate is :kept {
+        kept.pop() else panic("each piece has a placement")
+      } else {
+        Placement { fate }
+      }
+    )
   }
 
   chosen
 }
 
-// Returns the nodes that stay, and adds an item to `omissions` for each that it reads.
-fn remaining(
-  nodes: [Node],
-  is_out: [Bool],
-  span_fate: Fate,
-  edit omissions: List<Placement?>,
-) -> List<Node> {
+pub fn kept_nodes(fragment: [Node], fates: [Fate]) -> List<Node> {
+  var number: Size = 0
+  kept_among(fragment, fates, edit number)
+}
+
+// `number` is that of the next node in reading order.
+fn kept_among(nodes: [Node], fates: [Fate], edit number: Size) -> List<Node> {
   var kept = List<Node>()
   for node in nodes {
-    stays = not is_out[omissions.size]
-    omission = Placement { fate: if node is :text(_) { span_fate } else { :left_out } }
-    omissions.push(if stays { none } else { omission })
+    stays = fates[number] is :kept
+    number += 1
     if node is :block(Block { kind, attributes, children }) {
-      inner = remaining(children, is_out, span_fate, edit omissions)
+      inner = kept_among(children, fates, edit number)
       if stays {
         kept.push(:block(Block { kind, attributes, children: inner }))
       }

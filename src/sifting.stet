@@ -6,43 +6,39 @@ import ./document { Block, Node }
 import ./draft { Draft, is_visible }
 import ./lines { blank_line_kind }
 import ./needed_lines { Child, needed_lines }
-import ./outline { Piece, pieces_of, pieces_without }
+import ./outline { Piece, pieces_without }
 import ./pattern { KindId }
-import ./plan { Placement, Plan }
-import ./remainder { Remainder }
+import ./plan { Fate }
+import ./remainder { Remainder, kept_nodes }
 import ./rules { Rules }
 
-// What's left of a fragment.
-pub type Rest { pub readonly pieces: List<Piece>, remainder: Remainder }
-
-// Returns none if there's nothing to leave out.
-pub fn Rest.of(rules: Rules, draft: Draft, fragment: [Node]) -> Rest? {
+// Returns none if there's nothing to leave out. The pieces are those of the fragment.
+pub fn without_blank_lines(
+  rules: Rules,
+  draft: Draft,
+  fragment: [Node],
+  pieces: [Piece],
+) -> Remainder? {
   var sieve = Sieve { rules, firm_kinds: firm_kinds_at(rules, draft) }
   _ = sieve.sift(fragment, parent: none)
   if not sieve.is_out.has(true) { return none }
 
-  pieces = pieces_of(rules, fragment)
   if sieve.firm_kinds.any(kind => rules.is_row_or_cell[kind]) {
     keep_blank_cells(rules, pieces, edit sieve.is_out)
     if not sieve.is_out.has(true) { return none }
   }
 
-  Rest {
+  fates = List.filled_by(pieces.size, number => fate_of(pieces[number], sieve.is_out[number]))
+  Remainder {
+    nodes: kept_nodes(fragment, fates),
     pieces: pieces_without(rules, pieces, sieve.is_out),
-    remainder: Remainder(fragment, sieve.is_out, span_fate: :ignored),
+    fates,
   }
 }
 
-// Returns the plan that inserts it as it is, unless that breaks the rules or runs its lines
-// together.
-pub fn Rest.as_it_is(self, rules: Rules, draft: Draft) -> Plan? {
-  if @pieces.any(piece => piece.needs_break) { return none }
-  if rules.find_violation(draft.finish(@remainder.nodes).0) is not none { return none }
-  @widen(Plan { placements: List.filled(@pieces.size, Placement {}) })
+fn fate_of(piece: Piece, is_out: Bool) -> Fate {
+  if not is_out { :kept } else if piece.is_empty_span { :ignored } else { :left_out }
 }
-
-// Turns a plan for the rest into one for the whole fragment.
-pub fn Rest.widen(self, take chosen: Plan) -> Plan { @remainder.widen(chosen) }
 
 type Sieve {
   rules: read Rules,

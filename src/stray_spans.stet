@@ -2,18 +2,23 @@
 
 import ./document { Node }
 import ./draft { is_visible }
-import ./remainder { Remainder }
+import ./outline { pieces_of }
+import ./plan { Fate }
+import ./remainder { Remainder, kept_nodes }
 import ./rules { Rules }
 
 // Returns none if it has no such span.
 pub fn without_stray_spans(rules: Rules, fragment: [Node]) -> Remainder? {
-  var is_out = List<Bool>()
-  mark(edit is_out, rules, fragment, is_in_table: false)
-  if is_out.has(true) { Remainder(fragment, is_out, span_fate: :dropped) } else { none }
+  var fates = List<Fate>()
+  mark(edit fates, rules, fragment, is_in_table: false)
+  if not fates.has(:dropped) { return none }
+  nodes = kept_nodes(fragment, fates)
+  pieces = pieces_of(rules, nodes)
+  Remainder { nodes, pieces, fates }
 }
 
 // A span with nothing beside it stays, since it may be all that a blank cell holds.
-fn mark(edit is_out: List<Bool>, rules: Rules, nodes: [Node], is_in_table: Bool) {
+fn mark(edit fates: List<Fate>, rules: Rules, nodes: [Node], is_in_table: Bool) {
   var at: Size = 0
   while at < nodes.size {
     end = at + (nodes[at..].find_where(is_visible) else nodes.size - at)
@@ -22,15 +27,15 @@ fn mark(edit is_out: List<Bool>, rules: Rules, nodes: [Node], is_in_table: Bool)
         nodes.get(beside) is some(node) and (is_in_table or stands_for_cells(rules, node))
       })
 
-      is_out.grow_by(end - at, is_stray)
+      fates.grow_by(end - at, if is_stray { :dropped } else { :kept })
       at = end
       continue
     }
 
-    is_out.push(false)
+    fates.push(:kept)
     if nodes[at] is :block(block) {
       holds_cells = rules.kind_of(nodes[at]) is some(kind) and rules.is_table_or_row[kind]
-      mark(edit is_out, rules, block.children, holds_cells)
+      mark(edit fates, rules, block.children, holds_cells)
     }
 
     at += 1
