@@ -1,17 +1,14 @@
 // Fits pasted fragments into documents, under rules about which blocks may contain which.
 
 import ./src/assembly { assemble }
-import ./src/blending { plan_blend, plan_mending }
 import ./src/document {
   Block, Mark, Node, Position, block_count, differs_only_inside, has_position, is_insertion,
   kinds_around, marks_after, marks_before, marks_of, text_of, written,
 }
 import ./src/draft { Draft, builds_alike, stays_inside }
-import ./src/outline { Piece, pieces_of }
-import ./src/plan { NoFit, Plan, plan_repairs }
+import ./src/fallbacks { Manner, choose_plan, plan_mending }
 import ./src/repair { Repair, net_gain, no_leaf_is_gained, reads_the_same, unrepaired, with_series }
 import ./src/rules { Rules, Violation }
-import ./src/stray_spans { without_stray_spans }
 
 // The outcome of a paste. The cursor is just after what was pasted.
 pub data Pasted { document: Block, repairs: List<Repair>, cursor: Position }
@@ -203,8 +200,6 @@ spec fn fits_as_it_is(
   }
 }
 
-type Manner = paste | blend
-
 fn fit(
   schema: Rules,
   original: Block,
@@ -245,10 +240,9 @@ fn fit(
   }
 
   chosen = if schema.find_violation(original) is some(violation) {
-    mending = if manner is :blend { plan_mending(schema, opened, fragment) } else { none }
-    mending else fail :invalid_document(violation)
+    plan_mending(schema, opened, fragment, manner) else fail :invalid_document(violation)
   } else {
-    plan_fit(schema, opened, fragment, manner) catch e { fail :no_fit(e.path) }
+    choose_plan(schema, opened, fragment, manner) catch e { fail :no_fit(e.path) }
   }
 
   var series: Text? = none
@@ -275,22 +269,4 @@ fn fit(
   prove written(fitted) == repaired.draft.head() + repaired.draft.tail()
   prove series == own_series
   Pasted { document: fitted, repairs: repaired.repairs, cursor }
-}
-
-// Stray spans only stay if the rest has no place, so a refusal's path counts the whole fragment.
-fn plan_fit(schema: Rules, opened: Draft, fragment: [Node], manner: Manner) -> Plan fails NoFit {
-  if without_stray_spans(schema, fragment) is some(tidy) {
-    chosen: Plan? = manner.plan(schema, opened, tidy.nodes, tidy.pieces) catch _ { none }
-    if take chosen is some(found) { return tidy.widen(found) }
-  }
-
-  manner.plan(schema, opened, fragment, pieces_of(schema, fragment))
-}
-
-fn Manner.plan(self, schema: Rules, opened: Draft, nodes: [Node], pieces: [Piece]) -> Plan
-    fails NoFit {
-  match self {
-    :paste => plan_repairs(schema, opened, pieces)
-    :blend => plan_blend(schema, opened, nodes, pieces)
-  }
 }

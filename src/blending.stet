@@ -1,91 +1,19 @@
-// Decides how a fragment blends into the line or the series that the cursor is in.
+// Finds the routes by which a fragment blends into the line or the series that the cursor is in.
+// fallbacks.stet chooses among them.
 
 import ./automaton
-import ./blank_cells { has_loose_cells, openings }
 import ./document { Node }
 import ./draft { Draft, Level, Side, is_visible }
 import ./lines { blank_line_kind, is_line, is_plain_line }
-import ./outline { Piece, pieces_of, siblings }
+import ./outline { Piece, siblings }
 import ./own_blank_line { use_up_blank_line }
 import ./pattern { KindId }
-import ./plan { NoFit, Placement, Plan, Planner, Route, plan_repairs }
-import ./remainder { Remainder }
+import ./plan { Planner, Route }
 import ./rules { Rules }
-import ./run_ons { RunOn, run_ons }
 import ./search { Frame, Role, Solution, Step }
-import ./sifting { without_blank_lines }
 import ./syntax { text_kind }
-import ./whole_nodes { route_of_whole_nodes }
 
-// The draft has to be of a valid document.
-pub fn plan_blend(rules: Rules, draft: Draft, fragment: [Node], pieces: [Piece]) -> Plan
-    fails NoFit {
-  // A blend is only refused if a paste would be.
-  claim if fails { plan_repairs(rules, draft, pieces) fails NoFit }
-
-  shorter =
-    plan_rest(rules, draft, fragment, pieces) else return plan_pieces(Planner(rules, pieces), draft)
-  lost = run_ons(rules, pieces, draft, shorter)
-  if lost.is_empty() and not has_loose_cells(rules, pieces, shorter) { return shorter }
-
-  // The blank lines stay if only they keep two lines apart, or a cell in its row and column.
-  whole = plan_pieces(Planner(rules, pieces), draft) catch _ { return shorter }
-  is_as_good = run_ons(rules, pieces, draft, whole).has_all(lost)
-    and openings(rules, pieces, shorter) == openings(rules, pieces, whole)
-  if is_as_good { shorter } else { whole }
-}
-
-// Returns none unless the fragment makes a broken document whole, without its blank lines.
-pub fn plan_mending(rules: Rules, draft: Draft, fragment: [Node]) -> Plan? {
-  plan_insertion(
-    rules,
-    draft,
-    try without_blank_lines(rules, draft, fragment, pieces_of(rules, fragment)),
-  )
-}
-
-// Returns the plan that inserts what's left as it is, unless that breaks the rules or runs its
-// lines together.
-fn plan_insertion(rules: Rules, draft: Draft, rest: Remainder) -> Plan? {
-  if rest.pieces.any(piece => piece.needs_break) { return none }
-  if rules.find_violation(draft.finish(rest.nodes).0) is not none { return none }
-  rest.widen(Plan { placements: List.filled(rest.pieces.size, Placement {}) })
-}
-
-// Returns none if the fragment has no blank line to leave out, or has no place without them.
-fn plan_rest(rules: Rules, draft: Draft, fragment: [Node], pieces: [Piece]) -> Plan? {
-  rest = try without_blank_lines(rules, draft, fragment, pieces)
-  if plan_insertion(rules, draft, rest) is some(chosen) { return chosen }
-  rest.widen(plan_pieces(Planner(rules, rest.pieces), draft) catch _ { return none })
-}
-
-// Places all of the planner's pieces, blank or not. Lines that a paste would keep apart stay apart,
-// even if they then don't become entries, or don't join.
-pub fn plan_pieces(planner: Planner, draft: Draft) -> Plan fails NoFit {
-  blend = Blend.at(planner, draft) else return planner.plan(planner.best_route(draft))
-  var attempt = blend.attempt(makes_entries: true)
-  if attempt is :placed(route) and blend.is_plainly_safe(route) { return planner.plan(route) }
-
-  pasted = planner.best_route(draft) catch e {
-    return if attempt is :placed(route) { planner.plan(route) } else { fail e }
-  }
-
-  allowed = blend.run_ons(pasted)
-  if attempt is :placed(route) and not allowed.has_all(blend.run_ons(route)) {
-    attempt = blend.attempt(makes_entries: false)
-  }
-
-  blended: Route? = match take attempt {
-    :placed(route) => route
-    :nothing_to_join => use_up_blank_line(planner, draft, pasted.solution, [])
-    :just_a_paste => none
-  }
-
-  if blended is some(route) and allowed.has_all(blend.run_ons(route)) { return planner.plan(route) }
-  planner.plan(pasted)
-}
-
-type Blend {
+pub type Blend {
   planner: read Planner,
   draft: read Draft,
   // The kind of the cursor's line.
@@ -93,17 +21,24 @@ type Blend {
   // The kinds of its children on either side, beyond any empty spans at the cursor.
   before: List<KindId>,
   after: List<KindId>,
+  // The fragment's outermost pieces, apart from empty spans.
+  nodes: List<Size>,
+  // One for each piece. They're all free, apart from those empty spans.
+  roles: List<Role>,
 }
 
-// Returns none if the cursor isn't in a line.
-fn Blend.at(planner: Planner, draft: Draft) -> Blend? {
+// Returns none if the cursor isn't in a line, or the fragment has nothing but empty spans.
+pub fn Blend.at(planner: Planner, draft: Draft) -> Blend? {
   rules = planner.rules
   level = draft.innermost()
   line = try rules.block_ids.get(level.kind)
   if not is_line(rules, line) { return none }
   before = rules.kinds_of(level.before[..level.start_of_empty_spans()])
   after = rules.kinds_of(level.after[level.end_of_empty_spans()..])
-  Blend { planner, draft, line, before, after }
+  var roles: List<Role> = List.filled(planner.pieces.size, :free)
+  nodes = visible_among(planner.pieces, 0, planner.pieces.size, edit roles)
+  if nodes.is_empty() { return none }
+  Blend { planner, draft, line, before, after, nodes, roles }
 }
 
 // Returns the kinds of all the line's children on either side, once the cursor has passed the empty
@@ -124,45 +59,9 @@ fn Blend.route_past(self, side: Side?, take solution: Solution) -> Route {
   Route { passed_side: if has_spans { side } else { none }, solution }
 }
 
-fn Blend.run_ons(self, route: Route) -> Set<RunOn> {
-  run_ons(@planner.rules, @planner.pieces, @draft, @planner.plan(route))
-}
-
-// Whether it can be seen without a paste that this runs no lines together that one keeps apart.
-fn Blend.is_plainly_safe(self, route: Route) -> Bool {
-  lost = @run_ons(route)
-  lost.is_empty()
-    or (route_of_whole_nodes(@planner, @draft) is some(whole) and @run_ons(whole).has_all(lost))
-}
-
-// With nothing to join, a paste's repairs may still use up my blank line.
-type Attempt = placed(Route) | nothing_to_join | just_a_paste
-
-fn Attempt.of(take route: Route?) -> Attempt {
-  if take route is some(found) { :placed(found) } else { :just_a_paste }
-}
-
-// It's just a paste if the rules leave no way to join the lines or to place the entries.
-fn Blend.attempt(self, makes_entries: Bool) -> Attempt {
-  var roles: List<Role> = List.filled(@planner.pieces.size, :free)
-  nodes = @visible_among(0, @planner.pieces.size, edit roles)
-  if nodes.is_empty() { return :just_a_paste }
-  if nodes is [only] and @join_at_cursor(only) is some(route) { return :placed(route) }
-
-  ends = @ends_of(nodes)
-  if makes_entries and @roles_in_series(nodes, roles) is some(in_series) {
-    return Attempt.of(@place_entries(ends, in_series))
-  }
-
-  if ends.head is none and ends.tail is none { return :nothing_to_join }
-  solution = @place_between(ends, @frames_with(ends), roles) else return :just_a_paste
-  :placed(@route_past(ends.side, solution))
-}
-
 // Returns the outermost pieces from `first` up to `end`, apart from empty spans, whose roles it
 // sets.
-fn Blend.visible_among(self, first: Size, end: Size, edit roles: [Role]) -> List<Size> {
-  pieces = @planner.pieces
+fn visible_among(pieces: [Piece], first: Size, end: Size, edit roles: [Role]) -> List<Size> {
   var visible = List<Size>()
   for number in siblings(pieces, first, end) {
     if not pieces[number].is_empty_span {
@@ -206,7 +105,9 @@ fn Blend.has_break_in(self, number: Size) -> Bool {
   pieces[number + 1..pieces[number].end].any(piece => piece.needs_break)
 }
 
-fn Blend.join_at_cursor(self, only: Size) -> Route? {
+// Returns none unless the fragment is one line, which can join mine.
+pub fn Blend.join_at_cursor(self) -> Route? {
+  [only] = @nodes else return none
   choices: List<Side?> = [none, :before, :after]
   for side in choices {
     (before, after) = @sides(side)
@@ -226,7 +127,7 @@ fn Blend.ignore_after(self, last: Size) -> List<Step> {
 }
 
 // The joins at the two ends of a fragment. The pieces from `first` up to `end` are between them.
-type Ends {
+pub type Ends {
   // The end of the line that the cursor leaves it by, or none if the line is split.
   side: Side?,
   head: Join? = none,
@@ -235,10 +136,12 @@ type Ends {
   end: Size,
 }
 
-fn Blend.ends_of(self, nodes: [Size]) -> Ends {
+pub fn Ends.has_join(self) -> Bool { @head is not none or @tail is not none }
+
+pub fn Blend.ends(self) -> Ends {
   side: Side? = if @after.is_empty() { :after } else if @before.is_empty() { :before } else { none }
   var ends = Ends { side, end: @planner.pieces.size }
-  [first, .., last] = nodes else return ends
+  [first, .., last] = @nodes else return ends
   (before, after) = @sides(side)
   if side != :before and @join(first, before, []) is some(head) {
     ends.head = Join { ..head, steps: @ignore_before(first) + head.steps }
@@ -251,6 +154,11 @@ fn Blend.ends_of(self, nodes: [Size]) -> Ends {
   }
 
   ends
+}
+
+// What's between the ends gets a paste's repairs. Returns none if the rules leave no way.
+pub fn Blend.join_ends(self, ends: Ends) -> Route? {
+  @route_past(ends.side, try @place_between(ends, @frames_with(ends), @roles))
 }
 
 // Returns the blocks around the cursor, as they are once the ends have joined.
@@ -273,17 +181,18 @@ fn Blend.frames_with(self, ends: Ends) -> List<Frame> {
 }
 
 // Returns none unless the cursor's line is in an entry, and all the nodes can go beside that.
-fn Blend.roles_in_series(self, nodes: [Size], take roles: List<Role>) -> List<Role>? {
+pub fn Blend.roles_in_series(self) -> List<Role>? {
   Planner { rules, pieces, .. } = @planner
   [.., outer, inner, _] = @draft.levels else return none
   if not rules.is_series(outer.kind) { return none }
   series = try rules.block_ids.get(outer.kind)
 
-  for number in nodes {
+  var roles = copy @roles
+  for number in @nodes {
     kind = try pieces[number].kind
     if kind == series {
       roles[number] = :series
-      for child in @visible_among(number + 1, pieces[number].end, edit roles) {
+      for child in visible_among(pieces, number + 1, pieces[number].end, edit roles) {
         if pieces[child].kind is some(id) and rules.automata[series].allows_run([id]) {
           roles[child] = :bare
         }
@@ -298,7 +207,8 @@ fn Blend.roles_in_series(self, nodes: [Size], take roles: List<Role>) -> List<Ro
   roles
 }
 
-fn Blend.place_entries(self, ends: Ends, roles: [Role]) -> Route? {
+// Returns none if the rules leave no way.
+pub fn Blend.place_entries(self, ends: Ends, roles: [Role]) -> Route? {
   // Empty spans beside the line would hide the entry's start, its end or the series that follows.
   entry = @entry()
   if entry.start_of_empty_spans() < entry.before.size or entry.end_of_empty_spans() > 0 {

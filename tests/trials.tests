@@ -3,12 +3,11 @@
 import sim
 import ../pastefit { Pasted, blend, paste }
 import ../src/assembly { assemble }
-import ../src/blending { plan_pieces }
 import ../src/document { Block, Node, Position }
 import ../src/draft { Draft }
+import ../src/fallbacks { blend_pieces }
 import ../src/notation { note_rules, positions_in, show }
 import ../src/outline { pieces_of }
-import ../src/plan { Planner }
 import ../src/repair { Repair }
 import ../src/rules { Rules }
 import ../src/syntax { text_kind }
@@ -41,8 +40,7 @@ pub fn sorted(repairs: [Repair]) -> List<Text> { repairs.map(repair => "{repair}
 pub fn blended_whole(trial: Trial) -> Block? {
   Trial { schema, original, position, fragment } = trial
   opened = try Draft.at(original, position)
-  planner = Planner(schema, pieces_of(schema, fragment))
-  chosen = plan_pieces(planner, opened) catch _ { return none }
+  chosen = blend_pieces(schema, opened, pieces_of(schema, fragment)) catch _ { return none }
   series = opened.levels.get(opened.levels.size - 3).map(level => copy level.kind)
   assemble(schema, opened, position.path, fragment, chosen, series).draft.finish([]).0
 }
