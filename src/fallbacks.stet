@@ -96,6 +96,8 @@ fn plan_insertion(rules: Rules, draft: Draft, rest: Remainder) -> Plan? {
 // a paste does. If the rules have no room for the way that's being tried, it's just a paste, so a
 // blend accepts whatever a paste accepts.
 pub fn blend_pieces(rules: Rules, draft: Draft, pieces: [Piece]) -> Plan fails NoFit {
+  claim if fails { plan_repairs(rules, draft, pieces) fails NoFit }
+
   planner = Planner(rules, pieces)
   blend = Blend.at(planner, draft) else return planner.plan(planner.best_route(draft))
   ends = blend.ends()
