@@ -7,7 +7,7 @@ import ./src/document {
 }
 import ./src/draft { Draft, builds_alike, stays_inside }
 import ./src/fallbacks { Manner, choose_plan, plan_mending }
-import ./src/repair { Repair, net_gain, no_leaf_is_gained, reads_the_same, unrepaired, with_series }
+import ./src/repair { Repair, net_gain, no_leaf_is_gained, reads_the_same, unrepaired }
 import ./src/rules { Rules, Violation }
 
 // The outcome of a paste. The cursor is just after what was pasted.
@@ -81,8 +81,8 @@ export fn paste(schema: Rules, original: Block, position: Position, fragment: [N
   // just as it would be in a plain insertion, with its attributes, and on the same side of the
   // cursor.
   claim if succeeds {
-    unrepaired(result.head(), result.repairs) == unrepaired(head, result.repairs)
-      and unrepaired(result.tail(), result.repairs) == unrepaired(tail, result.repairs)
+    unrepaired(result.head(), result.repairs, none) == unrepaired(head, result.repairs, none)
+      and unrepaired(result.tail(), result.repairs, none) == unrepaired(tail, result.repairs, none)
   }
 
   // **The repairs account for every block** that appears or disappears, kind by kind.
@@ -127,8 +127,8 @@ export fn paste(schema: Rules, original: Block, position: Position, fragment: [N
 // Unless the fragment fits as it is, its blank lines are left out.
 export fn blend(schema: Rules, original: Block, position: Position, fragment: [Node]) -> Pasted
     fails Refusal {
-  // **All that's claimed of a paste holds for a blend.** But series like the one that my entry is
-  // in count as named by a repair, since entries may go into one.
+  // **All that's claimed of a paste holds for a blend.** But it may step into a series like the
+  // one that my entry is in with no repair, so that kind may change without being named.
   spec series = schema.own_series(kinds_around(original, position.path))
   claim if succeeds {
     result.is_faithful(schema, original, position, fragment, series)
@@ -156,13 +156,12 @@ spec fn Pasted.is_faithful(
   (path, offset) = (position.path, position.offset)
   head = marks_before(original, path, offset) + marks_of(fragment)
   tail = marks_after(original, path, offset)
-  named = with_series(@repairs, series)
   schema.allow(@document)
     and text_of(written(@document)) == text_of(head) + text_of(tail)
     and has_position(@document, @cursor.path, @cursor.offset)
     and text_of(@head()) == text_of(head)
-    and unrepaired(@head(), named) == unrepaired(head, named)
-    and unrepaired(@tail(), named) == unrepaired(tail, named)
+    and unrepaired(@head(), @repairs, series) == unrepaired(head, @repairs, series)
+    and unrepaired(@tail(), @repairs, series) == unrepaired(tail, @repairs, series)
     and every kind: Text {
       block_count(written(@document), kind)
           == block_count(head + tail, kind) + net_gain(@repairs, kind)
@@ -256,14 +255,13 @@ fn fit(
   // The search isn't trusted, so a bug in it aborts the call and can't spoil a note.
   if schema.find_violation(fitted) is not none { panic("a repair broke the rules") }
 
-  spec named = with_series(repaired.repairs, series)
   spec holder = levels[levels.size - 1].kind
   proof stays_inside(
     fitted, cursor.path, repaired.draft.levels, original, position.path, levels,
     repaired.draft.fence,
   )
-  proof reads_the_same(repaired.draft.head(), head, named, schema, holder)
-  proof reads_the_same(repaired.draft.tail(), tail, named, schema, holder)
+  proof reads_the_same(repaired.draft.head(), head, repaired.repairs, series, schema, holder)
+  proof reads_the_same(repaired.draft.tail(), tail, repaired.repairs, series, schema, holder)
   proof builds_alike(fitted, repaired.draft.levels, levels, fragment)
   proof no_leaf_is_gained(repaired.repairs, schema, holder)
   prove written(fitted) == repaired.draft.head() + repaired.draft.tail()

@@ -6,8 +6,7 @@ import ./draft { Draft, Side, agree_outside, has_added }
 import ./pattern { KindId }
 import ./plan { Placement, Plan }
 import ./repair {
-  Repair, names_kind, net_gain, parts_add_up, spare_leaves, unnamed, unrepaired, unrepaired_letters,
-  with_series,
+  Repair, is_no_leaf, net_gain, parts_add_up, spare_leaves, unnamed, unrepaired, unrepaired_letters,
 }
 import ./rules { Rules }
 import ./search { Move }
@@ -30,21 +29,22 @@ pub type Assembly {
 }
 
 // Whether a draft is an earlier one with `added` just before the cursor, apart from the kinds and
-// styles that these repairs name.
-pub spec fn extends(draft: Draft, earlier: Draft, added: [Mark], repairs: [Repair]) -> Bool {
-  unrepaired(draft.head(), repairs)
-      == unrepaired(earlier.head(), repairs) + unrepaired(added, repairs)
-    and unrepaired(draft.tail(), repairs) == unrepaired(earlier.tail(), repairs)
+// styles that these repairs name, and the kind of series that the cursor may step into.
+pub spec fn extends(
+  draft: Draft,
+  earlier: Draft,
+  added: [Mark],
+  repairs: [Repair],
+  series: Text?,
+) -> Bool {
+  unrepaired(draft.head(), repairs, series)
+      == unrepaired(earlier.head(), repairs, series) + unrepaired(added, repairs, series)
+    and unrepaired(draft.tail(), repairs, series) == unrepaired(earlier.tail(), repairs, series)
 }
 
 // How many blocks of a kind the draft has that no repair accounts for.
 pub spec fn Assembly.given_count(self, kind: Text) -> Int {
   block_count(@draft.head(), kind) + block_count(@draft.tail(), kind) - net_gain(@repairs, kind)
-}
-
-// Whether these repairs name all that may have changed.
-spec fn Assembly.is_covered_by(self, all: [Repair]) -> Bool {
-  @repairs.is_prefix_of(all) and if @series is some(kind) { names_kind(all, kind) }
 }
 
 // Whether this is an earlier assembly with `added` at the cursor, and no change that isn't
@@ -55,7 +55,7 @@ spec fn Assembly.follows(self, earlier: Assembly, added: [Mark]) -> Bool {
     and @series == earlier.series
     and (@has_lost_span or not earlier.has_lost_span)
     and every all: List<Repair> {
-      if @is_covered_by(all) { extends(@draft, earlier.draft, added, all) }
+      if @repairs.is_prefix_of(all) { extends(@draft, earlier.draft, added, all, @series) }
     }
     and every kind: Text {
       @given_count(kind) == earlier.given_count(kind) + block_count(added, kind)
@@ -76,7 +76,8 @@ spec fn Assembly.has_advanced(self, earlier: Assembly, distance: Int) -> Bool {
     and @draft.head().size == earlier.draft.head().size + distance
 }
 
-// Adds the fragment to the draft, and leaves the cursor just after it.
+// Adds the fragment to the draft, and leaves the cursor just after it. A blend may step into a
+// block of the kind `series` with no repair. Any other change to the blocks is reported.
 pub fn assemble(
   rules: Rules,
   take opened: Draft,
@@ -85,7 +86,7 @@ pub fn assemble(
   chosen: Plan,
   series: Text? = none,
 ) -> Assembly {
-  claim extends(result.draft, opened, marks_of(fragment), with_series(result.repairs, series))
+  claim extends(result.draft, opened, marks_of(fragment), result.repairs, series)
   claim every kind: Text {
     result.given_count(kind)
       == block_count(opened.head() + marks_of(fragment) + opened.tail(), kind)
@@ -93,7 +94,7 @@ pub fn assemble(
 
   claim if result.repairs.is_empty() { has_added(result.draft.levels, opened.levels, fragment) }
   claim spare_leaves(result.repairs, rules, opened.innermost().kind)
-  claim spare_leaves(with_series(result.repairs, series), rules, opened.innermost().kind)
+  claim is_no_leaf(series, rules)
   claim agree_outside(result.draft.levels, opened.levels, result.draft.fence)
   claim every depth, level in opened.levels {
     if rules.seals(level.kind) { depth <= result.draft.fence }
@@ -103,16 +104,11 @@ pub fn assemble(
   fence = opened.levels.find_last_where(level => rules.is_sealed(level.kind)) else 0
   var assembly = Assembly { draft: opened.fenced_at(fence), origin, series }
   assembly.carry_out(rules, chosen, fragment)
-
-  // Until the check is done, the series is listed as if a repair named it.
-  if series is some(kind) { assembly.repairs.push(:joined(kind, [])) }
-  spec named = assembly.repairs
   if assembly.repairs.any(repair => harms_leaf(rules, repair, holder)) {
     panic("a repair changed a leaf")
   }
 
-  if series is not none { _ = assembly.repairs.pop() }
-  prove named == with_series(assembly.repairs, series) and assembly.is_covered_by(named)
+  if series is some(kind) and rules.is_leaf(kind) { panic("a leaf is no series to step into") }
   if assembly.has_lost_span and assembly.repairs.is_empty() { panic("a change has no repair") }
 
   assembly
@@ -255,7 +251,7 @@ fn Assembly.complete_ahead(edit self, rules: Rules, moves: [Move]) {
   spec passed = completed.head()[(old @draft).head().size..]
   prove completed.head() == (old @draft).head() + passed
   prove every all: List<Repair> {
-    if @is_covered_by(all) { unrepaired(passed, all) == [] }
+    if @repairs.is_prefix_of(all) { unrepaired(passed, all, @series) == [] }
   }
 
   @draft.rewind(distance)
@@ -303,7 +299,7 @@ fn Assembly.fill_ahead(edit self, rules: Rules, kind: KindId, offset: Size) {
   spec skipped = marks_of(@draft.innermost().after.first_items(offset))
   spec rest = @draft.tail()[min(skipped.size, @draft.tail().size)..]
   @draft.add_ahead(offset, empty)
-  proof parts_add_up(skipped, added, rest)
+  proof parts_add_up(skipped, added, rest, @series)
 }
 
 fn Assembly.wrap(edit self, kind: Text) {
@@ -374,7 +370,9 @@ fn Assembly.finish_repair(edit self) {
 fn empty_block(rules: Rules, id: KindId, path: [Size], edit repairs: List<Repair>) -> Node {
   claim (old repairs).is_prefix_of(repairs) and not repairs.is_empty()
   claim every all: List<Repair> {
-    if repairs.is_prefix_of(all) { unrepaired(marks_in(result), all) == [] }
+    every series: Text? {
+      if repairs.is_prefix_of(all) { unrepaired(marks_in(result), all, series) == [] }
+    }
   }
 
   claim every kind: Text {
@@ -425,11 +423,12 @@ fn Assembly.add_span(edit self, rules: Rules, span: Span) {
 
   prove every all: List<Repair> {
     if @repairs.is_prefix_of(all) {
-      unrepaired(marks_in(:text(kept)), all) == unrepaired(marks_in(:text(span)), all)
+      unrepaired(marks_in(:text(kept)), all, @series)
+        == unrepaired(marks_in(:text(span)), all, @series)
     }
   } by {
-    unrepaired_letters(span.text.bytes, span.styles, all)
-    unrepaired_letters(span.text.bytes, kept.styles, all)
+    unrepaired_letters(span.text.bytes, span.styles, all, @series)
+    unrepaired_letters(span.text.bytes, kept.styles, all, @series)
   }
 
   @draft.add(:text(kept))

@@ -51,16 +51,16 @@ pub spec fn names_style(repairs: [Repair], style: Style) -> Bool {
   any repair in repairs { repair is :unstyled(named, _) and named == style.name }
 }
 
-// A blend may step into a series with no repair, so a claim has to treat that kind as named.
-pub spec fn with_series(repairs: [Repair], series: Text?) -> [Repair] {
-  if series is some(kind) { repairs + [Repair.joined(kind, [])] } else { repairs }
-}
-
 // Leaves out the kinds of block and the styles that the repairs name. What's in such a block stays.
-pub spec fn unrepaired(marks: [Mark], repairs: [Repair]) -> [Mark] {
+// A blend may step into a series like my own with no repair, so `series` is left out too.
+pub spec fn unrepaired(marks: [Mark], repairs: [Repair], series: Text?) -> [Mark] {
   marks.flat_map(mark => match mark {
     :letter(byte, styles) => [Mark.letter(byte, unnamed(styles, repairs))]
-    :start(kind, _) | :end(kind) => if names_kind(repairs, kind) { [] } else { [mark] }
+    :start(kind, _) | :end(kind) => if names_kind(repairs, kind) or series == kind {
+      []
+    } else {
+      [mark]
+    }
   })
 }
 
@@ -88,32 +88,43 @@ pub spec fn spare_leaves(repairs: [Repair], rules: Rules, holder: Text) -> Bool 
   }
 }
 
-proof fn content_is_unrepaired(marks: [Mark], repairs: [Repair], rules: Rules, holder: Text) {
-  require spare_leaves(repairs, rules, holder)
+pub spec fn is_no_leaf(series: Text?, rules: Rules) -> Bool {
+  if series is some(kind) { not rules.bars_children(kind) }
+}
+
+proof fn content_is_unrepaired(
+  marks: [Mark],
+  repairs: [Repair],
+  series: Text?,
+  rules: Rules,
+  holder: Text,
+) {
+  require spare_leaves(repairs, rules, holder) and is_no_leaf(series, rules)
   claim if not rules.bars_children(holder) {
-    rules.content_of(unrepaired(marks, repairs)) == rules.content_of(marks)
+    rules.content_of(unrepaired(marks, repairs, series)) == rules.content_of(marks)
   }
 }
 
-// Marks that agree apart from the repairs have the same text, and the same leaves.
+// Marks that agree apart from the repairs and the series have the same text, and the same leaves.
 pub proof fn reads_the_same(
   found: [Mark],
   wanted: [Mark],
   repairs: [Repair],
+  series: Text?,
   rules: Rules,
   holder: Text,
 ) {
-  require spare_leaves(repairs, rules, holder)
-  require unrepaired(found, repairs) == unrepaired(wanted, repairs)
+  require spare_leaves(repairs, rules, holder) and is_no_leaf(series, rules)
+  require unrepaired(found, repairs, series) == unrepaired(wanted, repairs, series)
   claim text_of(found) == text_of(wanted)
   claim if not rules.bars_children(holder) { rules.content_of(found) == rules.content_of(wanted) }
 
-  text_is_unrepaired(found, repairs)
-  text_is_unrepaired(wanted, repairs)
-  content_is_unrepaired(found, repairs, rules, holder)
+  text_is_unrepaired(found, repairs, series)
+  text_is_unrepaired(wanted, repairs, series)
+  content_is_unrepaired(found, repairs, series, rules, holder)
 
   // The same goes for the other side.
-  content_is_unrepaired(wanted, repairs, rules, holder)
+  content_is_unrepaired(wanted, repairs, series, rules, holder)
 }
 
 pub proof fn no_leaf_is_gained(repairs: [Repair], rules: Rules, holder: Text) {
@@ -123,18 +134,25 @@ pub proof fn no_leaf_is_gained(repairs: [Repair], rules: Rules, holder: Text) {
   }
 }
 
-proof fn text_is_unrepaired(marks: [Mark], repairs: [Repair]) {
-  claim text_of(unrepaired(marks, repairs)) == text_of(marks)
+proof fn text_is_unrepaired(marks: [Mark], repairs: [Repair], series: Text?) {
+  claim text_of(unrepaired(marks, repairs, series)) == text_of(marks)
 }
 
-pub proof fn unrepaired_letters(bytes: [u8], styles: List<Style>, repairs: [Repair]) {
-  claim unrepaired(letters(bytes, styles), repairs) == letters(bytes, unnamed(styles, repairs))
+pub proof fn unrepaired_letters(
+  bytes: [u8],
+  styles: List<Style>,
+  repairs: [Repair],
+  series: Text?,
+) {
+  claim unrepaired(letters(bytes, styles), repairs, series)
+    == letters(bytes, unnamed(styles, repairs))
 }
 
-pub proof fn parts_add_up(left: [Mark], middle: [Mark], right: [Mark]) {
+pub proof fn parts_add_up(left: [Mark], middle: [Mark], right: [Mark], series: Text?) {
   claim every repairs: List<Repair> {
-    if unrepaired(middle, repairs) == [] {
-      unrepaired(left + middle + right, repairs) == unrepaired(left + right, repairs)
+    if unrepaired(middle, repairs, series) == [] {
+      unrepaired(left + middle + right, repairs, series)
+        == unrepaired(left + right, repairs, series)
     }
   }
 
