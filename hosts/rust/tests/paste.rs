@@ -1,5 +1,7 @@
 use notes::{block, outline, paragraph, text, Note, NOTE_RULES};
-use stet_pastefit::{paste, stet, Node, Position, Problem, Refusal, Repair, Rules, Side};
+use stet_pastefit::{paste, stet, Block, Node, Position, Problem, Refusal, Repair, Rules, Side};
+
+const README: &str = include_str!("../../../README.md");
 
 fn rules() -> Rules {
     Rules::compile(NOTE_RULES).unwrap()
@@ -178,10 +180,32 @@ fn threads_share_the_rules_as_they_paste_headings_into_captions() {
     });
 }
 
-#[test]
-fn the_demo_prints_what_the_readme_shows() {
-    let output = std::process::Command::new(env!("CARGO_BIN_EXE_notes")).output().unwrap();
+fn assert_readme_shows_output_of(program: &str) {
+    let output = std::process::Command::new(program).output().unwrap();
     let printed = String::from_utf8(output.stdout).unwrap();
     assert!(output.status.success());
-    assert!(include_str!("../../../README.md").contains(&format!("```text\n{printed}```")));
+    assert!(README.contains(&format!("```text\n{printed}```")));
+}
+
+#[test]
+fn the_demo_prints_what_the_readme_shows() {
+    assert_readme_shows_output_of(env!("CARGO_BIN_EXE_notes"));
+}
+
+#[test]
+fn the_readmes_blend_runs_as_shown() {
+    let (_heading, source) = include_str!("../src/bin/blend.rs").split_once("\n\n").unwrap();
+    assert!(README.contains(&format!("```rust\n{source}```")));
+    assert_readme_shows_output_of(env!("CARGO_BIN_EXE_blend"));
+}
+
+#[test]
+fn loose_text_is_wrapped_in_a_paragraph() {
+    let rules = Rules::compile("root note = paragraph*; block paragraph = text*;").unwrap();
+    let note = Block::with_defaults("note".into(), vec![]);
+    let pasted = paste(&rules, &note, &at(&[], 0), &[text("Hello")]).unwrap();
+    let wrapped = Repair::Wrapped { kind: "paragraph".into(), fragment_path: vec![0] };
+    assert_eq!(pasted.repairs, [wrapped]);
+    assert_eq!(pasted.cursor, at(&[0], 1));
+    assert_eq!(rules.find_violation(&pasted.document).unwrap(), None);
 }
