@@ -23,14 +23,12 @@ Rules 1 to 10 hold for a blend as they do for a paste.
 13. A blend never runs together two pasted lines that the same paste keeps apart, and leaving out a blank line never runs two pasted lines together.
 
 ## Other rules
-- A pasted block of an unknown kind is unwrapped. If it's empty it may be a video or the like, so the paste is refused.
 - A line break that has no place, as in a caption or the middle of a title, refuses the whole paste.
 - A pasted block that lacks text or a leaf that it needs, such as a figure's image, is unwrapped.
 - Blocks that are unwrapped into one caption run together, with no space added. They stay separate spans.
-- A link that isn't allowed where it lands is removed with its address, like any other style.
-- A paste into a broken note is refused, unless inserting the fragment as it is mends the note.
-- The note's own blocks are never unwrapped. A paste never removes one, not even an empty paragraph at the cursor.
-- Both halves of a split block have its attributes, so a server that keeps ids there has to give the second half a new one. A wrapper has no attributes.
+- A link that isn't allowed where it lands is removed with its address.
+- A paste into a broken note is refused, unless inserting the fragment as it is mends the note. A blend is also accepted if what's left without its blank lines mends it.
+- The note's own blocks are never unwrapped.
 - A split only leaves an empty half if that does less harm than any other repair, and never leaves two.
 - Of the blocks that the cursor is at the very end of, only the innermost can be split. So a paste may get a nested wrapper, or go further out, where a copy of an outer one would have done.
 - A wrapper counts as nested if one of the note's blocks around it has its kind. Inside a pasted block, only that block counts.
@@ -56,18 +54,14 @@ Rules 1 to 10 hold for a blend as they do for a paste.
 - A pasted series' child that isn't an entry gets a paste's repairs, inside my series. If an entry or a line can't be kept there, or a firm block would be unwrapped, the blend is just a paste.
 - If entries would run two lines together that a paste keeps apart (rule 13), no entries are made, but lines still join and my blank line is still used up. If those would too, the blend is just a paste.
 - A series only *follows* my line if it's the next node in my entry. Entries go into it even if my line is blank and starts the entry. That move has no repair of its own.
+- A pasted line that goes in a blank half of my entry (rule 12) gets no entry of its own. Loose text in that half counts as a line, and a half with neither a line nor a sublist takes none.
 - A blank line and the blocks that it leaves childless go together or stay together. A block that's removed isn't also reported as moved past, and a half that would be removed is never split off. An empty block that only the line needed goes with it.
 - Where lines join or entries go beside mine, a blend drops the empty spans among the fragment's outermost nodes. With entries, it also drops those in a pasted series, and those beside my line that its entry doesn't need. A blank line that's removed takes its empty spans with it, pasted or not. None of this has a repair, unless the span is beside a row or a cell.
 
 ### Blank lines that I blend
-- They're left out where I have no line too, as in a caption or between two tasks. A fragment that fits as it is keeps them (rule 3), and so does a sound table (rule 8).
-- A broken note accepts a blend if what's left of the fragment mends it.
 - Empty spans beside a block that's left out go with it, with no repair unless they're among rows or cells. A block that was childless to begin with, and isn't a line, isn't left out.
 - A block keeps the fewest blank lines that it needs, and only its own children count. A child that will be unwrapped, such as a heading in an item, is taken to supply the line. If it doesn't, an empty one is added.
 - A line that a block needs stays even if the block is then unwrapped.
 - A sound firm block keeps its blank lines, unless it's a row or a cell of an unsound one. No firm block is left out. Neither holds where the sealed block around my cursor can't hold that kind, as a cell can't hold a table.
 - What's in a table or a row but in no cell, such as a `th`, gets a cell. If all of it between two rows or cells would be left out, the first line that a cell can hold stays (rule 8), even at the end of a row, or if the table is then unwrapped.
-- A picture that only held blank lines isn't left out (rule 5).
 - A line still ends where a blank one was, so loose text on either side of it becomes two lines. A pasted line that it parts neither joins mine nor becomes an entry. Running the two together counts as one more unwrapped block.
-- Nothing at all is left out if the rest would be refused (rule 11), or would run a line into another where the whole fragment doesn't (rule 13). Nor is it if the rest would move a cell (rule 8), as it can among loose cells or in a torn table.
-- If pasted lines would split off a half of my entry whose own lines are all blank, the nearest of them goes in that half, and gets no entry of its own (rule 12). Loose text counts as a line. A half with neither a line nor a sublist takes none.

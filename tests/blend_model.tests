@@ -99,7 +99,8 @@ fn Model.has_entries(self) -> Bool {
   })
 }
 
-// Rules 1 and 2. Returns none if a node would be left to a paste's repairs.
+// README.md's first two rules for a blend. Returns none if a node would be left to a paste's
+// repairs.
 fn Model.placed(self) -> Block? {
   (line, depth, fragment) = (@line(), @levels.size - 1, @trial.fragment)
   if fragment is [only] and @joined(only) is some(children) {
@@ -184,7 +185,7 @@ fn Model.is_blank_half(self, nodes: [Node]) -> Bool {
   }
 }
 
-// Rule 3. Returns the document, and the repairs.
+// README.md's third rule for a blend. Returns the document, and the repairs.
 fn Model.used_up(self, document: Block) -> (Block, List<Repair>) {
   var shorter = document, repairs = List<Repair>()
   path = (found_in(document).first_where(found => @is_unused_line(found.node))
