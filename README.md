@@ -78,7 +78,7 @@ hosts/rust/src/lib.rs shows the part of a server that calls the library.
 5. **Limit time and memory with `stet::Limits`,** since the library sets no limit on either. Do so too if you compile rules that you didn't write, because a contrived pattern can take exponential time. Blocks that are nested more than about 85 deep are an error, unless you raise `Limits::depth`.
 6. **Store and synchronize the new document.** After a refusal, keep the old one. A refusal is `BadPosition`, `InvalidDocument` or `NoFit`, and the last two say where the trouble is.
 7. **Give out new ids, if your blocks have them.** Blocks and styles have `attributes`, a string of yours that's carried along and never read. Both halves of a split block have the same attributes, and a new block has none.
-8. **Check for a damaged table, if you want to warn the person.** The sign is an `Unwrapped` or a `Wrapped` repair whose `kind` is `table`, `row` or `cell`. If there's none, each cell of a pasted table is still in that table, in its row and its column.
+8. **Check for a damaged table, if you want to warn the person.** The sign is an `Unwrapped` or a `Wrapped` repair whose `kind` is `table`, `row` or `cell`, and its `fragment_path` says where. If there's none, each cell of a pasted table is still in that table, in its row and its column.
 
 ## When to call `paste`
 
