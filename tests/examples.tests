@@ -1,10 +1,11 @@
 // Runs an example that's written in the tests' notation, as a paste or as a blend.
 
 import ../pastefit { Pasted }
+import ../src/fallbacks { Manner }
 import ../src/notation { note_rules, read_nodes, read_with_cursor, show }
 import ../src/repair { Repair }
 import ../src/rules { Rules }
-import ./trials { Manner, Trial }
+import ./trials { Trial }
 
 pub fn outcome_under(manner: Manner, schema: Rules, note: Str, fragment: Str) -> Pasted {
   (original, position) = read_with_cursor(note)

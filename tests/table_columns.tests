@@ -2,6 +2,7 @@
 
 import sim
 import ../src/document { Block, Node, Span }
+import ../src/fallbacks { Manner }
 import ../src/notation { compiled, show }
 import ../src/repair { Repair }
 import ./examples { blended, blended_under, body_of, cell, outcome_of }
@@ -9,7 +10,7 @@ import ./no_harm { expect_no_harm }
 import ./random_nodes { some_empty_spans }
 import ./trees { empty_span, found_in, grid_of, holder_of, is_pasted, table_parts }
 import ./trials {
-  Manner, Trial, blended_whole, draw_trial_of_cells, draw_trial_of_odd_cells, draw_trial_of_table,
+  Trial, blended_whole, draw_trial_of_cells, draw_trial_of_odd_cells, draw_trial_of_table,
   show_case,
 }
 

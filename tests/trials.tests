@@ -5,7 +5,7 @@ import ../pastefit { Pasted, blend, paste }
 import ../src/assembly { assemble }
 import ../src/document { Block, Node, Position }
 import ../src/draft { Draft }
-import ../src/fallbacks { blend_pieces }
+import ../src/fallbacks { Manner, blend_pieces }
 import ../src/notation { note_rules, positions_in, show }
 import ../src/outline { pieces_of }
 import ../src/repair { Repair }
@@ -18,8 +18,6 @@ import ./trees {
 }
 
 pub data Trial { schema: Rules, original: Block, position: Position, fragment: List<Node> }
-
-pub type Manner = paste | blend
 
 pub fn Trial.outcome(self, manner: Manner) -> Pasted {
   match manner {
